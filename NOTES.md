@@ -1,0 +1,53 @@
+# Notes
+
+## Open questions
+- **Is "two" a number?** Today only figures are, since the app doesn't know a manual's language. So
+  "2 screws" and "4 screws" are alike, and "two screws" and "four screws" differ by one word.
+- **Should a thread stay on its own sentence after that's rewritten?** Today that sentence is held to
+  the same rule as any other. If it loses the phrase or moves past the limit, the thread comes off it
+  and stays on the board. The manager is warned before saving.
+- **Should threads spread from one manual to another?** Today they don't, since each manual has its
+  own team, and a thread quotes text that another team may not be allowed to read.
+
+## Rules that always hold
+Who may see and do what:
+- Anyone can make an account, and is then a **translator**. A translator sees nothing of a manual
+  until a manager puts them on its team. They can then read it, ask, reply and confirm.
+- A **manager** sees every manual. Only a manager enters sentences, sets the limit, chooses the team
+  and answers questions. A manager can ask and reply too, but confirms only if they're on the team.
+- An **admin** is a manager who also gives out roles.
+- Nobody asks, replies or confirms in someone else's name.
+
+Spreading:
+- A thread shows only on sentences that contain its phrase.
+- A thread shows only on sentences within the manager's limit of added, removed or changed words.
+- A thread shows on every such sentence of its manual, unless a manager has taken it off that one.
+- All numbers are alike, both in the phrase and in the rest of the sentence.
+
+Answers:
+- Changing an answer reopens it for everyone who confirmed an earlier one, even if it's changed back.
+- A confirmation from an old screen doesn't count. It has to be for the answer and the sentence as
+  they are now.
+- A question is never reworded, and an earlier answer is never lost while its thread is there.
+
+## Other rules that a user would notice
+- Case and punctuation don't count as differences. A hyphen or an apostrophe inside a word is part
+  of it. Each Chinese or Japanese character counts as a word.
+- A phrase is one or more whole words in a row, so "lock" isn't found in "unlock".
+- 7, 2.5, 1,200, 3/4, 5-10 and ½ are each one number. Numbers inside words are alike too, as in M8
+  and M10. A number that differs is still marked, though it isn't counted.
+- The limit is 0 to 10 words, and each manual has its own. A new limit applies to every thread at once.
+- Sentences are compared with the wording that the question was asked about, and never with another
+  sentence that it has spread to.
+- A translator confirms an answer once for each sentence that it's on, and can undo that.
+- Rewording a sentence reopens the answers on it. Saving an answer or a sentence unchanged reopens
+  nothing.
+- A confirmation is kept while its thread is off the sentence, and counts again if the thread returns
+  and nothing has changed.
+- A translator has one language in a manual. Taking them off its team removes their confirmations,
+  and leaves their questions and replies.
+- A translator's reply to an answer puts the thread back on the managers' list, until a manager
+  replies or changes the answer. It reopens nothing.
+- The asker can withdraw a question until someone has answered or replied. A manager can delete any.
+- A manual holds up to 2,000 sentences of up to 500 characters, and 500 questions. A thread holds up
+  to 100 replies.
