@@ -1,0 +1,65 @@
+// The first screen lists the manuals that someone works on.
+import icons { Icon }
+import widgets/dialog
+import ../../src/account
+import ../../src/manuals { Overview }
+import ./layout { Field, Shell }
+
+view ManualsScreen() at "/" in Shell {
+  live overviews = await Server.manuals.list()
+  live is_manager = await Server.account.is_manager()
+  var is_creating = false
+
+  <title>"Manuals"</title>
+  <header>
+    <h1>"Manuals"</h1>
+    if @is_manager {
+      <button class="primary" on.click={@is_creating = true}>
+        <Icon name={icons.plus}/>"New manual"
+      </button>
+    }
+  </header>
+  if @overviews.is_empty() {
+    <p class="empty">
+      if @is_manager {
+        "Start a manual, paste in its sentences, and put its translators on the team."
+      } else {
+        "Your manuals will be here as soon as a manager puts you on a team."
+      }
+    </p>
+  }
+  <div class="manual-cards">
+    for manual in @overviews { <ManualCard manual={manual}/> }
+  </div>
+  if @is_creating { <NewManualDialog on.close={@is_creating = false}/> }
+}
+
+view ManualCard(manual: Overview) {
+  <div class="card manual-card"><h2>{manual.settings.title}</h2></div>
+}
+
+view NewManualDialog(on.close) {
+  <dialog.Dialog aria-label="Start a manual" on.close={on.close()}>
+    <form
+      on.submit={
+        _ = await Server.manuals.create(form)
+        on.close()
+      }
+    >
+      <h2>"Start a manual"</h2>
+      <Field label="Title" name="title" required autofocus autocomplete="off"/>
+      <Field label="Words that may differ" name="limit" inputmode="numeric" value="2" required/>
+      <LimitHint/>
+      <footer>
+        <button type="button" on.click={on.close()}>"Cancel"</button>
+        <button class="primary">"Create manual"</button>
+      </footer>
+    </form>
+  </dialog.Dialog>
+}
+
+pub view LimitHint() {
+  <small class="muted">
+    "A question spreads to each sentence that has its phrase, and no more than this many words added, removed or changed. Numbers, case and punctuation never count."
+  </small>
+}
