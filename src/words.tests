@@ -1,0 +1,40 @@
+test "case and punctuation don't count" {
+  expect keys("  Open the LID (slowly), then wait…")
+    == ["open", "the", "lid", "slowly", "then", "wait"]
+  expect keys("CAFÉ") == keys("cafe\u{301}")
+  expect keys(each("", " ", "— # ?")).is_empty()
+}
+
+test "all numbers are alike" {
+  number =
+    each("7", "2.5", "1,200.50", "3/4", "5-10", "5–10", "½", "1½", "-18", "٣", "1\u{202f}000")
+  expect keys("Wait {number} hours.") == ["wait", "#", "hours"]
+}
+
+test "a number inside a word is like any other, but the word's letters still count" {
+  expect keys("M8 10mm") == keys("M12 2.5mm")
+  expect keys("10mm") != keys("10cm")
+}
+
+test "numbers in a list stay apart" {
+  expect keys("Repeat 1, 2 and 3.") == ["repeat", "#", "#", "and", "#"]
+}
+
+test "a hyphen or an apostrophe joins only inside a word" {
+  expect keys("Don’t turn it anti-clockwise - 'ever'")
+    == ["don't", "turn", "it", "anti-clockwise", "ever"]
+  expect keys("de\u{ad}scale") == ["descale"]
+}
+
+test "each Chinese or Japanese character is a word" {
+  expect keys("按OK键3秒。") == ["按", "ok", "键", "#", "秒"]
+}
+
+test "the words are in order, and each one's span holds just that word" (text: Text) {
+  var end = 0
+  for word in split(text) {
+    expect end <= word.span.start < word.span.end
+    expect keys(text[word.span.start..word.span.end]) == [word.key]
+    end = word.span.end
+  }
+}
