@@ -1,0 +1,69 @@
+// The rule for which sentences a question spreads to.
+import ./distance { fewest_edits }
+import ./words { Span }
+
+// The keys of the words in the sentence that a question was asked about, and of those in its
+// phrase.
+pub data Pattern { sentence: List<Text>, phrase: List<Text> }
+
+pub fn Pattern.new(source: Str, phrase: Span) -> Pattern {
+  all = words.split(source)
+  Pattern {
+    sentence: all.map(word => word.key),
+    phrase: all.filter(word => phrase.covers(word.span)).map(word => word.key),
+  }
+}
+
+pub fn Pattern.reaches(self, other: [Text], limit: Int) -> Bool {
+  claim result
+    == (has_phrase(other, @phrase)
+      and fewest_edits(@sentence, other, @sentence.size, other.size) <= limit)
+
+  find_phrase(other, @phrase) is not none and distance.is_within(@sentence, other, limit)
+}
+
+pub spec fn has_phrase(sentence: [Text], phrase: [Text]) -> Bool {
+  any start in 0..=sentence.size - phrase.size { sentence[start..start + phrase.size] == phrase }
+}
+
+// Returns the position of the word at which the phrase first begins.
+pub fn find_phrase(sentence: [Text], phrase: [Text]) -> Size? {
+  claim (result is not none) == has_phrase(sentence, phrase)
+
+  for start in 0..=sentence.size - phrase.size {
+    if sentence[start..start + phrase.size] == phrase { return start }
+  }
+
+  none
+}
+
+// ## What must never happen
+
+// A translator never misses a question on a sentence with the very same words, whatever the limit.
+pub proof fn same_words_are_never_missed(pattern: Pattern, limit: Size) {
+  claim if has_phrase(pattern.sentence, pattern.phrase) { pattern.reaches(pattern.sentence, limit) }
+
+  size = pattern.sentence.size
+  no_edits_means_alike(pattern.sentence, pattern.sentence, size, size)
+}
+
+// An answer is never offered for a sentence that's longer or shorter by more than the limit. At a
+// limit of 0, it's never offered for one in which any word differs.
+pub proof fn strangers_are_never_reached(pattern: Pattern, other: [Text], limit: Size) {
+  claim if pattern.reaches(other, limit) { -limit <= other.size - pattern.sentence.size <= limit }
+  claim if pattern.reaches(other, 0) { other == pattern.sentence }
+
+  no_edits_means_alike(pattern.sentence, other, pattern.sentence.size, other.size)
+}
+
+proof fn no_edits_means_alike(from: [Text], to: [Text], i: Int, j: Int) {
+  require 0 <= i <= from.size and 0 <= j <= to.size
+  claim fewest_edits(from, to, i, j) >= max(i - j, j - i)
+  claim (fewest_edits(from, to, i, j) == 0) == (i == j and every k in 0..i { from[k] == to[k] })
+  decreases i + j
+
+  if i == 0 or j == 0 { return }
+  no_edits_means_alike(from, to, i - 1, j)
+  no_edits_means_alike(from, to, i, j - 1)
+  no_edits_means_alike(from, to, i - 1, j - 1)
+}
