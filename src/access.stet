@@ -1,9 +1,38 @@
-// Who may see and do what. Queries and mutations get their rows from here, and don't test the user
-// themselves. An export that takes `Staff` is only for managers.
-import server/backend { User }
+// Who may see and do what. Every query and mutation about a manual begins by getting a Pass here,
+// and doesn't test the user itself. An export that takes `Staff` is only for managers.
+import calls
+import server/backend { Staff, User }
 import ./roles { Role }
-import ./state { State }
+import ./state { Manual, State }
 
-pub fn manual_ids(db: State, user: User) -> List<Text> {
-  if user.role >= Role.manager.rank() { db.manuals.all().keys() } else { [] }
+// Shows that someone may open a manual. Only this module can make one.
+pub check Pass {
+  pub readonly manual_id: Text,
+  pub readonly manual: Manual,
+  pub readonly user_id: Text,
+  pub readonly is_manager: Bool,
+  pub readonly language: Text?,  // This is none for a manager who isn't on the team.
+}
+
+pub fn open(db: State, user: User, manual_id: Str) -> Pass {
+  claim succeeds
+    == (db.manuals.has(manual_id)
+      and (user.role >= Role.manager.rank() or db.team.has((manual_id, user.id))))
+
+  // A stranger gets the same answer whether or not the manual exists.
+  missing = calls.not_found("That manual has been deleted, or you aren't on its team.")
+  manual = db.manuals.get(manual_id) else fail missing
+  language = db.team.get((manual_id, user.id))
+  is_manager = user.role >= Role.manager.rank()
+  if language is none and not is_manager { fail missing }
+  Pass { manual_id, manual, user_id: user.id, is_manager, language }
+}
+
+pub fn manage(db: State, staff: Staff, manual_id: Str) -> Pass {
+  open(db, User.of_staff(staff), manual_id)
+}
+
+// A pass for each manual that the user may open, newest first.
+pub fn open_all(db: State, user: User) -> List<Pass> {
+  db.manuals.all().reversed().keys().filter_map(id => some(open(db, user, id)) catch _ { none })
 }

@@ -1,16 +1,32 @@
 // Starting a manual, and the list of them.
 import server/backend { Staff, Tx, User }
-import ./access
+import ./access { Pass }
 import ./state { Limit, Manual, State, Title }
 
 pub data Settings { title: Title, limit: Limit }
-pub data Overview { key id: Text, settings: Settings }
+
+// A manual as one person sees it. `language` is theirs, if they're on its team.
+pub data Overview { key id: Text, settings: Settings, may_manage: Bool, language: Text? }
+
+fn Settings.new(manual: Manual) -> Settings {
+  Settings { title: manual.title, limit: manual.limit }
+}
+
+fn Overview.new(pass: Pass) -> Overview {
+  Overview {
+    id: pass.manual_id,
+    settings: Settings(pass.manual),
+    may_manage: pass.is_manager,
+    language: pass.language,
+  }
+}
 
 export query list(user: User, db: State) -> List<Overview> {
-  access.manual_ids(db, user).reversed().filter_map(id => {
-    manual = try db.manuals.get(id)
-    Overview { id, settings: Settings { title: manual.title, limit: manual.limit } }
-  })
+  access.open_all(db, user).map(pass => Overview(pass))
+}
+
+export query overview(user: User, db: State, manual_id: Text) -> Overview {
+  Overview(access.open(db, user, manual_id))
 }
 
 export mutation create(_: Staff, edit db: State, edit tx: Tx, settings: Settings) -> Text {

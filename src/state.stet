@@ -12,6 +12,9 @@ pub type UserName = Text
 pub type Title = Text
   where not it.is_blank() and it.char_count() <= 100, "Enter a title of up to 100 characters."
 
+pub type Language = Text
+  where not it.is_blank() and it.char_count() <= 40, "Enter a language of up to 40 characters."
+
 pub type Limit = Int where 0 <= it <= 10, "Choose a limit from 0 to 10 words."
 
 // `limit` is how many words may be added, removed or changed in a sentence that a thread spreads
@@ -21,7 +24,8 @@ pub data Manual { title: Title, limit: Limit }
 pub type State {
   // By user id. Show these to others, and not email addresses.
   pub names: store.Table<Text, UserName> = store.Table(),
-  pub manuals: store.Table<Text, Manual> = store.Table(),  // by id
+  pub manuals: store.Table<Text, Manual> = store.Table(),         // by id
+  pub team: store.Table<(Text, Text), Language> = store.Table(),  // by manual and user
 }
 
 pub State is store.Tables
@@ -46,14 +50,15 @@ pub State is saved_state.Stored {
 
   // This runs after every change. If a rule is broken, nothing is saved.
   fn rules(before: State, after: State, edit tx: saved_state.Tx) {
-    State { names, manuals } = after
+    State { names, manuals, team } = after
     is_manager = tx.role >= Role.manager.rank()
 
     only_own_name = names.all_changes(before.names, (user_id, _, _) => user_id == tx.user_id)
     tx.guard_rule("only a manager can set someone else's name", only_own_name or is_manager)
 
     only_managers = manuals.all_changes(before.manuals, (_, _, _) => is_manager)
-    kept_managers = tx.keeps_rule("only a manager changes a manual", only_managers)
+      and team.all_changes(before.team, (_, _, _) => is_manager)
+    kept_managers = tx.keeps_rule("only a manager changes a manual or its team", only_managers)
     proved require kept_managers
   }
 }

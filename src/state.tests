@@ -4,6 +4,8 @@
 fn sample_state() -> State {
   var sample = State {}
   sample.manuals.insert("m", Manual { title: "Kettle", limit: 2 })
+  sample.team.insert(("m", "ann"), "German")
+  sample.team.insert(("m", "bo"), "Swedish")
   sample
 }
 
@@ -22,9 +24,11 @@ test "only a manager can set someone else's name" {
   expect not is_allowed("bo", db => db.names.put("ann", "Ann"))
 }
 
-test "only a manager changes a manual" {
+test "only a manager changes a manual or its team" {
   user = each("mia", "ann")
   expect is_allowed(user, db => db.manuals.put("m", Manual { title: "Kettle", limit: 9 }))
     == (user == "mia")
   expect is_allowed(user, db => db.manuals.remove("m")) == (user == "mia")
+  expect is_allowed(user, db => db.team.put(("m", "cy"), "Polish")) == (user == "mia")
+  expect is_allowed(user, db => db.team.remove(("m", "bo"))) == (user == "mia")
 }

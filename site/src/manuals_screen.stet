@@ -35,7 +35,9 @@ view ManualsScreen() at "/" in Shell {
 }
 
 view ManualCard(manual: Overview) {
-  <div class="card manual-card"><h2>{manual.settings.title}</h2></div>
+  <a class="card manual-card" href="/manuals/{manual.id}/team">
+    <h2>{manual.settings.title}</h2>
+  </a>
 }
 
 view NewManualDialog(on.close) {

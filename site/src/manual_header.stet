@@ -1,0 +1,27 @@
+// The top of each screen about one manual.
+import ../../src/manuals { Overview }
+
+pub type Section = team
+
+pub view ManualHeader(manual: Overview, section: Section) {
+  <title>{manual.settings.title}</title>
+  <div class="manual-header">
+    <hgroup>
+      <h1>{manual.settings.title}</h1>
+      <p>
+        if manual.language is some(language) { "You're translating into {language}. " }
+        {describe_limit(manual.settings.limit)}
+      </p>
+    </hgroup>
+    <nav aria-label="This manual">
+      <a href="/manuals/{manual.id}/team" aria-current={if section is :team { "page" }}>
+        "Team"
+      </a>
+    </nav>
+  </div>
+}
+
+fn describe_limit(limit: Int) -> Text {
+  if limit == 0 { return "Questions spread to sentences with the same words." }
+  "Questions spread to sentences that differ by up to {limit.with_noun("word", "words")}."
+}

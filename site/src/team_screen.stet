@@ -1,0 +1,102 @@
+// A manual's translators.
+import avatar { Avatar }
+import calls
+import icons { Icon }
+import text_search
+import extra/data_table
+import widgets/combobox
+import widgets/dialog
+import ../../src/manuals
+import ../../src/people
+import ../../src/team { Translator }
+import ./layout { Field, Shell }
+import ./manual_header { ManualHeader }
+
+view TeamScreen(manual_id: Text) at "/manuals/{manual_id}/team" in Shell {
+  live manual = await Server.manuals.overview(manual_id)
+  live members = await Server.team.list(manual_id)
+  live table = data_table.table(@members, it => it.id, columns(@manual.may_manage), is_paged: false)
+
+  <ManualHeader manual={@manual} section={:team}/>
+  <data_table.Table table={@table} label="Translators" empty="Nobody is on this team yet.">
+    view cell(member, field) {
+      match field {
+        "language" => <strong class="language">{member.language}</strong>
+        "name" => <span class="row"><Avatar name={member.name}/>{member.name}</span>
+        "actions" => <RemoveButton manual_id={manual_id} translator={member}/>
+        else => "{@table.cell_text(member, field)}"
+      }
+    }
+  </data_table.Table>
+  if @manual.may_manage {
+    <AddForm manual_id={manual_id} taken_ids={@members.map(it => it.id)}/>
+  }
+}
+
+fn columns(may_manage: Bool) -> List<data_table.Column> {
+  var shown: List<data_table.Column> = [
+    data_table.column("language", "Language"),
+    data_table.column("name", "Name"),
+  ]
+
+  if may_manage { shown.push(data_table.actions_column("Remove")) }
+  shown
+}
+
+view RemoveButton(manual_id: Text, translator: Translator) {
+  live decision = calls.deciding_on(translator)
+
+  <button
+    class="ghost icon small"
+    aria-label="Take {translator.name} off the team"
+    data-tip="Take off the team"
+    on.click={
+      is_sure = await dialog.confirm(
+        "Take {translator.name} off the team?",
+        detail: "Their confirmations will be removed. Their questions and replies will stay.",
+        accept: "Take off",
+        is_destructive: true,
+      )
+      if is_sure { await Server.team.remove(manual_id, @decision.seen) }
+    }
+  >
+    <Icon name={icons.user_minus}/>
+  </button>
+}
+
+view AddForm(manual_id: Text, taken_ids: List<Text>) {
+  var search = ""
+  live everyone = Server.people.list()
+  live options = @everyone.map(all => {
+    all
+      .filter(person => not person.is_disabled and not taken_ids.has(person.id))
+      .map(person => combobox.Option { value: person.id, label: "{person.name} ({person.email})" })
+      .filter(option => text_search.contains(option.label, @search))
+  })
+
+  <form
+    class="card short-form"
+    on.submit={
+      await Server.team.add(manual_id, form)
+      form.reset()
+    }
+  >
+    <h2>"Add a translator"</h2>
+    <div>
+      <label>
+        "Translator"
+        <combobox.SearchableSelect
+          name="person_id"
+          options={@options}
+          on.search={@search = value}
+          required
+        />
+      </label>
+    </div>
+    <Field label="Their language" name="language" required/>
+    <small class="muted">
+      "Someone with no account can be invited from " <a href="/people">"the list of people"</a> "."
+    </small>
+    <button class="primary">"Add to the team"</button>
+  </form>
+}

@@ -1,0 +1,51 @@
+// Who translates a manual, and into which language.
+import calls { Seen }
+import fields
+import server/backend { Staff, User }
+import ./access { Pass }
+import ./account
+import ./state { Language, State }
+
+pub data Translator { key id: Text, name: Text, language: Text }
+
+pub Translator is fields.Fields
+
+pub fn translators(db: State, pass: Pass) -> List<Translator> {
+  everyone = db.team.all().under(pass.manual_id).map(row => {
+    id = row.key().1
+    Translator { id, name: account.name_of(db, id), language: row.value() }
+  })
+
+  everyone.sorted_by(it => (it.language[..], it.name[..]))
+}
+
+export query list(user: User, db: State, manual_id: Text) -> List<Translator> {
+  translators(db, access.open(db, user, manual_id))
+}
+
+export mutation add(
+  staff: Staff,
+  edit db: State,
+  manual_id: Text,
+  person_id: Text,
+  language: Language,
+) {
+  _ = access.manage(db, staff, manual_id)
+  name = db.names.get(person_id) else fail calls.not_found("That person no longer has an account.")
+  if db.team.get((manual_id, person_id)) is some(theirs) {
+    fail calls.invalid("{name} is already on the team, for {theirs}.")
+  }
+
+  db.team.insert((manual_id, person_id), language)
+}
+
+export mutation remove(staff: Staff, edit db: State, manual_id: Text, seen: Seen<Translator>) {
+  pass = access.manage(db, staff, manual_id)
+  translator = translators(db, pass).first_where(it => it.id == seen.value.id) else return
+  seen.check_unchanged(translator)
+  take_off(edit db, manual_id, translator.id)
+}
+
+pub fn take_off(edit db: State, manual_id: Str, person_id: Str) {
+  db.team.remove((manual_id, person_id))
+}

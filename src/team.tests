@@ -1,0 +1,53 @@
+import test_tabs { css }
+import server/scenarios { becomes_true }
+import ./main { play }
+import ./office { Office }
+import ./people { invited }
+import ./manuals
+
+test "a translator sees a manual only while they're on its team" with scenarios, test_tabs {
+  play(() => {
+    (office, (cy, _)) = (Office(), invited("cy"))
+    expect cy.send(Server.manuals.list()).is_empty()
+    expect cy.send(Server.team.list(office.manual_id)) fails e and e.kind is :not_found
+
+    tab = office.open(office.mia, "/team")
+    tab.type("Translator", "cy")
+    tab.click("cy (cy@example.com)")
+    tab.type("Their language", "Polish")
+    tab.click("Add to the team")
+    expect tab.texts(css(".language")) == ["German", "Polish", "Swedish"]
+    cys = cy.open_tab("/")
+    expect cys.texts(css(".manual-card h2")) == ["Kettle"]
+
+    cys.visit("/manuals/{office.manual_id}/team")
+    expect not cys.is_visible("Add to the team") and not cys.is_visible("Take cy off the team")
+    tab.click("Take cy off the team")
+    tab.click("Take off")
+    refusal = "That manual has been deleted, or you aren't on its team."
+    expect becomes_true(15s, () => cys.is_visible(refusal))
+  })
+}
+
+test "only a manager changes the team, and nobody is on it twice" with scenarios {
+  play(() => {
+    Office { manual_id, mia, ann, .. } = Office()
+    bo = copy ann.send(Server.team.list(manual_id))[1]
+    expect ann.send(Server.team.remove(manual_id, Seen.of(bo))) fails e and e.kind is :forbidden
+    adding = Server.team.add(manual_id, bo.id, "Danish")
+    expect ann.send(adding) fails e and e.kind is :forbidden
+    expect mia.send(adding) fails e and e.message == "bo is already on the team, for Swedish."
+    expect mia.send(Server.team.add(manual_id, "nobody", "Danish")) fails e and e.kind is :not_found
+  })
+}
+
+test "withdrawing an invitation takes that person off their teams" with scenarios {
+  play(() => {
+    Office { manual_id, mia, .. } = Office()
+    mia.send(Server.people.invite("cy", "cy@example.com", :translator))
+    cy = copy (mia.send(Server.people.list()).first_where(it => it.is_invited) else never)
+    mia.send(Server.team.add(manual_id, cy.id, "Polish"))
+    mia.send(Server.people.withdraw(cy.id))
+    expect mia.send(Server.team.list(manual_id)).size == 2
+  })
+}
