@@ -5,11 +5,15 @@
 
 :root {
   --font-source: Charter, "Bitstream Charter", "Iowan Old Style", Georgia, "Noto Serif", serif;
+  --paper: light-dark(#fdfbf5, #201e1b);
   --font-heading: var(--font-source);
 }
 
 .me { display: flex; align-items: center; gap: .5rem; color: inherit; text-decoration: none }
 .short-form { max-width: 32rem }
+dialog.roomy { width: 44rem }
+footer > .first { margin-inline-end: auto }
+.paste { min-height: 12rem; max-height: 50vh; font-family: var(--font-source) }
 
 .lobby { max-width: 28rem; padding-top: 10vh }
 .masthead { display: grid; gap: .25rem; text-align: center }

@@ -2,8 +2,9 @@
 // and doesn't test the user itself. An export that takes `Staff` is only for managers.
 import calls
 import server/backend { Staff, User }
+import server/private_rows { Reader }
 import ./roles { Role }
-import ./state { Manual, State }
+import ./state { Manual, Sentence, State }
 
 // Shows that someone may open a manual. Only this module can make one.
 pub check Pass {
@@ -12,12 +13,14 @@ pub check Pass {
   pub readonly user_id: Text,
   pub readonly is_manager: Bool,
   pub readonly language: Text?,  // This is none for a manager who isn't on the team.
+  reader: Reader,
 }
 
 pub fn open(db: State, user: User, manual_id: Str) -> Pass {
   claim succeeds
     == (db.manuals.has(manual_id)
       and (user.role >= Role.manager.rank() or db.team.has((manual_id, user.id))))
+  claim if succeeds { result.reader.owner == manual_id }
 
   // A stranger gets the same answer whether or not the manual exists.
   missing = calls.not_found("That manual has been deleted, or you aren't on its team.")
@@ -25,7 +28,8 @@ pub fn open(db: State, user: User, manual_id: Str) -> Pass {
   language = db.team.get((manual_id, user.id))
   is_manager = user.role >= Role.manager.rank()
   if language is none and not is_manager { fail missing }
-  Pass { manual_id, manual, user_id: user.id, is_manager, language }
+  reader = private_rows.read_as(manual_id)
+  Pass { manual_id, manual, user_id: user.id, is_manager, language, reader }
 }
 
 pub fn manage(db: State, staff: Staff, manual_id: Str) -> Pass {
@@ -35,4 +39,10 @@ pub fn manage(db: State, staff: Staff, manual_id: Str) -> Pass {
 // A pass for each manual that the user may open, newest first.
 pub fn open_all(db: State, user: User) -> List<Pass> {
   db.manuals.all().reversed().keys().filter_map(id => some(open(db, user, id)) catch _ { none })
+}
+
+pub fn Pass.sentence(self, db: State, id: Str) -> Sentence {
+  missing = calls.not_found("That sentence has been deleted.")
+  stored = db.sentences.get((@manual_id, id)) else fail missing
+  stored.read(@reader) else fail missing
 }

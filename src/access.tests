@@ -6,6 +6,7 @@ import ./main { play }
 import ./manuals { Settings }
 import ./people { invited }
 import ./team
+import ./sentences
 
 // This fails if a user can see or change what's another's, or use what's only for staff. It finds
 // each export by itself.
@@ -32,6 +33,14 @@ test "only staff can tell what a member's email address is" with scenarios {
   })
 }
 
+const only_for_managers: List<Text> = [
+  "/_calls/people/*",
+  "/_calls/manuals/create",
+  "/_calls/team/add",
+  "/_calls/team/remove",
+  "/_calls/sentences/*",
+]
+
 // List what a lower role may use after `except`, so that a route that's added later is refused too.
 const only_for_admins = """
   /_calls/people/* except /_calls/people/list /_calls/people/invite /_calls/people/withdraw
@@ -47,12 +56,11 @@ fn set_up_users(name: Str) -> Customer {
     (invited("clerk-{name}", :manager), invited("left-{name}", :manager))
   manual_id = admin.send(Server.manuals.create(Settings { title: "{name}'s manual", limit: 2 }))
   for id in [user_id, copy leaver_id] { admin.send(Server.team.add(manual_id, id, "{name}ese")) }
+  _ = admin.send(Server.sentences.add(manual_id, none, "Feed the {name}.\nFeed the {name} now."))
   Customer {
     people: [user],
     staff: [copy admin, copy clerk],  // They may see every user's data.
-    staff_only: [
-      "/_calls/people/*", "/_calls/manuals/create", "/_calls/team/add", "/_calls/team/remove",
-    ],
+    staff_only: only_for_managers,
     refused: [(signed_out, "/_calls/account/my_name"), (clerk, only_for_admins)],
     leavers: [(leaver, admin.new_call(Server.people.set_disabled(leaver_id, true)))],
   }

@@ -3,7 +3,20 @@ import test_tabs { BrowserTab }
 import server/scenarios { TestClient }
 import ./manuals { Settings }
 import ./people { invited }
+import ./reader { Entry }
 import ./team
+import ./sentences
+
+// Measured from sentence 2, sentence 3 differs only in a number, 4 by two words, and 6 by three.
+// Sentence 5 differs by one, but that's the word "pump".
+const kettle = """
+  # Before first use
+  Prime the pump for 10 seconds.
+  Prime the pump for 2.5 seconds.
+  Then prime the pump for 3 minutes.
+  Prime the lid for 10 seconds.
+  Prime the pump.
+  """
 
 // Mia manages the manual, which Ann puts into German and Bo into Swedish.
 pub data Office { manual_id: Text, mia: TestClient, ann: TestClient, bo: TestClient }
@@ -14,10 +27,19 @@ pub fn Office.new() -> Office {
   manual_id = mia.send(Server.manuals.create(Settings { title: "Kettle", limit: 2 }))
   mia.send(Server.team.add(manual_id, bo_id, "Swedish"))
   mia.send(Server.team.add(manual_id, ann_id, "German"))
+  _ = mia.send(Server.sentences.add(manual_id, none, kettle))
   Office { manual_id, mia, ann, bo }
 }
 
 pub fn Office.open(self, person: TestClient, screen: Str = "") -> BrowserTab {
   address: Text = "/manuals/{@manual_id}{screen}"
   person.open_tab(address)
+}
+
+pub fn Office.add_sentences(self, text: Str) {
+  _ = @mia.send(Server.sentences.add(@manual_id, none, text))
+}
+
+pub fn Office.entries(self, person: TestClient) -> List<Entry> {
+  person.send(Server.reader.page(@manual_id, "", 1)).entries
 }

@@ -5,7 +5,9 @@ import ./account
 import ./account_mail
 import ./manuals
 import ./people
+import ./reader
 import ./reset
+import ./sentences
 import ./state { database }
 import ./team
 
@@ -21,7 +23,9 @@ pub fn add(edit router: backend.Router) {
   account.add_routes(edit router)
   manuals.add_routes(edit router)
   people.add_routes(edit router)
+  reader.add_routes(edit router)
   reset.add_routes(edit router)
+  sentences.add_routes(edit router)
   team.add_routes(edit router)
   backend.add_sign_out(edit router, database)
   router.background(() => account_mail.send_codes(database))

@@ -1,6 +1,7 @@
 // What the server saves, and the rules that it follows. Rows are held in memory, and each change is
 // synced to a log on disk before the reply is sent.
 import server/members
+import server/private_rows { Private }
 import server/saved_state
 import server/store
 import ./roles { Role }
@@ -15,17 +16,32 @@ pub type Title = Text
 pub type Language = Text
   where not it.is_blank() and it.char_count() <= 40, "Enter a language of up to 40 characters."
 
+pub type SentenceText = Text
+  where not it.is_blank() and it.char_count() <= 500, "Enter a sentence of up to 500 characters."
+
 pub type Limit = Int where 0 <= it <= 10, "Choose a limit from 0 to 10 words."
 
-// `limit` is how many words may be added, removed or changed in a sentence that a thread spreads
-// to.
-pub data Manual { title: Title, limit: Limit }
+pub const max_sentences = 2_000
 
+pub data Manual {
+  title: Title,
+  limit: Limit,              // how many words may differ in a sentence that a thread spreads to
+  outline: List<Text> = [],  // the sentences' ids, in reading order
+}
+
+// `revision` goes up whenever the text changes.
+pub data Sentence { text: SentenceText, is_heading: Bool, revision: Int = 1 }
+
+// A manual may describe a product that isn't out yet, so its text is private. The owner of such a
+// row is the manual.
 pub type State {
   // By user id. Show these to others, and not email addresses.
   pub names: store.Table<Text, UserName> = store.Table(),
   pub manuals: store.Table<Text, Manual> = store.Table(),         // by id
   pub team: store.Table<(Text, Text), Language> = store.Table(),  // by manual and user
+
+  // By manual and id.
+  pub sentences: store.Table<(Text, Text), Private<Sentence>> = store.Table(),
 }
 
 pub State is store.Tables
@@ -50,7 +66,7 @@ pub State is saved_state.Stored {
 
   // This runs after every change. If a rule is broken, nothing is saved.
   fn rules(before: State, after: State, edit tx: saved_state.Tx) {
-    State { names, manuals, team } = after
+    State { names, manuals, team, sentences } = after
     is_manager = tx.role >= Role.manager.rank()
 
     only_own_name = names.all_changes(before.names, (user_id, _, _) => user_id == tx.user_id)
@@ -58,7 +74,9 @@ pub State is saved_state.Stored {
 
     only_managers = manuals.all_changes(before.manuals, (_, _, _) => is_manager)
       and team.all_changes(before.team, (_, _, _) => is_manager)
-    kept_managers = tx.keeps_rule("only a manager changes a manual or its team", only_managers)
+      and sentences.all_changes(before.sentences, (_, _, _) => is_manager)
+    kept_managers =
+      tx.keeps_rule("only a manager changes a manual, its team or its sentences", only_managers)
     proved require kept_managers
   }
 }

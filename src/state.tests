@@ -6,7 +6,12 @@ fn sample_state() -> State {
   sample.manuals.insert("m", Manual { title: "Kettle", limit: 2 })
   sample.team.insert(("m", "ann"), "German")
   sample.team.insert(("m", "bo"), "Swedish")
+  sample.sentences.insert(("m", "s"), sentence_row("Prime it.", 2))
   sample
+}
+
+fn sentence_row(text: SentenceText, revision: Int) -> Private<Sentence> {
+  Private("m", Sentence { text, is_heading: false, revision })
 }
 
 // Mia is the only manager.
@@ -24,11 +29,13 @@ test "only a manager can set someone else's name" {
   expect not is_allowed("bo", db => db.names.put("ann", "Ann"))
 }
 
-test "only a manager changes a manual or its team" {
+test "only a manager changes a manual, its team or its sentences" {
   user = each("mia", "ann")
   expect is_allowed(user, db => db.manuals.put("m", Manual { title: "Kettle", limit: 9 }))
     == (user == "mia")
   expect is_allowed(user, db => db.manuals.remove("m")) == (user == "mia")
   expect is_allowed(user, db => db.team.put(("m", "cy"), "Polish")) == (user == "mia")
   expect is_allowed(user, db => db.team.remove(("m", "bo"))) == (user == "mia")
+  expect is_allowed(user, db => db.sentences.put(("m", "s"), sentence_row("Fill it.", 3)))
+    == (user == "mia")
 }

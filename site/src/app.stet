@@ -6,6 +6,7 @@ import ./layout { Lobby }
 import ./account_screen
 import ./manuals_screen
 import ./people_screen
+import ./reader_screen
 import ./reset_screens
 import ./sign_in { SignInForm }
 import ./team_screen

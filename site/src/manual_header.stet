@@ -1,7 +1,7 @@
 // The top of each screen about one manual.
 import ../../src/manuals { Overview }
 
-pub type Section = team
+pub type Section = text | team
 
 pub view ManualHeader(manual: Overview, section: Section) {
   <title>{manual.settings.title}</title>
@@ -14,6 +14,9 @@ pub view ManualHeader(manual: Overview, section: Section) {
       </p>
     </hgroup>
     <nav aria-label="This manual">
+      <a href="/manuals/{manual.id}" aria-current={if section is :text { "page" }}>
+        "Text"
+      </a>
       <a href="/manuals/{manual.id}/team" aria-current={if section is :team { "page" }}>
         "Team"
       </a>

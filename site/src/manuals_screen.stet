@@ -1,5 +1,6 @@
 // The first screen lists the manuals that someone works on.
 import icons { Icon }
+import router
 import widgets/dialog
 import ../../src/account
 import ../../src/manuals { Overview }
@@ -35,7 +36,7 @@ view ManualsScreen() at "/" in Shell {
 }
 
 view ManualCard(manual: Overview) {
-  <a class="card manual-card" href="/manuals/{manual.id}/team">
+  <a class="card manual-card" href="/manuals/{manual.id}">
     <h2>{manual.settings.title}</h2>
   </a>
 }
@@ -44,8 +45,8 @@ view NewManualDialog(on.close) {
   <dialog.Dialog aria-label="Start a manual" on.close={on.close()}>
     <form
       on.submit={
-        _ = await Server.manuals.create(form)
-        on.close()
+        id = await Server.manuals.create(form)
+        router.push("/manuals/{id}")
       }
     >
       <h2>"Start a manual"</h2>

@@ -74,6 +74,7 @@ view AddForm(manual_id: Text, taken_ids: List<Text>) {
       .filter(option => text_search.contains(option.label, @search))
   })
 
+  // allow(unchecked-edit): This only adds someone, and the server refuses if they're on the team.
   <form
     class="card short-form"
     on.submit={

@@ -1,0 +1,83 @@
+// A manual's source sentences, which a manager enters.
+import calls
+import unicode
+import server/backend { Staff, Tx }
+import server/private_rows { Private }
+import ./access { Pass }
+import ./state { Manual, max_sentences, Sentence, SentenceText, State }
+
+// A sentence as the page gets it. `number` is its place in the manual, from 1.
+pub data Line { key id: Text, number: Int, text: Text, is_heading: Bool, revision: Int }
+
+pub fn lines(db: State, pass: Pass) -> List<Line> {
+  var all = List<Line>()
+  for position, id in pass.manual.outline {
+    Sentence { text, is_heading, revision } = pass.sentence(db, id)
+    all.push(Line { id, number: position + 1, text, is_heading, revision })
+  }
+
+  all
+}
+
+// Adds a sentence for each line, after `after_id` or else at the end, and returns how many.
+export mutation add(
+  staff: Staff,
+  edit db: State,
+  edit tx: Tx,
+  manual_id: Text,
+  after_id: Text?,
+  text: Text,
+) -> Int {
+  var manual = copy access.manage(db, staff, manual_id).manual
+  added = parse(text)
+  room = max_sentences - manual.outline.size
+  if added.size > room {
+    fail calls.invalid(
+      "This manual has room for {room.with_commas()} more sentences.",
+      field: "text",
+    )
+  }
+
+  start = position_after(manual, after_id)
+  for offset, sentence in added {
+    id = tx.new_id()
+    db.sentences.insert((manual_id, id), Private(manual_id, sentence))
+    manual.outline.insert(start + offset, id)
+  }
+
+  db.manuals.put(manual_id, manual)
+  added.size
+}
+
+fn position_after(manual: Manual, after_id: Text?) -> Size {
+  id = after_id else return manual.outline.size
+  (manual.outline.find(id) else fail calls.not_found("That sentence has been deleted.")) + 1
+}
+
+// Blank lines are skipped, and one that begins with # and a space is a heading, as in Markdown.
+fn parse(text: Str) -> List<Sentence> {
+  var parsed = List<Sentence>()
+  for index, untrimmed in text.lines() {
+    line = unicode.trim(untrimmed)
+    if line.is_empty() { continue }
+
+    heading = heading_in(line)
+    wording = SentenceText.of(Text(heading else line)) else {
+      message: Text = "Line {index + 1} has over 500 characters. Put each sentence on its own line."
+      fail calls.invalid(message, field: "text")
+    }
+
+    parsed.push(Sentence { text: wording, is_heading: heading is not none })
+  }
+
+  if parsed.is_empty() {
+    fail calls.invalid("Enter at least one sentence.", field: "text")
+  }
+
+  parsed
+}
+
+fn heading_in(line: Str) -> Str? {
+  (marker, rest) = line.cut(' ')
+  if marker.bytes.all(byte => byte == '#') { unicode.trim(try rest) } else { none }
+}

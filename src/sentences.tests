@@ -1,0 +1,48 @@
+import test_tabs { css }
+import server/scenarios
+import ./main { play }
+import ./office { Office }
+
+test "each line is a sentence or a heading" {
+  parsed = parse("\u{feff}# Care\r\n\r\n  Rinse it. \n## Filter\n#2 screwdriver\n#\n\u{a0}")
+  expect parsed.map(it => it.text) == ["Care", "Rinse it.", "Filter", "#2 screwdriver", "#"]
+  expect parsed.map(it => it.is_heading) == [true, false, true, false, false]
+}
+
+test "a manager pastes sentences, and puts more between them from a file"
+    with scenarios, test_tabs {
+  play(() => {
+    tab = Office().mia.open_tab("/")
+    tab.click("New manual")
+    tab.type("Title", "Toaster")
+    tab.click("Create manual")
+    expect tab.is_visible("This manual has no sentences yet.")
+    tab.click("Add sentences")
+    tab.type("Sentences", "# Toasting\nPlug it in.\nWait.")
+    tab.click("Add to the manual")
+
+    tab.click("More for sentence 2")
+    tab.click("Add sentences below")
+    tab.add_file("more.txt", "text/plain", "Add bread.\nPush the lever.")
+    tab.type(css("input[type=file]"), "more.txt")
+    tab.click("Add to the manual")
+    expect tab.texts(css(".sentence"))
+      == ["Toasting", "Plug it in.", "Add bread.", "Push the lever.", "Wait."]
+    expect tab.texts(css("h2.sentence")) == ["Toasting"]
+  })
+}
+
+test "a paste with a mistake in it adds nothing, and nor can a translator" with scenarios {
+  play(() => {
+    office = Office()
+    (person, text, refusal) = each(
+      (copy office.mia, Text(" \n"), "Enter at least one sentence."),
+      (copy office.mia, "Fine.\n\n{"x".repeat(501)}", "Line 3 has over 500 characters."),
+      (copy office.mia, "Wait.\n".repeat(1_995), "This manual has room for 1,994 more sentences."),
+      (copy office.ann, Text("Fine."), "You don't have permission to do that."),
+    )
+    expect person.send(Server.sentences.add(office.manual_id, none, text)) fails e
+      and e.message.contains(refusal)
+    expect office.entries(office.mia).size == 6
+  })
+}
