@@ -34,7 +34,7 @@ Answers:
 - Case and punctuation don't count as differences. A hyphen or an apostrophe inside a word is part
   of it. Each Chinese or Japanese character counts as a word.
 - A phrase is one or more whole words in a row, so "lock" isn't found in "unlock".
-- 7, 2.5, 1,200, 3/4, 5-10 and ½ are each one number. Numbers inside words are alike too, as in M8
+- 7, -2.5, 1,200, 3/4, 5-10 and ½ are each one number. Numbers inside words are alike too, as in M8
   and M10. A number that differs is still marked, though it isn't counted.
 - The limit is 0 to 10 words, and each manual has its own. A new limit applies to every thread at once.
 - Sentences are compared with the wording that the question was asked about, and never with another

@@ -4,12 +4,15 @@ import unicode
 // A part of a text, in bytes.
 pub data Span { start: Size, end: Size }
 
+pub fn Span.of(self, text: Str) -> Text { Text(text[@start..@end]) }
 pub fn Span.covers(self, other: Span) -> Bool { @start <= other.start and other.end <= @end }
 
 // Two words are alike if they have the same key.
 pub data Word { span: Span, key: Text }
 
-// A digit or a letter is part of a word. So is a `bridge` inside a number, as in 2.5, and a
+pub fn Word.has_number(self) -> Bool { @key.has('#') }
+
+// A digit or a letter is part of a word. So is a `bridge` in a number, as in -2.5, and a
 // `joiner` inside any word, as in don't. An ideograph is a word by itself, since its script has no
 // spaces.
 type CharKind = digit | letter | bridge | joiner | ideograph | gap
@@ -49,9 +52,11 @@ fn extend_key(edit key: Text, char: Char, kind: CharKind) {
 
 fn kind_in_context(chars: [Char], i: Size) -> CharKind {
   kind = kind_alone(chars[i])
-  if kind is not :gap or i == 0 or i + 1 == chars.size { return kind }
+  if kind is not :gap or i + 1 == chars.size { return kind }
 
-  match (kind_alone(chars[i - 1]), kind_alone(chars[i + 1])) {
+  previous = if i == 0 { CharKind.gap } else { kind_alone(chars[i - 1]) }
+  match (previous, kind_alone(chars[i + 1])) {
+    (:gap | :ideograph, :digit) if chars[i] is '-' | '−' | '–' | '+' | '±' => :bridge
     (:digit, :digit) if is_number_separator(chars[i]) => :bridge
     (:digit | :letter, :digit | :letter) if joiner_key(chars[i]) is not none => :joiner
     else => :gap

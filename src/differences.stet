@@ -1,0 +1,88 @@
+// Marks how a sentence differs from the one that a question was asked about.
+import unicode
+import ./distance { Step }
+import ./spread
+import ./words { Span, Word }
+
+// A number that differs doesn't count toward the limit, but a translator still has to notice it. A
+// spacer sets a word that was put back apart from its neighbor.
+pub type Mark = same | removed | added | old_number | new_number | spacer
+
+pub data Piece { text: Text, mark: Mark }
+
+pub data Comparison {
+  pieces: List<Piece> = [],  // the sentence, with the words that it lacks put back in
+  edits: Int = 0,
+  changed_numbers: Int = 0,
+  phrase: Span? = none,  // where the phrase is in the sentence
+}
+
+pub fn compare(source: Str, phrase: Span, sentence: Str) -> Comparison {
+  (from, to) = (words.split(source), words.split(sentence))
+  steps = distance.steps(from.map(word => word.key), to.map(word => word.key))
+  var comparison = Comparison { phrase: locate(phrase, from, to, steps) }, done: Size = 0
+  for step in steps {
+    if step is :kept(_, j) | :changed(_, j) | :added(j) {
+      comparison.add(sentence[done..to[j].span.start], :same)
+      done = to[j].span.end
+    }
+
+    match step {
+      :kept(i, j) => comparison.keep(from[i].span.of(source), to[j].span.of(sentence), to[j])
+      :changed(i, j) => comparison.change(from[i].span.of(source), to[j].span.of(sentence))
+      :added(j) => comparison.add(to[j].span.of(sentence), :added)
+      :removed(i) => comparison.remove(from[i].span.of(source), is_at_start: done == 0)
+    }
+
+    if step is not :kept(_, _) { comparison.edits += 1 }
+  }
+
+  comparison.add(sentence[done..], :same)
+  comparison
+}
+
+fn Comparison.keep(edit self, was: Str, now: Str, word: Word) {
+  if not word.has_number() or unicode.equals_no_case(was, now) { return @add(now, :same) }
+  @add(was, :old_number)
+  @add(" ", :spacer)
+  @add(now, :new_number)
+  @changed_numbers += 1
+}
+
+fn Comparison.change(edit self, was: Str, now: Str) {
+  @add(was, :removed)
+  @add(" ", :spacer)
+  @add(now, :added)
+}
+
+fn Comparison.remove(edit self, was: Str, is_at_start: Bool) {
+  if not is_at_start { @add(" ", :spacer) }
+  @add(was, :removed)
+  if is_at_start { @add(" ", :spacer) }
+}
+
+fn Comparison.add(edit self, text: Str, mark: Mark) {
+  if text.is_empty() { return }
+  if @pieces.last()?.mark == mark {
+    @pieces[@pieces.size - 1].text.add(text)
+  } else {
+    @pieces.push(Piece { text, mark })
+  }
+}
+
+// If the sentence has the phrase twice, this prefers the one that lines up with the question's.
+fn locate(phrase: Span, from: [Word], to: [Word], steps: [Step]) -> Span? {
+  wanted = from.filter(word => phrase.covers(word.span)).map(word => word.key)
+  if wanted.is_empty() { return none }
+
+  keys = to.map(word => word.key)
+  var start = try spread.find_phrase(keys, wanted)
+  for step in steps {
+    :kept(i, j) = step else continue
+    if from[i].span.start == phrase.start and spread.find_phrase(keys[j..], wanted) == 0 {
+      start = j
+    }
+  }
+
+  Span { start: to[start].span.start, end: to[start + wanted.size - 1].span.end }
+}

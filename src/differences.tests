@@ -1,0 +1,45 @@
+import ./spread { span_of }
+
+fn marked(source: Str, sentence: Str) -> Text {
+  pieces = compare(source, span_of(source, "pump"), sentence).pieces
+  pieces
+    .map(piece => match piece.mark {
+      :same | :spacer => "{piece.text}"
+      :removed => "[-{piece.text}]"
+      :added => "[+{piece.text}]"
+      :old_number => "(-{piece.text})"
+      :new_number => "(+{piece.text})"
+    })
+    .join("")
+}
+
+test "added, removed and changed words are marked in place" {
+  source = "Now prime the pump slowly."
+  expect marked(source, "NOW, prime the pump slowly!") == "NOW, prime the pump slowly!"
+  expect marked(source, "Prime the pump.") == "[-Now] Prime the pump [-slowly]."
+  expect marked(source, "Now prime the big pump gently.")
+    == "Now prime the [+big] pump [-slowly] [+gently]."
+}
+
+test "a number that differs is marked, but isn't an edit" {
+  (source, sentence) = ("Run pump 1 for 10 s.", "Run pump 1 for 2.5 min.")
+  expect marked(source, sentence) == "Run pump 1 for (-10) (+2.5) [-s] [+min]."
+  comparison = compare(source, span_of(source, "pump"), sentence)
+  expect comparison.edits == 1 and comparison.changed_numbers == 1
+}
+
+test "a minus sign is part of its number" {
+  expect marked("Keep the pump at 18 °C.", "Keep the pump at -18 °C.")
+    == "Keep the pump at (-18) (+-18) °C."
+}
+
+test "of a phrase that comes twice, the one that was asked about is found" {
+  (source, sentence) = ("Lock the door with the lock.", "Now lock the door with a lock.")
+  expect compare(source, span_of(source, "lock"), sentence).phrase == span_of(sentence, "lock")
+}
+
+test "the marks never alter the sentence" (source: Text, sentence: Text) {
+  pieces = compare(source, Span { start: 0, end: source.size }, sentence).pieces
+  own = pieces.filter(piece => piece.mark is :same | :added | :new_number)
+  expect own.map(piece => piece.text).join("") == sentence
+}
