@@ -4,7 +4,7 @@ import calls
 import server/backend { Staff, User }
 import server/private_rows { Reader }
 import ./roles { Role }
-import ./state { Manual, Sentence, State }
+import ./state { Manual, Sentence, State, Thread }
 
 // Shows that someone may open a manual. Only this module can make one.
 pub check Pass {
@@ -45,4 +45,14 @@ pub fn Pass.sentence(self, db: State, id: Str) -> Sentence {
   missing = calls.not_found("That sentence has been deleted.")
   stored = db.sentences.get((@manual_id, id)) else fail missing
   stored.read(@reader) else fail missing
+}
+
+// The manual's threads by id, oldest first.
+pub fn Pass.threads(self, db: State) -> Map<Text, Thread> {
+  var found = Map<Text, Thread>()
+  for row in db.threads.all().under(@manual_id) {
+    if row.value().read(@reader) is some(thread) { found[row.key().1] = thread }
+  }
+
+  found
 }

@@ -4,6 +4,7 @@ import server/two_worlds
 import ./account { joined, signed_in }
 import ./main { play }
 import ./manuals { Settings }
+import ./office { Office }
 import ./people { invited }
 import ./team
 import ./sentences
@@ -56,7 +57,10 @@ fn set_up_users(name: Str) -> Customer {
     (invited("clerk-{name}", :manager), invited("left-{name}", :manager))
   manual_id = admin.send(Server.manuals.create(Settings { title: "{name}'s manual", limit: 2 }))
   for id in [user_id, copy leaver_id] { admin.send(Server.team.add(manual_id, id, "{name}ese")) }
-  _ = admin.send(Server.sentences.add(manual_id, none, "Feed the {name}.\nFeed the {name} now."))
+  office = Office { manual_id, mia: admin, ann: user, bo: leaver }
+  office.add_sentences("Feed the {name}.")
+  _ = admin.send(Server.sentences.add(manual_id, office.line(1).id, "Feed the {name} now."))
+  _ = office.ask(user, 1, "feed", "Which {name}?")
   Customer {
     people: [user],
     staff: [copy admin, copy clerk],  // They may see every user's data.

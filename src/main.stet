@@ -17,8 +17,8 @@ import ./people
 import ./routes
 import ./state { database }
 
-// Nothing can look inside a manual's private rows without a Pass from access.open.
-claim never uses private_rows.read_as except [access.open]
+// No query or mutation can look inside a manual's private rows without a Pass from access.open.
+claim never uses private_rows.read_as except [access.open, state.State.rules]
 
 fn main() {
   system.private_file_modes()  // so that this machine's other users can't read what it saves

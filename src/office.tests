@@ -1,11 +1,15 @@
 // The people and the manual that most scenes begin with.
+import calls { Seen }
 import test_tabs { BrowserTab }
 import server/scenarios { TestClient }
+import ./asking { Selection }
 import ./manuals { Settings }
 import ./people { invited }
 import ./reader { Entry }
 import ./team
-import ./sentences
+import ./sentences { Line }
+import ./spread
+import ./words
 
 // Measured from sentence 2, sentence 3 differs only in a number, 4 by two words, and 6 by three.
 // Sentence 5 differs by one, but that's the word "pump".
@@ -42,4 +46,27 @@ pub fn Office.add_sentences(self, text: Str) {
 
 pub fn Office.entries(self, person: TestClient) -> List<Entry> {
   person.send(Server.reader.page(@manual_id, "", 1)).entries
+}
+
+pub fn Office.line(self, number: Int) -> Line { copy @entries(@mia)[number - 1].line }
+
+// The numbers of the sentences on which this person sees the thread.
+pub fn Office.numbers_with(self, person: TestClient, thread_id: Str) -> List<Int> {
+  @entries(person)
+    .filter(entry => entry.notes.any(note => note.thread.id == thread_id))
+    .map(entry => entry.line.number)
+}
+
+// Asks about a phrase in the sentence with this number, and returns the thread's id.
+pub fn Office.ask(
+  self,
+  person: TestClient,
+  number: Int,
+  phrase: Str,
+  text: Str = "Which one?",
+) -> Text {
+  (line, wanted) = (@line(number), words.keys(phrase))
+  first = spread.find_phrase(words.keys(line.text), wanted) else panic("it isn't in the sentence")
+  selection = Selection { first, last: first + wanted.size - 1 }
+  person.send(Server.asking.ask(@manual_id, line.id, Seen.of(line.text), selection, text))
 }

@@ -3,6 +3,7 @@ import server/backend
 import server/http
 import ./account
 import ./account_mail
+import ./asking
 import ./manuals
 import ./people
 import ./reader
@@ -21,6 +22,7 @@ pub fn config() -> http.Config {
 // A file's add_routes serves its queries and mutations.
 pub fn add(edit router: backend.Router) {
   account.add_routes(edit router)
+  asking.add_routes(edit router)
   manuals.add_routes(edit router)
   people.add_routes(edit router)
   reader.add_routes(edit router)

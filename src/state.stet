@@ -5,6 +5,8 @@ import server/private_rows { Private }
 import server/saved_state
 import server/store
 import ./roles { Role }
+import ./row_rules
+import ./words { Span }
 
 // A form shows the message that follows each `where`.
 pub type UserName = Text
@@ -19,9 +21,13 @@ pub type Language = Text
 pub type SentenceText = Text
   where not it.is_blank() and it.char_count() <= 500, "Enter a sentence of up to 500 characters."
 
+pub type PostText = Text
+  where not it.is_blank() and it.char_count() <= 1_000, "Write from 1 to 1,000 characters."
+
 pub type Limit = Int where 0 <= it <= 10, "Choose a limit from 0 to 10 words."
 
 pub const max_sentences = 2_000
+pub const max_threads = 500
 
 pub data Manual {
   title: Title,
@@ -31,6 +37,13 @@ pub data Manual {
 
 // `revision` goes up whenever the text changes.
 pub data Sentence { text: SentenceText, is_heading: Bool, revision: Int = 1 }
+
+pub data Post { text: PostText, author_id: Text, at: Moment }
+
+// `source` is the sentence as it read when the question was asked, and `phrase` is a part of that.
+pub data Question { sentence_id: Text, source: SentenceText, phrase: Span, post: Post }
+
+pub data Thread { question: Question }
 
 // A manual may describe a product that isn't out yet, so its text is private. The owner of such a
 // row is the manual.
@@ -42,9 +55,14 @@ pub type State {
 
   // By manual and id.
   pub sentences: store.Table<(Text, Text), Private<Sentence>> = store.Table(),
+  pub threads: store.Table<(Text, Text), Private<Thread>> = store.Table(),
 }
 
 pub State is store.Tables
+
+pub fn State.put_thread(edit self, manual_id: Str, id: Str, take thread: Thread) {
+  @threads.put((manual_id, id), Private(manual_id, thread))
+}
 
 pub const database = saved_state.Database<State>.new()
 
@@ -66,7 +84,7 @@ pub State is saved_state.Stored {
 
   // This runs after every change. If a rule is broken, nothing is saved.
   fn rules(before: State, after: State, edit tx: saved_state.Tx) {
-    State { names, manuals, team, sentences } = after
+    State { names, manuals, team, sentences, threads } = after
     is_manager = tx.role >= Role.manager.rank()
 
     only_own_name = names.all_changes(before.names, (user_id, _, _) => user_id == tx.user_id)
@@ -78,5 +96,20 @@ pub State is saved_state.Stored {
     kept_managers =
       tx.keeps_rule("only a manager changes a manual, its team or its sentences", only_managers)
     proved require kept_managers
+
+    only_team = threads.all_changes(before.threads, (key, _, _) => {
+      is_manager or team.has((key.0, tx.user_id))
+    })
+
+    kept_team = tx.keeps_rule("only its team and the managers write in a manual", only_team)
+    proved require kept_team
+
+    questions_stand = threads.all_changes(before.threads, (_, was, now) => {
+      row_rules.question_stands(was, now, tx.user_id)
+    })
+
+    kept_questions =
+      tx.keeps_rule("a question is its asker's own, and is never reworded", questions_stand)
+    proved require kept_questions
   }
 }

@@ -7,7 +7,19 @@ fn sample_state() -> State {
   sample.team.insert(("m", "ann"), "German")
   sample.team.insert(("m", "bo"), "Swedish")
   sample.sentences.insert(("m", "s"), sentence_row("Prime it.", 2))
+  sample.put_thread("m", "t", asked_by("ann"))
   sample
+}
+
+fn post_by(author_id: Str, text: PostText = "Which?") -> Post {
+  Post { text, author_id, at: Moment.epoch() }
+}
+
+fn asked_by(user_id: Str) -> Thread {
+  phrase = Span { start: 0, end: 5 }
+  Thread {
+    question: Question { sentence_id: "s", source: "Prime it.", phrase, post: post_by(user_id) },
+  }
 }
 
 fn sentence_row(text: SentenceText, revision: Int) -> Private<Sentence> {
@@ -24,6 +36,12 @@ fn is_allowed(user_id: Str, make_edit: fn(edit State)) -> Bool {
   tx.broken_rule is none
 }
 
+fn may_edit_thread(user_id: Str, make_edit: fn(edit Thread)) -> Bool {
+  var thread = asked_by("ann")
+  make_edit(edit thread)
+  is_allowed(user_id, db => db.put_thread("m", "t", thread))
+}
+
 test "only a manager can set someone else's name" {
   expect is_allowed(each("ann", "mia"), db => db.names.put("ann", "Ann"))
   expect not is_allowed("bo", db => db.names.put("ann", "Ann"))
@@ -38,4 +56,16 @@ test "only a manager changes a manual, its team or its sentences" {
   expect is_allowed(user, db => db.team.remove(("m", "bo"))) == (user == "mia")
   expect is_allowed(user, db => db.sentences.put(("m", "s"), sentence_row("Fill it.", 3)))
     == (user == "mia")
+}
+
+test "only its team and the managers write in a manual" {
+  user = each("bo", "mia", "mal")
+  expect is_allowed(user, db => db.put_thread("m", "new", asked_by(user))) == (user != "mal")
+}
+
+test "a question is its asker's own, and is never reworded" {
+  user = each("ann", "mia")
+  expect not is_allowed(user, db => db.put_thread("m", "new", asked_by("bo")))
+  expect not may_edit_thread(user, thread => { thread.question.post.text = "Why?" })
+  expect not may_edit_thread(user, thread => { thread.question.phrase.end = 8 })
 }

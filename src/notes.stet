@@ -1,0 +1,38 @@
+// What the page is told about a thread, and about its place on one sentence.
+import ./access { Pass }
+import ./account
+import ./differences { Comparison }
+import ./sentences { Line }
+import ./state { Post, State, Thread }
+
+pub data SignedPost { text: Text, author: Text, language: Text?, at: Moment }
+
+pub fn SignedPost.new(db: State, pass: Pass, post: Post) -> SignedPost {
+  SignedPost {
+    text: post.text,
+    author: account.name_of(db, post.author_id),
+    language: db.team.get((pass.manual_id, post.author_id)),
+    at: post.at,
+  }
+}
+
+pub data Summary { id: Text, phrase: Text, question: SignedPost }
+
+pub fn Summary.new(db: State, pass: Pass, id: Str, thread: Thread) -> Summary {
+  Summary {
+    id,
+    phrase: thread.question.phrase.of(thread.question.source),
+    question: SignedPost(db, pass, thread.question.post),
+  }
+}
+
+// A thread on one sentence.
+pub data Place { was_asked_here: Bool, comparison: Comparison }
+
+pub fn Place.new(thread: Thread, line: Line) -> Place {
+  question = thread.question
+  Place {
+    was_asked_here: question.sentence_id == line.id,
+    comparison: differences.compare(question.source, question.phrase, line.text),
+  }
+}
