@@ -6,8 +6,23 @@
 :root {
   --font-source: Charter, "Bitstream Charter", "Iowan Old Style", Georgia, "Noto Serif", serif;
   --paper: light-dark(#fdfbf5, #201e1b);
+  --highlighter: light-dark(#fdeaa1, #57470f);
   --font-heading: var(--font-source);
 }
+
+.source { font-family: var(--font-source); overflow-wrap: anywhere }
+
+/* A phrase and its thread have the same color. */
+.tone-waiting { --pen: light-dark(#d9a400, #d4ac2b) }
+.tone-urgent { --pen: light-dark(#4a5bd0, #93a0f5); --highlighter: light-dark(#d9defc, #333b78) }
+.tone-settled { --pen: light-dark(#4a9d6b, #58b07c); --highlighter: light-dark(#dcf0e1, #21402d) }
+mark { padding: .1em 0; border-radius: 2px; background: var(--highlighter); box-shadow: 0 2px 0 var(--pen, transparent); color: var(--foreground) }
+
+.differences { padding: .3rem .5rem; border: 1px dashed var(--border); border-radius: 4px; background: var(--paper); font-size: .9375rem }
+.differences del { color: light-dark(#b3261e, #f2958f) }
+.differences ins { color: light-dark(#17693a, #7fd6a1); font-weight: 700; text-underline-offset: 3px }
+.differences del.figure { color: var(--muted-foreground) }
+.differences ins.figure { color: inherit; text-decoration-style: dotted }
 
 .me { display: flex; align-items: center; gap: .5rem; color: inherit; text-decoration: none }
 .short-form { max-width: 32rem }

@@ -3,11 +3,45 @@ import calls { Seen }
 import server/backend { Tx, User }
 import server/private_rows { Private }
 import ./access
+import ./differences { Comparison }
+import ./source { Source }
+import ./spread { Pattern }
 import ./state { max_threads, Post, PostText, Question, State, Thread }
 import ./words { Span }
 
 // A phrase, as the positions of its first and last words in a sentence.
 pub data Selection { first: Size, last: Size }
+
+pub data Similar { number: Int, comparison: Comparison }
+pub data Preview { total: Int, first_few: List<Similar> }
+
+const preview_size = 20
+
+// The words that a selection's positions refer to.
+export query words_in(user: User, db: State, manual_id: Text, sentence_id: Text) -> List<Text> {
+  wording = access.open(db, user, manual_id).sentence(db, sentence_id).text
+  words.split(wording).map(word => word.span.of(wording))
+}
+
+// The other sentences that a question about this phrase would spread to.
+export query preview(
+  user: User,
+  db: State,
+  manual_id: Text,
+  sentence_id: Text,
+  selection: Selection,
+) -> Preview {
+  pass = access.open(db, user, manual_id)
+  wording = pass.sentence(db, sentence_id).text
+  phrase = selected_span(wording, selection)
+  others = Source(db, pass).lines_like(Pattern(wording, phrase)).filter(it => it.id != sentence_id)
+  first_few = others[..min(others.size, preview_size)].map(line => Similar {
+    number: line.number,
+    comparison: differences.compare(wording, phrase, line.text),
+  })
+
+  Preview { total: others.size, first_few }
+}
 
 // `seen` is the sentence's text. If that has changed, the selection may be of other words.
 export mutation ask(
@@ -21,16 +55,16 @@ export mutation ask(
   text: PostText,
 ) -> Text {
   pass = access.open(db, user, manual_id)
-  source = pass.sentence(db, sentence_id).text
-  seen.check_unchanged(source, "This sentence has been reworded. Pick your phrase again.")
-  phrase = selected_span(source, selection)
+  wording = pass.sentence(db, sentence_id).text
+  seen.check_unchanged(wording, "This sentence has been reworded. Pick your phrase again.")
+  phrase = selected_span(wording, selection)
   if db.threads.count_under(manual_id) >= max_threads {
     fail calls.invalid("This manual has {max_threads} questions, which is all that it can hold.")
   }
 
   id = tx.new_id()
   post = Post { text, author_id: user.id, at: tx.now }
-  thread = Thread { question: Question { sentence_id, source, phrase, post } }
+  thread = Thread { question: Question { sentence_id, source: wording, phrase, post } }
   db.threads.insert((manual_id, id), Private(manual_id, thread))
   id
 }

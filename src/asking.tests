@@ -1,4 +1,5 @@
-import server/scenarios
+import test_tabs { css }
+import server/scenarios { becomes_true }
 import ./account { joined }
 import ./main { play }
 import ./manuals { Settings }
@@ -43,5 +44,43 @@ test "a question needs a phrase from the sentence as it is, and an asker on the 
     selection = Selection { first, last }
     call = Server.asking.ask(office.manual_id, line.id, Seen.of(seen), selection, "Why?")
     expect person.send(call) fails e and e.message.contains(refusal)
+  })
+}
+
+test "a translator picks a phrase, sees its reach, and the others see it in place"
+    with scenarios, test_tabs {
+  play(() => {
+    office = Office()
+    (anns, bos) = (office.open(office.ann), office.open(office.bo))
+    anns.click("Ask about sentence 2")
+    anns.type("Your question", "Air or water?")
+    anns.click("Ask for every language")
+    expect anns.is_visible("Pick the words that you're asking about.")
+
+    anns.click("pump")
+    anns.click("the")
+    expect anns.is_visible("It will also show on 2 other sentences.")
+    expect anns.texts(css(".match .number")) == ["3", "4"]
+    anns.click("Ask for every language")
+
+    expect becomes_true(15s, () => bos.count(css(".note")) == 3)
+    expect bos.texts(css(".sentence mark")) == ["the pump", "the pump", "the pump"]
+    expect bos.texts(css(".likeness")) == ["Asked here", "Only a number differs", "2 words differ"]
+    expect bos.texts(css("#sentence-4 .question")) == ["Air or water?"]
+    expect bos.texts(css("#sentence-4 ins")) == ["Then", "3", "minutes"]
+    expect bos.texts(css("#sentence-4 del")) == ["10", "seconds"]
+    expect bos.texts(css("#sentence-4 .figure")) == ["10", "3"]
+  })
+}
+
+test "phrases that overlap leave the sentence whole" with scenarios, test_tabs {
+  play(() => {
+    office = Office()
+    office.add_sentences("Décalcifiez — d’abord — la chaudière.")
+    _ = office.ask(office.ann, 7, "d'abord la")
+    _ = office.ask(office.bo, 7, "la chaudière")
+    tab = office.open(office.ann)
+    expect tab.texts(css("#sentence-7 .sentence")) == ["Décalcifiez — d’abord — la chaudière."]
+    expect tab.texts(css(".sentence mark")) == ["d’abord —", "la", "chaudière"]
   })
 }

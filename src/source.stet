@@ -32,8 +32,11 @@ pub fn Source.matches(self, pattern: Pattern) -> List<Size> {
   found
 }
 
+pub fn Source.lines_like(self, pattern: Pattern) -> List<Line> {
+  @matches(pattern).map(position => @lines[position])
+}
+
 // Returns the sentences that the thread shows on.
 pub fn Source.lines_with(self, thread: Thread) -> List<Line> {
-  pattern = Pattern(thread.question.source, thread.question.phrase)
-  @matches(pattern).map(position => @lines[position])
+  @lines_like(Pattern(thread.question.source, thread.question.phrase))
 }

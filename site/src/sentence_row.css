@@ -10,8 +10,10 @@ h2.sentence { font-size: 1.3rem; font-weight: 700 }
 .tools { display: flex; align-items: center; align-self: start }
 .tools > :global(button) { color: var(--muted-foreground) }
 .entry:hover .tools > :global(button) { color: var(--primary-text) }
+.margin { display: grid; gap: .5rem; align-content: start; padding-block: .25rem }
 
 @media (max-width: 52rem) {
   .entry { grid-template-columns: minmax(0, 1fr) }
   .paper { grid-template-columns: auto minmax(0, 1fr) auto; gap: .5rem }
+  .margin { padding: 0 .75rem .75rem; background: var(--paper); border-inline: 1px solid var(--border) }
 }

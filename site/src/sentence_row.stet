@@ -4,23 +4,48 @@ import widgets/menus
 import ../../src/manuals { Overview }
 import ../../src/reader { Entry }
 import ../../src/sentences { Line }
+import ./ask_dialog { AskDialog }
+import ./marked_text { Highlight, Highlighted }
+import ./note_card { NoteCard }
 import ./sentence_dialogs { AddSentencesDialog }
 
 pub view SentenceRow(manual: Overview, entry: Entry) {
   live line = entry.line
+  live highlights = entry.notes.filter_map(note => {
+    Highlight { span: try note.place.comparison.phrase, tone: :waiting }
+  })
+
+  var is_asking = false
 
   <li class="entry" class.heading={@line.is_heading} id="sentence-{@line.number}">
     <div class="paper">
       <span class="line-number">"{@line.number}"</span>
       if @line.is_heading {
-        <h2 class="sentence" dir="auto">{@line.text}</h2>
+        <h2 class="sentence" dir="auto">
+          <Highlighted text={@line.text} highlights={@highlights}/>
+        </h2>
       } else {
-        <p class="sentence" dir="auto">{@line.text}</p>
+        <p class="sentence" dir="auto"><Highlighted text={@line.text} highlights={@highlights}/></p>
       }
       <div class="tools">
+        <button
+          class="ghost small"
+          aria-label="Ask about sentence {@line.number}"
+          on.click={@is_asking = true}
+        >
+          <Icon name={icons.message_circle_plus}/><span class="wide-only">"Ask"</span>
+        </button>
         if manual.may_manage { <SentenceMenu manual_id={manual.id} line={@line}/> }
       </div>
     </div>
+    if not entry.notes.is_empty() {
+      <div class="margin">
+        for note in entry.notes key note.thread.id { <NoteCard note={note}/> }
+      </div>
+    }
+    if @is_asking {
+      <AskDialog manual_id={manual.id} entry={entry} on.close={@is_asking = false}/>
+    }
   </li>
 }
 
