@@ -47,6 +47,12 @@ pub fn Pass.sentence(self, db: State, id: Str) -> Sentence {
   stored.read(@reader) else fail missing
 }
 
+pub fn Pass.thread(self, db: State, id: Str) -> Thread {
+  missing = calls.not_found("That question has been withdrawn or deleted.")
+  stored = db.threads.get((@manual_id, id)) else fail missing
+  stored.read(@reader) else fail missing
+}
+
 // The manual's threads by id, oldest first.
 pub fn Pass.threads(self, db: State) -> Map<Text, Thread> {
   var found = Map<Text, Thread>()

@@ -40,6 +40,7 @@ const only_for_managers: List<Text> = [
   "/_calls/team/add",
   "/_calls/team/remove",
   "/_calls/sentences/*",
+  "/_calls/threads/answer",
 ]
 
 // List what a lower role may use after `except`, so that a route that's added later is refused too.
@@ -60,7 +61,8 @@ fn set_up_users(name: Str) -> Customer {
   office = Office { manual_id, mia: admin, ann: user, bo: leaver }
   office.add_sentences("Feed the {name}.")
   _ = admin.send(Server.sentences.add(manual_id, office.line(1).id, "Feed the {name} now."))
-  _ = office.ask(user, 1, "feed", "Which {name}?")
+  thread_id = office.ask(user, 1, "feed", "Which {name}?")
+  office.answer(thread_id, "The hungry {name}.")
   Customer {
     people: [user],
     staff: [copy admin, copy clerk],  // They may see every user's data.

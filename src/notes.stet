@@ -16,13 +16,14 @@ pub fn SignedPost.new(db: State, pass: Pass, post: Post) -> SignedPost {
   }
 }
 
-pub data Summary { id: Text, phrase: Text, question: SignedPost }
+pub data Summary { id: Text, phrase: Text, question: SignedPost, answer: SignedPost? }
 
 pub fn Summary.new(db: State, pass: Pass, id: Str, thread: Thread) -> Summary {
   Summary {
     id,
     phrase: thread.question.phrase.of(thread.question.source),
     question: SignedPost(db, pass, thread.question.post),
+    answer: thread.answers.last().map(post => SignedPost(db, pass, post)),
   }
 }
 

@@ -1,5 +1,5 @@
 // The people and the manual that most scenes begin with.
-import calls { Seen }
+import calls { Edit, Seen }
 import test_tabs { BrowserTab }
 import server/scenarios { TestClient }
 import ./asking { Selection }
@@ -9,6 +9,7 @@ import ./reader { Entry }
 import ./team
 import ./sentences { Line }
 import ./spread
+import ./threads { ThreadDetail }
 import ./words
 
 // Measured from sentence 2, sentence 3 differs only in a number, 4 by two words, and 6 by three.
@@ -40,6 +41,10 @@ pub fn Office.open(self, person: TestClient, screen: Str = "") -> BrowserTab {
   person.open_tab(address)
 }
 
+pub fn Office.open_thread(self, person: TestClient, thread_id: Str) -> BrowserTab {
+  person.open_tab("/manuals/{@manual_id}/questions/{thread_id}")
+}
+
 pub fn Office.add_sentences(self, text: Str) {
   _ = @mia.send(Server.sentences.add(@manual_id, none, text))
 }
@@ -69,4 +74,13 @@ pub fn Office.ask(
   first = spread.find_phrase(words.keys(line.text), wanted) else panic("it isn't in the sentence")
   selection = Selection { first, last: first + wanted.size - 1 }
   person.send(Server.asking.ask(@manual_id, line.id, Seen.of(line.text), selection, text))
+}
+
+pub fn Office.detail(self, person: TestClient, thread_id: Str) -> ThreadDetail {
+  person.send(Server.threads.detail(@manual_id, thread_id))
+}
+
+pub fn Office.answer(self, thread_id: Str, text: Text) {
+  current = Text(@detail(@mia, thread_id).summary.answer?.text else "")
+  _ = @mia.send(Server.threads.answer(@manual_id, thread_id, Edit.of(current, text)))
 }

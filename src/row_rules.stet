@@ -1,7 +1,7 @@
 // The parts of `State.rules` that look inside private rows. `was` is none for a row that's being
 // added, and `now` for one that's being removed.
 import server/private_rows { Private }
-import ./state { Thread }
+import ./state { Post, Thread }
 
 pub fn question_stands(was: Private<Thread>?, now: Private<Thread>?, user_id: Str) -> Bool {
   thread = inside(now) else return true
@@ -9,6 +9,23 @@ pub fn question_stands(was: Private<Thread>?, now: Private<Thread>?, user_id: St
     some(earlier) => thread.question == earlier.question
     none => thread.question.post.author_id == user_id
   }
+}
+
+// So an answer can only change by there being one more, which is what reopens it.
+pub fn answers_stand(
+  was: Private<Thread>?,
+  now: Private<Thread>?,
+  user_id: Str,
+  is_manager: Bool,
+) -> Bool {
+  thread = inside(now) else return true
+  earlier = inside(was) else return thread.answers.is_empty()
+  thread.answers == earlier.answers
+    or (is_manager and adds_own_post(earlier.answers, thread.answers, user_id))
+}
+
+fn adds_own_post(was: [Post], now: [Post], user_id: Str) -> Bool {
+  now.size == was.size + 1 and now[..was.size] == was and now[was.size].author_id == user_id
 }
 
 fn inside<T: Copy>(row: Private<T>?) -> T? {

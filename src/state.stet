@@ -43,7 +43,10 @@ pub data Post { text: PostText, author_id: Text, at: Moment }
 // `source` is the sentence as it read when the question was asked, and `phrase` is a part of that.
 pub data Question { sentence_id: Text, source: SentenceText, phrase: Span, post: Post }
 
-pub data Thread { question: Question }
+pub data Thread {
+  question: Question,
+  answers: List<Post> = [],  // The last is the one that stands.
+}
 
 // A manual may describe a product that isn't out yet, so its text is private. The owner of such a
 // row is the manual.
@@ -111,5 +114,12 @@ pub State is saved_state.Stored {
     kept_questions =
       tx.keeps_rule("a question is its asker's own, and is never reworded", questions_stand)
     proved require kept_questions
+
+    answers_stand = threads.all_changes(before.threads, (_, was, now) => {
+      row_rules.answers_stand(was, now, tx.user_id, is_manager)
+    })
+
+    kept_answers = tx.keeps_rule("only a manager answers, and no answer is lost", answers_stand)
+    proved require kept_answers
   }
 }

@@ -7,7 +7,7 @@ fn sample_state() -> State {
   sample.team.insert(("m", "ann"), "German")
   sample.team.insert(("m", "bo"), "Swedish")
   sample.sentences.insert(("m", "s"), sentence_row("Prime it.", 2))
-  sample.put_thread("m", "t", asked_by("ann"))
+  sample.put_thread("m", "t", answered_twice())
   sample
 }
 
@@ -20,6 +20,10 @@ fn asked_by(user_id: Str) -> Thread {
   Thread {
     question: Question { sentence_id: "s", source: "Prime it.", phrase, post: post_by(user_id) },
   }
+}
+
+fn answered_twice() -> Thread {
+  Thread { ..asked_by("ann"), answers: [post_by("mia", "Air."), post_by("mia", "Water.")] }
 }
 
 fn sentence_row(text: SentenceText, revision: Int) -> Private<Sentence> {
@@ -37,7 +41,7 @@ fn is_allowed(user_id: Str, make_edit: fn(edit State)) -> Bool {
 }
 
 fn may_edit_thread(user_id: Str, make_edit: fn(edit Thread)) -> Bool {
-  var thread = asked_by("ann")
+  var thread = answered_twice()
   make_edit(edit thread)
   is_allowed(user_id, db => db.put_thread("m", "t", thread))
 }
@@ -68,4 +72,12 @@ test "a question is its asker's own, and is never reworded" {
   expect not is_allowed(user, db => db.put_thread("m", "new", asked_by("bo")))
   expect not may_edit_thread(user, thread => { thread.question.post.text = "Why?" })
   expect not may_edit_thread(user, thread => { thread.question.phrase.end = 8 })
+}
+
+test "only a manager answers, and no answer is lost" {
+  expect may_edit_thread("mia", thread => thread.answers.push(post_by("mia")))
+  expect not may_edit_thread("ann", thread => thread.answers.push(post_by(each("ann", "mia"))))
+  expect not is_allowed("ann", db => db.put_thread("m", "new", answered_twice()))
+  expect not may_edit_thread("mia", thread => { thread.answers[1].text = "Milk." })
+  expect not may_edit_thread("mia", thread => thread.answers.truncate(1))
 }

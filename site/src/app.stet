@@ -10,6 +10,7 @@ import ./reader_screen
 import ./reset_screens
 import ./sign_in { SignInForm }
 import ./team_screen
+import ./thread_screen
 
 // The page's settings, which an ordinary app leaves as they are.
 const config = site.Config {}

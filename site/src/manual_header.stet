@@ -1,7 +1,7 @@
 // The top of each screen about one manual.
 import ../../src/manuals { Overview }
 
-pub type Section = text | team
+pub type Section = text | questions | team
 
 pub view ManualHeader(manual: Overview, section: Section) {
   <title>{manual.settings.title}</title>

@@ -2,3 +2,4 @@
 h3 { font-size: 1rem; font-weight: 700 }
 .question { color: var(--muted-foreground); white-space: pre-line }
 .row { --gap: .5rem }
+.answer { font-weight: 500; white-space: pre-line }

@@ -1,21 +1,38 @@
 // A thread, as it's shown in the margin beside a sentence.
-import ../../src/notes { Place, SignedPost }
+import ../../src/manuals { Overview }
+import ../../src/notes { Place }
 import ../../src/reader { Note }
-import ./marked_text { Differences }
+import ./marked_text { Differences, Tone }
 
-pub view NoteCard(note: Note) {
+pub view NoteCard(manual: Overview, note: Note) {
   live thread = note.thread
 
-  <article class="note tone-waiting">
-    <h3 class="source" dir="auto">"“{@thread.phrase}”"</h3>
+  <article class="note tone-{tone(note).name}">
+    <div class="row">
+      <h3 class="source" dir="auto">
+        <a href="/manuals/{manual.id}/questions/{@thread.id}">"“{@thread.phrase}”"</a>
+      </h3>
+      <small class="muted likeness">{likeness(note.place)}</small>
+      if @thread.answer is none {
+        if manual.may_manage {
+          <a class="button small end" href="/manuals/{manual.id}/questions/{@thread.id}">
+            "Answer"
+          </a>
+        } else {
+          <span class="badge warning end">"No answer yet"</span>
+        }
+      }
+    </div>
     <p class="question" dir="auto">{@thread.question.text}</p>
+    if @thread.answer is some(answer) { <p class="answer" dir="auto">{answer.text}</p> }
     if marked_text.has_differences(note.place.comparison) {
       <Differences comparison={note.place.comparison}/>
     }
-    <div class="row">
-      <small class="muted likeness">{likeness(note.place)}</small>
-    </div>
   </article>
+}
+
+pub fn tone(note: Note) -> Tone {
+  if note.thread.answer is none { :waiting } else { :settled }
 }
 
 pub fn likeness(place: Place) -> Text {

@@ -12,7 +12,7 @@ import ./sentence_dialogs { AddSentencesDialog }
 pub view SentenceRow(manual: Overview, entry: Entry) {
   live line = entry.line
   live highlights = entry.notes.filter_map(note => {
-    Highlight { span: try note.place.comparison.phrase, tone: :waiting }
+    Highlight { span: try note.place.comparison.phrase, tone: note_card.tone(note) }
   })
 
   var is_asking = false
@@ -40,7 +40,7 @@ pub view SentenceRow(manual: Overview, entry: Entry) {
     </div>
     if not entry.notes.is_empty() {
       <div class="margin">
-        for note in entry.notes key note.thread.id { <NoteCard note={note}/> }
+        for note in entry.notes key note.thread.id { <NoteCard manual={manual} note={note}/> }
       </div>
     }
     if @is_asking {

@@ -1,0 +1,56 @@
+// One thread in full, and the manager's answer to it.
+import calls { Edit }
+import unicode
+import server/backend { Staff, Tx, User }
+import ./access
+import ./notes { Place, SignedPost, Summary }
+import ./sentences { Line }
+import ./source { Source }
+import ./state { Post, PostText, State }
+import ./words { Span }
+
+pub data Appearance { line: Line, place: Place }
+
+pub data ThreadDetail {
+  summary: Summary,
+  asked_about: Text,
+  phrase: Span,
+  earlier_answers: List<SignedPost>,  // newest first
+  appearances: List<Appearance>,
+}
+
+export query detail(user: User, db: State, manual_id: Text, thread_id: Text) -> ThreadDetail {
+  pass = access.open(db, user, manual_id)
+  thread = pass.thread(db, thread_id)
+  earlier = thread.answers[..max(0, thread.answers.size - 1)]
+  lines = Source(db, pass).lines_with(thread)
+  ThreadDetail {
+    summary: Summary(db, pass, thread_id, thread),
+    asked_about: thread.question.source,
+    phrase: thread.question.phrase,
+    earlier_answers: earlier.reversed().map(post => SignedPost(db, pass, post)),
+    appearances: lines.map(line => Appearance { line, place: Place(thread, line) }),
+  }
+}
+
+// The first answer is an edit of "". Saving the same words again reopens nothing.
+export mutation answer(
+  staff: Staff,
+  edit db: State,
+  edit tx: Tx,
+  manual_id: Text,
+  thread_id: Text,
+  change: Edit<Text>,
+) -> Text {
+  var thread = access.manage(db, staff, manual_id).thread(db, thread_id)
+  current = Text(thread.answers.last()?.text else "")
+  text = PostText.of(Text(unicode.trim(change.over(current))))
+    else fail calls.invalid("Write an answer of up to 1,000 characters.")
+
+  if text != current {
+    thread.answers.push(Post { text, author_id: tx.user_id, at: tx.now })
+    db.put_thread(manual_id, thread_id, thread)
+  }
+
+  text
+}
