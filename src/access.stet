@@ -36,6 +36,15 @@ pub fn manage(db: State, staff: Staff, manual_id: Str) -> Pass {
   open(db, User.of_staff(staff), manual_id)
 }
 
+pub fn translate(db: State, user: User, manual_id: Str) -> Pass {
+  pass = open(db, user, manual_id)
+  if pass.language is none {
+    fail calls.forbidden("Only the translators on a manual's team confirm its answers.")
+  }
+
+  pass
+}
+
 // A pass for each manual that the user may open, newest first.
 pub fn open_all(db: State, user: User) -> List<Pass> {
   db.manuals.all().reversed().keys().filter_map(id => some(open(db, user, id)) catch _ { none })

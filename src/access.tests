@@ -63,6 +63,7 @@ fn set_up_users(name: Str) -> Customer {
   _ = admin.send(Server.sentences.add(manual_id, office.line(1).id, "Feed the {name} now."))
   thread_id = office.ask(user, 1, "feed", "Which {name}?")
   office.answer(thread_id, "The hungry {name}.")
+  office.confirm(user, thread_id, 1)
   Customer {
     people: [user],
     staff: [copy admin, copy clerk],  // They may see every user's data.

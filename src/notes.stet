@@ -1,9 +1,11 @@
 // What the page is told about a thread, and about its place on one sentence.
 import ./access { Pass }
 import ./account
+import ./confirmations { Target }
 import ./differences { Comparison }
 import ./sentences { Line }
-import ./state { Post, State, Thread }
+import ./standing { Standing }
+import ./state { Post, State, Thread, Version }
 
 pub data SignedPost { text: Text, author: Text, language: Text?, at: Moment }
 
@@ -28,12 +30,31 @@ pub fn Summary.new(db: State, pass: Pass, id: Str, thread: Thread) -> Summary {
 }
 
 // A thread on one sentence.
-pub data Place { was_asked_here: Bool, comparison: Comparison }
+pub data Place {
+  was_asked_here: Bool,
+  comparison: Comparison,
+  target: Target,
+  my_standing: Standing?,   // This is none for a manager who isn't on the team.
+  answer_i_applied: Text?,  // This is only given if another has replaced it.
+  applied_count: Int,
+}
 
-pub fn Place.new(thread: Thread, line: Line) -> Place {
+pub fn Place.new(db: State, pass: Pass, thread_id: Str, thread: Thread, line: Line) -> Place {
   question = thread.question
+  version = Version { answer: thread.answers.size, sentence: line.revision }
+  mine = db.confirmations.get((pass.manual_id, thread_id, line.id, pass.user_id))
+  everyones = db.confirmations.all().under((pass.manual_id, thread_id, line.id)).values()
   Place {
     was_asked_here: question.sentence_id == line.id,
     comparison: differences.compare(question.source, question.phrase, line.text),
+    target: Target(thread_id, line.id, version),
+    my_standing: pass.language.map(_ => Standing(thread, line.revision, mine)),
+    answer_i_applied: replaced_answer(thread, mine),
+    applied_count: everyones.count(it => Standing(thread, line.revision, it) is :applied),
   }
+}
+
+fn replaced_answer(thread: Thread, confirmed: Version?) -> Text? {
+  number = (try confirmed).answer
+  if number < thread.answers.size { thread.answers.get(number - 1)?.text } else { none }
 }

@@ -3,12 +3,14 @@ import calls { Edit, Seen }
 import test_tabs { BrowserTab }
 import server/scenarios { TestClient }
 import ./asking { Selection }
+import ./confirmations { Target }
 import ./manuals { Settings }
 import ./people { invited }
 import ./reader { Entry }
 import ./team
 import ./sentences { Line }
 import ./spread
+import ./standing { Standing }
 import ./threads { ThreadDetail }
 import ./words
 
@@ -83,4 +85,25 @@ pub fn Office.detail(self, person: TestClient, thread_id: Str) -> ThreadDetail {
 pub fn Office.answer(self, thread_id: Str, text: Text) {
   current = Text(@detail(@mia, thread_id).summary.answer?.text else "")
   _ = @mia.send(Server.threads.answer(@manual_id, thread_id, Edit.of(current, text)))
+}
+
+// Returns the id of an answered thread that's on sentences 2, 3 and 4.
+pub fn Office.answered_question(self) -> Text {
+  id = @ask(@ann, 2, "pump")
+  @answer(id, "The air pump.")
+  id
+}
+
+pub fn Office.target(self, thread_id: Str, number: Int) -> Target {
+  appearances = @detail(@mia, thread_id).appearances
+  copy (appearances.first_where(it => it.line.number == number)
+    else panic("not there")).place.target
+}
+
+pub fn Office.confirm(self, person: TestClient, thread_id: Str, number: Int) {
+  person.send(Server.confirmations.confirm(@manual_id, Seen.of(@target(thread_id, number))))
+}
+
+pub fn Office.standings(self, person: TestClient, thread_id: Str) -> List<Standing> {
+  @detail(person, thread_id).appearances.filter_map(it => it.place.my_standing)
 }

@@ -26,7 +26,7 @@ export query page(user: User, db: State, manual_id: Text, search: Text, number: 
     line,
     notes: thread_ids[line.number - 1].map(id => {
       thread = threads.get(id) else panic("the id came from this map")
-      Note { thread: Summary(db, pass, id, thread), place: Place(thread, line) }
+      Note { thread: Summary(db, pass, id, thread), place: Place(db, pass, id, thread, line) }
     }),
   })
 

@@ -4,6 +4,7 @@ import server/http
 import ./account
 import ./account_mail
 import ./asking
+import ./confirmations
 import ./manuals
 import ./people
 import ./reader
@@ -24,6 +25,7 @@ pub fn config() -> http.Config {
 pub fn add(edit router: backend.Router) {
   account.add_routes(edit router)
   asking.add_routes(edit router)
+  confirmations.add_routes(edit router)
   manuals.add_routes(edit router)
   people.add_routes(edit router)
   reader.add_routes(edit router)

@@ -1,7 +1,7 @@
 // The parts of `State.rules` that look inside private rows. `was` is none for a row that's being
 // added, and `now` for one that's being removed.
 import server/private_rows { Private }
-import ./state { Post, Thread }
+import ./state { Post, Sentence, Thread, Version }
 
 pub fn question_stands(was: Private<Thread>?, now: Private<Thread>?, user_id: Str) -> Bool {
   thread = inside(now) else return true
@@ -22,6 +22,17 @@ pub fn answers_stand(
   earlier = inside(was) else return thread.answers.is_empty()
   thread.answers == earlier.answers
     or (is_manager and adds_own_post(earlier.answers, thread.answers, user_id))
+}
+
+pub fn is_current(
+  version: Version,
+  thread: Private<Thread>?,
+  sentence: Private<Sentence>?,
+) -> Bool {
+  answered = inside(thread) else return false
+  0 < version.answer
+    and version.answer == answered.answers.size
+    and inside(sentence)?.revision == version.sentence
 }
 
 fn adds_own_post(was: [Post], now: [Post], user_id: Str) -> Bool {

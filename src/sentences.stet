@@ -9,14 +9,23 @@ import ./state { Manual, max_sentences, Sentence, SentenceText, State }
 // A sentence as the page gets it. `number` is its place in the manual, from 1.
 pub data Line { key id: Text, number: Int, text: Text, is_heading: Bool, revision: Int }
 
+fn Line.new(id: Str, position: Size, sentence: Sentence) -> Line {
+  Sentence { text, is_heading, revision } = sentence
+  Line { id, number: position + 1, text, is_heading, revision }
+}
+
 pub fn lines(db: State, pass: Pass) -> List<Line> {
   var all = List<Line>()
-  for position, id in pass.manual.outline {
-    Sentence { text, is_heading, revision } = pass.sentence(db, id)
-    all.push(Line { id, number: position + 1, text, is_heading, revision })
-  }
-
+  for position, id in pass.manual.outline { all.push(Line(id, position, pass.sentence(db, id))) }
   all
+}
+
+pub fn line_with_id(db: State, pass: Pass, id: Str) -> Line {
+  Line(id, position_of(pass.manual, id), pass.sentence(db, id))
+}
+
+fn position_of(manual: Manual, id: Str) -> Size {
+  manual.outline.find(id) else fail calls.not_found("That sentence has been deleted.")
 }
 
 // Adds a sentence for each line, after `after_id` or else at the end, and returns how many.
@@ -38,7 +47,7 @@ export mutation add(
     )
   }
 
-  start = position_after(manual, after_id)
+  start = if after_id is some(id) { position_of(manual, id) + 1 } else { manual.outline.size }
   for offset, sentence in added {
     id = tx.new_id()
     db.sentences.insert((manual_id, id), Private(manual_id, sentence))
@@ -47,11 +56,6 @@ export mutation add(
 
   db.manuals.put(manual_id, manual)
   added.size
-}
-
-fn position_after(manual: Manual, after_id: Text?) -> Size {
-  id = after_id else return manual.outline.size
-  (manual.outline.find(id) else fail calls.not_found("That sentence has been deleted.")) + 1
 }
 
 // Blank lines are skipped, and one that begins with # and a space is a heading, as in Markdown.

@@ -40,3 +40,7 @@ pub fn Source.lines_like(self, pattern: Pattern) -> List<Line> {
 pub fn Source.lines_with(self, thread: Thread) -> List<Line> {
   @lines_like(Pattern(thread.question.source, thread.question.phrase))
 }
+
+pub fn shows_on(thread: Thread, line: Line, limit: Int) -> Bool {
+  not Source.of_lines([line], limit).lines_with(thread).is_empty()
+}

@@ -48,6 +48,9 @@ pub data Thread {
   answers: List<Post> = [],  // The last is the one that stands.
 }
 
+// What was confirmed: the answer's number in its thread, from 1, and the sentence's revision.
+pub data Version { answer: Size, sentence: Int }
+
 // A manual may describe a product that isn't out yet, so its text is private. The owner of such a
 // row is the manual.
 pub type State {
@@ -59,6 +62,9 @@ pub type State {
   // By manual and id.
   pub sentences: store.Table<(Text, Text), Private<Sentence>> = store.Table(),
   pub threads: store.Table<(Text, Text), Private<Thread>> = store.Table(),
+
+  // By manual, thread, sentence and user.
+  pub confirmations: store.Table<(Text, Text, Text, Text), Version> = store.Table(),
 }
 
 pub State is store.Tables
@@ -87,7 +93,7 @@ pub State is saved_state.Stored {
 
   // This runs after every change. If a rule is broken, nothing is saved.
   fn rules(before: State, after: State, edit tx: saved_state.Tx) {
-    State { names, manuals, team, sentences, threads } = after
+    State { names, manuals, team, sentences, threads, confirmations } = after
     is_manager = tx.role >= Role.manager.rank()
 
     only_own_name = names.all_changes(before.names, (user_id, _, _) => user_id == tx.user_id)
@@ -121,5 +127,21 @@ pub State is saved_state.Stored {
 
     kept_answers = tx.keeps_rule("only a manager answers, and no answer is lost", answers_stand)
     proved require kept_answers
+
+    // A manager removes confirmations along with their thread, their sentence or their translator.
+    only_own = confirmations.all_changes(before.confirmations, (key, _, now) => {
+      (key.3 == tx.user_id and team.has((key.0, tx.user_id))) or (is_manager and now is none)
+    })
+
+    kept_own = tx.keeps_rule("a translator confirms only for themselves", only_own)
+    proved require kept_own
+
+    are_current = confirmations.all_changes(before.confirmations, (key, _, now) => {
+      version = now else return true
+      row_rules.is_current(version, threads.get((key.0, key.1)), sentences.get((key.0, key.2)))
+    })
+
+    kept_current = tx.keeps_rule("only the current answer and sentence are confirmed", are_current)
+    proved require kept_current
   }
 }

@@ -8,6 +8,7 @@ fn sample_state() -> State {
   sample.team.insert(("m", "bo"), "Swedish")
   sample.sentences.insert(("m", "s"), sentence_row("Prime it.", 2))
   sample.put_thread("m", "t", answered_twice())
+  sample.confirmations.insert(("m", "t", "s", "ann"), Version { answer: 1, sentence: 1 })
   sample
 }
 
@@ -80,4 +81,23 @@ test "only a manager answers, and no answer is lost" {
   expect not is_allowed("ann", db => db.put_thread("m", "new", answered_twice()))
   expect not may_edit_thread("mia", thread => { thread.answers[1].text = "Milk." })
   expect not may_edit_thread("mia", thread => thread.answers.truncate(1))
+}
+
+fn may_confirm(user_id: Str, for_id: Str, answer: Size, sentence: Int) -> Bool {
+  is_allowed(user_id, db => db.confirmations.put(("m", "t", "s", for_id), Version {
+    answer,
+    sentence,
+  }))
+}
+
+test "a translator confirms only for themselves" {
+  expect may_confirm("bo", "bo", 2, 2)
+  expect not may_confirm(each("ann", "mia"), "bo", 2, 2)
+  expect not may_confirm("mia", "mia", 2, 2)
+  expect not is_allowed("bo", db => db.confirmations.remove(("m", "t", "s", "ann")))
+}
+
+test "only the current answer and sentence are confirmed" {
+  expect not may_confirm("bo", "bo", each(0, 1, 3), 2)
+  expect not may_confirm("bo", "bo", 2, each(1, 3))
 }

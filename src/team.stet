@@ -46,6 +46,9 @@ export mutation remove(staff: Staff, edit db: State, manual_id: Text, seen: Seen
   take_off(edit db, manual_id, translator.id)
 }
 
-pub fn take_off(edit db: State, manual_id: Str, person_id: Str) {
+fn take_off(edit db: State, manual_id: Str, person_id: Str) {
   db.team.remove((manual_id, person_id))
+  for key in db.confirmations.all().under(manual_id).keys() {
+    if key.3 == person_id { db.confirmations.remove(key) }
+  }
 }

@@ -29,7 +29,10 @@ export query detail(user: User, db: State, manual_id: Text, thread_id: Text) -> 
     asked_about: thread.question.source,
     phrase: thread.question.phrase,
     earlier_answers: earlier.reversed().map(post => SignedPost(db, pass, post)),
-    appearances: lines.map(line => Appearance { line, place: Place(thread, line) }),
+    appearances: lines.map(line => Appearance {
+      line,
+      place: Place(db, pass, thread_id, thread, line),
+    }),
   }
 }
 

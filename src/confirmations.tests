@@ -1,0 +1,107 @@
+import calls { Edit }
+import tasks
+import server/scenarios { kill, start }
+import ./account { joined }
+import ./main { play }
+import ./office { Office }
+import ./threads
+
+test "a confirmation is for one person and one sentence, and outlasts a restart" with scenarios {
+  play(() => {
+    office = Office()
+    id = office.answered_question()
+    office.confirm(office.ann, id, 3)
+    kill()
+    start([])
+    expect office.standings(office.ann, id) == [:to_apply, :applied, :to_apply]
+    expect office.standings(office.bo, id) == [:to_apply, :to_apply, :to_apply]
+  })
+}
+
+test "a changed answer reopens for everyone, even if it's changed back" with scenarios {
+  play(() => {
+    office = Office()
+    id = office.answered_question()
+    office.confirm(office.ann, id, 2)
+    office.confirm(office.bo, id, 4)
+    office.answer(id, " The air pump. ")
+    expect office.standings(office.ann, id)[0] is :applied
+
+    for text in ["The water pump.", "The air pump."] {
+      office.answer(id, text)
+      expect office.standings(office.ann, id) == [:answer_changed, :to_apply, :to_apply]
+      expect office.standings(office.bo, id) == [:to_apply, :to_apply, :answer_changed]
+    }
+  })
+}
+
+test "an old screen can neither confirm nor undo" with scenarios {
+  play(() => {
+    office = Office()
+    id = office.answered_question()
+    stale = Seen.of(office.target(id, 2))
+    office.answer(id, "The water pump.")
+    office.answer(id, "The air pump.")
+    expect office.ann.send(Server.confirmations.confirm(office.manual_id, stale)) fails e
+      and e.message.contains("The answer has changed")
+    expect office.standings(office.ann, id)[0] is :to_apply
+
+    office.confirm(office.ann, id, 2)
+    expect office.ann.send(Server.confirmations.undo(office.manual_id, stale)) fails e
+      and e.code == "changed_elsewhere"
+    expect office.standings(office.ann, id)[0] is :applied
+  })
+}
+
+test "nobody confirms ahead of an answer, off its sentences, or from outside the team"
+    with scenarios {
+  play(() => {
+    office = Office()
+    target = office.target(office.answered_question(), 2)
+    (person, forged, refusal) = each(
+      (office.ann, office.target(office.ask(office.bo, 5, "lid"), 5), "hasn't been answered"),
+      (office.ann, Target { ..target, answer: 2 }, "has changed"),
+      (office.ann, Target { ..target, sentence_id: office.line(5).id }, "no longer applies"),
+      (office.ann, Target { ..target, sentence_id: office.line(6).id }, "no longer applies"),
+      (office.mia, target, "Only the translators"),
+      (joined("mal"), target, "you aren't on its team"),
+    )
+    expect person.send(Server.confirmations.confirm(office.manual_id, Seen.of(forged))) fails e
+      and e.message.contains(refusal)
+  })
+}
+
+test "confirmations that race with a new answer never count for it" with scenarios {
+  play(() => {
+    office = Office()
+    id = office.answered_question()
+    confirming = Server.confirmations.confirm(office.manual_id, Seen.of(office.target(id, 2)))
+    changing = Server.threads.answer(office.manual_id, id, Edit.of("The air pump.", "Water."))
+    simulate(only: [], () => {
+      replies = tasks.map_index(3, i => match i {
+        0 => office.ann.post_call(confirming)
+        1 => office.mia.post_call(changing)
+        else => office.bo.post_call(confirming)
+      })
+
+      expect replies[1].status() == 200
+      for (i, person) in [(0, office.ann), (2, office.bo)] {
+        was_first = replies[i].status() == 200
+        expect office.standings(person, id)[0]
+          == if was_first { :answer_changed } else { :to_apply }
+      }
+    })
+  })
+}
+
+test "an answer that's sent again after a crash is saved once" with scenarios {
+  play(() => {
+    office = Office()
+    id = office.answered_question()
+    changing = Server.threads.answer(office.manual_id, id, Edit.of("The air pump.", "Water."))
+    same_call = office.mia.with_header("idempotency-key", "second-answer")
+    _ = simulate(() => same_call.post_call(changing))
+    _ = same_call.send(changing)
+    expect office.target(id, 2).answer == 2
+  })
+}
