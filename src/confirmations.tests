@@ -1,6 +1,7 @@
 import calls { Edit }
 import tasks
-import server/scenarios { kill, start }
+import test_tabs { css }
+import server/scenarios { becomes_true, kill, start, wait }
 import ./account { joined }
 import ./main { play }
 import ./office { Office }
@@ -103,5 +104,53 @@ test "an answer that's sent again after a crash is saved once" with scenarios {
     _ = simulate(() => same_call.post_call(changing))
     _ = same_call.send(changing)
     expect office.target(id, 2).answer == 2
+  })
+}
+
+// ## Through the page
+
+test "a translator confirms, is shown a changed answer, and confirms again"
+    with scenarios, test_tabs {
+  play(() => {
+    office = Office()
+    id = office.answered_question()
+    office.confirm(office.bo, id, 3)
+    (anns, mias) = (office.open(office.ann), office.open_thread(office.mia, id))
+    anns.set_network(each(:ok, :lost_reply(1)))
+    anns.click("I've applied “pump” in sentence 3")
+    wait(45s)
+    expect anns.texts(css(".tally")) == ["0 confirmed", "2 confirmed", "0 confirmed"]
+    expect anns.texts(css(".confirming .badge")) == ["Applied"]
+
+    mias.click("Change the answer")
+    expect mias.is_visible("A change will reopen 2 confirmations.")
+    mias.type("Your answer", "The water pump.")
+    mias.click("Share the answer")
+    expect becomes_true(15s, () => anns.texts(css(".confirming .badge")) == ["Answer changed"])
+    expect anns.texts(css(".replaced")) == ["You had applied: The air pump."]
+    expect anns.texts(css("#sentence-3 .tally")) == ["0 confirmed"]
+
+    anns.reload()
+    anns.click("I've applied “pump” in sentence 3")
+    expect office.standings(office.ann, id) == [:to_apply, :applied, :to_apply]
+    anns.click("Undo “pump” in sentence 3")
+    expect office.standings(office.ann, id)[1] is :to_apply
+  })
+}
+
+test "a click that's overtaken by a new answer doesn't count, and says why"
+    with scenarios, test_tabs {
+  play(() => {
+    office = Office()
+    id = office.answered_question()
+    tab = office.open_thread(office.ann, id)
+    tab.set_network(:late_request(2s))
+    tab.click("I've applied “pump” in sentence 2")
+    office.answer(id, "The water pump.")
+    expect becomes_true(
+      15s,
+      () => tab.has_text(css("body"), "The answer has changed since you saw it."),
+    )
+    expect office.standings(office.ann, id)[0] is :to_apply
   })
 }

@@ -50,6 +50,12 @@ view AnswerForm(manual_id: Text, thread: ThreadDetail, on.close) {
         "Your answer" <textarea value={edit @draft} dir="auto" required autofocus></textarea>
       </label>
     </div>
+    confirmed = thread.appearances.sum(it => it.place.applied_count)
+    if confirmed > 0 {
+      <p class="alert warning">
+        "A change will reopen {confirmed.with_noun("confirmation", "confirmations")}."
+      </p>
+    }
     <footer>
       if thread.summary.answer is not none {
         <button type="button" on.click={on.close()}>"Cancel"</button>

@@ -2,9 +2,10 @@
 import ../../src/manuals { Overview }
 import ../../src/notes { Place }
 import ../../src/reader { Note }
+import ./confirming { Confirming }
 import ./marked_text { Differences, Tone }
 
-pub view NoteCard(manual: Overview, note: Note) {
+pub view NoteCard(manual: Overview, number: Int, note: Note) {
   live thread = note.thread
 
   <article class="note tone-{tone(note).name}">
@@ -28,11 +29,13 @@ pub view NoteCard(manual: Overview, note: Note) {
     if marked_text.has_differences(note.place.comparison) {
       <Differences comparison={note.place.comparison}/>
     }
+    <Confirming manual_id={manual.id} phrase={@thread.phrase} number={number} place={note.place}/>
   </article>
 }
 
 pub fn tone(note: Note) -> Tone {
-  if note.thread.answer is none { :waiting } else { :settled }
+  if note.thread.answer is none { return :waiting }
+  if note.place.my_standing is none | some(:applied) { :settled } else { :urgent }
 }
 
 pub fn likeness(place: Place) -> Text {

@@ -40,7 +40,9 @@ pub view SentenceRow(manual: Overview, entry: Entry) {
     </div>
     if not entry.notes.is_empty() {
       <div class="margin">
-        for note in entry.notes key note.thread.id { <NoteCard manual={manual} note={note}/> }
+        for note in entry.notes key note.thread.id {
+          <NoteCard manual={manual} number={@line.number} note={note}/>
+        }
       </div>
     }
     if @is_asking {

@@ -3,6 +3,7 @@ import ../../share/paging
 import ../../src/manuals
 import ../../src/threads { Appearance }
 import ./answer_panel { AnswerPanel }
+import ./confirming { Confirming }
 import ./layout { Shell }
 import ./manual_header { ManualHeader }
 import ./marked_text { Differences, Highlight, Highlighted }
@@ -35,14 +36,14 @@ view ThreadScreen(
       }
       <ul class="appearances" tabindex="-1">
         for appearance in @thread.appearances key appearance.line.id {
-          <AppearanceRow manual={@manual} appearance={appearance}/>
+          <AppearanceRow manual={@manual} phrase={@thread.summary.phrase} appearance={appearance}/>
         }
       </ul>
     </div>
   </div>
 }
 
-view AppearanceRow(manual: manuals.Overview, appearance: Appearance) {
+view AppearanceRow(manual: manuals.Overview, phrase: Text, appearance: Appearance) {
   live number = appearance.line.number
 
   <li class="appearance">
@@ -53,5 +54,6 @@ view AppearanceRow(manual: manuals.Overview, appearance: Appearance) {
       <small class="muted">{note_card.likeness(appearance.place)}</small>
     </div>
     <Differences comparison={appearance.place.comparison}/>
+    <Confirming manual_id={manual.id} phrase={phrase} number={@number} place={appearance.place}/>
   </li>
 }
