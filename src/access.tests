@@ -37,6 +37,7 @@ test "only staff can tell what a member's email address is" with scenarios {
 const only_for_managers: List<Text> = [
   "/_calls/people/*",
   "/_calls/manuals/create",
+  "/_calls/manuals/configure",
   "/_calls/team/add",
   "/_calls/team/remove",
   "/_calls/sentences/*",

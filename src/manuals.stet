@@ -1,4 +1,5 @@
 // Starting a manual, and the list of them.
+import calls { Edit }
 import server/backend { Staff, Tx, User }
 import ./access { Pass }
 import ./state { Limit, Manual, State, Title }
@@ -33,4 +34,16 @@ export mutation create(_: Staff, edit db: State, edit tx: Tx, settings: Settings
   id = tx.new_id()
   db.manuals.insert(id, Manual { title: settings.title, limit: settings.limit })
   id
+}
+
+export mutation configure(
+  staff: Staff,
+  edit db: State,
+  manual_id: Text,
+  change: Edit<Settings>,
+) -> Settings {
+  pass = access.manage(db, staff, manual_id)
+  settings = change.over(Settings(pass.manual))
+  db.manuals.put(manual_id, Manual { ..pass.manual, title: settings.title, limit: settings.limit })
+  settings
 }

@@ -8,6 +8,7 @@ import ./manuals_screen
 import ./people_screen
 import ./reader_screen
 import ./reset_screens
+import ./settings_screen
 import ./sign_in { SignInForm }
 import ./team_screen
 import ./thread_screen

@@ -1,7 +1,7 @@
 // The top of each screen about one manual.
 import ../../src/manuals { Overview }
 
-pub type Section = text | questions | team
+pub type Section = text | questions | team | settings
 
 pub view ManualHeader(manual: Overview, section: Section) {
   <title>{manual.settings.title}</title>
@@ -20,6 +20,11 @@ pub view ManualHeader(manual: Overview, section: Section) {
       <a href="/manuals/{manual.id}/team" aria-current={if section is :team { "page" }}>
         "Team"
       </a>
+      if manual.may_manage {
+        <a href="/manuals/{manual.id}/settings" aria-current={if section is :settings { "page" }}>
+          "Settings"
+        </a>
+      }
     </nav>
   </div>
 }
