@@ -12,16 +12,16 @@
 ## Rules that always hold
 Who may see and do what:
 - Anyone can make an account, and is then a **translator**. A translator sees nothing of a manual
-  until a manager puts them on its team. They can then read it, ask, reply and confirm.
+  until a manager puts them on its team. They can then read it, ask and confirm.
 - A **manager** sees every manual. Only a manager enters sentences, sets the limit, chooses the team
-  and answers questions. A manager can ask and reply too, but confirms only if they're on the team.
+  and answers questions. A manager can ask too, but confirms only if they're on the team.
 - An **admin** is a manager who also gives out roles.
-- Nobody asks, replies or confirms in someone else's name.
+- Nobody asks or confirms in someone else's name.
 
 Spreading:
 - A thread shows only on sentences that contain its phrase.
 - A thread shows only on sentences within the manager's limit of added, removed or changed words.
-- A thread shows on every such sentence of its manual, unless a manager has taken it off that one.
+- A thread shows on every such sentence of its manual.
 - All numbers are alike, both in the phrase and in the rest of the sentence.
 
 Answers:
@@ -45,9 +45,5 @@ Answers:
 - A confirmation is kept while its thread is off the sentence, and counts again if the thread returns
   and nothing has changed.
 - A translator has one language in a manual. Taking them off its team removes their confirmations,
-  and leaves their questions and replies.
-- A translator's reply to an answer puts the thread back on the managers' list, until a manager
-  replies or changes the answer. It reopens nothing.
-- The asker can withdraw a question until someone has answered or replied. A manager can delete any.
-- A manual holds up to 2,000 sentences of up to 500 characters, and 500 questions. A thread holds up
-  to 100 replies.
+  and leaves their questions.
+- A manual holds up to 2,000 sentences of up to 500 characters, and 500 questions.

@@ -53,7 +53,7 @@ view RemoveButton(manual_id: Text, translator: Translator) {
     on.click={
       is_sure = await dialog.confirm(
         "Take {translator.name} off the team?",
-        detail: "Their confirmations will be removed. Their questions and replies will stay.",
+        detail: "Their confirmations will be removed. Their questions will stay.",
         accept: "Take off",
         is_destructive: true,
       )
