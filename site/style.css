@@ -25,6 +25,7 @@ mark { padding: .1em 0; border-radius: 2px; background: var(--highlighter); box-
 .differences ins.figure { color: inherit; text-decoration-style: dotted }
 
 .me { display: flex; align-items: center; gap: .5rem; color: inherit; text-decoration: none }
+.wraps { white-space: normal }
 .short-form { max-width: 32rem }
 dialog.roomy { width: 44rem }
 footer > .first { margin-inline-end: auto }

@@ -4,6 +4,7 @@ import server/http
 import ./account
 import ./account_mail
 import ./asking
+import ./board
 import ./confirmations
 import ./manuals
 import ./people
@@ -25,6 +26,7 @@ pub fn config() -> http.Config {
 pub fn add(edit router: backend.Router) {
   account.add_routes(edit router)
   asking.add_routes(edit router)
+  board.add_routes(edit router)
   confirmations.add_routes(edit router)
   manuals.add_routes(edit router)
   people.add_routes(edit router)

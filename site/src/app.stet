@@ -4,6 +4,7 @@ import calls { CallError }
 import site
 import ./layout { Lobby }
 import ./account_screen
+import ./board_screen
 import ./manuals_screen
 import ./people_screen
 import ./reader_screen

@@ -17,6 +17,9 @@ pub view ManualHeader(manual: Overview, section: Section) {
       <a href="/manuals/{manual.id}" aria-current={if section is :text { "page" }}>
         "Text"
       </a>
+      <a href="/manuals/{manual.id}/questions" aria-current={if section is :questions { "page" }}>
+        "Questions"
+      </a>
       <a href="/manuals/{manual.id}/team" aria-current={if section is :team { "page" }}>
         "Team"
       </a>

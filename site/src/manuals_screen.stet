@@ -3,6 +3,7 @@ import icons { Icon }
 import router
 import widgets/dialog
 import ../../src/account
+import ../../src/board
 import ../../src/manuals { Overview }
 import ./layout { Field, Shell }
 
@@ -36,8 +37,23 @@ view ManualsScreen() at "/" in Shell {
 }
 
 view ManualCard(manual: Overview) {
+  live questions = Server.board.list(manual.id)
+
   <a class="card manual-card" href="/manuals/{manual.id}">
     <h2>{manual.settings.title}</h2>
+    if @questions is some(rows) {
+      unanswered = rows.count(row => row.answer.is_empty())
+      (left, reopened) = (rows.sum(row => row.left_for_me), rows.sum(row => row.reopened_for_me))
+      <p class="muted">
+        if manual.language is some(language) { "{language} · " }
+        {rows.size.with_noun("question", "questions")}
+      </p>
+      <div class="row">
+        if unanswered > 0 { <span class="badge warning">"{unanswered} unanswered"</span> }
+        if left > 0 { <span class="badge primary">"{left} to apply"</span> }
+        if reopened > 0 { <span class="badge danger">"{reopened} reopened"</span> }
+      </div>
+    }
   </a>
 }
 
