@@ -1,5 +1,5 @@
 // A manual's source sentences, which a manager enters.
-import calls
+import calls { Edit, Seen }
 import unicode
 import server/backend { Staff, Tx }
 import server/private_rows { Private }
@@ -56,6 +56,38 @@ export mutation add(
 
   db.manuals.put(manual_id, manual)
   added.size
+}
+
+// A new revision reopens the answers on the sentence, so saving the same text doesn't make one.
+export mutation reword(
+  staff: Staff,
+  edit db: State,
+  manual_id: Text,
+  id: Text,
+  change: Edit<Text>,
+) -> Text {
+  saved = access.manage(db, staff, manual_id).sentence(db, id)
+  text = SentenceText.of(Text(unicode.trim(change.over(saved.text))))
+    else fail calls.invalid("Enter a sentence of up to 500 characters.")
+
+  if text != saved.text {
+    reworded = Sentence { ..saved, text, revision: saved.revision + 1 }
+    db.sentences.put((manual_id, id), Private(manual_id, reworded))
+  }
+
+  text
+}
+
+// A thread that began here stays, since it may be on other sentences too.
+export mutation delete(staff: Staff, edit db: State, manual_id: Text, seen: Seen<Line>) {
+  (pass, id) = (access.manage(db, staff, manual_id), seen.value.id)
+  seen.check_unchanged(line_with_id(db, pass, id))
+  outline = pass.manual.outline.filter(other => other != id)
+  db.manuals.put(manual_id, Manual { ..pass.manual, outline })
+  db.sentences.remove((manual_id, id))
+  for key in db.confirmations.all().under(manual_id).keys() {
+    if key.2 == id { db.confirmations.remove(key) }
+  }
 }
 
 // Blank lines are skipped, and one that begins with # and a space is a heading, as in Markdown.

@@ -1,5 +1,6 @@
 import test_tabs { css }
 import server/scenarios
+import ./confirmations
 import ./main { play }
 import ./office { Office }
 
@@ -44,5 +45,31 @@ test "a paste with a mistake in it adds nothing, and nor can a translator" with 
     expect person.send(Server.sentences.add(office.manual_id, none, text)) fails e
       and e.message.contains(refusal)
     expect office.entries(office.mia).size == 6
+  })
+}
+
+test "rewording a sentence reopens its answers, and deleting one leaves its thread"
+    with scenarios, test_tabs {
+  play(() => {
+    office = Office()
+    id = office.answered_question()
+    for number in [2, 3] { office.confirm(office.ann, id, number) }
+    (stale, old_line) = (Seen.of(office.target(id, 2)), Seen.of(office.line(2)))
+    tab = office.open(office.mia)
+    tab.click("More for sentence 2")
+    tab.click("Reword")
+    tab.type("Wording", "Prime the pump for 20 seconds.")
+    tab.click("Save")
+    expect office.standings(office.ann, id) == [:sentence_changed, :applied, :to_apply]
+    expect office.bo.send(Server.confirmations.confirm(office.manual_id, stale)) fails e
+      and e.message.contains("The sentence has changed")
+    expect office.mia.send(Server.sentences.delete(office.manual_id, old_line)) fails e
+      and e.code == "changed_elsewhere"
+
+    tab.click("More for sentence 2")
+    tab.click("Delete")
+    tab.click("Delete it")
+    expect office.numbers_with(office.ann, id) == [2, 3]
+    expect office.standings(office.ann, id) == [:applied, :to_apply]
   })
 }

@@ -128,7 +128,7 @@ pub State is saved_state.Stored {
     kept_answers = tx.keeps_rule("only a manager answers, and no answer is lost", answers_stand)
     proved require kept_answers
 
-    // A manager removes confirmations along with their thread, their sentence or their translator.
+    // A manager removes confirmations along with their sentence or their translator.
     only_own = confirmations.all_changes(before.confirmations, (key, _, now) => {
       (key.3 == tx.user_id and team.has((key.0, tx.user_id))) or (is_manager and now is none)
     })

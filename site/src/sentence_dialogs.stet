@@ -1,4 +1,5 @@
 // The dialogs in which a manager enters sentences.
+import editing { Draft }
 import icons { Icon }
 import uploads
 import widgets/dialog
@@ -52,6 +53,31 @@ pub view AddSentencesDialog(manual_id: Text, after_id: Text? = none, on.close) {
         </uploads.FileButton>
         <button type="button" on.click={on.close()}>"Cancel"</button>
         <button class="primary">"Add to the manual"</button>
+      </footer>
+    </form>
+  </dialog.Dialog>
+}
+
+pub view RewordDialog(manual_id: Text, line: sentences.Line, on.close) {
+  var draft = Draft.of(line.text)
+
+  <dialog.Dialog class="roomy" aria-label="Reword a sentence" on.close={on.close()}>
+    <form
+      edits={edit @draft}
+      key={line.id}
+      on.submit={
+        await Server.sentences.reword(manual_id, line.id, form)
+        on.close()
+      }
+    >
+      <h2>"Reword sentence {line.number}"</h2>
+      <div><textarea aria-label="Wording" value={edit @draft} required autofocus></textarea></div>
+      <p class="muted">
+        "The answers on it will reopen. A thread comes off it if it loses the phrase or goes past the limit."
+      </p>
+      <footer>
+        <button type="button" on.click={on.close()}>"Cancel"</button>
+        <button class="primary">"Save"</button>
       </footer>
     </form>
   </dialog.Dialog>

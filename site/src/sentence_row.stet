@@ -1,5 +1,7 @@
 // One sentence of the manual, with its buttons and its margin.
+import calls
 import icons { Icon }
+import widgets/dialog
 import widgets/menus
 import ../../src/manuals { Overview }
 import ../../src/reader { Entry }
@@ -7,7 +9,7 @@ import ../../src/sentences { Line }
 import ./ask_dialog { AskDialog }
 import ./marked_text { Highlight, Highlighted }
 import ./note_card { NoteCard }
-import ./sentence_dialogs { AddSentencesDialog }
+import ./sentence_dialogs { AddSentencesDialog, RewordDialog }
 
 pub view SentenceRow(manual: Overview, entry: Entry) {
   live line = entry.line
@@ -52,12 +54,27 @@ pub view SentenceRow(manual: Overview, entry: Entry) {
 }
 
 view SentenceMenu(manual_id: Text, line: Line) {
+  live decision = calls.deciding_on(line)
   var is_adding = false
+  var is_rewording = false
+
+  action delete() {
+    skip if running
+
+    if await dialog.confirm("Delete this sentence?", line.text, "Delete it", is_destructive: true) {
+      await Server.sentences.delete(manual_id, @decision.seen)
+    }
+  }
 
   <menus.Menu class="ghost icon small" aria-label="More for sentence {line.number}">
     view label() { <Icon name={icons.ellipsis}/> }
     <menus.MenuItem on.click={@is_adding = true}>"Add sentences below"</menus.MenuItem>
+    <menus.MenuItem on.click={@is_rewording = true}>"Reword"</menus.MenuItem>
+    <menus.MenuItem on.click={delete()}>"Delete"</menus.MenuItem>
   </menus.Menu>
+  if @is_rewording {
+    <RewordDialog manual_id={manual_id} line={line} on.close={@is_rewording = false}/>
+  }
   if @is_adding {
     <AddSentencesDialog manual_id={manual_id} after_id={line.id} on.close={@is_adding = false}/>
   }
