@@ -19,6 +19,12 @@ Start reading at src/state.stet (the data and its rules), src/access.stet (who m
 ## What's only tested
 The marks on differences, the counts, everything on the page, accounts, and what happens after a race, a lost reply or a crash.
 
+## Stet's parts that it leaves
+- extra/diff_view finds its own differences, which would count numbers and punctuation, and so disagree with the limit.
+- extra/panes would scroll the margin apart from its sentences.
+- widgets/tabs switches panels, where a manual's sections are links with addresses.
+- extra/sortable doesn't suit a list as long as a manual. Sentences are inserted where they belong.
+
 ## Putting it online
 Stet's pages are experimental, and `stet doc KNOWN.pages` lists their known bugs.
 
