@@ -1,13 +1,7 @@
 # Notes
 
 ## Open questions
-- **Is "two" a number?** Today only figures are, since the app doesn't know a manual's language. So
-  "2 screws" and "4 screws" are alike, and "two screws" and "four screws" differ by one word.
-- **Should a thread stay on its own sentence after that's rewritten?** Today that sentence is held to
-  the same rule as any other. If it loses the phrase or moves past the limit, the thread comes off it
-  and stays on the board. The manager is warned before saving.
-- **Should threads spread from one manual to another?** Today they don't, since each manual has its
-  own team, and a thread quotes text that another team may not be allowed to read.
+There are none.
 
 ## Rules that always hold
 Who may see and do what:
@@ -22,7 +16,11 @@ Spreading:
 - A thread shows only on sentences that contain its phrase.
 - A thread shows only on sentences within the manager's limit of added, removed or changed words.
 - A thread shows on every such sentence of its manual.
+- A thread stays in its own manual.
+- A reworded sentence is held to the same rule as any other, even if the question was asked there. If
+  it loses the phrase or moves past the limit, the thread comes off it and stays on the board.
 - All numbers are alike, both in the phrase and in the rest of the sentence.
+- Only figures are numbers, so "two screws" and "four screws" differ by one word.
 
 Answers:
 - Changing an answer reopens it for everyone who confirmed an earlier one, even if it's changed back.

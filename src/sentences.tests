@@ -1,5 +1,6 @@
 import test_tabs { css }
 import server/scenarios
+import ./board
 import ./confirmations
 import ./main { play }
 import ./office { Office }
@@ -71,5 +72,17 @@ test "rewording a sentence reopens its answers, and deleting one leaves its thre
     tab.click("Delete it")
     expect office.numbers_with(office.ann, id) == [2, 3]
     expect office.standings(office.ann, id) == [:applied, :to_apply]
+  })
+}
+
+test "a thread comes off its own sentence if that's reworded too far, and stays on the board"
+    with scenarios {
+  play(() => {
+    office = Office()
+    (id, line) = (office.answered_question(), office.line(2))
+    change = Edit.of(line.text, Text(each("Prime the hose for 10 seconds.", "Start the pump.")))
+    _ = office.mia.send(Server.sentences.reword(office.manual_id, line.id, change))
+    expect office.numbers_with(office.ann, id) == [3, 4]
+    expect office.ann.send(Server.board.list(office.manual_id)).map(row => row.id) == [id]
   })
 }

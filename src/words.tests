@@ -16,6 +16,10 @@ test "a number inside a word is like any other, but the word's letters still cou
   expect keys("10mm") != keys("10cm")
 }
 
+test "only figures are numbers" {
+  expect keys("two screws") != keys(each("four screws", "2 screws"))
+}
+
 test "numbers in a list stay apart" {
   expect keys("Repeat 1, 2 and 3.") == ["repeat", "#", "#", "and", "#"]
 }
