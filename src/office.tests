@@ -11,6 +11,7 @@ import ./team
 import ./sentences { Line }
 import ./spread
 import ./standing { Standing }
+import ./state { Limit }
 import ./threads { ThreadDetail }
 import ./words
 
@@ -28,13 +29,13 @@ const kettle = """
 // Mia manages the manual, which Ann puts into German and Bo into Swedish.
 pub data Office { manual_id: Text, mia: TestClient, ann: TestClient, bo: TestClient }
 
-pub fn Office.new() -> Office {
+pub fn Office.new(text: Str = kettle, limit: Limit = 2) -> Office {
   (mia, _) = invited("mia", :manager)
   ((ann, ann_id), (bo, bo_id)) = (invited("ann"), invited("bo"))
-  manual_id = mia.send(Server.manuals.create(Settings { title: "Kettle", limit: 2 }))
+  manual_id = mia.send(Server.manuals.create(Settings { title: "Kettle", limit }))
   mia.send(Server.team.add(manual_id, bo_id, "Swedish"))
   mia.send(Server.team.add(manual_id, ann_id, "German"))
-  _ = mia.send(Server.sentences.add(manual_id, none, kettle))
+  _ = mia.send(Server.sentences.add(manual_id, none, text))
   Office { manual_id, mia, ann, bo }
 }
 

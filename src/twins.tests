@@ -1,0 +1,82 @@
+// What a translator reads on sentences that differ in just a symbol or a number.
+import test_tabs { BrowserTab, css }
+import server/scenarios
+import ./main { play }
+import ./office { Office }
+import ./state { Limit }
+
+// Ann clicks these words of the first sentence and asks about them. Returns her page.
+fn after_asking(picks: [Str], sentences: [Str], limit: Limit) -> BrowserTab {
+  office = Office(sentences.join("\n"), limit)
+  tab = office.open(office.ann)
+  tab.click("Ask about sentence 1")
+  for word in picks { tab.click(word) }
+  tab.type("Your question", "Which one?")
+  tab.click("Ask for every language")
+  tab
+}
+
+// Each card's sentence, what it says of that, and what it marks as gone and as new.
+fn cards(tab: BrowserTab) -> List<Text> {
+  var found = List<Text>()
+  for number in 1..=tab.count(css(".sentence")) {
+    for likeness in tab.texts(css("#sentence-{number} .likeness")) {
+      gone = tab.texts(css("#sentence-{number} del")).map(text => " del({text})")
+      new = tab.texts(css("#sentence-{number} ins")).map(text => " ins({text})")
+      found.push("{number}: {likeness}{gone.join("")}{new.join("")}")
+    }
+  }
+
+  found
+}
+
+const buttons: [Str] = [
+  "Press the + button.",
+  "Press the - button.",
+  "Press the ▲ button.",
+  "Press the + button twice.",
+]
+
+test "a phrase is found only with its symbol" with scenarios, test_tabs {
+  play(() => {
+    tab = after_asking(["the", "button"], buttons, limit: 2)
+    expect cards(tab) == ["1: Asked here", "4: 1 word differs ins(twice)"]
+    expect tab.texts(css(".sentence mark")) == ["the + button", "the + button"]
+  })
+}
+
+test "a symbol that's removed or changed is marked" with scenarios, test_tabs {
+  play(() => {
+    expect cards(after_asking(["button"], buttons, limit: 2)) == [
+      "1: Asked here",
+      "2: 1 word differs del(+)",
+      "3: 1 word differs del(+) ins(▲)",
+      "4: 1 word differs ins(twice)",
+    ]
+  })
+}
+
+test "a symbol counts toward the limit, with or without a space" with scenarios, test_tabs {
+  play(() => {
+    sentences: [Str] = [
+      "Keep the pressure < 5 bar.",
+      "Keep the pressure > 5 bar.",
+      "Keep the pressure <8 bar.",
+    ]
+    limit = each(0, 1)
+    var expected: List<Text> = ["1: Asked here", "3: Only a number differs del(5) ins(8)"]
+    if limit == 1 { expected.insert(1, "2: 1 word differs del(<) ins(>)") }
+    expect cards(after_asking(["pressure"], sentences, limit)) == expected
+  })
+}
+
+test "a symbol can be picked alone, and # isn't a number" with scenarios, test_tabs {
+  play(() => {
+    sentences: [Str] = [
+      "Press the # key.", "Press the 5 key.", "Press the * key.", "Hold the # key.",
+    ]
+    tab = after_asking(["#"], sentences, limit: 2)
+    expect cards(tab) == ["1: Asked here", "4: 1 word differs del(Press) ins(Hold)"]
+    expect tab.texts(css(".sentence mark")) == ["#", "#"]
+  })
+}
