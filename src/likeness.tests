@@ -1,0 +1,138 @@
+// No difference gets past a translator, whatever the characters. These tests know a sentence's
+// words because they wrote it, so they don't share a mistake in how it's cut up.
+import unicode
+import ./differences { Comparison, Mark }
+import ./distance
+import ./spread { Pattern }
+import ./words { Span }
+
+fn marked_as(comparison: Comparison, marks: [Mark]) -> Text {
+  comparison.pieces.filter(piece => marks.has(piece.mark)).map(piece => piece.text).join("")
+}
+
+// Leaves out the middle of a very long run, such as the Chinese characters.
+fn chars_in(category: Str) -> List<Char> {
+  var found = List<Char>()
+  for range in (unicode.category_ranges(category) else panic("no such category")).chunks(2) {
+    (first, last) = (range[0], range[1])
+    for code in first..=last by if last - first > 2_000 { last - first } else { 1 } {
+      found.push(Char.of(u32(code)) else panic("not a character"))
+    }
+  }
+
+  found
+}
+
+test "any character that shows counts as a word, unless it's punctuation" {
+  chars = chars_in(each("S", "L", "M", "Co")) + ['%', '&', '#', '*']
+  for char in chars.filter(it => not unicode.is_default_ignorable(it)) {
+    source = "a {char}"
+    phrase = Span { start: 2, end: source.size }
+    expect marked_as(differences.compare(source, phrase, "a"), [:removed]) == "{char}"
+    expect not Pattern(source, phrase).reaches(words.keys("5"), 10)
+  }
+}
+
+test "spacing and the other punctuation never count" {
+  for char in chars_in(each("P", "Z")).filter(it => it is not '%' | '&' | '#' | '*') {
+    expect words.keys("a {char} b{char}") == ["a", "b"]
+  }
+}
+
+type Sort = word | symbol | number
+
+table Token  | text: Str   | sort: Sort {
+  press      | "press"     | :word
+  bar        | "bar"       | :word
+  plus       | "+"         | :symbol
+  less       | "<"         | :symbol
+  hash       | "#"         | :symbol
+  warning    | "⚠\u{fe0f}" | :symbol
+  five       | "5"         | :number
+  minus_five | "-5"        | :number
+  plus_five  | "+5"        | :number
+}
+
+table Gap | text: Str {
+  tight   | ""
+  space   | " "
+  dash    | " - "
+  stop    | ". "
+}
+
+data Written { gap: Gap, token: Token, is_upper: Bool }
+
+// A place in two sentences. Most places have the same word, though it may be written differently.
+type Slot = shared(Written, Gap) | shared_in_upper(Written, Gap) | separate(Written?, Written?)
+
+data Sample { text: Text = "", tokens: List<Token> = [], spans: List<Span> = [] }
+
+fn Sample.add(edit self, written: Written?) {
+  Written { gap, token, is_upper } = written else return
+  needs_space = gap is :tight and @tokens.last() is some(last) and would_join(last, token)
+  @text.add(if needs_space { " " } else { gap.text })
+  start = @text.size
+  @text.add(if is_upper { token.text.upper_ascii() } else { Text(token.text) })
+  @tokens.push(token)
+  @spans.push(Span { start, end: @text.size })
+}
+
+fn would_join(left: Token, right: Token) -> Bool {
+  if left is :plus { return right.sort is :number }
+  left.sort is not :symbol and right.sort is not :symbol
+}
+
+fn Sample.meanings(self) -> List<Text> {
+  @tokens.map(token => Text(if token.sort is :number { "number" } else { token.name }))
+}
+
+fn twins(slots: [Slot]) -> (Sample, Sample) {
+  var source = Sample {}, other = Sample {}
+  for slot in slots {
+    (left, right) = match slot {
+      :shared(word, gap) => (some(word), some(Written { ..word, gap }))
+      :shared_in_upper(word, gap) => (some(word), some(Written { ..word, gap, is_upper: true }))
+      :separate(one, another) => (one, another)
+    }
+
+    source.add(left)
+    other.add(right)
+  }
+
+  (source, other)
+}
+
+test "a thread shows on just the sentences that have its phrase, within the limit" (
+  slots: List<Slot>,
+) {
+  (source, other) = twins(slots)
+  expect words.split(source.text).map(word => word.span) == source.spans
+
+  (from, to, keys) = (source.meanings(), other.meanings(), words.keys(other.text))
+  for first in 0..from.size {
+    for last in first..min(first + 3, from.size) {
+      phrase = Span { start: source.spans[first].start, end: source.spans[last].end }
+      pattern = Pattern(source.text, phrase)
+      has_phrase = spread.find_phrase(to, from[first..last + 1]) is not none
+      for limit in [0, 1, 10] {
+        expect pattern.reaches(keys, limit) == (has_phrase and distance.is_within(from, to, limit))
+      }
+    }
+  }
+}
+
+test "only sentences with the same words have nothing marked" (slots: List<Slot>) {
+  (source, other) = twins(slots)
+  comparison =
+    differences.compare(source.text, Span { start: 0, end: source.text.size }, other.text)
+  are_same = source.tokens == other.tokens
+  expect are_same == (comparison.edits == 0 and comparison.changed_numbers == 0)
+  expect are_same == comparison.pieces.all(piece => piece.mark is :same)
+
+  // Undoing the marks gives the source back, so no difference is left out of them.
+  expect bare(marked_as(comparison, [:same, :removed, :old_number])) == bare(source.text)
+}
+
+fn bare(text: Str) -> Text {
+  text.replace(" - ", "").replace(". ", "").replace(" ", "").lower_ascii()
+}
