@@ -1,7 +1,8 @@
 # Notes
 
 ## Open questions
-There are none.
+- **Should more punctuation count as symbols?** Unicode classes ‰, ′, ″, §, @ and the full-width ％ ＆ ＃
+  ＊ as punctuation, and only % & # and * are excepted. So today "5′" and "5″" are "Same words".
 
 ## Rules that always hold
 Who may see and do what:
@@ -13,7 +14,7 @@ Who may see and do what:
 - Nobody asks or confirms in someone else's name.
 
 Spreading:
-- A thread shows only on sentences that contain its phrase.
+- A thread shows only on sentences that contain its phrase, symbols included.
 - A thread shows only on sentences within the manager's limit of added, removed or changed words.
 - A thread shows on every such sentence of its manual.
 - A thread stays in its own manual.
@@ -21,6 +22,8 @@ Spreading:
   it loses the phrase or moves past the limit, the thread comes off it and stays on the board.
 - All numbers are alike, both in the phrase and in the rest of the sentence.
 - Only figures are numbers, so "two screws" and "four screws" differ by one word.
+- "Same words" is said only of sentences that differ in nothing but case, spacing and the punctuation
+  that doesn't count. Every other difference is marked.
 
 Answers:
 - Changing an answer reopens it for everyone who confirmed an earlier one, even if it's changed back.
@@ -29,8 +32,12 @@ Answers:
 - A question is never reworded, and an earlier answer is never lost while its thread is there.
 
 ## Other rules that a user would notice
-- Case and punctuation don't count as differences. A hyphen or an apostrophe inside a word is part
-  of it. Each Chinese or Japanese character counts as a word.
+- Each symbol is a word by itself, with or without spaces around it. That's anything that Unicode
+  classes as one, such as + < ° € ▲ and the minus sign −, and also % & # * and a font's own icons.
+  An emoji or a flag is one symbol. A number's sign, as in -3, +3 or ±3, is part of the number.
+- Case, other punctuation and invisible characters such as a soft hyphen don't count as differences.
+  A hyphen or an apostrophe inside a word is part of it. Each Chinese or Japanese character counts as
+  a word.
 - A phrase is one or more whole words in a row, so "lock" isn't found in "unlock".
 - 7, -2.5, 1,200, 3/4, 5-10 and ½ are each one number. Numbers inside words are alike too, as in M8
   and M10. A number that differs is still marked, though it isn't counted.

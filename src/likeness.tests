@@ -26,9 +26,9 @@ fn chars_in(category: Str) -> List<Char> {
 test "any character that shows counts as a word, unless it's punctuation" {
   chars = chars_in(each("S", "L", "M", "Co")) + ['%', '&', '#', '*']
   for char in chars.filter(it => not unicode.is_default_ignorable(it)) {
-    source = "a {char}"
-    phrase = Span { start: 2, end: source.size }
-    expect marked_as(differences.compare(source, phrase, "a"), [:removed]) == "{char}"
+    source = "key {char}"
+    phrase = Span { start: 4, end: source.size }
+    expect marked_as(differences.compare(source, phrase, "key"), [:removed]) == "{char}"
     expect not Pattern(source, phrase).reaches(words.keys("5"), 10)
   }
 }

@@ -10,23 +10,27 @@ pub fn Span.covers(self, other: Span) -> Bool { @start <= other.start and other.
 // Two words are alike if they have the same key.
 pub data Word { span: Span, key: Text }
 
-pub fn Word.has_number(self) -> Bool { @key.has('#') }
+// Every number has this key. It's a figure, so nothing else can be taken for one.
+const number_key = "0"
+
+pub fn Word.has_number(self) -> Bool { @key.contains(number_key) }
 
 // A digit or a letter is part of a word. So is a `bridge` in a number, as in -2.5, and a
 // `joiner` inside any word, as in don't. An ideograph is a word by itself, since its script has no
-// spaces.
-type CharKind = digit | letter | bridge | joiner | ideograph | gap
+// spaces. So is a symbol, along with any `symbol_tail` that's drawn as part of it, as in an emoji.
+type CharKind = digit | letter | bridge | joiner | ideograph | symbol | symbol_tail | gap
 
 pub fn split(text: Str) -> List<Word> {
   var chars = List<Char>()
   for char in text.chars { chars.push(char) }
 
+  kinds = basic_kinds(text)
   var found = List<Word>(), at: Size = 0, previous = CharKind.gap
   for i, char in chars {
-    kind = kind_in_context(chars, i)
+    kind = kind_in_context(char, kinds, i)
     span = Span { start: at, end: at + char.utf8_size() }
     if kind is not :gap {
-      if kind is :ideograph or previous is :gap | :ideograph { found.push(Word { span, key: "" }) }
+      if begins_word(previous, kind) { found.push(Word { span, key: "" }) }
       edit word = found[found.size - 1]
       word.span.end = span.end
       extend_key(edit word.key, char, kind)
@@ -41,33 +45,71 @@ pub fn split(text: Str) -> List<Word> {
 
 pub fn keys(text: Str) -> List<Text> { split(text).map(word => word.key) }
 
-// Every number has the key "#", which no other word can have, since that sign is a gap.
+fn begins_word(previous: CharKind, kind: CharKind) -> Bool {
+  if kind is :symbol_tail { return false }
+  kind is :ideograph | :symbol or previous is not :digit | :letter | :bridge | :joiner
+}
+
 fn extend_key(edit key: Text, char: Char, kind: CharKind) {
   match kind {
-    :digit | :bridge => if not key.ends_with("#") { key.push('#') }
+    :digit | :bridge => if not key.ends_with(number_key) { key.add(number_key) }
     :joiner => key.add(joiner_key(char) else "")
     else => key.push_char(char)
   }
 }
 
-fn kind_in_context(chars: [Char], i: Size) -> CharKind {
-  kind = kind_alone(chars[i])
-  if kind is not :gap or i + 1 == chars.size { return kind }
+// A sign, a separator or a hyphen is part of a word only between the right neighbors.
+fn kind_in_context(char: Char, kinds: [CharKind], i: Size) -> CharKind {
+  kind = kinds[i]
+  if kind is not :gap | :symbol or i + 1 == kinds.size { return kind }
 
-  previous = if i == 0 { CharKind.gap } else { kind_alone(chars[i - 1]) }
-  match (previous, kind_alone(chars[i + 1])) {
-    (:gap | :ideograph, :digit) if chars[i] is '-' | '−' | '–' | '+' | '±' => :bridge
-    (:digit, :digit) if is_number_separator(chars[i]) => :bridge
-    (:digit | :letter, :digit | :letter) if joiner_key(chars[i]) is not none => :joiner
-    else => :gap
+  previous = if i == 0 { CharKind.gap } else { kinds[i - 1] }
+  match (previous, kinds[i + 1]) {
+    (_, :digit) if is_sign(char) and previous is not :digit | :letter => :bridge
+    (:digit, :digit) if is_number_separator(char) => :bridge
+    (:digit | :letter, :digit | :letter) if joiner_key(char) is not none => :joiner
+    else => kind
   }
 }
 
+// Each character's kind, before the bridges and joiners are found.
+fn basic_kinds(text: Str) -> List<CharKind> {
+  var kinds = List<CharKind>(), symbol_end = 0
+  for (at, char) in unicode.char_indices(text) {
+    var kind = kind_alone(char)
+    if at < symbol_end and kind is not :gap | :digit { kind = :symbol_tail }
+    if kind is :symbol {
+      symbol_end = at + unicode.first_graphemes(text[at..], 1).size
+    }
+
+    kinds.push(kind)
+  }
+
+  kinds
+}
+
+// Whatever isn't known to be a gap counts, so a font's own icon is a symbol too.
 fn kind_alone(char: Char) -> CharKind {
   if unicode.is_digit(char) or char is '¼'..='¾' | '⅐'..='⅞' { return :digit }
-  if not unicode.is_word_char(char) { return :gap }
+  if not unicode.is_word_char(char) {
+    return if is_gap(char) { :gap } else { :symbol }
+  }
+
   if unicode.script(char) is :han | :hiragana | :katakana { :ideograph } else { :letter }
 }
+
+// Spacing, the punctuation that doesn't count, and what's invisible.
+fn is_gap(char: Char) -> Bool {
+  match unicode.category(char) {
+    :space_separator | :line_separator | :paragraph_separator | :control => true
+    :connector_punctuation | :dash_punctuation | :open_punctuation | :close_punctuation => true
+    :initial_punctuation | :final_punctuation => true
+    :other_punctuation => char is not '%' | '&' | '#' | '*'
+    else => unicode.is_default_ignorable(char)
+  }
+}
+
+fn is_sign(char: Char) -> Bool { char is '-' | '−' | '–' | '+' | '±' }
 
 // The last three are the spaces that group a long number's digits.
 fn is_number_separator(char: Char) -> Bool {

@@ -2,13 +2,34 @@ test "case and punctuation don't count" {
   expect keys("  Open the LID (slowly), then wait…")
     == ["open", "the", "lid", "slowly", "then", "wait"]
   expect keys("CAFÉ") == keys("cafe\u{301}")
-  expect keys(each("", " ", "— # ?")).is_empty()
+  expect keys(each("", " ", "— @ ?")).is_empty()
+}
+
+fn cut(text: Str) -> Text { split(text).map(word => word.span.of(text)).join(" ") }
+
+test "each symbol is a word by itself" {
+  expect cut("≤40°C, 5%&R#2**") == "≤ 40 ° C 5 % & R # 2 * *"
+  expect cut("Ctrl+C, 2+3=€5, 按▲键") == "Ctrl + C 2 + 3 = € 5 按 ▲ 键"
+}
+
+test "a sign stays in its number, even after a symbol" {
+  expect cut("-3 +3 (±3) −3 <-3 =+3 ⚠\u{fe0f}-3") == "-3 +3 ±3 −3 < -3 = +3 ⚠\u{fe0f} -3"
+}
+
+test "a dash on its own doesn't count, but a minus sign does" {
+  expect cut("a - b – c — d − e") == "a b c d − e"
+}
+
+test "a symbol that's written with several characters is one word" {
+  symbol = each("⚠\u{fe0f}", "#\u{fe0f}\u{20e3}", "=\u{338}", "🇩🇪", "👍🏽", "👩\u{200d}🔧")
+  expect cut("a{symbol}{symbol}b") == "a {symbol} {symbol} b"
+  expect keys("=\u{338}") == keys("≠")
 }
 
 test "all numbers are alike" {
   number =
     each("7", "2.5", "1,200.50", "3/4", "5-10", "5–10", "½", "1½", "-18", "٣", "1\u{202f}000")
-  expect keys("Wait {number} hours.") == ["wait", "#", "hours"]
+  expect keys("Wait {number} hours.") == ["wait", number_key, "hours"]
 }
 
 test "a number inside a word is like any other, but the word's letters still count" {
@@ -21,7 +42,7 @@ test "only figures are numbers" {
 }
 
 test "numbers in a list stay apart" {
-  expect keys("Repeat 1, 2 and 3.") == ["repeat", "#", "#", "and", "#"]
+  expect keys("Repeat 1, 2 and 3.") == ["repeat", number_key, number_key, "and", number_key]
 }
 
 test "a hyphen or an apostrophe joins only inside a word" {
@@ -31,7 +52,7 @@ test "a hyphen or an apostrophe joins only inside a word" {
 }
 
 test "each Chinese or Japanese character is a word" {
-  expect keys("按OK键3秒。") == ["按", "ok", "键", "#", "秒"]
+  expect keys("按OK键3秒。") == ["按", "ok", "键", number_key, "秒"]
 }
 
 test "the words are in order, and each one's span holds just that word" (text: Text) {

@@ -79,6 +79,6 @@ view NewManualDialog(on.close) {
 
 pub view LimitHint() {
   <small class="muted">
-    "A question spreads to each sentence that has its phrase, and no more than this many words added, removed or changed. Numbers, case and punctuation never count."
+    "A question spreads to each sentence that has its phrase, and no more than this many words added, removed or changed. A symbol, such as + or %, is a word. Numbers, case and other punctuation never count."
   </small>
 }
