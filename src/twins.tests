@@ -80,3 +80,40 @@ test "a symbol can be picked alone, and # isn't a number" with scenarios, test_t
     expect tab.texts(css(".sentence mark")) == ["#", "#"]
   })
 }
+
+test "a point before a figure is part of the number" with scenarios, test_tabs {
+  play(() => {
+    sentences: [Str] = ["Set the gap to 5 mm.", "Set the gap to .5 mm.", "Set the gap to -.5 mm."]
+    expect cards(after_asking(["gap"], sentences, limit: 0)) == [
+      "1: Asked here",
+      "2: Only a number differs del(5) ins(.5)",
+      "3: Only a number differs del(5) ins(-.5)",
+    ]
+  })
+}
+
+test "a point after a letter isn't part of the number" with scenarios, test_tabs {
+  play(() => {
+    sentences: [Str] = ["See Fig.5, then stop.", "see fig. 7 – then stop!"]
+    expect cards(after_asking(["See"], sentences, limit: 0))
+      == ["1: Asked here", "2: Only a number differs del(5) ins(7)"]
+  })
+}
+
+test "a circled figure is a number" with scenarios, test_tabs {
+  play(() => {
+    sentences: [Str] = ["Remove screw ①.", "Remove screw ②.", "Remove screw 3."]
+    expect cards(after_asking(["screw", "①"], sentences, limit: 0)) == [
+      "1: Asked here",
+      "2: Only a number differs del(①) ins(②)",
+      "3: Only a number differs del(①) ins(3)",
+    ]
+  })
+}
+
+test "a raised figure is a number" with scenarios, test_tabs {
+  play(() => {
+    expect cards(after_asking(["Allow"], ["Allow 4 m².", "Allow 4 m³."], limit: 0))
+      == ["1: Asked here", "2: Only a number differs del(m²) ins(m³)"]
+  })
+}
