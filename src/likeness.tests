@@ -39,6 +39,39 @@ test "spacing and the other punctuation never count" {
   }
 }
 
+// At a limit of 0, a question about one reaches the other, and any difference is marked whole.
+fn expect_alike(one: Str, another: Str) {
+  (source, other) = ("Set {one} mm.", "Set {another} mm.")
+  phrase = Span { start: 4, end: 4 + one.size }
+  expect Pattern(source, phrase).reaches(words.keys(other), 0)
+
+  comparison = differences.compare(source, phrase, other)
+  expect marked_as(comparison, [:old_number]) == if one == another { "" } else { one }
+  expect marked_as(comparison, [:new_number]) == if one == another { "" } else { another }
+}
+
+test "every figure is a number, alone or in a word" {
+  for figure in chars_in(each("Nd", "No")) {
+    expect_alike("7", "{figure}")
+    expect_alike("m7", "m{figure}")
+  }
+}
+
+test "numbers are alike however they're written, and are marked whole where they differ" {
+  var numbers = List<Text>()
+  for sign in ["", "-", "−", "–", "+", "±"] {
+    for point in ["", "."] {
+      for figures in ["5", "05", "5-7", "5-.7", "⑤", "5²"] {
+        numbers.push("{sign}{point}{figures}")
+      }
+    }
+  }
+
+  for one in numbers {
+    for another in numbers { expect_alike(one, another) }
+  }
+}
+
 type Sort = word | symbol | number
 
 table Token  | text: Str   | sort: Sort {
@@ -51,6 +84,9 @@ table Token  | text: Str   | sort: Sort {
   five       | "5"         | :number
   minus_five | "-5"        | :number
   plus_five  | "+5"        | :number
+  half       | ".5"        | :number
+  minus_half | "-.5"       | :number
+  circled    | "⑤"         | :number
 }
 
 table Gap | text: Str {
