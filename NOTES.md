@@ -3,6 +3,8 @@
 ## Open questions
 - **Should more punctuation count as symbols?** Unicode classes ‰, ′, ″, §, @ and the full-width ％ ＆ ＃
   ＊ as punctuation, and only % & # and * are excepted. So today "5′" and "5″" are "Same words".
+- **Is a Chinese or Japanese character a letter, before a point?** Today it is, as it is in Unicode. So
+  the number in "図.5" is 5, as in "Fig.5", but so is the one in "间隙.5毫米".
 
 ## Rules that always hold
 Who may see and do what:
@@ -39,8 +41,11 @@ Answers:
   A hyphen or an apostrophe inside a word is part of it. Each Chinese or Japanese character counts as
   a word.
 - A phrase is one or more whole words in a row, so "lock" isn't found in "unlock".
-- 7, -2.5, 1,200, 3/4, 5-10 and ½ are each one number. Numbers inside words are alike too, as in M8
-  and M10. A number that differs is still marked, though it isn't counted.
+- 7, -2.5, 1,200, 3/4, 5-10 and ½ are each one number. Circled, raised and lowered figures, such as
+  ①, ² and ₂, are figures like any others. Numbers inside words are alike too, as in M8 and M10, or m²
+  and m³. A number that differs is still marked whole, though it isn't counted.
+- A point directly before a figure begins the number, after any sign, as in .5 and -.5, unless it
+  directly follows a letter, a figure or another point. The range .5-.7 is one number, as 5-10 is.
 - The limit is 0 to 10 words, and each manual has its own. A new limit applies to every thread at once.
 - Sentences are compared with the wording that the question was asked about, and never with another
   sentence that it has spread to.

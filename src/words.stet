@@ -21,12 +21,9 @@ pub fn Word.has_number(self) -> Bool { @key.contains(number_key) }
 type CharKind = digit | letter | bridge | joiner | ideograph | symbol | symbol_tail | gap
 
 pub fn split(text: Str) -> List<Word> {
-  var chars = List<Char>()
-  for char in text.chars { chars.push(char) }
-
   kinds = basic_kinds(text)
-  var found = List<Word>(), at: Size = 0, previous = CharKind.gap
-  for i, char in chars {
+  var found = List<Word>(), i: Size = 0, previous = CharKind.gap
+  for (at, char) in unicode.char_indices(text) {
     kind = kind_in_context(char, kinds, i)
     span = Span { start: at, end: at + char.utf8_size() }
     if kind is not :gap {
@@ -36,7 +33,7 @@ pub fn split(text: Str) -> List<Word> {
       extend_key(edit word.key, char, kind)
     }
 
-    (at, previous) = (span.end, kind)
+    (i, previous) = (i + 1, kind)
   }
 
   for edit word in found { word.key = unicode.name_key(word.key) }
@@ -82,15 +79,26 @@ fn basic_kinds(text: Str) -> List<CharKind> {
       symbol_end = at + unicode.first_graphemes(text[at..], 1).size
     }
 
+    if kind is :digit and ends_with_leading_point(text[..at], kinds) {
+      kinds[kinds.size - 1] = :digit  // so that .5 takes a sign, or ends a range, as 0.5 does
+    }
+
     kinds.push(kind)
   }
 
   kinds
 }
 
+// The point in .5 begins a number, unlike those in Fig.5, 2.5 and ...5.
+fn ends_with_leading_point(text: Str, kinds: [CharKind]) -> Bool {
+  text.ends_with(".")
+    and not text.ends_with("..")
+    and kinds.get(kinds.size - 2) is not some(:digit | :letter | :ideograph)
+}
+
 // Whatever isn't known to be a gap counts, so a font's own icon is a symbol too.
 fn kind_alone(char: Char) -> CharKind {
-  if unicode.is_digit(char) or char is '¼'..='¾' | '⅐'..='⅞' { return :digit }
+  if unicode.category(char) is :decimal_number | :other_number { return :digit }
   if not unicode.is_word_char(char) {
     return if is_gap(char) { :gap } else { :symbol }
   }

@@ -37,6 +37,11 @@ test "a number inside a word is like any other, but the word's letters still cou
   expect keys("10mm") != keys("10cm")
 }
 
+test "a point begins a number, unless it follows a letter, a figure or another point" {
+  expect cut(".5 (.5) <.5 ±.5 =-.5 .5-.7") == ".5 .5 < .5 ±.5 = -.5 .5-.7"
+  expect cut("Fig.5 図.5 2.5 ...5 5..7 -..5 . 5") == "Fig 5 図 5 2.5 5 5 7 5 5"
+}
+
 test "only figures are numbers" {
   expect keys("two screws") != keys(each("four screws", "2 screws"))
 }
