@@ -40,7 +40,8 @@ Answers:
 - Case, other punctuation and invisible characters such as a soft hyphen don't count as differences.
   A hyphen or an apostrophe inside a word is part of it. Each Chinese or Japanese character counts as
   a word.
-- A phrase is one or more whole words in a row, so "lock" isn't found in "unlock".
+- A phrase is one or more whole words in a row, so "lock" isn't found in "unlock". Where a saved
+  phrase covers only part of a word, it stands for that whole word, and is shown so.
 - 7, -2.5, 1,200, 3/4, 5-10 and ½ are each one number. Circled, raised and lowered figures, such as
   ①, ² and ₂, are figures like any others. Numbers inside words are alike too, as in M8 and M10, or m²
   and m³. A number that differs is still marked whole, though it isn't counted.

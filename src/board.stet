@@ -34,7 +34,7 @@ fn rows(db: State, pass: Pass) -> List<BoardRow> {
     lines = text.lines_with(thread)
     var row = BoardRow {
       id,
-      phrase: thread.question.phrase.of(thread.question.source),
+      phrase: thread.question.whole_phrase().of(thread.question.source),
       question: thread.question.post.text,
       answer: thread.answers.last()?.text else "",
       sentences: lines.size,

@@ -72,16 +72,13 @@ fn Comparison.add(edit self, text: Str, mark: Mark) {
 
 // If the sentence has the phrase twice, this prefers the one that lines up with the question's.
 fn locate(phrase: Span, from: [Word], to: [Word], steps: [Step]) -> Span? {
-  wanted = from.filter(word => phrase.covers(word.span)).map(word => word.key)
-  if wanted.is_empty() { return none }
-
+  first = try from.find_where(word => phrase.overlaps(word.span))
+  wanted = from.filter(word => phrase.overlaps(word.span)).map(word => word.key)
   keys = to.map(word => word.key)
   var start = try spread.find_phrase(keys, wanted)
   for step in steps {
     :kept(i, j) = step else continue
-    if from[i].span.start == phrase.start and spread.find_phrase(keys[j..], wanted) == 0 {
-      start = j
-    }
+    if i == first and spread.find_phrase(keys[j..], wanted) == 0 { start = j }
   }
 
   Span { start: to[start].span.start, end: to[start + wanted.size - 1].span.end }

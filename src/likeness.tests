@@ -157,6 +157,18 @@ test "a thread shows on just the sentences that have its phrase, within the limi
   }
 }
 
+test "any part of a word stands for the whole of it" (slots: List<Slot>) {
+  (source, other) = twins(slots)
+  for whole in source.spans {
+    expected = differences.compare(source.text, whole, other.text)
+    for (offset, char) in unicode.char_indices(source.text[whole.start..whole.end]) {
+      part = Span { start: whole.start + offset, end: whole.start + offset + char.utf8_size() }
+      expect Pattern(source.text, part) == Pattern(source.text, whole)
+      expect differences.compare(source.text, part, other.text) == expected
+    }
+  }
+}
+
 test "only sentences with the same words have nothing marked" (slots: List<Slot>) {
   (source, other) = twins(slots)
   comparison =

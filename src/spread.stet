@@ -10,7 +10,7 @@ pub fn Pattern.new(source: Str, phrase: Span) -> Pattern {
   all = words.split(source)
   Pattern {
     sentence: all.map(word => word.key),
-    phrase: all.filter(word => phrase.covers(word.span)).map(word => word.key),
+    phrase: all.filter(word => phrase.overlaps(word.span)).map(word => word.key),
   }
 }
 

@@ -43,6 +43,9 @@ pub data Post { text: PostText, author_id: Text, at: Moment }
 // `source` is the sentence as it read when the question was asked, and `phrase` is a part of that.
 pub data Question { sentence_id: Text, source: SentenceText, phrase: Span, post: Post }
 
+// A phrase that was saved when words were cut differently may have only part of one.
+pub fn Question.whole_phrase(self) -> Span { @phrase.in_whole_words(@source) }
+
 pub data Thread {
   question: Question,
   answers: List<Post> = [],  // The last is the one that stands.

@@ -27,7 +27,7 @@ export query detail(user: User, db: State, manual_id: Text, thread_id: Text) -> 
   ThreadDetail {
     summary: Summary(db, pass, thread_id, thread),
     asked_about: thread.question.source,
-    phrase: thread.question.phrase,
+    phrase: thread.question.whole_phrase(),
     earlier_answers: earlier.reversed().map(post => SignedPost(db, pass, post)),
     appearances: lines.map(line => Appearance {
       line,

@@ -5,7 +5,19 @@ import unicode
 pub data Span { start: Size, end: Size }
 
 pub fn Span.of(self, text: Str) -> Text { Text(text[@start..@end]) }
-pub fn Span.covers(self, other: Span) -> Bool { @start <= other.start and other.end <= @end }
+pub fn Span.overlaps(self, other: Span) -> Bool { @start < other.end and other.start < @end }
+
+// Stretches the span over the rest of any word that it has only part of.
+pub fn Span.in_whole_words(self, text: Str) -> Span {
+  var whole = self
+  for word in split(text) {
+    if @overlaps(word.span) {
+      whole = Span { start: min(whole.start, word.span.start), end: max(whole.end, word.span.end) }
+    }
+  }
+
+  whole
+}
 
 // Two words are alike if they have the same key.
 pub data Word { span: Span, key: Text }

@@ -1,0 +1,49 @@
+// A saved phrase is a span of bytes, which may have been picked when words were cut differently.
+import server/backend { fake_user }
+import server/private_rows { Private }
+import ./board
+import ./reader
+import ./spread { span_of }
+import ./state { Manual, Post, Question, Sentence, SentenceText, State, Thread, Version }
+import ./threads
+
+// Ann has asked about part of the first sentence, and has confirmed the answer there.
+fn saved_with(phrase: Str, sentences: [SentenceText]) -> State {
+  var db = State {}, manual = Manual { title: "Kettle", limit: 2 }
+  for i, text in sentences {
+    manual.outline.push("s{i}")
+    db.sentences.insert(("m", "s{i}"), Private("m", Sentence { text, is_heading: false }))
+  }
+
+  post = Post { text: "Which?", author_id: "ann", at: Moment.epoch() }
+  source = sentences[0]
+  question = Question { sentence_id: "s0", source, phrase: span_of(source, phrase), post }
+  db.manuals.insert("m", manual)
+  db.team.insert(("m", "ann"), "German")
+  db.put_thread("m", "t", Thread { question, answers: [Post { ..post, text: "That." }] })
+  db.confirmations.insert(("m", "t", "s0", "ann"), Version { answer: 1, sentence: 1 })
+  db
+}
+
+test "a question on the 5 of .5 is about the whole number, and keeps its answer and confirmation" {
+  db = saved_with("5", ["Set the gap to .5 mm.", "Set the gap to 7 mm.", "Set the gap to zero mm."])
+  ann = fake_user("ann")
+  entries = reader.page(ann, db, "m", "", 1).entries
+  expect entries.map(entry => entry.notes.size) == [1, 1, 0]
+
+  note = entries[0].notes[0]
+  expect note.thread.phrase == ".5" and note.thread.answer?.text == "That."
+  expect note.place.comparison.phrase == span_of(entries[0].line.text, ".5")
+  expect note.place.my_standing == :applied
+
+  detail = threads.detail(ann, db, "m", "t")
+  expect detail.phrase.of(detail.asked_about) == ".5"
+  row = copy board.list(ann, db, "m")[0]
+  expect row.phrase == ".5" and row.sentences == 2 and row.applied == 1
+}
+
+test "a saved phrase needs the symbols inside it, but not those beside it" {
+  (phrase, count) = each(("the + button", 1), ("button", 2))
+  db = saved_with(phrase, ["Press the + button*.", "Press the ▲ button."])
+  expect board.list(fake_user("ann"), db, "m")[0].sentences == count
+}
