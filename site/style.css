@@ -19,10 +19,13 @@
 mark { padding: .1em 0; border-radius: 2px; background: var(--highlighter); box-shadow: 0 2px 0 var(--pen, transparent); color: var(--foreground) }
 
 .differences { padding: .3rem .5rem; border: 1px dashed var(--border); border-radius: 4px; background: var(--paper); font-size: .9375rem }
-.differences del { color: light-dark(#b3261e, #f2958f) }
-.differences ins { color: light-dark(#17693a, #7fd6a1); font-weight: 700; text-underline-offset: 3px }
+
+/* An underline would turn < into ≤ and + into ±, and a solid stroke would hide a minus sign. */
+.differences :is(del, ins) { padding-inline: .15em; border-radius: 2px; background: color-mix(in srgb, currentColor 12%, transparent) }
+.differences del { color: light-dark(#b3261e, #f2958f); text-decoration-color: color-mix(in srgb, currentColor 35%, transparent) }
+.differences ins { color: light-dark(#17693a, #7fd6a1); font-weight: 700; text-decoration: none }
 .differences del.figure { color: var(--muted-foreground) }
-.differences ins.figure { color: inherit; text-decoration-style: dotted }
+.differences ins.figure { color: inherit }
 
 .me { display: flex; align-items: center; gap: .5rem; color: inherit; text-decoration: none }
 .wraps { white-space: normal }
