@@ -12,14 +12,14 @@ Those need Node 22.15 or later. Sign in as the admin, who invites people and mak
 Start reading at src/state.stet (the data and its rules), src/access.stet (who may do what) and src/spread.stet (where a thread shows). The screens are in site/src/.
 
 ## What's proved
-- Given the words of a manual's sentences, the search finds just those that have the phrase and are within the limit of added, removed or changed words. Cutting text into words, treating numbers as alike, and passing the results to the screens are only tested.
+- Given the words of a manual's sentences, the search finds just those that have the phrase and are within the limit of added, removed or changed words. Cutting text into words and symbols, treating numbers as alike, finding the words that a saved phrase stands for, and passing the results to the screens are only tested.
 - No call can save a confirmation for anything but the current answer and sentence, or in someone else's name. That a call from an old screen is refused is only tested.
 - Only a manager answers, and an answer changes only by a new one being added. The function that decides what's applied then counts no earlier confirmation.
 - Only a manager changes a manual, its team or its sentences. Only its team and the managers write in it, and a question is never reworded.
 - A query or a mutation can look inside a manual's saved sentences and threads only with a pass, which only its team and the managers get. That no reply leaks anything else is only tested.
 
 ## What's only tested
-The marks on differences, the counts, everything on the page, accounts, and what happens after a race, a lost reply or a crash.
+The marks on differences, when a card says "Same words", the counts, everything on the page, accounts, and what happens after a race, a lost reply or a crash. src/likeness.tests tries every symbol, figure and punctuation mark in Unicode, and draws twin sentences. test/largest.py runs 2,000 sentences and 500 questions through the built server.
 
 ## Stet's parts that it leaves
 - extra/diff_view finds its own differences, which would count numbers and punctuation, and so disagree with the limit.
