@@ -31,7 +31,7 @@ Answers:
 - Changing an answer reopens it for everyone who confirmed an earlier one, even if it's changed back.
 - A confirmation from an old screen doesn't count. It has to be for the answer and the sentence as
   they are now.
-- A question is never reworded, and an earlier answer is never lost while its thread is there.
+- A question is never reworded or removed, and an earlier answer is never lost.
 
 ## Other rules that a user would notice
 - Each symbol is a word by itself, with or without spaces around it. That's anything that Unicode

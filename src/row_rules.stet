@@ -21,7 +21,7 @@ pub fn answers_stand(
   thread = inside(now) else return true
   earlier = inside(was) else return thread.answers.is_empty()
   thread.answers == earlier.answers
-    or (is_manager and adds_own_post(earlier.answers, thread.answers, user_id))
+    or (is_manager and adds_own_answer(earlier.answers, thread.answers, user_id))
 }
 
 pub fn is_current(
@@ -35,8 +35,12 @@ pub fn is_current(
     and inside(sentence)?.revision == version.sentence
 }
 
-fn adds_own_post(was: [Post], now: [Post], user_id: Str) -> Bool {
-  now.size == was.size + 1 and now[..was.size] == was and now[was.size].author_id == user_id
+// The same words again would reopen the answer for nothing.
+fn adds_own_answer(was: [Post], now: [Post], user_id: Str) -> Bool {
+  now.size == was.size + 1
+    and now[..was.size] == was
+    and now[was.size].author_id == user_id
+    and was.last()?.text != now[was.size].text
 }
 
 fn inside<T: Copy>(row: Private<T>?) -> T? {

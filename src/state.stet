@@ -116,6 +116,12 @@ pub State is saved_state.Stored {
     kept_team = tx.keeps_rule("only its team and the managers write in a manual", only_team)
     proved require kept_team
 
+    // Otherwise its answers would go with it, and one that's put back would count them from 1
+    // again.
+    threads_stay = threads.all_changes(before.threads, (_, _, now) => now is not none)
+    kept_threads = tx.keeps_rule("a thread is never removed", threads_stay)
+    proved require kept_threads
+
     questions_stand = threads.all_changes(before.threads, (_, was, now) => {
       row_rules.question_stands(was, now, tx.user_id)
     })

@@ -8,6 +8,7 @@ fn sample_state() -> State {
   sample.team.insert(("m", "bo"), "Swedish")
   sample.sentences.insert(("m", "s"), sentence_row("Prime it.", 2))
   sample.put_thread("m", "t", answered_twice())
+  sample.put_thread("m", "open", asked_by("ann"))
   sample.confirmations.insert(("m", "t", "s", "ann"), Version { answer: 1, sentence: 1 })
   sample
 }
@@ -78,9 +79,19 @@ test "a question is its asker's own, and is never reworded" {
 test "only a manager answers, and no answer is lost" {
   expect may_edit_thread("mia", thread => thread.answers.push(post_by("mia")))
   expect not may_edit_thread("ann", thread => thread.answers.push(post_by(each("ann", "mia"))))
+  expect not may_edit_thread("mia", thread => thread.answers.push(post_by("ann")))
   expect not is_allowed("ann", db => db.put_thread("m", "new", answered_twice()))
   expect not may_edit_thread("mia", thread => { thread.answers[1].text = "Milk." })
   expect not may_edit_thread("mia", thread => thread.answers.truncate(1))
+}
+
+test "nobody removes a thread, with or without answers" {
+  expect not is_allowed(each("ann", "bo", "mia"), db => db.threads.remove(("m", each("t", "open"))))
+}
+
+test "an answer that's saved again unchanged isn't a new one" {
+  expect not may_edit_thread("mia", thread => thread.answers.push(post_by("mia", "Water.")))
+  expect may_edit_thread("mia", thread => thread.answers.push(post_by("mia", "Air.")))
 }
 
 fn may_confirm(user_id: Str, for_id: Str, answer: Size, sentence: Int) -> Bool {
