@@ -58,6 +58,11 @@ pub fn Office.entries(self, person: TestClient) -> List<Entry> {
 
 pub fn Office.line(self, number: Int) -> Line { copy @entries(@mia)[number - 1].line }
 
+pub fn Office.reword(self, number: Int, text: Text) {
+  line = @line(number)
+  _ = @mia.send(Server.sentences.reword(@manual_id, line.id, Edit.of(line.text, text)))
+}
+
 // The numbers of the sentences on which this person sees the thread.
 pub fn Office.numbers_with(self, person: TestClient, thread_id: Str) -> List<Int> {
   @entries(person)

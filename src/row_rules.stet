@@ -3,6 +3,17 @@
 import server/private_rows { Private }
 import ./state { Post, Sentence, Thread, Version }
 
+// A higher revision is what reopens the answers on a sentence.
+pub fn revision_follows_text(was: Private<Sentence>?, now: Private<Sentence>?) -> Bool {
+  earlier = inside(was) else return true
+  sentence = inside(now) else return true
+  if sentence.text == earlier.text {
+    sentence.revision == earlier.revision
+  } else {
+    sentence.revision > earlier.revision
+  }
+}
+
 pub fn question_stands(was: Private<Thread>?, now: Private<Thread>?, user_id: Str) -> Bool {
   thread = inside(now) else return true
   match inside(was) {

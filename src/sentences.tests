@@ -75,13 +75,27 @@ test "rewording a sentence reopens its answers, and deleting one leaves its thre
   })
 }
 
+test "saving a sentence unchanged reopens nothing, but changing it back does" with scenarios {
+  play(() => {
+    office = Office()
+    (id, text) = (office.answered_question(), office.line(2).text)
+    office.confirm(office.ann, id, 2)
+    office.reword(2, " {text} ")
+    expect office.standings(office.ann, id)[0] is :applied
+
+    for wording in [text.upper_ascii(), text] {
+      office.reword(2, wording)
+      expect office.standings(office.ann, id)[0] is :sentence_changed
+    }
+  })
+}
+
 test "a thread comes off its own sentence if that's reworded too far, and stays on the board"
     with scenarios {
   play(() => {
     office = Office()
-    (id, line) = (office.answered_question(), office.line(2))
-    change = Edit.of(line.text, Text(each("Prime the hose for 10 seconds.", "Start the pump.")))
-    _ = office.mia.send(Server.sentences.reword(office.manual_id, line.id, change))
+    id = office.answered_question()
+    office.reword(2, each("Prime the hose for 10 seconds.", "Start the pump."))
     expect office.numbers_with(office.ann, id) == [3, 4]
     expect office.ann.send(Server.board.list(office.manual_id)).map(row => row.id) == [id]
   })

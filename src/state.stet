@@ -109,6 +109,14 @@ pub State is saved_state.Stored {
       tx.keeps_rule("only a manager changes a manual, its team or its sentences", only_managers)
     proved require kept_managers
 
+    revisions_follow = sentences.all_changes(before.sentences, (_, was, now) => {
+      row_rules.revision_follows_text(was, now)
+    })
+
+    kept_revisions =
+      tx.keeps_rule("a sentence's revision goes up just when its text changes", revisions_follow)
+    proved require kept_revisions
+
     only_team = threads.all_changes(before.threads, (key, _, _) => {
       is_manager or team.has((key.0, tx.user_id))
     })

@@ -64,6 +64,14 @@ test "only a manager changes a manual, its team or its sentences" {
     == (user == "mia")
 }
 
+test "a sentence's revision goes up just when its text changes" {
+  revision = each(1, 2, 3, 4)
+  expect is_allowed("mia", db => db.sentences.put(("m", "s"), sentence_row("Fill it.", revision)))
+    == (revision > 2)
+  expect is_allowed("mia", db => db.sentences.put(("m", "s"), sentence_row("Prime it.", revision)))
+    == (revision == 2)
+}
+
 test "only its team and the managers write in a manual" {
   user = each("bo", "mia", "mal")
   expect is_allowed(user, db => db.put_thread("m", "new", asked_by(user))) == (user != "mal")
