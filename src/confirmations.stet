@@ -2,18 +2,40 @@
 import calls { Seen }
 import server/backend { User }
 import ./access
+import ./row_rules
 import ./sentences
 import ./source
 import ./state { State, Version }
 
 // What was on a translator's screen when they confirmed.
-pub data Target { thread_id: Text, sentence_id: Text, answer: Int, revision: Int }
+pub data Target { thread_id: Text, sentence_id: Text, answer: Size, revision: Int }
 
 pub fn Target.new(thread_id: Str, sentence_id: Str, version: Version) -> Target {
   Target { thread_id, sentence_id, answer: version.answer, revision: version.sentence }
 }
 
+fn Target.version(self) -> Version { Version { answer: @answer, sentence: @revision } }
+
 export mutation confirm(user: User, edit db: State, manual_id: Text, seen: Seen<Target>) {
+  spec shown = seen.value
+  spec key = (manual_id, shown.thread_id, shown.sentence_id, user.id)
+
+  // A confirmation from an old screen is refused.
+  claim if succeeds {
+    row_rules.is_current(
+      Version { answer: shown.answer, sentence: shown.revision },
+      (old db).threads.row((manual_id, shown.thread_id)),
+      (old db).sentences.row((manual_id, shown.sentence_id)),
+    )
+  }
+
+  // Nobody is put down as having applied anything but what they saw.
+  claim if succeeds {
+    db.confirmations.row(key) == Version { answer: shown.answer, sentence: shown.revision }
+  }
+
+  claim db.confirmations.differs_only_at((old db).confirmations, key)
+
   pass = access.translate(db, user, manual_id)
   Target { thread_id, sentence_id, .. } = seen.value
   (thread, sentence) = (pass.thread(db, thread_id), pass.sentence(db, sentence_id))
@@ -30,11 +52,21 @@ export mutation confirm(user: User, edit db: State, manual_id: Text, seen: Seen<
     fail calls.invalid("That question no longer applies to this sentence.")
   }
 
-  db.confirmations.put((manual_id, thread_id, sentence_id, user.id), version)
+  // This saves what was seen, so that `State.rules` would refuse an old screen too.
+  db.confirmations.put((manual_id, thread_id, sentence_id, user.id), seen.value.version())
 }
 
 // An old screen can't undo the confirmation of a newer answer.
 export mutation undo(user: User, edit db: State, manual_id: Text, seen: Seen<Target>) {
+  spec shown = seen.value
+  spec key = (manual_id, shown.thread_id, shown.sentence_id, user.id)
+  spec may_undo = (old db).confirmations.row(key) is none
+    or (old db).confirmations.row(key) == Version { answer: shown.answer, sentence: shown.revision }
+  claim succeeds
+    == (may_undo and (old db).manuals.has(manual_id) and (old db).team.has((manual_id, user.id)))
+  claim if succeeds { db.confirmations.row(key) is none }
+  claim db.confirmations.differs_only_at((old db).confirmations, key)
+
   _ = access.translate(db, user, manual_id)
   Target { thread_id, sentence_id, .. } = seen.value
   version = db.confirmations.get((manual_id, thread_id, sentence_id, user.id)) else return
