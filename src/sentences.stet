@@ -85,9 +85,7 @@ export mutation delete(staff: Staff, edit db: State, manual_id: Text, seen: Seen
   outline = pass.manual.outline.filter(other => other != id)
   db.manuals.put(manual_id, Manual { ..pass.manual, outline })
   db.sentences.remove((manual_id, id))
-  for key in db.confirmations.all().under(manual_id).keys() {
-    if key.2 == id { db.confirmations.remove(key) }
-  }
+  db.remove_stray_confirmations(manual_id)
 }
 
 // Blank lines are skipped, and one that begins with # and a space is a heading, as in Markdown.

@@ -1,5 +1,7 @@
 // What the server saves, and the rules that it follows. Rows are held in memory, and each change is
 // synced to a log on disk before the reply is sent.
+part strays
+
 import server/members
 import server/private_rows { Private }
 import server/saved_state
@@ -145,9 +147,10 @@ pub State is saved_state.Stored {
     kept_answers = tx.keeps_rule("only a manager answers, and no answer is lost", answers_stand)
     proved require kept_answers
 
-    // A manager removes confirmations along with their sentence or their translator.
+    // A manager removes a confirmation only along with its sentence or its translator.
     only_own = confirmations.all_changes(before.confirmations, (key, _, now) => {
-      (key.3 == tx.user_id and team.has((key.0, tx.user_id))) or (is_manager and now is none)
+      (key.3 == tx.user_id and team.has((key.0, tx.user_id)))
+        or (is_manager and now is none and not after.has_place_for(key))
     })
 
     kept_own = tx.keeps_rule("a translator confirms only for themselves", only_own)
@@ -160,5 +163,28 @@ pub State is saved_state.Stored {
 
     kept_current = tx.keeps_rule("only the current answer and sentence are confirmed", are_current)
     proved require kept_current
+  }
+
+  // These are about how rows agree, so a new build also tests the rows that it starts with.
+  fn invariants(before: State, after: State, edit checks: saved_state.Checks) {
+    State { team, sentences, confirmations, .. } = after
+
+    // One that was left behind would be counted, and would count again if its translator came back.
+    have_places = confirmations.all_changes(before.confirmations, (key, _, now) => {
+      now is none or after.has_place_for(key)
+    })
+
+    none_left = sentences.all_changes(before.sentences, (key, _, now) => {
+      now is not none or after.has_no_strays(key.0)
+    })
+      and team.all_changes(
+        before.team,
+        (key, _, now) => now is not none or after.has_no_strays(key.0),
+      )
+    kept_places = checks.keeps_rule(
+      "a confirmation goes when its sentence or its translator does",
+      have_places and none_left,
+    )
+    proved require kept_places
   }
 }

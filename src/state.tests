@@ -120,3 +120,15 @@ test "only the current answer and sentence are confirmed" {
   expect not may_confirm("bo", "bo", each(0, 1, 3), 2)
   expect not may_confirm("bo", "bo", 2, each(1, 3))
 }
+
+test "a confirmation goes just when its sentence or its translator does" {
+  (loses_sentence, loses_ann, loses_confirmation) =
+    (each(true, false), each(true, false), each(true, false))
+  is_accepted = is_allowed("mia", db => {
+    if loses_sentence { db.sentences.remove(("m", "s")) }
+    if loses_ann { db.team.remove(("m", "ann")) }
+    if loses_confirmation { db.confirmations.remove(("m", "t", "s", "ann")) }
+  })
+
+  expect is_accepted == (loses_confirmation == (loses_sentence or loses_ann))
+}

@@ -46,9 +46,25 @@ export mutation remove(staff: Staff, edit db: State, manual_id: Text, seen: Seen
   take_off(edit db, manual_id, translator.id)
 }
 
+pub fn take_off_all(edit db: State, person_id: Str) {
+  claim identical(db, State { ..old db, team: db.team, confirmations: db.confirmations })
+  claim only_took_off(old db, db)
+
+  for manual_id in db.manuals.all().keys() {
+    invariant only_took_off(old db, db)
+
+    if db.team.has((manual_id, person_id)) { take_off(edit db, manual_id, person_id) }
+  }
+}
+
+spec fn only_took_off(before: State, after: State) -> Bool {
+  after.lacks_only_strays(before) and every key: (Text, Text) {
+    after.team.row(key) == before.team.row(key)
+      or (after.team.row(key) is none and after.is_tidy(key.0))
+  }
+}
+
 fn take_off(edit db: State, manual_id: Str, person_id: Str) {
   db.team.remove((manual_id, person_id))
-  for key in db.confirmations.all().under(manual_id).keys() {
-    if key.3 == person_id { db.confirmations.remove(key) }
-  }
+  db.remove_stray_confirmations(manual_id)
 }

@@ -41,6 +41,22 @@ test "only a manager changes the team, and nobody is on it twice" with scenarios
   })
 }
 
+test "someone who's taken off the team loses their confirmations, and their question stays"
+    with scenarios {
+  play(() => {
+    office = Office()
+    id = office.answered_question()
+    for person in [copy office.ann, copy office.bo] { office.confirm(person, id, 2) }
+    ann = copy office.mia.send(Server.team.list(office.manual_id))[0]
+    office.mia.send(Server.team.remove(office.manual_id, Seen.of(ann)))
+    expect office.detail(office.bo, id).appearances.map(it => it.place.applied_count) == [1, 0, 0]
+
+    office.mia.send(Server.team.add(office.manual_id, ann.id, "Dutch"))
+    expect office.standings(office.ann, id) == [:to_apply, :to_apply, :to_apply]
+    expect office.standings(office.bo, id) == [:applied, :to_apply, :to_apply]
+  })
+}
+
 test "withdrawing an invitation takes that person off their teams" with scenarios {
   play(() => {
     Office { manual_id, mia, .. } = Office()
