@@ -1,6 +1,8 @@
+import tasks
 import test_tabs { css }
 import server/scenarios { becomes_true }
 import ./account { joined }
+import ./board
 import ./main { play }
 import ./manuals { Settings }
 import ./office { Office }
@@ -44,6 +46,34 @@ test "a question needs a phrase from the sentence as it is, and an asker on the 
     selection = Selection { first, last }
     call = Server.asking.ask(office.manual_id, line.id, Seen.of(seen), selection, "Why?")
     expect person.send(call) fails e and e.message.contains(refusal)
+  })
+}
+
+test "of three who ask a manual's 500th question at once, one gets it, and other manuals have room"
+    with scenarios {
+  set_time_limit(2m)
+  play(() => {
+    office = Office()
+    line = office.line(5)
+    asking = Server.asking.ask(
+      office.manual_id,
+      line.id,
+      Seen.of(line.text),
+      Selection { first: 2, last: 2 },
+      "Why?",
+    )
+    for _ in 0..499 { _ = office.ann.send(asking) }
+
+    people = [copy office.ann, copy office.bo, copy office.mia]
+    replies = tasks.map_index(3, i => people[i].post_call(asking))
+    expect replies.count(reply => reply.status() == 200) == 1
+    expect replies.count(reply => reply.contains("This manual has 500 questions")) == 2
+    expect office.bo.send(Server.board.list(office.manual_id)).size == 500
+
+    manual_id = office.mia.send(Server.manuals.create(Settings { title: "Urn", limit: 2 }))
+    other = Office { ..office, manual_id }
+    other.add_sentences("Lift the lid.")
+    expect other.numbers_with(other.mia, other.ask(other.mia, 1, "lid")) == [1]
   })
 }
 

@@ -49,6 +49,8 @@ export mutation add(
 
   start = if after_id is some(id) { position_of(manual, id) + 1 } else { manual.outline.size }
   for offset, sentence in added {
+    invariant manual.outline.size == max_sentences - room + offset
+
     id = tx.new_id()
     db.sentences.insert((manual_id, id), Private(manual_id, sentence))
     manual.outline.insert(start + offset, id)

@@ -163,11 +163,30 @@ pub State is saved_state.Stored {
 
     kept_current = tx.keeps_rule("only the current answer and sentence are confirmed", are_current)
     proved require kept_current
+
+    few_sentences = manuals.all_changes(before.manuals, (_, was, now) => {
+      (now?.outline.size else 0) <= max(max_sentences, was?.outline.size else 0)
+    })
+
+    few_threads = threads.all_changes(before.threads, (key, was, _) => {
+      was is not none or threads.count_under(key.0) <= max_threads
+    })
+
+    kept_caps = tx.keeps_rule("a manual never outgrows its caps", few_sentences and few_threads)
+    proved require kept_caps
   }
 
   // These are about how rows agree, so a new build also tests the rows that it starts with.
   fn invariants(before: State, after: State, edit checks: saved_state.Checks) {
-    State { team, sentences, confirmations, .. } = after
+    State { team, sentences, threads, confirmations, .. } = after
+
+    // Under another owner, a row would be hidden from its own team, and open to another's pass.
+    are_owned = sentences.all_changes(
+      before.sentences,
+      (key, _, now) => now is none or now?.owner == key.0,
+    ) and threads.all_changes(before.threads, (key, _, now) => now is none or now?.owner == key.0)
+    kept_owners = checks.keeps_rule("a sentence or a thread belongs to its own manual", are_owned)
+    proved require kept_owners
 
     // One that was left behind would be counted, and would count again if its translator came back.
     have_places = confirmations.all_changes(before.confirmations, (key, _, now) => {

@@ -132,3 +132,24 @@ test "a confirmation goes just when its sentence or its translator does" {
 
   expect is_accepted == (loses_confirmation == (loses_sentence or loses_ann))
 }
+
+test "a sentence or a thread belongs to its own manual" {
+  owner = each("m", "other")
+  sentence = Sentence { text: "Fill it.", is_heading: false }
+  expect is_allowed("mia", db => db.sentences.put(("m", "new"), Private(owner, sentence)))
+    == (owner == "m")
+  expect is_allowed("mia", db => db.threads.put(("m", "new"), Private(owner, asked_by("mia"))))
+    == (owner == "m")
+}
+
+test "a manual holds up to 2,000 sentences and 500 questions" {
+  extra = each(0, 1)
+  outline = List.filled_by(2_000 + extra, i => Text("s{i}"))
+  expect is_allowed("mia", db => db.manuals.put("m", Manual { title: "Kettle", limit: 2, outline }))
+    == (extra == 0)
+  may_ask = is_allowed("ann", db => {
+    for i in db.threads.size()..500 + extra { db.put_thread("m", "t{i}", asked_by("ann")) }
+  })
+
+  expect may_ask == (extra == 0)
+}

@@ -6,14 +6,25 @@ import http.client, json, os, subprocess, time, uuid
 port, cookie = int(os.environ["PORT"]), ""
 
 
-def call(export, **arguments):
-    global cookie
+def post(export, arguments):
     connection = http.client.HTTPConnection("127.0.0.1", port, timeout=60)
     headers = {"Content-Type": "application/json", "Cookie": cookie, "Idempotency-Key": str(uuid.uuid4())}
     connection.request("POST", f"/_calls/{export}", json.dumps(arguments), headers)
     response = connection.getresponse()
     body = response.read()
     connection.close()
+    return response, body
+
+
+def refusal(export, **arguments):
+    response, body = post(export, arguments)
+    assert 400 <= response.status < 500, (export, response.status, body)
+    return body.decode()
+
+
+def call(export, **arguments):
+    global cookie
+    response, body = post(export, arguments)
     assert response.status < 300, (export, response.status, body)
     cookie = response.getheader("Set-Cookie", cookie).split(";")[0]
     return json.loads(body or "null")
@@ -52,6 +63,8 @@ def check():
         place = {"manual_id": manual_id, "sentence_id": line["id"]}
         thread_id = call("asking/ask", **place, seen=line["text"], selection=selection, text="Why?")
 
+    assert "room for 0 more" in refusal("sentences/add", manual_id=manual_id, text="One more.")
+    assert "has 500 questions" in refusal("asking/ask", **place, seen=line["text"], selection=selection, text="Why?")
     assert timed("asking/words_in", **place)[1:6] == ["-.0", "Keep", "valve", "①", "≤"]
     assert timed("asking/preview", **place, selection=selection)["total"] == 3
     assert len(timed("threads/detail", manual_id=manual_id, thread_id=thread_id)["appearances"]) == 4
