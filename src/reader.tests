@@ -1,4 +1,4 @@
-import test_tabs { css, wait }
+import test_tabs { BrowserTab, css, wait }
 import server/scenarios
 import ./main { play }
 import ./office { Office }
@@ -16,5 +16,54 @@ test "a long manual is in pages, and a search keeps each sentence's number"
     tab.type("Search the sentences", "lid")
     wait(1s)
     expect tab.texts(css(".line-number")) == ["5", "52"]
+  })
+}
+
+// The phrases in the margin of each sentence that has any.
+fn margins(tab: BrowserTab) -> List<Text> {
+  tab.texts(css(".line-number")).filter_map(number => {
+    phrases = tab.texts(css("#sentence-{number} .note h3"))
+    if phrases.is_empty() { none } else { some("{number}: {phrases.join(" ")}") }
+  })
+}
+
+test "each thread is on its own sentences on a later page, and in a search"
+    with scenarios, test_tabs {
+  play(() => {
+    office = Office()
+    office.add_sentences("Wait.\n".repeat(43))
+    office.add_sentences("""
+      Prime the lid for 1 minute.
+      Prime the pump for 5 seconds.
+      Dry the lid.
+      Prime the pump lid for 5 seconds.
+      Prime the lid for 7 seconds.
+      """)
+    id = office.answered_question()
+    _ = office.ask(office.bo, 5, "lid")
+    tab = office.open(office.ann)
+    expect margins(tab) == ["2: “pump”", "3: “pump”", "4: “pump”", "5: “lid”", "50: “lid”"]
+    tab.click("Next page")
+    expect margins(tab) == ["51: “pump”", "53: “pump” “lid”", "54: “lid”"]
+
+    tab.type("Search the sentences", "lid")
+    wait(1s)
+    expect margins(tab) == ["5: “lid”", "50: “lid”", "53: “pump” “lid”", "54: “lid”"]
+    tab.click("I've applied “pump” in sentence 53")
+    expect office.standings(office.ann, id)
+      == [:to_apply, :to_apply, :to_apply, :to_apply, :applied]
+  })
+}
+
+test "a search has pages too, and a page that isn't there gives the nearest" with scenarios {
+  play(() => {
+    office = Office("Wait.\nPrime the pump.\n".repeat(52))
+    id = office.ask(office.ann, 2, "pump")
+    (wanted, shown) = each((Int.min_value(), 1), (0, 1), (2, 2), (3, 2), (Int.max_value(), 2))
+    found = office.bo.send(Server.reader.page(office.manual_id, " PUMP ", wanted))
+    expect found.number == shown and found.page_count == 2
+    expect found.entries.map(entry => entry.line.number)
+      == if shown == 1 { List.filled_by(50, i => 2 * Int(i) + 2) } else { [102, 104] }
+    expect found.entries.all(entry => entry.notes.map(note => note.thread.id) == [id])
   })
 }
