@@ -1,0 +1,304 @@
+// Plays drawn histories on the server and on a plain model, and compares what each translator is
+// shown after every step.
+import calls { Edit, Seen }
+import server/scenarios { TestClient, kill, start }
+import ./asking { Selection }
+import ./board { BoardRow }
+import ./confirmations { Target }
+import ./main { play }
+import ./manuals { Settings }
+import ./notes { Place }
+import ./office { Office }
+import ./plain_manual {
+  changed_between, Person, PlainAnswer, PlainConfirmation, PlainManual, PlainSentence, PlainThread,
+  Term, written,
+}
+import ./reader { Entry }
+import ./sentences
+import ./standing { Standing }
+import ./team { Translator }
+import ./threads
+
+// A choice from a list, which wraps around. With few choices, steps often touch the same thing.
+type Pick = Int where 0 <= it <= 3
+type Terms = List<Term> where 1 <= it.size <= 4
+type Reply = air | water
+
+// A translator confirms and undoes from the screen that they last looked at, however old that is.
+type Step =
+  | add(after: Pick, terms: Terms)
+  | reword(sentence: Pick, terms: Terms)
+  | delete(sentence: Pick)
+  | set_limit(Pick)
+  | ask(sentence: Pick, first: Pick, last: Pick)
+  | answer(thread: Pick, reply: Reply)
+  | look(Person)
+  | confirm(Person, card: Pick)
+  | undo(Person, card: Pick)
+  | leave_or_join(Person)
+  | crash
+
+type Steps = List<Step> where it.size <= 24
+
+data Screen { targets: List<Target> = [], at: Int = 0 }
+
+data World {
+  office: Office,
+  translators: List<Translator>,
+  model: PlainManual,
+  screens: List<Screen> = [Screen {}, Screen {}],
+  now: Int = 0,
+}
+
+// These come first and never change, so that the other sentences lie on both sides of a page's end.
+const padding = 48
+
+fn World.new() -> World {
+  office = Office("Wait.\n".repeat(padding), limit: 1)
+  translators = office.mia.send(Server.team.list(office.manual_id))
+  var world = World { office, translators, model: PlainManual { limit: 1 } }
+  opening: [Step] = [
+    :add(0, [:pump, :lid, :two]),
+    :add(1, [:pump, :upper, :half]),
+    :add(2, [:lid, :two]),
+    :ask(0, 1, 1),
+    :answer(0, :air),
+    :look(:ann),
+    :look(:bo),
+    :confirm(:ann, 0),
+    :confirm(:bo, 1),
+  ]
+
+  for step in opening { world.play(step) }
+  world
+}
+
+fn World.play(edit self, step: Step) {
+  @now += 1
+  match step {
+    :add(after, terms) => @add(after % (@model.sentences.size + 1), terms)
+    :reword(pick, terms) => if @pick_sentence(pick) is some(i) { @reword(i, terms) }
+    :delete(pick) => if @pick_sentence(pick) is some(i) { @delete(i) }
+    :set_limit(limit) => @set_limit(limit)
+    :ask(pick, first, last) => if @pick_sentence(pick) is some(i) { @ask(i, first, last) }
+    :answer(pick, reply) => @answer(pick % @model.threads.size, reply.name)
+    :look(person) => if @model.team.has(person) { @look(person) }
+    :confirm(person, pick) => if @pick_card(person, pick) is some(card) { @confirm(person, card) }
+    :undo(person, pick) => if @pick_card(person, pick) is some(card) { @undo(person, card) }
+    :leave_or_join(person) => @leave_or_join(person)
+    :crash => {
+      kill()
+      start([])
+    }
+  }
+}
+
+fn World.pick_sentence(self, pick: Pick) -> Int? {
+  if @model.sentences.is_empty() { none } else { pick % @model.sentences.size }
+}
+
+fn World.pick_card(self, person: Person, pick: Pick) -> Target? {
+  targets = @screens[Int(person)].targets
+  if targets.is_empty() { none } else { targets[pick % targets.size] }
+}
+
+fn World.client(self, person: Person) -> TestClient {
+  if person is :ann { @office.ann } else { @office.bo }
+}
+
+fn World.entries(self, client: TestClient, search: Text = "") -> List<Entry> {
+  first = client.send(Server.reader.page(@office.manual_id, search, 1))
+  if first.page_count == 1 { return first.entries }
+  first.entries + client.send(Server.reader.page(@office.manual_id, search, 2)).entries
+}
+
+// ## The steps
+
+fn World.add(edit self, position: Int, terms: [Term]) {
+  after = @entries(@office.mia)[padding + position - 1].line.id
+  _ = @office.mia.send(Server.sentences.add(@office.manual_id, after, written(terms)))
+  id = @entries(@office.mia)[padding + position].line.id
+  @model.sentences.insert(position, PlainSentence { id, terms })
+}
+
+fn World.reword(edit self, position: Int, terms: [Term]) {
+  edit sentence = @model.sentences[position]
+  change = Edit.of(written(sentence.terms), written(terms))
+  _ = @office.mia.send(Server.sentences.reword(@office.manual_id, sentence.id, change))
+  if terms != sentence.terms { sentence.reworded_at.push(@now) }
+  sentence.terms = terms
+}
+
+fn World.delete(edit self, position: Int) {
+  line = @entries(@office.mia)[padding + position].line
+  @office.mia.send(Server.sentences.delete(@office.manual_id, Seen.of(line)))
+  _ = @model.sentences.remove(position)
+  @model.confirmations.retain(it => it.sentence_id != line.id)
+}
+
+fn World.set_limit(edit self, limit: Pick) {
+  change =
+    Edit.of(Settings { title: "Kettle", limit: @model.limit }, Settings { title: "Kettle", limit })
+  _ = @office.mia.send(Server.manuals.configure(@office.manual_id, change))
+  @model.limit = limit
+}
+
+fn World.ask(edit self, position: Int, one: Pick, another: Pick) {
+  PlainSentence { id: sentence_id, terms, .. } = copy @model.sentences[position]
+  (a, b) = (one % terms.size, another % terms.size)
+  selection = Selection { first: min(a, b), last: max(a, b) }
+  seen = Seen.of(written(terms))
+  id = @office.mia.send(Server.asking.ask(@office.manual_id, sentence_id, seen, selection, "Why?"))
+  thread = PlainThread { id, source: terms, phrase: terms[selection.first..selection.last + 1] }
+  preview = @office.mia.send(Server.asking.preview(@office.manual_id, sentence_id, selection))
+  expect preview.total == @model.sentences.count(it => @model.shows(thread, it)) - 1
+  @model.threads.push(thread)
+}
+
+fn World.answer(edit self, position: Int, text: Str) {
+  edit thread = @model.threads[position]
+  @office.answer(thread.id, text)
+  if thread.answers.last()?.text != text { thread.answers.push(PlainAnswer { text, at: @now }) }
+}
+
+fn World.look(edit self, person: Person) {
+  targets = @entries(@client(person)).flat_map(entry => entry.notes.map(note => note.place.target))
+  @screens[Int(person)] = Screen { targets, at: @now }
+}
+
+fn World.confirm(edit self, person: Person, card: Target) {
+  Target { thread_id, sentence_id, .. } = card
+  should_count = @model.team.has(person)
+    and @model.threads.first_where(it => it.id == thread_id) is some(thread)
+    and @model.sentences.first_where(it => it.id == sentence_id) is some(sentence)
+    and not thread.answers.is_empty()
+    and @model.shows(thread, sentence)
+    and not changed_between(thread, sentence, @screens[Int(person)].at, @now)
+  reply = @client(person).post_call(Server.confirmations.confirm(@office.manual_id, Seen.of(card)))
+  expect (reply.status() == 200) == should_count and reply.status() < 500
+  if should_count {
+    @model.confirmations.retain(it => not it.is_for(person, thread_id, sentence_id))
+    @model.confirmations.push(PlainConfirmation { person, thread_id, sentence_id, at: @now })
+  }
+}
+
+fn World.undo(edit self, person: Person, card: Target) {
+  Target { thread_id, sentence_id, .. } = card
+  is_of_another_version = @model.confirmed_at(person, thread_id, sentence_id) is some(confirmed)
+    and @model.threads.first_where(it => it.id == thread_id) is some(thread)
+    and @model.sentences.first_where(it => it.id == sentence_id) is some(sentence)
+    and changed_between(thread, sentence, @screens[Int(person)].at, confirmed)
+  should_undo = @model.team.has(person) and not is_of_another_version
+  reply = @client(person).post_call(Server.confirmations.undo(@office.manual_id, Seen.of(card)))
+  expect (reply.status() == 200) == should_undo and reply.status() < 500
+  if should_undo {
+    @model.confirmations.retain(it => not it.is_for(person, thread_id, sentence_id))
+  }
+}
+
+fn World.leave_or_join(edit self, person: Person) {
+  translator = @translators[Int(person)]
+  if @model.team.has(person) {
+    @office.mia.send(Server.team.remove(@office.manual_id, Seen.of(translator)))
+    @model.team.retain(other => other != person)
+    @model.confirmations.retain(it => it.person != person)
+  } else {
+    @office.mia.send(Server.team.add(@office.manual_id, translator.id, translator.language))
+    @model.team.push(person)
+  }
+}
+
+// ## What a translator is shown
+
+data Card { number: Int, thread_id: Text, standing: Standing?, applied: Int, replaced: Text? }
+
+fn Card.new(number: Int, thread_id: Str, place: Place) -> Card {
+  Card {
+    number,
+    thread_id,
+    standing: place.my_standing,
+    applied: place.applied_count,
+    replaced: place.answer_i_applied,
+  }
+}
+
+fn World.expected_cards(self, person: Person, search: Str = "") -> List<Card> {
+  var cards = List<Card>()
+  for position, sentence in @model.sentences {
+    if not written(sentence.terms).lower_ascii().contains(search) { continue }
+    for thread in @model.threads.filter(it => @model.shows(it, sentence)) {
+      cards.push(Card {
+        number: padding + position + 1,
+        thread_id: thread.id,
+        standing: @model.standing(person, thread, sentence),
+        applied: @model.applied_count(thread, sentence),
+        replaced: @model.replaced(person, thread, sentence),
+      })
+    }
+  }
+
+  cards
+}
+
+fn World.expected_row(self, thread: PlainThread, cards: [Card]) -> BoardRow {
+  BoardRow {
+    id: thread.id,
+    phrase: written(thread.phrase),
+    question: "Why?",
+    answer: thread.answers.last()?.text else "",
+    sentences: cards.size,
+    due: if thread.answers.is_empty() { 0 } else { cards.size * @model.team.size },
+    applied: cards.sum(card => card.applied),
+    left_for_me: cards.count(card => card.standing is not some(:unanswered | :applied)),
+    reopened_for_me: cards.count(
+      card => card.standing is some(:answer_changed | :sentence_changed)
+    ),
+  }
+}
+
+fn World.compare(self, person: Person) {
+  client = @client(person)
+  if not @model.team.has(person) {
+    expect @entries(client) fails e and e.kind is :not_found
+    return
+  }
+
+  for search in ["", "pump"] {
+    shown = @entries(client, search).flat_map(entry => {
+      entry.notes.map(note => Card(entry.line.number, note.thread.id, note.place))
+    })
+
+    expect shown == @expected_cards(person, search)
+  }
+
+  rows = client.send(Server.board.list(@office.manual_id))
+  expect rows.size == @model.threads.size
+  for thread in @model.threads {
+    cards = @expected_cards(person).filter(card => card.thread_id == thread.id)
+    appearances = @office.detail(client, thread.id).appearances
+    expect appearances.map(it => Card(it.line.number, thread.id, it.place)) == cards
+    expect rows.first_where(row => row.id == thread.id) == @expected_row(thread, cards)
+  }
+}
+
+fn play_history(steps: [Step]) {
+  play(() => {
+    var world = World()
+    for step in steps {
+      world.play(step)
+      for person in Person.all { world.compare(person) }
+    }
+  })
+}
+
+test "the reader, the board and each thread agree with a plain model" (steps: Steps)
+    with scenarios {
+  set_time_limit(5m)
+  play_history(steps)
+}
+
+test "a confirmation counts again when its thread returns, unless something has changed"
+    with scenarios {
+  meanwhile = each(Step.crash, :answer(0, :water), :reword(2, [:upper, :two]))
+  play_history([:confirm(:ann, 2), :set_limit(0), :confirm(:bo, 2), meanwhile, :set_limit(1)])
+}

@@ -1,0 +1,76 @@
+// A slow, plain model of one manual, written from NOTES.md. It shares no code with the server, and
+// goes by when things happened, where the server counts answers and revisions.
+import ./standing { Standing }
+
+pub table Term | text: Str | meaning: Str {
+  pump  | "pump" | "pump"
+  lid   | "lid"  | "lid"
+  upper | "LID"  | "lid"
+  two   | "2"    | "number"
+  half  | "0.5"  | "number"
+}
+
+pub type Person = ann | bo
+
+// `at` is the number of the step at which something happened.
+pub data PlainSentence { id: Text, terms: List<Term>, reworded_at: List<Int> = [] }
+pub data PlainAnswer { text: Text, at: Int }
+pub data PlainThread { id: Text, source: List<Term>, phrase: List<Term>, answers: List<PlainAnswer> = [] }
+pub data PlainConfirmation { person: Person, thread_id: Text, sentence_id: Text, at: Int }
+
+pub data PlainManual {
+  limit: Int,
+  team: List<Person> = [:ann, :bo],
+  sentences: List<PlainSentence> = [],
+  threads: List<PlainThread> = [],
+  confirmations: List<PlainConfirmation> = [],
+}
+
+pub fn written(terms: [Term]) -> Text { terms.map(term => term.text).join(" ") }
+
+pub fn PlainManual.shows(self, thread: PlainThread, sentence: PlainSentence) -> Bool {
+  spelled(sentence.terms).contains(spelled(thread.phrase))
+    and is_within(thread.source, sentence.terms, @limit)
+}
+
+fn spelled(terms: [Term]) -> Text { terms.map(term => "<{term.meaning}>").join("") }
+
+fn is_within(from: [Term], to: [Term], limit: Int) -> Bool {
+  if limit < 0 { return false }
+  if from.is_empty() or to.is_empty() { return from.size + to.size <= limit }
+  is_within(from[1..], to[1..], if from[0].meaning == to[0].meaning { limit } else { limit - 1 })
+    or is_within(from[1..], to, limit - 1)
+    or is_within(from, to[1..], limit - 1)
+}
+
+// Whether the answer or the sentence changed between two steps, in either order.
+pub fn changed_between(thread: PlainThread, sentence: PlainSentence, one: Int, another: Int) -> Bool {
+  changes = thread.answers.map(answer => answer.at) + sentence.reworded_at
+  changes.any(at => min(one, another) < at <= max(one, another))
+}
+
+pub fn PlainManual.confirmed_at(self, person: Person, thread_id: Str, sentence_id: Str) -> Int? {
+  @confirmations.first_where(it => it.is_for(person, thread_id, sentence_id))?.at
+}
+
+pub fn PlainConfirmation.is_for(self, person: Person, thread_id: Str, sentence_id: Str) -> Bool {
+  @person == person and @thread_id == thread_id and @sentence_id == sentence_id
+}
+
+pub fn PlainManual.standing(self, person: Person, thread: PlainThread, sentence: PlainSentence) -> Standing {
+  answer = thread.answers.last() else return :unanswered
+  confirmed = @confirmed_at(person, thread.id, sentence.id) else return :to_apply
+  if answer.at > confirmed { return :answer_changed }
+  if sentence.reworded_at.any(at => at > confirmed) { :sentence_changed } else { :applied }
+}
+
+pub fn PlainManual.applied_count(self, thread: PlainThread, sentence: PlainSentence) -> Int {
+  @team.count(person => @standing(person, thread, sentence) is :applied)
+}
+
+// The answer that this person confirmed, if another has replaced it.
+pub fn PlainManual.replaced(self, person: Person, thread: PlainThread, sentence: PlainSentence) -> Text? {
+  if @standing(person, thread, sentence) is not :answer_changed { return none }
+  confirmed = try @confirmed_at(person, thread.id, sentence.id)
+  thread.answers.last_where(answer => answer.at < confirmed)?.text
+}
