@@ -47,3 +47,11 @@ test "a saved phrase needs the symbols inside it, but not those beside it" {
   db = saved_with(phrase, ["Press the + button*.", "Press the ▲ button."])
   expect board.list(fake_user("ann"), db, "m")[0].sentences == count
 }
+
+test "a saved phrase that has no words is found nowhere, and stays on the board" {
+  db = saved_with("—", ["Stop — now.", "Stop now.", "Go."])
+  ann = fake_user("ann")
+  expect reader.page(ann, db, "m", "", 1).entries.all(entry => entry.notes.is_empty())
+  expect threads.detail(ann, db, "m", "t").appearances.is_empty()
+  expect board.list(ann, db, "m").map(row => row.sentences) == [0]
+}

@@ -22,14 +22,18 @@ pub fn Pattern.reaches(self, other: [Text], limit: Int) -> Bool {
   find_phrase(other, @phrase) is not none and distance.is_within(@sentence, other, limit)
 }
 
+// A phrase has at least one word, or it would be found in every sentence.
 pub spec fn has_phrase(sentence: [Text], phrase: [Text]) -> Bool {
-  any start in 0..=sentence.size - phrase.size { sentence[start..start + phrase.size] == phrase }
+  phrase.size > 0 and any start in 0..=sentence.size - phrase.size {
+    sentence[start..start + phrase.size] == phrase
+  }
 }
 
 // Returns the position of the word at which the phrase first begins.
 pub fn find_phrase(sentence: [Text], phrase: [Text]) -> Size? {
   claim (result is not none) == has_phrase(sentence, phrase)
 
+  if phrase.is_empty() { return none }
   for start in 0..=sentence.size - phrase.size {
     if sentence[start..start + phrase.size] == phrase { return start }
   }
@@ -45,6 +49,13 @@ pub proof fn same_words_are_never_missed(pattern: Pattern, limit: Size) {
 
   size = pattern.sentence.size
   no_edits_means_alike(pattern.sentence, pattern.sentence, size, size)
+}
+
+// An answer is never offered for a sentence that has no word of its phrase, or that lacks one.
+pub proof fn the_phrase_is_always_there(pattern: Pattern, other: [Text], limit: Int) {
+  claim if pattern.reaches(other, limit) {
+    pattern.phrase.any(word => other.has(word)) and pattern.phrase.all(word => other.has(word))
+  }
 }
 
 // An answer is never offered for a sentence that's longer or shorter by more than the limit. At a
