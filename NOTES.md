@@ -5,6 +5,8 @@
   ＊ as punctuation, and only % & # and * are excepted. So today "5′" and "5″" are "Same words".
 - **Is a Chinese or Japanese character a letter, before a point?** Today it is, as it is in Unicode. So
   the number in "図.5" is 5, as in "Fig.5", but so is the one in "间隙.5毫米".
+- **Should a zero-width non-joiner part words?** Today it's ignored, like other invisible characters. So
+  a Persian word that has one is like the same word written solid, and unlike one written with a space.
 
 ## Rules that always hold
 Who may see and do what:
@@ -38,10 +40,12 @@ Answers:
   classes as one, such as + < ° € ▲ and the minus sign −, and also % & # * and a font's own icons.
   An emoji or a flag is one symbol. A number's sign, as in -3, +3 or ±3, is part of the number.
 - Case, other punctuation and invisible characters such as a soft hyphen don't count as differences.
-  A hyphen or an apostrophe inside a word is part of it. Each Chinese or Japanese character counts as
-  a word.
+  That holds inside a word or a number too, except that a zero-width space parts words as any space
+  does. A hyphen or an apostrophe inside a word is part of it. Each Chinese or Japanese character
+  counts as a word.
 - A phrase is one or more whole words in a row, so "lock" isn't found in "unlock". Where a saved
-  phrase covers only part of a word, it stands for that whole word, and is shown so.
+  phrase covers only part of a word, it stands for that whole word, and is shown so. If it covers no
+  word, its thread is on no sentence, and stays on the board.
 - 7, -2.5, 1,200, 3/4, 5-10 and ½ are each one number. Circled, raised and lowered figures, such as
   ①, ² and ₂, are figures like any others. Numbers inside words are alike too, as in M8 and M10, or m²
   and m³. A number that differs is still marked whole, though it isn't counted.

@@ -1,5 +1,4 @@
 // Marks how a sentence differs from the one that a question was asked about.
-import unicode
 import ./distance { Step }
 import ./spread
 import ./words { Span, Word }
@@ -42,7 +41,7 @@ pub fn compare(source: Str, phrase: Span, sentence: Str) -> Comparison {
 }
 
 fn Comparison.keep(edit self, was: Str, now: Str, word: Word) {
-  if not word.has_number() or unicode.equals_no_case(was, now) { return @add(now, :same) }
+  if not word.has_number() or words.look_alike(was, now) { return @add(now, :same) }
   @add(was, :old_number)
   @add(" ", :spacer)
   @add(now, :new_number)

@@ -17,7 +17,6 @@ import ./reader { Entry }
 import ./sentences
 import ./standing { Standing }
 import ./team { Translator }
-import ./threads
 
 // A choice from a list, which wraps around. With few choices, steps often touch the same thing.
 type Pick = Int where 0 <= it <= 3

@@ -39,6 +39,32 @@ test "spacing and the other punctuation never count" {
   }
 }
 
+// A zero-width space is left out, since it parts words as any space does.
+test "an invisible character makes no difference, wherever it is" {
+  source = "⚠ Re-do M8 at -.5, 1,200 or 葛 e\u{301}"
+  whole = Span { start: 0, end: source.size }
+  invisible = chars_in(each("Cf", "Mn", "Lo")).filter(it => unicode.is_default_ignorable(it))
+  for char in invisible.filter(it => it != '\u{200b}') {
+    for (at, next) in unicode.char_indices(source) {
+      if next == '\u{301}' { continue }
+      other: Text = "{source[..at]}{char}{source[at..]}{char}"
+      expect words.keys(other) == words.keys(source)
+      expect differences.compare(source, whole, other).pieces.all(piece => piece.mark is :same)
+    }
+  }
+}
+
+test "a sign is never lost behind an invisible character" {
+  expect_alike("18", each("-\u{2060}18", "-\u{200e}18", ".\u{2060}18"))
+}
+
+test "the flags of England and Scotland differ, though they're spelled with invisible tags" {
+  england = "🏴\u{e0067}\u{e0062}\u{e0065}\u{e006e}\u{e0067}\u{e007f}"
+  scotland = "🏴\u{e0067}\u{e0062}\u{e0073}\u{e0063}\u{e0074}\u{e007f}"
+  comparison = differences.compare(england, Span { start: 0, end: england.size }, scotland)
+  expect comparison.edits == 1 and marked_as(comparison, [:added]) == scotland
+}
+
 // At a limit of 0, a question about one reaches the other, and any difference is marked whole.
 fn expect_alike(one: Str, another: Str) {
   (source, other) = ("Set {one} mm.", "Set {another} mm.")

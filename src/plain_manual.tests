@@ -3,11 +3,11 @@
 import ./standing { Standing }
 
 pub table Term | text: Str | meaning: Str {
-  pump  | "pump" | "pump"
-  lid   | "lid"  | "lid"
-  upper | "LID"  | "lid"
-  two   | "2"    | "number"
-  half  | "0.5"  | "number"
+  pump         | "pump"    | "pump"
+  lid          | "lid"     | "lid"
+  upper        | "LID"     | "lid"
+  two          | "2"       | "number"
+  half         | "0.5"     | "number"
 }
 
 pub type Person = ann | bo
@@ -15,7 +15,14 @@ pub type Person = ann | bo
 // `at` is the number of the step at which something happened.
 pub data PlainSentence { id: Text, terms: List<Term>, reworded_at: List<Int> = [] }
 pub data PlainAnswer { text: Text, at: Int }
-pub data PlainThread { id: Text, source: List<Term>, phrase: List<Term>, answers: List<PlainAnswer> = [] }
+
+pub data PlainThread {
+  id: Text,
+  source: List<Term>,
+  phrase: List<Term>,
+  answers: List<PlainAnswer> = [],
+}
+
 pub data PlainConfirmation { person: Person, thread_id: Text, sentence_id: Text, at: Int }
 
 pub data PlainManual {
@@ -44,7 +51,12 @@ fn is_within(from: [Term], to: [Term], limit: Int) -> Bool {
 }
 
 // Whether the answer or the sentence changed between two steps, in either order.
-pub fn changed_between(thread: PlainThread, sentence: PlainSentence, one: Int, another: Int) -> Bool {
+pub fn changed_between(
+  thread: PlainThread,
+  sentence: PlainSentence,
+  one: Int,
+  another: Int,
+) -> Bool {
   changes = thread.answers.map(answer => answer.at) + sentence.reworded_at
   changes.any(at => min(one, another) < at <= max(one, another))
 }
@@ -57,7 +69,12 @@ pub fn PlainConfirmation.is_for(self, person: Person, thread_id: Str, sentence_i
   @person == person and @thread_id == thread_id and @sentence_id == sentence_id
 }
 
-pub fn PlainManual.standing(self, person: Person, thread: PlainThread, sentence: PlainSentence) -> Standing {
+pub fn PlainManual.standing(
+  self,
+  person: Person,
+  thread: PlainThread,
+  sentence: PlainSentence,
+) -> Standing {
   answer = thread.answers.last() else return :unanswered
   confirmed = @confirmed_at(person, thread.id, sentence.id) else return :to_apply
   if answer.at > confirmed { return :answer_changed }
@@ -69,7 +86,12 @@ pub fn PlainManual.applied_count(self, thread: PlainThread, sentence: PlainSente
 }
 
 // The answer that this person confirmed, if another has replaced it.
-pub fn PlainManual.replaced(self, person: Person, thread: PlainThread, sentence: PlainSentence) -> Text? {
+pub fn PlainManual.replaced(
+  self,
+  person: Person,
+  thread: PlainThread,
+  sentence: PlainSentence,
+) -> Text? {
   if @standing(person, thread, sentence) is not :answer_changed { return none }
   confirmed = try @confirmed_at(person, thread.id, sentence.id)
   thread.answers.last_where(answer => answer.at < confirmed)?.text

@@ -32,20 +32,22 @@ pub fn Word.has_number(self) -> Bool { @key.contains(number_key) }
 // spaces. So is a symbol, along with any `symbol_tail` that's drawn as part of it, as in an emoji.
 type CharKind = digit | letter | bridge | joiner | ideograph | symbol | symbol_tail | gap
 
+// A character that shows. Its span takes in any invisible ones that follow it.
+data Glyph { char: Char, span: Span, kind: CharKind }
+
 pub fn split(text: Str) -> List<Word> {
-  kinds = basic_kinds(text)
-  var found = List<Word>(), i: Size = 0, previous = CharKind.gap
-  for (at, char) in unicode.char_indices(text) {
-    kind = kind_in_context(char, kinds, i)
-    span = Span { start: at, end: at + char.utf8_size() }
+  glyphs = glyphs_in(text)
+  var found = List<Word>(), previous = CharKind.gap
+  for i, glyph in glyphs {
+    kind = kind_in_context(glyphs, i)
     if kind is not :gap {
-      if begins_word(previous, kind) { found.push(Word { span, key: "" }) }
+      if begins_word(previous, kind) { found.push(Word { span: glyph.span, key: "" }) }
       edit word = found[found.size - 1]
-      word.span.end = span.end
-      extend_key(edit word.key, char, kind)
+      word.span.end = glyph.span.end
+      extend_key(edit word.key, glyph.char, kind)
     }
 
-    (i, previous) = (i + 1, kind)
+    previous = kind
   }
 
   for edit word in found { word.key = unicode.name_key(word.key) }
@@ -53,6 +55,13 @@ pub fn split(text: Str) -> List<Word> {
 }
 
 pub fn keys(text: Str) -> List<Text> { split(text).map(word => word.key) }
+
+// Whether two spellings of a word differ only in case and in what's invisible.
+pub fn look_alike(one: Str, another: Str) -> Bool {
+  one == another or unicode.name_key(visible(one)) == unicode.name_key(visible(another))
+}
+
+fn visible(text: Str) -> Text { glyphs_in(text).map(glyph => Text("{glyph.char}")).join("") }
 
 fn begins_word(previous: CharKind, kind: CharKind) -> Bool {
   if kind is :symbol_tail { return false }
@@ -68,12 +77,12 @@ fn extend_key(edit key: Text, char: Char, kind: CharKind) {
 }
 
 // A sign, a separator or a hyphen is part of a word only between the right neighbors.
-fn kind_in_context(char: Char, kinds: [CharKind], i: Size) -> CharKind {
-  kind = kinds[i]
-  if kind is not :gap | :symbol or i + 1 == kinds.size { return kind }
+fn kind_in_context(glyphs: [Glyph], i: Size) -> CharKind {
+  Glyph { char, kind, .. } = glyphs[i]
+  if kind is not :gap | :symbol or i + 1 == glyphs.size { return kind }
 
-  previous = if i == 0 { CharKind.gap } else { kinds[i - 1] }
-  match (previous, kinds[i + 1]) {
+  previous = if i == 0 { CharKind.gap } else { glyphs[i - 1].kind }
+  match (previous, glyphs[i + 1].kind) {
     (_, :digit) if is_sign(char) and previous is not :digit | :letter => :bridge
     (:digit, :digit) if is_number_separator(char) => :bridge
     (:digit | :letter, :digit | :letter) if joiner_key(char) is not none => :joiner
@@ -81,32 +90,50 @@ fn kind_in_context(char: Char, kinds: [CharKind], i: Size) -> CharKind {
   }
 }
 
-// Each character's kind, before the bridges and joiners are found.
-fn basic_kinds(text: Str) -> List<CharKind> {
-  var kinds = List<CharKind>(), symbol_end = 0
+// The kinds are those before the bridges and joiners are found.
+fn glyphs_in(text: Str) -> List<Glyph> {
+  var glyphs = List<Glyph>(), symbol_end = 0
   for (at, char) in unicode.char_indices(text) {
+    span = Span { start: at, end: at + char.utf8_size() }
+    if is_invisible(char, after: glyphs.last()?.char) {
+      if not glyphs.is_empty() { glyphs[glyphs.size - 1].span.end = span.end }
+      continue
+    }
+
     var kind = kind_alone(char)
     if at < symbol_end and kind is not :gap | :digit { kind = :symbol_tail }
     if kind is :symbol {
       symbol_end = at + unicode.first_graphemes(text[at..], 1).size
     }
 
-    if kind is :digit and ends_with_leading_point(text[..at], kinds) {
-      kinds[kinds.size - 1] = :digit  // so that .5 takes a sign, or ends a range, as 0.5 does
+    if kind is :digit and ends_with_leading_point(glyphs) {
+      // so that .5 takes a sign, or ends a range, as 0.5 does
+      glyphs[glyphs.size - 1].kind = :digit
     }
 
-    kinds.push(kind)
+    glyphs.push(Glyph { char, span, kind })
   }
 
-  kinds
+  glyphs
 }
 
 // The point in .5 begins a number, unlike those in Fig.5, 2.5 and ...5.
-fn ends_with_leading_point(text: Str, kinds: [CharKind]) -> Bool {
-  text.ends_with(".")
-    and not text.ends_with("..")
-    and kinds.get(kinds.size - 2) is not some(:digit | :letter | :ideograph)
+fn ends_with_leading_point(glyphs: [Glyph]) -> Bool {
+  if glyphs.last()?.char != '.' { return false }
+  earlier = glyphs.get(glyphs.size - 2) else return true
+  earlier.char != '.' and earlier.kind is not :digit | :letter | :ideograph
 }
+
+const zero_width_space = '\u{200b}'
+
+// A zero-width space parts words, and the tags after a black flag say whose flag it is.
+fn is_invisible(char: Char, after: Char?) -> Bool {
+  if char < '\u{ad}' or char == zero_width_space { return false }
+  if is_tag(char) and after is some(last) and (last == '🏴' or is_tag(last)) { return false }
+  unicode.is_default_ignorable(char)
+}
+
+fn is_tag(char: Char) -> Bool { char is '\u{e0020}'..='\u{e007f}' }
 
 // Whatever isn't known to be a gap counts, so a font's own icon is a symbol too.
 fn kind_alone(char: Char) -> CharKind {
@@ -118,14 +145,14 @@ fn kind_alone(char: Char) -> CharKind {
   if unicode.script(char) is :han | :hiragana | :katakana { :ideograph } else { :letter }
 }
 
-// Spacing, the punctuation that doesn't count, and what's invisible.
+// Spacing, and the punctuation that doesn't count.
 fn is_gap(char: Char) -> Bool {
   match unicode.category(char) {
     :space_separator | :line_separator | :paragraph_separator | :control => true
     :connector_punctuation | :dash_punctuation | :open_punctuation | :close_punctuation => true
     :initial_punctuation | :final_punctuation => true
     :other_punctuation => char is not '%' | '&' | '#' | '*'
-    else => unicode.is_default_ignorable(char)
+    else => char == zero_width_space
   }
 }
 
@@ -136,13 +163,11 @@ fn is_number_separator(char: Char) -> Bool {
   char is '.' | ',' | ':' | '/' | '-' | '–' | '\'' | '’' | '\u{a0}' | '\u{2009}' | '\u{202f}'
 }
 
-// A word processor's hyphens and apostrophes are like the plain ones, and a soft hyphen is
-// invisible.
+// A word processor's hyphens and apostrophes are like the plain ones.
 fn joiner_key(char: Char) -> Str? {
   match char {
     '-' | '\u{2010}' | '\u{2011}' => "-"
     '\'' | '’' => "'"
-    '\u{ad}' => ""
     else => none
   }
 }

@@ -56,6 +56,10 @@ test "a hyphen or an apostrophe joins only inside a word" {
   expect keys("de\u{ad}scale") == ["descale"]
 }
 
+test "a zero-width space parts words, as it does in Thai" {
+  expect keys("กด\u{200b}ปุ่ม") == ["กด", "ปุ่ม"]
+}
+
 test "each Chinese or Japanese character is a word" {
   expect keys("按OK键3秒。") == ["按", "ok", "键", number_key, "秒"]
 }
