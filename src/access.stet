@@ -16,10 +16,13 @@ pub check Pass {
   reader: Reader,
 }
 
+pub spec fn may_open(db: State, user: User, manual_id: Str) -> Bool {
+  db.manuals.has(manual_id)
+    and (user.role >= Role.manager.rank() or db.team.has((manual_id, user.id)))
+}
+
 pub fn open(db: State, user: User, manual_id: Str) -> Pass {
-  claim succeeds
-    == (db.manuals.has(manual_id)
-      and (user.role >= Role.manager.rank() or db.team.has((manual_id, user.id))))
+  claim succeeds == may_open(db, user, manual_id)
   claim if succeeds { result.reader.owner == manual_id }
 
   // A stranger gets the same answer whether or not the manual exists.
@@ -70,4 +73,14 @@ pub fn Pass.threads(self, db: State) -> Map<Text, Thread> {
   }
 
   found
+}
+
+// ## For claims, which can look inside a row without a pass
+
+pub spec fn saved_sentence(db: State, manual_id: Str, id: Str) -> Sentence? {
+  (try db.sentences.row((manual_id, id))).read(private_rows.read_as(manual_id))
+}
+
+pub spec fn saved_thread(db: State, manual_id: Str, id: Str) -> Thread? {
+  (try db.threads.row((manual_id, id))).read(private_rows.read_as(manual_id))
 }

@@ -54,6 +54,21 @@ export mutation ask(
   selection: Selection,
   text: PostText,
 ) -> Text {
+  spec keys = words.keys(seen.value)
+  claim succeeds
+    == (access.may_open(old db, user, manual_id)
+      and access.saved_sentence(old db, manual_id, sentence_id)?.text == seen.value
+      and selection.first <= selection.last < keys.size
+      and (old db).threads.count_in(:under(manual_id)) < 500)
+
+  // The question is about the wording that was seen, and just the words that were picked.
+  claim if succeeds {
+    access.saved_thread(db, manual_id, result) is some(Thread { question, .. })
+      and question.source == seen.value
+      and Pattern(question.source, question.phrase).phrase
+        == keys[selection.first..selection.last + 1]
+  }
+
   pass = access.open(db, user, manual_id)
   wording = pass.sentence(db, sentence_id).text
   seen.check_unchanged(wording, "This sentence has been reworded. Pick your phrase again.")
@@ -70,6 +85,12 @@ export mutation ask(
 }
 
 fn selected_span(sentence: Str, selection: Selection) -> Span {
+  spec cut = words.split(sentence)
+  claim succeeds == (selection.first <= selection.last < cut.size)
+  claim if succeeds {
+    spread.touches_just(result, cut, selection.first, selection.last)
+  }
+
   all = words.split(sentence)
   if not (selection.first <= selection.last < all.size) {
     fail calls.invalid("Pick the words that you're asking about.")

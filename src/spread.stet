@@ -1,17 +1,43 @@
 // The rule for which sentences a question spreads to.
 import ./distance { fewest_edits }
-import ./words { Span }
+import ./words { Span, Word }
 
 // The keys of the words in the sentence that a question was asked about, and of those in its
 // phrase.
 pub data Pattern { sentence: List<Text>, phrase: List<Text> }
 
 pub fn Pattern.new(source: Str, phrase: Span) -> Pattern {
-  all = words.split(source)
-  Pattern {
-    sentence: all.map(word => word.key),
-    phrase: all.filter(word => phrase.overlaps(word.span)).map(word => word.key),
+  spec cut = words.split(source)
+  claim result.sentence == cut.map(word => word.key)
+  claim result.phrase.is_empty() == every word in cut { not touches(phrase, word) }
+  claim every first in 0..cut.size {
+    every last in first..cut.size {
+      if touches_just(phrase, cut, first, last) {
+        result.phrase == result.sentence[first..last + 1]
+      }
+    }
   }
+
+  all = words.split(source)
+  picked = all.filter(word => phrase.overlaps(word.span))
+  prove every first in 0..all.size {
+    every last in first..all.size {
+      if touches_just(phrase, all, first, last) { picked == all[first..last + 1] }
+    }
+  } by {
+    picks_a_run(phrase, all, first, last)
+  }
+
+  Pattern { sentence: all.map(word => word.key), phrase: picked.map(word => word.key) }
+}
+
+pub spec fn touches(span: Span, word: Word) -> Bool {
+  span.start < word.span.end and word.span.start < span.end
+}
+
+// Whether the span has some of each word from `first` to `last`, and none of any other.
+pub spec fn touches_just(span: Span, all: [Word], first: Int, last: Int) -> Bool {
+  every i in 0..all.size { touches(span, all[i]) == (first <= i <= last) }
 }
 
 pub fn Pattern.reaches(self, other: [Text], limit: Int) -> Bool {
@@ -77,4 +103,17 @@ proof fn no_edits_means_alike(from: [Text], to: [Text], i: Int, j: Int) {
   no_edits_means_alike(from, to, i - 1, j)
   no_edits_means_alike(from, to, i, j - 1)
   no_edits_means_alike(from, to, i - 1, j - 1)
+}
+
+proof fn picks_a_run(span: Span, all: [Word], first: Int, last: Int) {
+  require 0 <= first <= last < all.size and touches_just(span, all, first, last)
+  claim all.filter(word => span.overlaps(word.span)) == all[first..last + 1]
+
+  (earlier, run, later) = (all[..first], all[first..last + 1], all[last + 1..])
+  prove identical(all, earlier + run + later)
+  filter_none(earlier, word => span.overlaps(word.span))
+  filter_all(run, word => span.overlaps(word.span))
+  filter_none(later, word => span.overlaps(word.span))
+  filter_join(earlier, run, word => span.overlaps(word.span))
+  filter_join(earlier + run, later, word => span.overlaps(word.span))
 }

@@ -35,10 +35,21 @@ type CharKind = digit | letter | bridge | joiner | ideograph | symbol | symbol_t
 // A character that shows. Its span takes in any invisible ones that follow it.
 data Glyph { char: Char, span: Span, kind: CharKind }
 
+pub spec fn are_in_order(spans: [Span]) -> Bool {
+  every i in 0..spans.size {
+    spans[i].start < spans[i].end and every j in 0..i { spans[j].end <= spans[i].start }
+  }
+}
+
 pub fn split(text: Str) -> List<Word> {
+  claim are_in_order(result.map(word => word.span))
+
   glyphs = glyphs_in(text)
   var found = List<Word>(), previous = CharKind.gap
   for i, glyph in glyphs {
+    invariant are_in_order(found.map(word => word.span))
+    invariant every word in found { i > 0 and word.span.end <= glyphs[i - 1].span.end }
+
     kind = kind_in_context(glyphs, i)
     if kind is not :gap {
       if begins_word(previous, kind) { found.push(Word { span: glyph.span, key: "" }) }
@@ -92,9 +103,16 @@ fn kind_in_context(glyphs: [Glyph], i: Size) -> CharKind {
 
 // The kinds are those before the bridges and joiners are found.
 fn glyphs_in(text: Str) -> List<Glyph> {
-  var glyphs = List<Glyph>(), symbol_end = 0
-  for (at, char) in unicode.char_indices(text) {
-    span = Span { start: at, end: at + char.utf8_size() }
+  claim are_in_order(result.map(glyph => glyph.span))
+
+  var glyphs = List<Glyph>(), symbol_end = 0, end: Size = 0
+  for char in text.chars {
+    invariant are_in_order(glyphs.map(glyph => glyph.span))
+    invariant every glyph in glyphs { glyph.span.end <= end }
+
+    at = end
+    end += char.utf8_size()
+    span = Span { start: at, end }
     if is_invisible(char, after: glyphs.last()?.char) {
       if not glyphs.is_empty() { glyphs[glyphs.size - 1].span.end = span.end }
       continue
