@@ -14,7 +14,7 @@ pub check Pass {
   pub readonly is_manager: Bool,
   pub readonly language: Text?,  // This is none for a manager who isn't on the team.
   reader: Reader,
-}
+} where reader.owner == manual_id
 
 pub spec fn may_open(db: State, user: User, manual_id: Str) -> Bool {
   db.manuals.has(manual_id)
@@ -24,6 +24,9 @@ pub spec fn may_open(db: State, user: User, manual_id: Str) -> Bool {
 pub fn open(db: State, user: User, manual_id: Str) -> Pass {
   claim succeeds == may_open(db, user, manual_id)
   claim if succeeds { result.reader.owner == manual_id }
+  claim if succeeds {
+    result.manual_id == manual_id and db.manuals.row(manual_id) == result.manual
+  }
 
   // A stranger gets the same answer whether or not the manual exists.
   missing = calls.not_found("That manual has been deleted, or you aren't on its team.")
@@ -67,9 +70,18 @@ pub fn Pass.thread(self, db: State, id: Str) -> Thread {
 
 // The manual's threads by id, oldest first.
 pub fn Pass.threads(self, db: State) -> Map<Text, Thread> {
+  claim every id: Text { result.get(id) == saved_thread(db, @manual_id, id) }
+
   var found = Map<Text, Thread>()
-  for row in db.threads.all().under(@manual_id) {
-    if row.value().read(@reader) is some(thread) { found[row.key().1] = thread }
+  keys = db.threads.keys_in(:under(@manual_id))
+  for done, key in keys {
+    invariant every id, thread in found { saved_thread(db, @manual_id, id) == thread }
+    invariant every i in 0..done {
+      found.get(keys[i].1) == saved_thread(db, @manual_id, keys[i].1)
+    }
+
+    stored = db.threads.get(key) else panic("the key came from this table")
+    if stored.read(@reader) is some(thread) { found[key.1] = thread }
   }
 
   found

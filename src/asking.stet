@@ -69,6 +69,13 @@ export mutation ask(
         == keys[selection.first..selection.last + 1]
   }
 
+  // Whatever the limit, the asker finds their question where they asked it.
+  claim if succeeds
+      and db.manuals.row(manual_id) is some(manual)
+      and manual.outline.has(sentence_id) {
+    source.is_on(db, manual_id, result, sentence_id)
+  }
+
   pass = access.open(db, user, manual_id)
   wording = pass.sentence(db, sentence_id).text
   seen.check_unchanged(wording, "This sentence has been reworded. Pick your phrase again.")
@@ -77,6 +84,7 @@ export mutation ask(
     fail calls.invalid("This manual has {max_threads} questions, which is all that it can hold.")
   }
 
+  proof spread.no_edits_means_alike(keys, keys, keys.size, keys.size)
   id = tx.new_id()
   post = Post { text, author_id: user.id, at: tx.now }
   thread = Thread { question: Question { sentence_id, source: wording, phrase, post } }

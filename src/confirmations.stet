@@ -2,7 +2,6 @@
 import calls { Seen }
 import server/backend { User }
 import ./access
-import ./row_rules
 import ./sentences
 import ./source
 import ./state { State, Version }
@@ -20,14 +19,13 @@ export mutation confirm(user: User, edit db: State, manual_id: Text, seen: Seen<
   spec shown = seen.value
   spec key = (manual_id, shown.thread_id, shown.sentence_id, user.id)
 
-  // A confirmation from an old screen is refused.
-  claim if succeeds {
-    row_rules.is_current(
-      Version { answer: shown.answer, sentence: shown.revision },
-      (old db).threads.row((manual_id, shown.thread_id)),
-      (old db).sentences.row((manual_id, shown.sentence_id)),
-    )
-  }
+  // A confirmation from an old screen is refused, and a translator's from a current one never is.
+  claim succeeds
+    == ((old db).team.has((manual_id, user.id))
+      and source.is_on(old db, manual_id, shown.thread_id, shown.sentence_id)
+      and shown.answer > 0
+      and access.saved_thread(old db, manual_id, shown.thread_id)?.answers.size == shown.answer
+      and access.saved_sentence(old db, manual_id, shown.sentence_id)?.revision == shown.revision)
 
   // Nobody is put down as having applied anything but what they saw.
   claim if succeeds {

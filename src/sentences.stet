@@ -15,9 +15,24 @@ fn Line.new(id: Str, position: Size, sentence: Sentence) -> Line {
 }
 
 pub fn lines(db: State, pass: Pass) -> List<Line> {
+  claim if succeeds { are_lines_of(result, db, pass.manual_id, pass.manual) }
+
   var all = List<Line>()
   for position, id in pass.manual.outline { all.push(Line(id, position, pass.sentence(db, id))) }
   all
+}
+
+// Whether the line is the sentence that has its number, as that's saved now.
+pub spec fn is_line_of(line: Line, db: State, manual_id: Str, manual: Manual) -> Bool {
+  manual.outline.get(line.number - 1) == line.id
+    and access.saved_sentence(db, manual_id, line.id) is some(sentence)
+    and (line.text, line.revision) == (sentence.text, sentence.revision)
+}
+
+pub spec fn are_lines_of(all: [Line], db: State, manual_id: Str, manual: Manual) -> Bool {
+  all.size == manual.outline.size and every i in 0..all.size {
+    all[i].number == i + 1 and is_line_of(all[i], db, manual_id, manual)
+  }
 }
 
 pub fn line_with_id(db: State, pass: Pass, id: Str) -> Line {

@@ -1,12 +1,32 @@
 // A manual's sentences, ready to be compared with its threads. Where a thread shows is never saved,
 // but worked out from these each time, so it can't fall behind a new sentence or a new limit.
 import ./access { Pass }
+import ./distance { fewest_edits }
 import ./sentences { Line }
 import ./spread { Pattern }
 import ./state { State, Thread }
 import ./words
 
-pub data Source { lines: List<Line>, keys: List<List<Text>>, limit: Int }
+// The rule for where a thread shows, in terms of what's saved.
+pub spec fn is_on(db: State, manual_id: Str, thread_id: Str, sentence_id: Str) -> Bool {
+  db.manuals.row(manual_id) is some(manual)
+    and manual.outline.has(sentence_id)
+    and access.saved_thread(db, manual_id, thread_id) is some(thread)
+    and access.saved_sentence(db, manual_id, sentence_id) is some(sentence)
+    and belongs_on(thread, sentence.text, manual.limit)
+}
+
+pub spec fn belongs_on(thread: Thread, sentence: Str, limit: Int) -> Bool {
+  opaque
+
+  (asked, keys) = (Pattern(thread.question.source, thread.question.phrase), words.keys(sentence))
+  spread.has_phrase(keys, asked.phrase)
+    and fewest_edits(asked.sentence, keys, asked.sentence.size, keys.size) <= limit
+}
+
+pub type Source { pub readonly lines: List<Line>, keys: List<List<Text>>, pub readonly limit: Int }
+  claim @keys.size == @lines.size
+  claim every i in 0..@lines.size { @keys.get(i) == words.keys(@lines[i].text) }
 
 pub fn Source.new(db: State, pass: Pass) -> Source {
   Source.of_lines(sentences.lines(db, pass), pass.manual.limit)
@@ -36,11 +56,27 @@ pub fn Source.lines_like(self, pattern: Pattern) -> List<Line> {
   @matches(pattern).map(position => @lines[position])
 }
 
+pub fn Source.positions_with(self, thread: Thread) -> List<Size> {
+  claim every position in result { position < @lines.size }
+  claim every position in 0..@lines.size {
+    result.has(position) == belongs_on(thread, @lines[position].text, @limit)
+  }
+
+  @matches(Pattern(thread.question.source, thread.question.phrase))
+}
+
 // Returns the sentences that the thread shows on.
 pub fn Source.lines_with(self, thread: Thread) -> List<Line> {
-  @lines_like(Pattern(thread.question.source, thread.question.phrase))
+  claim every line in result { @lines.has(line) and belongs_on(thread, line.text, @limit) }
+  claim every line in @lines {
+    if belongs_on(thread, line.text, @limit) { result.has(line) }
+  }
+
+  @positions_with(thread).map(position => @lines[position])
 }
 
 pub fn shows_on(thread: Thread, line: Line, limit: Int) -> Bool {
+  claim result == belongs_on(thread, line.text, limit)
+
   not Source.of_lines([line], limit).lines_with(thread).is_empty()
 }

@@ -93,7 +93,7 @@ pub proof fn strangers_are_never_reached(pattern: Pattern, other: [Text], limit:
   no_edits_means_alike(pattern.sentence, other, pattern.sentence.size, other.size)
 }
 
-proof fn no_edits_means_alike(from: [Text], to: [Text], i: Int, j: Int) {
+pub proof fn no_edits_means_alike(from: [Text], to: [Text], i: Int, j: Int) {
   require 0 <= i <= from.size and 0 <= j <= to.size
   claim fewest_edits(from, to, i, j) >= max(i - j, j - i)
   claim (fewest_edits(from, to, i, j) == 0) == (i == j and every k in 0..i { from[k] == to[k] })

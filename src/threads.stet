@@ -20,6 +20,12 @@ pub data ThreadDetail {
 }
 
 export query detail(user: User, db: State, manual_id: Text, thread_id: Text) -> ThreadDetail {
+  claim if succeeds {
+    every id: Text {
+      result.appearances.any(it => it.line.id == id) == source.is_on(db, manual_id, thread_id, id)
+    }
+  }
+
   pass = access.open(db, user, manual_id)
   thread = pass.thread(db, thread_id)
   earlier = thread.answers[..max(0, thread.answers.size - 1)]
