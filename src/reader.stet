@@ -2,7 +2,8 @@
 import text_search
 import server/backend { User }
 import ../share/paging { sentences_per_page }
-import ./access
+import ./access { Pass }
+import ./confirmations { Target }
 import ./notes { Place, Summary }
 import ./sentences { Line }
 import ./source { Source }
@@ -13,31 +14,95 @@ pub data Entry { line: Line, notes: List<Note> }
 pub data ReaderPage { entries: List<Entry>, number: Size, page_count: Size }
 
 export query page(user: User, db: State, manual_id: Text, search: Text, number: Int) -> ReaderPage {
+  // On any page of any search, a sentence has just the threads that belong on it.
+  claim if succeeds {
+    every entry in result.entries {
+      every id: Text {
+        entry.notes.any(note => note.thread.id == id)
+          == source.is_on(db, manual_id, id, entry.line.id)
+      }
+    }
+  }
+
+  // Each is shown as it's saved now, and its button confirms just the answer and text beside it.
+  claim if succeeds {
+    every entry in result.entries {
+      db.manuals.row(manual_id) is some(manual)
+        and sentences.is_line_of(entry.line, db, manual_id, manual)
+        and every note in entry.notes {
+          access.saved_thread(db, manual_id, note.thread.id) is some(thread)
+            and note.shows(thread, entry.line)
+        }
+    }
+  }
+
   pass = access.open(db, user, manual_id)
-  (text, threads) = (Source(db, pass), pass.threads(db))
-  thread_ids = ids_by_position(text, threads)
-  found = text.lines.filter(line => text_search.contains(line.text, search.trim()))
+  found = sentences.lines(db, pass).filter(line => text_search.contains(line.text, search.trim()))
 
   // The page that was asked for may have gone since.
   page_count = max(1, paging.page_of(found.size))
   nearest = number.clamp(1, page_count)
   shown = found[(nearest - 1) * sentences_per_page..min(nearest * sentences_per_page, found.size)]
-  entries = shown.map(line => Entry {
-    line,
-    notes: thread_ids[line.number - 1].map(id => {
-      thread = threads.get(id) else panic("the id came from this map")
-      Note { thread: Summary(db, pass, id, thread), place: Place(db, pass, id, thread, line) }
-    }),
-  })
-
-  ReaderPage { entries, number: nearest, page_count }
+  ReaderPage { entries: with_notes(db, pass, shown, pass.threads(db)), number: nearest, page_count }
 }
 
-fn ids_by_position(text: Source, threads: Map<Text, Thread>) -> List<List<Text>> {
-  var ids = List.filled(text.lines.size, List<Text>())
-  for id, thread in threads {
-    for line in text.lines_with(thread) { ids[line.number - 1].push(id) }
+fn with_notes(db: State, pass: Pass, lines: [Line], threads: Map<Text, Thread>) -> List<Entry> {
+  claim result.size == lines.size
+  claim every i, entry in result {
+    entry.line == lines[i] and entry.has_right_notes(threads, pass.manual.limit)
   }
 
-  ids
+  positions = positions_by_id(Source.of_lines(lines, pass.manual.limit), threads)
+  var entries = List<Entry>()
+  for position, line in lines {
+    invariant entries.size == position
+    invariant every i, entry in entries {
+      entry.line == lines[i] and entry.has_right_notes(threads, pass.manual.limit)
+    }
+
+    ids = threads.keys().filter(id => positions[id].has(position))
+    entries.push(Entry { line, notes: ids.map(id => Note(db, pass, id, threads[id], line)) })
+  }
+
+  entries
+}
+
+fn positions_by_id(text: Source, threads: Map<Text, Thread>) -> Map<Text, List<Size>> {
+  claim every id, thread in threads {
+    result.get(id) is some(found) and text.are_positions_of(found, thread)
+  }
+
+  var positions = Map<Text, List<Size>>()
+  for id, thread in threads { positions[id] = text.positions_with(thread) }
+  positions
+}
+
+fn Note.new(db: State, pass: Pass, id: Str, thread: Thread, line: Line) -> Note {
+  claim result.thread.id == id and result.shows(thread, line)
+
+  Note { thread: Summary(db, pass, id, thread), place: Place(db, pass, id, thread, line) }
+}
+
+// ## For the claims
+
+spec fn Note.shows(self, thread: Thread, line: Line) -> Bool {
+  @thread.question.text == thread.question.post.text
+    and @thread.answer?.text == thread.answers.last()?.text
+    and @place.target == Target {
+      thread_id: @thread.id,
+      sentence_id: line.id,
+      answer: thread.answers.size,
+      revision: line.revision,
+    }
+}
+
+spec fn Entry.has_right_notes(self, threads: Map<Text, Thread>, limit: Int) -> Bool {
+  (every note in @notes {
+    threads.get(note.thread.id) is some(thread)
+      and source.belongs_on(thread, @line.text, limit)
+      and note.shows(thread, @line)
+  })
+    and every id, thread in threads {
+      if source.belongs_on(thread, @line.text, limit) { @notes.any(note => note.thread.id == id) }
+    }
 }

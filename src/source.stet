@@ -56,11 +56,15 @@ pub fn Source.lines_like(self, pattern: Pattern) -> List<Line> {
   @matches(pattern).map(position => @lines[position])
 }
 
+pub spec fn Source.are_positions_of(self, positions: [Size], thread: Thread) -> Bool {
+  every i in 0..@lines.size {
+    positions.has(i) == belongs_on(thread, @lines[i].text, @limit)
+  }
+}
+
 pub fn Source.positions_with(self, thread: Thread) -> List<Size> {
   claim every position in result { position < @lines.size }
-  claim every position in 0..@lines.size {
-    result.has(position) == belongs_on(thread, @lines[position].text, @limit)
-  }
+  claim @are_positions_of(result, thread)
 
   @matches(Pattern(thread.question.source, thread.question.phrase))
 }
