@@ -21,11 +21,16 @@ pub spec fn may_open(db: State, user: User, manual_id: Str) -> Bool {
     and (user.role >= Role.manager.rank() or db.team.has((manual_id, user.id)))
 }
 
+// Whether the pass was made from this data.
+pub spec fn Pass.is_from(self, db: State) -> Bool {
+  db.manuals.row(@manual_id) == @manual and db.team.row((@manual_id, @user_id)) == @language
+}
+
 pub fn open(db: State, user: User, manual_id: Str) -> Pass {
   claim succeeds == may_open(db, user, manual_id)
   claim if succeeds { result.reader.owner == manual_id }
   claim if succeeds {
-    result.manual_id == manual_id and db.manuals.row(manual_id) == result.manual
+    result.is_from(db) and (result.manual_id, result.user_id) == (manual_id, user.id)
   }
 
   // A stranger gets the same answer whether or not the manual exists.

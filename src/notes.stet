@@ -58,3 +58,25 @@ fn replaced_answer(thread: Thread, confirmed: Version?) -> Text? {
   number = (try confirmed).answer
   if number < thread.answers.size { thread.answers.get(number - 1)?.text } else { none }
 }
+
+// Whether a card is true to what's saved. Its button confirms just the answer that it shows, and it
+// says "Applied" only to someone who has confirmed that answer on this wording.
+pub spec fn is_true_card(
+  summary: Summary,
+  place: Place,
+  line: Line,
+  db: State,
+  manual_id: Str,
+  user_id: Str,
+) -> Bool {
+  thread = access.saved_thread(db, manual_id, summary.id) else return false
+  (answer, revision) = (thread.answers.size, line.revision)
+  has_applied = answer > 0
+    and db.team.has((manual_id, user_id))
+    and db.confirmations.row((manual_id, summary.id, line.id, user_id))
+      == Version { answer, sentence: revision }
+  summary.question.text == thread.question.post.text
+    and summary.answer?.text == thread.answers.last()?.text
+    and place.target == Target { thread_id: summary.id, sentence_id: line.id, answer, revision }
+    and (place.my_standing == :applied) == has_applied
+}

@@ -3,8 +3,7 @@ import text_search
 import server/backend { User }
 import ../share/paging { sentences_per_page }
 import ./access { Pass }
-import ./confirmations { Target }
-import ./notes { Place, Summary }
+import ./notes { is_true_card, Place, Summary }
 import ./sentences { Line }
 import ./source { Source }
 import ./state { State, Thread }
@@ -24,15 +23,11 @@ export query page(user: User, db: State, manual_id: Text, search: Text, number: 
     }
   }
 
-  // Each is shown as it's saved now, and its button confirms just the answer and text beside it.
   claim if succeeds {
     every entry in result.entries {
-      db.manuals.row(manual_id) is some(manual)
-        and sentences.is_line_of(entry.line, db, manual_id, manual)
-        and every note in entry.notes {
-          access.saved_thread(db, manual_id, note.thread.id) is some(thread)
-            and note.shows(thread, entry.line)
-        }
+      sentences.is_saved(entry.line, db, manual_id) and every note in entry.notes {
+        is_true_card(note.thread, note.place, entry.line, db, manual_id, user.id)
+      }
     }
   }
 
@@ -43,22 +38,20 @@ export query page(user: User, db: State, manual_id: Text, search: Text, number: 
   page_count = max(1, paging.page_of(found.size))
   nearest = number.clamp(1, page_count)
   shown = found[(nearest - 1) * sentences_per_page..min(nearest * sentences_per_page, found.size)]
-  ReaderPage { entries: with_notes(db, pass, shown, pass.threads(db)), number: nearest, page_count }
+  ReaderPage { entries: with_notes(db, pass, shown), number: nearest, page_count }
 }
 
-fn with_notes(db: State, pass: Pass, lines: [Line], threads: Map<Text, Thread>) -> List<Entry> {
+fn with_notes(db: State, pass: Pass, lines: [Line]) -> List<Entry> {
+  proved require pass.is_from(db)
   claim result.size == lines.size
-  claim every i, entry in result {
-    entry.line == lines[i] and entry.has_right_notes(threads, pass.manual.limit)
-  }
+  claim every i, entry in result { entry.line == lines[i] and entry.is_right(db, pass) }
 
+  threads = pass.threads(db)
   positions = positions_by_id(Source.of_lines(lines, pass.manual.limit), threads)
   var entries = List<Entry>()
   for position, line in lines {
     invariant entries.size == position
-    invariant every i, entry in entries {
-      entry.line == lines[i] and entry.has_right_notes(threads, pass.manual.limit)
-    }
+    invariant every i, entry in entries { entry.line == lines[i] and entry.is_right(db, pass) }
 
     ids = threads.keys().filter(id => positions[id].has(position))
     entries.push(Entry { line, notes: ids.map(id => Note(db, pass, id, threads[id], line)) })
@@ -78,31 +71,21 @@ fn positions_by_id(text: Source, threads: Map<Text, Thread>) -> Map<Text, List<S
 }
 
 fn Note.new(db: State, pass: Pass, id: Str, thread: Thread, line: Line) -> Note {
-  claim result.thread.id == id and result.shows(thread, line)
+  claim result.thread.id == id
+  claim if pass.is_from(db) and access.saved_thread(db, pass.manual_id, id) == thread {
+    is_true_card(result.thread, result.place, line, db, pass.manual_id, pass.user_id)
+  }
 
   Note { thread: Summary(db, pass, id, thread), place: Place(db, pass, id, thread, line) }
 }
 
-// ## For the claims
-
-spec fn Note.shows(self, thread: Thread, line: Line) -> Bool {
-  @thread.question.text == thread.question.post.text
-    and @thread.answer?.text == thread.answers.last()?.text
-    and @place.target == Target {
-      thread_id: @thread.id,
-      sentence_id: line.id,
-      answer: thread.answers.size,
-      revision: line.revision,
-    }
-}
-
-spec fn Entry.has_right_notes(self, threads: Map<Text, Thread>, limit: Int) -> Bool {
+spec fn Entry.is_right(self, db: State, pass: Pass) -> Bool {
   (every note in @notes {
-    threads.get(note.thread.id) is some(thread)
-      and source.belongs_on(thread, @line.text, limit)
-      and note.shows(thread, @line)
+    is_true_card(note.thread, note.place, @line, db, pass.manual_id, pass.user_id)
   })
-    and every id, thread in threads {
-      if source.belongs_on(thread, @line.text, limit) { @notes.any(note => note.thread.id == id) }
+    and every id: Text {
+      @notes.any(note => note.thread.id == id)
+        == (access.saved_thread(db, pass.manual_id, id) is some(thread)
+          and source.belongs_on(thread, @line.text, pass.manual.limit))
     }
 }

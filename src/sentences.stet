@@ -15,7 +15,10 @@ fn Line.new(id: Str, position: Size, sentence: Sentence) -> Line {
 }
 
 pub fn lines(db: State, pass: Pass) -> List<Line> {
-  claim if succeeds { are_lines_of(result, db, pass.manual_id, pass.manual) }
+  claim if succeeds { result.map(line => line.id) == pass.manual.outline }
+  claim if succeeds and pass.is_from(db) {
+    every line in result { is_saved(line, db, pass.manual_id) }
+  }
 
   var all = List<Line>()
   for position, id in pass.manual.outline { all.push(Line(id, position, pass.sentence(db, id))) }
@@ -23,16 +26,11 @@ pub fn lines(db: State, pass: Pass) -> List<Line> {
 }
 
 // Whether the line is the sentence that has its number, as that's saved now.
-pub spec fn is_line_of(line: Line, db: State, manual_id: Str, manual: Manual) -> Bool {
-  manual.outline.get(line.number - 1) == line.id
+pub spec fn is_saved(line: Line, db: State, manual_id: Str) -> Bool {
+  db.manuals.row(manual_id) is some(manual)
+    and manual.outline.get(line.number - 1) == line.id
     and access.saved_sentence(db, manual_id, line.id) is some(sentence)
     and (line.text, line.revision) == (sentence.text, sentence.revision)
-}
-
-pub spec fn are_lines_of(all: [Line], db: State, manual_id: Str, manual: Manual) -> Bool {
-  all.size == manual.outline.size and every i in 0..all.size {
-    all[i].number == i + 1 and is_line_of(all[i], db, manual_id, manual)
-  }
 }
 
 pub fn line_with_id(db: State, pass: Pass, id: Str) -> Line {

@@ -35,3 +35,18 @@ pub proof fn nobody_is_left_with_an_old_answer(
     Standing(later, later_revision, confirmed).needs_applying()
   }
 }
+
+// The same goes for a sentence that has been reworded, since the rules then raise its revision.
+pub proof fn nobody_is_left_with_an_old_sentence(
+  thread: Thread,
+  later: Thread,
+  revision: Int,
+  later_revision: Int,
+  confirmed: Version,
+) {
+  claim if Standing(thread, revision, confirmed) is :applied
+      and later.answers.size >= thread.answers.size
+      and later_revision > revision {
+    Standing(later, later_revision, confirmed).is_reopened()
+  }
+}

@@ -26,6 +26,13 @@ export query detail(user: User, db: State, manual_id: Text, thread_id: Text) -> 
     }
   }
 
+  claim if succeeds {
+    every it in result.appearances {
+      sentences.is_saved(it.line, db, manual_id)
+        and notes.is_true_card(result.summary, it.place, it.line, db, manual_id, user.id)
+    }
+  }
+
   pass = access.open(db, user, manual_id)
   thread = pass.thread(db, thread_id)
   earlier = thread.answers[..max(0, thread.answers.size - 1)]
