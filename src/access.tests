@@ -2,12 +2,15 @@ import server/access_test { Customer }
 import server/scenarios { anonymous }
 import server/two_worlds
 import ./account { joined, signed_in }
+import ./asking
 import ./main { play }
 import ./manuals { Settings }
 import ./office { Office }
 import ./people { invited }
+import ./reader
 import ./team
 import ./sentences
+import ./threads
 
 // This fails if a user can see or change what's another's, or use what's only for staff. It finds
 // each export by itself.
@@ -31,6 +34,34 @@ test "only staff can tell what a member's email address is" with scenarios {
       () => admin.post_call(Server.people.invite("Ann", "ann@example.com", :translator)),
       () => admin.post_call(Server.people.invite("Ann", "amy@example.com", :translator)),
     )
+  })
+}
+
+// Ann has a manual of her own, so some of her calls get past the first check.
+test "nobody outside a manual's team can tell what's in it" with scenarios {
+  set_time_limit(5m)
+  two_worlds.run(play, worlds => {
+    office = Office("Prime the pump.")
+    _ = office.ask(office.ann, 1, "pump")
+    (cy, cy_id) = invited("cy")
+    manual_id = office.mia.send(Server.manuals.create(Settings { title: "Urn", limit: 2 }))
+    office.mia.send(Server.team.add(manual_id, cy_id, "Polish"))
+    hidden = Office { ..office, manual_id }
+    secret = worlds.secretly(owner: cy, outsiders: [office.ann, anonymous()], () => {
+      hidden.add_sentences("Prime the secret pump.")
+      id = hidden.ask(cy, 1, "pump", "How secret?")
+      hidden.answer(id, "Very.")
+      hidden.confirm(cy, id, 1)
+      cy.post_call(Server.threads.detail(manual_id, id))
+    })
+
+    (thread_id, sentence_id) =
+      (secret.text_at("summary.id"), secret.text_at("appearances.0.line.id"))
+    for named in [copy manual_id, copy office.manual_id] {
+      _ = office.ann.post_call(Server.threads.detail(named, thread_id))
+      _ = office.ann.post_call(Server.asking.words_in(named, sentence_id))
+      _ = office.ann.post_call(Server.reader.page(named, "secret", 1))
+    }
   })
 }
 

@@ -23,6 +23,10 @@ fn Overview.new(pass: Pass) -> Overview {
 }
 
 export query list(user: User, db: State) -> List<Overview> {
+  claim if succeeds {
+    every it in result { access.may_open(db, user, it.id) }
+  }
+
   access.open_all(db, user).map(pass => Overview(pass))
 }
 
