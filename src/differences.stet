@@ -17,6 +17,14 @@ pub data Comparison {
 }
 
 pub fn compare(source: Str, phrase: Span, sentence: Str) -> Comparison {
+  spec was = words.keys(source)
+  spec now = words.keys(sentence)
+
+  // A card counts the differences as the limit does, and finds none only if the words are alike.
+  claim result.edits == distance.fewest_edits(was, now, was.size, now.size)
+  claim (result.edits == 0) == (was == now)
+
+  proof spread.no_edits_means_alike(was, now, was.size, now.size)
   (from, to) = (words.split(source), words.split(sentence))
   steps = distance.steps(from.map(word => word.key), to.map(word => word.key))
   var comparison = Comparison { phrase: locate(phrase, from, to, steps) }, done: Size = 0
@@ -32,11 +40,10 @@ pub fn compare(source: Str, phrase: Span, sentence: Str) -> Comparison {
       :added(j) => comparison.add(to[j].span.of(sentence), :added)
       :removed(i) => comparison.remove(from[i].span.of(source), is_at_start: done == 0)
     }
-
-    if step is not :kept(_, _) { comparison.edits += 1 }
   }
 
   comparison.add(sentence[done..], :same)
+  comparison.edits = steps.count(step => step.is_edit())
   comparison
 }
 

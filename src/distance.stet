@@ -35,13 +35,26 @@ pub fn is_within(from: [Text], to: [Text], limit: Int) -> Bool {
 // What became of a word, with its position in each sentence that has it.
 pub type Step = kept(Size, Size) | changed(Size, Size) | removed(Size) | added(Size)
 
+pub fn Step.is_edit(self) -> Bool { self is not :kept(_, _) }
+
 // Returns one of the shortest ways to turn `from` into `to`, in reading order.
 pub fn steps(from: [Text], to: [Text]) -> List<Step> {
+  claim result.count(step => step.is_edit()) == fewest_edits(from, to, from.size, to.size)
+
   var rows: List<List<Int>> = [first_row(to)]
-  for done in 0..from.size { rows.push(next_row(rows[done], from, to, done)) }
+  for done in 0..from.size {
+    invariant rows.size == done + 1 and every k, row in rows { is_row(row, from, to, k) }
+
+    rows.push(next_row(rows[done], from, to, done))
+  }
 
   var backward = List<Step>(), i = from.size, j = to.size
   while i > 0 or j > 0 {
+    invariant i <= from.size and j <= to.size
+    invariant backward.count(it => it.is_edit()) + fewest_edits(from, to, i, j)
+      == fewest_edits(from, to, from.size, to.size)
+
+    proof neighbors_are_close(from, to, i - 1, j - 1)
     step = last_step(rows, from, to, i, j)
     if step is not :added(_) { i -= 1 }
     if step is not :removed(_) { j -= 1 }
@@ -97,4 +110,17 @@ proof fn stays_over(from: [Text], to: [Text], limit: Int, over: Int, i: Int, j: 
   if j == 0 { return }
   stays_over(from, to, limit, over, i, j - 1)
   stays_over(from, to, limit, over, i - 1, j - 1)
+}
+
+// One more word in either sentence saves at most one edit, so it's never wrong to keep a like pair.
+proof fn neighbors_are_close(from: [Text], to: [Text], i: Int, j: Int) {
+  claim if i >= 0 and j >= 0 {
+    fewest_edits(from, to, i, j) <= fewest_edits(from, to, i + 1, j) + 1
+      and fewest_edits(from, to, i, j) <= fewest_edits(from, to, i, j + 1) + 1
+  }
+
+  decreases max(i, 0) + max(j, 0)
+
+  if i > 0 { neighbors_are_close(from, to, i - 1, j) }
+  if j > 0 { neighbors_are_close(from, to, i, j - 1) }
 }

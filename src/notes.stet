@@ -6,6 +6,7 @@ import ./differences { Comparison }
 import ./sentences { Line }
 import ./standing { Standing }
 import ./state { Post, State, Thread, Version }
+import ./words
 
 pub data SignedPost { text: Text, author: Text, language: Text?, at: Moment }
 
@@ -69,6 +70,8 @@ pub spec fn is_true_card(
   manual_id: Str,
   user_id: Str,
 ) -> Bool {
+  opaque
+
   thread = access.saved_thread(db, manual_id, summary.id) else return false
   (answer, revision) = (thread.answers.size, line.revision)
   has_applied = answer > 0
@@ -78,5 +81,7 @@ pub spec fn is_true_card(
   summary.question.text == thread.question.post.text
     and summary.answer?.text == thread.answers.last()?.text
     and place.target == Target { thread_id: summary.id, sentence_id: line.id, answer, revision }
+    and (place.comparison.edits == 0)
+      == (words.keys(thread.question.source) == words.keys(line.text))
     and (place.my_standing == :applied) == has_applied
 }
