@@ -61,6 +61,7 @@ fn World.new() -> World {
     :add(1, [:pump, :upper, :half]),
     :add(2, [:lid, :two]),
     :ask(0, 1, 1),
+    :answer(0, :water),
     :answer(0, :air),
     :look(:ann),
     :look(:bo),
@@ -300,4 +301,27 @@ test "a confirmation counts again when its thread returns, unless something has 
     with scenarios {
   meanwhile = each(Step.crash, :answer(0, :water), :reword(2, [:upper, :two]))
   play_history([:confirm(:ann, 2), :set_limit(0), :confirm(:bo, 2), meanwhile, :set_limit(1)])
+}
+
+// Drawn steps seldom confirm the same card twice with a change between.
+test "an old screen fails, and a fresh one counts, after each of several changes" with scenarios {
+  changes: [Step] = [
+    :answer(0, :water),
+    :reword(0, [:pump, :lid]),
+    :answer(0, :air),
+    :answer(0, :water),
+  ]
+  var steps = List<Step>()
+  for change in changes {
+    steps.extend([
+      change,
+      :confirm(:ann, 0),
+      :look(:ann),
+      :undo(:ann, 0),
+      :confirm(:ann, 0),
+      :undo(:bo, 0),
+    ])
+  }
+
+  play_history(steps)
 }
