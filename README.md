@@ -9,17 +9,42 @@ Symbols such as + < ▲ and % count as words. **A hyphen or dash on its own does
 
 Those need Node 22.15 or later. Sign in as the admin, who invites people and makes managers. `stet run` prints the mail that it would send. Anyone can join, but sees no manual until they're on its team. Admins can demote or disable each other.
 
-Start reading at src/state.stet (the data and its rules), src/access.stet (who may do what) and src/spread.stet (where a thread shows). The screens are in site/src/.
+Start reading at src/state.stet (the data and its rules), src/access.stet (who may do what), and src/source.stet and src/spread.stet (where a thread shows). The screens are in site/src/.
 
 ## What's proved
-- Given the words of a manual's sentences, the search finds just those that have the phrase and are within the limit of added, removed or changed words. Cutting text into words and symbols, treating numbers as alike, finding the words that a saved phrase stands for, and passing the results to the screens are only tested.
-- No call can save a confirmation for anything but the current answer and sentence, or in someone else's name. That a call from an old screen is refused is only tested.
-- Only a manager answers, and an answer changes only by a new one being added. The function that decides what's applied then counts no earlier confirmation.
-- Only a manager changes a manual, its team or its sentences. Only its team and the managers write in it, and a question is never reworded.
-- A query or a mutation can look inside a manual's saved sentences and threads only with a pass, which only its team and the managers get. That no reply leaks anything else is only tested.
+The proofs are about the server. They take the store's own code on trust, and say nothing of a call that panics or runs out of time.
+
+**Where a thread shows.** These begin once text has been cut into words. It's proved that the words come in order and don't overlap. What makes a word or a symbol, and which words are alike, is only tested.
+- On any page of any search, the reader gives each sentence just those of its manual's threads whose phrase it has, within the limit of added, removed or changed words. Which sentences are on that page is only tested.
+- A thread's own screen lists just those sentences. The board's counts, and the preview before asking, are only tested.
+- A new question is about the wording that its asker saw and just the words that they picked, and it shows on that sentence. A phrase with no words is found nowhere.
+- A card finds no differing word only if the two sentences have the same words, with all numbers alike. "Same words" also needs the numbers to be the same, which is only tested.
+
+**Confirming.**
+- A confirmation is accepted just when it's from a translator on the team, the thread is answered and on that sentence, and they saw the answer and the sentence as they are now. So one from an old screen is refused. Nor can a screen undo a confirmation of another answer or wording.
+- Each card that's sent to the page has the current question, answer and sentence, and what it gives its button confirms just those. It's marked as applied just for a translator who has confirmed them. So a new answer or a rewording reopens it.
+
+**What's saved.** These hold for every call, including any that's added later, and are also checked at each change. They don't say that a call saves what was asked for, which for the managers' calls is only tested.
+- Only a manager changes a manual, its team or its sentences. Only its team and the managers write in it.
+- A question is its asker's own, and is never reworded or removed. Only a manager answers, and an answer changes only by a different one being added.
+- A sentence's revision goes up when its text changes, and otherwise stays.
+- Nobody saves a confirmation in someone else's name, or for anything but the current answer and sentence. One goes when its sentence is deleted or its translator leaves the team, and otherwise only that translator can remove it.
+- A manual never grows past 2,000 sentences or 500 questions.
+
+**Who sees what.**
+- A query or a mutation can look inside a manual's saved sentences and threads only with a pass, which only its team and the managers get.
+- Anyone else doesn't have the manual in their list, and gets the same refusal from each call that's listed in src/privacy.stet, whether or not the manual exists. That's every call about a manual that isn't for managers alone, so add any new one there. That the replies about their own manuals give away nothing of another is only tested, and timing isn't covered.
+
+## What's checked as it runs
+- Only a manager sets someone else's name. That's checked at each change, and isn't proved.
+- A new build doesn't start on data in which a confirmation has lost its sentence or its translator, or a sentence or a thread is filed under another manual. The other rules are about changes, so they say nothing of rows that an earlier build saved.
 
 ## What's only tested
-The marks on differences, when a card says "Same words", the counts, everything on the page, accounts, and what happens after a race, a lost reply or a crash. src/likeness.tests tries every symbol, figure and punctuation mark in Unicode, and draws twin sentences. test/largest.py runs 2,000 sentences and 500 questions through the built server.
+Besides what's named above: the marks on differences, the counts, that a query answers someone who may ask it, everything on the page, accounts and roles, and what happens after a race, a lost reply or a crash.
+- src/history.tests plays drawn histories on the server and on a plain model, and compares each card and count after every step.
+- src/likeness.tests tries Unicode's symbols, figures, punctuation and invisible characters, and draws twin sentences.
+- src/state.tests breaks each rule on the saved data, and src/access.tests looks for leaks between users and between manuals.
+- test/largest.py runs 2,000 sentences and 500 questions through the built server.
 
 ## Stet's parts that it leaves
 - extra/diff_view finds its own differences, which would count numbers and punctuation, and so disagree with the limit.
