@@ -117,3 +117,25 @@ test "a raised figure is a number" with scenarios, test_tabs {
       == ["1: Asked here", "2: Only a number differs del(m²) ins(m³)"]
   })
 }
+
+test "a minus sign counts when it's typed as a non-breaking hyphen" with scenarios, test_tabs {
+  play(() => {
+    sentences: [Str] = ["Store at 18 °C.", "Store at \u{2011}18 °C.", "Store at 5\u{2011}10 °C."]
+    expect cards(after_asking(["Store"], sentences, limit: 0)) == [
+      "1: Asked here",
+      "2: Only a number differs del(18) ins(\u{2011}18)",
+      "3: Only a number differs del(18) ins(5\u{2011}10)",
+    ]
+  })
+}
+
+test "a full-width point or percent sign counts" with scenarios, test_tabs {
+  play(() => {
+    sentences: [Str] = ["调到５０。", "调到５０\u{ff05}。", "调到５\u{ff0e}０。"]
+    expect cards(after_asking(["调"], sentences, limit: 1)) == [
+      "1: Asked here",
+      "2: 1 word differs ins(\u{ff05})",
+      "3: Only a number differs del(５０) ins(５\u{ff0e}０)",
+    ]
+  })
+}
