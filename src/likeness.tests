@@ -34,9 +34,36 @@ test "any character that shows counts as a word, unless it's punctuation" {
 }
 
 test "spacing and the other punctuation never count" {
-  for char in chars_in(each("P", "Z")).filter(it => it is not '%' | '&' | '#' | '*') {
+  for char in chars_in(each("P", "Z")).filter(it => not ["%", "&", "#", "*"].has(usual_form(it))) {
     expect words.keys("a {char} b{char}") == ["a", "b"]
   }
+}
+
+// This goes by Unicode's own data, and by its names for the few that have none.
+fn usual_form(char: Char) -> Text {
+  match unicode.nfkc("{char}") {
+    "\u{2010}" | "\u{2012}" => "-"
+    "\u{66a}" => "%"
+    "\u{66b}" => "."
+    "\u{66c}" => ","
+    usual => usual
+  }
+}
+
+// Chinese puts no space after its own comma or colon, so those still part two numbers.
+test "punctuation does the same job in each of its forms" {
+  for char in chars_in("P").filter(it => usual_form(it).char_count() == 1) {
+    is_chinese = char > '\u{3000}' and [",", ":"].has(usual_form(char))
+    usual = if is_chinese { Text(";") } else { usual_form(char) }
+    for place in ["a ? b", "a?b", "a?5", "5?", "?5", "-?5", "?.5", "5?5", "5.?5", ".?5"] {
+      expect spelled_out(place.replace("?", "{char}")).replace("{char}", usual)
+        == spelled_out(place.replace("?", usual))
+    }
+  }
+}
+
+fn spelled_out(text: Str) -> Text {
+  words.split(text).map(word => "[{word.span.of(text)}] is [{word.key}]").join(" ")
 }
 
 // A zero-width space is left out, since it parts words as any space does.
