@@ -1,8 +1,8 @@
 # Notes
 
 ## Open questions
-- **Should more punctuation count as symbols?** Unicode classes ‰, ′, ″, §, @ and the full-width ％ ＆ ＃
-  ＊ as punctuation, and only % & # and * are excepted. So today "5′" and "5″" are "Same words".
+- **Should more punctuation count as symbols?** Unicode classes ‰, ′, ″, § and @ as punctuation,
+  and only % & # and * are excepted. So today "5′" and "5″" are "Same words".
 - **Is a Chinese or Japanese character a letter, before a point?** Today it is, as it is in Unicode. So
   the number in "図.5" is 5, as in "Fig.5", but so is the one in "间隙.5毫米".
 - **Should a zero-width non-joiner part words?** Today it's ignored, like other invisible characters. So
@@ -39,6 +39,8 @@ Answers:
 - Each symbol is a word by itself, with or without spaces around it. That's anything that Unicode
   classes as one, such as + < ° € ▲ and the minus sign −, and also % & # * and a font's own icons.
   An emoji or a flag is one symbol. A number's sign, as in -3, +3 or ±3, is part of the number.
+- A mark does the same job in its other forms, such as a non-breaking or full-width hyphen, the
+  full-width ． and ％, and Arabic's decimal point. The Chinese comma and colon still part two numbers.
 - Case, other punctuation and invisible characters such as a soft hyphen don't count as differences.
   That holds inside a word or a number too, except that a zero-width space parts words as any space
   does. A hyphen or an apostrophe inside a word is part of it. Each Chinese or Japanese character

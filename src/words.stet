@@ -137,9 +137,9 @@ fn glyphs_in(text: Str) -> List<Glyph> {
 
 // The point in .5 begins a number, unlike those in Fig.5, 2.5 and ...5.
 fn ends_with_leading_point(glyphs: [Glyph]) -> Bool {
-  if glyphs.last()?.char != '.' { return false }
+  if glyphs.last().map(last => plain_form(last.char)) != '.' { return false }
   earlier = glyphs.get(glyphs.size - 2) else return true
-  earlier.char != '.' and earlier.kind is not :digit | :letter | :ideograph
+  plain_form(earlier.char) != '.' and earlier.kind is not :digit | :letter | :ideograph
 }
 
 const zero_width_space = '\u{200b}'
@@ -169,23 +169,39 @@ fn is_gap(char: Char) -> Bool {
     :space_separator | :line_separator | :paragraph_separator | :control => true
     :connector_punctuation | :dash_punctuation | :open_punctuation | :close_punctuation => true
     :initial_punctuation | :final_punctuation => true
-    :other_punctuation => char is not '%' | '&' | '#' | '*'
+    :other_punctuation => plain_form(char) is not '%' | '&' | '#' | '*'
     else => char == zero_width_space
   }
 }
 
-fn is_sign(char: Char) -> Bool { char is '-' | '−' | '–' | '+' | '±' }
+fn is_sign(char: Char) -> Bool { plain_form(char) is '-' | '−' | '–' | '+' | '±' }
 
 // The last three are the spaces that group a long number's digits.
 fn is_number_separator(char: Char) -> Bool {
-  char is '.' | ',' | ':' | '/' | '-' | '–' | '\'' | '’' | '\u{a0}' | '\u{2009}' | '\u{202f}'
+  plain_form(char) is '.' | ',' | ':' | '/' | '-' | '–' | '\'' | '’' | '\u{a0}' | '\u{2009}'
+    | '\u{202f}'
 }
 
-// A word processor's hyphens and apostrophes are like the plain ones.
 fn joiner_key(char: Char) -> Str? {
-  match char {
-    '-' | '\u{2010}' | '\u{2011}' => "-"
+  match plain_form(char) {
+    '-' => "-"
     '\'' | '’' => "'"
     else => none
   }
+}
+
+// A word processor's hyphens, and the full-width, small and Arabic forms of a mark, do the plain
+// one's job. The Chinese comma and colon don't, since they part two numbers without a space.
+table plain_form(char: Char) -> Char {
+  '\u{2010}' or '\u{2011}' or '\u{2012}' or '\u{fe63}' or '\u{ff0d}' => '-'
+  '\u{fe32}'                            => '–'
+  '\u{66b}' or '\u{2024}' or '\u{fe52}' or '\u{ff0e}' => '.'
+  '\u{66c}'                             => ','
+  '\u{ff0f}'                            => '/'
+  '\u{ff07}'                            => '\''
+  '\u{66a}' or '\u{fe6a}' or '\u{ff05}' => '%'
+  '\u{fe60}' or '\u{ff06}'              => '&'
+  '\u{fe5f}' or '\u{ff03}'              => '#'
+  '\u{fe61}' or '\u{ff0a}'              => '*'
+  else                                  => char
 }
