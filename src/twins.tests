@@ -139,3 +139,20 @@ test "a full-width point or percent sign counts" with scenarios, test_tabs {
     ]
   })
 }
+
+test "a Japanese word that ends in a long vowel is found before a figure or a Latin letter"
+    with scenarios, test_tabs {
+  play(() => {
+    sentences: [Str] = ["カバーを外す。", "カバー2を外す。", "カバーAを外す。"]
+    expect cards(after_asking(["カ", "ー"], sentences, limit: 1))
+      == ["1: Asked here", "2: 1 word differs ins(2)", "3: 1 word differs ins(A)"]
+  })
+}
+
+test "a kana is one word with its voicing mark, however that's encoded" with scenarios, test_tabs {
+  play(() => {
+    sentences: [Str] = ["ネジを外す。", "ネシ\u{3099}を外す。", "ネシを外す。"]
+    expect cards(after_asking(["ネ", "ジ"], sentences, limit: 0))
+      == ["1: Asked here", "2: Same words"]
+  })
+}
