@@ -66,6 +66,30 @@ fn spelled_out(text: Str) -> Text {
   words.split(text).map(word => "[{word.span.of(text)}] is [{word.key}]").join(" ")
 }
 
+// These blocks have the kana and the signs that are written with them, whatever their script.
+test "each Japanese character is one word with its marks, whatever is beside it" {
+  letters = chars_in(each("Lo", "Lm")).filter(it => {
+    it is '\u{3000}'..='\u{30ff}' | '\u{31f0}'..='\u{31ff}' | '\u{ff66}'..='\u{ff9d}'
+  })
+
+  for letter in letters {
+    for mark in ["", "\u{3099}", "\u{309a}", "\u{ff9e}", "\u{ff9f}"] {
+      text: Text = "A{letter}{mark}{letter}{mark}-5{letter}{mark}B"
+      word: Text = "{letter}{mark}"
+      expect words.split(text).map(it => it.span.of(text)) == ["A", word, word, "-5", word, "B"]
+    }
+  }
+}
+
+test "a letter or a symbol is the same, whether its marks are composed with it or not" {
+  for char in chars_in(each("L", "S")).filter(it => unicode.nfd("{it}") != "{it}") {
+    for place in ["a ? b", "a?b", "5?-5", "?.5"] {
+      text = place.replace("?", "{char}")
+      expect unicode.nfc(spelled_out(unicode.nfd(text))) == unicode.nfc(spelled_out(text))
+    }
+  }
+}
+
 // A zero-width space is left out, since it parts words as any space does.
 test "an invisible character makes no difference, wherever it is" {
   source = "⚠ Re-do M8 at -.5, 1,200 or 葛 e\u{301}"
