@@ -44,7 +44,7 @@ Answers:
 - Case, other punctuation and invisible characters such as a soft hyphen don't count as differences.
   That holds inside a word or a number too, except that a zero-width space parts words as any space
   does. A hyphen or an apostrophe inside a word is part of it. Each Chinese or Japanese character
-  counts as a word.
+  counts as a word, along with any voicing mark. That includes the long vowel ー.
 - A phrase is one or more whole words in a row, so "lock" isn't found in "unlock". Where a saved
   phrase covers only part of a word, it stands for that whole word, and is shown so. If it covers no
   word, its thread is on no sentence, and stays on the board.

@@ -29,8 +29,17 @@ pub fn Word.has_number(self) -> Bool { @key.contains(number_key) }
 
 // A digit or a letter is part of a word. So is a `bridge` in a number, as in -2.5, and a
 // `joiner` inside any word, as in don't. An ideograph is a word by itself, since its script has no
-// spaces. So is a symbol, along with any `symbol_tail` that's drawn as part of it, as in an emoji.
-type CharKind = digit | letter | bridge | joiner | ideograph | symbol | symbol_tail | gap
+// spaces, and so is a symbol. A tail is drawn as part of one, as in が or an emoji.
+type CharKind =
+  | digit
+  | letter
+  | bridge
+  | joiner
+  | ideograph
+  | ideograph_tail
+  | symbol
+  | symbol_tail
+  | gap
 
 // A character that shows. Its span takes in any invisible ones that follow it.
 data Glyph { char: Char, span: Span, kind: CharKind }
@@ -75,7 +84,7 @@ pub fn look_alike(one: Str, another: Str) -> Bool {
 fn visible(text: Str) -> Text { glyphs_in(text).map(glyph => Text("{glyph.char}")).join("") }
 
 fn begins_word(previous: CharKind, kind: CharKind) -> Bool {
-  if kind is :symbol_tail { return false }
+  if kind is :ideograph_tail | :symbol_tail { return false }
   kind is :ideograph | :symbol or previous is not :digit | :letter | :bridge | :joiner
 }
 
@@ -119,6 +128,10 @@ fn glyphs_in(text: Str) -> List<Glyph> {
     }
 
     var kind = kind_alone(char)
+    if glyphs.last()?.kind is some(:ideograph | :ideograph_tail) and is_mark(char) {
+      kind = :ideograph_tail
+    }
+
     if at < symbol_end and kind is not :gap | :digit { kind = :symbol_tail }
     if kind is :symbol {
       symbol_end = at + unicode.first_graphemes(text[at..], 1).size
@@ -139,7 +152,8 @@ fn glyphs_in(text: Str) -> List<Glyph> {
 fn ends_with_leading_point(glyphs: [Glyph]) -> Bool {
   if glyphs.last().map(last => plain_form(last.char)) != '.' { return false }
   earlier = glyphs.get(glyphs.size - 2) else return true
-  plain_form(earlier.char) != '.' and earlier.kind is not :digit | :letter | :ideograph
+  plain_form(earlier.char) != '.'
+    and earlier.kind is not :digit | :letter | :ideograph | :ideograph_tail
 }
 
 const zero_width_space = '\u{200b}'
@@ -160,7 +174,18 @@ fn kind_alone(char: Char) -> CharKind {
     return if is_gap(char) { :gap } else { :symbol }
   }
 
-  if unicode.script(char) is :han | :hiragana | :katakana { :ideograph } else { :letter }
+  if is_ideograph(char) { :ideograph } else { :letter }
+}
+
+// The long vowel ー and a few other signs belong to no one script.
+fn is_ideograph(char: Char) -> Bool {
+  unicode.script(char) is :han | :hiragana | :katakana
+    or char is 'ー' | 'ｰ' | '〆' | '〼' | '〱'..='〵'
+}
+
+// Unicode classes the half-width voicing marks as letters.
+fn is_mark(char: Char) -> Bool {
+  unicode.mark_category(char) is not none or char is '\u{ff9e}' | '\u{ff9f}'
 }
 
 // Spacing, and the punctuation that doesn't count.
