@@ -156,3 +156,11 @@ test "a kana is one word with its voicing mark, however that's encoded" with sce
       == ["1: Asked here", "2: Same words"]
   })
 }
+
+test "Maße, the measurements, isn't Masse, the mass" with scenarios, test_tabs {
+  play(() => {
+    sentences: [Str] = ["Maße prüfen.", "Masse prüfen.", "MAẞE PRÜFEN."]
+    expect cards(after_asking(["prüfen"], sentences, limit: 1))
+      == ["1: Asked here", "2: 1 word differs del(Maße) ins(Masse)", "3: Same words"]
+  })
+}
