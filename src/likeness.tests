@@ -90,6 +90,17 @@ test "a letter or a symbol is the same, whether its marks are composed with it o
   }
 }
 
+// Two small spellings can have the same capitals. They're alike only if one is a ligature or an old
+// shape of the other, as in text that's copied from a PDF.
+test "ignoring case never makes one Latin spelling into another" {
+  for char in chars_in("Ll").filter(it => unicode.script(it) is :latin) {
+    (one, another) = (Text("a{char}a"), unicode.lower(unicode.upper("a{char}a")))
+    are_one_spelling = unicode.nfkc(one) == unicode.nfkc(another)
+    expect (words.keys(one) == words.keys(another)) == are_one_spelling
+    expect words.look_alike("{one}5", "{another}5") == are_one_spelling
+  }
+}
+
 // A zero-width space is left out, since it parts words as any space does.
 test "an invisible character makes no difference, wherever it is" {
   source = "⚠ Re-do M8 at -.5, 1,200 or 葛 e\u{301}"
