@@ -1,6 +1,8 @@
 # Notes
 
 ## Open questions
+- **Is ß like ss?** Today it isn't, or Maße and Masse would be "Same words". So HEISS differs from heiß
+  by a word, though that's only case, and a question about one misses the other. HEIẞ is like heiß.
 - **Should more punctuation count as symbols?** Unicode classes ‰, ′, ″, § and @ as punctuation,
   and only % & # and * are excepted. So today "5′" and "5″" are "Same words".
 - **Is a Chinese or Japanese character a letter, before a point?** Today it is, as it is in Unicode. So

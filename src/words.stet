@@ -70,7 +70,7 @@ pub fn split(text: Str) -> List<Word> {
     previous = kind
   }
 
-  for edit word in found { word.key = unicode.name_key(word.key) }
+  for edit word in found { word.key = without_case(word.key) }
   found
 }
 
@@ -78,7 +78,12 @@ pub fn keys(text: Str) -> List<Text> { split(text).map(word => word.key) }
 
 // Whether two spellings of a word differ only in case and in what's invisible.
 pub fn look_alike(one: Str, another: Str) -> Bool {
-  one == another or unicode.name_key(visible(one)) == unicode.name_key(visible(another))
+  one == another or without_case(visible(one)) == without_case(visible(another))
+}
+
+// Unicode folds ß to ss, but Maße and Masse are different words.
+fn without_case(text: Str) -> Text {
+  text.replace("ẞ", "ß").split_text("ß").list().map(part => unicode.name_key(part)).join("ß")
 }
 
 fn visible(text: Str) -> Text { glyphs_in(text).map(glyph => Text("{glyph.char}")).join("") }
