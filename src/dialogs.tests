@@ -23,3 +23,24 @@ test "a click beside the dialog doesn't throw away a question" with scenarios, t
     expect tab.texts(css("#sentence-2 .question")) == ["Air or water?"]
   })
 }
+
+test "each dialog with a form keeps its typing until it's canceled" with scenarios, test_tabs {
+  play(() => {
+    office = Office()
+    tab = office.open(office.mia)
+    (clicks, field) = each(
+      ("Manuals > New manual", "Title"),
+      ("Ask about sentence 2", "Your question"),
+      ("Add sentences", "Sentences"),
+      ("More for sentence 2 > Add sentences below", "Sentences"),
+      ("More for sentence 2 > Reword", "Wording"),
+    )
+    for label in clicks.split_text(" > ") { tab.click(label) }
+    tab.type(field, "Hard work.")
+    click_beside_dialog(tab)
+    expect tab.count(css("dialog[open]")) == 1 and tab.value(field) == "Hard work."
+
+    tab.press("escape")
+    expect tab.count(css("dialog[open]")) == 0
+  })
+}
