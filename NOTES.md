@@ -65,4 +65,5 @@ Answers:
   and nothing has changed.
 - A translator has one language in a manual. Taking them off its team removes their confirmations,
   and leaves their questions.
+- Cancel and Escape throw away what was typed in a dialog. A click outside it does nothing.
 - A manual holds up to 2,000 sentences of up to 500 characters, and 500 questions.

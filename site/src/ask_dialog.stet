@@ -1,9 +1,9 @@
 // Picking a phrase and asking about it, with a preview of where the question will show.
 import calls { Seen }
-import widgets/dialog
 import widgets/toasts
 import ../../src/asking { Selection }
 import ../../src/reader { Entry }
+import ./layout { FormDialog }
 import ./marked_text { Differences }
 
 pub view AskDialog(manual_id: Text, entry: Entry, on.close) {
@@ -18,7 +18,7 @@ pub view AskDialog(manual_id: Text, entry: Entry, on.close) {
     none
   }
 
-  <dialog.Dialog class="roomy" aria-label="Ask a question" on.close={on.close()}>
+  <FormDialog class="roomy" aria-label="Ask a question" on.close={on.close()}>
     <form
       on.submit={
         chosen = @selection else fail calls.invalid("Pick the words that you're asking about.")
@@ -58,7 +58,7 @@ pub view AskDialog(manual_id: Text, entry: Entry, on.close) {
         <button class="primary">"Ask for every language"</button>
       </footer>
     </form>
-  </dialog.Dialog>
+  </FormDialog>
 }
 
 // A second click stretches one word into a phrase, and a third starts over.

@@ -68,3 +68,8 @@ pub view Shell(children: view()) in Layout {
 // An input and its label. If what's typed is refused, Stet puts the reason after the label, inside
 // the div.
 pub view Field(label: Str, ...input) {<div><label>{label} <input .../></label></div>}
+
+// A dialog that someone types in. Closing it throws that away, so a click outside it does nothing.
+pub view FormDialog(on.close, children: view(), ...dialog) {
+  <dialog.AlertDialog role="dialog" on.close={on.close()} ...>children()</dialog.AlertDialog>
+}

@@ -1,11 +1,10 @@
 // The first screen lists the manuals that someone works on.
 import icons { Icon }
 import router
-import widgets/dialog
 import ../../src/account
 import ../../src/board
 import ../../src/manuals { Overview }
-import ./layout { Field, Shell }
+import ./layout { Field, FormDialog, Shell }
 
 view ManualsScreen() at "/" in Shell {
   live overviews = await Server.manuals.list()
@@ -58,7 +57,7 @@ view ManualCard(manual: Overview) {
 }
 
 view NewManualDialog(on.close) {
-  <dialog.Dialog aria-label="Start a manual" on.close={on.close()}>
+  <FormDialog aria-label="Start a manual" on.close={on.close()}>
     <form
       on.submit={
         id = await Server.manuals.create(form)
@@ -74,7 +73,7 @@ view NewManualDialog(on.close) {
         <button class="primary">"Create manual"</button>
       </footer>
     </form>
-  </dialog.Dialog>
+  </FormDialog>
 }
 
 pub view LimitHint() {

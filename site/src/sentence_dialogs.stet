@@ -2,9 +2,9 @@
 import editing { Draft }
 import icons { Icon }
 import uploads
-import widgets/dialog
 import widgets/toasts
 import ../../src/sentences
+import ./layout { FormDialog }
 
 pub view AddSentencesDialog(manual_id: Text, after_id: Text? = none, on.close) {
   var text = ""
@@ -19,7 +19,7 @@ pub view AddSentencesDialog(manual_id: Text, after_id: Text? = none, on.close) {
     }
   }
 
-  <dialog.Dialog class="roomy" aria-label="New sentences" on.close={on.close()}>
+  <FormDialog class="roomy" aria-label="New sentences" on.close={on.close()}>
     <form
       on.submit={
         count = await Server.sentences.add(manual_id, after_id, @text)
@@ -55,13 +55,13 @@ pub view AddSentencesDialog(manual_id: Text, after_id: Text? = none, on.close) {
         <button class="primary">"Add to the manual"</button>
       </footer>
     </form>
-  </dialog.Dialog>
+  </FormDialog>
 }
 
 pub view RewordDialog(manual_id: Text, line: sentences.Line, on.close) {
   var draft = Draft.of(line.text)
 
-  <dialog.Dialog class="roomy" aria-label="Reword a sentence" on.close={on.close()}>
+  <FormDialog class="roomy" aria-label="Reword a sentence" on.close={on.close()}>
     <form
       edits={edit @draft}
       key={line.id}
@@ -80,5 +80,5 @@ pub view RewordDialog(manual_id: Text, line: sentences.Line, on.close) {
         <button class="primary">"Save"</button>
       </footer>
     </form>
-  </dialog.Dialog>
+  </FormDialog>
 }
