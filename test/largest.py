@@ -1,9 +1,10 @@
 #!/usr/bin/env python3
-# Fills the built server with the largest manual, 2,000 sentences of 500 characters that are thick
-# with symbols, and 500 questions. Then checks where they show, and prints how long each query took.
+# Fills the built server with the largest manuals, of 2,000 sentences and 500 questions. Then checks
+# where those show, and prints how long each query took. The server gives up on one after 30 seconds.
 import http.client, json, os, subprocess, time, uuid
 
 port, cookie = int(os.environ["PORT"]), ""
+selection = {"first": 0, "last": 0}
 
 
 def post(export, arguments):
@@ -30,10 +31,12 @@ def call(export, **arguments):
     return json.loads(body or "null")
 
 
-def timed(export, **arguments):
+def timed(export, within=None, **arguments):
     start = time.monotonic()
     result = call(export, **arguments)
-    print(f"{export}: {time.monotonic() - start:.3f} s")
+    seconds = time.monotonic() - start
+    print(f"{export}: {seconds:.3f} s")
+    assert within is None or seconds < within, (export, seconds)
     return result
 
 
@@ -51,18 +54,22 @@ def sentence(i):
     return (f"{chr(0x2500 + i // 4)} -.{i % 4} " + "Keep valve ① ≤ 40 °C and the gap < .5 mm. " * 12)[:499] + "!"
 
 
-def check():
+# Asks about the first word of sentences throughout. Returns the manual's id, and the last question.
+def fill(sentences, questions=500):
     manual_id = call("manuals/create", settings={"title": "Largest", "limit": 10})
     for start in range(0, 2000, 50):
-        call("sentences/add", manual_id=manual_id, text="\n".join(map(sentence, range(start, start + 50))))
+        call("sentences/add", manual_id=manual_id, text="\n".join(sentences[start : start + 50]))
 
     pages = [call("reader/page", manual_id=manual_id, search="", number=n) for n in range(1, 41)]
     lines = [entry["line"] for page in pages for entry in page["entries"]]
-    selection = {"first": 0, "last": 0}
-    for line in lines[::4]:
+    for line in lines[:: 2000 // questions]:
         place = {"manual_id": manual_id, "sentence_id": line["id"]}
         thread_id = call("asking/ask", **place, seen=line["text"], selection=selection, text="Why?")
+    return manual_id, place, line, thread_id
 
+
+def check_symbols():
+    manual_id, place, line, thread_id = fill([sentence(i) for i in range(2000)])
     assert "room for 0 more" in refusal("sentences/add", manual_id=manual_id, text="One more.")
     assert "has 500 questions" in refusal("asking/ask", **place, seen=line["text"], selection=selection, text="Why?")
     assert timed("asking/words_in", **place)[1:6] == ["-.0", "Keep", "valve", "①", "≤"]
@@ -72,11 +79,22 @@ def check():
     page = timed("reader/page", manual_id=manual_id, search="", number=40)
     assert [len(entry["notes"]) for entry in page["entries"]] == [1] * 50
 
+    # This is about as long as a request can be, and costs little more than a short search.
+    assert timed("reader/page", within=5, manual_id=manual_id, search="é" * 300_000, number=1)["entries"] == []
+
+
+# Every sentence begins with the same long warning, and so has each question's phrase.
+def check_shared_opening():
+    warning = "Do not use it if the lid or the cord is wet or hot. " * 7
+    manual_id, *_ = fill([warning + " ".join([chr(0x2500 + i // 4)] * 11) for i in range(2000)])
+    assert [row["sentences"] for row in timed("board/list", manual_id=manual_id)] == [4] * 500
+
 
 settings = {**os.environ, "ADMIN_EMAIL": "admin@example.com", "ADMIN_PASSWORD": "a-password"}
 with open("server.log", "w") as log, subprocess.Popen([os.environ["PROGRAM"]], env=settings, stderr=log) as server:
     try:
         sign_in()
-        check()
+        check_symbols()
+        check_shared_opening()
     finally:
         server.terminate()
