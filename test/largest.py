@@ -90,11 +90,36 @@ def check_shared_opening():
     assert [row["sentences"] for row in timed("board/list", manual_id=manual_id)] == [4] * 500
 
 
+# The costliest sentences have 500 words, and all have the phrase. Each four have 11 or more words of
+# their own, which puts them just past the limit from the rest, wherever those words are.
+han = "".join(chr(0x4E00 + i) for i in range(500))
+shapes = {
+    "nothing in common": (lambda i: "按" + chr(0x2500 + i // 4) * 499, 500, 4),
+    "scattered": (lambda i: "".join(han[at : at + 44] + chr(0x2500 + i // 4) for at in range(0, 484, 44)), 500, 4),
+    "round a run": (lambda i: "按" + chr(0x2500 + i // 4) * 6 + "=" * 488 + chr(0x2500 + i // 4) * 5, 500, 4),
+    # A page has a card for each thread on each sentence, so this has fewer questions.
+    "all twins": (lambda i: han[: 1 + i % 499] + chr(0x2500 + i // 4) + han[1 + i % 499 : 499], 50, 2000),
+}
+
+
+def check_shapes():
+    for name, (sentence_at, questions, reach) in shapes.items():
+        print(name)
+        manual_id, place, _, thread_id = fill([sentence_at(i) for i in range(2000)], questions)
+        assert timed("asking/preview", within=10, **place, selection=selection)["total"] == reach - 1
+        detail = timed("threads/detail", within=10, manual_id=manual_id, thread_id=thread_id)
+        assert len(detail["appearances"]) == reach
+        page = timed("reader/page", within=10, manual_id=manual_id, search="", number=40)
+        assert [len(entry["notes"]) for entry in page["entries"]] == [questions * reach // 2000] * 50
+        assert [row["sentences"] for row in timed("board/list", manual_id=manual_id)] == [reach] * questions
+
+
 settings = {**os.environ, "ADMIN_EMAIL": "admin@example.com", "ADMIN_PASSWORD": "a-password"}
 with open("server.log", "w") as log, subprocess.Popen([os.environ["PROGRAM"]], env=settings, stderr=log) as server:
     try:
         sign_in()
         check_symbols()
         check_shared_opening()
+        check_shapes()
     finally:
         server.terminate()
