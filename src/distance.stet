@@ -13,23 +13,23 @@ pub spec fn fewest_edits(from: [Text], to: [Text], i: Int, j: Int) -> Int {
   min(by_pairing, min(by_removing, by_adding))
 }
 
+// The work grows with the limit and the sentences' length, and not with the square of their length.
 pub fn is_within(from: [Text], to: [Text], limit: Int) -> Bool {
   claim result == (fewest_edits(from, to, from.size, to.size) <= limit)
 
-  var row = first_row(to)
-  for i in 0..from.size {
-    invariant is_row(row, from, to, i)
+  proof needs_the_difference(from, to, from.size, to.size)
+  if from.size - to.size > limit or to.size - from.size > limit { return false }
 
-    // Most sentences have little in common, and leave here after a few words.
-    if row.all(edits => edits > limit) {
-      proof stays_over(from, to, limit, i, from.size, to.size)
-      return false
-    }
+  proof starts_right(from, to)
+  var reach = Reach {}
+  while not reach.covers(from.size, to.size) {
+    invariant reach.is_right(from, to) and reach.edits <= limit
 
-    row = next_row(row, from, to, i)
+    if reach.edits == limit { return false }
+    reach = reach.with_one_more(from, to)
   }
 
-  row[to.size] <= limit
+  true
 }
 
 // What became of a word, with its position in each sentence that has it.
@@ -41,75 +41,122 @@ pub fn Step.is_edit(self) -> Bool { self is not :kept(_, _) }
 pub fn steps(from: [Text], to: [Text]) -> List<Step> {
   claim result.count(step => step.is_edit()) == fewest_edits(from, to, from.size, to.size)
 
-  var rows: List<List<Int>> = [first_row(to)]
-  for done in 0..from.size {
-    invariant rows.size == done + 1 and every k, row in rows { is_row(row, from, to, k) }
+  proof starts_right(from, to)
+  proof needs_the_difference(from, to, from.size, to.size)
+  var too_short = List<Reach>(), reach = Reach {}
+  while not reach.covers(from.size, to.size) {
+    invariant reach.is_right(from, to) and reach.edits == too_short.size - 1
+    invariant every k, it in too_short { it.is_right(from, to) and it.edits == k - 1 }
+    invariant reach.edits <= fewest_edits(from, to, from.size, to.size)
 
-    rows.push(next_row(rows[done], from, to, done))
+    further = reach.with_one_more(from, to)
+    too_short.push(replace(edit reach, further))
   }
 
-  var backward = List<Step>(), i = from.size, j = to.size
+  var backward = List<Step>(), i = from.size, j = to.size, edits = reach.edits
   while i > 0 or j > 0 {
     invariant i <= from.size and j <= to.size
-    invariant backward.count(it => it.is_edit()) + fewest_edits(from, to, i, j)
-      == fewest_edits(from, to, from.size, to.size)
+    invariant edits == fewest_edits(from, to, i, j) and edits <= reach.edits
+    invariant backward.count(it => it.is_edit()) + edits == reach.edits
 
+    proof needs_the_difference(from, to, i, j)
     proof neighbors_are_close(from, to, i - 1, j - 1)
-    step = last_step(rows, from, to, i, j)
+    step = last_step(too_short[edits], from, to, i, j)
     if step is not :added(_) { i -= 1 }
     if step is not :removed(_) { j -= 1 }
+    if step.is_edit() { edits -= 1 }
     backward.push(step)
   }
 
   backward.reversed()
 }
 
-fn last_step(rows: [List<Int>], from: [Text], to: [Text], i: Size, j: Size) -> Step {
+// `short` has one edit too few to cover `i` and `j`.
+fn last_step(short: Reach, from: [Text], to: [Text], i: Size, j: Size) -> Step {
   if i == 0 { return :added(j - 1) }
   if j == 0 { return :removed(i - 1) }
   if from[i - 1] == to[j - 1] { return :kept(i - 1, j - 1) }
-  if rows[i][j] == rows[i][j - 1] + 1 { return :added(j - 1) }
-  if rows[i][j] == rows[i - 1][j] + 1 { return :removed(i - 1) }
+  if short.covers(i, j - 1) { return :added(j - 1) }
+  if short.covers(i - 1, j) { return :removed(i - 1) }
   :changed(i - 1, j - 1)
 }
 
-// Row `i` has the fewest edits from the first `i` words of `from` to each beginning of `to`.
-spec fn is_row(row: [Int], from: [Text], to: [Text], i: Int) -> Bool {
-  row.size == to.size + 1 and every j in 0..=to.size { row[j] == fewest_edits(from, to, i, j) }
+// ## How far a number of edits can get (Ukkonen's method)
+
+// A shift is how many more words of `to` than of `from` have been passed. For each shift from
+// `-edits` to `edits`, `furthest` has the most words of `from` that can be passed. It starts one
+// short of no edits, and covers nothing.
+data Reach { edits: Int = -1, furthest: List<Int> = [] }
+
+fn Reach.at(self, shift: Int) -> Int {
+  if -@edits <= shift <= @edits { @furthest[shift + @edits] } else { -1 }
 }
 
-fn first_row(to: [Text]) -> List<Int> { List.filled_by(to.size + 1, j => Int(j)) }
+// Whether its edits can turn the first `i` words of `from` into the first `j` words of `to`.
+fn Reach.covers(self, i: Int, j: Int) -> Bool { i <= @at(j - i) }
 
-fn next_row(above: [Int], from: [Text], to: [Text], i: Size) -> List<Int> {
-  require i < from.size and above.size == to.size + 1
-  claim if is_row(above, from, to, i) { is_row(result, from, to, i + 1) }
+spec fn Reach.is_right(self, from: [Text], to: [Text]) -> Bool {
+  @edits >= -1 and @furthest.size == max(0, 2 * @edits + 1) and every i in 0..=from.size {
+    every j in 0..=to.size { @covers(i, j) == (fewest_edits(from, to, i, j) <= @edits) }
+  }
+}
 
-  var row: List<Int> = [i + 1]
-  for j, word in to {
-    invariant row.size == j + 1
-    invariant if is_row(above, from, to, i) {
-      every k in 0..=j { row[k] == fewest_edits(from, to, i + 1, k) }
-    }
+fn Reach.with_one_more(self, from: [Text], to: [Text]) -> Reach {
+  proved require @is_right(from, to)
+  claim result.is_right(from, to) and result.edits == @edits + 1
 
-    by_pairing = if word == from[i] { above[j] } else { above[j] + 1 }
-    row.push(min(by_pairing, min(above[j + 1], row[j]) + 1))
+  edits = @edits + 1
+  var furthest = List<Int>()
+  furthest.reserve(2 * edits + 1)
+  for shift in -edits..=edits {
+    invariant furthest.size == shift + edits
+    invariant every k, it in furthest { is_furthest(it, from, to, edits, k - edits) }
+
+    furthest.push(@further(from, to, shift))
   }
 
-  row
+  Reach { edits, furthest }
 }
 
-// Once all of row `over` is past the limit, so is everything below it.
-proof fn stays_over(from: [Text], to: [Text], limit: Int, over: Int, i: Int, j: Int) {
-  require 0 <= over <= i <= from.size and 0 <= j <= to.size
-  require every k in 0..=to.size { fewest_edits(from, to, over, k) > limit }
-  claim fewest_edits(from, to, i, j) > limit
+spec fn is_furthest(furthest: Int, from: [Text], to: [Text], edits: Int, shift: Int) -> Bool {
+  every i in 0..=from.size {
+    if 0 <= i + shift <= to.size {
+      (i <= furthest) == (fewest_edits(from, to, i, i + shift) <= edits)
+    }
+  }
+}
+
+// Spends one more edit in whichever way gets furthest, and then passes the words that are alike.
+fn Reach.further(self, from: [Text], to: [Text], shift: Int) -> Int {
+  proved require @is_right(from, to) and -@edits - 1 <= shift <= @edits + 1
+  claim is_furthest(result, from, to, @edits + 1, shift)
+
+  (by_changing, by_removing, by_adding) = (@at(shift) + 1, @at(shift + 1) + 1, @at(shift - 1))
+  var i = max(max(0, -shift), max(by_changing, max(by_removing, by_adding)))
+  while i < from.size and i + shift < to.size and from[i] == to[i + shift] { i += 1 }
+  i
+}
+
+proof fn starts_right(from: [Text], to: [Text]) {
+  claim Reach {}.is_right(from, to)
+
+  prove every i in 0..=from.size {
+    every j in 0..=to.size { fewest_edits(from, to, i, j) >= 0 }
+  } by {
+    needs_the_difference(from, to, i, j)
+  }
+}
+
+// It takes at least an edit for each word by which one is longer.
+proof fn needs_the_difference(from: [Text], to: [Text], i: Int, j: Int) {
+  require i >= 0 and j >= 0
+  claim fewest_edits(from, to, i, j) >= max(i - j, j - i)
   decreases i + j
 
-  if i == over { return }
-  stays_over(from, to, limit, over, i - 1, j)
-  if j == 0 { return }
-  stays_over(from, to, limit, over, i, j - 1)
-  stays_over(from, to, limit, over, i - 1, j - 1)
+  if i == 0 or j == 0 { return }
+  needs_the_difference(from, to, i - 1, j)
+  needs_the_difference(from, to, i, j - 1)
+  needs_the_difference(from, to, i - 1, j - 1)
 }
 
 // One more word in either sentence saves at most one edit, so it's never wrong to keep a like pair.
