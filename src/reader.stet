@@ -32,7 +32,11 @@ export query page(user: User, db: State, manual_id: Text, search: Text, number: 
   }
 
   pass = access.open(db, user, manual_id)
-  found = sentences.lines(db, pass).filter(line => text_search.contains(line.text, search.trim()))
+
+  // A search may be far longer than any sentence, so it's folded just once.
+  wanted = text_search.fold(search.trim())
+  found = sentences.lines(db, pass)
+    .filter(line => wanted.is_empty() or text_search.fold(line.text).contains(wanted))
 
   // The page that was asked for may have gone since.
   page_count = max(1, paging.page_of(found.size))
