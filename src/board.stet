@@ -2,8 +2,8 @@
 import fields
 import server/backend { User }
 import ./access { Pass }
+import ./notes
 import ./source { Source }
-import ./standing { Standing }
 import ./state { State }
 
 // An answer is `due` once for each translator on each of its sentences.
@@ -28,22 +28,25 @@ export query list(user: User, db: State, manual_id: Text) -> List<BoardRow> {
 // What needs attention comes first, and otherwise the oldest.
 fn rows(db: State, pass: Pass) -> List<BoardRow> {
   text = Source(db, pass)
-  team_ids = db.team.all().under(pass.manual_id).keys().map(key => key.1)
+  team_size = db.team.count_under(pass.manual_id)
   var found = List<BoardRow>()
   for id, thread in pass.threads(db) {
-    lines = text.lines_with(thread)
+    positions = text.positions_with(thread)
     var row = BoardRow {
       id,
       phrase: thread.question.whole_phrase().of(thread.question.source),
       question: thread.question.post.text,
       answer: thread.answers.last()?.text else "",
-      sentences: lines.size,
+      sentences: positions.size,
+      due: if thread.answers.is_empty() { 0 } else { positions.size * team_size },
     }
 
-    for line in lines {
-      for user_id in team_ids {
-        confirmed = db.confirmations.get((pass.manual_id, id, line.id, user_id))
-        row.count(Standing(thread, line.revision, confirmed), is_mine: user_id == pass.user_id)
+    for position in positions {
+      line = text.lines[position]
+      row.applied += notes.applied_count(db, pass, id, thread, line)
+      if notes.my_standing(db, pass, id, thread, line) is some(mine) {
+        if mine.needs_applying() { row.left_for_me += 1 }
+        if mine.is_reopened() { row.reopened_for_me += 1 }
       }
     }
 
@@ -51,11 +54,4 @@ fn rows(db: State, pass: Pass) -> List<BoardRow> {
   }
 
   found.sorted_by(row => (row.left_for_me == 0, not row.answer.is_empty()))
-}
-
-fn BoardRow.count(edit self, standing: Standing, is_mine: Bool) {
-  if standing is not :unanswered { @due += 1 }
-  if standing is :applied { @applied += 1 }
-  if is_mine and standing.needs_applying() { @left_for_me += 1 }
-  if is_mine and standing.is_reopened() { @reopened_for_me += 1 }
 }

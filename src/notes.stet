@@ -44,15 +44,25 @@ pub fn Place.new(db: State, pass: Pass, thread_id: Str, thread: Thread, line: Li
   question = thread.question
   version = Version { answer: thread.answers.size, sentence: line.revision }
   mine = db.confirmations.get((pass.manual_id, thread_id, line.id, pass.user_id))
-  everyones = db.confirmations.all().under((pass.manual_id, thread_id, line.id)).values()
   Place {
     was_asked_here: question.sentence_id == line.id,
     comparison: differences.compare(question.source, question.phrase, line.text),
     target: Target(thread_id, line.id, version),
-    my_standing: pass.language.map(_ => Standing(thread, line.revision, mine)),
+    my_standing: my_standing(db, pass, thread_id, thread, line),
     answer_i_applied: replaced_answer(thread, mine),
-    applied_count: everyones.count(it => Standing(thread, line.revision, it) is :applied),
+    applied_count: applied_count(db, pass, thread_id, thread, line),
   }
+}
+
+pub fn my_standing(db: State, pass: Pass, thread_id: Str, thread: Thread, line: Line) -> Standing? {
+  if pass.language is none { return none }
+  mine = db.confirmations.get((pass.manual_id, thread_id, line.id, pass.user_id))
+  Standing(thread, line.revision, mine)
+}
+
+pub fn applied_count(db: State, pass: Pass, thread_id: Str, thread: Thread, line: Line) -> Int {
+  everyones = db.confirmations.all().under((pass.manual_id, thread_id, line.id)).values()
+  everyones.count(it => Standing(thread, line.revision, it) is :applied)
 }
 
 fn replaced_answer(thread: Thread, confirmed: Version?) -> Text? {
