@@ -71,7 +71,8 @@ fn replaced_answer(thread: Thread, confirmed: Version?) -> Text? {
 }
 
 // Whether a card is true to what's saved. Its button confirms just the answer that it shows, and it
-// says "Applied" only to someone who has confirmed that answer on this wording.
+// says "Applied" only to someone who has confirmed that answer on this wording. Every other
+// translator is asked to apply it.
 pub spec fn is_true_card(
   summary: Summary,
   place: Place,
@@ -84,8 +85,8 @@ pub spec fn is_true_card(
 
   thread = access.saved_thread(db, manual_id, summary.id) else return false
   (answer, revision) = (thread.answers.size, line.revision)
-  has_applied = answer > 0
-    and db.team.has((manual_id, user_id))
+  is_due = answer > 0 and db.team.has((manual_id, user_id))
+  has_applied = is_due
     and db.confirmations.row((manual_id, summary.id, line.id, user_id))
       == Version { answer, sentence: revision }
   summary.question.text == thread.question.post.text
@@ -94,4 +95,6 @@ pub spec fn is_true_card(
     and (place.comparison.edits == 0)
       == (words.keys(thread.question.source) == words.keys(line.text))
     and (place.my_standing == :applied) == has_applied
+    and (place.my_standing is some(:to_apply | :answer_changed | :sentence_changed))
+      == (is_due and not has_applied)
 }
