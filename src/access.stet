@@ -62,15 +62,15 @@ pub fn open_all(db: State, user: User) -> List<Pass> {
 }
 
 pub fn Pass.sentence(self, db: State, id: Str) -> Sentence {
-  missing = calls.not_found("That sentence has been deleted.")
-  stored = db.sentences.get((@manual_id, id)) else fail missing
-  stored.read(@reader) else fail missing
+  stored =
+    db.sentences.get((@manual_id, id)) else fail calls.not_found("That sentence has been deleted.")
+  stored.read(@reader) else panic("a sentence belongs to its own manual")
 }
 
 pub fn Pass.thread(self, db: State, id: Str) -> Thread {
-  missing = calls.not_found("That question has been withdrawn or deleted.")
-  stored = db.threads.get((@manual_id, id)) else fail missing
-  stored.read(@reader) else fail missing
+  stored =
+    db.threads.get((@manual_id, id)) else fail calls.not_found("This manual has no such question.")
+  stored.read(@reader) else panic("a thread belongs to its own manual")
 }
 
 // The manual's threads by id, oldest first.
@@ -86,7 +86,7 @@ pub fn Pass.threads(self, db: State) -> Map<Text, Thread> {
     }
 
     stored = db.threads.get(key) else panic("the key came from this table")
-    if stored.read(@reader) is some(thread) { found[key.1] = thread }
+    found[key.1] = stored.read(@reader) else panic("a thread belongs to its own manual")
   }
 
   found

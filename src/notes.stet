@@ -67,7 +67,7 @@ pub fn applied_count(db: State, pass: Pass, thread_id: Str, thread: Thread, line
 
 fn replaced_answer(thread: Thread, confirmed: Version?) -> Text? {
   number = (try confirmed).answer
-  if number < thread.answers.size { thread.answers.get(number - 1)?.text } else { none }
+  if number < thread.answers.size { thread.answers[number - 1].text } else { none }
 }
 
 // Whether a card is true to what's saved. Its button confirms just the answer that it shows, and it

@@ -21,7 +21,11 @@ pub fn lines(db: State, pass: Pass) -> List<Line> {
   }
 
   var all = List<Line>()
-  for position, id in pass.manual.outline { all.push(Line(id, position, pass.sentence(db, id))) }
+  for position, id in pass.manual.outline {
+    sentence = pass.sentence(db, id) catch _ { panic("each id in the outline has a sentence") }
+    all.push(Line(id, position, sentence))
+  }
+
   all
 }
 

@@ -96,7 +96,7 @@ fn begins_word(previous: CharKind, kind: CharKind) -> Bool {
 fn extend_key(edit key: Text, char: Char, kind: CharKind) {
   match kind {
     :digit | :bridge => if not key.ends_with(number_key) { key.add(number_key) }
-    :joiner => key.add(joiner_key(char) else "")
+    :joiner => key.add(joiner_key(char) else panic("only a joiner has this kind"))
     else => key.push_char(char)
   }
 }
