@@ -3,12 +3,22 @@
 ## Open questions
 - **Is ß like ss?** Today it isn't, or Maße and Masse would be "Same words". So HEISS differs from heiß
   by a word, though that's only case, and a question about one misses the other. HEIẞ is like heiß.
-- **Should more punctuation count as symbols?** Unicode classes ‰, ′, ″, § and @ as punctuation,
-  and only % & # and * are excepted. So today "5′" and "5″" are "Same words".
+- **Should case count in a unit?** Today it never does, so "5 mW" and "5 MW" are "Same words". It could
+  be marked after a number without counting toward the limit, as a number is.
+- **Should more punctuation count as symbols?** Unicode classes ‰, ′, ″, §, @ and the emoji ‼ as
+  punctuation, and only % & # and * are excepted. So today "5′" and "5″" are "Same words". So are "-$5"
+  and "$5", since a hyphen is a sign only directly before its number.
 - **Is a Chinese or Japanese character a letter, before a point?** Today it is, as it is in Unicode. So
-  the number in "図.5" is 5, as in "Fig.5", but so is the one in "间隙.5毫米".
+  the number in "図.5" is 5, as in "Fig.5", but "间隙.5毫米" and "间隙5毫米" are "Same words".
 - **Should a zero-width non-joiner part words?** Today it's ignored, like other invisible characters. So
-  a Persian word that has one is like the same word written solid, and unlike one written with a space.
+  a Persian word that has one is like the same letters written solid, even where that's another word,
+  and unlike one written with a space.
+- **May a manager remove a question?** Today nobody may. So a mistaken one stays in every margin, and one
+  translator can use up a manual's 500 for good.
+- **Should a margin show only its first few threads?** Today it shows them all. With 500 questions on
+  each of 50 twin sentences, a page has 25,000 cards, and takes up to 50 MB and 15 seconds to send.
+- **Is a screen old once its translator has changed language?** Today only the answer and the sentence
+  decide that. So someone who is moved from German to Dutch can confirm from a screen that says German.
 
 ## Rules that always hold
 Who may see and do what:
@@ -64,6 +74,7 @@ Answers:
 - A confirmation is kept while its thread is off the sentence, and counts again if the thread returns
   and nothing has changed.
 - A translator has one language in a manual. Taking them off its team removes their confirmations,
-  and leaves their questions.
+  and leaves their questions. Disabling their account doesn't, so the board still waits for them.
 - Cancel and Escape throw away what was typed in a dialog. A click outside it does nothing.
-- A manual holds up to 2,000 sentences of up to 500 characters, and 500 questions.
+- A manual holds up to 2,000 sentences of up to 500 characters, and 500 questions. One paste holds up
+  to 2 MB.

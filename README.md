@@ -22,14 +22,14 @@ The proofs are about the server. They take the store's own code on trust, and sa
 
 **Confirming.**
 - A confirmation is accepted just when it's from a translator on the team, the thread is answered and on that sentence, and they saw the answer and the sentence as they are now. So one from an old screen is refused. Nor can a screen undo a confirmation of another answer or wording.
-- Each card that's sent to the page has the current question, answer and sentence, and what it gives its button confirms just those. It's marked as applied just for a translator who has confirmed them. So a new answer or a rewording reopens it.
+- Each card that's sent to the page has the current question, answer and sentence, and what it gives its button confirms just those. It's marked as applied just for a translator who has confirmed them, and any other translator is asked to apply its answer. So a new answer or a rewording reopens it.
 
 **What's saved.** These hold for every call, including any that's added later, and are also checked at each change. They don't say that a call saves what was asked for, which for the managers' calls is only tested.
 - Only a manager changes a manual, its team or its sentences. Only its team and the managers write in it.
 - A question is its asker's own, and is never reworded or removed. Only a manager answers, and an answer changes only by a different one being added.
 - A sentence's revision goes up when its text changes, and otherwise stays.
 - Nobody saves a confirmation in someone else's name, or for anything but the current answer and sentence. One goes when its sentence is deleted or its translator leaves the team, and otherwise only that translator can remove it.
-- A manual never grows past 2,000 sentences or 500 questions.
+- A manual's list of sentences never grows past 2,000, nor its questions past 500. That the list has each of its saved sentences once, and no others, is only tested.
 
 **Who sees what.**
 - A query or a mutation can look inside a manual's saved sentences and threads only with a pass, which only its team and the managers get.
@@ -40,11 +40,11 @@ The proofs are about the server. They take the store's own code on trust, and sa
 - A new build doesn't start on data in which a confirmation has lost its sentence or its translator, or a sentence or a thread is filed under another manual. The other rules are about changes, so they say nothing of rows that an earlier build saved.
 
 ## What's only tested
-Besides what's named above: the marks on differences, the counts, that a query answers someone who may ask it, everything on the page, accounts and roles, and what happens after a race, a lost reply or a crash.
+Besides what's named above: the marks on differences, the counts, that a query answers someone who may ask it, everything on the page, accounts and roles, how long a query takes, and what happens after a race, a lost reply or a crash.
 - src/history.tests plays drawn histories on the server and on a plain model, and compares each card and count after every step.
-- src/likeness.tests tries Unicode's symbols, figures, punctuation and invisible characters, and draws twin sentences.
+- src/likeness.tests tries Unicode's symbols, figures, punctuation, kana and invisible characters, and draws twin sentences.
 - src/state.tests breaks each rule on the saved data, and src/access.tests looks for leaks between users and between manuals.
-- test/largest.py runs 2,000 sentences and 500 questions through the built server.
+- test/largest.py runs 2,000 sentences and 500 questions through the built server, in the shapes that cost most to compare. There the board takes up to 6 seconds. With ordinary sentences and a limit of 2 it takes 0.3. It's worked out again after each save, for everyone who has it or the list of manuals open.
 
 ## Stet's parts that it leaves
 - extra/diff_view finds its own differences, which would count numbers and punctuation, and so disagree with the limit.
