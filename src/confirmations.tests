@@ -1,6 +1,6 @@
 import calls { Edit }
 import tasks
-import test_tabs { css }
+import test_tabs { BrowserTab, css }
 import server/scenarios { becomes_true, kill, start, wait }
 import ./account { joined }
 import ./main { play }
@@ -40,7 +40,7 @@ test "an old screen can neither confirm nor undo" with scenarios {
   play(() => {
     office = Office()
     id = office.answered_question()
-    stale = Seen.of(office.target(id, 2))
+    stale = Seen.of(office.target(office.ann, id, 2))
     office.answer(id, "The water pump.")
     office.answer(id, "The air pump.")
     expect office.ann.send(Server.confirmations.confirm(office.manual_id, stale)) fails e
@@ -54,13 +54,47 @@ test "an old screen can neither confirm nor undo" with scenarios {
   })
 }
 
+test "a screen for another language can neither confirm nor undo" with scenarios {
+  play(() => {
+    office = Office("Remove the cover.")
+    id = office.ask(office.ann, 1, "cover")
+    office.answer(id, "The front one.")
+    german = Seen.of(office.target(office.ann, id, 1))
+    office.move_ann_to(each("Dutch", "german"))
+    expect office.ann.send(Server.confirmations.confirm(office.manual_id, german)) fails e
+      and e.message.contains("Your language has changed")
+    expect office.detail(office.ann, id).appearances[0].place.applied_count == 0
+
+    office.confirm(office.ann, id, 1)
+    expect office.ann.send(Server.confirmations.undo(office.manual_id, german)) fails e
+      and e.message.contains("Your language has changed")
+    expect office.standings(office.ann, id) == [:applied]
+  })
+}
+
+test "someone who's put back for the same language can confirm from their earlier screen"
+    with scenarios {
+  play(() => {
+    office = Office()
+    id = office.answered_question()
+    german = Seen.of(office.target(office.ann, id, 2))
+    office.move_ann_to("German")
+    office.ann.send(Server.confirmations.confirm(office.manual_id, german))
+    expect office.standings(office.ann, id)[0] is :applied
+  })
+}
+
 test "nobody confirms ahead of an answer, off its sentences, or from outside the team"
     with scenarios {
   play(() => {
     office = Office()
-    target = office.target(office.answered_question(), 2)
+    target = office.target(office.ann, office.answered_question(), 2)
     (person, forged, refusal) = each(
-      (office.ann, office.target(office.ask(office.bo, 5, "lid"), 5), "hasn't been answered"),
+      (
+        office.ann,
+        office.target(office.ann, office.ask(office.bo, 5, "lid"), 5),
+        "hasn't been answered",
+      ),
       (office.ann, Target { ..target, answer: 2 }, "has changed"),
       (office.ann, Target { ..target, sentence_id: office.line(5).id }, "no longer applies"),
       (office.ann, Target { ..target, sentence_id: office.line(6).id }, "no longer applies"),
@@ -76,13 +110,13 @@ test "confirmations that race with a new answer never count for it" with scenari
   play(() => {
     office = Office()
     id = office.answered_question()
-    confirming = Server.confirmations.confirm(office.manual_id, Seen.of(office.target(id, 2)))
+    (anns, bos) = (office.target(office.ann, id, 2), office.target(office.bo, id, 2))
     changing = Server.threads.answer(office.manual_id, id, Edit.of("The air pump.", "Water."))
     simulate(only: [], () => {
       replies = tasks.map_index(3, i => match i {
-        0 => office.ann.post_call(confirming)
+        0 => office.ann.post_call(Server.confirmations.confirm(office.manual_id, Seen.of(anns)))
         1 => office.mia.post_call(changing)
-        else => office.bo.post_call(confirming)
+        else => office.bo.post_call(Server.confirmations.confirm(office.manual_id, Seen.of(bos)))
       })
 
       expect replies[1].status() == 200
@@ -103,7 +137,7 @@ test "an answer that's sent again after a crash is saved once" with scenarios {
     same_call = office.mia.with_header("idempotency-key", "second-answer")
     _ = simulate(() => same_call.post_call(changing))
     _ = same_call.send(changing)
-    expect office.target(id, 2).answer == 2
+    expect office.target(office.ann, id, 2).answer == 2
   })
 }
 
@@ -152,5 +186,49 @@ test "a click that's overtaken by a new answer doesn't count, and says why"
       () => tab.has_text(css("body"), "The answer has changed since you saw it."),
     )
     expect office.standings(office.ann, id)[0] is :to_apply
+  })
+}
+
+// For a while the page hears nothing of other people's changes, as on a slow connection.
+fn delay_news(tab: BrowserTab) { tab.set_network(:late_request(25s), only: "/_calls/live") }
+
+test "a click on a screen that still says German doesn't count for Dutch, and says why"
+    with scenarios, test_tabs {
+  play(() => {
+    office = Office("Remove the cover.")
+    id = office.ask(office.ann, 1, "cover")
+    office.answer(id, "The front one.")
+    tab = office.open(office.ann, each(Text(""), "/questions/{id}"))
+    delay_news(tab)
+    tab.reload()
+    office.move_ann_to("Dutch")
+    expect tab.has_text(css("hgroup"), "You're translating into German.")
+    tab.click("I've applied “cover” in sentence 1")
+    expect tab.has_text(css("body"), "Your language has changed to Dutch since you saw this.")
+    expect tab.texts(css(".tally")) == ["0 confirmed"]
+
+    wait(30s)
+    tab.reload()
+    expect tab.has_text(css("hgroup"), "You're translating into Dutch.")
+    tab.click("I've applied “cover” in sentence 1")
+    expect tab.texts(css(".tally")) == ["1 confirmed"]
+  })
+}
+
+test "a search never brings Dutch cards under a heading that says German"
+    with scenarios, test_tabs {
+  play(() => {
+    office = Office()
+    _ = office.answered_question()
+    tab = office.open(office.ann, "?search=lid")
+    delay_news(tab)
+    tab.reload()
+    office.move_ann_to("Dutch")
+    delay_news(tab)
+    tab.type("Search the sentences", "2.5")
+    wait(1s)
+    expect tab.is_visible("I've applied “pump” in sentence 3")
+    expect tab.has_text(css("hgroup"), "You're translating into Dutch.")
+    wait(30s)
   })
 }

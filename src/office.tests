@@ -11,7 +11,7 @@ import ./team
 import ./sentences { Line }
 import ./spread
 import ./standing { Standing }
-import ./state { Limit }
+import ./state { Language, Limit }
 import ./threads { ThreadDetail }
 import ./words
 
@@ -50,6 +50,14 @@ pub fn Office.open_thread(self, person: TestClient, thread_id: Str) -> BrowserTa
 
 pub fn Office.add_sentences(self, text: Str) {
   _ = @mia.send(Server.sentences.add(@manual_id, none, text))
+}
+
+// Takes Ann off the team, and puts her back for this language.
+pub fn Office.move_ann_to(self, language: Language) {
+  team = @mia.send(Server.team.list(@manual_id))
+  ann = team.first_where(it => it.name == "ann") else panic("she isn't on the team")
+  @mia.send(Server.team.remove(@manual_id, Seen.of(ann)))
+  @mia.send(Server.team.add(@manual_id, ann.id, language))
 }
 
 pub fn Office.entries(self, person: TestClient) -> List<Entry> {
@@ -100,14 +108,15 @@ pub fn Office.answered_question(self) -> Text {
   id
 }
 
-pub fn Office.target(self, thread_id: Str, number: Int) -> Target {
-  appearances = @detail(@mia, thread_id).appearances
+// What this person's button would confirm on the sentence with this number.
+pub fn Office.target(self, person: TestClient, thread_id: Str, number: Int) -> Target {
+  appearances = @detail(person, thread_id).appearances
   copy (appearances.first_where(it => it.line.number == number)
     else panic("not there")).place.target
 }
 
 pub fn Office.confirm(self, person: TestClient, thread_id: Str, number: Int) {
-  person.send(Server.confirmations.confirm(@manual_id, Seen.of(@target(thread_id, number))))
+  person.send(Server.confirmations.confirm(@manual_id, Seen.of(@target(person, thread_id, number))))
 }
 
 pub fn Office.standings(self, person: TestClient, thread_id: Str) -> List<Standing> {
