@@ -11,7 +11,7 @@ import ./notes { Place }
 import ./office { Office }
 import ./plain_manual {
   changed_between, Person, PlainAnswer, PlainConfirmation, PlainManual, PlainSentence, PlainThread,
-  Term, written,
+  Term, Tongue, written,
 }
 import ./reader { Entry }
 import ./sentences
@@ -35,11 +35,12 @@ type Step =
   | confirm(Person, card: Pick)
   | undo(Person, card: Pick)
   | leave_or_join(Person)
+  | put_back_for(Person, Tongue)
   | crash
 
 type Steps = List<Step> where it.size <= 24
 
-data Screen { targets: List<Target> = [], at: Int = 0 }
+data Screen { targets: List<Target> = [], tongue: Tongue? = none, at: Int = 0 }
 
 data World {
   office: Office,
@@ -86,6 +87,7 @@ fn World.play(edit self, step: Step) {
     :confirm(person, pick) => if @pick_card(person, pick) is some(card) { @confirm(person, card) }
     :undo(person, pick) => if @pick_card(person, pick) is some(card) { @undo(person, card) }
     :leave_or_join(person) => @leave_or_join(person)
+    :put_back_for(person, tongue) => @put_back_for(person, tongue)
     :crash => {
       kill()
       start([])
@@ -163,12 +165,17 @@ fn World.answer(edit self, position: Int, text: Str) {
 
 fn World.look(edit self, person: Person) {
   targets = @entries(@client(person)).flat_map(entry => entry.notes.map(note => note.place.target))
-  @screens[Int(person)] = Screen { targets, at: @now }
+  @screens[Int(person)] = Screen { targets, tongue: @model.tongues[Int(person)], at: @now }
+}
+
+fn World.sees_own_language(self, person: Person) -> Bool {
+  @screens[Int(person)].tongue == @model.tongues[Int(person)]
 }
 
 fn World.confirm(edit self, person: Person, card: Target) {
   Target { thread_id, sentence_id, .. } = card
   should_count = @model.team.has(person)
+    and @sees_own_language(person)
     and @model.threads.first_where(it => it.id == thread_id) is some(thread)
     and @model.sentences.first_where(it => it.id == sentence_id) is some(sentence)
     and not thread.answers.is_empty()
@@ -187,7 +194,8 @@ fn World.undo(edit self, person: Person, card: Target) {
   is_of_another_version = @model.confirmed_at(person, thread_id, sentence_id) is some(confirmed)
     and @model.threads.first_where(it => it.id == thread_id) is some(thread)
     and @model.sentences.first_where(it => it.id == sentence_id) is some(sentence)
-    and changed_between(thread, sentence, @screens[Int(person)].at, confirmed)
+    and (not @sees_own_language(person)
+      or changed_between(thread, sentence, @screens[Int(person)].at, confirmed))
   should_undo = @model.team.has(person) and not is_of_another_version
   reply = @client(person).post_call(Server.confirmations.undo(@office.manual_id, Seen.of(card)))
   expect (reply.status() == 200) == should_undo and reply.status() < 500
@@ -197,15 +205,22 @@ fn World.undo(edit self, person: Person, card: Target) {
 }
 
 fn World.leave_or_join(edit self, person: Person) {
-  translator = @translators[Int(person)]
+  language = @model.tongues[Int(person)].text
+  translator = Translator { ..@translators[Int(person)], language }
   if @model.team.has(person) {
     @office.mia.send(Server.team.remove(@office.manual_id, Seen.of(translator)))
     @model.team.retain(other => other != person)
     @model.confirmations.retain(it => it.person != person)
   } else {
-    @office.mia.send(Server.team.add(@office.manual_id, translator.id, translator.language))
+    @office.mia.send(Server.team.add(@office.manual_id, translator.id, language))
     @model.team.push(person)
   }
+}
+
+fn World.put_back_for(edit self, person: Person, tongue: Tongue) {
+  if @model.team.has(person) { @leave_or_join(person) }
+  @model.tongues[Int(person)] = tongue
+  @leave_or_join(person)
 }
 
 // ## What a translator is shown
@@ -324,4 +339,16 @@ test "an old screen fails, and a fresh one counts, after each of several changes
   }
 
   play_history(steps)
+}
+
+test "a screen confirms just while its language is its translator's" with scenarios {
+  play_history([
+    :put_back_for(:ann, :swedish),
+    :confirm(:ann, 0),
+    :put_back_for(:ann, :german),
+    :confirm(:ann, 0),
+    :put_back_for(:ann, :swedish),
+    :look(:ann),
+    :confirm(:ann, 0),
+  ])
 }

@@ -1,6 +1,7 @@
 // A slow, plain model of one manual, written from NOTES.md. It shares no code with the server, and
 // goes by when things happened, where the server counts answers and revisions.
 import ./standing { Standing }
+import ./state { Language }
 
 pub table Term | text: Str | meaning: Str {
   pump         | "pump"    | "pump"
@@ -11,6 +12,11 @@ pub table Term | text: Str | meaning: Str {
 }
 
 pub type Person = ann | bo
+
+pub table Tongue | text: Language {
+  german | "German"
+  swedish | "Swedish"
+}
 
 // `at` is the number of the step at which something happened.
 pub data PlainSentence { id: Text, terms: List<Term>, reworded_at: List<Int> = [] }
@@ -28,6 +34,7 @@ pub data PlainConfirmation { person: Person, thread_id: Text, sentence_id: Text,
 pub data PlainManual {
   limit: Int,
   team: List<Person> = [:ann, :bo],
+  tongues: List<Tongue> = [:german, :swedish],  // each person's latest, on the team or off it
   sentences: List<PlainSentence> = [],
   threads: List<PlainThread> = [],
   confirmations: List<PlainConfirmation> = [],
