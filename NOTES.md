@@ -17,8 +17,6 @@
   translator can use up a manual's 500 for good.
 - **Should a margin show only its first few threads?** Today it shows them all. With 500 questions on
   each of 50 twin sentences, a page has 25,000 cards, and takes up to 50 MB and 15 seconds to send.
-- **Is a screen old once its translator has changed language?** Today only the answer and the sentence
-  decide that. So someone who is moved from German to Dutch can confirm from a screen that says German.
 
 ## Rules that always hold
 Who may see and do what:
@@ -45,6 +43,8 @@ Answers:
 - Changing an answer reopens it for everyone who confirmed an earlier one, even if it's changed back.
 - A confirmation from an old screen doesn't count. It has to be for the answer and the sentence as
   they are now.
+- A confirmation counts only for the language that its translator's screen showed. A screen is old once
+  that's no longer their language, and it can't undo a confirmation in the new one.
 - A question is never reworded or removed, and an earlier answer is never lost.
 
 ## Other rules that a user would notice
@@ -75,6 +75,7 @@ Answers:
   and nothing has changed.
 - A translator has one language in a manual. Taking them off its team removes their confirmations,
   and leaves their questions. Disabling their account doesn't, so the board still waits for them.
+- Someone who is put back for the same language, spelled the same, can confirm from an earlier screen.
 - Cancel and Escape throw away what was typed in a dialog. A click outside it does nothing.
 - A manual holds up to 2,000 sentences of up to 500 characters, and 500 questions. One paste holds up
   to 2 MB.

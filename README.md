@@ -21,8 +21,8 @@ The proofs are about the server. They take the store's own code on trust, and sa
 - A card finds no differing word only if the two sentences have the same words, with all numbers alike. "Same words" also needs the numbers to be the same, which is only tested.
 
 **Confirming.**
-- A confirmation is accepted just when it's from a translator on the team, the thread is answered and on that sentence, and they saw the answer and the sentence as they are now. So one from an old screen is refused. Nor can a screen undo a confirmation of another answer or wording.
-- Each card that's sent to the page has the current question, answer and sentence, and what it gives its button confirms just those. It's marked as applied just for a translator who has confirmed them, and any other translator is asked to apply its answer. So a new answer or a rewording reopens it.
+- A confirmation is accepted just when it's from a translator on the team, the thread is answered and on that sentence, and they saw the answer, the sentence and their language as they are now. So one from an old screen is refused. Nor can a screen undo a confirmation of another answer or wording, or in another language.
+- Each card that's sent to the page has the current question, answer and sentence, and what it gives its button confirms just those, in the language that's sent with it for the screen's heading. It's marked as applied just for a translator who has confirmed them, and any other translator is asked to apply its answer. So a new answer or a rewording reopens it.
 
 **What's saved.** These hold for every call, including any that's added later, and are also checked at each change. They don't say that a call saves what was asked for, which for the managers' calls is only tested.
 - Only a manager changes a manual, its team or its sentences. Only its team and the managers write in it.

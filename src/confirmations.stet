@@ -1,16 +1,23 @@
 // A translator's word that they've applied an answer to a sentence.
 import calls { Seen }
 import server/backend { User }
-import ./access
+import ./access { Pass }
 import ./sentences
 import ./source
 import ./state { State, Version }
 
 // What was on a translator's screen when they confirmed.
-pub data Target { thread_id: Text, sentence_id: Text, answer: Size, revision: Int }
+pub data Target {
+  thread_id: Text,
+  sentence_id: Text,
+  answer: Size,
+  revision: Int,
+  language: Text?,  // This is none for a manager who isn't on the team.
+}
 
-pub fn Target.new(thread_id: Str, sentence_id: Str, version: Version) -> Target {
-  Target { thread_id, sentence_id, answer: version.answer, revision: version.sentence }
+pub fn Target.new(pass: Pass, thread_id: Str, sentence_id: Str, version: Version) -> Target {
+  Version { answer, sentence: revision } = version
+  Target { thread_id, sentence_id, answer, revision, language: pass.language }
 }
 
 fn Target.version(self) -> Version { Version { answer: @answer, sentence: @revision } }
@@ -21,7 +28,8 @@ export mutation confirm(user: User, edit db: State, manual_id: Text, seen: Seen<
 
   // A confirmation from an old screen is refused, and a translator's from a current one never is.
   claim succeeds
-    == ((old db).team.has((manual_id, user.id))
+    == ((old db).team.row((manual_id, user.id)) is some(language)
+      and shown.language == language
       and source.is_on(old db, manual_id, shown.thread_id, shown.sentence_id)
       and shown.answer > 0
       and access.saved_thread(old db, manual_id, shown.thread_id)?.answers.size == shown.answer
@@ -35,6 +43,7 @@ export mutation confirm(user: User, edit db: State, manual_id: Text, seen: Seen<
   claim db.confirmations.differs_only_at((old db).confirmations, key)
 
   pass = access.translate(db, user, manual_id)
+  check_language(pass, seen)
   Target { thread_id, sentence_id, .. } = seen.value
   (thread, sentence) = (pass.thread(db, thread_id), pass.sentence(db, sentence_id))
   version = Version { answer: thread.answers.size, sentence: sentence.revision }
@@ -44,7 +53,7 @@ export mutation confirm(user: User, edit db: State, manual_id: Text, seen: Seen<
 
   changed = if version.answer == seen.value.answer { "sentence" } else { "answer" }
   message: Text = "The {changed} has changed since you saw it. Read it again before you confirm."
-  seen.check_unchanged(Target(thread_id, sentence_id, version), message)
+  seen.check_unchanged(Target(pass, thread_id, sentence_id, version), message)
 
   if not source.shows_on(thread, sentences.line_with_id(db, pass, sentence_id), pass.manual.limit) {
     fail calls.invalid("That question no longer applies to this sentence.")
@@ -54,20 +63,29 @@ export mutation confirm(user: User, edit db: State, manual_id: Text, seen: Seen<
   db.confirmations.put((manual_id, thread_id, sentence_id, user.id), seen.value.version())
 }
 
-// An old screen can't undo the confirmation of a newer answer.
+// An old screen can't undo the confirmation of a newer answer, or in another language.
 export mutation undo(user: User, edit db: State, manual_id: Text, seen: Seen<Target>) {
   spec shown = seen.value
   spec key = (manual_id, shown.thread_id, shown.sentence_id, user.id)
   spec may_undo = (old db).confirmations.row(key) is none
-    or (old db).confirmations.row(key) == Version { answer: shown.answer, sentence: shown.revision }
+    or ((old db).confirmations.row(key)
+        == Version { answer: shown.answer, sentence: shown.revision }
+      and (old db).team.row((manual_id, user.id)) == shown.language)
   claim succeeds
     == (may_undo and (old db).manuals.has(manual_id) and (old db).team.has((manual_id, user.id)))
   claim if succeeds { db.confirmations.row(key) is none }
   claim db.confirmations.differs_only_at((old db).confirmations, key)
 
-  _ = access.translate(db, user, manual_id)
+  pass = access.translate(db, user, manual_id)
   Target { thread_id, sentence_id, .. } = seen.value
   version = db.confirmations.get((manual_id, thread_id, sentence_id, user.id)) else return
-  seen.check_unchanged(Target(thread_id, sentence_id, version))
+  check_language(pass, seen)
+  seen.check_unchanged(Target(pass, thread_id, sentence_id, version))
   db.confirmations.remove((manual_id, thread_id, sentence_id, user.id))
+}
+
+fn check_language(pass: Pass, seen: Seen<Target>) {
+  language = pass.language else panic("only a translator confirms")
+  message: Text = "Your language has changed to {language} since you saw this. Read it again."
+  seen.check_unchanged(Target { ..seen.value, language: pass.language }, message)
 }

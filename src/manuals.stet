@@ -13,7 +13,7 @@ fn Settings.new(manual: Manual) -> Settings {
   Settings { title: manual.title, limit: manual.limit }
 }
 
-fn Overview.new(pass: Pass) -> Overview {
+pub fn Overview.new(pass: Pass) -> Overview {
   Overview {
     id: pass.manual_id,
     settings: Settings(pass.manual),

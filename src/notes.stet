@@ -47,7 +47,7 @@ pub fn Place.new(db: State, pass: Pass, thread_id: Str, thread: Thread, line: Li
   Place {
     was_asked_here: question.sentence_id == line.id,
     comparison: differences.compare(question.source, question.phrase, line.text),
-    target: Target(thread_id, line.id, version),
+    target: Target(pass, thread_id, line.id, version),
     my_standing: my_standing(db, pass, thread_id, thread, line),
     answer_i_applied: replaced_answer(thread, mine),
     applied_count: applied_count(db, pass, thread_id, thread, line),
@@ -70,9 +70,9 @@ fn replaced_answer(thread: Thread, confirmed: Version?) -> Text? {
   if number < thread.answers.size { thread.answers[number - 1].text } else { none }
 }
 
-// Whether a card is true to what's saved. Its button confirms just the answer that it shows, and it
-// says "Applied" only to someone who has confirmed that answer on this wording. Every other
-// translator is asked to apply it.
+// Whether a card is true to what's saved. Its button confirms just the answer that it shows, in its
+// reader's language, and it says "Applied" only to someone who has confirmed that answer on this
+// wording. Every other translator is asked to apply it.
 pub spec fn is_true_card(
   summary: Summary,
   place: Place,
@@ -85,13 +85,15 @@ pub spec fn is_true_card(
 
   thread = access.saved_thread(db, manual_id, summary.id) else return false
   (answer, revision) = (thread.answers.size, line.revision)
-  is_due = answer > 0 and db.team.has((manual_id, user_id))
+  language = db.team.row((manual_id, user_id))
+  is_due = answer > 0 and language is not none
   has_applied = is_due
     and db.confirmations.row((manual_id, summary.id, line.id, user_id))
       == Version { answer, sentence: revision }
   summary.question.text == thread.question.post.text
     and summary.answer?.text == thread.answers.last()?.text
-    and place.target == Target { thread_id: summary.id, sentence_id: line.id, answer, revision }
+    and place.target
+      == Target { thread_id: summary.id, sentence_id: line.id, answer, revision, language }
     and (place.comparison.edits == 0)
       == (words.keys(thread.question.source) == words.keys(line.text))
     and (place.my_standing == :applied) == has_applied

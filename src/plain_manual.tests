@@ -14,8 +14,8 @@ pub table Term | text: Str | meaning: Str {
 pub type Person = ann | bo
 
 pub table Tongue | text: Language {
-  german | "German"
-  swedish | "Swedish"
+  german         | "German"
+  swedish        | "Swedish"
 }
 
 // `at` is the number of the step at which something happened.

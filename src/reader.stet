@@ -3,6 +3,7 @@ import text_search
 import server/backend { User }
 import ../share/paging { sentences_per_page }
 import ./access { Pass }
+import ./manuals { Overview }
 import ./notes { is_true_card, Place, Summary }
 import ./sentences { Line }
 import ./source { Source }
@@ -10,7 +11,9 @@ import ./state { State, Thread }
 
 pub data Note { thread: Summary, place: Place }
 pub data Entry { line: Line, notes: List<Note> }
-pub data ReaderPage { entries: List<Entry>, number: Size, page_count: Size }
+
+// The manual comes with the cards, so that the heading above them always names their language.
+pub data ReaderPage { manual: Overview, entries: List<Entry>, number: Size, page_count: Size }
 
 export query page(user: User, db: State, manual_id: Text, search: Text, number: Int) -> ReaderPage {
   // On any page of any search, a sentence has just the threads that belong on it.
@@ -31,6 +34,8 @@ export query page(user: User, db: State, manual_id: Text, search: Text, number: 
     }
   }
 
+  claim if succeeds { result.manual.language == db.team.row((manual_id, user.id)) }
+
   pass = access.open(db, user, manual_id)
 
   // A search may be far longer than any sentence, so it's folded just once.
@@ -42,7 +47,12 @@ export query page(user: User, db: State, manual_id: Text, search: Text, number: 
   page_count = max(1, paging.page_of(found.size))
   nearest = number.clamp(1, page_count)
   shown = found[(nearest - 1) * sentences_per_page..min(nearest * sentences_per_page, found.size)]
-  ReaderPage { entries: with_notes(db, pass, shown), number: nearest, page_count }
+  ReaderPage {
+    manual: Overview(pass),
+    entries: with_notes(db, pass, shown),
+    number: nearest,
+    page_count,
+  }
 }
 
 fn with_notes(db: State, pass: Pass, lines: [Line]) -> List<Entry> {

@@ -3,6 +3,7 @@ import calls { Edit }
 import unicode
 import server/backend { Staff, Tx, User }
 import ./access
+import ./manuals { Overview }
 import ./notes { Place, SignedPost, Summary }
 import ./sentences { Line }
 import ./source { Source }
@@ -12,6 +13,7 @@ import ./words { Span }
 pub data Appearance { line: Line, place: Place }
 
 pub data ThreadDetail {
+  manual: Overview,  // so that the heading always names the cards' language
   summary: Summary,
   asked_about: Text,
   phrase: Span,
@@ -33,11 +35,14 @@ export query detail(user: User, db: State, manual_id: Text, thread_id: Text) -> 
     }
   }
 
+  claim if succeeds { result.manual.language == db.team.row((manual_id, user.id)) }
+
   pass = access.open(db, user, manual_id)
   thread = pass.thread(db, thread_id)
   earlier = thread.answers[..max(0, thread.answers.size - 1)]
   lines = Source(db, pass).lines_with(thread)
   ThreadDetail {
+    manual: Overview(pass),
     summary: Summary(db, pass, thread_id, thread),
     asked_about: thread.question.source,
     phrase: thread.question.whole_phrase(),

@@ -1,7 +1,6 @@
 // The manual itself, with each thread beside the sentences that it's on.
 import icons { Icon }
 import extra/data_table/pagination { Pagination }
-import ../../src/manuals
 import ../../src/reader
 import ./layout { Shell }
 import ./manual_header { ManualHeader }
@@ -13,8 +12,8 @@ view ReaderScreen(
   edit search: Text = "",
   edit page: Int = 1,
 ) at "/manuals/{manual_id}" in Shell {
-  live manual = await Server.manuals.overview(manual_id)
   live shown = await Server.reader.page(manual_id, @search, @page)
+  live manual = @shown.manual
   var is_adding = false
 
   <ManualHeader manual={@manual} section={:text}/>

@@ -14,8 +14,8 @@ view ThreadScreen(
   manual_id: Text,
   thread_id: Text,
 ) at "/manuals/{manual_id}/questions/{thread_id}" in Shell {
-  live manual = await Server.manuals.overview(manual_id)
   live thread = await Server.threads.detail(manual_id, thread_id)
+  live manual = @thread.manual
 
   <ManualHeader manual={@manual} section={:questions}/>
   <div class="thread">
