@@ -133,6 +133,18 @@ test "a confirmation goes just when its sentence or its translator does" {
   expect is_accepted == (loses_confirmation == (loses_sentence or loses_ann))
 }
 
+test "a confirmation never passes to another language" {
+  (user, language) = (each("ann", "bo"), each("German", "Dutch", "german"))
+  is_put_back = each(false, true)
+  is_accepted = is_allowed("mia", db => {
+    if is_put_back { db.team.remove(("m", user)) }
+    db.team.put(("m", user), Language.of(Text(language)) else never)
+  })
+
+  // Bo has confirmed nothing.
+  expect is_accepted == (user == "bo" or language == "German")
+}
+
 test "a sentence or a thread belongs to its own manual" {
   owner = each("m", "other")
   sentence = Sentence { text: "Fill it.", is_heading: false }
