@@ -45,6 +45,7 @@ Answers:
   they are now.
 - A confirmation counts only for the language that its translator's screen showed. A screen is old once
   that's no longer their language, and it can't undo a confirmation in the new one.
+- A translator's language never changes while they have a confirmation in that manual.
 - A question is never reworded or removed, and an earlier answer is never lost.
 
 ## Other rules that a user would notice

@@ -29,6 +29,7 @@ The proofs are about the server. They take the store's own code on trust, and sa
 - A question is its asker's own, and is never reworded or removed. Only a manager answers, and an answer changes only by a different one being added.
 - A sentence's revision goes up when its text changes, and otherwise stays.
 - Nobody saves a confirmation in someone else's name, or for anything but the current answer and sentence. One goes when its sentence is deleted or its translator leaves the team, and otherwise only that translator can remove it.
+- A translator's language never changes while they have a confirmation in that manual.
 - A manual's list of sentences never grows past 2,000, nor its questions past 500. That the list has each of its saved sentences once, and no others, is only tested.
 
 **Who sees what.**

@@ -164,6 +164,18 @@ pub State is saved_state.Stored {
     kept_current = tx.keeps_rule("only the current answer and sentence are confirmed", are_current)
     proved require kept_current
 
+    // A confirmation is for the language that its translator has in `team`.
+    languages_stand = team.all_changes(before.team, (key, was, now) => {
+      was is none
+        or now is none
+        or was == now
+        or confirmations.keys_in(:under(key.0)).all(confirmed => confirmed.3 != key.1)
+    })
+
+    kept_languages =
+      tx.keeps_rule("a confirmation never passes to another language", languages_stand)
+    proved require kept_languages
+
     few_sentences = manuals.all_changes(before.manuals, (_, was, now) => {
       (now?.outline.size else 0) <= max(max_sentences, was?.outline.size else 0)
     })
