@@ -164,3 +164,52 @@ test "Maße, the measurements, isn't Masse, the mass" with scenarios, test_tabs 
       == ["1: Asked here", "2: 1 word differs del(Maße) ins(Masse)", "3: Same words"]
   })
 }
+
+test "capitals after a number are marked, and don't count toward the limit"
+    with scenarios, test_tabs {
+  play(() => {
+    sentences: [Str] = [
+      "Use a 5 mW source.",
+      "Use a 5 MW source.",
+      "use A 5 mW Source.",
+      "Use a 7 MW source.",
+      "Fit a 5 MW source.",
+    ]
+    limit = each(0, 1)
+    var expected: List<Text> = [
+      "1: Asked here",
+      "2: Capitals differ del(mW) ins(MW)",
+      "3: Same words",
+      "4: Numbers and capitals differ del(5) del(mW) ins(7) ins(MW)",
+    ]
+    if limit == 1 {
+      expected.push("5: 1 word differs del(Use) del(mW) ins(Fit) ins(MW)")
+    }
+
+    expect cards(after_asking(["mW", "source"], sentences, limit)) == expected
+  })
+}
+
+test "capitals in a word with a figure are told apart from its number" with scenarios, test_tabs {
+  play(() => {
+    sentences: [Str] = [
+      "Use a 5mW laser.", "Use a 5MW laser.", "Use a 7mW laser.", "Use a 7MW laser.",
+    ]
+    expect cards(after_asking(["laser"], sentences, limit: 0)) == [
+      "1: Asked here",
+      "2: Capitals differ del(5mW) ins(5MW)",
+      "3: Only a number differs del(5mW) ins(7mW)",
+      "4: Numbers and capitals differ del(5mW) ins(7MW)",
+    ]
+  })
+}
+
+test "a unit that changes case where the question was asked is marked as a rewording"
+    with scenarios, test_tabs {
+  play(() => {
+    office = Office("Use a 5 mW source.")
+    _ = office.ask(office.ann, 1, "source")
+    office.reword(1, "Use a 5 MW source.")
+    expect cards(office.open(office.ann)) == ["1: Asked here, since reworded del(mW) ins(MW)"]
+  })
+}
