@@ -10,6 +10,10 @@ fn marked_as(comparison: Comparison, marks: [Mark]) -> Text {
   comparison.pieces.filter(piece => marks.has(piece.mark)).map(piece => piece.text).join("")
 }
 
+fn compare_whole(source: Str, sentence: Str) -> Comparison {
+  differences.compare(source, Span { start: 0, end: source.size }, sentence)
+}
+
 // Leaves out the middle of a very long run, such as the Chinese characters.
 fn chars_in(category: Str) -> List<Char> {
   var found = List<Char>()
@@ -101,6 +105,24 @@ test "ignoring case never makes one Latin spelling into another" {
   }
 }
 
+// Another shape of a small letter, such as the micro sign for μ or a ligature, isn't another case.
+test "in any script, a unit's capital is marked, and another way to write its letter isn't" {
+  for char in chars_in(each("Ll", "Lu", "Lt", "Nl", "So")) {
+    letter: Text = "{char}"
+    (small, capital) = (unicode.lower(letter), unicode.upper(letter))
+    if small == capital { continue }
+    for place in ["5 ?", "5?"] {
+      twin = if letter == small { capital } else { small }
+      marks = compare_whole(place.replace("?", letter), place.replace("?", twin)).pieces
+      expect marks.any(piece => piece.mark is not :same)
+
+      respelled = if letter == small { unicode.fold_full(letter) } else { unicode.nfd(letter) }
+      comparison = compare_whole(place.replace("?", letter), place.replace("?", respelled))
+      expect marked_as(comparison, [:new_number]).is_empty()
+    }
+  }
+}
+
 // A zero-width space is left out, since it parts words as any space does.
 test "an invisible character makes no difference, wherever it is" {
   source = "⚠ Re-do M8 at -.5, 1,200 or 葛 e\u{301}"
@@ -160,7 +182,7 @@ test "numbers are alike however they're written, and are marked whole where they
   }
 }
 
-type Sort = word | symbol | number
+type Sort = word | symbol | number | measure
 
 table Token  | text: Str   | sort: Sort {
   press      | "press"     | :word
@@ -175,6 +197,8 @@ table Token  | text: Str   | sort: Sort {
   half       | ".5"        | :number
   minus_half | "-.5"       | :number
   circled    | "⑤"         | :number
+  five_bar   | "5bar"      | :measure
+  half_bar   | ".5bar"     | :measure
 }
 
 table Gap | text: Str {
@@ -202,12 +226,25 @@ fn Sample.add(edit self, written: Written?) {
 }
 
 fn would_join(left: Token, right: Token) -> Bool {
-  if left is :plus { return right.sort is :number }
+  if left is :plus { return right.sort is :number | :measure }
   left.sort is not :symbol and right.sort is not :symbol
 }
 
 fn Sample.meanings(self) -> List<Text> {
-  @tokens.map(token => Text(if token.sort is :number { "number" } else { token.name }))
+  @tokens.map(
+    token => Text(if token.sort is :number | :measure { token.sort.name } else { token.name })
+  )
+}
+
+fn Sample.is_in_capitals(self, i: Size) -> Bool { @spans[i].of(@text) != @tokens[i].text }
+
+fn Sample.may_have_unit(self, i: Size) -> Bool {
+  @tokens[i].sort is :measure or (i > 0 and @tokens[i - 1].sort is :number)
+}
+
+fn units_differ(source: Sample, i: Size, other: Sample, j: Size) -> Bool {
+  source.is_in_capitals(i) != other.is_in_capitals(j)
+    and (source.may_have_unit(i) or other.may_have_unit(j))
 }
 
 fn twins(slots: [Slot]) -> (Sample, Sample) {
@@ -259,14 +296,41 @@ test "any part of a word stands for the whole of it" (slots: List<Slot>) {
 
 test "only sentences with the same words have nothing marked" (slots: List<Slot>) {
   (source, other) = twins(slots)
-  comparison =
-    differences.compare(source.text, Span { start: 0, end: source.text.size }, other.text)
+  comparison = compare_whole(source.text, other.text)
   are_same = source.tokens == other.tokens
+    and not List.filled_by(source.tokens.size, i => units_differ(source, i, other, i)).has(true)
   expect are_same == (comparison.edits == 0 and comparison.changed_numbers == 0)
   expect are_same == comparison.pieces.all(piece => piece.mark is :same)
 
   // Undoing the marks gives the source back, so no difference is left out of them.
   expect bare(marked_as(comparison, [:same, :removed, :old_number])) == bare(source.text)
+}
+
+test "case is marked just in a word with a figure, or after a plain number in either sentence" (
+  slots: List<Slot>,
+) {
+  (source, other) = twins(slots)
+  var gone = "", new = ""
+  for step in distance.steps(source.meanings(), other.meanings()) {
+    :kept(i, j) = step else continue
+    if source.tokens[i] != other.tokens[j] or units_differ(source, i, other, j) {
+      gone.add(source.spans[i].of(source.text))
+      new.add(other.spans[j].of(other.text))
+    }
+  }
+
+  comparison = compare_whole(source.text, other.text)
+  expect marked_as(comparison, [:old_number]) == gone
+  expect marked_as(comparison, [:new_number]) == new
+}
+
+test "case never moves a phrase or changes the count of words" (slots: List<Slot>) {
+  (source, other) = twins(slots)
+  for phrase in source.spans {
+    mixed = differences.compare(source.text, phrase, other.text)
+    small = differences.compare(source.text.lower_ascii(), phrase, other.text.lower_ascii())
+    expect (mixed.phrase, mixed.edits) == (small.phrase, small.edits)
+  }
 }
 
 fn bare(text: Str) -> Text {
