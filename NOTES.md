@@ -3,8 +3,6 @@
 ## Open questions
 - **Is ß like ss?** Today it isn't, or Maße and Masse would be "Same words". So HEISS differs from heiß
   by a word, though that's only case, and a question about one misses the other. HEIẞ is like heiß.
-- **Should case count in a unit?** Today it never does, so "5 mW" and "5 MW" are "Same words". It could
-  be marked after a number without counting toward the limit, as a number is.
 - **Should more punctuation count as symbols?** Unicode classes ‰, ′, ″, §, @ and the emoji ‼ as
   punctuation, and only % & # and * are excepted. So today "5′" and "5″" are "Same words". So are "-$5"
   and "$5", since a hyphen is a sign only directly before its number.
@@ -38,6 +36,8 @@ Spreading:
 - Only figures are numbers, so "two screws" and "four screws" differ by one word.
 - "Same words" is said only of sentences that differ in nothing but case, spacing and the punctuation
   that doesn't count. Every other difference is marked.
+- "Same words" is never said where a symbol differs, or the case of a word in or after a number.
+- Case never decides where a thread shows.
 
 Answers:
 - Changing an answer reopens it for everyone who confirmed an earlier one, even if it's changed back.
@@ -54,10 +54,14 @@ Answers:
   An emoji or a flag is one symbol. A number's sign, as in -3, +3 or ±3, is part of the number.
 - A mark does the same job in its other forms, such as a non-breaking or full-width hyphen, the
   full-width ． and ％, and Arabic's decimal point. The Chinese comma and colon still part two numbers.
-- Case, other punctuation and invisible characters such as a soft hyphen don't count as differences.
-  That holds inside a word or a number too, except that a zero-width space parts words as any space
-  does. A hyphen or an apostrophe inside a word is part of it. Each Chinese or Japanese character
-  counts as a word, along with any voicing mark. That includes the long vowel ー.
+- A difference in case is marked in a word that has a figure in it, and in the next word after a plain
+  number such as 5 or -2.5, in either sentence. The word is marked whole, and doesn't count toward the
+  limit. If no word differs, the card says "Capitals differ", or "Numbers and capitals differ" if a
+  number does too. Another shape of a letter, such as µ for μ or a ligature, isn't another case.
+- Case elsewhere, other punctuation and invisible characters such as a soft hyphen don't count as
+  differences. That holds inside a word or a number too, except that a zero-width space parts words as
+  any space does. A hyphen or an apostrophe inside a word is part of it. Each Chinese or Japanese
+  character counts as a word, along with any voicing mark. That includes the long vowel ー.
 - A phrase is one or more whole words in a row, so "lock" isn't found in "unlock". Where a saved
   phrase covers only part of a word, it stands for that whole word, and is shown so. If it covers no
   word, its thread is on no sentence, and stays on the board.

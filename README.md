@@ -18,7 +18,7 @@ The proofs are about the server. They take the store's own code on trust, and sa
 - On any page of any search, the reader gives each sentence just those of its manual's threads whose phrase it has, within the limit of added, removed or changed words. Which sentences are on that page is only tested.
 - A thread's own screen lists just those sentences. The board's counts, and the preview before asking, are only tested.
 - A new question is about the wording that its asker saw and just the words that they picked, and it shows on that sentence. A phrase with no words is found nowhere.
-- A card finds no differing word only if the two sentences have the same words, with all numbers alike. "Same words" also needs the numbers to be the same, which is only tested.
+- A card finds no differing word only if the two sentences have the same words, with all numbers alike. "Same words" also needs the numbers to be the same, and the capitals in and after them, which is only tested.
 
 **Confirming.**
 - A confirmation is accepted just when it's from a translator on the team, the thread is answered and on that sentence, and they saw the answer, the sentence and their language as they are now. So one from an old screen is refused. Nor can a screen undo a confirmation of another answer or wording, or in another language.

@@ -3,8 +3,9 @@ import ./distance { Step }
 import ./spread
 import ./words { Span, Word }
 
-// A number that differs doesn't count toward the limit, but a translator still has to notice it. A
-// spacer sets a word that was put back apart from its neighbor.
+// A number that differs doesn't count toward the limit, but a translator still has to notice it. So
+// does a unit whose case differs, which has the same marks. A spacer sets a word that was put back
+// apart from its neighbor.
 pub type Mark = same | removed | added | old_number | new_number | spacer
 
 pub data Piece { text: Text, mark: Mark }
@@ -13,6 +14,7 @@ pub data Comparison {
   pieces: List<Piece> = [],  // the sentence, with the words that it lacks put back in
   edits: Int = 0,
   changed_numbers: Int = 0,
+  changed_capitals: Int = 0,
   phrase: Span? = none,  // where the phrase is in the sentence
 }
 
@@ -35,7 +37,10 @@ pub fn compare(source: Str, phrase: Span, sentence: Str) -> Comparison {
     }
 
     match step {
-      :kept(i, j) => comparison.keep(from[i].span.of(source), to[j].span.of(sentence), to[j])
+      :kept(i, j) => {
+        case_matters = may_have_unit(from, i) or may_have_unit(to, j)
+        comparison.keep(from[i].span.of(source), to[j].span.of(sentence), to[j], case_matters)
+      }
       :changed(i, j) => comparison.change(from[i].span.of(source), to[j].span.of(sentence))
       :added(j) => comparison.add(to[j].span.of(sentence), :added)
       :removed(i) => comparison.remove(from[i].span.of(source), is_at_start: done == 0)
@@ -47,12 +52,20 @@ pub fn compare(source: Str, phrase: Span, sentence: Str) -> Comparison {
   comparison
 }
 
-fn Comparison.keep(edit self, was: Str, now: Str, word: Word) {
-  if not word.has_number() or words.look_alike(was, now) { return @add(now, :same) }
+// The text can't say what's a unit, so this goes by where one would be, as in 5mW or 5 mW.
+fn may_have_unit(all: [Word], i: Size) -> Bool {
+  all[i].has_number() or (i > 0 and all[i - 1].is_plain_number())
+}
+
+fn Comparison.keep(edit self, was: Str, now: Str, word: Word, case_matters: Bool) {
+  number_differs = word.has_number() and not words.look_alike(was, now)
+  case_differs = case_matters and words.differ_in_case(was, now)
+  if not number_differs and not case_differs { return @add(now, :same) }
   @add(was, :old_number)
   @add(" ", :spacer)
   @add(now, :new_number)
-  @changed_numbers += 1
+  if number_differs { @changed_numbers += 1 }
+  if case_differs { @changed_capitals += 1 }
 }
 
 fn Comparison.change(edit self, was: Str, now: Str) {

@@ -33,6 +33,16 @@ test "a minus sign is part of its number" {
     == "Keep the pump at (-18) (+-18) °C."
 }
 
+test "case is marked after a plain number that only one of the sentences has" {
+  expect marked("Set pump to 5 mW.", "Set pump to MW.") == "Set pump to [-5] (-mW) (+MW)."
+  expect marked("Set pump to mW.", "Set pump to -2.5 MW.") == "Set pump to [+-2.5] (-mW) (+MW)."
+}
+
+test "case is ignored away from a number, even one word further on" {
+  source = each("pump in mW", "pump M8 bolt", "pump 5 °c", "pump 5 M/s")
+  expect marked(source, source.upper_ascii()) == source.upper_ascii()
+}
+
 test "of a phrase that comes twice, the one that was asked about is found" {
   (source, sentence) = ("Lock the door with the lock.", "Now lock the door with a lock.")
   expect compare(source, span_of(source, "lock"), sentence).phrase == span_of(sentence, "lock")

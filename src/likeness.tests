@@ -116,7 +116,13 @@ test "in any script, a unit's capital is marked, and another way to write its le
       marks = compare_whole(place.replace("?", letter), place.replace("?", twin)).pieces
       expect marks.any(piece => piece.mark is not :same)
 
-      respelled = if letter == small { unicode.fold_full(letter) } else { unicode.nfd(letter) }
+      // Cherokee folds to its capitals, so this lowers what's folded.
+      respelled = if letter == small {
+        unicode.lower(unicode.fold_full(letter))
+      } else {
+        unicode.nfd(letter)
+      }
+
       comparison = compare_whole(place.replace("?", letter), place.replace("?", respelled))
       expect marked_as(comparison, [:new_number]).is_empty()
     }
@@ -158,6 +164,7 @@ fn expect_alike(one: Str, another: Str) {
   comparison = differences.compare(source, phrase, other)
   expect marked_as(comparison, [:old_number]) == if one == another { "" } else { one }
   expect marked_as(comparison, [:new_number]) == if one == another { "" } else { another }
+  expect comparison.changed_capitals == 0
 }
 
 test "every figure is a number, alone or in a word" {
@@ -299,7 +306,8 @@ test "only sentences with the same words have nothing marked" (slots: List<Slot>
   comparison = compare_whole(source.text, other.text)
   are_same = source.tokens == other.tokens
     and not List.filled_by(source.tokens.size, i => units_differ(source, i, other, i)).has(true)
-  expect are_same == (comparison.edits == 0 and comparison.changed_numbers == 0)
+  expect are_same
+    == (comparison.edits + comparison.changed_numbers + comparison.changed_capitals == 0)
   expect are_same == comparison.pieces.all(piece => piece.mark is :same)
 
   // Undoing the marks gives the source back, so no difference is left out of them.
@@ -310,9 +318,11 @@ test "case is marked just in a word with a figure, or after a plain number in ei
   slots: List<Slot>,
 ) {
   (source, other) = twins(slots)
-  var gone = "", new = ""
+  var gone = "", new = "", numbers = 0, capitals = 0
   for step in distance.steps(source.meanings(), other.meanings()) {
     :kept(i, j) = step else continue
+    if source.tokens[i] != other.tokens[j] { numbers += 1 }
+    if units_differ(source, i, other, j) { capitals += 1 }
     if source.tokens[i] != other.tokens[j] or units_differ(source, i, other, j) {
       gone.add(source.spans[i].of(source.text))
       new.add(other.spans[j].of(other.text))
@@ -322,6 +332,7 @@ test "case is marked just in a word with a figure, or after a plain number in ei
   comparison = compare_whole(source.text, other.text)
   expect marked_as(comparison, [:old_number]) == gone
   expect marked_as(comparison, [:new_number]) == new
+  expect (comparison.changed_numbers, comparison.changed_capitals) == (numbers, capitals)
 }
 
 test "case never moves a phrase or changes the count of words" (slots: List<Slot>) {

@@ -26,6 +26,7 @@ pub data Word { span: Span, key: Text }
 const number_key = "0"
 
 pub fn Word.has_number(self) -> Bool { @key.contains(number_key) }
+pub fn Word.is_plain_number(self) -> Bool { @key == number_key }
 
 // A digit or a letter is part of a word. So is a `bridge` in a number, as in -2.5, and a
 // `joiner` inside any word, as in don't. An ideograph is a word by itself, since its script has no
@@ -79,6 +80,21 @@ pub fn keys(text: Str) -> List<Text> { split(text).map(word => word.key) }
 // Whether two spellings of a word differ only in case and in what's invisible.
 pub fn look_alike(one: Str, another: Str) -> Bool {
   one == another or without_case(visible(one)) == without_case(visible(another))
+}
+
+// Whether two spellings of a word have their capitals in different places, whatever their numbers.
+pub fn differ_in_case(one: Str, another: Str) -> Bool {
+  one != another and capitals(one) != capitals(another)
+}
+
+// Whether each letter that has a case is a capital. A ligature counts as the letters in it.
+fn capitals(word: Str) -> List<Bool> {
+  var found = List<Bool>()
+  for char in unicode.nfkd(word).chars {
+    if unicode.is_upper(char) or unicode.is_lower(char) { found.push(unicode.is_upper(char)) }
+  }
+
+  found
 }
 
 // Unicode folds ß to ss, but Maße and Masse are different words.

@@ -50,15 +50,17 @@ pub view Differences(comparison: Comparison) {
 }
 
 pub fn has_differences(comparison: Comparison) -> Bool {
-  comparison.edits > 0 or comparison.changed_numbers > 0
+  comparison.edits > 0 or comparison.changed_numbers > 0 or comparison.changed_capitals > 0
 }
 
 pub fn describe(comparison: Comparison) -> Text {
-  match (comparison.edits, comparison.changed_numbers) {
-    (0, 0) => "Same words"
-    (0, 1) => "Only a number differs"
-    (0, _) => "Only numbers differ"
-    (1, _) => "1 word differs"
-    (edits, _) => "{edits} words differ"
+  match (comparison.edits, comparison.changed_numbers, comparison.changed_capitals) {
+    (0, 0, 0) => "Same words"
+    (0, 1, 0) => "Only a number differs"
+    (0, _, 0) => "Only numbers differ"
+    (0, 0, _) => "Capitals differ"
+    (0, _, _) => "Numbers and capitals differ"
+    (1, _, _) => "1 word differs"
+    (edits, _, _) => "{edits} words differ"
   }
 }
