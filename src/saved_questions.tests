@@ -4,7 +4,7 @@ import server/private_rows { Private }
 import ./board
 import ./reader
 import ./spread { span_of }
-import ./state { Manual, Post, Question, Sentence, SentenceText, State, Thread, Version }
+import ./state { Limit, Manual, Post, Question, Sentence, SentenceText, State, Thread, Version }
 import ./threads
 
 // Ann has asked about part of the first sentence, and has confirmed the answer there.
@@ -54,4 +54,21 @@ test "a saved phrase that has no words is found nowhere, and stays on the board"
   expect reader.page(ann, db, "m", "", 1).entries.all(entry => entry.notes.is_empty())
   expect threads.detail(ann, db, "m", "t").appearances.is_empty()
   expect board.list(ann, db, "m").map(row => row.sentences) == [0]
+}
+
+test "a thread that a symbol now keeps off a sentence is still applied there when it returns" {
+  var db = saved_with("slack", ["Leave 5′ of slack.", "Leave 5\u{2033} of slack."])
+  db.confirmations.insert(("m", "t", "s1", "ann"), Version { answer: 1, sentence: 1 })
+  limit: Limit = each(0, 1)
+  _ = db.manuals.update("m", manual => { manual.limit = limit })
+
+  ann = fake_user("ann")
+  entries = reader.page(ann, db, "m", "", 1).entries
+  expect entries.map(entry => entry.notes.size) == [1, limit]
+  for note in entries.flat_map(entry => entry.notes) {
+    expect note.thread.answer?.text == "That." and note.place.my_standing == :applied
+  }
+
+  row = copy board.list(ann, db, "m")[0]
+  expect row.sentences == 1 + limit and row.applied == 1 + limit
 }

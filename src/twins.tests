@@ -213,3 +213,53 @@ test "a unit that changes case where the question was asked is marked as a rewor
     expect cards(office.open(office.ann)) == ["1: Asked here, since reworded del(mW) ins(MW)"]
   })
 }
+
+test "feet aren't inches, and a plain apostrophe is neither" with scenarios, test_tabs {
+  play(() => {
+    sentences: [Str] = [
+      "Leave 5′ of slack.",
+      "Leave 5\u{2033} of slack.",
+      "Leave 8′ of slack.",
+      "Leave 5' of slack.",
+    ]
+    limit = each(0, 1)
+    var expected: List<Text> = ["1: Asked here", "3: Only a number differs del(5) ins(8)"]
+    if limit == 1 {
+      expected.insert(1, "2: 1 word differs del(′) ins(\u{2033})")
+      expected.push("4: 1 word differs del(′)")
+    }
+
+    expect cards(after_asking(["slack"], sentences, limit)) == expected
+  })
+}
+
+test "an @ can be picked alone, and is found in its full-width form" with scenarios, test_tabs {
+  play(() => {
+    sentences: [Str] = [
+      "Press the @ key.", "Press the § key.", "Press the ＠ key.", "Press the key.",
+    ]
+    tab = after_asking(["@"], sentences, limit: 2)
+    expect cards(tab) == ["1: Asked here", "3: Same words"]
+    expect tab.texts(css(".sentence mark")) == ["@", "＠"]
+  })
+}
+
+test "a hyphen directly before a currency symbol is a minus sign" with scenarios, test_tabs {
+  play(() => {
+    sentences: [Str] = [
+      "The balance is -$5.",
+      "The balance is −$5.",
+      "The balance is $5.",
+      "The balance is - $5.",
+    ]
+    expect cards(after_asking(["balance"], sentences, limit: 1))
+      == ["1: Asked here", "2: Same words", "3: 1 word differs del(-)", "4: 1 word differs del(-)"]
+  })
+}
+
+test "a hyphen between two prices isn't a minus sign" with scenarios, test_tabs {
+  play(() => {
+    expect cards(after_asking(["Pay"], ["Pay $5-$10.", "Pay $5 – $10."], limit: 1))
+      == ["1: Asked here", "2: Same words"]
+  })
+}
