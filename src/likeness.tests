@@ -37,8 +37,58 @@ test "any character that shows counts as a word, unless it's punctuation" {
   }
 }
 
+// The punctuation that counts, as `usual_form` spells it.
+const signs: List<Text> = ["‰", "‱", "′", "′′", "′′′", "§", "¶", "†", "‡", "@"]
+
+fn counts(char: Char) -> Bool { (signs + ["%", "&", "#", "*"]).has(usual_form(char)) }
+
+test "a sign counts in each of its forms, and is like those and nothing else" {
+  counted = chars_in("P").filter(counts)
+  expect signs.all(sign => counted.any(it => usual_form(it) == sign))
+  for char in counted.filter(it => signs.has(usual_form(it))) {
+    for place in ["a ? b", "a?b", "5?5"] {
+      text = place.replace("?", "{char}")
+      expect marked_as(compare_whole(text, place.replace("?", " ")), [:removed]) == "{char}"
+      for other in counted {
+        expect compare_whole(text, place.replace("?", "{other}")).edits
+          == if usual_form(other) == usual_form(char) { 0 } else { 1 }
+      }
+    }
+  }
+}
+
+test "a hyphen or an en dash before any currency is a minus, unless it follows a letter or a figure" {
+  (before, may_be_minus) = each(
+    ("", true),
+    ("a ", true),
+    ("(", true),
+    ("=", true),
+    ("额", true),
+    ("a", false),
+    ("e\u{301}", false),
+    ("5", false),
+    ("²", false),
+    ("5\u{2060}", false),
+  )
+  for dash in chars_in("Pd") {
+    sign = if may_be_minus and ["-", "–"].has(usual_form(dash)) { "−" } else { " " }
+    for currency in chars_in("Sc") {
+      expected = words.keys("{before}{sign}{currency}5")
+      expect words.keys("{before}{dash}{currency}5") == expected
+      expect words.keys("{before}{dash}\u{200e}{currency}5") == expected
+      expect words.keys("{before}{dash} {currency}5") == words.keys("{before} {currency}5")
+    }
+  }
+}
+
+test "a hyphen before any other symbol doesn't count" {
+  for symbol in chars_in(each("Sm", "Sk", "So")) {
+    expect words.keys("-{symbol}") == words.keys("{symbol}")
+  }
+}
+
 test "spacing and the other punctuation never count" {
-  for char in chars_in(each("P", "Z")).filter(it => not ["%", "&", "#", "*"].has(usual_form(it))) {
+  for char in chars_in(each("P", "Z")).filter(it => not counts(it)) {
     expect words.keys("a {char} b{char}") == ["a", "b"]
   }
 }
@@ -47,6 +97,8 @@ test "spacing and the other punctuation never count" {
 fn usual_form(char: Char) -> Text {
   match unicode.nfkc("{char}") {
     "\u{2010}" | "\u{2012}" => "-"
+    "\u{609}" => "‰"
+    "\u{60a}" => "‱"
     "\u{66a}" => "%"
     "\u{66b}" => "."
     "\u{66c}" => ","
@@ -131,7 +183,7 @@ test "in any script, a unit's capital is marked, and another way to write its le
 
 // A zero-width space is left out, since it parts words as any space does.
 test "an invisible character makes no difference, wherever it is" {
-  source = "⚠ Re-do M8 at -.5, 1,200 or 葛 e\u{301}"
+  source = "⚠ Re-do M8 at -.5, 1,200, 5 mW, -$5 or 葛 e\u{301}"
   whole = Span { start: 0, end: source.size }
   invisible = chars_in(each("Cf", "Mn", "Lo")).filter(it => unicode.is_default_ignorable(it))
   for char in invisible.filter(it => it != '\u{200b}') {
