@@ -3,9 +3,10 @@
 ## Open questions
 - **Is ß like ss?** Today it isn't, or Maße and Masse would be "Same words". So HEISS differs from heiß
   by a word, though that's only case, and a question about one misses the other. HEIẞ is like heiß.
-- **Should more punctuation count as symbols?** Unicode classes ‰, ′, ″, §, @ and the emoji ‼ as
-  punctuation, and only % & # and * are excepted. So today "5′" and "5″" are "Same words". So are "-$5"
-  and "$5", since a hyphen is a sign only directly before its number.
+- **Is a Chinese or Japanese character a letter, before the hyphen in -$5?** Today it isn't, just as it
+  isn't before the one in -5. So "余额-$5" differs from "余额$5", and a range such as "5元-¥10" has a minus.
+- **Should ％ be like %?** ＠ is like @, but the forms of % & # * and of Unicode's own symbols are each a
+  different word. So "50％" differs from "50%" by a word, and a question about one misses the other.
 - **Is a Chinese or Japanese character a letter, before a point?** Today it is, as it is in Unicode. So
   the number in "図.5" is 5, as in "Fig.5", but "间隙.5毫米" and "间隙5毫米" are "Same words".
 - **Should a zero-width non-joiner part words?** Today it's ignored, like other invisible characters. So
@@ -52,6 +53,10 @@ Answers:
 - Each symbol is a word by itself, with or without spaces around it. That's anything that Unicode
   classes as one, such as + < ° € ▲ and the minus sign −, and also % & # * and a font's own icons.
   An emoji or a flag is one symbol. A number's sign, as in -3, +3 or ±3, is part of the number.
+- ‰ ‱ ′ ″ ‴ § ¶ † ‡ and @ are symbols too, and each is like its full-width, small or Arabic form.
+  Look-alikes such as the reversed ‵ and ⁋, or ⁗, aren't forms of them, and don't count.
+- A hyphen or en dash directly before a currency symbol is the minus sign −, unless it directly follows
+  a letter or a figure, as in $5-$10.
 - A mark does the same job in its other forms, such as a non-breaking or full-width hyphen, the
   full-width ． and ％, and Arabic's decimal point. The Chinese comma and colon still part two numbers.
 - A difference in case is marked in a word that has a figure in it, and in the next word after a plain

@@ -2,7 +2,7 @@
 
 A question board for translators. A manager pastes in a manual and chooses its team. A translator asks about a phrase, and the thread appears in the margin of every sentence that has that phrase and differs by only a few words, with the differences marked. Each translator confirms the answer where they've applied it, and a changed answer reopens for all of them. NOTES.md has the rules.
 
-Symbols such as + < ▲ and % count as words. **A hyphen or dash on its own doesn't count,** since the text can't tell us whether it means minus. So it can't be picked, and "Press the - button." and "Press the button." are "Same words". The minus sign − does count.
+Symbols such as + < ▲ % ′ and @ count as words. **A hyphen or dash on its own doesn't count,** since the text can't tell us whether it means minus. So it can't be picked, and "Press the - button." and "Press the button." are "Same words". The minus sign − does count, and so does a hyphen or en dash directly before a currency symbol, as in -$5.
 
     ADMIN_EMAIL=you@example.com ADMIN_PASSWORD=… stet run --watch    # http://127.0.0.1:8081
     stet prove && stet test --scripts

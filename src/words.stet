@@ -113,18 +113,23 @@ fn extend_key(edit key: Text, char: Char, kind: CharKind) {
   match kind {
     :digit | :bridge => if not key.ends_with(number_key) { key.add(number_key) }
     :joiner => key.add(joiner_key(char) else panic("only a joiner has this kind"))
-    else => key.push_char(char)
+    :symbol if is_dash(char) => key.push_char('−')
+    else => key.push_char(counted_mark(char) else char)
   }
 }
 
-// A sign, a separator or a hyphen is part of a word only between the right neighbors.
+// A sign, a separator or a hyphen is part of a word only between the right neighbors. The dash in
+// -$5 is a word by itself, as a minus sign is there.
 fn kind_in_context(glyphs: [Glyph], i: Size) -> CharKind {
   Glyph { char, kind, .. } = glyphs[i]
   if kind is not :gap | :symbol or i + 1 == glyphs.size { return kind }
 
   previous = if i == 0 { CharKind.gap } else { glyphs[i - 1].kind }
-  match (previous, glyphs[i + 1].kind) {
-    (_, :digit) if is_sign(char) and previous is not :digit | :letter => :bridge
+  next = glyphs[i + 1]
+  may_be_sign = previous is not :digit | :letter
+  match (previous, next.kind) {
+    (_, :digit) if may_be_sign and is_sign(char) => :bridge
+    (_, :symbol) if may_be_sign and is_dash(char) and is_currency(next.char) => :symbol
     (:digit, :digit) if is_number_separator(char) => :bridge
     (:digit | :letter, :digit | :letter) if joiner_key(char) is not none => :joiner
     else => kind
@@ -215,12 +220,26 @@ fn is_gap(char: Char) -> Bool {
     :space_separator | :line_separator | :paragraph_separator | :control => true
     :connector_punctuation | :dash_punctuation | :open_punctuation | :close_punctuation => true
     :initial_punctuation | :final_punctuation => true
-    :other_punctuation => plain_form(char) is not '%' | '&' | '#' | '*'
+    :other_punctuation =>
+      plain_form(char) is not '%' | '&' | '#' | '*' and counted_mark(char) is none
     else => char == zero_width_space
   }
 }
 
 fn is_sign(char: Char) -> Bool { plain_form(char) is '-' | '−' | '–' | '+' | '±' }
+fn is_dash(char: Char) -> Bool { plain_form(char) is '-' | '–' }
+fn is_currency(char: Char) -> Bool { unicode.category(char) is :currency_symbol }
+
+// Unicode classes these as punctuation, but they're symbols, and each is like its other forms.
+fn counted_mark(char: Char) -> Char? {
+  match char {
+    '′' | '\u{2033}' | '‴' | '§' | '¶' | '†' | '‡' => char
+    '‰' | '\u{609}' => '‰'
+    '‱' | '\u{60a}' => '‱'
+    '@' | '\u{fe6b}' | '\u{ff20}' => '@'
+    else => none
+  }
+}
 
 // The last three are the spaces that group a long number's digits.
 fn is_number_separator(char: Char) -> Bool {

@@ -2,7 +2,7 @@ test "case and punctuation don't count" {
   expect keys("  Open the LID (slowly), then wait…")
     == ["open", "the", "lid", "slowly", "then", "wait"]
   expect keys("CAFÉ") == keys("cafe\u{301}")
-  expect keys(each("", " ", "— @ ?")).is_empty()
+  expect keys(each("", " ", "— ‼ ' \" ?")).is_empty()
 }
 
 fn cut(text: Str) -> Text { split(text).map(word => word.span.of(text)).join(" ") }
@@ -18,6 +18,10 @@ test "a sign stays in its number, even after a symbol" {
 
 test "a dash on its own doesn't count, but a minus sign does" {
   expect cut("a - b – c — d − e") == "a b c d − e"
+}
+
+test "a dash before a currency symbol is a word by itself, unless it follows a word" {
+  expect cut("-$5 (–€5) $5-$10 a-$5 - $5 —$5") == "- $ 5 – € 5 $ 5 $ 10 a $ 5 $ 5 $ 5"
 }
 
 test "a symbol that's written with several characters is one word" {
@@ -68,7 +72,13 @@ test "the words are in order, and each one's span holds just that word" (text: T
   var end = 0
   for word in split(text) {
     expect end <= word.span.start < word.span.end
-    expect keys(text[word.span.start..word.span.end]) == [word.key]
+    if word.key == "−" {
+      // A hyphen is only a minus sign before a currency symbol.
+      expect keys("{word.span.of(text)}$") == ["−", "$"]
+    } else {
+      expect keys(word.span.of(text)) == [word.key]
+    }
+
     end = word.span.end
   }
 }
