@@ -1,21 +1,12 @@
 # Notes
 
 ## Open questions
-- **Is ß like ss?** Today it isn't, or Maße and Masse would be "Same words". So HEISS differs from heiß
-  by a word, though that's only case, and a question about one misses the other. HEIẞ is like heiß.
 - **Is a Chinese or Japanese character a letter, before the hyphen in -$5?** Today it isn't, just as it
   isn't before the one in -5. So "余额-$5" differs from "余额$5", and a range such as "5元-¥10" has a minus.
 - **Should ％ be like %?** ＠ is like @, but the forms of % & # * and of Unicode's own symbols are each a
   different word. So "50％" differs from "50%" by a word, and a question about one misses the other.
-- **Is a Chinese or Japanese character a letter, before a point?** Today it is, as it is in Unicode. So
-  the number in "図.5" is 5, as in "Fig.5", but "间隙.5毫米" and "间隙5毫米" are "Same words".
-- **Should a zero-width non-joiner part words?** Today it's ignored, like other invisible characters. So
-  a Persian word that has one is like the same letters written solid, even where that's another word,
-  and unlike one written with a space.
-- **May a manager remove a question?** Today nobody may. So a mistaken one stays in every margin, and one
-  translator can use up a manual's 500 for good.
-- **Should a margin show only its first few threads?** Today it shows them all. With 500 questions on
-  each of 50 twin sentences, a page has 25,000 cards, and takes up to 50 MB and 15 seconds to send.
+- **Is I the capital of Turkish ı?** The text doesn't say that it's Turkish, so today I goes only with
+  i. "IŞIK" then differs from "ışık" by a word, though that's only case.
 
 ## Rules that always hold
 Who may see and do what:
@@ -29,7 +20,7 @@ Who may see and do what:
 Spreading:
 - A thread shows only on sentences that contain its phrase, symbols included.
 - A thread shows only on sentences within the manager's limit of added, removed or changed words.
-- A thread shows on every such sentence of its manual.
+- A thread shows on every such sentence of its manual. A margin shows all of its threads, however many.
 - A thread stays in its own manual.
 - A reworded sentence is held to the same rule as any other, even if the question was asked there. If
   it loses the phrase or moves past the limit, the thread comes off it and stays on the board.
@@ -47,7 +38,8 @@ Answers:
 - A confirmation counts only for the language that its translator's screen showed. A screen is old once
   that's no longer their language, and it can't undo a confirmation in the new one.
 - A translator's language never changes while they have a confirmation in that manual.
-- A question is never reworded or removed, and an earlier answer is never lost.
+- A question is never reworded or removed, and an earlier answer is never lost. Not even a manager
+  removes a question, so a mistaken one still counts toward the manual's 500.
 
 ## Other rules that a user would notice
 - Each symbol is a word by itself, with or without spaces around it. That's anything that Unicode
@@ -67,6 +59,9 @@ Answers:
   differences. That holds inside a word or a number too, except that a zero-width space parts words as
   any space does. A hyphen or an apostrophe inside a word is part of it. Each Chinese or Japanese
   character counts as a word, along with any voicing mark. That includes the long vowel ー.
+- ß is not ss, so Maße isn't Masse, and HEISS differs from heiß by a word. HEIẞ is like heiß.
+- A zero-width non-joiner is ignored. So a Persian word that has one is like the same letters written
+  solid, and unlike them written with a space.
 - A phrase is one or more whole words in a row, so "lock" isn't found in "unlock". Where a saved
   phrase covers only part of a word, it stands for that whole word, and is shown so. If it covers no
   word, its thread is on no sentence, and stays on the board.
@@ -75,6 +70,7 @@ Answers:
   and m³. A number that differs is still marked whole, though it isn't counted.
 - A point directly before a figure begins the number, after any sign, as in .5 and -.5, unless it
   directly follows a letter, a figure or another point. The range .5-.7 is one number, as 5-10 is.
+  A Chinese or Japanese character is a letter before a point, so the number in "図.5" is 5.
 - The limit is 0 to 10 words, and each manual has its own. A new limit applies to every thread at once.
 - Sentences are compared with the wording that the question was asked about, and never with another
   sentence that it has spread to.

@@ -4,6 +4,11 @@ A question board for translators. A manager pastes in a manual and chooses its t
 
 Symbols such as + < ▲ % ′ and @ count as words. **A hyphen or dash on its own doesn't count,** since the text can't tell us whether it means minus. So it can't be picked, and "Press the - button." and "Press the button." are "Same words". The minus sign − does count, and so does a hyphen or en dash directly before a currency symbol, as in -$5.
 
+A few other differences still pass for "Same words":
+- **Case away from a number.** It's marked only in a word with a figure, and in the next word after a plain number. So "5 mW" and "5 MW" are told apart, but "in mW" and "in MW" aren't, and nor are "5 W/mK" and "5 W/MK".
+- **Plain ' and ",** since the text can't tell feet from a quotation. So 5' is like 5", though 5′ isn't like 5″.
+- **A point after a Chinese or Japanese character,** which is read as in "Fig.5". So "间隙.5毫米" is like "间隙5毫米".
+
     ADMIN_EMAIL=you@example.com ADMIN_PASSWORD=… stet run --watch    # http://127.0.0.1:8081
     stet prove && stet test --scripts
 
@@ -43,7 +48,7 @@ The proofs are about the server. They take the store's own code on trust, and sa
 ## What's only tested
 Besides what's named above: the marks on differences, the counts, that a query answers someone who may ask it, everything on the page, accounts and roles, how long a query takes, and what happens after a race, a lost reply or a crash.
 - src/history.tests plays drawn histories on the server and on a plain model, and compares each card and count after every step.
-- src/likeness.tests tries Unicode's symbols, figures, punctuation, kana and invisible characters, and draws twin sentences.
+- src/likeness.tests tries Unicode's symbols, figures, capitals, punctuation, kana and invisible characters, and draws twin sentences.
 - src/state.tests breaks each rule on the saved data, and src/access.tests looks for leaks between users and between manuals.
 - test/largest.py runs 2,000 sentences and 500 questions through the built server, in the shapes that cost most to compare. There the board takes up to 6 seconds. With ordinary sentences and a limit of 2 it takes 0.3. It's worked out again after each save, for everyone who has it or the list of manuals open.
 

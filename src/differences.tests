@@ -43,6 +43,16 @@ test "case is ignored away from a number, even one word further on" {
   expect marked(source, source.upper_ascii()) == source.upper_ascii()
 }
 
+test "the limits that README.md gives have nothing marked" {
+  (source, sentence) = each(
+    ("pump in mW", "pump in MW"),
+    ("pump 5 W/mK", "pump 5 W/MK"),
+    ("pump 5' long", "pump 5\" long"),
+    ("pump 间隙.5毫米", "pump 间隙5毫米"),
+  )
+  expect marked(source, sentence) == sentence
+}
+
 test "of a phrase that comes twice, the one that was asked about is found" {
   (source, sentence) = ("Lock the door with the lock.", "Now lock the door with a lock.")
   expect compare(source, span_of(source, "lock"), sentence).phrase == span_of(sentence, "lock")

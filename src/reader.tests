@@ -55,6 +55,15 @@ test "each thread is on its own sentences on a later page, and in a search"
   })
 }
 
+test "a margin shows all of its threads" with scenarios, test_tabs {
+  play(() => {
+    office = Office("Prime the pump.")
+    questions = List.filled_by(60, i => Text("Question {i}?"))
+    for question in questions { _ = office.ask(office.ann, 1, "pump", question) }
+    expect office.open(office.bo).texts(css("#sentence-1 .question")) == questions
+  })
+}
+
 test "a search has pages too, and a page that isn't there gives the nearest" with scenarios {
   play(() => {
     office = Office("Wait.\nPrime the pump.\n".repeat(52))

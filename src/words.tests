@@ -64,6 +64,12 @@ test "a zero-width space parts words, as it does in Thai" {
   expect keys("กด\u{200b}ปุ่ม") == ["กด", "ปุ่ม"]
 }
 
+test "a zero-width non-joiner doesn't part a Persian word" {
+  (prefix, stem) = ("می", "شود")
+  expect keys("{prefix}\u{200c}{stem}") == keys("{prefix}{stem}")
+  expect keys("{prefix}\u{200c}{stem}") != keys("{prefix} {stem}")
+}
+
 test "each Chinese or Japanese character is a word" {
   expect keys("按OK键3秒。") == ["按", "ok", "键", number_key, "秒"]
 }
