@@ -51,6 +51,7 @@ Besides what's named above: the marks on differences, the counts, that a query a
 - src/likeness.tests tries Unicode's symbols, figures, capitals, punctuation, kana and invisible characters, and draws twin sentences.
 - src/state.tests breaks each rule on the saved data, and src/access.tests looks for leaks between users and between manuals.
 - test/largest.py runs 2,000 sentences and 500 questions through the built server, in the shapes that cost most to compare. There the board takes up to 6 seconds. With ordinary sentences and a limit of 2 it takes 0.3. It's worked out again after each save, for everyone who has it or the list of manuals open.
+- A margin has no cap. With 500 questions on each of 50 twin sentences, a page has 25,000 cards, and takes up to 50 MB and 15 seconds to send. If thousands of cards each mark over a hundred numbers or units, the page outgrows a request's 256 MB of memory, and is refused. A search that finds fewer sentences makes it smaller. That was measured by hand.
 
 ## Stet's parts that it leaves
 - extra/diff_view finds its own differences, which would count numbers and punctuation, and so disagree with the limit.

@@ -99,6 +99,7 @@ shapes = {
     "round a run": (lambda i: "按" + chr(0x2500 + i // 4) * 6 + "=" * 488 + chr(0x2500 + i // 4) * 5, 500, 4),
     # A page has a card for each thread on each sentence, so this has fewer questions.
     "all twins": (lambda i: han[: 1 + i % 499] + chr(0x2500 + i // 4) + han[1 + i % 499 : 499], 50, 2000),
+    "all units": (lambda i: "Use" + (" 5 MW" if i % 2 else " 5 mW") * 99, 50, 2000),
 }
 
 
