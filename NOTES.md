@@ -1,21 +1,17 @@
 # Notes
 
 ## Open questions
-- **Is a Chinese or Japanese character a letter, before the hyphen in -$5?** Today it isn't, just as it
-  isn't before the one in -5. So "余额-$5" differs from "余额$5", and a range such as "5元-¥10" has a minus.
-- **Should ％ be like %?** ＠ is like @, but the forms of % & # * and of Unicode's own symbols are each a
-  different word. So "50％" differs from "50%" by a word, and a question about one misses the other.
-- **Is I the capital of Turkish ı?** The text doesn't say that it's Turkish, so today I goes only with
-  i. "IŞIK" then differs from "ışık" by a word, though that's only case.
+None.
 
 ## Rules that always hold
 Who may see and do what:
 - Anyone can make an account, and is then a **translator**. A translator sees nothing of a manual
-  until a manager puts them on its team. They can then read it, ask and confirm.
+  until a manager puts them on its team. They can then read it, ask, confirm and sign off.
 - A **manager** sees every manual. Only a manager enters sentences, sets the limit, chooses the team
-  and answers questions. A manager can ask too, but confirms only if they're on the team.
+  and answers questions. A manager can ask too, but confirms and signs off only if they're on the team.
 - An **admin** is a manager who also gives out roles.
-- Nobody asks or confirms in someone else's name.
+- Nobody asks, confirms or signs off in someone else's name.
+- Only a manual's team and the managers see its progress and its sign-offs.
 
 Spreading:
 - A thread shows only on sentences that contain its phrase, symbols included.
@@ -29,7 +25,8 @@ Spreading:
 - "Same words" is said only of sentences that differ in nothing but case, spacing and the punctuation
   that doesn't count. Every other difference is marked.
 - "Same words" is never said where a symbol differs, or the case of a word in or after a number.
-- Case never decides where a thread shows.
+- Case never decides where a thread shows, except for ß and ı, whose capitals SS and I are taken for
+  those of ss and i.
 
 Answers:
 - Changing an answer reopens it for everyone who confirmed an earlier one, even if it's changed back.
@@ -41,6 +38,16 @@ Answers:
 - A question is never reworded or removed, and an earlier answer is never lost. Not even a manager
   removes a question, so a mistaken one still counts toward the manual's 500.
 
+Signing off, where a card is **due** when its thread is answered and on that sentence:
+- Nobody is shown as signed off while they have a due card to apply, or for any sentences, answers or
+  language but those of the screen that they signed from.
+- Every sign-off in a manual lapses when a sentence is added, reworded or deleted, an answer is given or
+  changed, or the limit changes. A screen from before that can't sign off, even if it's put back.
+- A translator's own sign-off also lapses when they withdraw it or undo a confirmation.
+- A lapsed sign-off comes back only when its own translator signs again.
+- A manual is never "Ready to deliver" while someone on its team isn't signed off, or an unanswered
+  question is on a sentence.
+
 ## Other rules that a user would notice
 - Each symbol is a word by itself, with or without spaces around it. That's anything that Unicode
   classes as one, such as + < ° € ▲ and the minus sign −, and also % & # * and a font's own icons.
@@ -48,9 +55,12 @@ Answers:
 - ‰ ‱ ′ ″ ‴ § ¶ † ‡ and @ are symbols too, and each is like its full-width, small or Arabic form.
   Look-alikes such as the reversed ‵ and ⁋, or ⁗, aren't forms of them, and don't count.
 - A hyphen or en dash directly before a currency symbol is the minus sign −, unless it directly follows
-  a letter or a figure, as in $5-$10.
+  a letter or a figure, as in $5-$10. A Chinese or Japanese character isn't a letter there, so "余额-$5"
+  and "5元-¥10" each have a minus.
 - A mark does the same job in its other forms, such as a non-breaking or full-width hyphen, the
   full-width ． and ％, and Arabic's decimal point. The Chinese comma and colon still part two numbers.
+- The forms of % & # * and of Unicode's own symbols are each a different word, so "50％" differs from
+  "50%" by a word.
 - A difference in case is marked in a word that has a figure in it, and in the next word after a plain
   number such as 5 or -2.5, in either sentence. The word is marked whole, and doesn't count toward the
   limit. If no word differs, the card says "Capitals differ", or "Numbers and capitals differ" if a
@@ -60,6 +70,7 @@ Answers:
   any space does. A hyphen or an apostrophe inside a word is part of it. Each Chinese or Japanese
   character counts as a word, along with any voicing mark. That includes the long vowel ー.
 - ß is not ss, so Maße isn't Masse, and HEISS differs from heiß by a word. HEIẞ is like heiß.
+- I goes only with i, and not with Turkish ı, so IŞIK differs from ışık by a word.
 - A zero-width non-joiner is ignored. So a Persian word that has one is like the same letters written
   solid, and unlike them written with a space.
 - A phrase is one or more whole words in a row, so "lock" isn't found in "unlock". Where a saved
@@ -79,9 +90,30 @@ Answers:
   nothing.
 - A confirmation is kept while its thread is off the sentence, and counts again if the thread returns
   and nothing has changed.
-- A translator has one language in a manual. Taking them off its team removes their confirmations,
-  and leaves their questions. Disabling their account doesn't, so the board still waits for them.
-- Someone who is put back for the same language, spelled the same, can confirm from an earlier screen.
+- A translator has one language in a manual. Taking them off its team removes their confirmations
+  and their sign-off, and leaves their questions. Disabling their account doesn't, so the board and
+  "Ready to deliver" still wait for them.
+- Someone who is put back for the same language, spelled the same, can confirm or sign off from an
+  earlier screen.
+- The Team tab gives each translator's applied cards out of those that are due, how many of the rest are
+  reopened, and "Working", "Signed off" with its time, or "Lapsed". Under each sentence, an answered
+  thread's screen names who has yet to apply it, with their languages.
+- "Only what's left for me" shows just the sentences with a due card that the translator hasn't applied,
+  each with its usual number and whole margin, and a search narrows that. It does nothing for a manager
+  who isn't on the team.
+- A translator signs off on the Team tab. That's refused, with how many are left, until they've applied
+  every due card. An unanswered question doesn't prevent it. Two translators of one language each sign.
+- A new question, a new title, a change of teammates, or saving something unchanged leaves a sign-off
+  standing. So does signing again, which keeps the first time. An answer lapses it even if its thread
+  is on no sentence.
+- A screen that's too old to sign off, or is for another language, can't withdraw a sign-off either.
+- A lapsed translator is told so in the manual and in the list of manuals. Where they sign again, they
+  see each sentence that's new, reworded or deleted since their last sign-off, in reading order, with
+  its wording then and now. Even a comma counts. A change that was put back isn't listed, but a sentence
+  that was deleted and pasted again is listed as deleted and as new.
+- A manual is "Ready to deliver" when it has a sentence and a translator, its whole team is signed off,
+  and no unanswered question is on a sentence. Until then, the Team tab and the list of manuals say how
+  many are signed off, and whether it's waiting for an answer.
 - Cancel and Escape throw away what was typed in a dialog. A click outside it does nothing.
 - A manual holds up to 2,000 sentences of up to 500 characters, and 500 questions. One paste holds up
   to 2 MB.
