@@ -263,3 +263,25 @@ test "a hyphen between two prices isn't a minus sign" with scenarios, test_tabs 
       == ["1: Asked here", "2: Same words"]
   })
 }
+
+test "a hyphen between a Chinese character and a price is a minus sign" with scenarios, test_tabs {
+  play(() => {
+    expect cards(after_asking(["余"], ["余额-$5", "余额−$5", "余额$5"], limit: 1))
+      == ["1: Asked here", "2: Same words", "3: 1 word differs del(-)"]
+  })
+}
+
+test "a full-width percent sign is another word than %" with scenarios, test_tabs {
+  play(() => {
+    expect cards(after_asking(["Fill"], ["Fill to 50%.", "Fill to 50％."], limit: 1))
+      == ["1: Asked here", "2: 1 word differs del(%) ins(％)"]
+  })
+}
+
+test "ß and ı aren't like the capitals SS and I" with scenarios, test_tabs {
+  play(() => {
+    (small, capitals) = each(("heiß", "HEISS"), ("ışık", "IŞIK"))
+    expect cards(after_asking(["Say"], [Text("Say {small}."), Text("Say {capitals}.")], limit: 1))
+      == ["1: Asked here", "2: 1 word differs del({small}) ins({capitals})"]
+  })
+}
