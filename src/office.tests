@@ -6,6 +6,7 @@ import ./asking { Selection }
 import ./confirmations { Target }
 import ./manuals { Settings }
 import ./people { invited }
+import ./progress { Report }
 import ./reader { Entry }
 import ./team
 import ./sentences { Line }
@@ -121,4 +122,25 @@ pub fn Office.confirm(self, person: TestClient, thread_id: Str, number: Int) {
 
 pub fn Office.standings(self, person: TestClient, thread_id: Str) -> List<Standing> {
   @detail(person, thread_id).appearances.filter_map(it => it.place.my_standing)
+}
+
+pub fn Office.report(self, person: TestClient) -> Report {
+  person.send(Server.progress.report(@manual_id))
+}
+
+const pumps = """
+  Prime the pump for 10 seconds.
+  Prime the pump for 20 seconds.
+  Then prime the pump for 5 seconds.
+  Close the lid.
+  Then prime the pump for 5 minutes.
+  """
+
+// Also returns the id of an answered thread that's due on sentences 1, 2 and 3. At a limit of 2,
+// it's on 5 too.
+pub fn with_three_due() -> (Office, Text) {
+  office = Office(pumps, limit: 1)
+  id = office.ask(office.ann, 1, "pump")
+  office.answer(id, "The air pump.")
+  (office, id)
 }

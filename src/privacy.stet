@@ -5,6 +5,7 @@ import ./asking { Selection }
 import ./board
 import ./confirmations { Target }
 import ./manuals
+import ./progress
 import ./reader
 import ./roles { Role }
 import ./state { PostText, State }
@@ -16,6 +17,7 @@ pub type Call =
   | overview
   | team_list
   | board_list
+  | report
   | page(search: Text, number: Int)
   | detail(thread_id: Text)
   | words_in(sentence_id: Text)
@@ -29,6 +31,7 @@ fn make(call: Call, user: User, edit db: State, edit tx: Tx, manual_id: Text) {
     :overview => _ = manuals.overview(user, db, manual_id)
     :team_list => _ = team.list(user, db, manual_id)
     :board_list => _ = board.list(user, db, manual_id)
+    :report => _ = progress.report(user, db, manual_id)
     :page(search, number) => _ = reader.page(user, db, manual_id, search, number)
     :detail(id) => _ = threads.detail(user, db, manual_id, id)
     :words_in(id) => _ = asking.words_in(user, db, manual_id, id)

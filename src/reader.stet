@@ -61,7 +61,7 @@ fn with_notes(db: State, pass: Pass, lines: [Line]) -> List<Entry> {
   claim every i, entry in result { entry.line == lines[i] and entry.is_right(db, pass) }
 
   threads = pass.threads(db)
-  positions = positions_by_id(Source.of_lines(lines, pass.manual.limit), threads)
+  positions = Source.of_lines(lines, pass.manual.limit).positions_by_id(threads)
   var entries = List<Entry>()
   for position, line in lines {
     invariant entries.size == position
@@ -72,16 +72,6 @@ fn with_notes(db: State, pass: Pass, lines: [Line]) -> List<Entry> {
   }
 
   entries
-}
-
-fn positions_by_id(text: Source, threads: Map<Text, Thread>) -> Map<Text, List<Size>> {
-  claim every id, thread in threads {
-    result.get(id) is some(found) and text.are_positions_of(found, thread)
-  }
-
-  var positions = Map<Text, List<Size>>()
-  for id, thread in threads { positions[id] = text.positions_with(thread) }
-  positions
 }
 
 fn Note.new(db: State, pass: Pass, id: Str, thread: Thread, line: Line) -> Note {

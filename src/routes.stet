@@ -8,6 +8,7 @@ import ./board
 import ./confirmations
 import ./manuals
 import ./people
+import ./progress
 import ./reader
 import ./reset
 import ./sentences
@@ -30,6 +31,7 @@ pub fn add(edit router: backend.Router) {
   confirmations.add_routes(edit router)
   manuals.add_routes(edit router)
   people.add_routes(edit router)
+  progress.add_routes(edit router)
   reader.add_routes(edit router)
   reset.add_routes(edit router)
   sentences.add_routes(edit router)

@@ -69,6 +69,16 @@ pub fn Source.positions_with(self, thread: Thread) -> List<Size> {
   @matches(Pattern(thread.question.source, thread.question.phrase))
 }
 
+pub fn Source.positions_by_id(self, threads: Map<Text, Thread>) -> Map<Text, List<Size>> {
+  claim every id, thread in threads {
+    result.get(id) is some(found) and @are_positions_of(found, thread)
+  }
+
+  var positions = Map<Text, List<Size>>()
+  for id, thread in threads { positions[id] = @positions_with(thread) }
+  positions
+}
+
 // Returns the sentences that the thread shows on.
 pub fn Source.lines_with(self, thread: Thread) -> List<Line> {
   claim every line in result { @lines.has(line) and belongs_on(thread, line.text, @limit) }

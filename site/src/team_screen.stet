@@ -1,4 +1,4 @@
-// A manual's translators.
+// A manual's translators, and how far each has got.
 import avatar { Avatar }
 import calls
 import icons { Icon }
@@ -6,15 +6,16 @@ import text_search
 import extra/data_table
 import widgets/combobox
 import widgets/dialog
-import ../../src/manuals
 import ../../src/people
+import ../../src/progress { Progress }
 import ../../src/team { Translator }
 import ./layout { Field, Shell }
 import ./manual_header { ManualHeader }
 
 view TeamScreen(manual_id: Text) at "/manuals/{manual_id}/team" in Shell {
-  live manual = await Server.manuals.overview(manual_id)
-  live members = await Server.team.list(manual_id)
+  live report = await Server.progress.report(manual_id)
+  live manual = @report.manual
+  live members = @report.team
   live table = data_table.table(@members, it => it.id, columns(@manual.may_manage), is_paged: false)
 
   <ManualHeader manual={@manual} section={:team}/>
@@ -23,7 +24,9 @@ view TeamScreen(manual_id: Text) at "/manuals/{manual_id}/team" in Shell {
       match field {
         "language" => <strong class="language">{member.language}</strong>
         "name" => <span class="row"><Avatar name={member.name}/>{member.name}</span>
-        "actions" => <RemoveButton manual_id={manual_id} translator={member}/>
+        "applied" => <span class="applied-count">"{member.applied} of {member.due}"</span>
+        "reopened" => <span class="reopened-count">"{member.reopened}"</span>
+        "actions" => <RemoveButton manual_id={manual_id} member={member}/>
         else => "{@table.cell_text(member, field)}"
       }
     }
@@ -37,22 +40,25 @@ fn columns(may_manage: Bool) -> List<data_table.Column> {
   var shown: List<data_table.Column> = [
     data_table.column("language", "Language"),
     data_table.column("name", "Name"),
+    data_table.column("applied", "Applied", width: 120, numeric: true),
+    data_table.column("reopened", "Reopened", width: 120, numeric: true),
   ]
 
   if may_manage { shown.push(data_table.actions_column("Remove")) }
   shown
 }
 
-view RemoveButton(manual_id: Text, translator: Translator) {
-  live decision = calls.deciding_on(translator)
+view RemoveButton(manual_id: Text, member: Progress) {
+  live decision =
+    calls.deciding_on(Translator { id: member.id, name: member.name, language: member.language })
 
   <button
     class="ghost icon small"
-    aria-label="Take {translator.name} off the team"
+    aria-label="Take {member.name} off the team"
     data-tip="Take off the team"
     on.click={
       is_sure = await dialog.confirm(
-        "Take {translator.name} off the team?",
+        "Take {member.name} off the team?",
         detail: "Their confirmations will be removed. Their questions will stay.",
         accept: "Take off",
         is_destructive: true,
