@@ -7,10 +7,12 @@ import ./manuals { Overview }
 import ./notes { Place, SignedPost, Summary }
 import ./sentences { Line }
 import ./source { Source }
+import ./standing { Standing }
 import ./state { Post, PostText, State }
+import ./team { Translator }
 import ./words { Span }
 
-pub data Appearance { line: Line, place: Place }
+pub data Appearance { line: Line, place: Place, yet_to_apply: List<Translator> }
 
 pub data ThreadDetail {
   manual: Overview,  // so that the heading always names the cards' language
@@ -41,6 +43,7 @@ export query detail(user: User, db: State, manual_id: Text, thread_id: Text) -> 
   thread = pass.thread(db, thread_id)
   earlier = thread.answers[..max(0, thread.answers.size - 1)]
   lines = Source(db, pass).lines_with(thread)
+  everyone = team.translators(db, pass)
   ThreadDetail {
     manual: Overview(pass),
     summary: Summary(db, pass, thread_id, thread),
@@ -50,6 +53,10 @@ export query detail(user: User, db: State, manual_id: Text, thread_id: Text) -> 
     appearances: lines.map(line => Appearance {
       line,
       place: Place(db, pass, thread_id, thread, line),
+      yet_to_apply: everyone.filter(translator => {
+        confirmed = db.confirmations.get((manual_id, thread_id, line.id, translator.id))
+        Standing(thread, line.revision, confirmed).needs_applying()
+      }),
     }),
   }
 }

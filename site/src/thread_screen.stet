@@ -55,5 +55,14 @@ view AppearanceRow(manual: manuals.Overview, phrase: Text, appearance: Appearanc
     </div>
     <Differences comparison={appearance.place.comparison}/>
     <Confirming manual_id={manual.id} phrase={phrase} number={@number} place={appearance.place}/>
+    if not appearance.yet_to_apply.is_empty() {
+      <p class="muted yet-to-apply">
+        "Yet to apply: "
+        for i, translator in appearance.yet_to_apply key translator.id {
+          if i > 0 { ", " }
+          <span><bdi>{translator.name}</bdi> " (" <bdi>{translator.language}</bdi> ")"</span>
+        }
+      </p>
+    }
   </li>
 }
