@@ -14,7 +14,11 @@ pub type Cards {
 }
 
 pub fn Cards.new(db: State, pass: Pass) -> Cards {
-  (text, threads) = (Source(db, pass), pass.threads(db))
+  Cards.on(db, pass, sentences.lines(db, pass))
+}
+
+pub fn Cards.on(db: State, pass: Pass, take lines: List<Line>) -> Cards {
+  (text, threads) = (Source.of_lines(lines, pass.manual.limit), pass.threads(db))
   positions = text.positions_by_id(threads)
   Cards { manual_id: pass.manual_id, lines: text.lines, threads, positions }
 }
@@ -26,9 +30,7 @@ pub fn Cards.tally(self, db: State, user_id: Str) -> Tally {
   var tally = Tally {}
   for id, thread in @threads {
     for position in @positions[id] {
-      line = @lines[position]
-      confirmed = db.confirmations.get((@manual_id, id, line.id, user_id))
-      theirs = Standing(thread, line.revision, confirmed)
+      theirs = @standing(db, user_id, id, thread, @lines[position])
       if theirs is :applied { tally.applied += 1 }
       if theirs.needs_applying() { tally.left += 1 }
       if theirs.is_reopened() { tally.reopened += 1 }
@@ -36,4 +38,21 @@ pub fn Cards.tally(self, db: State, user_id: Str) -> Tally {
   }
 
   tally
+}
+
+// The sentences that have a due card which this translator hasn't applied, in reading order.
+pub fn Cards.lines_left(self, db: State, user_id: Str) -> List<Line> {
+  var left = Set<Text>()
+  for id, thread in @threads {
+    for position in @positions[id] {
+      line = @lines[position]
+      if @standing(db, user_id, id, thread, line).needs_applying() { left.add(line.id) }
+    }
+  }
+
+  @lines.filter(line => left.has(line.id))
+}
+
+fn Cards.standing(self, db: State, user_id: Str, id: Str, thread: Thread, line: Line) -> Standing {
+  Standing(thread, line.revision, db.confirmations.get((@manual_id, id, line.id, user_id)))
 }

@@ -3,6 +3,7 @@ import text_search
 import server/backend { User }
 import ../share/paging { sentences_per_page }
 import ./access { Pass }
+import ./cards { Cards }
 import ./manuals { Overview }
 import ./notes { is_true_card, Place, Summary }
 import ./sentences { Line }
@@ -15,7 +16,15 @@ pub data Entry { line: Line, notes: List<Note> }
 // The manual comes with the cards, so that the heading above them always names their language.
 pub data ReaderPage { manual: Overview, entries: List<Entry>, number: Size, page_count: Size }
 
-export query page(user: User, db: State, manual_id: Text, search: Text, number: Int) -> ReaderPage {
+// `only_left` does nothing for a manager who isn't on the team.
+export query page(
+  user: User,
+  db: State,
+  manual_id: Text,
+  search: Text,
+  number: Int,
+  only_left: Bool = false,
+) -> ReaderPage {
   // On any page of any search, a sentence has just the threads that belong on it.
   claim if succeeds {
     every entry in result.entries {
@@ -40,8 +49,11 @@ export query page(user: User, db: State, manual_id: Text, search: Text, number: 
 
   // A search may be far longer than any sentence, so it's folded just once.
   wanted = text_search.fold(search.trim())
-  found = sentences.lines(db, pass)
+  var found = sentences.lines(db, pass)
     .filter(line => wanted.is_empty() or text_search.fold(line.text).contains(wanted))
+  if only_left and pass.language is not none {
+    found = Cards.on(db, pass, found).lines_left(db, user.id)
+  }
 
   // The page that was asked for may have gone since.
   page_count = max(1, paging.page_of(found.size))

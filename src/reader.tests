@@ -1,7 +1,7 @@
 import test_tabs { BrowserTab, css, wait }
 import server/scenarios
 import ./main { play }
-import ./office { Office }
+import ./office { Office, with_three_due }
 
 test "a long manual is in pages, and a search keeps each sentence's number"
     with scenarios, test_tabs {
@@ -74,5 +74,54 @@ test "a search has pages too, and a page that isn't there gives the nearest" wit
     expect found.entries.map(entry => entry.line.number)
       == if shown == 1 { List.filled_by(50, i => 2 * Int(i) + 2) } else { [102, 104] }
     expect found.entries.all(entry => entry.notes.map(note => note.thread.id) == [id])
+  })
+}
+
+test "what's left has just the sentences with a card to apply, each with its whole margin"
+    with scenarios, test_tabs {
+  play(() => {
+    (office, id) = with_three_due()
+    office.confirm(office.bo, id, 2)
+    _ = office.ask(office.bo, 1, "seconds")
+    _ = office.ask(office.bo, 4, "lid")
+    tab = office.open(office.bo)
+    tab.click("Only what's left for me")
+    expect tab.texts(css(".line-number")) == ["1", "3"]
+    expect margins(tab) == ["1: “pump” “seconds”", "3: “pump” “seconds”"]
+
+    tab.type("Search the sentences", "then")
+    wait(1s)
+    expect tab.texts(css(".line-number")) == ["3"]
+    tab.click("I've applied “pump” in sentence 3")
+    expect tab.texts(css(".empty")) == ["Nothing that's left for you matches that search."]
+
+    tab.type("Search the sentences", "")
+    wait(1s)
+    tab.click("I've applied “pump” in sentence 1")
+    expect tab.texts(css(".empty")) == ["Nothing is left for you."]
+    tab.click("Only what's left for me")
+    expect tab.count(css(".sentence")) == 5
+  })
+}
+
+test "what's left has pages of its own, and begins at the first" with scenarios, test_tabs {
+  play(() => {
+    office = Office("Wait.\nPrime the pump.\n".repeat(52))
+    office.confirm(office.ann, office.answered_question(), 2)
+    tab = office.open(office.ann, "?page=3")
+    tab.click("Only what's left for me")
+    expect tab.texts(css(".line-number")) == List.filled_by(50, i => Text("{2 * i + 4}"))
+    tab.click("Next page")
+    expect margins(tab) == ["104: “pump”"]
+  })
+}
+
+test "a link to what's left shows the whole manual to a manager who isn't on the team"
+    with scenarios, test_tabs {
+  play(() => {
+    (office, _) = with_three_due()
+    expect office.open(office.ann, "?only_left=true").count(css(".sentence")) == 3
+    tab = office.open(office.mia, "?only_left=true")
+    expect tab.count(css(".sentence")) == 5 and not tab.is_visible("Only what's left for me")
   })
 }

@@ -11,13 +11,20 @@ view ReaderScreen(
   manual_id: Text,
   edit search: Text = "",
   edit page: Int = 1,
+  edit only_left: Bool = false,
 ) at "/manuals/{manual_id}" in Shell {
-  live shown = await Server.reader.page(manual_id, @search, @page)
+  live shown = await Server.reader.page(manual_id, @search, @page, @only_left)
   live manual = @shown.manual
   var is_adding = false
 
   <ManualHeader manual={@manual} section={:text}/>
   <div class="row reader-tools" id="reader-tools">
+    if @manual.language is not none {
+      <label>
+        <input type="checkbox" role="switch" checked={edit @only_left} on.change={@page = 1}/>
+        "Only what's left for me"
+      </label>
+    }
     <input
       type="search"
       class="end"
@@ -33,7 +40,7 @@ view ReaderScreen(
     }
   </div>
   if @shown.entries.is_empty() {
-    <p class="empty">{why_empty(@search)}</p>
+    <p class="empty">{why_empty(@search, @only_left and @manual.language is not none)}</p>
   }
   <ol class="sheet" tabindex="-1">
     for entry in @shown.entries key entry.line.id { <SentenceRow manual={@manual} entry={entry}/> }
@@ -53,7 +60,11 @@ view ReaderScreen(
   }
 }
 
-fn why_empty(search: Str) -> Text {
+fn why_empty(search: Str, only_left: Bool) -> Text {
+  if only_left {
+    return if search.is_blank() { "Nothing is left for you." } else { "Nothing that's left for you matches that search." }
+  }
+
   if not search.is_blank() { return "No sentence here matches that search." }
   "This manual has no sentences yet."
 }
