@@ -49,5 +49,6 @@ export mutation configure(
   pass = access.manage(db, staff, manual_id)
   settings = change.over(Settings(pass.manual))
   db.manuals.put(manual_id, Manual { ..pass.manual, title: settings.title, limit: settings.limit })
+  if settings.limit != pass.manual.limit { db.begin_edition(manual_id) }
   settings
 }

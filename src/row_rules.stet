@@ -1,7 +1,7 @@
 // The parts of `State.rules` that look inside private rows. `was` is none for a row that's being
 // added, and `now` for one that's being removed.
 import server/private_rows { Private }
-import ./state { Post, Sentence, Thread, Version }
+import ./state { Manual, Post, Sentence, Thread, Version }
 
 // A higher revision is what reopens the answers on a sentence.
 pub fn revision_follows_text(was: Private<Sentence>?, now: Private<Sentence>?) -> Bool {
@@ -33,6 +33,18 @@ pub fn answers_stand(
   earlier = inside(was) else return thread.answers.is_empty()
   thread.answers == earlier.answers
     or (is_manager and adds_own_answer(earlier.answers, thread.answers, user_id))
+}
+
+// An edition never comes back, even if what changed is put back.
+pub fn edition_follows(was: Manual?, now: Manual?) -> Bool {
+  earlier = was else return true
+  manual = now else return true
+  manual.edition > earlier.edition
+    or (manual.edition == earlier.edition and manual.limit == earlier.limit and manual.outline == earlier.outline)
+}
+
+pub fn has_same_answers(was: Private<Thread>?, now: Private<Thread>?) -> Bool {
+  (inside(was)?.answers.size else 0) == (inside(now)?.answers.size else 0)
 }
 
 pub fn is_current(

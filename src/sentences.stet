@@ -74,6 +74,7 @@ export mutation add(
   }
 
   db.manuals.put(manual_id, manual)
+  db.begin_edition(manual_id)
   added.size
 }
 
@@ -92,6 +93,7 @@ export mutation reword(
   if text != saved.text {
     reworded = Sentence { ..saved, text, revision: saved.revision + 1 }
     db.sentences.put((manual_id, id), Private(manual_id, reworded))
+    db.begin_edition(manual_id)
   }
 
   text
@@ -104,6 +106,7 @@ export mutation delete(staff: Staff, edit db: State, manual_id: Text, seen: Seen
   outline = pass.manual.outline.filter(other => other != id)
   db.manuals.put(manual_id, Manual { ..pass.manual, outline })
   db.sentences.remove((manual_id, id))
+  db.begin_edition(manual_id)
   db.remove_stray_confirmations(manual_id)
 }
 

@@ -35,6 +35,7 @@ pub data Manual {
   title: Title,
   limit: Limit,              // how many words may differ in a sentence that a thread spreads to
   outline: List<Text> = [],  // the sentences' ids, in reading order
+  edition: Int = 0,          // goes up whenever the sentences, an answer or the limit change
 }
 
 // `revision` goes up whenever the text changes.
@@ -76,6 +77,15 @@ pub State is store.Tables
 
 pub fn State.put_thread(edit self, manual_id: Str, id: Str, take thread: Thread) {
   @threads.put((manual_id, id), Private(manual_id, thread))
+}
+
+pub fn State.begin_edition(edit self, manual_id: Str) {
+  manual = @manuals.get(manual_id) else panic("the caller has opened the manual")
+  @manuals.put(manual_id, Manual { ..manual, edition: manual.edition + 1 })
+}
+
+fn State.has_later_edition(self, earlier: State, manual_id: Str) -> Bool {
+  (@manuals.get(manual_id)?.edition else 0) > (earlier.manuals.get(manual_id)?.edition else 0)
 }
 
 pub const database = saved_state.Database<State>.new()
@@ -175,6 +185,23 @@ pub State is saved_state.Stored {
     kept_languages =
       tx.keeps_rule("a confirmation never passes to another language", languages_stand)
     proved require kept_languages
+
+    editions_follow = manuals.all_changes(before.manuals, (_, was, now) => {
+      row_rules.edition_follows(was, now)
+    })
+      and sentences.all_changes(
+        before.sentences,
+        (key, was, now) => was == now or after.has_later_edition(before, key.0),
+      )
+      and threads.all_changes(before.threads, (key, was, now) => {
+        row_rules.has_same_answers(was, now) or after.has_later_edition(before, key.0)
+      })
+
+    kept_editions = tx.keeps_rule(
+      "a change to a sentence, an answer or the limit begins an edition",
+      editions_follow,
+    )
+    proved require kept_editions
 
     few_sentences = manuals.all_changes(before.manuals, (_, was, now) => {
       (now?.outline.size else 0) <= max(max_sentences, was?.outline.size else 0)

@@ -33,13 +33,20 @@ fn sentence_row(text: SentenceText, revision: Int) -> Private<Sentence> {
 }
 
 // Mia is the only manager.
-fn is_allowed(user_id: Str, make_edit: fn(edit State)) -> Bool {
-  before = sample_state()
+fn passes_rules(before: State, user_id: Str, make_edit: fn(edit State)) -> Bool {
   role = if user_id == "mia" { Role.manager } else { Role.translator }
   var after = copy before, tx = saved_state.fake_tx(user_id, Moment.epoch(), role.rank())
   make_edit(edit after)
   saved_state.run_rules(before, after, edit tx)
   tx.broken_rule is none
+}
+
+// Mia's edit also begins an edition, so that it's never refused just for the lack of one.
+fn is_allowed(user_id: Str, make_edit: fn(edit State)) -> Bool {
+  passes_rules(sample_state(), user_id, db => {
+    make_edit(edit db)
+    if user_id == "mia" and db.manuals.has("m") { db.begin_edition("m") }
+  })
 }
 
 fn may_edit_thread(user_id: Str, make_edit: fn(edit Thread)) -> Bool {
@@ -164,4 +171,24 @@ test "a manual holds up to 2,000 sentences and 500 questions" {
   })
 
   expect may_ask == (extra == 0)
+}
+
+test "a change to a sentence, an answer or the limit begins an edition" {
+  (change, step) = (each(0..7), each(-1, 0, 1))
+  is_accepted = passes_rules(sample_state(), "mia", db => {
+    var manual = Manual { title: "Kettle", limit: 2, edition: step }
+    match change {
+      0 => manual.title = "Urn"
+      1 => db.put_thread("m", "new", asked_by("mia"))
+      2 => manual.limit = 3
+      3 => manual.outline.push("s")
+      4 => db.sentences.put(("m", "new"), sentence_row("Fill it.", 1))
+      5 => db.sentences.put(("m", "s"), sentence_row("Fill it.", 3))
+      else => db.put_thread("m", "open", Thread { ..asked_by("ann"), answers: [post_by("mia")] })
+    }
+
+    db.manuals.put("m", manual)
+  })
+
+  expect is_accepted == (step >= if change < 2 { 0 } else { 1 })
 }

@@ -78,6 +78,7 @@ export mutation answer(
   if text != current {
     thread.answers.push(Post { text, author_id: tx.user_id, at: tx.now })
     db.put_thread(manual_id, thread_id, thread)
+    db.begin_edition(manual_id)
   }
 
   text
