@@ -47,10 +47,11 @@ pub fn manage(db: State, staff: Staff, manual_id: Str) -> Pass {
   open(db, User.of_staff(staff), manual_id)
 }
 
-pub fn translate(db: State, user: User, manual_id: Str) -> Pass {
+// `deed` ends the refusal.
+pub fn translate(db: State, user: User, manual_id: Str, deed: Str) -> Pass {
   pass = open(db, user, manual_id)
   if pass.language is none {
-    fail calls.forbidden("Only the translators on a manual's team confirm its answers.")
+    fail calls.forbidden("Only the translators on a manual's team {deed}.")
   }
 
   pass

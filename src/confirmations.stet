@@ -42,7 +42,7 @@ export mutation confirm(user: User, edit db: State, manual_id: Text, seen: Seen<
 
   claim db.confirmations.differs_only_at((old db).confirmations, key)
 
-  pass = access.translate(db, user, manual_id)
+  pass = access.translate(db, user, manual_id, "confirm its answers")
   check_language(pass, seen)
   Target { thread_id, sentence_id, .. } = seen.value
   (thread, sentence) = (pass.thread(db, thread_id), pass.sentence(db, sentence_id))
@@ -57,6 +57,12 @@ export mutation confirm(user: User, edit db: State, manual_id: Text, seen: Seen<
 
   if not source.shows_on(thread, sentences.line_with_id(db, pass, sentence_id), pass.manual.limit) {
     fail calls.invalid("That question no longer applies to this sentence.")
+  }
+
+  // A release that cuts words differently can bring a card to someone who has signed off. They show
+  // as lapsed then, and confirming it mustn't bring their sign-off back.
+  if db.confirmations.get((manual_id, thread_id, sentence_id, user.id)) != version {
+    db.withdraw_sign_off(manual_id, user.id)
   }
 
   // This saves what was seen, so that `State.rules` would refuse an old screen too.
@@ -76,12 +82,13 @@ export mutation undo(user: User, edit db: State, manual_id: Text, seen: Seen<Tar
   claim if succeeds { db.confirmations.row(key) is none }
   claim db.confirmations.differs_only_at((old db).confirmations, key)
 
-  pass = access.translate(db, user, manual_id)
+  pass = access.translate(db, user, manual_id, "confirm its answers")
   Target { thread_id, sentence_id, .. } = seen.value
   version = db.confirmations.get((manual_id, thread_id, sentence_id, user.id)) else return
   check_language(pass, seen)
   seen.check_unchanged(Target(pass, thread_id, sentence_id, version))
   db.confirmations.remove((manual_id, thread_id, sentence_id, user.id))
+  db.withdraw_sign_off(manual_id, user.id)
 }
 
 fn check_language(pass: Pass, seen: Seen<Target>) {

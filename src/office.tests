@@ -8,11 +8,12 @@ import ./manuals { Settings }
 import ./people { invited }
 import ./progress { Report }
 import ./reader { Entry }
+import ./sign_offs
 import ./team
 import ./sentences { Line }
 import ./spread
 import ./standing { Standing }
-import ./state { Language, Limit }
+import ./state { Language, Limit, Title }
 import ./threads { ThreadDetail }
 import ./words
 
@@ -143,4 +144,36 @@ pub fn with_three_due() -> (Office, Text) {
   id = office.ask(office.ann, 1, "pump")
   office.answer(id, "The air pump.")
   (office, id)
+}
+
+pub fn Office.sign_off(self, person: TestClient) {
+  person.send(Server.sign_offs.sign(@manual_id, Seen.of(@report(person).basis)))
+}
+
+// The same, once both translators have confirmed all three and signed off.
+pub fn all_signed_off() -> (Office, Text) {
+  (office, id) = with_three_due()
+  for person in [copy office.ann, copy office.bo] {
+    for number in 1..=3 { office.confirm(person, id, number) }
+    office.sign_off(person)
+  }
+
+  (office, id)
+}
+
+pub fn Office.configure(self, title: Title, limit: Limit) {
+  change = Edit.of(@report(@mia).manual.settings, Settings { title, limit })
+  _ = @mia.send(Server.manuals.configure(@manual_id, change))
+}
+
+pub fn Office.delete(self, number: Int) {
+  @mia.send(Server.sentences.delete(@manual_id, Seen.of(@line(number))))
+}
+
+// Each translator's row, in the order of their languages.
+pub fn Office.progress(self) -> List<Text> {
+  @report(@mia).team.map(row => {
+    reopened: Text = if row.reopened > 0 { ", {row.reopened} reopened" } else { "" }
+    Text("{row.status.name} at {row.applied} of {row.due}{reopened}")
+  })
 }

@@ -8,6 +8,7 @@ import ./manuals
 import ./progress
 import ./reader
 import ./roles { Role }
+import ./sign_offs { Basis }
 import ./state { PostText, State }
 import ./team
 import ./threads
@@ -25,6 +26,8 @@ pub type Call =
   | ask(sentence_id: Text, seen: Seen<Text>, selection: Selection, text: PostText)
   | confirm(Seen<Target>)
   | undo(Seen<Target>)
+  | sign(Seen<Basis>)
+  | withdraw(Seen<Basis>)
 
 fn make(call: Call, user: User, edit db: State, edit tx: Tx, manual_id: Text) {
   match call {
@@ -40,6 +43,8 @@ fn make(call: Call, user: User, edit db: State, edit tx: Tx, manual_id: Text) {
       _ = asking.ask(user, edit db, edit tx, manual_id, id, seen, selection, text)
     :confirm(seen) => confirmations.confirm(user, edit db, manual_id, seen)
     :undo(seen) => confirmations.undo(user, edit db, manual_id, seen)
+    :sign(seen) => sign_offs.sign(user, edit db, edit tx, manual_id, seen)
+    :withdraw(seen) => sign_offs.withdraw(user, edit db, manual_id, seen)
   }
 }
 

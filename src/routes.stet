@@ -12,6 +12,7 @@ import ./progress
 import ./reader
 import ./reset
 import ./sentences
+import ./sign_offs
 import ./state { database }
 import ./team
 import ./threads
@@ -35,6 +36,7 @@ pub fn add(edit router: backend.Router) {
   reader.add_routes(edit router)
   reset.add_routes(edit router)
   sentences.add_routes(edit router)
+  sign_offs.add_routes(edit router)
   team.add_routes(edit router)
   threads.add_routes(edit router)
   backend.add_sign_out(edit router, database)

@@ -1,7 +1,7 @@
 // The parts of `State.rules` that look inside private rows. `was` is none for a row that's being
 // added, and `now` for one that's being removed.
 import server/private_rows { Private }
-import ./state { Manual, Post, Sentence, Thread, Version }
+import ./state { Manual, Post, Sentence, SignOff, Thread, Version }
 
 // A higher revision is what reopens the answers on a sentence.
 pub fn revision_follows_text(was: Private<Sentence>?, now: Private<Sentence>?) -> Bool {
@@ -45,6 +45,12 @@ pub fn edition_follows(was: Manual?, now: Manual?) -> Bool {
 
 pub fn has_same_answers(was: Private<Thread>?, now: Private<Thread>?) -> Bool {
   (inside(was)?.answers.size else 0) == (inside(now)?.answers.size else 0)
+}
+
+pub fn is_signed_now_or_withdrawn(was: SignOff?, now: SignOff?, manual: Manual?, time: Moment) -> Bool {
+  signed = now else return true
+  (manual?.edition == signed.edition and signed.at == time)
+    or (was is some(earlier) and signed == SignOff { ..earlier, is_withdrawn: true })
 }
 
 pub fn is_current(

@@ -1,10 +1,15 @@
 // A saved phrase is a span of bytes, which may have been picked when words were cut differently.
+import calls { Seen }
 import server/backend { fake_user }
 import server/private_rows { Private }
 import ./board
+import ./confirmations
+import ./progress
 import ./reader
 import ./spread { span_of }
-import ./state { Limit, Manual, Post, Question, Sentence, SentenceText, State, Thread, Version }
+import ./state {
+  Limit, Manual, Post, Question, Sentence, SentenceText, SignOff, State, Thread, Version,
+}
 import ./threads
 
 // Ann has asked about part of the first sentence, and has confirmed the answer there.
@@ -71,4 +76,15 @@ test "a thread that a symbol now keeps off a sentence is still applied there whe
 
   row = copy board.list(ann, db, "m")[0]
   expect row.sentences == 1 + limit and row.applied == 1 + limit
+}
+
+test "a card that new rules for words bring to someone lapses their sign-off for good" {
+  var db = saved_with("slack", ["Leave 5′ of slack.", "Leave 6′ of slack."])
+  db.sign_offs.insert(("m", "ann"), SignOff { edition: 0, at: Moment.epoch() })
+  ann = fake_user("ann")
+  expect progress.report(ann, db, "m").mine?.status == :lapsed
+
+  card = copy threads.detail(ann, db, "m", "t").appearances[1].place.target
+  confirmations.confirm(ann, edit db, "m", Seen.of(card))
+  expect progress.report(ann, db, "m").team.map(row => (row.applied, row.status)) == [(2, :lapsed)]
 }

@@ -1,5 +1,6 @@
 // What the server saves, and the rules that it follows. Rows are held in memory, and each change is
 // synced to a log on disk before the reply is sent.
+part lapsing
 part strays
 
 import server/members
@@ -57,6 +58,9 @@ pub data Thread {
 // What was confirmed: the answer's number in its thread, from 1, and the sentence's revision.
 pub data Version { answer: Size, sentence: Int }
 
+// A translator's latest sign-off. Undoing a confirmation withdraws it too.
+pub data SignOff { edition: Int, at: Moment, is_withdrawn: Bool = false }
+
 // A manual may describe a product that isn't out yet, so its text is private. The owner of such a
 // row is the manual.
 pub type State {
@@ -71,21 +75,14 @@ pub type State {
 
   // By manual, thread, sentence and user.
   pub confirmations: store.Table<(Text, Text, Text, Text), Version> = store.Table(),
+
+  pub sign_offs: store.Table<(Text, Text), SignOff> = store.Table(),  // by manual and user
 }
 
 pub State is store.Tables
 
 pub fn State.put_thread(edit self, manual_id: Str, id: Str, take thread: Thread) {
   @threads.put((manual_id, id), Private(manual_id, thread))
-}
-
-pub fn State.begin_edition(edit self, manual_id: Str) {
-  manual = @manuals.get(manual_id) else panic("the caller has opened the manual")
-  @manuals.put(manual_id, Manual { ..manual, edition: manual.edition + 1 })
-}
-
-fn State.has_later_edition(self, earlier: State, manual_id: Str) -> Bool {
-  (@manuals.get(manual_id)?.edition else 0) > (earlier.manuals.get(manual_id)?.edition else 0)
 }
 
 pub const database = saved_state.Database<State>.new()
@@ -108,7 +105,7 @@ pub State is saved_state.Stored {
 
   // This runs after every change. If a rule is broken, nothing is saved.
   fn rules(before: State, after: State, edit tx: saved_state.Tx) {
-    State { names, manuals, team, sentences, threads, confirmations } = after
+    State { names, manuals, team, sentences, threads, confirmations, sign_offs } = after
     is_manager = tx.role >= Role.manager.rank()
 
     only_own_name = names.all_changes(before.names, (user_id, _, _) => user_id == tx.user_id)
@@ -202,6 +199,37 @@ pub State is saved_state.Stored {
       editions_follow,
     )
     proved require kept_editions
+
+    // A manager removes a sign-off only along with its translator.
+    signs_own = sign_offs.all_changes(before.sign_offs, (key, _, now) => {
+      if now is none { not team.has(key) } else { key.1 == tx.user_id and team.has(key) }
+    })
+
+    kept_signers = tx.keeps_rule("a translator signs off only for themselves", signs_own)
+    proved require kept_signers
+
+    signs_current = sign_offs.all_changes(before.sign_offs, (key, was, now) => {
+      row_rules.is_signed_now_or_withdrawn(was, now, manuals.get(key.0), tx.now)
+    })
+
+    kept_signings = tx.keeps_rule("only the current edition is signed off", signs_current)
+    proved require kept_signings
+
+    // A sign-off, too, is for the language that its translator has in `team`.
+    signs_one_language = team.all_changes(
+      before.team,
+      (key, was, now) => was is none or was == now or not sign_offs.has(key),
+    )
+    kept_signed_languages =
+      tx.keeps_rule("a sign-off never passes to another language", signs_one_language)
+    proved require kept_signed_languages
+
+    undoing_lapses = confirmations.all_changes(before.confirmations, (key, was, now) => {
+      was == now or after.has_later_edition(before, key.0) or not after.is_signed_off(key.0, key.3)
+    })
+
+    kept_lapses = tx.keeps_rule("a sign-off lapses when its confirmations change", undoing_lapses)
+    proved require kept_lapses
 
     few_sentences = manuals.all_changes(before.manuals, (_, was, now) => {
       (now?.outline.size else 0) <= max(max_sentences, was?.outline.size else 0)

@@ -192,3 +192,52 @@ test "a change to a sentence, an answer or the limit begins an edition" {
 
   expect is_accepted == (step >= if change < 2 { 0 } else { 1 })
 }
+
+// Ann signed off an hour before the tests' edits.
+const anns = SignOff { edition: 4, at: Moment.epoch() - 1h }
+
+fn passes_once_signed(user_id: Str, make_edit: fn(edit State), signed: SignOff = anns) -> Bool {
+  var before = sample_state()
+  before.manuals.put("m", Manual { title: "Kettle", limit: 2, edition: 4 })
+  before.sign_offs.put(("m", "ann"), signed)
+  passes_rules(before, user_id, make_edit)
+}
+
+test "a translator signs off only for themselves" {
+  (user, signer) = (each("ann", "bo", "mia"), each("ann", "mia"))
+  signed = SignOff { edition: 4, at: Moment.epoch(), is_withdrawn: each(false, true) }
+  expect passes_once_signed(user, db => db.sign_offs.put(("m", signer), signed))
+    == (user == "ann" and signer == "ann")
+  expect not passes_once_signed(user, db => db.sign_offs.remove(("m", "ann")))
+}
+
+test "only the current edition is signed off, and only signing brings a sign-off back" {
+  lapsed = each(SignOff { ..anns, is_withdrawn: true }, SignOff { ..anns, edition: 3 })
+  signed = SignOff { edition: each(3, 4, 5), at: Moment.epoch() }
+  expect passes_once_signed("ann", db => db.sign_offs.put(("m", "ann"), signed), lapsed)
+    == (signed.edition == 4)
+  expect not passes_once_signed("ann", db => db.sign_offs.put(("m", "ann"), anns), lapsed)
+}
+
+test "a sign-off goes with its translator, and never passes to another language" {
+  (is_put_back, loses_sign_off) = (each(false, true), each(false, true))
+  is_accepted = passes_once_signed("mia", db => {
+    db.team.remove(("m", "ann"))
+    db.remove_stray_confirmations("m")
+    if loses_sign_off { db.sign_offs.remove(("m", "ann")) }
+    if is_put_back { db.team.put(("m", "ann"), "Dutch") }
+  })
+
+  expect is_accepted == (loses_sign_off and not is_put_back)
+}
+
+test "a sign-off lapses when its confirmations change" {
+  (is_undone, lapses) = (each(false, true), each(false, true))
+  is_accepted = passes_once_signed("ann", db => {
+    db.confirmations.put(("m", "t", "s", "ann"), Version { answer: 2, sentence: 2 })
+    if is_undone { db.confirmations.remove(("m", "t", "s", "ann")) }
+    if lapses { db.withdraw_sign_off("m", "ann") }
+  })
+
+  expect is_accepted == lapses
+}

@@ -1,0 +1,28 @@
+// A sign-off stands until its manual has another edition, or its translator takes it back. Its row
+// stays after that, which is how a lapsed translator is told from one who has never signed.
+part of state
+
+pub fn State.is_signed_off(self, manual_id: Str, user_id: Str) -> Bool {
+  @sign_offs.get((manual_id, user_id)) is some(signed)
+    and not signed.is_withdrawn
+    and @manuals.get(manual_id)?.edition == signed.edition
+}
+
+pub fn State.has_lapsed(self, manual_id: Str, user_id: Str) -> Bool {
+  @sign_offs.has((manual_id, user_id)) and not @is_signed_off(manual_id, user_id)
+}
+
+// This lapses every sign-off in the manual.
+pub fn State.begin_edition(edit self, manual_id: Str) {
+  manual = @manuals.get(manual_id) else panic("the caller has opened the manual")
+  @manuals.put(manual_id, Manual { ..manual, edition: manual.edition + 1 })
+}
+
+pub fn State.withdraw_sign_off(edit self, manual_id: Str, user_id: Str) {
+  signed = @sign_offs.get((manual_id, user_id)) else return
+  @sign_offs.put((manual_id, user_id), SignOff { ..signed, is_withdrawn: true })
+}
+
+fn State.has_later_edition(self, earlier: State, manual_id: Str) -> Bool {
+  (@manuals.get(manual_id)?.edition else 0) > (earlier.manuals.get(manual_id)?.edition else 0)
+}

@@ -1,0 +1,49 @@
+// A translator's word that they've finished a manual.
+import calls { Seen }
+import server/backend { Tx, User }
+import ./access { Pass }
+import ./cards { Cards }
+import ./state { SignOff, State }
+
+// What was on a translator's screen when they signed off.
+pub data Basis {
+  edition: Int,
+  language: Text?,  // This is none for a manager who isn't on the team.
+}
+
+pub fn Basis.new(pass: Pass) -> Basis {
+  Basis { edition: pass.manual.edition, language: pass.language }
+}
+
+export mutation sign(user: User, edit db: State, edit tx: Tx, manual_id: Text, seen: Seen<Basis>) {
+  pass = access.translate(db, user, manual_id, "sign it off")
+  check_screen(pass, seen)
+  left = Cards(db, pass).tally(db, user.id).left
+  if left > 0 {
+    fail calls.invalid("You still have {left.with_noun("card", "cards")} to apply.")
+  }
+
+  if db.is_signed_off(manual_id, user.id) { return }
+
+  // This saves what was seen, so that `State.rules` would refuse an old screen too.
+  db.sign_offs.put((manual_id, user.id), SignOff { edition: seen.value.edition, at: tx.now })
+}
+
+// An old screen can't withdraw the sign-off of a later edition, or in another language.
+export mutation withdraw(user: User, edit db: State, manual_id: Text, seen: Seen<Basis>) {
+  pass = access.translate(db, user, manual_id, "sign it off")
+  if not db.is_signed_off(manual_id, user.id) { return }
+  check_screen(pass, seen)
+  db.withdraw_sign_off(manual_id, user.id)
+}
+
+fn check_screen(pass: Pass, seen: Seen<Basis>) {
+  language = pass.language else panic("only a translator signs off")
+  message: Text = if seen.value.language == language {
+    "The manual has changed since you saw this. Look at what's changed first."
+  } else {
+    "Your language has changed to {language} since you saw this. Read it again."
+  }
+
+  seen.check_unchanged(Basis(pass), message)
+}
