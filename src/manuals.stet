@@ -6,19 +6,21 @@ import ./state { Limit, Manual, State, Title }
 
 pub data Settings { title: Title, limit: Limit }
 
-// A manual as one person sees it. `language` is theirs, if they're on its team.
-pub data Overview { key id: Text, settings: Settings, may_manage: Bool, language: Text? }
+// A manual as one person sees it. `language` is theirs, if they're on its team, and
+// `has_lapsed` is about their sign-off.
+pub data Overview { key id: Text, settings: Settings, may_manage: Bool, language: Text?, has_lapsed: Bool }
 
 fn Settings.new(manual: Manual) -> Settings {
   Settings { title: manual.title, limit: manual.limit }
 }
 
-pub fn Overview.new(pass: Pass) -> Overview {
+pub fn Overview.new(db: State, pass: Pass) -> Overview {
   Overview {
     id: pass.manual_id,
     settings: Settings(pass.manual),
     may_manage: pass.is_manager,
     language: pass.language,
+    has_lapsed: db.has_lapsed(pass.manual_id, pass.user_id),
   }
 }
 
@@ -27,11 +29,11 @@ export query list(user: User, db: State) -> List<Overview> {
     every it in result { access.may_open(db, user, it.id) }
   }
 
-  access.open_all(db, user).map(pass => Overview(pass))
+  access.open_all(db, user).map(pass => Overview(db, pass))
 }
 
 export query overview(user: User, db: State, manual_id: Text) -> Overview {
-  Overview(access.open(db, user, manual_id))
+  Overview(db, access.open(db, user, manual_id))
 }
 
 export mutation create(_: Staff, edit db: State, edit tx: Tx, settings: Settings) -> Text {

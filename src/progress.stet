@@ -58,5 +58,5 @@ export query report(user: User, db: State, manual_id: Text) -> Report {
   all = Cards(db, pass)
   rows = team.translators(db, pass).map(translator => Progress(db, pass, all, translator))
   mine = rows.first_where(row => row.id == user.id)
-  Report { manual: Overview(pass), team: rows, mine, basis: Basis(pass) }
+  Report { manual: Overview(db, pass), team: rows, mine, basis: Basis(pass) }
 }

@@ -60,7 +60,7 @@ export query page(
   nearest = number.clamp(1, page_count)
   shown = found[(nearest - 1) * sentences_per_page..min(nearest * sentences_per_page, found.size)]
   ReaderPage {
-    manual: Overview(pass),
+    manual: Overview(db, pass),
     entries: with_notes(db, pass, shown),
     number: nearest,
     page_count,

@@ -1,6 +1,7 @@
 import calls { Edit, Seen }
 import tasks
-import server/scenarios { kill, start, wait }
+import test_tabs { BrowserTab, css }
+import server/scenarios { becomes_true, kill, start, wait }
 import ./confirmations
 import ./main { play }
 import ./office { all_signed_off, with_three_due }
@@ -167,5 +168,70 @@ test "a sign-off that races a rewording or an undo never stands" with scenarios 
         }
       }
     })
+  })
+}
+
+// ## On the page
+
+fn statuses(tab: BrowserTab) -> List<Text> { tab.texts(css(".sign-off-status .badge")) }
+
+test "the Team tab is where a translator signs off, and shows when they did"
+    with scenarios, test_tabs {
+  play(() => {
+    (office, id) = with_three_due()
+    for number in 1..=3 { office.confirm(office.ann, id, number) }
+    office.confirm(office.bo, id, 2)
+    expect not office.open(office.mia, "/team").is_visible("Sign off")
+
+    bos = office.open(office.bo, "/team")
+    expect statuses(bos) == ["Working", "Working"]
+    bos.click("Sign off")
+    expect bos.is_visible("You still have 2 cards to apply.")
+    bos.click("See what's left")
+    expect bos.texts(css(".line-number")) == ["1", "3"]
+
+    anns = office.open(office.ann, "/team")
+    anns.click("Sign off")
+    expect statuses(anns) == ["Signed off", "Working"]
+    expect anns.texts(css(".sign-off-status small")) == ["Mar 1, 2027, 9:00 AM"]
+    anns.click("Withdraw my sign-off")
+    expect statuses(anns) == ["Lapsed", "Working"]
+      and anns.count(css(".sign-off-status small")) == 0
+  })
+}
+
+test "only a lapsed translator is told so, in the manual and in the list of manuals"
+    with scenarios, test_tabs {
+  set_time_limit(2m)
+  play(() => {
+    (office, id) = all_signed_off()
+    office.reword(4, "Lock the lid.")
+    office.sign_off(office.bo)
+    for (person, notices) in [(office.ann, 1), (office.bo, 0), (office.mia, 0)] {
+      expect person.open_tab("/").count(css(".lapse")) == notices
+      expect office.open(person).count(css(".lapse")) == notices
+      expect office.open(person, "/questions").count(css(".lapse")) == notices
+      expect office.open_thread(person, id).count(css(".lapse")) == notices
+    }
+
+    tab = office.open(office.ann)
+    tab.click("See what's changed, and sign again")
+    expect tab.is_visible("Your sign-off for German has lapsed")
+  })
+}
+
+test "a change that comes while the Team tab is open stops the next press of Sign off"
+    with scenarios, test_tabs {
+  play(() => {
+    (office, id) = with_three_due()
+    for number in 1..=3 { office.confirm(office.ann, id, number) }
+    tab = office.open(office.ann, "/team")
+    office.reword(4, "Lock the lid.")
+    office.confirm(office.bo, id, 1)
+    expect becomes_true(15s, () => tab.texts(css(".applied-count")) == ["3 of 3", "1 of 3"])
+    tab.click("Sign off")
+    expect statuses(tab) == ["Working", "Working"]
+    tab.click("Sign off")
+    expect statuses(tab) == ["Signed off", "Working"]
   })
 }

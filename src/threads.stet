@@ -45,7 +45,7 @@ export query detail(user: User, db: State, manual_id: Text, thread_id: Text) -> 
   lines = Source(db, pass).lines_with(thread)
   everyone = team.translators(db, pass)
   ThreadDetail {
-    manual: Overview(pass),
+    manual: Overview(db, pass),
     summary: Summary(db, pass, thread_id, thread),
     asked_about: thread.question.source,
     phrase: thread.question.whole_phrase(),

@@ -29,6 +29,15 @@ pub view ManualHeader(manual: Overview, section: Section) {
         </a>
       }
     </nav>
+    // The Team tab says so itself, where they sign again.
+    if manual.has_lapsed and section is not :team {
+      <p class="alert warning lapse">
+        <span>
+          "Your sign-off has lapsed. "
+          <a href="/manuals/{manual.id}/team">"See what's changed, and sign again"</a>
+        </span>
+      </p>
+    }
   </div>
 }
 

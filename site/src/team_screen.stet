@@ -11,6 +11,7 @@ import ../../src/progress { Progress }
 import ../../src/team { Translator }
 import ./layout { Field, Shell }
 import ./manual_header { ManualHeader }
+import ./sign_off_panel { SignOffPanel, StatusBadge }
 
 view TeamScreen(manual_id: Text) at "/manuals/{manual_id}/team" in Shell {
   live report = await Server.progress.report(manual_id)
@@ -19,6 +20,7 @@ view TeamScreen(manual_id: Text) at "/manuals/{manual_id}/team" in Shell {
   live table = data_table.table(@members, it => it.id, columns(@manual.may_manage), is_paged: false)
 
   <ManualHeader manual={@manual} section={:team}/>
+  if @report.mine is some(mine) { <SignOffPanel report={@report} mine={mine}/> }
   <data_table.Table table={@table} label="Translators" empty="Nobody is on this team yet.">
     view cell(member, field) {
       match field {
@@ -26,6 +28,7 @@ view TeamScreen(manual_id: Text) at "/manuals/{manual_id}/team" in Shell {
         "name" => <span class="row"><Avatar name={member.name}/>{member.name}</span>
         "applied" => <span class="applied-count">"{member.applied} of {member.due}"</span>
         "reopened" => <span class="reopened-count">"{member.reopened}"</span>
+        "status" => <StatusBadge member={member}/>
         "actions" => <RemoveButton manual_id={manual_id} member={member}/>
         else => "{@table.cell_text(member, field)}"
       }
@@ -42,6 +45,7 @@ fn columns(may_manage: Bool) -> List<data_table.Column> {
     data_table.column("name", "Name"),
     data_table.column("applied", "Applied", width: 120, numeric: true),
     data_table.column("reopened", "Reopened", width: 120, numeric: true),
+    data_table.column("status", "Status"),
   ]
 
   if may_manage { shown.push(data_table.actions_column("Remove")) }
@@ -59,7 +63,7 @@ view RemoveButton(manual_id: Text, member: Progress) {
     on.click={
       is_sure = await dialog.confirm(
         "Take {member.name} off the team?",
-        detail: "Their confirmations will be removed. Their questions will stay.",
+        detail: "Their confirmations and any sign-off will be removed. Their questions will stay.",
         accept: "Take off",
         is_destructive: true,
       )
