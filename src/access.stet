@@ -4,7 +4,7 @@ import calls
 import server/backend { Staff, User }
 import server/private_rows { Reader }
 import ./roles { Role }
-import ./state { Manual, Sentence, State, Thread }
+import ./state { Manual, Sentence, State, Thread, Wordings }
 
 // Shows that someone may open a manual. Only this module can make one.
 pub check Pass {
@@ -91,6 +91,12 @@ pub fn Pass.threads(self, db: State) -> Map<Text, Thread> {
   }
 
   found
+}
+
+// The sentences as they read when the pass's holder last signed off.
+pub fn Pass.signed_wordings(self, db: State) -> Wordings? {
+  stored = try db.signed_wordings.get((@manual_id, @user_id))
+  stored.read(@reader) else panic("what was signed belongs to its own manual")
 }
 
 // ## For claims, which can look inside a row without a pass

@@ -8,7 +8,7 @@ import ./state { State, Thread }
 
 pub type Cards {
   manual_id: Text,
-  lines: List<Line>,
+  pub readonly lines: List<Line>,
   threads: Map<Text, Thread>,
   positions: Map<Text, List<Size>>,  // in `lines`, by thread id
 }

@@ -3,6 +3,7 @@ import fields
 import server/backend { User }
 import ./access { Pass }
 import ./cards { Cards }
+import ./changes { Change }
 import ./manuals { Overview }
 import ./sign_offs { Basis }
 import ./state { State }
@@ -51,12 +52,19 @@ fn Progress.new(db: State, pass: Pass, all: Cards, translator: Translator) -> Pr
 }
 
 // This is all of the Team tab, so that a translator signs for just what they're shown.
-pub data Report { manual: Overview, team: List<Progress>, mine: Progress?, basis: Basis }
+pub data Report {
+  manual: Overview,
+  team: List<Progress>,
+  mine: Progress?,
+  changes: List<Change>,  // since the reader's last sign-off
+  basis: Basis,
+}
 
 export query report(user: User, db: State, manual_id: Text) -> Report {
   pass = access.open(db, user, manual_id)
   all = Cards(db, pass)
   rows = team.translators(db, pass).map(translator => Progress(db, pass, all, translator))
   mine = rows.first_where(row => row.id == user.id)
-  Report { manual: Overview(db, pass), team: rows, mine, basis: Basis(pass) }
+  changed = pass.signed_wordings(db).map(signed => changes.since(signed, all.lines)) else []
+  Report { manual: Overview(db, pass), team: rows, mine, changes: changed, basis: Basis(pass) }
 }

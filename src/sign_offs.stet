@@ -1,8 +1,10 @@
 // A translator's word that they've finished a manual.
 import calls { Seen }
 import server/backend { Tx, User }
+import server/private_rows { Private }
 import ./access { Pass }
 import ./cards { Cards }
+import ./changes
 import ./state { SignOff, State }
 
 // What was on a translator's screen when they signed off.
@@ -18,7 +20,8 @@ pub fn Basis.new(pass: Pass) -> Basis {
 export mutation sign(user: User, edit db: State, edit tx: Tx, manual_id: Text, seen: Seen<Basis>) {
   pass = access.translate(db, user, manual_id, "sign it off")
   check_screen(pass, seen)
-  left = Cards(db, pass).tally(db, user.id).left
+  all = Cards(db, pass)
+  left = all.tally(db, user.id).left
   if left > 0 {
     fail calls.invalid("You still have {left.with_noun("card", "cards")} to apply.")
   }
@@ -27,6 +30,7 @@ export mutation sign(user: User, edit db: State, edit tx: Tx, manual_id: Text, s
 
   // This saves what was seen, so that `State.rules` would refuse an old screen too.
   db.sign_offs.put((manual_id, user.id), SignOff { edition: seen.value.edition, at: tx.now })
+  db.signed_wordings.put((manual_id, user.id), Private(manual_id, changes.wordings(all.lines)))
 }
 
 // An old screen can't withdraw the sign-off of a later edition, or in another language.

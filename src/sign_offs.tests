@@ -78,6 +78,7 @@ test "an answer that's changed and changed back lapses everyone, with its cards 
     (office, id) = all_signed_off()
     for text in ["The water pump.", "The air pump."] { office.answer(id, text) }
     expect office.progress() == List.filled(2, Text("lapsed at 0 of 3, 3 reopened"))
+    expect office.report(office.ann).changes.is_empty()
   })
 }
 

@@ -61,6 +61,9 @@ pub data Version { answer: Size, sentence: Int }
 // A translator's latest sign-off. Undoing a confirmation withdraws it too.
 pub data SignOff { edition: Int, at: Moment, is_withdrawn: Bool = false }
 
+// The text of each of a manual's sentences, in reading order.
+pub data Wordings { by_id: Map<Text, Text> }
+
 // A manual may describe a product that isn't out yet, so its text is private. The owner of such a
 // row is the manual.
 pub type State {
@@ -76,7 +79,9 @@ pub type State {
   // By manual, thread, sentence and user.
   pub confirmations: store.Table<(Text, Text, Text, Text), Version> = store.Table(),
 
-  pub sign_offs: store.Table<(Text, Text), SignOff> = store.Table(),  // by manual and user
+  // By manual and user. What was signed is long and seldom read, so it has a table of its own.
+  pub sign_offs: store.Table<(Text, Text), SignOff> = store.Table(),
+  pub signed_wordings: store.Table<(Text, Text), Private<Wordings>> = store.Table(),
 }
 
 pub State is store.Tables
@@ -105,7 +110,8 @@ pub State is saved_state.Stored {
 
   // This runs after every change. If a rule is broken, nothing is saved.
   fn rules(before: State, after: State, edit tx: saved_state.Tx) {
-    State { names, manuals, team, sentences, threads, confirmations, sign_offs } = after
+    State { names, manuals, team, sentences, threads, confirmations, sign_offs, signed_wordings } =
+      after
     is_manager = tx.role >= Role.manager.rank()
 
     only_own_name = names.all_changes(before.names, (user_id, _, _) => user_id == tx.user_id)
@@ -214,6 +220,23 @@ pub State is saved_state.Stored {
 
     kept_signings = tx.keeps_rule("only the current edition is signed off", signs_current)
     proved require kept_signings
+
+    wordings_follow = signed_wordings.all_changes(before.signed_wordings, (key, _, now) => {
+      if now is none {
+        not team.has(key)
+      } else {
+        key.1 == tx.user_id and now?.owner == key.0 and after.is_signed_off(key.0, key.1)
+      }
+    })
+      and team.all_changes(
+        before.team,
+        (key, _, now) => now is not none or not signed_wordings.has(key),
+      )
+    kept_wordings = tx.keeps_rule(
+      "what was signed stays until its translator signs again or leaves",
+      wordings_follow,
+    )
+    proved require kept_wordings
 
     // A sign-off, too, is for the language that its translator has in `team`.
     signs_one_language = team.all_changes(

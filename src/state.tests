@@ -241,3 +241,25 @@ test "a sign-off lapses when its confirmations change" {
 
   expect is_accepted == lapses
 }
+
+test "what was signed stays until its translator signs again or leaves" {
+  var before = sample_state()
+  signed = Wordings { by_id: Map.of(["s"], id => (Text(id), Text("Prime it."))) }
+  before.sign_offs.put(("m", "bo"), SignOff { edition: 0, at: Moment.epoch(), is_withdrawn: true })
+  before.signed_wordings.put(("m", "bo"), Private("m", signed))
+  (user, owner, signs_again) = (each("bo", "mia"), each("m", "other"), each(false, true))
+  is_accepted = passes_rules(before, user, db => {
+    if signs_again {
+      db.sign_offs.put(("m", "bo"), SignOff { edition: 0, at: Moment.epoch() })
+    }
+
+    db.signed_wordings.put(("m", "bo"), Private(owner, Wordings { by_id: Map() }))
+  })
+
+  expect is_accepted == (user == "bo" and owner == "m" and signs_again)
+  expect not passes_rules(before, user, db => db.signed_wordings.remove(("m", "bo")))
+  expect not passes_rules(before, "mia", db => {
+    db.team.remove(("m", "bo"))
+    db.sign_offs.remove(("m", "bo"))
+  })
+}

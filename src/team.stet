@@ -47,7 +47,7 @@ export mutation remove(staff: Staff, edit db: State, manual_id: Text, seen: Seen
 }
 
 pub fn take_off_all(edit db: State, person_id: Str) {
-  claim identical(db, State { ..old db, team: db.team, confirmations: db.confirmations, sign_offs: db.sign_offs })
+  claim identical(db, State { ..old db, team: db.team, confirmations: db.confirmations, sign_offs: db.sign_offs, signed_wordings: db.signed_wordings })
   claim only_took_off(old db, db)
 
   for manual_id in db.manuals.all().keys() {
@@ -67,5 +67,6 @@ spec fn only_took_off(before: State, after: State) -> Bool {
 fn take_off(edit db: State, manual_id: Str, person_id: Str) {
   db.team.remove((manual_id, person_id))
   db.sign_offs.remove((manual_id, person_id))
+  db.signed_wordings.remove((manual_id, person_id))
   db.remove_stray_confirmations(manual_id)
 }

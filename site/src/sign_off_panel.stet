@@ -4,6 +4,7 @@ import icons { Icon }
 import locale
 import ../../src/progress { Progress, Report, Status }
 import ../../src/sign_offs
+import ./change_list { ChangeList }
 
 pub view SignOffPanel(report: Report, mine: Progress) {
   live manual_id = report.manual.id
@@ -18,6 +19,7 @@ pub view SignOffPanel(report: Report, mine: Progress) {
         :signed_off => "You've signed off {mine.language}"
       }
     </h2>
+    if mine.status is :lapsed { <ChangeList manual_id={@manual_id} changes={report.changes}/> }
     if @left > 0 {
       <p>
         "You have {@left.with_noun("card", "cards")} to apply first. "
