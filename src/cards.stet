@@ -53,6 +53,10 @@ pub fn Cards.lines_left(self, db: State, user_id: Str) -> List<Line> {
   @lines.filter(line => left.has(line.id))
 }
 
+pub fn Cards.has_unanswered(self) -> Bool {
+  @threads.any((id, thread) => thread.answers.is_empty() and not @positions[id].is_empty())
+}
+
 fn Cards.standing(self, db: State, user_id: Str, id: Str, thread: Thread, line: Line) -> Standing {
   Standing(thread, line.revision, db.confirmations.get((@manual_id, id, line.id, user_id)))
 }

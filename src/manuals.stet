@@ -8,7 +8,13 @@ pub data Settings { title: Title, limit: Limit }
 
 // A manual as one person sees it. `language` is theirs, if they're on its team, and
 // `has_lapsed` is about their sign-off.
-pub data Overview { key id: Text, settings: Settings, may_manage: Bool, language: Text?, has_lapsed: Bool }
+pub data Overview {
+  key id: Text,
+  settings: Settings,
+  may_manage: Bool,
+  language: Text?,
+  has_lapsed: Bool,
+}
 
 fn Settings.new(manual: Manual) -> Settings {
   Settings { title: manual.title, limit: manual.limit }

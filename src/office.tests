@@ -54,12 +54,17 @@ pub fn Office.add_sentences(self, text: Str) {
   _ = @mia.send(Server.sentences.add(@manual_id, none, text))
 }
 
+// Returns their id.
+pub fn Office.take_off(self, name: Str) -> Text {
+  team = @mia.send(Server.team.list(@manual_id))
+  translator = team.first_where(it => it.name == name) else panic("they aren't on the team")
+  @mia.send(Server.team.remove(@manual_id, Seen.of(translator)))
+  translator.id
+}
+
 // Takes Ann off the team, and puts her back for this language.
 pub fn Office.move_ann_to(self, language: Language) {
-  team = @mia.send(Server.team.list(@manual_id))
-  ann = team.first_where(it => it.name == "ann") else panic("she isn't on the team")
-  @mia.send(Server.team.remove(@manual_id, Seen.of(ann)))
-  @mia.send(Server.team.add(@manual_id, ann.id, language))
+  @mia.send(Server.team.add(@manual_id, @take_off("ann"), language))
 }
 
 pub fn Office.entries(self, person: TestClient) -> List<Entry> {

@@ -19,6 +19,7 @@ pub type Call =
   | team_list
   | board_list
   | report
+  | readiness
   | page(search: Text, number: Int, only_left: Bool)
   | detail(thread_id: Text)
   | words_in(sentence_id: Text)
@@ -35,6 +36,7 @@ fn make(call: Call, user: User, edit db: State, edit tx: Tx, manual_id: Text) {
     :team_list => _ = team.list(user, db, manual_id)
     :board_list => _ = board.list(user, db, manual_id)
     :report => _ = progress.report(user, db, manual_id)
+    :readiness => _ = progress.readiness(user, db, manual_id)
     :page(search, number, only_left) => _ = reader.page(user, db, manual_id, search, number, only_left)
     :detail(id) => _ = threads.detail(user, db, manual_id, id)
     :words_in(id) => _ = asking.words_in(user, db, manual_id, id)

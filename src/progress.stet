@@ -1,4 +1,4 @@
-// How far each of a manual's translators has got.
+// How far each of a manual's translators has got, and whether it's ready to deliver.
 import fields
 import server/backend { User }
 import ./access { Pass }
@@ -51,9 +51,35 @@ fn Progress.new(db: State, pass: Pass, all: Cards, translator: Translator) -> Pr
   }
 }
 
+fn rows(db: State, pass: Pass, all: Cards) -> List<Progress> {
+  team.translators(db, pass).map(translator => Progress(db, pass, all, translator))
+}
+
+pub data Readiness {
+  is_ready: Bool,
+  signed_off: Int,
+  translators: Int,
+  has_sentences: Bool,
+  awaits_answer: Bool,
+}
+
+fn Readiness.new(all: Cards, everyone: [Progress]) -> Readiness {
+  (signed_off, translators) = (everyone.count(row => row.status is :signed_off), everyone.size)
+  (has_sentences, awaits_answer) = (not all.lines.is_empty(), all.has_unanswered())
+  is_ready = has_sentences and translators > 0 and signed_off == translators and not awaits_answer
+  Readiness { is_ready, signed_off, translators, has_sentences, awaits_answer }
+}
+
+export query readiness(user: User, db: State, manual_id: Text) -> Readiness {
+  pass = access.open(db, user, manual_id)
+  all = Cards(db, pass)
+  Readiness(all, rows(db, pass, all))
+}
+
 // This is all of the Team tab, so that a translator signs for just what they're shown.
 pub data Report {
   manual: Overview,
+  readiness: Readiness,
   team: List<Progress>,
   mine: Progress?,
   changes: List<Change>,  // since the reader's last sign-off
@@ -63,8 +89,15 @@ pub data Report {
 export query report(user: User, db: State, manual_id: Text) -> Report {
   pass = access.open(db, user, manual_id)
   all = Cards(db, pass)
-  rows = team.translators(db, pass).map(translator => Progress(db, pass, all, translator))
-  mine = rows.first_where(row => row.id == user.id)
+  everyone = rows(db, pass, all)
+  mine = everyone.first_where(row => row.id == user.id)
   changed = pass.signed_wordings(db).map(signed => changes.since(signed, all.lines)) else []
-  Report { manual: Overview(db, pass), team: rows, mine, changes: changed, basis: Basis(pass) }
+  Report {
+    manual: Overview(db, pass),
+    readiness: Readiness(all, everyone),
+    team: everyone,
+    mine,
+    changes: changed,
+    basis: Basis(pass),
+  }
 }

@@ -1,7 +1,9 @@
 import test_tabs { BrowserTab, css }
 import server/scenarios
 import ./main { play }
-import ./office { with_three_due }
+import ./office { all_signed_off, Office, with_three_due }
+import ./people { invited }
+import ./team
 
 test "the Team tab counts each translator's applied and reopened cards" with scenarios, test_tabs {
   play(() => {
@@ -40,5 +42,80 @@ test "an answered thread's screen names who has yet to apply it" with scenarios,
     tab.reload()
     expect yet_to_apply(tab)[1] == "Yet to apply: ann (German), bo (Swedish)"
     expect yet_to_apply(office.open_thread(office.mia, office.ask(office.bo, 4, "lid"))) == [""]
+  })
+}
+
+// What the Team tab says, which has to be what the list of manuals does.
+fn delivery(office: Office) -> Text {
+  tab = office.open(office.mia, "/team")
+  said = tab.texts(css(".delivery > *"))
+  tab.visit("/")
+  expect tab.texts(css(".manual-card:first-child .delivery > *")) == said
+  tab.close()
+  said.join(". ")
+}
+
+test "a manual says how many have signed off, until it's ready" with scenarios, test_tabs {
+  set_time_limit(2m)
+  play(() => {
+    (office, id) = with_three_due()
+    for (person, said) in [(office.ann, "1 of 2 signed off"), (office.bo, "Ready to deliver")] {
+      for number in 1..=3 { office.confirm(person, id, number) }
+      office.sign_off(person)
+      expect delivery(office) == said
+    }
+
+    office.configure("Urn", limit: 1)
+    office.answer(id, "The air pump.")
+    office.reword(4, "Close the lid.")
+    expect delivery(office) == "Ready to deliver"
+    lid = office.ask(office.bo, 4, "lid")
+    expect delivery(office) == "2 of 2 signed off. Waiting for an answer"
+    office.answer(lid, "The top one.")
+    expect delivery(office) == "0 of 2 signed off"
+  })
+}
+
+test "a question that's on no sentence doesn't hold up delivery" with scenarios {
+  play(() => {
+    (office, _) = all_signed_off()
+    _ = office.ask(office.bo, 4, "lid")
+    office.reword(4, "Close the cover.")
+    for person in [copy office.ann, copy office.bo] { office.sign_off(person) }
+    expect office.report(office.ann).readiness.is_ready
+  })
+}
+
+test "a manual is ready for just the team that it has now" with scenarios, test_tabs {
+  set_time_limit(2m)
+  play(() => {
+    ((office, _), (cy, cy_id)) = (all_signed_off(), invited("cy"))
+    office.mia.send(Server.team.add(office.manual_id, cy_id, "Dutch"))
+    expect delivery(office) == "2 of 3 signed off"
+    _ = office.take_off("cy")
+    expect delivery(office) == "Ready to deliver"
+    refusal = "That manual has been deleted, or you aren't on its team."
+    for id in [copy office.manual_id, "none"] {
+      expect cy.send(Server.progress.report(id)) fails e
+        and e.kind is :not_found
+        and e.message == refusal
+      expect cy.send(Server.progress.readiness(id)) fails e
+        and e.kind is :not_found
+        and e.message == refusal
+    }
+
+    office.move_ann_to("German")
+    expect office.progress() == ["working at 0 of 3", "signed_off at 3 of 3"]
+    for name in ["ann", "bo"] { _ = office.take_off(name) }
+    expect delivery(office) == "0 of 0 signed off"
+  })
+}
+
+test "a manual with no sentences isn't ready" with scenarios, test_tabs {
+  play(() => {
+    office = Office("Wait.")
+    office.delete(1)
+    for person in [copy office.ann, copy office.bo] { office.sign_off(person) }
+    expect delivery(office) == "2 of 2 signed off. No sentences yet"
   })
 }

@@ -47,7 +47,14 @@ export mutation remove(staff: Staff, edit db: State, manual_id: Text, seen: Seen
 }
 
 pub fn take_off_all(edit db: State, person_id: Str) {
-  claim identical(db, State { ..old db, team: db.team, confirmations: db.confirmations, sign_offs: db.sign_offs, signed_wordings: db.signed_wordings })
+  claim identical(db, State {
+    ..old db,
+    team: db.team,
+    confirmations: db.confirmations,
+    sign_offs: db.sign_offs,
+    signed_wordings: db.signed_wordings,
+  })
+
   claim only_took_off(old db, db)
 
   for manual_id in db.manuals.all().keys() {

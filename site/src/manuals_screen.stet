@@ -4,6 +4,8 @@ import router
 import ../../src/account
 import ../../src/board
 import ../../src/manuals { Overview }
+import ../../src/progress
+import ./delivery { Delivery }
 import ./layout { Field, FormDialog, Shell }
 
 view ManualsScreen() at "/" in Shell {
@@ -37,6 +39,7 @@ view ManualsScreen() at "/" in Shell {
 
 view ManualCard(manual: Overview) {
   live questions = Server.board.list(manual.id)
+  live readiness = Server.progress.readiness(manual.id)
 
   <a class="card manual-card" href="/manuals/{manual.id}">
     <h2>{manual.settings.title}</h2>
@@ -54,6 +57,7 @@ view ManualCard(manual: Overview) {
         if reopened > 0 { <span class="badge danger">"{reopened} reopened"</span> }
       </div>
     }
+    if @readiness is some(readiness) { <Delivery readiness={readiness}/> }
   </a>
 }
 

@@ -9,6 +9,7 @@ import widgets/dialog
 import ../../src/people
 import ../../src/progress { Progress }
 import ../../src/team { Translator }
+import ./delivery { Delivery }
 import ./layout { Field, Shell }
 import ./manual_header { ManualHeader }
 import ./sign_off_panel { SignOffPanel, StatusBadge }
@@ -20,6 +21,7 @@ view TeamScreen(manual_id: Text) at "/manuals/{manual_id}/team" in Shell {
   live table = data_table.table(@members, it => it.id, columns(@manual.may_manage), is_paged: false)
 
   <ManualHeader manual={@manual} section={:team}/>
+  <Delivery readiness={@report.readiness}/>
   if @report.mine is some(mine) { <SignOffPanel report={@report} mine={mine}/> }
   <data_table.Table table={@table} label="Translators" empty="Nobody is on this team yet.">
     view cell(member, field) {
