@@ -52,6 +52,7 @@ test "nobody outside a manual's team can tell what's in it" with scenarios {
       id = hidden.ask(cy, 1, "pump", "How secret?")
       hidden.answer(id, "Very.")
       hidden.confirm(cy, id, 1)
+      hidden.sign_off(cy)
       cy.post_call(Server.threads.detail(manual_id, id))
     })
 
@@ -61,6 +62,7 @@ test "nobody outside a manual's team can tell what's in it" with scenarios {
       _ = office.ann.post_call(Server.threads.detail(named, thread_id))
       _ = office.ann.post_call(Server.asking.words_in(named, sentence_id))
       _ = office.ann.post_call(Server.reader.page(named, "secret", 1))
+      _ = office.ann.post_call(Server.reader.page(named, "secret", 1, only_left: true))
     }
   })
 }
@@ -88,14 +90,21 @@ fn set_up_users(name: Str) -> Customer {
   expect signed_out.post("/_calls/sign_out", "").status() == 204
   ((clerk, _), (leaver, leaver_id)) =
     (invited("clerk-{name}", :manager), invited("left-{name}", :manager))
+
+  // Without a request to copy, the test would make one up, and disable the leaver too early.
+  admin.send(Server.people.set_disabled(invited("spare-{name}").1, true))
+
   manual_id = admin.send(Server.manuals.create(Settings { title: "{name}'s manual", limit: 2 }))
   for id in [user_id, copy leaver_id] { admin.send(Server.team.add(manual_id, id, "{name}ese")) }
   office = Office { manual_id, mia: admin, ann: user, bo: leaver }
   office.add_sentences("Feed the {name}.")
   _ = admin.send(Server.sentences.add(manual_id, office.line(1).id, "Feed the {name} now."))
   thread_id = office.ask(user, 1, "feed", "Which {name}?")
-  office.answer(thread_id, "The hungry {name}.")
-  office.confirm(user, thread_id, 1)
+
+  // The second changes nothing, so the test can send it again.
+  for _ in 0..2 { office.answer(thread_id, "The hungry {name}.") }
+  for number in 1..=2 { office.confirm(user, thread_id, number) }
+  office.sign_off(user)
   Customer {
     people: [user],
     staff: [copy admin, copy clerk],  // They may see every user's data.
