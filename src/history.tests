@@ -10,11 +10,13 @@ import ./manuals { Settings }
 import ./notes { Place }
 import ./office { Office }
 import ./plain_manual {
-  changed_between, Person, PlainAnswer, PlainConfirmation, PlainManual, PlainSentence, PlainThread,
-  Term, Tongue, written,
+  changed_between, Person, PlainAnswer, PlainConfirmation, PlainManual, PlainSentence, PlainSignOff,
+  PlainThread, Term, Tongue, written,
 }
+import ./progress
 import ./reader { Entry }
 import ./sentences
+import ./sign_offs { Basis }
 import ./standing { Standing }
 import ./team { Translator }
 
@@ -23,7 +25,8 @@ type Pick = Int where 0 <= it <= 3
 type Terms = List<Term> where 1 <= it.size <= 4
 type Reply = air | water
 
-// A translator confirms and undoes from the screen that they last looked at, however old that is.
+// A translator confirms, undoes, signs and withdraws from the screen that they last looked at,
+// however old that is. To finish is to look afresh, confirm every card that's left, and sign.
 type Step =
   | add(after: Pick, terms: Terms)
   | reword(sentence: Pick, terms: Terms)
@@ -34,13 +37,21 @@ type Step =
   | look(Person)
   | confirm(Person, card: Pick)
   | undo(Person, card: Pick)
+  | sign(Person)
+  | withdraw(Person)
+  | finish(Person)
   | leave_or_join(Person)
   | put_back_for(Person, Tongue)
   | crash
 
 type Steps = List<Step> where it.size <= 24
 
-data Screen { targets: List<Target> = [], tongue: Tongue? = none, at: Int = 0 }
+data Screen {
+  targets: List<Target> = [],
+  tongue: Tongue? = none,
+  basis: Basis = Basis { edition: 0, language: none },
+  at: Int = 0,
+}
 
 data World {
   office: Office,
@@ -86,6 +97,9 @@ fn World.play(edit self, step: Step) {
     :look(person) => if @model.team.has(person) { @look(person) }
     :confirm(person, pick) => if @pick_card(person, pick) is some(card) { @confirm(person, card) }
     :undo(person, pick) => if @pick_card(person, pick) is some(card) { @undo(person, card) }
+    :sign(person) => @sign(person)
+    :withdraw(person) => @withdraw(person)
+    :finish(person) => if @model.team.has(person) { @finish(person) }
     :leave_or_join(person) => @leave_or_join(person)
     :put_back_for(person, tongue) => @put_back_for(person, tongue)
     :crash => {
@@ -121,14 +135,17 @@ fn World.add(edit self, position: Int, terms: [Term]) {
   _ = @office.mia.send(Server.sentences.add(@office.manual_id, after, written(terms)))
   id = @entries(@office.mia)[padding + position].line.id
   @model.sentences.insert(position, PlainSentence { id, terms })
+  @model.lapse_all(@now)
 }
 
 fn World.reword(edit self, position: Int, terms: [Term]) {
   edit sentence = @model.sentences[position]
   change = Edit.of(written(sentence.terms), written(terms))
   _ = @office.mia.send(Server.sentences.reword(@office.manual_id, sentence.id, change))
-  if terms != sentence.terms { sentence.reworded_at.push(@now) }
+  if terms == sentence.terms { return }
+  sentence.reworded_at.push(@now)
   sentence.terms = terms
+  @model.lapse_all(@now)
 }
 
 fn World.delete(edit self, position: Int) {
@@ -136,12 +153,14 @@ fn World.delete(edit self, position: Int) {
   @office.mia.send(Server.sentences.delete(@office.manual_id, Seen.of(line)))
   _ = @model.sentences.remove(position)
   @model.confirmations.retain(it => it.sentence_id != line.id)
+  @model.lapse_all(@now)
 }
 
 fn World.set_limit(edit self, limit: Pick) {
   change =
     Edit.of(Settings { title: "Kettle", limit: @model.limit }, Settings { title: "Kettle", limit })
   _ = @office.mia.send(Server.manuals.configure(@office.manual_id, change))
+  if limit != @model.limit { @model.lapse_all(@now) }
   @model.limit = limit
 }
 
@@ -160,12 +179,15 @@ fn World.ask(edit self, position: Int, one: Pick, another: Pick) {
 fn World.answer(edit self, position: Int, text: Str) {
   edit thread = @model.threads[position]
   @office.answer(thread.id, text)
-  if thread.answers.last()?.text != text { thread.answers.push(PlainAnswer { text, at: @now }) }
+  if thread.answers.last()?.text == text { return }
+  thread.answers.push(PlainAnswer { text, at: @now })
+  @model.lapse_all(@now)
 }
 
 fn World.look(edit self, person: Person) {
   targets = @entries(@client(person)).flat_map(entry => entry.notes.map(note => note.place.target))
-  @screens[Int(person)] = Screen { targets, tongue: @model.tongues[Int(person)], at: @now }
+  basis = @office.report(@client(person)).basis
+  @screens[Int(person)] = Screen { targets, tongue: @model.tongues[Int(person)], basis, at: @now }
 }
 
 fn World.sees_own_language(self, person: Person) -> Bool {
@@ -200,8 +222,44 @@ fn World.undo(edit self, person: Person, card: Target) {
   reply = @client(person).post_call(Server.confirmations.undo(@office.manual_id, Seen.of(card)))
   expect (reply.status() == 200) == should_undo and reply.status() < 500
   if should_undo {
+    if @model.confirmed_at(person, thread_id, sentence_id) is not none { @model.lapse(person) }
     @model.confirmations.retain(it => not it.is_for(person, thread_id, sentence_id))
   }
+}
+
+fn World.has_fresh_screen(self, person: Person) -> Bool {
+  @sees_own_language(person) and @screens[Int(person)].at >= @model.changed_at
+}
+
+fn World.sign(edit self, person: Person) {
+  should_sign = @model.team.has(person)
+    and @has_fresh_screen(person)
+    and not @expected_cards(person).any(is_left)
+  seen = Seen.of(@screens[Int(person)].basis)
+  reply = @client(person).post_call(Server.sign_offs.sign(@office.manual_id, seen))
+  expect (reply.status() == 200) == should_sign and reply.status() < 500
+  if should_sign {
+    @model.sign_offs.retain(it => it.person != person)
+    @model.sign_offs.push(PlainSignOff { person, sentences: @model.sentences })
+  }
+}
+
+fn World.withdraw(edit self, person: Person) {
+  should_withdraw = @model.team.has(person)
+    and (@has_fresh_screen(person) or @model.status(person) is not :signed_off)
+  seen = Seen.of(@screens[Int(person)].basis)
+  reply = @client(person).post_call(Server.sign_offs.withdraw(@office.manual_id, seen))
+  expect (reply.status() == 200) == should_withdraw and reply.status() < 500
+  if should_withdraw { @model.lapse(person) }
+}
+
+fn World.finish(edit self, person: Person) {
+  @look(person)
+  for i, card in @expected_cards(person) {
+    if is_left(card) { @confirm(person, copy @screens[Int(person)].targets[i]) }
+  }
+
+  @sign(person)
 }
 
 fn World.leave_or_join(edit self, person: Person) {
@@ -211,6 +269,7 @@ fn World.leave_or_join(edit self, person: Person) {
     @office.mia.send(Server.team.remove(@office.manual_id, Seen.of(translator)))
     @model.team.retain(other => other != person)
     @model.confirmations.retain(it => it.person != person)
+    @model.sign_offs.retain(it => it.person != person)
   } else {
     @office.mia.send(Server.team.add(@office.manual_id, translator.id, language))
     @model.team.push(person)
@@ -236,6 +295,15 @@ fn Card.new(number: Int, thread_id: Str, place: Place) -> Card {
     replaced: place.answer_i_applied,
   }
 }
+
+fn cards_in(entries: [Entry]) -> List<Card> {
+  entries.flat_map(entry => {
+    entry.notes.map(note => Card(entry.line.number, note.thread.id, note.place))
+  })
+}
+
+fn is_left(card: Card) -> Bool { card.standing is not some(:unanswered | :applied) }
+fn is_reopened(card: Card) -> Bool { card.standing is some(:answer_changed | :sentence_changed) }
 
 fn World.expected_cards(self, person: Person, search: Str = "") -> List<Card> {
   var cards = List<Card>()
@@ -264,10 +332,8 @@ fn World.expected_row(self, thread: PlainThread, cards: [Card]) -> BoardRow {
     sentences: cards.size,
     due: if thread.answers.is_empty() { 0 } else { cards.size * @model.team.size },
     applied: cards.sum(card => card.applied),
-    left_for_me: cards.count(card => card.standing is not some(:unanswered | :applied)),
-    reopened_for_me: cards.count(
-      card => card.standing is some(:answer_changed | :sentence_changed)
-    ),
+    left_for_me: cards.count(is_left),
+    reopened_for_me: cards.count(is_reopened),
   }
 }
 
@@ -279,11 +345,12 @@ fn World.compare(self, person: Person) {
   }
 
   for search in ["", "pump"] {
-    shown = @entries(client, search).flat_map(entry => {
-      entry.notes.map(note => Card(entry.line.number, note.thread.id, note.place))
-    })
-
-    expect shown == @expected_cards(person, search)
+    expected = @expected_cards(person, search)
+    expect cards_in(@entries(client, search)) == expected
+    left = client.send(Server.reader.page(@office.manual_id, search, 1, only_left: true)).entries
+    expect cards_in(left)
+      == expected.filter(card => expected.any(it => it.number == card.number and is_left(it)))
+    expect left.all(entry => not entry.notes.is_empty())
   }
 
   rows = client.send(Server.board.list(@office.manual_id))
@@ -293,7 +360,35 @@ fn World.compare(self, person: Person) {
     appearances = @office.detail(client, thread.id).appearances
     expect appearances.map(it => Card(it.line.number, thread.id, it.place)) == cards
     expect rows.first_where(row => row.id == thread.id) == @expected_row(thread, cards)
+    for i, appearance in appearances {
+      slow = @model.team.filter(
+        other => is_left(@expected_cards(other).filter(it => it.thread_id == thread.id)[i])
+      )
+      expect appearance.yet_to_apply.map(it => it.name).sorted()
+        == slow.map(it => Text(it.name)).sorted()
+    }
   }
+
+  @compare_report(person)
+}
+
+fn World.compare_report(self, person: Person) {
+  (report, cards) = (@office.report(@client(person)), @expected_cards(person))
+  mine = report.mine else panic("they're on the team")
+  expect mine.name == person.name and report.team.has(mine) and report.team.size == @model.team.size
+  expect mine.due == cards.count(card => card.standing is not some(:unanswered))
+  expect mine.due - mine.applied == cards.count(is_left)
+    and mine.reopened == cards.count(is_reopened)
+  expect mine.status == @model.status(person)
+    and report.manual.has_lapsed == (mine.status is :lapsed)
+  expect report.changes.map(it => (it.id, it.was, it.now)).sorted_by(it => it.0[..])
+    == @model.changes(person)
+
+  signed_off = @model.team.count(it => @model.status(it) is :signed_off)
+  expect report.readiness.signed_off == signed_off
+    and report.readiness.awaits_answer == @model.awaits_answer()
+  expect report.readiness.is_ready
+    == (signed_off == @model.team.size and not @model.awaits_answer())
 }
 
 fn play_history(steps: [Step]) {
@@ -310,6 +405,37 @@ test "the reader, the board and each thread agree with a plain model" (steps: St
     with scenarios {
   set_time_limit(5m)
   play_history(steps)
+}
+
+test "sign-offs agree with the model too, from a manual that's ready" (steps: Steps)
+    with scenarios {
+  set_time_limit(5m)
+  ready: List<Step> = [:finish(:ann), :finish(:bo)]
+  play_history(ready + steps)
+}
+
+// Only a thorough run draws steps that add or reword.
+test "each kind of change lapses a sign-off or leaves it, as in the model" with scenarios {
+  set_time_limit(2m)
+  change = each(
+    Step.add(0, [:lid]),
+    :reword(2, [:upper, :two]),
+    :reword(2, [:lid, :two]),
+    :delete(2),
+    :set_limit(0),
+    :ask(0, 0, 0),
+    :answer(0, :water),
+    :put_back_for(:ann, :swedish),
+  )
+  play_history([
+    :finish(:ann),
+    :finish(:bo),
+    change,
+    :sign(:ann),
+    :finish(:bo),
+    :look(:ann),
+    :withdraw(:ann),
+  ])
 }
 
 test "a confirmation counts again when its thread returns, unless something has changed"

@@ -1,5 +1,6 @@
 // A slow, plain model of one manual, written from NOTES.md. It shares no code with the server, and
 // goes by when things happened, where the server counts answers and revisions.
+import ./progress { Status }
 import ./standing { Standing }
 import ./state { Language }
 
@@ -31,6 +32,8 @@ pub data PlainThread {
 
 pub data PlainConfirmation { person: Person, thread_id: Text, sentence_id: Text, at: Int }
 
+pub data PlainSignOff { person: Person, sentences: List<PlainSentence>, has_lapsed: Bool = false }
+
 pub data PlainManual {
   limit: Int,
   team: List<Person> = [:ann, :bo],
@@ -38,6 +41,8 @@ pub data PlainManual {
   sentences: List<PlainSentence> = [],
   threads: List<PlainThread> = [],
   confirmations: List<PlainConfirmation> = [],
+  sign_offs: List<PlainSignOff> = [],
+  changed_at: Int = 0,  // when a sentence, an answer or the limit last changed
 }
 
 pub fn written(terms: [Term]) -> Text { terms.map(term => term.text).join(" ") }
@@ -102,4 +107,39 @@ pub fn PlainManual.replaced(
   if @standing(person, thread, sentence) is not :answer_changed { return none }
   confirmed = try @confirmed_at(person, thread.id, sentence.id)
   thread.answers.last_where(answer => answer.at < confirmed)?.text
+}
+
+// ## Signing off
+
+pub fn PlainManual.lapse_all(edit self, now: Int) {
+  @changed_at = now
+  for edit it in @sign_offs { it.has_lapsed = true }
+}
+
+pub fn PlainManual.lapse(edit self, person: Person) {
+  for edit it in @sign_offs {
+    if it.person == person { it.has_lapsed = true }
+  }
+}
+
+pub fn PlainManual.status(self, person: Person) -> Status {
+  signed = @sign_offs.first_where(it => it.person == person) else return :working
+  if signed.has_lapsed { :lapsed } else { :signed_off }
+}
+
+pub fn PlainManual.awaits_answer(self) -> Bool {
+  @threads.any(thread => thread.answers.is_empty() and @sentences.any(it => @shows(thread, it)))
+}
+
+// Each changed sentence's id, and its wording then and now.
+pub fn PlainManual.changes(self, person: Person) -> List<(Text, Text?, Text?)> {
+  signed = @sign_offs.first_where(it => it.person == person) else return []
+  var found = List<(Text, Text?, Text?)>()
+  for id in Set.of((signed.sentences + @sentences).map(it => it.id)) {
+    was = signed.sentences.first_where(it => it.id == id).map(it => written(it.terms))
+    now = @sentences.first_where(it => it.id == id).map(it => written(it.terms))
+    if was != now { found.push((id, was, now)) }
+  }
+
+  found.sorted_by(it => it.0[..])
 }
