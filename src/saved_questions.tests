@@ -88,3 +88,10 @@ test "a card that new rules for words bring to someone lapses their sign-off for
   confirmations.confirm(ann, edit db, "m", Seen.of(card))
   expect progress.report(ann, db, "m").team.map(row => (row.applied, row.status)) == [(2, :lapsed)]
 }
+
+test "a manual from before sign-offs has everyone working, with counts that match their cards" {
+  var db = saved_with("slack", ["Leave 5′ of slack.", "Leave 6′ of slack.", "Go."])
+  db.team.insert(("m", "bo"), "Swedish")
+  team = progress.report(fake_user("ann"), db, "m").team
+  expect team.map(row => (row.status, row.applied, row.due)) == [(:working, 1, 2), (:working, 0, 2)]
+}

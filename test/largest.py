@@ -1,52 +1,9 @@
 #!/usr/bin/env python3
 # Fills the built server with the largest manuals, of 2,000 sentences and 500 questions. Then checks
 # where those show, and prints how long each query took. The server gives up on one after 30 seconds.
-import http.client, json, os, subprocess, time, uuid
+from client import call, refusal, serving, timed
 
-port, cookie = int(os.environ["PORT"]), ""
 selection = {"first": 0, "last": 0}
-
-
-def post(export, arguments):
-    connection = http.client.HTTPConnection("127.0.0.1", port, timeout=60)
-    headers = {"Content-Type": "application/json", "Cookie": cookie, "Idempotency-Key": str(uuid.uuid4())}
-    connection.request("POST", f"/_calls/{export}", json.dumps(arguments), headers)
-    response = connection.getresponse()
-    body = response.read()
-    connection.close()
-    return response, body
-
-
-def refusal(export, **arguments):
-    response, body = post(export, arguments)
-    assert 400 <= response.status < 500, (export, response.status, body)
-    return body.decode()
-
-
-def call(export, **arguments):
-    global cookie
-    response, body = post(export, arguments)
-    assert response.status < 300, (export, response.status, body)
-    cookie = response.getheader("Set-Cookie", cookie).split(";")[0]
-    return json.loads(body or "null")
-
-
-def timed(export, within=None, **arguments):
-    start = time.monotonic()
-    result = call(export, **arguments)
-    seconds = time.monotonic() - start
-    print(f"{export}: {seconds:.3f} s")
-    assert within is None or seconds < within, (export, seconds)
-    return result
-
-
-def sign_in():
-    for _ in range(300):
-        try:
-            return call("account/sign_in", email="admin@example.com", password="a-password")
-        except ConnectionRefusedError:
-            time.sleep(0.1)
-    raise SystemExit("The server didn't start.")
 
 
 # Each four sentences begin with their own symbol, and differ only in a number.
@@ -115,12 +72,8 @@ def check_shapes():
         assert [row["sentences"] for row in timed("board/list", manual_id=manual_id)] == [reach] * questions
 
 
-settings = {**os.environ, "ADMIN_EMAIL": "admin@example.com", "ADMIN_PASSWORD": "a-password"}
-with open("server.log", "w") as log, subprocess.Popen([os.environ["PROGRAM"]], env=settings, stderr=log) as server:
-    try:
-        sign_in()
+if __name__ == "__main__":
+    with serving():
         check_symbols()
         check_shared_opening()
         check_shapes()
-    finally:
-        server.terminate()
