@@ -15,6 +15,7 @@
 /* A phrase and its thread have the same color. */
 .tone-waiting { --pen: light-dark(#d9a400, #d4ac2b) }
 .tone-urgent { --pen: light-dark(#4a5bd0, #93a0f5); --highlighter: light-dark(#d9defc, #333b78) }
+.tone-reopened { --pen: light-dark(#c8372d, #f2958f); --highlighter: light-dark(#fcdcd8, #612722) }
 .tone-settled { --pen: light-dark(#4a9d6b, #58b07c); --highlighter: light-dark(#dcf0e1, #21402d) }
 mark { padding: .1em 0; border-radius: 2px; background: var(--highlighter); box-shadow: 0 2px 0 var(--pen, transparent); color: var(--foreground) }
 
@@ -46,3 +47,20 @@ footer > .first { margin-inline-end: auto }
 .sign-in-again > .row { order: -1 }
 .sign-in-again::backdrop { background: var(--background) }
 fieldset[name=code] { display: contents }
+
+/* Where the table's rows become cards, each translator takes two lines, so that twenty can be scanned. */
+@media (max-width: 48rem) {
+  .team-table tr:has(.language) { position: relative; display: flex; flex-flow: row wrap; align-items: baseline; gap: .1rem .6rem; padding-block: .55rem; padding-inline: 0 2.25rem }
+  .team-table tr:has(.language)::before { content: ""; flex-basis: 100%; order: 1 }
+  .team-table tr:has(.language) td { display: block; flex: 0 1 auto; align-self: baseline; width: auto; max-width: 100%; min-height: 0; margin: 0; padding: 0; white-space: normal; overflow-wrap: anywhere }
+  .team-table tr:has(.language) td::before,
+  .team-table tr:has(.language) .avatar,
+  .team-table tr:has(.language) td:has(.reopened-count.none) { display: none }
+  .team-table tr:has(.language) td:has(.sign-off-status) { order: 2 }
+  .team-table tr:has(.language) td:has(.applied-count, .reopened-count) { order: 3 }
+  .team-table tr:has(.language) td:has(button) { position: absolute; inset-block-start: .6rem; inset-inline-end: 0 }
+  .team-table .reopened-count { color: light-dark(#b3261e, #f2958f) }
+  .team-table .translator { color: var(--muted-foreground) }
+  .team-table .applied-count::after { content: " applied" }
+  .team-table .reopened-count::after { content: " reopened" }
+}

@@ -13,9 +13,7 @@ pub type Cards {
   positions: Map<Text, List<Size>>,  // in `lines`, by thread id
 }
 
-pub fn Cards.new(db: State, pass: Pass) -> Cards {
-  Cards.on(db, pass, sentences.lines(db, pass))
-}
+pub fn Cards.new(db: State, pass: Pass) -> Cards { Cards.on(db, pass, sentences.lines(db, pass)) }
 
 pub fn Cards.on(db: State, pass: Pass, take lines: List<Line>) -> Cards {
   (text, threads) = (Source.of_lines(lines, pass.manual.limit), pass.threads(db))

@@ -13,7 +13,6 @@ import ./plain_manual {
   changed_between, Person, PlainAnswer, PlainConfirmation, PlainManual, PlainSentence, PlainSignOff,
   PlainThread, Term, Tongue, written,
 }
-import ./progress
 import ./reader { Entry }
 import ./sentences
 import ./sign_offs { Basis }

@@ -37,7 +37,8 @@ fn make(call: Call, user: User, edit db: State, edit tx: Tx, manual_id: Text) {
     :board_list => _ = board.list(user, db, manual_id)
     :report => _ = progress.report(user, db, manual_id)
     :readiness => _ = progress.readiness(user, db, manual_id)
-    :page(search, number, only_left) => _ = reader.page(user, db, manual_id, search, number, only_left)
+    :page(search, number, only_left) =>
+      _ = reader.page(user, db, manual_id, search, number, only_left)
     :detail(id) => _ = threads.detail(user, db, manual_id, id)
     :words_in(id) => _ = asking.words_in(user, db, manual_id, id)
     :preview(id, selection) => _ = asking.preview(user, db, manual_id, id, selection)

@@ -40,14 +40,21 @@ pub fn edition_follows(was: Manual?, now: Manual?) -> Bool {
   earlier = was else return true
   manual = now else return true
   manual.edition > earlier.edition
-    or (manual.edition == earlier.edition and manual.limit == earlier.limit and manual.outline == earlier.outline)
+    or (manual.edition == earlier.edition
+      and manual.limit == earlier.limit
+      and manual.outline == earlier.outline)
 }
 
 pub fn has_same_answers(was: Private<Thread>?, now: Private<Thread>?) -> Bool {
   (inside(was)?.answers.size else 0) == (inside(now)?.answers.size else 0)
 }
 
-pub fn is_signed_now_or_withdrawn(was: SignOff?, now: SignOff?, manual: Manual?, time: Moment) -> Bool {
+pub fn is_signed_now_or_withdrawn(
+  was: SignOff?,
+  now: SignOff?,
+  manual: Manual?,
+  time: Moment,
+) -> Bool {
   signed = now else return true
   (manual?.edition == signed.edition and signed.at == time)
     or (was is some(earlier) and signed == SignOff { ..earlier, is_withdrawn: true })

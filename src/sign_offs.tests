@@ -5,7 +5,6 @@ import server/scenarios { becomes_true, kill, start, wait }
 import ./confirmations
 import ./main { play }
 import ./office { all_signed_off, with_three_due }
-import ./progress
 import ./reader
 import ./sentences
 

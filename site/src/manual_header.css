@@ -4,4 +4,4 @@ nav { display: flex; gap: 1.5rem; border-bottom: 1px solid var(--border); overfl
 nav a { display: flex; align-items: center; gap: .4rem; padding: .6rem 0; border-bottom: 2px solid transparent; color: var(--muted-foreground); font-weight: 500; text-decoration: none; white-space: nowrap }
 nav a:hover { color: var(--foreground) }
 nav a[aria-current] { border-color: var(--primary); color: var(--foreground) }
-.lapse { margin: 0 }
+.lapse { max-width: none; margin: 0 }

@@ -43,7 +43,9 @@ view ManualCard(manual: Overview) {
 
   <a class="card manual-card" href="/manuals/{manual.id}">
     <h2>{manual.settings.title}</h2>
-    if manual.has_lapsed { <p class="status danger lapse">"Your sign-off has lapsed"</p> }
+    if manual.has_lapsed {
+      <p class="status danger lapse">"Your sign-off has lapsed"</p>
+    }
     if @questions is some(rows) {
       unanswered = rows.count(row => row.answer.is_empty())
       (left, reopened) = (rows.sum(row => row.left_for_me), rows.sum(row => row.reopened_for_me))

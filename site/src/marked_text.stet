@@ -3,7 +3,7 @@ import ../../src/differences { Comparison }
 import ../../src/words { Span }
 
 // Where highlights overlap, the tone that's later in this list wins.
-pub type Tone = settled | waiting | urgent
+pub type Tone = settled | waiting | urgent | reopened
 
 pub data Highlight { span: Span, tone: Tone }
 

@@ -35,7 +35,11 @@ pub view NoteCard(manual: Overview, number: Int, note: Note) {
 
 pub fn tone(note: Note) -> Tone {
   if note.thread.answer is none { return :waiting }
-  if note.place.my_standing is none | some(:applied) { :settled } else { :urgent }
+  match note.place.my_standing {
+    none | some(:applied) => :settled
+    some(:answer_changed | :sentence_changed) => :reopened
+    else => :urgent
+  }
 }
 
 pub fn likeness(place: Place) -> Text {

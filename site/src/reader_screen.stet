@@ -62,7 +62,11 @@ view ReaderScreen(
 
 fn why_empty(search: Str, only_left: Bool) -> Text {
   if only_left {
-    return if search.is_blank() { "Nothing is left for you." } else { "Nothing that's left for you matches that search." }
+    return if search.is_blank() {
+      "Nothing is left for you."
+    } else {
+      "Nothing that's left for you matches that search."
+    }
   }
 
   if not search.is_blank() { return "No sentence here matches that search." }

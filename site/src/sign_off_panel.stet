@@ -19,7 +19,9 @@ pub view SignOffPanel(report: Report, mine: Progress) {
         :signed_off => "You've signed off {mine.language}"
       }
     </h2>
-    if mine.status is :lapsed { <ChangeList manual_id={@manual_id} changes={report.changes}/> }
+    if mine.status is :lapsed {
+      <ChangeList manual_id={@manual_id} changes={report.changes}/>
+    }
     if @left > 0 {
       <p>
         "You have {@left.with_noun("card", "cards")} to apply first. "

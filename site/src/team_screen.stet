@@ -23,13 +23,20 @@ view TeamScreen(manual_id: Text) at "/manuals/{manual_id}/team" in Shell {
   <ManualHeader manual={@manual} section={:team}/>
   <Delivery readiness={@report.readiness}/>
   if @report.mine is some(mine) { <SignOffPanel report={@report} mine={mine}/> }
-  <data_table.Table table={@table} label="Translators" empty="Nobody is on this team yet.">
+  <data_table.Table
+    table={@table}
+    class="team-table"
+    label="Translators"
+    empty="Nobody is on this team yet."
+  >
     view cell(member, field) {
       match field {
         "language" => <strong class="language">{member.language}</strong>
-        "name" => <span class="row"><Avatar name={member.name}/>{member.name}</span>
+        "name" => <span class="row translator"><Avatar name={member.name}/>{member.name}</span>
         "applied" => <span class="applied-count">"{member.applied} of {member.due}"</span>
-        "reopened" => <span class="reopened-count">"{member.reopened}"</span>
+        "reopened" => <span class="reopened-count" class.none={member.reopened == 0}>
+          "{member.reopened}"
+        </span>
         "status" => <StatusBadge member={member}/>
         "actions" => <RemoveButton manual_id={manual_id} member={member}/>
         else => "{@table.cell_text(member, field)}"

@@ -3,7 +3,5 @@
 .appearances { list-style: none; padding: 0; outline: 0 }
 .appearance { display: grid; gap: .5rem; margin: 0; padding-block: .85rem; border-top: 1px solid var(--border) }
 .appearance .row { --gap: .5rem }
-
-/* A name stays with its language where it fits. */
 .yet-to-apply { font-size: .8125rem; overflow-wrap: anywhere }
-.yet-to-apply span { display: inline-block; max-width: 100% }
+.yet-to-apply .language { color: var(--foreground); font-weight: 600 }

@@ -60,7 +60,7 @@ view AppearanceRow(manual: manuals.Overview, phrase: Text, appearance: Appearanc
         "Yet to apply: "
         for i, translator in appearance.yet_to_apply key translator.id {
           if i > 0 { ", " }
-          <span><bdi>{translator.name}</bdi> " (" <bdi>{translator.language}</bdi> ")"</span>
+          <bdi>{translator.name}</bdi> " (" <bdi class="language">{translator.language}</bdi> ")"
         }
       </p>
     }
