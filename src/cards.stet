@@ -4,18 +4,75 @@ import ./access { Pass }
 import ./sentences { Line }
 import ./source { Source }
 import ./standing { Standing }
-import ./state { State, Thread }
+import ./state { State, Thread, Version }
+
+// Whether the card is due, and this translator hasn't applied it as it reads now.
+pub spec fn is_left(
+  db: State,
+  manual_id: Str,
+  user_id: Str,
+  thread_id: Str,
+  sentence_id: Str,
+) -> Bool {
+  source.is_on(db, manual_id, thread_id, sentence_id)
+    and access.saved_thread(db, manual_id, thread_id) is some(thread)
+    and access.saved_sentence(db, manual_id, sentence_id) is some(sentence)
+    and thread.answers.size > 0
+    and db.confirmations.row((manual_id, thread_id, sentence_id, user_id))
+      != Version { answer: thread.answers.size, sentence: sentence.revision }
+}
+
+pub spec fn has_none_left(db: State, manual_id: Str, user_id: Str) -> Bool {
+  every thread_id: Text {
+    every sentence_id: Text { not is_left(db, manual_id, user_id, thread_id, sentence_id) }
+  }
+}
+
+// Whether every question that's on a sentence has an answer.
+pub spec fn are_all_answered(db: State, manual_id: Str) -> Bool {
+  every thread_id: Text {
+    every sentence_id: Text {
+      if source.is_on(db, manual_id, thread_id, sentence_id) {
+        access.saved_thread(db, manual_id, thread_id)?.answers.size != 0
+      }
+    }
+  }
+}
 
 pub type Cards {
-  manual_id: Text,
+  pub readonly manual_id: Text,
   pub readonly lines: List<Line>,
   threads: Map<Text, Thread>,
   positions: Map<Text, List<Size>>,  // in `lines`, by thread id
 }
 
-pub fn Cards.new(db: State, pass: Pass) -> Cards { Cards.on(db, pass, sentences.lines(db, pass)) }
+// Whether these are just the cards that the saved data has on their lines.
+pub spec fn Cards.are_from(self, db: State) -> Bool {
+  (every line in @lines { sentences.is_saved(line, db, @manual_id) })
+    and (every id: Text { @threads.get(id) == access.saved_thread(db, @manual_id, id) })
+    and every id, _ in @threads {
+      @positions.get(id) is some(found)
+        and (every position in found { position < @lines.size })
+        and every i, line in @lines { found.has(i) == source.is_on(db, @manual_id, id, line.id) }
+    }
+}
+
+pub spec fn Cards.are_all_of(self, db: State) -> Bool {
+  @are_from(db) and db.manuals.row(@manual_id)?.outline == @lines.map(line => line.id)
+}
+
+pub fn Cards.new(db: State, pass: Pass) -> Cards {
+  proved require pass.is_from(db)
+  claim result.manual_id == pass.manual_id and result.are_all_of(db)
+
+  Cards.on(db, pass, sentences.lines(db, pass))
+}
 
 pub fn Cards.on(db: State, pass: Pass, take lines: List<Line>) -> Cards {
+  proved require pass.is_from(db)
+  proved require every line in lines { sentences.is_saved(line, db, pass.manual_id) }
+  claim result.manual_id == pass.manual_id and result.lines == lines and result.are_from(db)
+
   (text, threads) = (Source.of_lines(lines, pass.manual.limit), pass.threads(db))
   positions = text.positions_by_id(threads)
   Cards { manual_id: pass.manual_id, lines: text.lines, threads, positions }
@@ -25,9 +82,23 @@ pub fn Cards.on(db: State, pass: Pass, take lines: List<Line>) -> Cards {
 pub data Tally { applied: Int = 0, left: Int = 0, reopened: Int = 0 }
 
 pub fn Cards.tally(self, db: State, user_id: Str) -> Tally {
+  proved require @are_all_of(db)
+  claim result.left >= 0 and (result.left == 0) == has_none_left(db, @manual_id, user_id)
+
   var tally = Tally {}
   for id, thread in @threads {
-    for position in @positions[id] {
+    invariant tally.left >= 0
+    invariant (tally.left == 0) == every done, _ in @threads {
+      _rest.has(done)
+        or every position in @positions[done] { not @is_left_at(db, user_id, done, position) }
+    }
+
+    spec earlier = tally.left
+    for count, position in @positions[id] {
+      invariant tally.left >= earlier
+      invariant (tally.left == earlier)
+        == every i in 0..count { not @is_left_at(db, user_id, id, @positions[id][i]) }
+
       theirs = @standing(db, user_id, id, thread, @lines[position])
       if theirs is :applied { tally.applied += 1 }
       if theirs.needs_applying() { tally.left += 1 }
@@ -40,9 +111,37 @@ pub fn Cards.tally(self, db: State, user_id: Str) -> Tally {
 
 // The sentences that have a due card which this translator hasn't applied, in reading order.
 pub fn Cards.lines_left(self, db: State, user_id: Str) -> List<Line> {
+  proved require @are_from(db)
+  claim every line in result { @lines.has(line) }
+  claim every line in @lines {
+    result.has(line) == any id: Text { is_left(db, @manual_id, user_id, id, line.id) }
+  }
+
   var left = Set<Text>()
   for id, thread in @threads {
-    for position in @positions[id] {
+    invariant every sentence_id in left {
+      any done: Text { is_left(db, @manual_id, user_id, done, sentence_id) }
+    }
+
+    invariant every done, _ in @threads {
+      _rest.has(done) or every line in @lines {
+        if is_left(db, @manual_id, user_id, done, line.id) { left.has(line.id) }
+      }
+    }
+
+    spec earlier = left
+    for count, position in @positions[id] {
+      invariant every sentence_id in earlier { left.has(sentence_id) }
+      invariant every sentence_id in left {
+        earlier.has(sentence_id) or is_left(db, @manual_id, user_id, id, sentence_id)
+      }
+
+      invariant every i in 0..count {
+        if @is_left_at(db, user_id, id, @positions[id][i]) {
+          left.has(@lines[@positions[id][i]].id)
+        }
+      }
+
       line = @lines[position]
       if @standing(db, user_id, id, thread, line).needs_applying() { left.add(line.id) }
     }
@@ -51,10 +150,31 @@ pub fn Cards.lines_left(self, db: State, user_id: Str) -> List<Line> {
   @lines.filter(line => left.has(line.id))
 }
 
-pub fn Cards.has_unanswered(self) -> Bool {
+pub fn Cards.has_unanswered(self, db: State) -> Bool {
+  proved require @are_all_of(db)
+  claim result != are_all_answered(db, @manual_id)
+
+  prove every id, _ in @threads {
+    if @positions[id].first() is some(position) {
+      source.is_on(db, @manual_id, id, @lines[position].id)
+    }
+  }
+
+  prove every id: Text {
+    every sentence_id: Text {
+      if source.is_on(db, @manual_id, id, sentence_id) {
+        @threads.has(id) and not @positions[id].is_empty()
+      }
+    }
+  }
+
   @threads.any((id, thread) => thread.answers.is_empty() and not @positions[id].is_empty())
 }
 
 fn Cards.standing(self, db: State, user_id: Str, id: Str, thread: Thread, line: Line) -> Standing {
   Standing(thread, line.revision, db.confirmations.get((@manual_id, id, line.id, user_id)))
+}
+
+spec fn Cards.is_left_at(self, db: State, user_id: Str, id: Str, position: Size) -> Bool {
+  is_left(db, @manual_id, user_id, id, @lines[position].id)
 }

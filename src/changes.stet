@@ -14,6 +14,24 @@ pub fn wordings(lines: [Line]) -> Wordings {
 
 // Returns the changes in reading order.
 pub fn since(signed: Wordings, lines: [Line]) -> List<Change> {
+  // Each change is a real one, with its true wordings.
+  claim every change in result {
+    change.was == signed.by_id.get(change.id) and change.was != change.now and match change.now {
+      some(now) =>
+        lines.any(line => (line.id, line.text, line.number) == (change.id, now, change.number))
+      none => lines.all(line => line.id != change.id)
+    }
+  }
+
+  // Nobody signs again without being shown a sentence that's new, reworded or deleted.
+  claim every line in lines {
+    signed.by_id.get(line.id) == line.text or result.any(change => change.id == line.id)
+  }
+
+  claim every id, _ in signed.by_id {
+    lines.any(line => line.id == id) or result.any(change => change.id == id)
+  }
+
   numbers = Map.of(lines, line => (line.id, line.number))
   var found = List<Change>(), last_kept = 0
   for id, was in signed.by_id {

@@ -26,3 +26,13 @@ pub fn State.withdraw_sign_off(edit self, manual_id: Str, user_id: Str) {
 fn State.has_later_edition(self, earlier: State, manual_id: Str) -> Bool {
   (@manuals.get(manual_id)?.edition else 0) > (earlier.manuals.get(manual_id)?.edition else 0)
 }
+
+// Nobody's sign-off is taken for a manual that they never saw. The rules only let an edition go up,
+// so this covers any run of changes, even one that puts everything back.
+pub proof fn a_change_lapses_for_good(signed: State, later: State, manual_id: Str, user_id: Str) {
+  claim if signed.is_signed_off(manual_id, user_id)
+      and later.has_later_edition(signed, manual_id)
+      and later.sign_offs.row((manual_id, user_id)) == signed.sign_offs.row((manual_id, user_id)) {
+    later.has_lapsed(manual_id, user_id)
+  }
+}

@@ -24,7 +24,44 @@ pub data Progress {
 
 pub Progress is fields.Fields
 
+// Whether the translator has signed the manual's current edition, hasn't taken that back, and has
+// no card left to apply.
+spec fn has_finished(db: State, manual_id: Str, user_id: Str) -> Bool {
+  db.sign_offs.row((manual_id, user_id)) is some(signed)
+    and db.manuals.row(manual_id)?.edition == signed.edition
+    and not signed.is_withdrawn
+    and cards.has_none_left(db, manual_id, user_id)
+}
+
+spec fn may_be_delivered(db: State, manual_id: Str) -> Bool {
+  db.manuals.row(manual_id) is some(manual)
+    and manual.outline.size > 0
+    and (any id: Text { db.team.row((manual_id, id)) is not none })
+    and (every id: Text {
+      if db.team.row((manual_id, id)) is not none { has_finished(db, manual_id, id) }
+    })
+    and cards.are_all_answered(db, manual_id)
+}
+
+spec fn Progress.is_true(self, db: State, manual_id: Str) -> Bool {
+  db.team.row((manual_id, @id)) == @language
+    and (@status is :signed_off) == has_finished(db, manual_id, @id)
+    and (@status is :working) == (db.sign_offs.row((manual_id, @id)) is none)
+}
+
+spec fn is_whole_team(everyone: [Progress], db: State, manual_id: Str) -> Bool {
+  (every row in everyone { row.is_true(db, manual_id) }) and every id: Text {
+    if db.team.row((manual_id, id)) is not none { everyone.any(row => row.id == id) }
+  }
+}
+
 fn Progress.new(db: State, pass: Pass, all: Cards, translator: Translator) -> Progress {
+  proved require all.manual_id == pass.manual_id and all.are_all_of(db)
+  claim result.id == translator.id
+  claim if db.team.row((pass.manual_id, translator.id)) == translator.language {
+    result.is_true(db, pass.manual_id)
+  }
+
   Translator { id, name, language } = translator
   tally = all.tally(db, id)
   signed_at = db.sign_offs.get((pass.manual_id, id))?.at
@@ -52,6 +89,9 @@ fn Progress.new(db: State, pass: Pass, all: Cards, translator: Translator) -> Pr
 }
 
 fn rows(db: State, pass: Pass, all: Cards) -> List<Progress> {
+  proved require all.manual_id == pass.manual_id and all.are_all_of(db)
+  claim is_whole_team(result, db, pass.manual_id)
+
   team.translators(db, pass).map(translator => Progress(db, pass, all, translator))
 }
 
@@ -63,17 +103,22 @@ pub data Readiness {
   awaits_answer: Bool,
 }
 
-fn Readiness.new(all: Cards, everyone: [Progress]) -> Readiness {
+fn Readiness.new(db: State, all: Cards, everyone: [Progress]) -> Readiness {
+  proved require all.are_all_of(db) and is_whole_team(everyone, db, all.manual_id)
+  claim result.is_ready == may_be_delivered(db, all.manual_id)
+
   (signed_off, translators) = (everyone.count(row => row.status is :signed_off), everyone.size)
-  (has_sentences, awaits_answer) = (not all.lines.is_empty(), all.has_unanswered())
+  (has_sentences, awaits_answer) = (not all.lines.is_empty(), all.has_unanswered(db))
   is_ready = has_sentences and translators > 0 and signed_off == translators and not awaits_answer
   Readiness { is_ready, signed_off, translators, has_sentences, awaits_answer }
 }
 
 export query readiness(user: User, db: State, manual_id: Text) -> Readiness {
+  claim if succeeds { result.is_ready == may_be_delivered(db, manual_id) }
+
   pass = access.open(db, user, manual_id)
   all = Cards(db, pass)
-  Readiness(all, rows(db, pass, all))
+  Readiness(db, all, rows(db, pass, all))
 }
 
 // This is all of the Team tab, so that a translator signs for just what they're shown.
@@ -87,6 +132,16 @@ pub data Report {
 }
 
 export query report(user: User, db: State, manual_id: Text) -> Report {
+  claim if succeeds { is_whole_team(result.team, db, manual_id) }
+  claim if succeeds { result.readiness.is_ready == may_be_delivered(db, manual_id) }
+
+  // Its button signs for just the edition that it shows, in the language of its heading.
+  claim if succeeds {
+    db.manuals.row(manual_id)?.edition == result.basis.edition
+      and result.basis.language == db.team.row((manual_id, user.id))
+      and result.manual.language == result.basis.language
+  }
+
   pass = access.open(db, user, manual_id)
   all = Cards(db, pass)
   everyone = rows(db, pass, all)
@@ -94,7 +149,7 @@ export query report(user: User, db: State, manual_id: Text) -> Report {
   changed = pass.signed_wordings(db).map(signed => changes.since(signed, all.lines)) else []
   Report {
     manual: Overview(db, pass),
-    readiness: Readiness(all, everyone),
+    readiness: Readiness(db, all, everyone),
     team: everyone,
     mine,
     changes: changed,

@@ -45,6 +45,13 @@ export query page(
 
   claim if succeeds { result.manual.language == db.team.row((manual_id, user.id)) }
 
+  // What's left never has a sentence on which its reader has nothing to apply.
+  claim if succeeds and only_left and db.team.row((manual_id, user.id)) is not none {
+    every entry in result.entries {
+      any id: Text { cards.is_left(db, manual_id, user.id, id, entry.line.id) }
+    }
+  }
+
   pass = access.open(db, user, manual_id)
 
   // A search may be far longer than any sentence, so it's folded just once.

@@ -18,6 +18,24 @@ pub fn Basis.new(pass: Pass) -> Basis {
 }
 
 export mutation sign(user: User, edit db: State, edit tx: Tx, manual_id: Text, seen: Seen<Basis>) {
+  spec key = (manual_id, user.id)
+
+  // A sign-off is refused from an old screen or with a card left, and otherwise it never is.
+  claim succeeds
+    == ((old db).team.row(key) is some(language)
+      and seen.value.language == language
+      and (old db).manuals.row(manual_id)?.edition == seen.value.edition
+      and cards.has_none_left(old db, manual_id, user.id))
+
+  // Nobody is put down as having signed for anything but what they saw.
+  claim if succeeds {
+    db.sign_offs.row(key) is some(signed)
+      and signed.edition == seen.value.edition
+      and not signed.is_withdrawn
+  }
+
+  claim db.sign_offs.differs_only_at((old db).sign_offs, key)
+
   pass = access.translate(db, user, manual_id, "sign it off")
   check_screen(pass, seen)
   all = Cards(db, pass)
@@ -35,6 +53,9 @@ export mutation sign(user: User, edit db: State, edit tx: Tx, manual_id: Text, s
 
 // An old screen can't withdraw the sign-off of a later edition, or in another language.
 export mutation withdraw(user: User, edit db: State, manual_id: Text, seen: Seen<Basis>) {
+  claim if succeeds { not db.is_signed_off(manual_id, user.id) }
+  claim db.sign_offs.differs_only_at((old db).sign_offs, (manual_id, user.id))
+
   pass = access.translate(db, user, manual_id, "sign it off")
   if not db.is_signed_off(manual_id, user.id) { return }
   check_screen(pass, seen)

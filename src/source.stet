@@ -71,7 +71,9 @@ pub fn Source.positions_with(self, thread: Thread) -> List<Size> {
 
 pub fn Source.positions_by_id(self, threads: Map<Text, Thread>) -> Map<Text, List<Size>> {
   claim every id, thread in threads {
-    result.get(id) is some(found) and @are_positions_of(found, thread)
+    result.get(id) is some(found)
+      and @are_positions_of(found, thread)
+      and every position in found { position < @lines.size }
   }
 
   var positions = Map<Text, List<Size>>()

@@ -248,7 +248,7 @@ pub State is saved_state.Stored {
     proved require kept_signed_languages
 
     undoing_lapses = confirmations.all_changes(before.confirmations, (key, was, now) => {
-      was == now or after.has_later_edition(before, key.0) or not after.is_signed_off(key.0, key.3)
+      was == now or not after.has_place_for(key) or not after.is_signed_off(key.0, key.3)
     })
 
     kept_lapses = tx.keeps_rule("a sign-off lapses when its confirmations change", undoing_lapses)

@@ -11,6 +11,11 @@ pub data Translator { key id: Text, name: Text, language: Text }
 pub Translator is fields.Fields
 
 pub fn translators(db: State, pass: Pass) -> List<Translator> {
+  claim every it in result { db.team.row((pass.manual_id, it.id)) == it.language }
+  claim every id: Text {
+    if db.team.row((pass.manual_id, id)) is not none { result.any(it => it.id == id) }
+  }
+
   everyone = db.team.all().under(pass.manual_id).map(row => {
     id = row.key().1
     Translator { id, name: account.name_of(db, id), language: row.value() }
