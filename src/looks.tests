@@ -53,7 +53,7 @@ test "twenty languages fit a phone, at two lines each" with scenarios, test_tabs
     expect rows.size == 20 and rows.all(row => row.height < 80.0)
     expect not tab.overflows_horizontally(css(".team-table"))
     tab.visit("/manuals/{office.manual_id}/questions/{id}")
-    expect tab.count(css(".yet-to-apply .language")) == 3 * 18
+    expect tab.texts(css(".yet-to-apply")).map(text => text.split(',').list().size) == [18, 18, 18]
     expect not tab.overflows_horizontally(css("main"))
   })
 }

@@ -56,13 +56,9 @@ view AppearanceRow(manual: manuals.Overview, phrase: Text, appearance: Appearanc
     <Differences comparison={appearance.place.comparison}/>
     <Confirming manual_id={manual.id} phrase={phrase} number={@number} place={appearance.place}/>
     if not appearance.yet_to_apply.is_empty() {
-      <p class="muted yet-to-apply">
-        "Yet to apply: "
-        for i, translator in appearance.yet_to_apply key translator.id {
-          if i > 0 { ", " }
-          <bdi>{translator.name}</bdi> " (" <bdi class="language">{translator.language}</bdi> ")"
-        }
-      </p>
+      // This is one text, since a tag for each name takes a minute to draw on 2,000 sentences.
+      names = appearance.yet_to_apply.map(it => Text("{it.name} ({it.language})")).join(", ")
+      <p class="muted yet-to-apply"><strong>"Yet to apply: "</strong>{names}</p>
     }
   </li>
 }
