@@ -2,6 +2,8 @@
 
 A question board for translators. A manager pastes in a manual and chooses its team. A translator asks about a phrase, and the thread appears in the margin of every sentence that has that phrase and differs by only a few words, with the differences marked. Each translator confirms the answer where they've applied it, and a changed answer reopens for all of them. NOTES.md has the rules.
 
+The Team tab shows how far each language has got, and is where a translator signs off. A sign-off lapses when a sentence, an answer or the limit changes, and its translator is shown which sentences differ. Once everyone has signed off and no question is waiting, the manual is ready to deliver.
+
 Symbols such as + < ▲ % ′ and @ count as words. **A hyphen or dash on its own doesn't count,** since the text can't tell us whether it means minus. So it can't be picked, and "Press the - button." and "Press the button." are "Same words". The minus sign − does count, and so does a hyphen or en dash directly before a currency symbol, as in -$5.
 
 A few other differences still pass for "Same words":
@@ -14,7 +16,7 @@ A few other differences still pass for "Same words":
 
 Those need Node 22.15 or later. Sign in as the admin, who invites people and makes managers. `stet run` prints the mail that it would send. Anyone can join, but sees no manual until they're on its team. Admins can demote or disable each other.
 
-Start reading at src/state.stet (the data and its rules), src/access.stet (who may do what), and src/source.stet and src/spread.stet (where a thread shows). The screens are in site/src/.
+Start reading at src/state.stet (the data and its rules), src/access.stet (who may do what), and src/source.stet and src/spread.stet (where a thread shows). src/progress.stet and src/sign_offs.stet are about finishing. The screens are in site/src/.
 
 ## What's proved
 The proofs are about the server. They take the store's own code on trust, and say nothing of a call that panics or runs out of time.
@@ -29,16 +31,26 @@ The proofs are about the server. They take the store's own code on trust, and sa
 - A confirmation is accepted just when it's from a translator on the team, the thread is answered and on that sentence, and they saw the answer, the sentence and their language as they are now. So one from an old screen is refused. Nor can a screen undo a confirmation of another answer or wording, or in another language.
 - Each card that's sent to the page has the current question, answer and sentence, and what it gives its button confirms just those, in the language that's sent with it for the screen's heading. It's marked as applied just for a translator who has confirmed them, and any other translator is asked to apply its answer. So a new answer or a rewording reopens it.
 
+**Signing off.** A manual's *edition* counts the changes to its sentences, answers and limit.
+- A sign-off is accepted just when it's from a translator on the team, who has applied every due card and saw the current edition in their current language. It's saved for that edition, and touches nobody else's. The Team tab's button is given the edition and the language that the rest of that tab was worked out from.
+- The Team tab lists the whole team. It shows someone as signed off just when they signed the current edition, haven't withdrawn that, and have no due card to apply. That last part is checked on every call. The counts and the time are only tested.
+- On the Team tab and in the list, a manual is ready just when it has a sentence and a translator, its whole team is signed off in that sense, and no unanswered question is on a sentence.
+- What's left never has a sentence with nothing for its reader to apply. Its filter keeps every sentence that has something, though the search before it and the paging after it are only tested.
+- Given the wordings then and now, the list of changes has just the sentences that are new, reworded or deleted, with their true wordings. Saving those wordings, fetching them, and the list's order are only tested.
+
 **What's saved.** These hold for every call, including any that's added later, and are also checked at each change. They don't say that a call saves what was asked for, which for the managers' calls is only tested.
 - Only a manager changes a manual, its team or its sentences. Only its team and the managers write in it.
 - A question is its asker's own, and is never reworded or removed. Only a manager answers, and an answer changes only by a different one being added.
 - A sentence's revision goes up when its text changes, and otherwise stays.
 - Nobody saves a confirmation in someone else's name, or for anything but the current answer and sentence. One goes when its sentence is deleted or its translator leaves the team, and otherwise only that translator can remove it.
 - A translator's language never changes while they have a confirmation in that manual.
+- A change to a sentence, an answer or the limit raises the manual's edition, which never goes down, so it lapses every standing sign-off for good. That nothing else raises it is only tested.
+- Only its own translator saves a sign-off, and either for the current edition at the current time, or to withdraw it. It goes just when they leave the team, and never passes to another language. It lapses when they undo or change a confirmation.
+- The wordings that someone signed are replaced only by them while their sign-off stands, and go just when they leave the team.
 - A manual's list of sentences never grows past 2,000, nor its questions past 500. That the list has each of its saved sentences once, and no others, is only tested.
 
 **Who sees what.**
-- A query or a mutation can look inside a manual's saved sentences and threads only with a pass, which only its team and the managers get.
+- A query or a mutation can look inside a manual's saved sentences, threads and signed wordings only with a pass, which only its team and the managers get.
 - Anyone else doesn't have the manual in their list, and gets the same refusal from each call that's listed in src/privacy.stet, whether or not the manual exists. That's every call about a manual that isn't for managers alone, so add any new one there. That the replies about their own manuals give away nothing of another is only tested, and timing isn't covered.
 
 ## What's checked as it runs
@@ -46,15 +58,17 @@ The proofs are about the server. They take the store's own code on trust, and sa
 - A new build doesn't start on data in which a confirmation has lost its sentence or its translator, or a sentence or a thread is filed under another manual. The other rules are about changes, so they say nothing of rows that an earlier build saved.
 
 ## What's only tested
-Besides what's named above: the marks on differences, the counts, that a query answers someone who may ask it, everything on the page, accounts and roles, how long a query takes, and what happens after a race, a lost reply or a crash.
-- src/history.tests plays drawn histories on the server and on a plain model, and compares each card and count after every step.
+Besides what's named above: the marks on differences, the counts, who has yet to apply an answer, the notice of a lapse, that a query answers someone who may ask it, everything on the page, accounts and roles, how long a query takes, and what happens after a race, a lost reply or a crash.
+- src/history.tests plays drawn histories on the server and on a plain model, and compares each card, count, status and list of changes after every step.
 - src/likeness.tests tries Unicode's symbols, figures, capitals, punctuation, kana and invisible characters, and draws twin sentences.
 - src/state.tests breaks each rule on the saved data, and src/access.tests looks for leaks between users and between manuals.
 - test/largest.py runs 2,000 sentences and 500 questions through the built server, in the shapes that cost most to compare. There the board takes up to 6 seconds. With ordinary sentences and a limit of 2 it takes 0.3. It's worked out again after each save, for everyone who has it or the list of manuals open.
+- test/twenty_languages.py takes 2,000 ordinary sentences, 500 answered questions and 20 translators to "Ready to deliver". The Team tab, a page of what's left and a sign-off each take 0.3 seconds, and so does each manual's readiness in the list. They compare as much as the board does, so in slow/largest_sign_offs.py, which the gate doesn't run, they take up to 6 seconds. Other saves wait for a sign-off.
+- A release that changes what makes a word can bring a card to someone who has signed off. The Team tab then shows them as lapsed, but the notices in the manual and the list wait until they confirm it. So have such a release begin a new edition of each manual.
 - A margin has no cap. With 500 questions on each of 50 twin sentences, a page has 25,000 cards, and takes up to 50 MB and 15 seconds to send. If thousands of cards each mark over a hundred numbers or units, the page outgrows a request's 256 MB of memory, and is refused. A search that finds fewer sentences makes it smaller. That was measured by hand.
 
 ## Stet's parts that it leaves
-- extra/diff_view finds its own differences, which would count numbers and punctuation, and so disagree with the limit.
+- extra/diff_view finds its own differences, which would count numbers and punctuation, and so disagree with the limit. It also guesses which sentence became which, where the list of changes knows. That list does use extra/prose_diff, to mark the words in one rewording.
 - extra/panes would scroll the margin apart from its sentences.
 - widgets/tabs switches panels, where a manual's sections are links with addresses.
 - extra/sortable doesn't suit a list as long as a manual. Sentences are inserted where they belong.
@@ -65,6 +79,7 @@ Stet's pages are experimental, and `stet doc KNOWN.pages` lists their known bugs
 For a hosting service, run `stet release --verify --target x86_64-linux-gnu` and then `stet deploy docker`, which adds a Dockerfile and out/backup. Ship everything in out/, and give it these settings. `stet doc DEPLOY BACKUPS` has the rest.
 - HOST=0.0.0.0 serves other machines, and PORT is 8080 by default. HOSTS lists the names that people call it by, separated by commas, such as notes.example.com or a router's nas.lan or nas.fritz.box. The server refuses any other, apart from an address or a local name such as localhost.
 - STET_BEHIND_PROXY=https says that a proxy in front of it handles TLS. With no proxy, as on a local network, set it to `none`. Passwords and cookies then travel unencrypted.
+- A release from before sign-offs won't start on data that this one has changed, so back up before you upgrade.
 - DATA is the folder that it saves in, which has to be on a disk that lasts. After the first start, set DATA_THERE=1, so that it won't start empty if that disk is missing. Back it up with `out/backup --from FOLDER --to NEW_FOLDER`, and never with cp.
 - ADMIN_EMAIL and ADMIN_PASSWORD add an admin. Use an address that's yours, since its mail can reset the password. If no admin can sign in, a new address adds another.
 - SMTP is the mail relay's HOST:PORT, and SMTP_LOGIN is user:password@HOST if it needs a login. MAIL_FROM is the sender's address, and SITE_URL is where a mail's links lead.
