@@ -44,7 +44,7 @@ The proofs are about the server. They take the store's own code on trust, and sa
 - A sentence's revision goes up when its text changes, and otherwise stays.
 - Nobody saves a confirmation in someone else's name, or for anything but the current answer and sentence. One goes when its sentence is deleted or its translator leaves the team, and otherwise only that translator can remove it.
 - A translator's language never changes while they have a confirmation in that manual.
-- A change to a sentence, an answer or the limit raises the manual's edition, which never goes down, so it lapses every standing sign-off for good. That nothing else raises it is only tested.
+- A change to a sentence, an answer or the limit raises the manual's edition, and no change to a manual lowers it. So that lapses every standing sign-off for good. That nothing else raises it is only tested.
 - Only its own translator saves a sign-off, and either for the current edition at the current time, or to withdraw it. It goes just when they leave the team, and never passes to another language. It lapses when they undo or change a confirmation.
 - The wordings that someone signed are replaced only by them while their sign-off stands, and go just when they leave the team.
 - A manual's list of sentences never grows past 2,000, nor its questions past 500. That the list has each of its saved sentences once, and no others, is only tested.
