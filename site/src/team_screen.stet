@@ -33,7 +33,7 @@ view TeamScreen(manual_id: Text) at "/manuals/{manual_id}/team" in Shell {
       match field {
         "language" => <strong class="language">{member.language}</strong>
         "name" => <span class="row translator"><Avatar name={member.name}/>{member.name}</span>
-        "applied" => <span class="applied-count">"{member.applied} of {member.due}"</span>
+        "applied" => <span class="applied-count wraps">"{member.applied} of {member.due}"</span>
         "reopened" => <span class="reopened-count" class.none={member.reopened == 0}>
           "{member.reopened}"
         </span>
