@@ -1,7 +1,12 @@
 # Notes
 
 ## Open questions
-None.
+- **Should taking a thread off a sentence lapse sign-offs?** Whoever is signed off has confirmed that
+  they applied the answer there, so their translation may be wrong, and nothing tells them. The ticket
+  names no such lapse, so for now their sign-offs stand, and the manual can stay "Ready to deliver".
+- **Whose sign-off should "Put back" lapse?** The ticket doesn't say, but nobody may stay signed off with
+  a card to apply. For now, if it brings one to anyone who is signed off, it lapses everyone, as a
+  manager's other changes do. Otherwise it lapses nobody.
 
 ## Rules that always hold
 Who may see and do what:
@@ -9,6 +14,7 @@ Who may see and do what:
   until a manager puts them on its team. They can then read it, ask, confirm and sign off.
 - A **manager** sees every manual. Only a manager enters sentences, sets the limit, chooses the team
   and answers questions. A manager can ask too, but confirms and signs off only if they're on the team.
+- Only a manager takes a thread off a sentence or puts it back.
 - An **admin** is a manager who also gives out roles.
 - Nobody asks, confirms or signs off in someone else's name.
 - Only a manual's team and the managers see its progress and its sign-offs.
@@ -16,7 +22,13 @@ Who may see and do what:
 Spreading:
 - A thread shows only on sentences that contain its phrase, symbols included.
 - A thread shows only on sentences within the manager's limit of added, removed or changed words.
-- A thread shows on every such sentence of its manual. A margin shows all of its threads, however many.
+- A thread never shows on a sentence that it's taken off, and is in no count there.
+- A thread shows on every other sentence of its manual that has its phrase and is within the limit.
+  A margin shows all of its threads, however many.
+- A thread is never taken off the sentence where it was asked.
+- A thread is taken off one wording of one sentence. That ends when the sentence is reworded or deleted,
+  and outlasts a new limit or a new answer. A screen from before a rewording can neither take the thread
+  off that sentence nor put it back, even if the wording has been changed back.
 - A thread stays in its own manual.
 - A reworded sentence is held to the same rule as any other, even if the question was asked there. If
   it loses the phrase or moves past the limit, the thread comes off it and stays on the board.
@@ -43,6 +55,8 @@ Signing off, where a card is **due** when its thread is answered and on that sen
   language but those of the screen that they signed from.
 - Every sign-off in a manual lapses when a sentence is added, reworded or deleted, an answer is given or
   changed, or the limit changes. A screen from before that can't sign off, even if it's put back.
+- Every sign-off also lapses when a thread that's put back gives someone who is signed off a card to
+  apply. Taking it off again doesn't bring them back.
 - A translator's own sign-off also lapses when they withdraw it or undo a confirmation.
 - A lapsed sign-off comes back only when its own translator signs again.
 - A manual is never "Ready to deliver" while someone on its team isn't signed off, or an unanswered
@@ -85,6 +99,10 @@ Signing off, where a card is **due** when its thread is answered and on that sen
 - The limit is 0 to 10 words, and each manual has its own. A new limit applies to every thread at once.
 - Sentences are compared with the wording that the question was asked about, and never with another
   sentence that it has spread to.
+- "Doesn't fit here", on a thread's screen, takes it off a sentence that it shows on, answered or not, for
+  all languages. Other threads stay on that sentence, and it stays on others with the same words.
+- The whole team sees those sentences there under "Taken off", in reading order, even while they're past
+  the limit. "Put back" returns one to the usual rule. Doing either twice is the same as once.
 - A translator confirms an answer once for each sentence that it's on, and can undo that.
 - Rewording a sentence reopens the answers on it. Saving an answer or a sentence unchanged reopens
   nothing.
@@ -97,15 +115,16 @@ Signing off, where a card is **due** when its thread is answered and on that sen
   earlier screen.
 - The Team tab gives each translator's applied cards out of those that are due, how many of the rest are
   reopened, and "Working", "Signed off" with its time, or "Lapsed". Under each sentence, an answered
-  thread's screen names who has yet to apply it, with their languages.
+  thread's screen names who has yet to apply it, with their languages. If that's more than five, it says
+  how many, and opens to give the names.
 - "Only what's left for me" shows just the sentences with a due card that the translator hasn't applied,
   each with its usual number and whole margin, and a search narrows that. It does nothing for a manager
   who isn't on the team.
 - A translator signs off on the Team tab. That's refused, with how many are left, until they've applied
   every due card. An unanswered question doesn't prevent it. Two translators of one language each sign.
 - A new question, a new title, a change of teammates, or saving something unchanged leaves a sign-off
-  standing. So does signing again, which keeps the first time. An answer lapses it even if its thread
-  is on no sentence.
+  standing. So does signing again, which keeps the first time, and so does taking a thread off a sentence.
+  An answer lapses it even if its thread is on no sentence.
 - A screen that's too old to sign off, or is for another language, can't withdraw a sign-off either.
 - A lapsed translator is told so in the manual and in the list of manuals. Where they sign again, they
   see each sentence that's new, reworded or deleted since their last sign-off, in reading order, with
