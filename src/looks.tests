@@ -53,7 +53,11 @@ test "twenty languages fit a phone, at two lines each" with scenarios, test_tabs
     expect rows.size == 20 and rows.all(row => row.height < 80.0)
     expect not tab.overflows_horizontally(css(".team-table"))
     tab.visit("/manuals/{office.manual_id}/questions/{id}")
-    expect tab.texts(css(".yet-to-apply")).map(text => text.split(',').list().size) == [18, 18, 18]
+    expect tab.bounding_boxes(css(".yet-to-apply")).map(box => box.height < 50.0)
+      == [true, true, true]
+    for i in 1..=3 { tab.click(css(".appearance:nth-child({i}) summary")) }
+    expect tab.texts(css(".yet-to-apply p")).map(text => text.split(',').list().size)
+      == [18, 18, 18]
     expect not tab.overflows_horizontally(css("main"))
   })
 }

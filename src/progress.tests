@@ -3,6 +3,7 @@ import server/scenarios
 import ./main { play }
 import ./office { all_signed_off, Office, with_three_due }
 import ./people { invited }
+import ./state { Language }
 import ./team
 
 test "the Team tab counts each translator's applied and reopened cards" with scenarios, test_tabs {
@@ -42,6 +43,31 @@ test "an answered thread's screen names who has yet to apply it" with scenarios,
     tab.reload()
     expect yet_to_apply(tab)[1] == "Yet to apply: ann (German), bo (Swedish)"
     expect yet_to_apply(office.open_thread(office.mia, office.ask(office.bo, 4, "lid"))) == [""]
+  })
+}
+
+test "more than five who have yet to apply are counted, and open to give their names"
+    with scenarios, test_tabs {
+  play(() => {
+    (office, id) = with_three_due()
+    others: [(Str, Language)] = [
+      ("cy", "Czech"), ("di", "Dutch"), ("ed", "Polish"), ("fay", "Thai"),
+    ]
+    for (name, language) in others {
+      office.mia.send(Server.team.add(office.manual_id, invited(name).1, language))
+    }
+
+    tab = office.open_thread(office.ann, id)
+    expect yet_to_apply(tab) == List.filled(3, Text("6 have yet to apply it"))
+    six = "cy (Czech), di (Dutch), ann (German), ed (Polish), bo (Swedish), fay (Thai)"
+    expect not tab.is_visible(six)
+    tab.click(css(".appearance:nth-child(2) summary"))
+    expect tab.texts(css(".yet-to-apply p")) == [six]
+
+    tab.click("I've applied “pump” in sentence 1")
+    expect yet_to_apply(tab)[0]
+      == "Yet to apply: cy (Czech), di (Dutch), ed (Polish), bo (Swedish), fay (Thai)"
+    expect tab.count(css(".yet-to-apply summary")) == 2 and tab.is_visible(six)
   })
 }
 

@@ -4,4 +4,4 @@
 .appearance { display: grid; gap: .5rem; margin: 0; padding-block: .85rem; border-top: 1px solid var(--border) }
 .appearance .row { --gap: .5rem }
 .yet-to-apply { font-size: .8125rem; line-height: 1.6; overflow-wrap: anywhere }
-.yet-to-apply strong { color: var(--foreground); font-weight: 600 }
+.yet-to-apply :is(strong, summary) { color: var(--foreground); font-weight: 600 }

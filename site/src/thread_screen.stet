@@ -1,6 +1,7 @@
 // One thread: what was asked and answered, and each sentence that it shows on.
 import ../../share/paging
 import ../../src/manuals
+import ../../src/team { Translator }
 import ../../src/threads { Appearance }
 import ./answer_panel { AnswerPanel }
 import ./confirming { Confirming }
@@ -55,10 +56,21 @@ view AppearanceRow(manual: manuals.Overview, phrase: Text, appearance: Appearanc
     </div>
     <Differences comparison={appearance.place.comparison}/>
     <Confirming manual_id={manual.id} phrase={phrase} number={@number} place={appearance.place}/>
-    if not appearance.yet_to_apply.is_empty() {
-      // This is one text, since a tag for each name takes a minute to draw on 2,000 sentences.
-      names = appearance.yet_to_apply.map(it => Text("{it.name} ({it.language})")).join(", ")
-      <p class="muted yet-to-apply"><strong>"Yet to apply: "</strong>{names}</p>
-    }
+    <YetToApply translators={appearance.yet_to_apply}/>
   </li>
+}
+
+const max_names_shown = 5
+
+view YetToApply(translators: List<Translator>) {
+  // This is one text, since a tag for each name takes a minute to draw on 2,000 sentences.
+  names = translators.map(it => Text("{it.name} ({it.language})")).join(", ")
+  if translators.size > max_names_shown {
+    <details class="muted yet-to-apply">
+      <summary>"{translators.size} have yet to apply it"</summary>
+      <p>{names}</p>
+    </details>
+  } else if not translators.is_empty() {
+    <p class="muted yet-to-apply"><strong>"Yet to apply: "</strong>{names}</p>
+  }
 }
