@@ -109,6 +109,6 @@ spec fn Entry.is_right(self, db: State, pass: Pass) -> Bool {
     and every id: Text {
       @notes.any(note => note.thread.id == id)
         == (access.saved_thread(db, pass.manual_id, id) is some(thread)
-          and source.belongs_on(thread, @line.text, pass.manual.limit))
+          and source.belongs_on(thread, @line, pass.manual.limit))
     }
 }

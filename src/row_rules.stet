@@ -35,6 +35,14 @@ pub fn answers_stand(
     or (is_manager and adds_own_answer(earlier.answers, thread.answers, user_id))
 }
 
+pub fn take_offs_stand(was: Private<Thread>?, now: Private<Thread>?, is_manager: Bool) -> Bool {
+  thread = inside(now) else return true
+  earlier = inside(was) else return thread.taken_off.is_empty()
+  asked_on = thread.question.sentence_id
+  (is_manager or thread.taken_off == earlier.taken_off)
+    and thread.taken_off.get(asked_on) == earlier.taken_off.get(asked_on)
+}
+
 // An edition never comes back, even if what changed is put back.
 pub fn edition_follows(was: Manual?, now: Manual?) -> Bool {
   earlier = was else return true

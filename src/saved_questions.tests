@@ -2,6 +2,7 @@
 import calls { Seen }
 import server/backend { fake_user }
 import server/private_rows { Private }
+import ./access
 import ./board
 import ./confirmations
 import ./progress
@@ -94,4 +95,16 @@ test "a manual from before sign-offs has everyone working, with counts that matc
   db.team.insert(("m", "bo"), "Swedish")
   team = progress.report(fake_user("ann"), db, "m").team
   expect team.map(row => (row.status, row.applied, row.due)) == [(:working, 1, 2), (:working, 0, 2)]
+}
+
+test "a thread is off just the wording that it was taken off" {
+  var db = saved_with("Clear", ["Clear the display.", "Clear the area.", "Clear the area."])
+  ann = fake_user("ann")
+  var thread = access.open(db, ann, "m").thread(db, "t")
+  revision = each(0, 1)
+  thread.taken_off["s1"] = revision
+  db.put_thread("m", "t", thread)
+  expect reader.page(ann, db, "m", "", 1).entries.map(entry => entry.notes.size)
+    == [1, 1 - revision, 1]
+  expect board.list(ann, db, "m")[0].sentences == 3 - revision
 }

@@ -13,10 +13,16 @@ pub spec fn is_on(db: State, manual_id: Str, thread_id: Str, sentence_id: Str) -
     and manual.outline.has(sentence_id)
     and access.saved_thread(db, manual_id, thread_id) is some(thread)
     and access.saved_sentence(db, manual_id, sentence_id) is some(sentence)
-    and belongs_on(thread, sentence.text, manual.limit)
+    and spreads_to(thread, sentence.text, manual.limit)
+    and thread.taken_off.get(sentence_id) != sentence.revision
 }
 
-pub spec fn belongs_on(thread: Thread, sentence: Str, limit: Int) -> Bool {
+pub spec fn belongs_on(thread: Thread, line: Line, limit: Int) -> Bool {
+  spreads_to(thread, line.text, limit) and thread.taken_off.get(line.id) != line.revision
+}
+
+// The usual rule of phrase and limit.
+pub spec fn spreads_to(thread: Thread, sentence: Str, limit: Int) -> Bool {
   opaque
 
   (asked, keys) = (Pattern(thread.question.source, thread.question.phrase), words.keys(sentence))
@@ -58,7 +64,7 @@ pub fn Source.lines_like(self, pattern: Pattern) -> List<Line> {
 
 pub spec fn Source.are_positions_of(self, positions: [Size], thread: Thread) -> Bool {
   every i in 0..@lines.size {
-    positions.has(i) == belongs_on(thread, @lines[i].text, @limit)
+    positions.has(i) == belongs_on(thread, @lines[i], @limit)
   }
 }
 
@@ -67,6 +73,7 @@ pub fn Source.positions_with(self, thread: Thread) -> List<Size> {
   claim @are_positions_of(result, thread)
 
   @matches(Pattern(thread.question.source, thread.question.phrase))
+    .filter(position => not thread.is_taken_off(@lines[position].id, @lines[position].revision))
 }
 
 pub fn Source.positions_by_id(self, threads: Map<Text, Thread>) -> Map<Text, List<Size>> {
@@ -83,16 +90,16 @@ pub fn Source.positions_by_id(self, threads: Map<Text, Thread>) -> Map<Text, Lis
 
 // Returns the sentences that the thread shows on.
 pub fn Source.lines_with(self, thread: Thread) -> List<Line> {
-  claim every line in result { @lines.has(line) and belongs_on(thread, line.text, @limit) }
+  claim every line in result { @lines.has(line) and belongs_on(thread, line, @limit) }
   claim every line in @lines {
-    if belongs_on(thread, line.text, @limit) { result.has(line) }
+    if belongs_on(thread, line, @limit) { result.has(line) }
   }
 
   @positions_with(thread).map(position => @lines[position])
 }
 
 pub fn shows_on(thread: Thread, line: Line, limit: Int) -> Bool {
-  claim result == belongs_on(thread, line.text, limit)
+  claim result == belongs_on(thread, line, limit)
 
   not Source.of_lines([line], limit).lines_with(thread).is_empty()
 }

@@ -53,6 +53,14 @@ pub fn Question.whole_phrase(self) -> Span { @phrase.in_whole_words(@source) }
 pub data Thread {
   question: Question,
   answers: List<Post> = [],  // The last is the one that stands.
+
+  // The revision of each sentence that it was taken off, by id. No revision or id comes back, so
+  // an entry counts for nothing once its sentence is reworded or deleted.
+  taken_off: Map<Text, Int> = Map(),
+}
+
+pub fn Thread.is_taken_off(self, sentence_id: Str, revision: Int) -> Bool {
+  @taken_off.get(sentence_id) == revision
 }
 
 // What was confirmed: the answer's number in its thread, from 1, and the sentence's revision.
@@ -159,6 +167,16 @@ pub State is saved_state.Stored {
 
     kept_answers = tx.keeps_rule("only a manager answers, and no answer is lost", answers_stand)
     proved require kept_answers
+
+    take_offs_stand = threads.all_changes(before.threads, (_, was, now) => {
+      row_rules.take_offs_stand(was, now, is_manager)
+    })
+
+    kept_take_offs = tx.keeps_rule(
+      "only a manager takes a thread off or puts it back, and never where it was asked",
+      take_offs_stand,
+    )
+    proved require kept_take_offs
 
     // A manager removes a confirmation only along with its sentence or its translator.
     only_own = confirmations.all_changes(before.confirmations, (key, _, now) => {

@@ -109,6 +109,23 @@ test "an answer that's saved again unchanged isn't a new one" {
   expect may_edit_thread("mia", thread => thread.answers.push(post_by("mia", "Air.")))
 }
 
+test "only a manager takes a thread off or puts it back, and never where it was asked" {
+  (user, sentence_id) = (each("ann", "bo", "mia"), each("s", "other"))
+  expect may_edit_thread(user, thread => { thread.taken_off[sentence_id] = 2 })
+    == (user == "mia" and sentence_id == "other")
+
+  taken_off = Map.of(["other"], id => (Text(id), 2))
+  expect not is_allowed(user, db => db.put_thread("m", "new", Thread {
+    ..asked_by(user),
+    taken_off,
+  }))
+
+  var before = sample_state()
+  before.put_thread("m", "t", Thread { ..answered_twice(), taken_off })
+  expect passes_rules(before, user, db => db.put_thread("m", "t", answered_twice()))
+    == (user == "mia")
+}
+
 fn may_confirm(user_id: Str, for_id: Str, answer: Size, sentence: Int) -> Bool {
   is_allowed(user_id, db => db.confirmations.put(("m", "t", "s", for_id), Version {
     answer,
