@@ -74,6 +74,7 @@ const only_for_managers: List<Text> = [
   "/_calls/team/add",
   "/_calls/team/remove",
   "/_calls/sentences/*",
+  "/_calls/taking_off/*",
   "/_calls/threads/answer",
 ]
 
@@ -105,6 +106,8 @@ fn set_up_users(name: Str) -> Customer {
   for _ in 0..2 { office.answer(thread_id, "The hungry {name}.") }
   for number in 1..=2 { office.confirm(user, thread_id, number) }
   office.sign_off(user)
+  office.take_thread_off(thread_id, 2)
+  office.put_thread_back(thread_id, 2)
   Customer {
     people: [user],
     staff: [copy admin, copy clerk],  // They may see every user's data.

@@ -9,6 +9,7 @@ import ./people { invited }
 import ./progress { Report }
 import ./reader { Entry }
 import ./sign_offs
+import ./taking_off { Spot }
 import ./team
 import ./sentences { Line }
 import ./spread
@@ -181,4 +182,38 @@ pub fn Office.progress(self) -> List<Text> {
     reopened: Text = if row.reopened > 0 { ", {row.reopened} reopened" } else { "" }
     Text("{row.status.name} at {row.applied} of {row.due}{reopened}")
   })
+}
+
+const clearing = """
+  Clear the display.
+  Clear the memory.
+  Clear the area.
+  Then clear the area.
+  Close the lid.
+  """
+
+// Also returns the id of an answered thread that was asked on sentence 1, and is on 1 to 4.
+pub fn with_clear_answered() -> (Office, Text) {
+  office = Office(clearing)
+  id = office.ask(office.ann, 1, "Clear")
+  office.answer(id, "Erase what's stored there.")
+  (office, id)
+}
+
+pub fn Office.spot(self, thread_id: Str, number: Int) -> Seen<Spot> {
+  line = @line(number)
+  Seen.of(Spot { thread_id, sentence_id: line.id, revision: line.revision })
+}
+
+pub fn Office.take_thread_off(self, thread_id: Str, number: Int) {
+  @mia.send(Server.taking_off.take_off(@manual_id, @spot(thread_id, number)))
+}
+
+pub fn Office.put_thread_back(self, thread_id: Str, number: Int) {
+  @mia.send(Server.taking_off.put_back(@manual_id, @spot(thread_id, number)))
+}
+
+// The numbers of the sentences that this person sees under "Taken off".
+pub fn Office.numbers_off(self, person: TestClient, thread_id: Str) -> List<Int> {
+  @detail(person, thread_id).taken_off.map(line => line.number)
 }

@@ -14,6 +14,7 @@ import ./reset
 import ./sentences
 import ./sign_offs
 import ./state { database }
+import ./taking_off
 import ./team
 import ./threads
 
@@ -37,6 +38,7 @@ pub fn add(edit router: backend.Router) {
   reset.add_routes(edit router)
   sentences.add_routes(edit router)
   sign_offs.add_routes(edit router)
+  taking_off.add_routes(edit router)
   team.add_routes(edit router)
   threads.add_routes(edit router)
   backend.add_sign_out(edit router, database)

@@ -97,6 +97,12 @@ test "a manual from before sign-offs has everyone working, with counts that matc
   expect team.map(row => (row.status, row.applied, row.due)) == [(:working, 1, 2), (:working, 0, 2)]
 }
 
+test "a thread from before taking off has nothing taken off, and is where it was" {
+  db = saved_with("Clear", ["Clear the display.", "Clear the area.", "Close the lid."])
+  detail = threads.detail(fake_user("ann"), db, "m", "t")
+  expect detail.taken_off.is_empty() and detail.appearances.map(it => it.line.number) == [1, 2]
+}
+
 test "a thread is off just the wording that it was taken off" {
   var db = saved_with("Clear", ["Clear the display.", "Clear the area.", "Clear the area."])
   ann = fake_user("ann")

@@ -21,6 +21,7 @@ pub data ThreadDetail {
   phrase: Span,
   earlier_answers: List<SignedPost>,  // newest first
   appearances: List<Appearance>,
+  taken_off: List<Line>,
 }
 
 export query detail(user: User, db: State, manual_id: Text, thread_id: Text) -> ThreadDetail {
@@ -42,7 +43,8 @@ export query detail(user: User, db: State, manual_id: Text, thread_id: Text) -> 
   pass = access.open(db, user, manual_id)
   thread = pass.thread(db, thread_id)
   earlier = thread.answers[..max(0, thread.answers.size - 1)]
-  lines = Source(db, pass).lines_with(thread)
+  text = Source(db, pass)
+  lines = text.lines_with(thread)
   everyone = team.translators(db, pass)
   ThreadDetail {
     manual: Overview(db, pass),
@@ -58,6 +60,7 @@ export query detail(user: User, db: State, manual_id: Text, thread_id: Text) -> 
         Standing(thread, line.revision, confirmed).needs_applying()
       }),
     }),
+    taken_off: text.lines.filter(line => thread.is_taken_off(line.id, line.revision)),
   }
 }
 

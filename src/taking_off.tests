@@ -1,0 +1,157 @@
+import calls { Seen }
+import server/scenarios { kill, start }
+import ./board
+import ./confirmations
+import ./main { play }
+import ./office { Office, with_clear_answered }
+import ./reader
+
+test "a thread that's taken off leaves the margin and every count, until it's put back"
+    with scenarios {
+  play(() => {
+    (office, id) = with_clear_answered()
+    office.take_thread_off(id, 3)
+    if each(false, true) {
+      kill()
+      start([])
+    }
+
+    for person in [copy office.ann, copy office.bo] {
+      expect office.numbers_with(person, id) == [1, 2, 4]
+      expect office.detail(person, id).appearances.map(it => it.line.number) == [1, 2, 4]
+      expect office.numbers_off(person, id) == [3]
+      left = person.send(Server.reader.page(office.manual_id, "", 1, only_left: true))
+      expect left.entries.map(entry => entry.line.number) == [1, 2, 4]
+      rows = person.send(Server.board.list(office.manual_id))
+      expect rows.map(row => (row.sentences, row.applied, row.due, row.left_for_me))
+        == [(3, 0, 6, 3)]
+    }
+
+    expect office.progress() == ["working at 0 of 3", "working at 0 of 3"]
+    office.put_thread_back(id, 3)
+    expect office.progress() == ["working at 0 of 4", "working at 0 of 4"]
+    expect office.numbers_off(office.ann, id).is_empty()
+  })
+}
+
+test "other threads are unaffected, and so are other sentences with the same words" with scenarios {
+  play(() => {
+    (office, clear) = with_clear_answered()
+    area = office.ask(office.bo, 3, "area")
+    office.take_thread_off(clear, 3)
+    expect office.numbers_with(office.ann, area) == [3, 4]
+    office.take_thread_off(area, 4)
+    expect office.numbers_with(office.ann, clear) == [1, 2, 4]
+
+    office.add_sentences("Clear the area.")
+    expect office.numbers_with(office.ann, clear) == [1, 2, 4, 6]
+    expect office.numbers_with(office.ann, area) == [3, 6]
+  })
+}
+
+test "a confirmation is kept while its thread is taken off, and no new one is accepted"
+    with scenarios {
+  play(() => {
+    (office, id) = with_clear_answered()
+    office.confirm(office.ann, id, 3)
+    bos = Server.confirmations.confirm(office.manual_id, Seen.of(office.target(office.bo, id, 3)))
+    expect office.progress() == ["working at 1 of 4", "working at 0 of 4"]
+    office.take_thread_off(id, 3)
+    expect office.bo.send(bos) fails e and e.message.contains("no longer applies")
+    expect office.progress() == ["working at 0 of 3", "working at 0 of 3"]
+    expect office.mia.send(Server.board.list(office.manual_id))[0].applied == 0
+
+    office.put_thread_back(id, 3)
+    expect office.standings(office.ann, id) == [:to_apply, :to_apply, :applied, :to_apply]
+    expect office.progress() == ["working at 1 of 4", "working at 0 of 4"]
+  })
+}
+
+test "taking off outlasts a new answer or limit, and putting back returns to the usual rule"
+    with scenarios {
+  play(() => {
+    (office, id) = with_clear_answered()
+    office.take_thread_off(id, 4)
+    office.answer(id, "Erase it.")
+    office.reword(4, "Then clear the area.")
+    for limit in 1..=2 { office.configure("Kettle", limit) }
+    expect office.numbers_with(office.ann, id) == [1, 2, 3]
+
+    office.configure("Kettle", limit: 1)
+    office.take_thread_off(id, 4)
+    expect office.numbers_off(office.ann, id) == [4]
+    office.put_thread_back(id, 4)
+    expect office.numbers_off(office.ann, id).is_empty()
+    expect office.numbers_with(office.ann, id) == [1, 2, 3]
+    office.configure("Kettle", limit: 2)
+    expect office.numbers_with(office.ann, id) == [1, 2, 3, 4]
+  })
+}
+
+test "taking off ends when the sentence is reworded or deleted" with scenarios {
+  play(() => {
+    (office, id) = with_clear_answered()
+    for number in [4, 3] { office.take_thread_off(id, number) }
+    expect office.numbers_off(office.ann, id) == [3, 4]
+    for text in ["Clear the log.", "Clear the area."] {
+      office.reword(3, text)
+      expect office.numbers_with(office.ann, id) == [1, 2, 3]
+      expect office.numbers_off(office.ann, id) == [4]
+    }
+
+    office.delete(4)
+    expect office.numbers_off(office.ann, id).is_empty()
+  })
+}
+
+test "only a manager takes a thread off, only where it has spread, and twice is as once"
+    with scenarios {
+  play(() => {
+    (office, id) = with_clear_answered()
+    (second, third) = (office.spot(id, 2), office.spot(id, 3))
+    office.reword(2, "Clear the cache.")
+    before = office.detail(office.ann, id)
+    expect office.ann.send(Server.taking_off.take_off(office.manual_id, third)) fails e
+      and e.kind is :forbidden
+    expect office.take_thread_off(id, 1) fails e and e.message.contains("where it was asked")
+    expect office.take_thread_off(id, 5) fails e and e.message.contains("no longer applies")
+    expect office.mia.send(Server.taking_off.take_off(office.manual_id, second)) fails e
+      and e.message.contains("has been reworded")
+    expect office.detail(office.ann, id) == before
+
+    for _ in 0..2 { office.take_thread_off(id, 3) }
+    expect office.ann.send(Server.taking_off.put_back(office.manual_id, third)) fails e
+      and e.kind is :forbidden
+    expect office.numbers_off(office.ann, id) == [3]
+    for _ in 0..2 {
+      office.put_thread_back(id, 3)
+      expect office.detail(office.ann, id) == before
+    }
+  })
+}
+
+test "a screen from before a rewording can't choose, even if the wording is back" with scenarios {
+  play(() => {
+    (office, id) = with_clear_answered()
+    stale = office.spot(id, 3)
+    for text in ["Clear the log.", "Clear the area."] { office.reword(3, text) }
+    expect office.mia.send(Server.taking_off.take_off(office.manual_id, stale)) fails e
+      and e.code == "changed_elsewhere"
+    is_off = each(false, true)
+    if is_off { office.take_thread_off(id, 3) }
+    expect office.mia.send(Server.taking_off.put_back(office.manual_id, stale)) fails e
+      and e.code == "changed_elsewhere"
+    expect office.numbers_off(office.ann, id).has(3) == is_off
+  })
+}
+
+test "a screen from before any other change can still choose" with scenarios {
+  play(() => {
+    (office, id) = with_clear_answered()
+    third = office.spot(id, 3)
+    office.answer(id, "Erase it.")
+    office.delete(1)
+    office.mia.send(Server.taking_off.take_off(office.manual_id, third))
+    expect office.numbers_off(office.ann, id) == [2]
+  })
+}
