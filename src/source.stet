@@ -63,9 +63,7 @@ pub fn Source.lines_like(self, pattern: Pattern) -> List<Line> {
 }
 
 pub spec fn Source.are_positions_of(self, positions: [Size], thread: Thread) -> Bool {
-  every i in 0..@lines.size {
-    positions.has(i) == belongs_on(thread, @lines[i], @limit)
-  }
+  every i in 0..@lines.size { positions.has(i) == belongs_on(thread, @lines[i], @limit) }
 }
 
 pub fn Source.positions_with(self, thread: Thread) -> List<Size> {

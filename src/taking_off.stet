@@ -4,7 +4,8 @@ import server/backend { Staff }
 import ./access { Pass }
 import ./sentences { Line }
 import ./source
-import ./state { State }
+import ./standing { Standing }
+import ./state { State, Thread }
 
 // What was on a manager's screen when they chose. It leaves out the answer and the sentence's
 // number, since the choice outlasts those.
@@ -23,6 +24,10 @@ export mutation take_off(staff: Staff, edit db: State, manual_id: Text, seen: Se
     fail calls.invalid("That question no longer applies to this sentence.")
   }
 
+  // A release that cuts words differently can bring a card to someone who has signed off. They show
+  // as lapsed then, and taking it away mustn't bring their sign-off back.
+  if is_left_for_a_signer(db, manual_id, thread_id, thread, line) { db.begin_edition(manual_id) }
+
   thread.taken_off[line.id] = line.revision
   db.put_thread(manual_id, thread_id, thread)
 }
@@ -35,6 +40,27 @@ export mutation put_back(staff: Staff, edit db: State, manual_id: Text, seen: Se
 
   _ = thread.taken_off.swap_remove(line.id)
   db.put_thread(manual_id, thread_id, thread)
+
+  // Nobody stays signed off with a card to apply, or is signed off again just because it has gone.
+  if source.shows_on(thread, line, pass.manual.limit)
+      and is_left_for_a_signer(db, manual_id, thread_id, thread, line) {
+    db.begin_edition(manual_id)
+  }
+}
+
+// Whether anyone whose sign-off stands has yet to apply the thread's answer to this sentence.
+fn is_left_for_a_signer(
+  db: State,
+  manual_id: Str,
+  thread_id: Str,
+  thread: Thread,
+  line: Line,
+) -> Bool {
+  db.sign_offs.keys_in(:under(manual_id)).any(key => {
+    confirmed = db.confirmations.get((manual_id, thread_id, line.id, key.1))
+    db.is_signed_off(manual_id, key.1)
+      and Standing(thread, line.revision, confirmed).needs_applying()
+  })
 }
 
 fn unchanged_line(db: State, pass: Pass, seen: Seen<Spot>) -> Line {

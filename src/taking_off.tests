@@ -1,10 +1,13 @@
 import calls { Seen }
-import server/scenarios { kill, start }
+import tasks
+import server/scenarios { kill, start, TestClient }
+import ./account { signed_in }
 import ./board
 import ./confirmations
 import ./main { play }
 import ./office { Office, with_clear_answered }
 import ./reader
+import ./sign_offs
 
 test "a thread that's taken off leaves the margin and every count, until it's put back"
     with scenarios {
@@ -153,5 +156,82 @@ test "a screen from before any other change can still choose" with scenarios {
     office.delete(1)
     office.mia.send(Server.taking_off.take_off(office.manual_id, third))
     expect office.numbers_off(office.ann, id) == [2]
+  })
+}
+
+// ## Sign-offs
+
+fn finish(office: Office, person: TestClient, thread_id: Str) {
+  for number in office.numbers_with(person, thread_id) { office.confirm(person, thread_id, number) }
+  office.sign_off(person)
+}
+
+test "a card that's put back for someone who has signed off lapses everyone, for good"
+    with scenarios {
+  play(() => {
+    (office, id) = with_clear_answered()
+    finish(office, office.ann, id)
+    office.take_thread_off(id, 3)
+    finish(office, office.bo, id)
+    expect office.report(office.mia).readiness.is_ready
+
+    office.put_thread_back(id, 3)
+    expect office.progress() == ["lapsed at 4 of 4", "lapsed at 3 of 4"]
+    expect office.report(office.bo).manual.has_lapsed
+    if each(false, true) { office.take_thread_off(id, 3) } else { office.confirm(office.bo, id, 3) }
+    expect office.report(office.mia).team.map(row => (row.status, row.due - row.applied))
+      == [(:lapsed, 0), (:lapsed, 0)]
+  })
+}
+
+test "a sign-off stands when a card that it has applied is taken off and put back" with scenarios {
+  play(() => {
+    (office, id) = with_clear_answered()
+    finish(office, office.ann, id)
+    office.take_thread_off(id, 3)
+    expect office.progress() == ["signed_off at 3 of 3", "working at 0 of 3"]
+    office.put_thread_back(id, 3)
+    expect office.progress() == ["signed_off at 4 of 4", "working at 0 of 4"]
+  })
+}
+
+test "a sign-off stands when what's put back is past the limit, or has no answer" with scenarios {
+  play(() => {
+    (office, clear) = with_clear_answered()
+    area = office.ask(office.bo, 3, "area")
+    for id in [copy clear, copy area] { office.take_thread_off(id, 4) }
+    office.configure("Kettle", limit: 1)
+    office.delete(3)
+    for person in [copy office.ann, copy office.bo] { finish(office, person, clear) }
+    office.put_thread_back(clear, 3)
+    expect office.report(office.mia).readiness.is_ready
+
+    office.put_thread_back(area, 3)
+    expect office.progress() == ["signed_off at 2 of 2", "signed_off at 2 of 2"]
+    readiness = office.report(office.mia).readiness
+    expect readiness.awaits_answer and not readiness.is_ready
+  })
+}
+
+test "choices that race are all kept, and a sign-off that races a card's return never stands"
+    with scenarios {
+  play(() => {
+    (office, id) = with_clear_answered()
+    office.take_thread_off(id, 3)
+    for number in [1, 2, 4] { office.confirm(office.ann, id, number) }
+    (second, third, fourth) = (office.spot(id, 2), office.spot(id, 3), office.spot(id, 4))
+    (basis, admin) = (Seen.of(office.report(office.ann).basis), signed_in("admin"))
+    simulate(only: [], () => {
+      replies = tasks.map_index(4, i => match i {
+        0 => office.ann.post_call(Server.sign_offs.sign(office.manual_id, basis))
+        1 => office.mia.post_call(Server.taking_off.put_back(office.manual_id, third))
+        2 => office.mia.post_call(Server.taking_off.take_off(office.manual_id, fourth))
+        else => admin.post_call(Server.taking_off.take_off(office.manual_id, second))
+      })
+
+      expect replies[0].status() < 500 and replies[1..].all(reply => reply.status() == 200)
+      expect office.numbers_off(office.ann, id) == [2, 4]
+      expect office.report(office.ann).manual.has_lapsed == (replies[0].status() == 200)
+    })
   })
 }

@@ -28,7 +28,9 @@ pub view SignOffPanel(report: Report, mine: Progress) {
         <a href="/manuals/{@manual_id}?only_left=true">"See what's left"</a>
       </p>
     } else if mine.status is :signed_off {
-      <p class="muted">"It will lapse if a sentence, an answer or the limit changes."</p>
+      <p class="muted">
+        "It will lapse if a sentence, an answer or the limit changes, and may if a thread is put back."
+      </p>
     } else {
       <p class="muted">"No card is left for you. Sign off when your translation is finished."</p>
     }

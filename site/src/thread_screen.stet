@@ -65,6 +65,7 @@ const max_names_shown = 5
 view YetToApply(translators: List<Translator>) {
   // This is one text, since a tag for each name takes a minute to draw on 2,000 sentences.
   names = translators.map(it => Text("{it.name} ({it.language})")).join(", ")
+
   if translators.size > max_names_shown {
     <details class="muted yet-to-apply">
       <summary>"{translators.size} have yet to apply it"</summary>
