@@ -1,6 +1,7 @@
 import calls { Seen }
 import tasks
-import server/scenarios { kill, start, TestClient }
+import test_tabs { css }
+import server/scenarios { becomes_true, kill, start, TestClient }
 import ./account { signed_in }
 import ./board
 import ./confirmations
@@ -233,5 +234,54 @@ test "choices that race are all kept, and a sign-off that races a card's return 
       expect office.numbers_off(office.ann, id) == [2, 4]
       expect office.report(office.ann).manual.has_lapsed == (replies[0].status() == 200)
     })
+  })
+}
+
+// ## On the page
+
+test "a manager takes a thread off and puts it back on its screen, and the team sees that"
+    with scenarios, test_tabs {
+  set_time_limit(2m)
+  play(() => {
+    (office, id) = with_clear_answered()
+    (mias, anns) = (office.open_thread(office.mia, id), office.open_thread(office.ann, id))
+    expect mias.texts(css(".appearance button")) == List.filled(3, Text("Doesn't fit here"))
+    expect not mias.is_visible("Taken off")
+    expect anns.count(css("button", text: "Doesn't fit here")) == 0
+
+    mias.click("Doesn't fit here, in sentence 3")
+    expect becomes_true(15s, () => anns.is_visible("Taken off"))
+    for tab in [copy mias, copy anns, office.open_thread(office.bo, id)] {
+      expect tab.is_visible("On 3 sentences")
+      expect tab.texts(css(".appearance a")) == ["Sentence 1", "Sentence 2", "Sentence 4"]
+      expect tab.texts(css(".taken-off a")) == ["Sentence 3"]
+      expect tab.texts(css(".taken-off p")) == ["Clear the area."]
+    }
+
+    expect anns.count(css(".taken-off button")) == 0
+    anns.visit("/manuals/{office.manual_id}")
+    for part in [".note", ".sentence mark"] {
+      expect List.filled_by(5, i => anns.count(css("#sentence-{i + 1} {part}"))) == [1, 1, 0, 1, 0]
+    }
+
+    anns.visit("/manuals/{office.manual_id}/questions")
+    expect anns.texts(css(".sentence-count, .applied-count")) == ["3", "0 of 6"]
+
+    mias.click("Put back on sentence 3")
+    expect mias.is_visible("On 4 sentences") and not mias.is_visible("Taken off")
+  })
+}
+
+test "a rewording that comes while the screen is open stops the next press"
+    with scenarios, test_tabs {
+  play(() => {
+    (office, id) = with_clear_answered()
+    tab = office.open_thread(office.mia, id)
+    office.reword(2, "Clear the cache.")
+    expect becomes_true(15s, () => tab.has_text(css("main"), "cache"))
+    tab.click("Doesn't fit here, in sentence 2")
+    expect office.numbers_off(office.ann, id).is_empty()
+    for number in [4, 2] { tab.click("Doesn't fit here, in sentence {number}") }
+    expect tab.texts(css(".taken-off p")) == ["Clear the cache.", "Then clear the area."]
   })
 }

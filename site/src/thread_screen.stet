@@ -1,6 +1,9 @@
-// One thread: what was asked and answered, and each sentence that it shows on.
+// One thread: what was asked and answered, and each sentence that it shows on or is taken off.
+import calls
 import ../../share/paging
 import ../../src/manuals
+import ../../src/sentences { Line }
+import ../../src/taking_off { Spot }
 import ../../src/team { Translator }
 import ../../src/threads { Appearance }
 import ./answer_panel { AnswerPanel }
@@ -40,24 +43,70 @@ view ThreadScreen(
           <AppearanceRow manual={@manual} phrase={@thread.summary.phrase} appearance={appearance}/>
         }
       </ul>
+      if not @thread.taken_off.is_empty() {
+        <h2>"Taken off"</h2>
+        <ul class="appearances" tabindex="-1">
+          for line in @thread.taken_off {
+            <TakenOffRow manual={@manual} thread_id={thread_id} line={line}/>
+          }
+        </ul>
+      }
     </div>
   </div>
 }
 
 view AppearanceRow(manual: manuals.Overview, phrase: Text, appearance: Appearance) {
   live number = appearance.line.number
+  live decision = calls.deciding_on(spot(appearance.place.target.thread_id, appearance.line))
 
   <li class="appearance">
     <div class="row">
-      <a href="/manuals/{manual.id}?page={paging.page_of(@number)}#sentence-{@number}">
-        "Sentence {@number}"
-      </a>
+      <SentenceLink manual_id={manual.id} number={@number}/>
       <small class="muted">{note_card.likeness(appearance.place)}</small>
+      if manual.may_manage and not appearance.place.was_asked_here {
+        <button
+          class="small end"
+          aria-label="Doesn't fit here, in sentence {@number}"
+          on.click={await Server.taking_off.take_off(manual.id, @decision.seen)}
+        >
+          "Doesn't fit here"
+        </button>
+      }
     </div>
     <Differences comparison={appearance.place.comparison}/>
     <Confirming manual_id={manual.id} phrase={phrase} number={@number} place={appearance.place}/>
     <YetToApply translators={appearance.yet_to_apply}/>
   </li>
+}
+
+view TakenOffRow(manual: manuals.Overview, thread_id: Text, line: Line) {
+  live decision = calls.deciding_on(spot(thread_id, line))
+
+  <li class="taken-off">
+    <div class="row">
+      <SentenceLink manual_id={manual.id} number={line.number}/>
+      if manual.may_manage {
+        <button
+          class="small end"
+          aria-label="Put back on sentence {line.number}"
+          on.click={await Server.taking_off.put_back(manual.id, @decision.seen)}
+        >
+          "Put back"
+        </button>
+      }
+    </div>
+    <p class="source muted" dir="auto">{line.text}</p>
+  </li>
+}
+
+fn spot(thread_id: Str, line: Line) -> Spot {
+  Spot { thread_id, sentence_id: line.id, revision: line.revision }
+}
+
+view SentenceLink(manual_id: Text, number: Int) {
+  <a href="/manuals/{manual_id}?page={paging.page_of(number)}#sentence-{number}">
+    "Sentence {number}"
+  </a>
 }
 
 const max_names_shown = 5
