@@ -14,10 +14,12 @@ import ./plain_manual {
   PlainThread, Term, Tongue, written,
 }
 import ./reader { Entry }
-import ./sentences
+import ./sentences { Line }
 import ./sign_offs { Basis }
 import ./standing { Standing }
+import ./taking_off { Spot }
 import ./team { Translator }
+import ./threads { ThreadDetail }
 
 // A choice from a list, which wraps around. With few choices, steps often touch the same thing.
 type Pick = Int where 0 <= it <= 3
@@ -25,7 +27,8 @@ type Terms = List<Term> where 1 <= it.size <= 4
 type Reply = air | water
 
 // A translator confirms, undoes, signs and withdraws from the screen that they last looked at,
-// however old that is. To finish is to look afresh, confirm every card that's left, and sign.
+// however old that is. To finish is to look afresh, confirm every card that's left, and sign. The
+// manager takes off and puts back from the screen that she last looked at too.
 type Step =
   | add(after: Pick, terms: Terms)
   | reword(sentence: Pick, terms: Terms)
@@ -33,6 +36,9 @@ type Step =
   | set_limit(Pick)
   | ask(sentence: Pick, first: Pick, last: Pick)
   | answer(thread: Pick, reply: Reply)
+  | manager_looks
+  | take_off(thread: Pick, line: Pick)
+  | put_back(thread: Pick, line: Pick)
   | look(Person)
   | confirm(Person, card: Pick)
   | undo(Person, card: Pick)
@@ -57,6 +63,8 @@ data World {
   translators: List<Translator>,
   model: PlainManual,
   screens: List<Screen> = [Screen {}, Screen {}],
+  managers_lines: List<Line> = [],
+  manager_looked_at: Int = 0,
   now: Int = 0,
 }
 
@@ -74,6 +82,7 @@ fn World.new() -> World {
     :ask(0, 1, 1),
     :answer(0, :water),
     :answer(0, :air),
+    :manager_looks,
     :look(:ann),
     :look(:bo),
     :confirm(:ann, 0),
@@ -93,6 +102,9 @@ fn World.play(edit self, step: Step) {
     :set_limit(limit) => @set_limit(limit)
     :ask(pick, first, last) => if @pick_sentence(pick) is some(i) { @ask(i, first, last) }
     :answer(pick, reply) => @answer(pick % @model.threads.size, reply.name)
+    :manager_looks => @manager_looks()
+    :take_off(pick, line) => if @pick_spot(pick, line) is some(spot) { @take_off(spot) }
+    :put_back(pick, line) => if @pick_spot(pick, line) is some(spot) { @put_back(spot) }
     :look(person) => if @model.team.has(person) { @look(person) }
     :confirm(person, pick) => if @pick_card(person, pick) is some(card) { @confirm(person, card) }
     :undo(person, pick) => if @pick_card(person, pick) is some(card) { @undo(person, card) }
@@ -115,6 +127,13 @@ fn World.pick_sentence(self, pick: Pick) -> Int? {
 fn World.pick_card(self, person: Person, pick: Pick) -> Target? {
   targets = @screens[Int(person)].targets
   if targets.is_empty() { none } else { targets[pick % targets.size] }
+}
+
+fn World.pick_spot(self, thread: Pick, sentence: Pick) -> Spot? {
+  if @managers_lines.is_empty() { return none }
+  line = @managers_lines[sentence % @managers_lines.size]
+  thread_id = @model.threads[thread % @model.threads.size].id
+  Spot { thread_id, sentence_id: line.id, revision: line.revision }
 }
 
 fn World.client(self, person: Person) -> TestClient {
@@ -144,6 +163,7 @@ fn World.reword(edit self, position: Int, terms: [Term]) {
   if terms == sentence.terms { return }
   sentence.reworded_at.push(@now)
   sentence.terms = terms
+  sentence.misfits = Set()
   @model.lapse_all(@now)
 }
 
@@ -169,7 +189,13 @@ fn World.ask(edit self, position: Int, one: Pick, another: Pick) {
   selection = Selection { first: min(a, b), last: max(a, b) }
   seen = Seen.of(written(terms))
   id = @office.mia.send(Server.asking.ask(@office.manual_id, sentence_id, seen, selection, "Why?"))
-  thread = PlainThread { id, source: terms, phrase: terms[selection.first..selection.last + 1] }
+  thread = PlainThread {
+    id,
+    asked_on: sentence_id,
+    source: terms,
+    phrase: terms[selection.first..selection.last + 1],
+  }
+
   preview = @office.mia.send(Server.asking.preview(@office.manual_id, sentence_id, selection))
   expect preview.total == @model.sentences.count(it => @model.shows(thread, it)) - 1
   @model.threads.push(thread)
@@ -181,6 +207,39 @@ fn World.answer(edit self, position: Int, text: Str) {
   if thread.answers.last()?.text == text { return }
   thread.answers.push(PlainAnswer { text, at: @now })
   @model.lapse_all(@now)
+}
+
+fn World.manager_looks(edit self) {
+  @managers_lines = @entries(@office.mia)[padding..].map(entry => entry.line)
+  @manager_looked_at = @now
+}
+
+// The sentence's position, unless it's been reworded or deleted since the manager looked.
+fn World.position_if_unchanged(self, spot: Spot) -> Size? {
+  @model.sentences.find_where(it => {
+    it.id == spot.sentence_id and it.reworded_at.all(at => at < @manager_looked_at)
+  })
+}
+
+fn World.take_off(edit self, spot: Spot) {
+  thread = @model.threads.first_where(it => it.id == spot.thread_id) else never
+  position = @position_if_unchanged(spot)
+  is_allowed = position is some(i)
+    and spot.sentence_id != thread.asked_on
+    and (@model.shows(thread, @model.sentences[i]) or @model.sentences[i].misfits.has(thread.id))
+  reply = @office.mia.post_call(Server.taking_off.take_off(@office.manual_id, Seen.of(spot)))
+  expect (reply.status() == 200) == is_allowed and reply.status() < 500
+  if is_allowed and position is some(i) { _ = @model.sentences[i].misfits.add(spot.thread_id) }
+}
+
+fn World.put_back(edit self, spot: Spot) {
+  position = @position_if_unchanged(spot)
+  reply = @office.mia.post_call(Server.taking_off.put_back(@office.manual_id, Seen.of(spot)))
+  expect (reply.status() == 200) == (position is not none) and reply.status() < 500
+  if position is some(i) { _ = @model.sentences[i].misfits.swap_remove(spot.thread_id) }
+  if @model.team.any(it => @model.status(it) is :signed_off and @expected_cards(it).any(is_left)) {
+    @model.lapse_all(@now)
+  }
 }
 
 fn World.look(edit self, person: Person) {
@@ -356,7 +415,9 @@ fn World.compare(self, person: Person) {
   expect rows.size == @model.threads.size
   for thread in @model.threads {
     cards = @expected_cards(person).filter(card => card.thread_id == thread.id)
-    appearances = @office.detail(client, thread.id).appearances
+    ThreadDetail { appearances, taken_off, .. } = @office.detail(client, thread.id)
+    expect taken_off.map(line => line.id)
+      == @model.sentences.filter(it => it.misfits.has(thread.id)).map(it => it.id)
     expect appearances.map(it => Card(it.line.number, thread.id, it.place)) == cards
     expect rows.first_where(row => row.id == thread.id) == @expected_row(thread, cards)
     for i, appearance in appearances {
@@ -434,6 +495,36 @@ test "each kind of change lapses a sign-off or leaves it, as in the model" with 
     :finish(:bo),
     :look(:ann),
     :withdraw(:ann),
+  ])
+}
+
+test "a thread that's taken off agrees with the model too, once both have signed" (steps: Steps)
+    with scenarios {
+  set_time_limit(5m)
+  opening: List<Step> = [:take_off(0, 1), :take_off(0, 2), :finish(:ann), :finish(:bo)]
+  play_history(opening + steps)
+}
+
+test "each kind of change ends a taking off or leaves it, as in the model" with scenarios {
+  set_time_limit(2m)
+  change = each(
+    Step.add(0, [:lid, :two]),
+    :reword(2, [:upper, :two]),
+    :reword(2, [:lid, :two]),
+    :reword(0, [:lid]),
+    :delete(2),
+    :set_limit(0),
+    :answer(0, :water),
+    :crash,
+  )
+  play_history([
+    :take_off(0, 2),
+    change,
+    :finish(:ann),
+    :put_back(0, 2),
+    :take_off(0, 2),
+    :manager_looks,
+    :take_off(0, 2),
   ])
 }
 

@@ -20,11 +20,18 @@ pub table Tongue | text: Language {
 }
 
 // `at` is the number of the step at which something happened.
-pub data PlainSentence { id: Text, terms: List<Term>, reworded_at: List<Int> = [] }
+pub data PlainSentence {
+  id: Text,
+  terms: List<Term>,
+  reworded_at: List<Int> = [],
+  misfits: Set<Text> = Set(),  // the ids of the threads that are taken off it
+}
+
 pub data PlainAnswer { text: Text, at: Int }
 
 pub data PlainThread {
   id: Text,
+  asked_on: Text,
   source: List<Term>,
   phrase: List<Term>,
   answers: List<PlainAnswer> = [],
@@ -42,7 +49,7 @@ pub data PlainManual {
   threads: List<PlainThread> = [],
   confirmations: List<PlainConfirmation> = [],
   sign_offs: List<PlainSignOff> = [],
-  changed_at: Int = 0,  // when a sentence, an answer or the limit last changed
+  changed_at: Int = 0,  // when a change last lapsed everyone
 }
 
 pub fn written(terms: [Term]) -> Text { terms.map(term => term.text).join(" ") }
@@ -50,6 +57,7 @@ pub fn written(terms: [Term]) -> Text { terms.map(term => term.text).join(" ") }
 pub fn PlainManual.shows(self, thread: PlainThread, sentence: PlainSentence) -> Bool {
   spelled(sentence.terms).contains(spelled(thread.phrase))
     and is_within(thread.source, sentence.terms, @limit)
+    and not sentence.misfits.has(thread.id)
 }
 
 fn spelled(terms: [Term]) -> Text { terms.map(term => "<{term.meaning}>").join("") }
