@@ -76,14 +76,17 @@ pub fn Pass.thread(self, db: State, id: Str) -> Thread {
 
 // The manual's threads by id, oldest first.
 pub fn Pass.threads(self, db: State) -> Map<Text, Thread> {
-  claim every id: Text { result.get(id) == saved_thread(db, @manual_id, id) }
+  claim every id: Text { identical(result.get(id), saved_thread(db, @manual_id, id)) }
 
   var found = Map<Text, Thread>()
   keys = db.threads.keys_in(:under(@manual_id))
   for done, key in keys {
-    invariant every id, thread in found { saved_thread(db, @manual_id, id) == thread }
+    invariant every id, thread in found {
+      identical(saved_thread(db, @manual_id, id), some(thread))
+    }
+
     invariant every i in 0..done {
-      found.get(keys[i].1) == saved_thread(db, @manual_id, keys[i].1)
+      identical(found.get(keys[i].1), saved_thread(db, @manual_id, keys[i].1))
     }
 
     stored = db.threads.get(key) else panic("the key came from this table")

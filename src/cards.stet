@@ -49,7 +49,9 @@ pub type Cards {
 // Whether these are just the cards that the saved data has on their lines.
 pub spec fn Cards.are_from(self, db: State) -> Bool {
   (every line in @lines { sentences.is_saved(line, db, @manual_id) })
-    and (every id: Text { @threads.get(id) == access.saved_thread(db, @manual_id, id) })
+    and (every id: Text {
+      identical(@threads.get(id), access.saved_thread(db, @manual_id, id))
+    })
     and every id, _ in @threads {
       @positions.get(id) is some(found)
         and (every position in found { position < @lines.size })

@@ -84,10 +84,19 @@ fn with_notes(db: State, pass: Pass, lines: [Line]) -> List<Entry> {
   var entries = List<Entry>()
   for position, line in lines {
     invariant entries.size == position
-    invariant every i, entry in entries { entry.line == lines[i] and entry.is_right(db, pass) }
+    invariant every i, done in entries { done.line == lines[i] and done.is_right(db, pass) }
 
     ids = threads.keys().filter(id => positions[id].has(position))
-    entries.push(Entry { line, notes: ids.map(id => Note(db, pass, id, threads[id], line)) })
+    prove every id: Text {
+      ids.has(id)
+        == (access.saved_thread(db, pass.manual_id, id) is some(thread)
+          and source.belongs_on(thread, line, pass.manual.limit))
+    }
+
+    entry = Entry { line, notes: ids.map(id => Note(db, pass, id, threads[id], line)) }
+    prove every id: Text { entry.notes.any(note => note.thread.id == id) == ids.has(id) }
+    prove entry.is_right(db, pass)
+    entries.push(entry)
   }
 
   entries
@@ -95,7 +104,8 @@ fn with_notes(db: State, pass: Pass, lines: [Line]) -> List<Entry> {
 
 fn Note.new(db: State, pass: Pass, id: Str, thread: Thread, line: Line) -> Note {
   claim result.thread.id == id
-  claim if pass.is_from(db) and access.saved_thread(db, pass.manual_id, id) == thread {
+  claim if pass.is_from(db)
+      and identical(access.saved_thread(db, pass.manual_id, id), some(thread)) {
     is_true_card(result.thread, result.place, line, db, pass.manual_id, pass.user_id)
   }
 

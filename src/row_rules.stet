@@ -40,7 +40,7 @@ pub fn take_offs_stand(was: Private<Thread>?, now: Private<Thread>?, is_manager:
   earlier = inside(was) else return thread.taken_off.is_empty()
   asked_on = thread.question.sentence_id
   (is_manager or thread.taken_off == earlier.taken_off)
-    and thread.taken_off.get(asked_on) == earlier.taken_off.get(asked_on)
+    and (not thread.taken_off.has(asked_on) or earlier.taken_off.has(asked_on))
 }
 
 // An edition never comes back, even if what changed is put back.

@@ -4,7 +4,7 @@ import ./access { Pass }
 import ./distance { fewest_edits }
 import ./sentences { Line }
 import ./spread { Pattern }
-import ./state { State, Thread }
+import ./state { Question, State, Thread }
 import ./words
 
 // The rule for where a thread shows, in terms of what's saved.
@@ -13,19 +13,28 @@ pub spec fn is_on(db: State, manual_id: Str, thread_id: Str, sentence_id: Str) -
     and manual.outline.has(sentence_id)
     and access.saved_thread(db, manual_id, thread_id) is some(thread)
     and access.saved_sentence(db, manual_id, sentence_id) is some(sentence)
-    and spreads_to(thread, sentence.text, manual.limit)
+    and spreads_to(thread.question, sentence.text, manual.limit)
     and thread.taken_off.get(sentence_id) != sentence.revision
 }
 
+// Whether the thread is taken off the sentence, as that reads now.
+pub spec fn is_off(db: State, manual_id: Str, thread_id: Str, sentence_id: Str) -> Bool {
+  db.manuals.row(manual_id) is some(manual)
+    and manual.outline.has(sentence_id)
+    and access.saved_thread(db, manual_id, thread_id) is some(thread)
+    and access.saved_sentence(db, manual_id, sentence_id) is some(sentence)
+    and thread.taken_off.get(sentence_id) == sentence.revision
+}
+
 pub spec fn belongs_on(thread: Thread, line: Line, limit: Int) -> Bool {
-  spreads_to(thread, line.text, limit) and thread.taken_off.get(line.id) != line.revision
+  spreads_to(thread.question, line.text, limit) and thread.taken_off.get(line.id) != line.revision
 }
 
 // The usual rule of phrase and limit.
-pub spec fn spreads_to(thread: Thread, sentence: Str, limit: Int) -> Bool {
+pub spec fn spreads_to(question: Question, sentence: Str, limit: Int) -> Bool {
   opaque
 
-  (asked, keys) = (Pattern(thread.question.source, thread.question.phrase), words.keys(sentence))
+  (asked, keys) = (Pattern(question.source, question.phrase), words.keys(sentence))
   spread.has_phrase(keys, asked.phrase)
     and fewest_edits(asked.sentence, keys, asked.sentence.size, keys.size) <= limit
 }

@@ -1,17 +1,33 @@
 // A manager's word that a thread doesn't fit one of the sentences that it has spread to.
 import calls { Seen }
-import server/backend { Staff }
+import server/backend { Staff, User }
 import ./access { Pass }
+import ./cards
 import ./sentences { Line }
 import ./source
 import ./standing { Standing }
-import ./state { State, Thread }
+import ./state { State, Thread, Version }
 
 // What was on a manager's screen when they chose. It leaves out the answer and the sentence's
 // number, since the choice outlasts those.
 pub data Spot { thread_id: Text, sentence_id: Text, revision: Int }
 
 export mutation take_off(staff: Staff, edit db: State, manual_id: Text, seen: Seen<Spot>) {
+  spec spot = seen.value
+  claim succeeds
+    == (may_choose(old db, staff, manual_id, spot)
+      and access.saved_thread(old db, manual_id, spot.thread_id)?.question.sentence_id
+        != spot.sentence_id
+      and (source.is_on(old db, manual_id, spot.thread_id, spot.sentence_id)
+        or source.is_off(old db, manual_id, spot.thread_id, spot.sentence_id)))
+  claim if succeeds {
+    source.is_off(db, manual_id, spot.thread_id, spot.sentence_id)
+      and not source.is_on(db, manual_id, spot.thread_id, spot.sentence_id)
+  }
+
+  claim leaves_the_rest(old db, db, manual_id, spot)
+  claim sign_offs_follow(old db, db, manual_id, spot)
+
   (pass, thread_id) = (access.manage(db, staff, manual_id), seen.value.thread_id)
   var thread = pass.thread(db, thread_id)
   line = unchanged_line(db, pass, seen)
@@ -33,6 +49,15 @@ export mutation take_off(staff: Staff, edit db: State, manual_id: Text, seen: Se
 }
 
 export mutation put_back(staff: Staff, edit db: State, manual_id: Text, seen: Seen<Spot>) {
+  spec spot = seen.value
+  claim succeeds == may_choose(old db, staff, manual_id, spot)
+  claim if succeeds {
+    not source.is_off(db, manual_id, spot.thread_id, spot.sentence_id)
+  }
+
+  claim leaves_the_rest(old db, db, manual_id, spot)
+  claim sign_offs_follow(old db, db, manual_id, spot)
+
   (pass, thread_id) = (access.manage(db, staff, manual_id), seen.value.thread_id)
   var thread = pass.thread(db, thread_id)
   line = unchanged_line(db, pass, seen)
@@ -56,6 +81,13 @@ fn is_left_for_a_signer(
   thread: Thread,
   line: Line,
 ) -> Bool {
+  claim result == any id: Text {
+    db.is_signed_off(manual_id, id)
+      and thread.answers.size > 0
+      and db.confirmations.row((manual_id, thread_id, line.id, id))
+        != Version { answer: thread.answers.size, sentence: line.revision }
+  }
+
   db.sign_offs.keys_in(:under(manual_id)).any(key => {
     confirmed = db.confirmations.get((manual_id, thread_id, line.id, key.1))
     db.is_signed_off(manual_id, key.1)
@@ -64,10 +96,60 @@ fn is_left_for_a_signer(
 }
 
 fn unchanged_line(db: State, pass: Pass, seen: Seen<Spot>) -> Line {
+  spec spot = seen.value
+  claim succeeds
+    == (pass.manual.outline.has(spot.sentence_id)
+      and access.saved_sentence(db, pass.manual_id, spot.sentence_id)?.revision == spot.revision)
+  claim if succeeds {
+    (result.id, result.revision) == (spot.sentence_id, spot.revision)
+      and access.saved_sentence(db, pass.manual_id, result.id)?.text == result.text
+  }
+
   line = sentences.line_with_id(db, pass, seen.value.sentence_id)
   seen.check_unchanged(
     Spot { ..seen.value, revision: line.revision },
     "This sentence has been reworded since you saw it. Read it again.",
   )
   line
+}
+
+// ## For the claims
+
+// Whether the manager's screen had a thread of this manual, and the sentence as it reads now.
+spec fn may_choose(db: State, staff: Staff, manual_id: Str, spot: Spot) -> Bool {
+  access.may_open(db, User.of_staff(staff), manual_id)
+    and db.manuals.row(manual_id) is some(manual)
+    and manual.outline.has(spot.sentence_id)
+    and access.saved_thread(db, manual_id, spot.thread_id) is not none
+    and access.saved_sentence(db, manual_id, spot.sentence_id)?.revision == spot.revision
+}
+
+// No other thread or sentence gains or loses a card, and nobody loses a confirmation.
+spec fn leaves_the_rest(before: State, after: State, manual_id: Str, spot: Spot) -> Bool {
+  identical(after, State { ..before, manuals: after.manuals, threads: after.threads })
+    and every thread_id: Text {
+      every id: Text {
+        (thread_id, id) == (spot.thread_id, spot.sentence_id)
+          or (source.is_on(after, manual_id, thread_id, id)
+              == source.is_on(before, manual_id, thread_id, id)
+            and source.is_off(after, manual_id, thread_id, id)
+              == source.is_off(before, manual_id, thread_id, id))
+      }
+    }
+}
+
+// All sign-offs lapse if someone who has signed gains or loses a card to apply. Otherwise none
+// does.
+spec fn sign_offs_follow(before: State, after: State, manual_id: Str, spot: Spot) -> Bool {
+  has_changed_for_a_signer = any id: Text {
+    before.is_signed_off(manual_id, id)
+      and cards.is_left(before, manual_id, id, spot.thread_id, spot.sentence_id)
+        != cards.is_left(after, manual_id, id, spot.thread_id, spot.sentence_id)
+  }
+
+  every id: Text {
+    if before.is_signed_off(manual_id, id) {
+      after.is_signed_off(manual_id, id) != has_changed_for_a_signer
+    }
+  }
 }

@@ -38,6 +38,20 @@ export query detail(user: User, db: State, manual_id: Text, thread_id: Text) -> 
     }
   }
 
+  claim if succeeds {
+    every id: Text {
+      result.taken_off.any(line => line.id == id) == source.is_off(db, manual_id, thread_id, id)
+    }
+  }
+
+  // No sentence is in both lists, and "Put back" is for the wording that's beside it.
+  claim if succeeds {
+    every line in result.taken_off {
+      sentences.is_saved(line, db, manual_id)
+        and result.appearances.all(it => it.line.id != line.id)
+    }
+  }
+
   claim if succeeds { result.manual.language == db.team.row((manual_id, user.id)) }
 
   pass = access.open(db, user, manual_id)
@@ -45,6 +59,14 @@ export query detail(user: User, db: State, manual_id: Text, thread_id: Text) -> 
   earlier = thread.answers[..max(0, thread.answers.size - 1)]
   text = Source(db, pass)
   lines = text.lines_with(thread)
+  prove every line in text.lines {
+    lines.has(line) == source.is_on(db, manual_id, thread_id, line.id)
+  }
+
+  prove every id: Text {
+    lines.any(line => line.id == id) == source.is_on(db, manual_id, thread_id, id)
+  }
+
   everyone = team.translators(db, pass)
   ThreadDetail {
     manual: Overview(db, pass),
