@@ -72,8 +72,24 @@ def check_shapes():
         assert [row["sentences"] for row in timed("board/list", manual_id=manual_id)] == [reach] * questions
 
 
+# One thread is taken off every sentence but its own, and put back on the last.
+def check_taking_off():
+    print("taking off")
+    manual_id, _, _, thread_id = fill([shapes["all twins"][0](i) for i in range(2000)], questions=1)
+    thread = {"manual_id": manual_id, "thread_id": thread_id}
+    lines = [it["line"] for it in call("threads/detail", **thread)["appearances"]]
+    *spots, last = [{"thread_id": thread_id, "sentence_id": line["id"], "revision": 1} for line in lines[1:]]
+    for spot in spots:
+        call("taking_off/take_off", manual_id=manual_id, seen=spot)
+    timed("taking_off/take_off", within=2, manual_id=manual_id, seen=last)
+    assert timed("threads/detail", within=10, **thread)["taken_off"] == lines[1:]
+    timed("taking_off/put_back", within=2, manual_id=manual_id, seen=last)
+    assert [row["sentences"] for row in timed("board/list", manual_id=manual_id)] == [2]
+
+
 if __name__ == "__main__":
     with serving():
         check_symbols()
         check_shared_opening()
         check_shapes()
+        check_taking_off()
