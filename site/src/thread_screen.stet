@@ -57,26 +57,35 @@ view ThreadScreen(
 
 view AppearanceRow(manual: manuals.Overview, phrase: Text, appearance: Appearance) {
   live number = appearance.line.number
-  live decision = calls.deciding_on(spot(appearance.place.target.thread_id, appearance.line))
 
   <li class="appearance">
     <div class="row">
       <SentenceLink manual_id={manual.id} number={@number}/>
       <small class="muted">{note_card.likeness(appearance.place)}</small>
       if manual.may_manage and not appearance.place.was_asked_here {
-        <button
-          class="small end"
-          aria-label="Doesn't fit here, in sentence {@number}"
-          on.click={await Server.taking_off.take_off(manual.id, @decision.seen)}
-        >
-          "Doesn't fit here"
-        </button>
+        <TakeOffButton
+          manual_id={manual.id}
+          thread_id={appearance.place.target.thread_id}
+          line={appearance.line}
+        />
       }
     </div>
     <Differences comparison={appearance.place.comparison}/>
     <Confirming manual_id={manual.id} phrase={phrase} number={@number} place={appearance.place}/>
     <YetToApply translators={appearance.yet_to_apply}/>
   </li>
+}
+
+view TakeOffButton(manual_id: Text, thread_id: Text, line: Line) {
+  live decision = calls.deciding_on(spot(thread_id, line))
+
+  <button
+    class="small end"
+    aria-label="Doesn't fit here, in sentence {line.number}"
+    on.click={await Server.taking_off.take_off(manual_id, @decision.seen)}
+  >
+    "Doesn't fit here"
+  </button>
 }
 
 view TakenOffRow(manual: manuals.Overview, thread_id: Text, line: Line) {
