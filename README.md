@@ -1,8 +1,8 @@
 # Ask Once for Every Language
 
-A question board for translators. A manager pastes in a manual and chooses its team. A translator asks about a phrase, and the thread appears in the margin of every sentence that has that phrase and differs by only a few words, with the differences marked. Each translator confirms the answer where they've applied it, and a changed answer reopens for all of them. NOTES.md has the rules.
+A question board for translators. A manager pastes in a manual and chooses its team. A translator asks about a phrase, and the thread appears in the margin of every sentence that has that phrase and differs by only a few words, with the differences marked. Each translator confirms the answer where they've applied it, and a changed answer reopens for all of them. Where a thread doesn't fit a sentence, a manager takes it off that one, and can put it back. NOTES.md has the rules.
 
-The Team tab shows how far each language has got, and is where a translator signs off. A sign-off lapses when a sentence, an answer or the limit changes, and its translator is shown which sentences differ. Once everyone has signed off and no question is waiting, the manual is ready to deliver.
+The Team tab shows how far each language has got, and is where a translator signs off. A sign-off lapses when a sentence, an answer or the limit changes, and its translator is shown which sentences differ. Everyone's also lapses if a thread that's put back gives someone who has signed a card to apply. Once everyone has signed off and no question is waiting, the manual is ready to deliver.
 
 Symbols such as + < ▲ % ′ and @ count as words. **A hyphen or dash on its own doesn't count,** since the text can't tell us whether it means minus. So it can't be picked, and "Press the - button." and "Press the button." are "Same words". The minus sign − does count, and so does a hyphen or en dash directly before a currency symbol, as in -$5.
 
@@ -22,16 +22,23 @@ Start reading at src/state.stet (the data and its rules), src/access.stet (who m
 The proofs are about the server. They take the store's own code on trust, and say nothing of a call that panics or runs out of time.
 
 **Where a thread shows.** These begin once text has been cut into words. It's proved that the words come in order and don't overlap. What makes a word or a symbol, and which words are alike, is only tested.
-- On any page of any search, the reader gives each sentence just those of its manual's threads whose phrase it has, within the limit of added, removed or changed words. Which sentences are on that page is only tested.
-- A thread's own screen lists just those sentences. The board's counts, and the preview before asking, are only tested.
+- On any page of any search, the reader gives each sentence just those of its manual's threads whose phrase it has, within the limit of added, removed or changed words, apart from any that are taken off its current wording. Which sentences are on that page is only tested.
+- A thread's own screen lists just those sentences, and apart from them, just those that it's taken off. No sentence is in both lists. Their order, the board's counts and the preview before asking, are only tested.
 - A new question is about the wording that its asker saw and just the words that they picked, and it shows on that sentence. A phrase with no words is found nowhere.
 - A card finds no differing word only if the two sentences have the same words, with all numbers alike. "Same words" also needs the numbers to be the same, and the capitals in and after them, which is only tested.
+
+**Taking a thread off a sentence.**
+- A manager's "Doesn't fit here" is accepted just when they saw the sentence as it is now, the question wasn't asked there, and the thread is on it or already taken off it. The thread is then off it.
+- "Put back" is accepted just when they saw the sentence as it is now, and the thread is then no longer taken off it.
+- Neither changes where the manual's other threads show, this thread's other sentences, or any confirmation.
+- Each lapses all of the manual's standing sign-offs if it gives or takes away a card that one of those translators has yet to apply, and otherwise lapses none. Only a release that changes what makes a word can leave such a card to take away.
+- That the choice outlasts a new limit or answer, and ends for good on a rewording or a deletion, is only tested.
 
 **Confirming.**
 - A confirmation is accepted just when it's from a translator on the team, the thread is answered and on that sentence, and they saw the answer, the sentence and their language as they are now. So one from an old screen is refused. Nor can a screen undo a confirmation of another answer or wording, or in another language.
 - Each card that's sent to the page has the current question, answer and sentence, and what it gives its button confirms just those, in the language that's sent with it for the screen's heading. It's marked as applied just for a translator who has confirmed them, and any other translator is asked to apply its answer. So a new answer or a rewording reopens it.
 
-**Signing off.** A manual's *edition* counts the changes to its sentences, answers and limit.
+**Signing off.** A manual's *edition* counts the changes that lapse everyone, such as those to its sentences, answers and limit.
 - A sign-off is accepted just when it's from a translator on the team, who has applied every due card and saw the current edition in their current language. It's saved for that edition, and touches nobody else's. The Team tab's button is given the edition and the language that the rest of that tab was worked out from.
 - The Team tab lists the whole team. It shows someone as signed off just when they signed the current edition, haven't withdrawn that, and have no due card to apply. That last part is checked on every call. The counts and the time are only tested.
 - On the Team tab and in the list, a manual is ready just when it has a sentence and a translator, its whole team is signed off in that sense, and no unanswered question is on a sentence.
@@ -41,10 +48,11 @@ The proofs are about the server. They take the store's own code on trust, and sa
 **What's saved.** These hold for every call, including any that's added later, and are also checked at each change. They don't say that a call saves what was asked for, which for the managers' calls is only tested.
 - Only a manager changes a manual, its team or its sentences. Only its team and the managers write in it.
 - A question is its asker's own, and is never reworded or removed. Only a manager answers, and an answer changes only by a different one being added.
+- Only a manager takes a thread off a sentence or puts it back, and nobody takes it off the one where it was asked.
 - A sentence's revision goes up when its text changes, and otherwise stays.
 - Nobody saves a confirmation in someone else's name, or for anything but the current answer and sentence. One goes when its sentence is deleted or its translator leaves the team, and otherwise only that translator can remove it.
 - A translator's language never changes while they have a confirmation in that manual.
-- A change to a sentence, an answer or the limit raises the manual's edition, and no change to a manual lowers it. So that lapses every standing sign-off for good. That nothing else raises it is only tested.
+- A change to a sentence, an answer or the limit raises the manual's edition, and no change to a manual lowers it. So that lapses every standing sign-off for good. That nothing else raises it, besides taking off and putting back as above, is only tested.
 - Only its own translator saves a sign-off, and either for the current edition at the current time, or to withdraw it. It goes just when they leave the team, and never passes to another language. It lapses when they undo or change a confirmation.
 - The wordings that someone signed are replaced only by them while their sign-off stands, and go just when they leave the team.
 - A manual's list of sentences never grows past 2,000, nor its questions past 500. That the list has each of its saved sentences once, and no others, is only tested.
@@ -62,7 +70,7 @@ Besides what's named above: the marks on differences, the counts, who has yet to
 - src/history.tests plays drawn histories on the server and on a plain model, and compares each card, count, status and list of changes after every step.
 - src/likeness.tests tries Unicode's symbols, figures, capitals, punctuation, kana and invisible characters, and draws twin sentences.
 - src/state.tests breaks each rule on the saved data, and src/access.tests looks for leaks between users and between manuals.
-- test/largest.py runs 2,000 sentences and 500 questions through the built server, in the shapes that cost most to compare. There the board takes up to 6 seconds. With ordinary sentences and a limit of 2 it takes 0.3. It's worked out again after each save, for everyone who has it or the list of manuals open.
+- test/largest.py runs 2,000 sentences and 500 questions through the built server, in the shapes that cost most to compare. There the board takes up to 6 seconds. With ordinary sentences and a limit of 2 it takes 0.3. It's worked out again after each save, for everyone who has it or the list of manuals open. It also takes one thread off 1,999 sentences, at a few milliseconds each.
 - test/twenty_languages.py takes 2,000 ordinary sentences, 500 answered questions and 20 translators to "Ready to deliver". The Team tab, a page of what's left and a sign-off each take 0.3 seconds, and so does each manual's readiness in the list. They compare as much as the board does, so in slow/largest_sign_offs.py, which the gate doesn't run, they take up to 6 seconds. Other saves wait for a sign-off.
 - A release that changes what makes a word can bring a card to someone who has signed off. The Team tab then shows them as lapsed, but the notices in the manual and the list wait until they confirm it. So have such a release begin a new edition of each manual.
 - A margin has no cap. With 500 questions on each of 50 twin sentences, a page has 25,000 cards, and takes up to 50 MB and 15 seconds to send. If thousands of cards each mark over a hundred numbers or units, the page outgrows a request's 256 MB of memory, and is refused. A search that finds fewer sentences makes it smaller. That was measured by hand.
@@ -79,7 +87,7 @@ Stet's pages are experimental, and `stet doc KNOWN.pages` lists their known bugs
 For a hosting service, run `stet release --verify --target x86_64-linux-gnu` and then `stet deploy docker`, which adds a Dockerfile and out/backup. Ship everything in out/, and give it these settings. `stet doc DEPLOY BACKUPS` has the rest.
 - HOST=0.0.0.0 serves other machines, and PORT is 8080 by default. HOSTS lists the names that people call it by, separated by commas, such as notes.example.com or a router's nas.lan or nas.fritz.box. The server refuses any other, apart from an address or a local name such as localhost.
 - STET_BEHIND_PROXY=https says that a proxy in front of it handles TLS. With no proxy, as on a local network, set it to `none`. Passwords and cookies then travel unencrypted.
-- A release from before sign-offs won't start on data that this one has changed, so back up before you upgrade.
+- A release from before sign-offs, or before threads could be taken off, won't start on data that this one has changed, so back up before you upgrade.
 - DATA is the folder that it saves in, which has to be on a disk that lasts. After the first start, set DATA_THERE=1, so that it won't start empty if that disk is missing. Back it up with `out/backup --from FOLDER --to NEW_FOLDER`, and never with cp.
 - ADMIN_EMAIL and ADMIN_PASSWORD add an admin. Use an address that's yours, since its mail can reset the password. If no admin can sign in, a new address adds another.
 - SMTP is the mail relay's HOST:PORT, and SMTP_LOGIN is user:password@HOST if it needs a login. MAIL_FROM is the sender's address, and SITE_URL is where a mail's links lead.
