@@ -75,11 +75,20 @@ pub spec fn Source.are_positions_of(self, positions: [Size], thread: Thread) -> 
   every i in 0..@lines.size { positions.has(i) == belongs_on(thread, @lines[i], @limit) }
 }
 
+fn Source.positions_in_reach(self, question: Question) -> List<Size> {
+  claim every position in result { position < @lines.size }
+  claim every i in 0..@lines.size {
+    result.has(i) == spreads_to(question, @lines[i].text, @limit)
+  }
+
+  @matches(Pattern(question.source, question.phrase))
+}
+
 pub fn Source.positions_with(self, thread: Thread) -> List<Size> {
   claim every position in result { position < @lines.size }
   claim @are_positions_of(result, thread)
 
-  @matches(Pattern(thread.question.source, thread.question.phrase))
+  @positions_in_reach(thread.question)
     .filter(position => not thread.is_taken_off(@lines[position].id, @lines[position].revision))
 }
 
