@@ -19,54 +19,62 @@ Those need Node 22.15 or later. Sign in as the admin, who invites people and mak
 Start reading at src/state.stet (the data and its rules), src/access.stet (who may do what), and src/source.stet and src/spread.stet (where a thread shows). src/progress.stet and src/sign_offs.stet are about finishing. The screens are in site/src/.
 
 ## What's proved
-The proofs are about the server. They take the store's own code on trust, and say nothing of a call that panics or runs out of time.
+The proofs are about the server, and these gaps apply to all of them:
+- The page is only tested. That includes drawing what it's sent, and telling the server truly what its user *saw*.
+- It's proved that a sentence's words come in order and don't overlap. What makes a word or a symbol, and which words are alike, is only tested.
+- They take the store's own code on trust, and say nothing of a call that panics or runs out of time.
 
-**Where a thread shows.** These begin once text has been cut into words. It's proved that the words come in order and don't overlap. What makes a word or a symbol, and which words are alike, is only tested.
-- On any page of any search, the reader gives each sentence just those of its manual's threads whose phrase it has, within the limit of added, removed or changed words, apart from any that are taken off its current wording. Which sentences are on that page is only tested.
-- A thread's own screen lists just those sentences, and apart from them, just those that it's taken off. No sentence is in both lists. Their order, the board's counts and the preview before asking, are only tested.
+A *card* is one thread on one sentence, and it's *due* once the thread is answered.
+
+**Where a thread shows.** A thread belongs on each sentence of its manual that has its phrase and is within the limit of added, removed or changed words, unless it's taken off that sentence.
+- On any page of the manual or of a search, each sentence has just the threads that belong on it. Which sentences are on that page is only tested.
+- A thread's own screen has two lists: just the sentences that it belongs on, and just those that it's taken off. No sentence is in both.
 - A new question is about the wording that its asker saw and just the words that they picked, and it shows on that sentence. A phrase with no words is found nowhere.
-- A card finds no differing word only if the two sentences have the same words, with all numbers alike. "Same words" also needs the numbers to be the same, and the capitals in and after them, which is only tested.
+- A card finds no differing word only if the two sentences have the same words, with all numbers alike. It's only tested that "Same words" also needs the same numbers, and the same capitals in and after them.
 
 **Taking a thread off a sentence.**
-- A manager's "Doesn't fit here" is accepted just when they saw the sentence as it is now, the question wasn't asked there, and the thread is on it or already taken off it. The thread is then off it.
-- "Put back" is accepted just when they saw the sentence as it is now, and the thread is then no longer taken off it.
-- Neither changes where the manual's other threads show, this thread's other sentences, or any confirmation.
-- Each lapses all of the manual's standing sign-offs if it gives or takes away a card that one of those translators has yet to apply, and otherwise lapses none. Only a release that changes what makes a word can leave such a card to take away.
-- That the choice outlasts a new limit or answer, and ends for good on a rewording or a deletion, is only tested.
+- A manager's "Doesn't fit here" is accepted just when they saw the sentence as it is now, the question wasn't asked there, and the thread is on it or already taken off it. The thread is then off it. That this outlasts a new limit or answer, and ends for good on a rewording or a deletion, is only tested.
+- "Put back" is accepted just when they saw the sentence as it is now. The thread is then no longer taken off it.
+- Neither changes any other card in the manual, or any confirmation.
+- If either gives or takes away a card that a signed-off translator has yet to apply, all of the manual's sign-offs lapse. Otherwise none does, so **taking off an answer that they've all applied leaves them signed off.**
 
 **Confirming.**
-- A confirmation is accepted just when it's from a translator on the team, the thread is answered and on that sentence, and they saw the answer, the sentence and their language as they are now. So one from an old screen is refused. Nor can a screen undo a confirmation of another answer or wording, or in another language.
-- Each card that's sent to the page has the current question, answer and sentence, and what it gives its button confirms just those, in the language that's sent with it for the screen's heading. It's marked as applied just for a translator who has confirmed them, and any other translator is asked to apply its answer. So a new answer or a rewording reopens it.
+- A confirmation is accepted just when it's from a translator on the team, the card is due, and they saw the answer, the sentence and their language as they are now. So one from an old screen is refused.
+- A screen can't undo a confirmation of another answer or wording, or in another language.
+- Each card has the current question and answer. Its button confirms just that answer, on the current wording, in its reader's language. The phrase that it quotes and the sentence with its differences marked are only tested.
+- A card is "Applied" just for a translator who has confirmed that answer on that wording, and any other is asked to apply it. So a new answer or a rewording reopens it.
 
-**Signing off.** A manual's *edition* counts the changes that lapse everyone, such as those to its sentences, answers and limit.
-- A sign-off is accepted just when it's from a translator on the team, who has applied every due card and saw the current edition in their current language. It's saved for that edition, and touches nobody else's. The Team tab's button is given the edition and the language that the rest of that tab was worked out from.
-- The Team tab lists the whole team. It shows someone as signed off just when they signed the current edition, haven't withdrawn that, and have no due card to apply. That last part is checked on every call. The counts and the time are only tested.
-- On the Team tab and in the list, a manual is ready just when it has a sentence and a translator, its whole team is signed off in that sense, and no unanswered question is on a sentence.
-- What's left never has a sentence with nothing for its reader to apply. Its filter keeps every sentence that has something, though the search before it and the paging after it are only tested.
-- Given the wordings then and now, the list of changes has just the sentences that are new, reworded or deleted, with their true wordings. Saving those wordings, fetching them, and the list's order are only tested.
+**Signing off.** A translator signs one *edition* of a manual. A new edition lapses everyone's sign-off for good.
+- Any change to a sentence, an answer or the limit begins a new edition. That nothing else does, apart from taking off and putting back as above, is only tested.
+- A sign-off is accepted just when it's from a translator on the team, who has applied every due card and saw the current edition in their current language. It's saved for that edition, and touches nobody else's.
+- The Team tab's button signs for the edition and the language that the rest of that tab shows.
+- The Team tab's table lists the whole team. Someone is "Signed off" there just when they signed the current edition, haven't withdrawn that, and have no due card to apply. That last part is checked on every call. The translator's own panel above the table is only tested.
+- A manual is "Ready to deliver" just when it has a sentence and a translator, its whole team is signed off in that sense, and no unanswered question is on a sentence.
+- "Only what's left for me" keeps just the sentences on which the translator has a card to apply. Searching and paging them is only tested.
+- Given the wordings then and now, a lapsed translator's list of changes has just the sentences that are new, reworded or deleted, with their true wordings. Saving and fetching the wordings that they signed is only tested.
 
-**What's saved.** These hold for every call, including any that's added later, and are also checked at each change. They don't say that a call saves what was asked for, which for the managers' calls is only tested.
+**What's saved.** These hold for every call, including any that's added later, and are also checked at each change. They say what can't be saved. That a call does save what was asked for is only tested, except as given above. So that's only tested of a question's own text, the record of which sentence it was asked on, and the managers' sentences, answers, settings and teams.
 - Only a manager changes a manual, its team or its sentences. Only its team and the managers write in it.
 - A question is its asker's own, and is never reworded or removed. Only a manager answers, and an answer changes only by a different one being added.
 - Only a manager takes a thread off a sentence or puts it back, and nobody takes it off the one where it was asked.
-- A sentence's revision goes up when its text changes, and otherwise stays.
-- Nobody saves a confirmation in someone else's name, or for anything but the current answer and sentence. One goes when its sentence is deleted or its translator leaves the team, and otherwise only that translator can remove it.
-- A translator's language never changes while they have a confirmation in that manual.
-- A change to a sentence, an answer or the limit raises the manual's edition, and no change to a manual lowers it. So that lapses every standing sign-off for good. That nothing else raises it, besides taking off and putting back as above, is only tested.
-- Only its own translator saves a sign-off, and either for the current edition at the current time, or to withdraw it. It goes just when they leave the team, and never passes to another language. It lapses when they undo or change a confirmation.
-- The wordings that someone signed are replaced only by them while their sign-off stands, and go just when they leave the team.
-- A manual's list of sentences never grows past 2,000, nor its questions past 500. That the list has each of its saved sentences once, and no others, is only tested.
+- A sentence counts as reworded just when its text changes, and changing it back counts again.
+- Nobody confirms in someone else's name, or for anything but the current answer and sentence. A confirmation goes when its sentence is deleted or its translator leaves the team. Otherwise only that translator can remove it.
+- A translator's language in a manual never changes while they have a confirmation or a sign-off there.
+- Nobody signs off or withdraws in someone else's name, or signs for an earlier edition or time. A sign-off lapses when its translator undoes or changes a confirmation.
+- The record of a sign-off, and of the wordings that were signed, goes just when its translator leaves the team. Only they can replace those wordings, and only while they're signed off.
+- A manual never grows past 2,000 sentences or 500 questions. That it lists each of its saved sentences once, and no others, is only tested.
 
 **Who sees what.**
-- A query or a mutation can look inside a manual's saved sentences, threads and signed wordings only with a pass, which only its team and the managers get.
-- Anyone else doesn't have the manual in their list, and gets the same refusal from each call that's listed in src/privacy.stet, whether or not the manual exists. That's every call about a manual that isn't for managers alone, so add any new one there. That the replies about their own manuals give away nothing of another is only tested, and timing isn't covered.
+- Only a call from a manual's team or a manager can read its sentences, threads and signed wordings.
+- Anyone else doesn't have the manual in their list, and gets the same refusal whether or not it exists. That's proved of the calls in src/privacy.stet, which today are all those about a manual that aren't for managers alone. So add any new one there.
+- That the replies about someone's own manuals give away nothing of another is only tested, and timing isn't covered.
 
 ## What's checked as it runs
 - Only a manager sets someone else's name. That's checked at each change, and isn't proved.
 - A new build doesn't start on data in which a confirmation has lost its sentence or its translator, or a sentence or a thread is filed under another manual. The other rules are about changes, so they say nothing of rows that an earlier build saved.
 
 ## What's only tested
-Besides what's named above: the marks on differences, the counts, who has yet to apply an answer, the notice of a lapse, that a query answers someone who may ask it, everything on the page, accounts and roles, how long a query takes, and what happens after a race, a lost reply or a crash.
+Besides what's named above: the highlights, every count, the order of each list, the preview before asking, who has yet to apply an answer, the time shown for a sign-off, the notice of a lapse, that a query answers someone who may ask it, accounts and roles, how long a query takes, and what happens after a race, a lost reply or a crash.
 - src/history.tests plays drawn histories on the server and on a plain model, and compares each card, count, status and list of changes after every step.
 - src/likeness.tests tries Unicode's symbols, figures, capitals, punctuation, kana and invisible characters, and draws twin sentences.
 - src/state.tests breaks each rule on the saved data, and src/access.tests looks for leaks between users and between manuals.
