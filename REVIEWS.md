@@ -60,3 +60,58 @@ I saw each of these. Most are deliberate, but each could hurt someone.
   - A lapsed translator's Team tab takes 16 seconds when 2,000 long sentences have been reworded.
   - A page of 5,000 cards takes 7 seconds to draw, and one of 25,000 takes 33. With 99 marked units on
     each of 25,000, it's refused for lack of memory, as README.md warns.
+
+## 2027-01-08, at 048e47d
+The code is as it was for the review above, so I looked elsewhere, on the built server and in Chromium:
+- Upgrades from the first release and from the one before "Taken off", with their pages left open.
+- Reading files, the size of a paste, odd addresses, long text on the board, and a phone's screen.
+- Joining, invitations, two admins demoting each other, and a session that ends under a dialog.
+- A slow or lost connection, nine tabs, and cards that move just before a click or a tap.
+- 45 more pairs of sentences, and the marks and highlights on 8,000 cards of random odd text.
+- Signing off, deleting a sentence and removing a translator, with 120,000 confirmations saved.
+
+I didn't try out/backup, since `stet deploy` needs a tool that wasn't installed, or a release that
+changes what makes a word under a sign-off.
+
+I found four more bugs. None loses saved data, and no proved rule failed.
+
+### Bugs
+1. **Punctuation inside a word counts, so a thread misses a sentence, and nobody is told.**
+   - Input: paste "Use AC power only." and "Use A.C. power only." Ask about "AC" in the first.
+   - Right: it's on both. NOTES.md says that other punctuation doesn't count, and that this "holds inside
+     a word or a number too". The hint under the limit says that it never counts.
+   - Seen: it's only on the first, even at a limit of 10. The translator confirms that one and signs
+     off, and the manual is ready to deliver. A question on "power" takes the two for 2 words apart, so
+     it misses at a limit of 1. "e.g." and "eg" are 2 words apart too, as are "screw(s)" and "screws".
+2. **A file that's shown as three lines is saved as one sentence.**
+   - Input: in "Add sentences", use "Read a text file" on one whose lines end in a carriage return
+     alone, as in older Mac exports: `Open the lid.\rFill the tank.\rClose the lid.\r`. Add it.
+   - Right: three sentences, since the dialog shows each on its own line, as it asks.
+   - Seen: "Added 1 sentence.", which has all three. A file of 30 short lines is refused with "Line 1
+     has over 500 characters. Put each sentence on its own line."
+3. **One question about a whole sentence spoils the board for everyone.**
+   - Input: ask about all of a sentence of 150 characters, by picking its first and last words. Open
+     "Questions" in a window that's 1,280 pixels wide.
+   - Right: the phrase wraps, as it does on a phone, and the questions and answers can be read.
+   - Seen: it stays on one line. Every row's question and answer get a word or two to a line, and
+     "Confirmed" is off the screen. At 220 characters, only phrases show until you scroll sideways.
+     The question can't be removed.
+4. **A search doesn't find a sentence by the very text that's shown for it.**
+   - Input: paste `1.\tOpen the lid.`, with a tab as in a word processor's list, and `Wait  5 minutes.`,
+     with two spaces. Each is shown with one space. Search for "1. Open the lid." or "Wait 5 minutes."
+   - Right: each is found, since nothing on the screen tells it from what was typed.
+   - Seen: "No sentence here matches that search."
+
+### For the owner to decide
+I saw each of these.
+- **Should deleting an invitation ask first?** One click on "Delete" in People also takes that person
+  off every team, and says nothing. A manual that was waiting for its invited Czech translator became
+  "Ready to deliver" with no Czech. Taking someone off on the Team tab does ask.
+- **Should inviting someone again keep their role?** That's how a link is sent again, and the form
+  starts at "translator". An admin who left it so demoted an invited manager, with no warning.
+- **Should a lapsed translator be told that a card they applied has gone?** One applied "Erase" to
+  "Clear the area." and signed, and the limit was then lowered to 0. They read only "No sentence differs
+  from when you signed off" and "No card is left for you". So a lapse alone wouldn't settle the first
+  question of the review above.
+- **Should these be "Same words"?** "—5 °C" with an em dash and "5 °C", ",5 mm" and "5 mm",
+  "--force" and "force", and "[0, 5)" and "[0, 5]".
