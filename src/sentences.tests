@@ -1,9 +1,11 @@
-import test_tabs { css }
-import server/scenarios
+import test_tabs { BrowserTab, css }
+import server/scenarios { becomes_true, wait }
+import ./account { signed_in }
 import ./board
 import ./confirmations
 import ./main { play }
 import ./office { Office }
+import ./reader
 
 test "each line is a sentence or a heading" {
   parsed = parse("\u{feff}# Care\r\n\r\n  Rinse it. \n## Filter\n#2 screwdriver\n#\n\u{a0}")
@@ -98,5 +100,62 @@ test "a thread comes off its own sentence if that's reworded too far, and stays 
     office.reword(2, each("Prime the hose for 10 seconds.", "Start the pump."))
     expect office.numbers_with(office.ann, id) == [3, 4]
     expect office.ann.send(Server.board.list(office.manual_id)).map(row => row.id) == [id]
+  })
+}
+
+// ## Deleting
+
+const five = "One.\nTwo.\nThree.\nFour.\nFive."
+
+fn begin_to_delete(tab: BrowserTab, number: Int) {
+  tab.click("More for sentence {number}")
+  tab.click("Delete")
+}
+
+fn texts(office: Office) -> List<Text> { office.entries(office.mia).map(entry => entry.line.text) }
+
+test "a sentence that has only moved is deleted at the first try, but not one that was reworded"
+    with scenarios, test_tabs {
+  set_time_limit(2m)
+  play(() => {
+    office = Office(five)
+    tab = office.open(signed_in("admin"))
+    for _ in 0..2 {
+      begin_to_delete(tab, 2)
+      tab.click("Delete it")
+    }
+
+    expect texts(office) == ["One.", "Four.", "Five."]
+
+    // The other manager's change may or may not have reached the screen.
+    delay = each(0s, 15s)
+    begin_to_delete(tab, 2)
+    _ = office.mia.send(Server.sentences.add(office.manual_id, office.line(1).id, "Above."))
+    wait(delay)
+    tab.click("Delete it")
+    expect texts(office) == ["One.", "Above.", "Five."]
+
+    begin_to_delete(tab, 3)
+    for text in ["Six.", "Five."] { office.reword(3, text) }
+    wait(delay)
+    tab.click("Delete it")
+    expect texts(office) == ["One.", "Above.", "Five."]
+    expect tab.screen().contains("changed since")
+
+    begin_to_delete(tab, 3)
+    tab.click("Delete it")
+    expect texts(office) == ["One.", "Above."]
+  })
+}
+
+test "a sentence that moves to the next page is still deleted" with scenarios, test_tabs {
+  play(() => {
+    office = Office("{"Wait.\n".repeat(49)}Last.")
+    tab = office.open(signed_in("admin"))
+    begin_to_delete(tab, 50)
+    _ = office.mia.send(Server.sentences.add(office.manual_id, office.line(1).id, "Above."))
+    expect becomes_true(15s, () => tab.count(css(".sentence", text: "Last.")) == 0)
+    tab.click("Delete it")
+    expect office.mia.send(Server.reader.page(office.manual_id, "Last", 1)).entries.is_empty()
   })
 }
