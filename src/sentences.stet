@@ -1,7 +1,7 @@
 // A manual's source sentences, which a manager enters.
 import calls { Edit, Seen }
 import unicode
-import server/backend { Staff, Tx }
+import server/backend { Staff, Tx, User }
 import server/private_rows { Private }
 import ./access { Pass }
 import ./state { Manual, max_sentences, Sentence, SentenceText, State }
@@ -101,6 +101,18 @@ export mutation reword(
 
 // A thread that began here stays, since it may be on other sentences too.
 export mutation delete(staff: Staff, edit db: State, manual_id: Text, seen: Seen<Line>) {
+  spec shown = seen.value
+
+  // A deletion is refused from a screen that's older than a rewording, and otherwise it never is.
+  claim succeeds
+    == (access.may_open(old db, User.of_staff(staff), manual_id)
+      and (old db).manuals.row(manual_id)?.outline.has(shown.id) == true
+      and access.saved_sentence(old db, manual_id, shown.id)?.revision == shown.revision)
+
+  // Nobody deletes any sentence but the one that they saw.
+  claim if succeeds { db.sentences.row((manual_id, shown.id)) is none }
+  claim db.sentences.differs_only_at((old db).sentences, (manual_id, shown.id))
+
   (pass, id) = (access.manage(db, staff, manual_id), seen.value.id)
   seen.check_unchanged(line_with_id(db, pass, id))
   outline = pass.manual.outline.filter(other => other != id)
