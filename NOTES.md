@@ -19,6 +19,10 @@ Who may see and do what:
 - Nobody asks, confirms or signs off in someone else's name.
 - Only a manual's team and the managers see its progress and its sign-offs.
 
+Sentences:
+- Nobody deletes a wording that they haven't seen. A screen from before a rewording can't delete that
+  sentence, even if the wording has been changed back.
+
 Spreading:
 - A thread shows only on sentences that contain its phrase, symbols included.
 - A thread shows only on sentences within the manager's limit of added, removed or changed words.
@@ -133,6 +137,7 @@ Signing off, where a card is **due** when its thread is answered and on that sen
 - A manual is "Ready to deliver" when it has a sentence and a translator, its whole team is signed off,
   and no unanswered question is on a sentence. Until then, the Team tab and the list of manuals say how
   many are signed off, and whether it's waiting for an answer.
+- A sentence that has only moved hasn't changed, whoever moved it, so an earlier screen can delete it.
 - Cancel and Escape throw away what was typed in a dialog. A click outside it does nothing.
 - A manual holds up to 2,000 sentences of up to 500 characters, and 500 questions. One paste holds up
   to 2 MB.

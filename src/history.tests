@@ -14,7 +14,7 @@ import ./plain_manual {
   PlainThread, Term, Tongue, written,
 }
 import ./reader { Entry }
-import ./sentences { Line }
+import ./sentences { Line, Wording }
 import ./sign_offs { Basis }
 import ./standing { Standing }
 import ./taking_off { Spot }
@@ -169,7 +169,8 @@ fn World.reword(edit self, position: Int, terms: [Term]) {
 
 fn World.delete(edit self, position: Int) {
   line = @entries(@office.mia)[padding + position].line
-  @office.mia.send(Server.sentences.delete(@office.manual_id, Seen.of(line)))
+  seen = Seen.of(Wording { id: line.id, revision: line.revision })
+  @office.mia.send(Server.sentences.delete(@office.manual_id, seen))
   _ = @model.sentences.remove(position)
   @model.confirmations.retain(it => it.sentence_id != line.id)
   @model.lapse_all(@now)

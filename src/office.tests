@@ -11,7 +11,7 @@ import ./reader { Entry }
 import ./sign_offs
 import ./taking_off { Spot }
 import ./team
-import ./sentences { Line }
+import ./sentences { Line, Wording }
 import ./spread
 import ./standing { Standing }
 import ./state { Language, Limit, Title }
@@ -172,8 +172,13 @@ pub fn Office.configure(self, title: Title, limit: Limit) {
   _ = @mia.send(Server.manuals.configure(@manual_id, change))
 }
 
+pub fn Office.wording(self, number: Int) -> Seen<Wording> {
+  line = @line(number)
+  Seen.of(Wording { id: line.id, revision: line.revision })
+}
+
 pub fn Office.delete(self, number: Int) {
-  @mia.send(Server.sentences.delete(@manual_id, Seen.of(@line(number))))
+  @mia.send(Server.sentences.delete(@manual_id, @wording(number)))
 }
 
 // Each translator's row, in the order of their languages.

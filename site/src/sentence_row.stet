@@ -5,7 +5,7 @@ import widgets/dialog
 import widgets/menus
 import ../../src/manuals { Overview }
 import ../../src/reader { Entry }
-import ../../src/sentences { Line }
+import ../../src/sentences { Line, Wording }
 import ./ask_dialog { AskDialog }
 import ./marked_text { Highlight, Highlighted }
 import ./note_card { NoteCard }
@@ -54,15 +54,17 @@ pub view SentenceRow(manual: Overview, entry: Entry) {
 }
 
 view SentenceMenu(manual_id: Text, line: Line) {
-  live decision = calls.deciding_on(line)
+  live decision = calls.deciding_on(Wording { id: line.id, revision: line.revision })
   var is_adding = false
   var is_rewording = false
 
   action delete() {
     skip if running
 
+    // The question quotes this wording, whatever arrives while it's open.
+    seen = @decision.seen
     if await dialog.confirm("Delete this sentence?", line.text, "Delete it", is_destructive: true) {
-      await Server.sentences.delete(manual_id, @decision.seen)
+      await Server.sentences.delete(manual_id, seen)
     }
   }
 
