@@ -1,8 +1,8 @@
 // What only a browser with a layout can show.
-import test_tabs { css }
+import test_tabs { BrowserTab, css }
 import server/scenarios
 import ./main { play }
-import ./office { all_signed_off, with_three_due }
+import ./office { all_signed_off, Office, with_three_due }
 import ./people
 import ./state { Language }
 import ./team
@@ -59,5 +59,38 @@ test "twenty languages fit a phone, at two lines each" with scenarios, test_tabs
     expect tab.texts(css(".yet-to-apply p")).map(text => text.split(',').list().size)
       == [18, 18, 18]
     expect not tab.overflows_horizontally(css("main"))
+  })
+}
+
+const twelve_words = "Does this mean the small cover that sits above the water tank?"
+
+// Its board has an answered question on all of each sentence.
+fn board_with(sentences: [Text], post: Str = twelve_words) -> BrowserTab {
+  office = Office(sentences.join("\n"))
+  for i, sentence in sentences {
+    office.answer(office.ask(office.bo, i + 1, sentence, post), post)
+  }
+
+  office.open(office.ann, "/questions")
+}
+
+fn has_all_in_view(tab: BrowserTab, width: Int) -> Bool {
+  not tab.overflows_horizontally(css("main"))
+    and tab.bounding_boxes(css("tbody td"))
+      .all(box => box.x >= 0.0 and box.x + box.width <= F64(width))
+}
+
+test "long phrases wrap, and leave the board's other columns in view and readable"
+    with scenarios, test_tabs {
+  play(() => {
+    longest =
+      "Keep the lid shut while the pump runs, and wait until it has cooled. ".repeat(8)[..500]
+    tab = board_with(["lid", longest, "w".repeat(200)])
+    tab.resize(1280, 800)
+    expect has_all_in_view(tab, 1280)
+
+    line = tab.bounding_boxes(css(".sentence-count"))[0].height
+    posts = tab.bounding_boxes(css("td .wraps"))
+    expect posts.size == 6 and posts.all(box => box.height < 5.5 * line)
   })
 }
