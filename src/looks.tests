@@ -94,3 +94,29 @@ test "long phrases wrap, and leave the board's other columns in view and readabl
     expect posts.size == 6 and posts.all(box => box.height < 5.5 * line)
   })
 }
+
+// Each field is as long as it can be, in ordinary words or in a single one.
+test "nothing that people type pushes a table's columns out of view" with scenarios, test_tabs {
+  set_time_limit(3m)
+  play(() => {
+    unit = each("The lid's hot. ", "W")
+    long = unit.repeat(1_000)
+    office = Office("{long[..500]}\nlid")
+    office.answer(office.ask(office.bo, 1, long[..500], long[..1_000]), long[..1_000])
+    _ = office.ask(office.bo, 2, "lid")
+    office.mia.send(Server.people.invite(long[..100], "{"w".repeat(64)}@example.com", :translator))
+    person = office.mia.send(Server.people.list()).first_where(it => it.is_invited) else never
+    office.mia.send(Server.team.add(office.manual_id, person.id, long[..40]))
+
+    var spoiled = List<(Text, Int)>()
+    for screen in ["/questions", "/team"] {
+      tab = office.open(office.mia, screen)
+      for width in [1280, 900, 390] {
+        tab.resize(width, 800)
+        if not has_all_in_view(tab, width) { spoiled.push((screen, width)) }
+      }
+    }
+
+    expect spoiled == []
+  })
+}
