@@ -138,6 +138,7 @@ Signing off, where a card is **due** when its thread is answered and on that sen
   and no unanswered question is on a sentence. Until then, the Team tab and the list of manuals say how
   many are signed off, and whether it's waiting for an answer.
 - A sentence that has only moved hasn't changed, whoever moved it, so an earlier screen can delete it.
+- Phrases, questions and answers wrap on the board, so that all of its columns stay in view.
 - Cancel and Escape throw away what was typed in a dialog. A click outside it does nothing.
 - A manual holds up to 2,000 sentences of up to 500 characters, and 500 questions. One paste holds up
   to 2 MB.

@@ -48,6 +48,10 @@ footer > .first { margin-inline-end: auto }
 .sign-in-again::backdrop { background: var(--background) }
 fieldset[name=code] { display: contents }
 
+/* The columns' widths don't depend on what's in them, so one long text can't crowd out the rest. */
+.board-table table { table-layout: fixed }
+.board-table td { white-space: normal; overflow-wrap: anywhere }
+
 /* Where the table's rows become cards, each translator takes two lines, so that twenty can be scanned. */
 @media (max-width: 48rem) {
   .team-table tr:has(.language) { position: relative; display: flex; flex-flow: row wrap; align-items: baseline; gap: .1rem .6rem; padding-block: .55rem; padding-inline: 0 2.25rem }
