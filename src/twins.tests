@@ -285,3 +285,32 @@ test "ß and ı aren't like the capitals SS and I" with scenarios, test_tabs {
       == ["1: Asked here", "2: 1 word differs del({small}) ins({capitals})"]
   })
 }
+
+test "single letters that are joined by points are like those letters without them"
+    with scenarios, test_tabs {
+  play(() => {
+    sentences: [Str] = [
+      "Use AC power only.",
+      "Use A.C. power only.",
+      "Use a.c power only.",
+      "Use A/C power only.",
+      "Use A. C. power only.",
+    ]
+    tab = after_asking(["AC"], sentences, limit: each(0, 10))
+    expect cards(tab) == ["1: Asked here", "2: Same words", "3: Same words"]
+    expect tab.texts(css(".sentence mark")) == ["AC", "A.C.", "a.c"]
+    tab.click("Ask about sentence 2")
+    expect tab.texts(css(".word-picker button")) == ["Use", "A.C.", "power", "only"]
+  })
+}
+
+test "İ is like i and I, and ı stays apart" with scenarios, test_tabs {
+  play(() => {
+    (word, sentences, limit, others) = each(
+      ("İptal", "İptal düğmesine basın.\nŞimdi iptal düğmesine basın.", 1, "1 word differs"),
+      ("Pili", "Pili takın.\nPİLİ takın.", 0, "Same words"),
+      ("ışık", "ışık\nIŞIK", 0, ""),
+    )
+    expect after_asking([word], [sentences], limit).texts(css(".likeness"))[1..].join("") == others
+  })
+}
