@@ -93,6 +93,68 @@ test "spacing and the other punctuation never count" {
   }
 }
 
+table Part | text: Str  | is_single: Bool {
+  small    | "a"        | true
+  capital  | "C"        | true
+  accented | "e\u{301}" | true
+  thai     | "ก"        | true
+  pair     | "on"       | false
+  longer   | "screw"    | false
+}
+
+table Link   | text: Str  | is_point: Bool | joins: Bool {
+  point      | "."        | true           | false
+  wide_point | "\u{ff0e}" | true           | false
+  two_points | ".."       | false          | false
+  stop       | ". "       | false          | false
+  slash      | "/"        | false          | false
+  hyphen     | "-"        | false          | true
+  apostrophe | "'"        | false          | true
+}
+
+test "a point joins just single letters, and what else parts words still does" (
+  first: Part,
+  rest: List<(Link, Part)>,
+) {
+  var text = Text(first.text), expected = List.filled(1, Text(first.text)), last = first
+  for (link, part) in rest {
+    text.add("{link.text}{part.text}")
+    if link.joins {
+      expected[expected.size - 1].add(link.text)
+    } else if not (link.is_point and last.is_single and part.is_single) {
+      expected.push("")
+    }
+
+    expected[expected.size - 1].add(part.text)
+    last = part
+  }
+
+  expect words.keys(text) == expected.map(word => unicode.name_key(word))
+}
+
+test "any single letters read the same with points as without, wherever they are" {
+  for char in chars_in("L").filter(it => words.keys("a{it}").size == 1) {
+    if unicode.is_default_ignorable(char) or unicode.grapheme_count("a{char}") == 1 { continue }
+    for letter in [Text("{char}"), unicode.nfd("{char}")] {
+      expect words.keys("{letter}.{letter}.") == words.keys("{letter}{letter}")
+    }
+  }
+
+  place = each("?", "(?)", "non-?", "?-made", "l'?", "?'s", "12?", "5 ? power", "按?键", "?...")
+  for spelling in ["U.S.", "U.S", "U.\u{ad}S\u{2060}."] {
+    comparison = compare_whole(place.replace("?", "US"), place.replace("?", spelling))
+    expect comparison.pieces.all(piece => piece.mark is :same)
+  }
+}
+
+test "other punctuation between letters parts them, apart from a hyphen or an apostrophe" {
+  for char in chars_in("P").filter(it => not counts(it)) {
+    joins = ["-", "'", "’"].has(usual_form(char))
+    expect words.keys("on{char}off").size == if joins { 1 } else { 2 }
+    expect words.keys("a{char}c").size == if joins or usual_form(char) == "." { 1 } else { 2 }
+  }
+}
+
 // This goes by Unicode's own data, and by its names for the few that have none.
 fn usual_form(char: Char) -> Text {
   match unicode.nfkc("{char}") {
@@ -154,6 +216,18 @@ test "ignoring case never makes one Latin spelling into another" {
     are_one_spelling = unicode.nfkc(one) == unicode.nfkc(another)
     expect (words.keys(one) == words.keys(another)) == are_one_spelling
     expect words.look_alike("{one}5", "{another}5") == are_one_spelling
+  }
+}
+
+// This goes by the one letter that Unicode pairs with each, where the code folds whole words.
+test "each letter is like its capital and its small letter, apart from ı" {
+  for char in chars_in(each("Lu", "Ll", "Lt")) {
+    for twin in [unicode.lower_char(char), unicode.upper_char(char), unicode.title_char(char)] {
+      for mark in ["", "\u{301}"] {
+        are_alike = words.keys("a{char}{mark}a") == words.keys("a{twin}{mark}a")
+        expect are_alike == (char == twin or char != 'ı')
+      }
+    }
   }
 }
 
