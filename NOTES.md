@@ -83,12 +83,15 @@ Signing off, where a card is **due** when its thread is answered and on that sen
   number such as 5 or -2.5, in either sentence. The word is marked whole, and doesn't count toward the
   limit. If no word differs, the card says "Capitals differ", or "Numbers and capitals differ" if a
   number does too. Another shape of a letter, such as µ for μ or a ligature, isn't another case.
-- Case elsewhere, other punctuation and invisible characters such as a soft hyphen don't count as
-  differences. That holds inside a word or a number too, except that a zero-width space parts words as
-  any space does. A hyphen or an apostrophe inside a word is part of it. Each Chinese or Japanese
-  character counts as a word, along with any voicing mark. That includes the long vowel ー.
+- Case elsewhere and invisible characters such as a soft hyphen don't count as differences, even inside
+  a word or a number, except that a zero-width space parts words as any space does. Other punctuation
+  isn't a word, but parts words too. A hyphen or an apostrophe inside a word is part of it. Each Chinese
+  or Japanese character counts as a word, along with any voicing mark. That includes the long vowel ー.
+- Single letters joined by points without spaces are one word, like those letters without the points. A
+  letter is single if no other letter is next to it, so 12V.D.C. is like 12VDC and U.S.-made is like
+  US-made, but Ph.D. is two words. The last point is picked and marked with the word.
 - ß is not ss, so Maße isn't Masse, and HEISS differs from heiß by a word. HEIẞ is like heiß.
-- I goes only with i, and not with Turkish ı, so IŞIK differs from ışık by a word.
+- I and İ go with i, and not with Turkish ı, so IŞIK differs from ışık by a word.
 - A zero-width non-joiner is ignored. So a Persian word that has one is like the same letters written
   solid, and unlike them written with a space.
 - A phrase is one or more whole words in a row, so "lock" isn't found in "unlock". Where a saved

@@ -6,6 +6,8 @@ The Team tab shows how far each language has got, and is where a translator sign
 
 Symbols such as + < ▲ % ′ and @ count as words. **A hyphen or dash on its own doesn't count,** since the text can't tell us whether it means minus. So it can't be picked, and "Press the - button." and "Press the button." are "Same words". The minus sign − does count, and so does a hyphen or en dash directly before a currency symbol, as in -$5.
 
+Single letters joined by points are one word, so "A.C." is like "AC" and "e.g." is like "eg". **Other punctuation between letters parts words,** apart from a hyphen or an apostrophe, since the text can't settle what it means. So "on/off" and "screw(s)" are two words each, and a question on "AC" isn't on "A/C" or "A. C." at any limit.
+
 A few other differences still pass for "Same words":
 - **Case away from a number.** It's marked only in a word with a figure, and in the next word after a plain number. So "5 mW" and "5 MW" are told apart, but "in mW" and "in MW" aren't, and nor are "5 W/mK" and "5 W/MK".
 - **Plain ' and ",** since the text can't tell feet from a quotation. So 5' is like 5", though 5′ isn't like 5″.

@@ -42,7 +42,7 @@ type CharKind =
   | symbol_tail
   | gap
 
-// A character that shows. Its span takes in any invisible ones that follow it.
+// A character that shows. Its span takes in any invisible ones that follow it, and a point of A.C.
 data Glyph { char: Char, span: Span, kind: CharKind }
 
 pub spec fn are_in_order(spans: [Span]) -> Bool {
@@ -77,7 +77,7 @@ pub fn split(text: Str) -> List<Word> {
 
 pub fn keys(text: Str) -> List<Text> { split(text).map(word => word.key) }
 
-// Whether two spellings of a word differ only in case and in what's invisible.
+// Whether two spellings of a word differ only in case, in what's invisible and in points as in A.C.
 pub fn look_alike(one: Str, another: Str) -> Bool {
   one == another or without_case(visible(one)) == without_case(visible(another))
 }
@@ -99,10 +99,16 @@ fn capitals(word: Str) -> List<Bool> {
 
 // Unicode folds ß to ss, but Maße and Masse are different words.
 fn without_case(text: Str) -> Text {
-  text.replace("ẞ", "ß").split_text("ß").list().map(part => unicode.name_key(part)).join("ß")
+  text.replace("ẞ", "ß").split_text("ß").list().map(part => folded(part)).join("ß")
 }
 
-fn visible(text: Str) -> Text { glyphs_in(text).map(glyph => Text("{glyph.char}")).join("") }
+// Unicode folds İ to an i with a second dot. Without that, an accent may compose with the i.
+fn folded(text: Str) -> Text {
+  key = unicode.name_key(text)
+  if key.contains("i\u{307}") { unicode.nfc(key.replace("i\u{307}", "i")) } else { key }
+}
+
+fn visible(text: Str) -> Text { text_of(glyphs_in(text)) }
 
 fn begins_word(previous: CharKind, kind: CharKind) -> Bool {
   if kind is :ideograph_tail | :symbol_tail { return false }
@@ -171,7 +177,63 @@ fn glyphs_in(text: Str) -> List<Glyph> {
     glyphs.push(Glyph { char, span, kind })
   }
 
-  glyphs
+  without_joining_points(glyphs)
+}
+
+// Single letters that are joined by points read as they would without them, so A.C. is like AC, and
+// U.S.-made is like US-made.
+fn without_joining_points(glyphs: [Glyph]) -> List<Glyph> {
+  proved require are_in_order(glyphs.map(glyph => glyph.span))
+  claim are_in_order(result.map(glyph => glyph.span))
+
+  var kept = List<Glyph>()
+  kept.reserve(glyphs.size)
+  for i, glyph in glyphs {
+    invariant are_in_order(kept.map(it => it.span))
+    invariant every it in kept { i > 0 and it.span.end <= glyphs[i - 1].span.end }
+
+    if is_joining_point(glyphs, i) or is_closing_point(glyphs, i) {
+      kept[kept.size - 1].span.end = glyph.span.end
+    } else {
+      kept.push(glyph)
+    }
+  }
+
+  kept
+}
+
+// The first point in A.C.
+fn is_joining_point(glyphs: [Glyph], i: Size) -> Bool {
+  plain_form(glyphs[i].char) == '.'
+    and is_single(first_letters(glyphs[i + 1..]))
+    and is_single(last_letters(glyphs[..i]))
+}
+
+// The last point in A.C., unless it parts that from another word, as in A.C.power.
+fn is_closing_point(glyphs: [Glyph], i: Size) -> Bool {
+  if plain_form(glyphs[i].char) != '.' or glyphs.get(i + 1)?.kind is some(:letter | :digit) {
+    return false
+  }
+
+  start = i - last_letters(glyphs[..i]).size
+  start > 0 and is_joining_point(glyphs, start - 1)
+}
+
+fn first_letters(glyphs: [Glyph]) -> [Glyph] {
+  glyphs[..glyphs.find_where(it => it.kind is not :letter) else glyphs.size]
+}
+
+fn last_letters(glyphs: [Glyph]) -> [Glyph] {
+  glyphs[(glyphs.find_last_where(it => it.kind is not :letter) else -1) + 1..]
+}
+
+// One letter may be written as several characters, such as e and an accent.
+fn is_single(letters: [Glyph]) -> Bool { unicode.grapheme_count(text_of(letters)) == 1 }
+
+fn text_of(glyphs: [Glyph]) -> Text {
+  var text = ""
+  for glyph in glyphs { text.push_char(glyph.char) }
+  text
 }
 
 // The point in .5 begins a number, unlike those in Fig.5, 2.5 and ...5.

@@ -88,3 +88,9 @@ test "the words are in order, and each one's span holds just that word" (text: T
     end = word.span.end
   }
 }
+
+test "single letters that are joined by points are one word, with their last point" {
+  expect cut("A.C., e.g. a.c U.S.-made A.C.power e.g.5")
+    == "A.C. e.g. a.c U.S.-made A.C power e.g 5"
+  expect cut("on/off screw(s) Ph.D. A. C. Plan B.") == "on off screw s Ph D A C Plan B"
+}
