@@ -28,6 +28,13 @@ test "a number that differs is marked, but isn't an edit" {
   expect comparison.edits == 1 and comparison.changed_numbers == 1
 }
 
+test "a list marks the number that it gains or loses, and no more than it must" {
+  expect marked("Remove pump screws 1, 2 and 3.", "Remove pump screws 1 and 3.")
+    == "Remove pump screws 1 [-2] and 3."
+  expect marked("Repeat pump steps 3 and 4.", "Repeat pump steps 3, 4 and 5.")
+    == "Repeat pump steps 3, [+4] and (-4) (+5)."
+}
+
 test "a minus sign is part of its number" {
   expect marked("Keep the pump at 18 °C.", "Keep the pump at -18 °C.")
     == "Keep the pump at (-18) (+-18) °C."

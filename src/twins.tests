@@ -314,3 +314,22 @@ test "İ is like i and I, and ı stays apart" with scenarios, test_tabs {
     expect after_asking([word], [sentences], limit).texts(css(".likeness"))[1..].join("") == others
   })
 }
+
+test "a number that's still there isn't marked as changed" with scenarios, test_tabs {
+  play(() => {
+    sentences: [Str] = [
+      "Keep at 40 °C.",
+      "Keep at 40 ± 2 °C.",
+      "Keep at 20 to 40 °C.",
+      "Keep at 45 °C.",
+    ]
+    tab = after_asking(["Keep"], sentences, limit: 2)
+    expect cards(tab) == [
+      "1: Asked here",
+      "2: 2 words differ ins(±) ins(2)",
+      "3: 2 words differ ins(20) ins(to)",
+      "4: Only a number differs del(40) ins(45)",
+    ]
+    expect tab.texts(css("ins.figure")) == ["45"]
+  })
+}
