@@ -70,3 +70,57 @@ test "the marks never alter the sentence" (source: Text, sentence: Text) {
   own = pieces.filter(piece => piece.mark is :same | :added | :new_number)
   expect own.map(piece => piece.text).join("") == sentence
 }
+
+// With so few words, two sentences can be lined up in many ways.
+table Term | text: Str | key: Str {
+  to       | "to"      | "to"
+  bar      | "bar"     | "bar"
+  two      | "2"       | "number"
+  forty    | "40"      | "number"
+  half     | "0.5"     | "number"
+  small_m8 | "m8"      | "size"
+  m8       | "M8"      | "size"
+  m10      | "M10"     | "size"
+}
+
+type Terms = List<Term> where it.size <= 6
+
+// Tries every way to mark the difference. Returns the fewest words, and then the fewest numbers.
+fn least_marked(from: [Term], to: [Term]) -> (Int, Int) {
+  if from.is_empty() or to.is_empty() { return (from.size + to.size, 0) }
+  (paired, removed, added) =
+    (least_marked(from[1..], to[1..]), least_marked(from[1..], to), least_marked(from, to[1..]))
+  by_pairing = if from[0].key != to[0].key {
+    (paired.0 + 1, paired.1)
+  } else if from[0].text.lower_ascii() != to[0].text.lower_ascii() {
+    (paired.0, paired.1 + 1)
+  } else {
+    paired
+  }
+
+  [by_pairing, (removed.0 + 1, removed.1), (added.0 + 1, added.1)].min() else never
+}
+
+fn expect_least_marked(from: [Term], to: [Term]) {
+  (source, sentence) = (from.map(it => it.text).join(" "), to.map(it => it.text).join(" "))
+  comparison = compare(source, Span { start: 0, end: source.size }, sentence)
+  expect (comparison.edits, comparison.changed_numbers) == least_marked(from, to)
+}
+
+test "no way to mark a difference has fewer words, or as few with fewer changed numbers" (
+  from: Terms,
+  to: Terms,
+) {
+  expect_least_marked(from, to)
+}
+
+test "that holds for every two short sentences of a word and two numbers" {
+  var sentences: List<List<Term>> = [[]]
+  for i in 0..40 {
+    for term in [Term.to, :two, :forty] { sentences.push(sentences[i] + [term]) }
+  }
+
+  for from in sentences {
+    for to in sentences { expect_least_marked(from, to) }
+  }
+}
