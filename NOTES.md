@@ -100,6 +100,8 @@ Signing off, where a card is **due** when its thread is answered and on that sen
 - 7, -2.5, 1,200, 3/4, 5-10 and ½ are each one number. Circled, raised and lowered figures, such as
   ①, ² and ₂, are figures like any others. Numbers inside words are alike too, as in M8 and M10, or m²
   and m³. A number that differs is still marked whole, though it isn't counted.
+- Of the ways to mark a difference with the fewest words, a card uses one that shows the fewest numbers
+  as changed.
 - A point directly before a figure begins the number, after any sign, as in .5 and -.5, unless it
   directly follows a letter, a figure or another point. The range .5-.7 is one number, as 5-10 is.
   A Chinese or Japanese character is a letter before a point, so the number in "図.5" is 5.

@@ -28,7 +28,12 @@ pub fn compare(source: Str, phrase: Span, sentence: Str) -> Comparison {
 
   proof spread.no_edits_means_alike(was, now, was.size, now.size)
   (from, to) = (words.split(source), words.split(sentence))
-  steps = distance.steps(from.map(word => word.key), to.map(word => word.key))
+  (old_numbers, new_numbers) = (numbers(source, from), numbers(sentence, to))
+  steps = distance.steps(
+    from.map(word => word.key),
+    to.map(word => word.key),
+    (i, j) => old_numbers[i] != new_numbers[j],
+  )
   var comparison = Comparison { phrase: locate(phrase, from, to, steps) }, done: Size = 0
   for step in steps {
     if step is :kept(_, j) | :changed(_, j) | :added(j) {
@@ -38,8 +43,14 @@ pub fn compare(source: Str, phrase: Span, sentence: Str) -> Comparison {
 
     match step {
       :kept(i, j) => {
+        number_differs = old_numbers[i] != new_numbers[j]
         case_matters = may_have_unit(from, i) or may_have_unit(to, j)
-        comparison.keep(from[i].span.of(source), to[j].span.of(sentence), to[j], case_matters)
+        comparison.keep(
+          from[i].span.of(source),
+          to[j].span.of(sentence),
+          number_differs,
+          case_matters,
+        )
       }
       :changed(i, j) => comparison.change(from[i].span.of(source), to[j].span.of(sentence))
       :added(j) => comparison.add(to[j].span.of(sentence), :added)
@@ -52,13 +63,17 @@ pub fn compare(source: Str, phrase: Span, sentence: Str) -> Comparison {
   comparison
 }
 
+// The spelling of each word that has a number in it.
+fn numbers(text: Str, all: [Word]) -> List<Text?> {
+  all.map(word => if word.has_number() { some(words.spelling(word.span.of(text))) } else { none })
+}
+
 // The text can't say what's a unit, so this goes by where one would be, as in 5mW or 5 mW.
 fn may_have_unit(all: [Word], i: Size) -> Bool {
   all[i].has_number() or (i > 0 and all[i - 1].is_plain_number())
 }
 
-fn Comparison.keep(edit self, was: Str, now: Str, word: Word, case_matters: Bool) {
-  number_differs = word.has_number() and not words.look_alike(was, now)
+fn Comparison.keep(edit self, was: Str, now: Str, number_differs: Bool, case_matters: Bool) {
   case_differs = case_matters and words.differ_in_case(was, now)
   if not number_differs and not case_differs { return @add(now, :same) }
   @add(was, :old_number)

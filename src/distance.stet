@@ -37,8 +37,9 @@ pub type Step = kept(Size, Size) | changed(Size, Size) | removed(Size) | added(S
 
 pub fn Step.is_edit(self) -> Bool { self is not :kept(_, _) }
 
-// Returns one of the shortest ways to turn `from` into `to`, in reading order.
-pub fn steps(from: [Text], to: [Text]) -> List<Step> {
+// Returns one of the shortest ways to turn `from` into `to`, in reading order. Of those, it keeps
+// the fewest pairs that `mismatch`, as two like words with different numbers do.
+pub fn steps(from: [Text], to: [Text], mismatch: fn(Size, Size) -> Bool) -> List<Step> {
   claim result.count(step => step.is_edit()) == fewest_edits(from, to, from.size, to.size)
 
   proof starts_right(from, to)
@@ -53,6 +54,7 @@ pub fn steps(from: [Text], to: [Text]) -> List<Step> {
     too_short.push(replace(edit reach, further))
   }
 
+  fewest = Mismatches(too_short, reach, from, to, mismatch)
   var backward = List<Step>(), i = from.size, j = to.size, edits = reach.edits
   while i > 0 or j > 0 {
     invariant i <= from.size and j <= to.size
@@ -61,7 +63,7 @@ pub fn steps(from: [Text], to: [Text]) -> List<Step> {
 
     proof needs_the_difference(from, to, i, j)
     proof neighbors_are_close(from, to, i - 1, j - 1)
-    step = last_step(too_short[edits], from, to, i, j)
+    step = fewest.best_way(too_short[edits], from, to, i, j, mismatch).last
     if step is not :added(_) { i -= 1 }
     if step is not :removed(_) { j -= 1 }
     if step.is_edit() { edits -= 1 }
@@ -71,14 +73,69 @@ pub fn steps(from: [Text], to: [Text]) -> List<Step> {
   backward.reversed()
 }
 
+// ## Choosing among the shortest ways
+
+// For the first `i` words of `from` and the first `j` of `to`, the fewest mismatches on a shortest
+// way. It only has those that are within `edits` of each other.
+data Mismatches { edits: Int, counts: List<Int> }
+
+data Way { last: Step, mismatches: Int }
+
+fn Mismatches.new(
+  too_short: [Reach],
+  reach: Reach,
+  from: [Text],
+  to: [Text],
+  mismatch: fn(Size, Size) -> Bool,
+) -> Mismatches {
+  edits = reach.edits
+  var fewest = Mismatches { edits, counts: List.filled((from.size + 1) * (2 * edits + 1), 0) }
+  for i in 1..=from.size {
+    for j in max(1, i - edits)..=min(to.size, i + edits) {
+      // A way through here has to even out the sentences' lengths, both before and after.
+      if (j - i).abs() + ((to.size - j) - (from.size - i)).abs() > edits { continue }
+      if not reach.covers(i, j) { continue }
+      short = too_short.last_where(it => not it.covers(i, j)) else panic("the first covers nothing")
+      way = fewest.best_way(short, from, to, i, j, mismatch)
+      fewest.counts[fewest.index(i, j)] = way.mismatches
+    }
+  }
+
+  fewest
+}
+
+fn Mismatches.index(self, i: Size, j: Size) -> Int { i * (2 * @edits + 1) + (j - i) + @edits }
+fn Mismatches.at(self, i: Size, j: Size) -> Int { @counts[@index(i, j)] }
+
 // `short` has one edit too few to cover `i` and `j`.
-fn last_step(short: Reach, from: [Text], to: [Text], i: Size, j: Size) -> Step {
-  if i == 0 { return :added(j - 1) }
-  if j == 0 { return :removed(i - 1) }
-  if from[i - 1] == to[j - 1] { return :kept(i - 1, j - 1) }
-  if short.covers(i, j - 1) { return :added(j - 1) }
-  if short.covers(i - 1, j) { return :removed(i - 1) }
-  :changed(i - 1, j - 1)
+fn Mismatches.best_way(
+  self,
+  short: Reach,
+  from: [Text],
+  to: [Text],
+  i: Size,
+  j: Size,
+  mismatch: fn(Size, Size) -> Bool,
+) -> Way {
+  if i == 0 { return Way { last: :added(j - 1), mismatches: 0 } }
+  if j == 0 { return Way { last: :removed(i - 1), mismatches: 0 } }
+
+  var best: Way? = none
+  if from[i - 1] == to[j - 1] {
+    mismatches = @at(i - 1, j - 1) + (if mismatch(i - 1, j - 1) { 1 } else { 0 })
+    best = Way { last: :kept(i - 1, j - 1), mismatches }
+  }
+
+  if short.covers(i, j - 1) { offer(edit best, :added(j - 1), @at(i, j - 1)) }
+  if short.covers(i - 1, j) { offer(edit best, :removed(i - 1), @at(i - 1, j)) }
+  if short.covers(i - 1, j - 1) { offer(edit best, :changed(i - 1, j - 1), @at(i - 1, j - 1)) }
+  best else panic("one of those ends a shortest way")
+}
+
+// A tie goes to the way that was offered first.
+fn offer(edit best: Way?, last: Step, mismatches: Int) {
+  if best is some(way) and way.mismatches <= mismatches { return }
+  best = Way { last, mismatches }
 }
 
 // ## How far a number of edits can get (Ukkonen's method)

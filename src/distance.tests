@@ -21,10 +21,11 @@ type Sample = turn | the | knob
 test "the steps cover both sentences in order, with the fewest edits" (
   first: List<Sample>,
   second: List<Sample>,
+  mismatches: u8,
 ) {
   (from, to) = (first.map(it => Text(it.name)), second.map(it => Text(it.name)))
   var i = 0, j = 0, edits = 0
-  for step in steps(from, to) {
+  for step in steps(from, to, (a, b) => (mismatches >> ((a + 3 * b) % 8)) & 1 == 1) {
     match step {
       :kept(a, b) => expect (a, b) == (i, j) and from[a] == to[b]
       :changed(a, b) => expect (a, b) == (i, j) and from[a] != to[b]

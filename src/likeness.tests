@@ -215,7 +215,7 @@ test "ignoring case never makes one Latin spelling into another" {
     (one, another) = (Text("a{char}a"), unicode.lower(unicode.upper("a{char}a")))
     are_one_spelling = unicode.nfkc(one) == unicode.nfkc(another)
     expect (words.keys(one) == words.keys(another)) == are_one_spelling
-    expect words.look_alike("{one}5", "{another}5") == are_one_spelling
+    expect (words.spelling("{one}5") == words.spelling("{another}5")) == are_one_spelling
   }
 }
 
@@ -445,7 +445,12 @@ test "case is marked just in a word with a figure, or after a plain number in ei
 ) {
   (source, other) = twins(slots)
   var gone = "", new = "", numbers = 0, capitals = 0
-  for step in distance.steps(source.meanings(), other.meanings()) {
+  steps = distance.steps(
+    source.meanings(),
+    other.meanings(),
+    (i, j) => source.tokens[i] != other.tokens[j],
+  )
+  for step in steps {
     :kept(i, j) = step else continue
     if source.tokens[i] != other.tokens[j] { numbers += 1 }
     if units_differ(source, i, other, j) { capitals += 1 }

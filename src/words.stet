@@ -77,9 +77,10 @@ pub fn split(text: Str) -> List<Word> {
 
 pub fn keys(text: Str) -> List<Text> { split(text).map(word => word.key) }
 
-// Whether two spellings of a word differ only in case, in what's invisible and in points as in A.C.
-pub fn look_alike(one: Str, another: Str) -> Bool {
-  one == another or without_case(visible(one)) == without_case(visible(another))
+// A word as it's written, apart from its case, what's invisible, and points as in A.C.
+pub fn spelling(word: Str) -> Text {
+  if word.bytes.all(byte => byte.is_digit()) { return word }  // as most numbers are, for speed
+  without_case(text_of(glyphs_in(word)))
 }
 
 // Whether two spellings of a word have their capitals in different places, whatever their numbers.
@@ -107,8 +108,6 @@ fn folded(text: Str) -> Text {
   key = unicode.name_key(text)
   if key.contains("i\u{307}") { unicode.nfc(key.replace("i\u{307}", "i")) } else { key }
 }
-
-fn visible(text: Str) -> Text { text_of(glyphs_in(text)) }
 
 fn begins_word(previous: CharKind, kind: CharKind) -> Bool {
   if kind is :ideograph_tail | :symbol_tail { return false }
