@@ -156,7 +156,13 @@ pub fn Office.sign_off(self, person: TestClient) {
   person.send(Server.sign_offs.sign(@manual_id, Seen.of(@report(person).basis)))
 }
 
-// The same, once both translators have confirmed all three and signed off.
+// Confirms the thread wherever it is, and signs off.
+pub fn Office.finish(self, person: TestClient, thread_id: Str) {
+  for number in @numbers_with(person, thread_id) { @confirm(person, thread_id, number) }
+  @sign_off(person)
+}
+
+// The manual of `with_three_due`, once both translators have confirmed all three and signed off.
 pub fn all_signed_off() -> (Office, Text) {
   (office, id) = with_three_due()
   for person in [copy office.ann, copy office.bo] {

@@ -1,7 +1,7 @@
 import calls { Seen }
 import tasks
 import test_tabs { css }
-import server/scenarios { becomes_true, kill, start, TestClient }
+import server/scenarios { becomes_true, kill, start }
 import ./account { signed_in }
 import ./board
 import ./confirmations
@@ -162,18 +162,13 @@ test "a screen from before any other change can still choose" with scenarios {
 
 // ## Sign-offs
 
-fn finish(office: Office, person: TestClient, thread_id: Str) {
-  for number in office.numbers_with(person, thread_id) { office.confirm(person, thread_id, number) }
-  office.sign_off(person)
-}
-
 test "a card that's put back for someone who has signed off lapses everyone, for good"
     with scenarios {
   play(() => {
     (office, id) = with_clear_answered()
-    finish(office, office.ann, id)
+    office.finish(office.ann, id)
     office.take_thread_off(id, 3)
-    finish(office, office.bo, id)
+    office.finish(office.bo, id)
     expect office.report(office.mia).readiness.is_ready
 
     office.put_thread_back(id, 3)
@@ -188,7 +183,7 @@ test "a card that's put back for someone who has signed off lapses everyone, for
 test "a sign-off stands when a card that it has applied is taken off and put back" with scenarios {
   play(() => {
     (office, id) = with_clear_answered()
-    finish(office, office.ann, id)
+    office.finish(office.ann, id)
     office.take_thread_off(id, 3)
     expect office.progress() == ["signed_off at 3 of 3", "working at 0 of 3"]
     office.put_thread_back(id, 3)
@@ -203,7 +198,7 @@ test "a sign-off stands when what's put back is past the limit, or has no answer
     for id in [copy clear, copy area] { office.take_thread_off(id, 4) }
     office.configure("Kettle", limit: 1)
     office.delete(3)
-    for person in [copy office.ann, copy office.bo] { finish(office, person, clear) }
+    for person in [copy office.ann, copy office.bo] { office.finish(person, clear) }
     office.put_thread_back(clear, 3)
     expect office.report(office.mia).readiness.is_ready
 
