@@ -28,6 +28,27 @@ pub spec fn has_none_left(db: State, manual_id: Str, user_id: Str) -> Bool {
   }
 }
 
+// Whether this translator has confirmed one of the thread's answers on a sentence that it's no
+// longer on, for any reason. Their translation may then have an answer that doesn't fit.
+pub spec fn is_to_check(
+  db: State,
+  manual_id: Str,
+  user_id: Str,
+  thread_id: Str,
+  sentence_id: Str,
+) -> Bool {
+  db.confirmations.row((manual_id, thread_id, sentence_id, user_id)) is not none
+    and not source.is_on(db, manual_id, thread_id, sentence_id)
+}
+
+pub spec fn has_none_to_check(db: State, manual_id: Str, user_id: Str) -> Bool {
+  every thread_id: Text {
+    every sentence_id: Text {
+      not is_to_check(db, manual_id, user_id, thread_id, sentence_id)
+    }
+  }
+}
+
 // Whether every question that's on a sentence has an answer.
 pub spec fn are_all_answered(db: State, manual_id: Str) -> Bool {
   every thread_id: Text {

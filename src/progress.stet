@@ -25,12 +25,13 @@ pub data Progress {
 pub Progress is fields.Fields
 
 // Whether the translator has signed the manual's current edition, hasn't taken that back, and has
-// no card left to apply.
+// nothing left to apply or to check again.
 spec fn has_finished(db: State, manual_id: Str, user_id: Str) -> Bool {
   db.sign_offs.row((manual_id, user_id)) is some(signed)
     and db.manuals.row(manual_id)?.edition == signed.edition
     and not signed.is_withdrawn
     and cards.has_none_left(db, manual_id, user_id)
+    and cards.has_none_to_check(db, manual_id, user_id)
 }
 
 spec fn may_be_delivered(db: State, manual_id: Str) -> Bool {
