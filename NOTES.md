@@ -1,12 +1,7 @@
 # Notes
 
 ## Open questions
-- **Should taking a thread off a sentence lapse sign-offs?** Whoever is signed off has confirmed that
-  they applied the answer there, so their translation may be wrong, and nothing tells them. The ticket
-  names no such lapse, so for now their sign-offs stand, and the manual can stay "Ready to deliver".
-- **Whose sign-off should "Put back" lapse?** The ticket doesn't say, but nobody may stay signed off with
-  a card to apply. For now, if it brings one to anyone who is signed off, it lapses everyone, as a
-  manager's other changes do. Otherwise it lapses nobody.
+None.
 
 ## Rules that always hold
 Who may see and do what:
@@ -59,6 +54,8 @@ Signing off, where a card is **due** when its thread is answered and on that sen
   language but those of the screen that they signed from.
 - Every sign-off in a manual lapses when a sentence is added, reworded or deleted, an answer is given or
   changed, or the limit changes. A screen from before that can't sign off, even if it's put back.
+- Every sign-off lapses when a thread is taken off a sentence where anyone has a confirmation of it, even
+  of an earlier answer. A screen from before that can't sign off, even if it's put back.
 - Every sign-off also lapses when a thread that's put back gives someone who is signed off a card to
   apply. Taking it off again doesn't bring them back.
 - A translator's own sign-off also lapses when they withdraw it or undo a confirmation.
@@ -132,8 +129,8 @@ Signing off, where a card is **due** when its thread is answered and on that sen
 - A translator signs off on the Team tab. That's refused, with how many are left, until they've applied
   every due card. An unanswered question doesn't prevent it. Two translators of one language each sign.
 - A new question, a new title, a change of teammates, or saving something unchanged leaves a sign-off
-  standing. So does signing again, which keeps the first time, and so does taking a thread off a sentence.
-  An answer lapses it even if its thread is on no sentence.
+  standing. So does signing again, which keeps the first time, and so does taking a thread off a sentence
+  where nobody has confirmed it. An answer lapses it even if its thread is on no sentence.
 - A screen that's too old to sign off, or is for another language, can't withdraw a sign-off either.
 - A lapsed translator is told so in the manual and in the list of manuals. Where they sign again, they
   see each sentence that's new, reworded or deleted since their last sign-off, in reading order, with

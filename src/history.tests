@@ -230,7 +230,11 @@ fn World.take_off(edit self, spot: Spot) {
     and (@model.shows(thread, @model.sentences[i]) or @model.sentences[i].misfits.has(thread.id))
   reply = @office.mia.post_call(Server.taking_off.take_off(@office.manual_id, Seen.of(spot)))
   expect (reply.status() == 200) == is_allowed and reply.status() < 500
-  if is_allowed and position is some(i) { _ = @model.sentences[i].misfits.add(spot.thread_id) }
+  if is_allowed and position is some(i) {
+    is_confirmed = @model.team.any(it => @model.confirmed_at(it, thread.id, spot.sentence_id) is not none)
+    if is_confirmed and @model.shows(thread, @model.sentences[i]) { @model.lapse_all(@now) }
+    _ = @model.sentences[i].misfits.add(spot.thread_id)
+  }
 }
 
 fn World.put_back(edit self, spot: Spot) {

@@ -23,7 +23,7 @@ pub fn State.withdraw_sign_off(edit self, manual_id: Str, user_id: Str) {
   @sign_offs.put((manual_id, user_id), SignOff { ..signed, is_withdrawn: true })
 }
 
-fn State.has_later_edition(self, earlier: State, manual_id: Str) -> Bool {
+pub fn State.has_later_edition(self, earlier: State, manual_id: Str) -> Bool {
   (@manuals.get(manual_id)?.edition else 0) > (earlier.manuals.get(manual_id)?.edition else 0)
 }
 

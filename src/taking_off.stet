@@ -5,8 +5,7 @@ import ./access { Pass }
 import ./cards
 import ./sentences { Line }
 import ./source
-import ./standing { Standing }
-import ./state { State, Thread, Version }
+import ./state { State, Thread }
 
 // What was on a manager's screen when they chose. It leaves out the answer and the sentence's
 // number, since the choice outlasts those.
@@ -40,9 +39,10 @@ export mutation take_off(staff: Staff, edit db: State, manual_id: Text, seen: Se
     fail calls.invalid("That question no longer applies to this sentence.")
   }
 
-  // A release that cuts words differently can bring a card to someone who has signed off. They show
-  // as lapsed then, and taking it away mustn't bring their sign-off back.
-  if is_left_for_a_signer(db, manual_id, thread_id, thread, line) { db.begin_edition(manual_id) }
+  // Whoever applied it here has to check it again. A signer who never did got this card from a
+  // release that cuts words differently, and taking it away mustn't bring their sign-off back.
+  is_confirmed = not db.confirmations.keys_in(:under((manual_id, thread_id, line.id))).is_empty()
+  if is_confirmed or is_due_to_a_signer(db, manual_id, thread) { db.begin_edition(manual_id) }
 
   thread.taken_off[line.id] = line.revision
   db.put_thread(manual_id, thread_id, thread)
@@ -66,33 +66,20 @@ export mutation put_back(staff: Staff, edit db: State, manual_id: Text, seen: Se
   _ = thread.taken_off.swap_remove(line.id)
   db.put_thread(manual_id, thread_id, thread)
 
-  // Nobody stays signed off with a card to apply, or is signed off again just because it has gone.
+  // Nobody stays signed off with a card to apply. A signer who has applied it signed under an
+  // earlier release, and shows as lapsed, so its return mustn't bring their sign-off back.
   if source.shows_on(thread, line, pass.manual.limit)
-      and is_left_for_a_signer(db, manual_id, thread_id, thread, line) {
+      and is_due_to_a_signer(db, manual_id, thread) {
     db.begin_edition(manual_id)
   }
 }
 
-// Whether anyone whose sign-off stands has yet to apply the thread's answer to this sentence.
-fn is_left_for_a_signer(
-  db: State,
-  manual_id: Str,
-  thread_id: Str,
-  thread: Thread,
-  line: Line,
-) -> Bool {
-  claim result == any id: Text {
-    db.is_signed_off(manual_id, id)
-      and thread.answers.size > 0
-      and db.confirmations.row((manual_id, thread_id, line.id, id))
-        != Version { answer: thread.answers.size, sentence: line.revision }
-  }
+// Whether the thread is answered, and anyone has signed the current edition.
+fn is_due_to_a_signer(db: State, manual_id: Str, thread: Thread) -> Bool {
+  claim result == (thread.answers.size > 0 and any id: Text { db.is_signed_off(manual_id, id) })
 
-  db.sign_offs.keys_in(:under(manual_id)).any(key => {
-    confirmed = db.confirmations.get((manual_id, thread_id, line.id, key.1))
-    db.is_signed_off(manual_id, key.1)
-      and Standing(thread, line.revision, confirmed).needs_applying()
-  })
+  not thread.answers.is_empty()
+    and db.sign_offs.keys_in(:under(manual_id)).any(key => db.is_signed_off(manual_id, key.1))
 }
 
 fn unchanged_line(db: State, pass: Pass, seen: Seen<Spot>) -> Line {
@@ -138,18 +125,23 @@ spec fn leaves_the_rest(before: State, after: State, manual_id: Str, spot: Spot)
     }
 }
 
-// All sign-offs lapse if someone who has signed gains or loses a card to apply. Otherwise none
-// does.
+// A new edition lapses everyone for good, and stops an earlier screen from signing. One begins if
+// someone gets a confirmation to check again, or a signer gains or loses a due card. Otherwise
+// every sign-off stands.
 spec fn sign_offs_follow(before: State, after: State, manual_id: Str, spot: Spot) -> Bool {
-  has_changed_for_a_signer = any id: Text {
-    before.is_signed_off(manual_id, id)
-      and cards.is_left(before, manual_id, id, spot.thread_id, spot.sentence_id)
-        != cards.is_left(after, manual_id, id, spot.thread_id, spot.sentence_id)
+  (thread_id, sentence_id) = (spot.thread_id, spot.sentence_id)
+  has_more_to_check = any id: Text {
+    cards.is_to_check(after, manual_id, id, thread_id, sentence_id)
+      and not cards.is_to_check(before, manual_id, id, thread_id, sentence_id)
   }
 
-  every id: Text {
-    if before.is_signed_off(manual_id, id) {
-      after.is_signed_off(manual_id, id) != has_changed_for_a_signer
-    }
+  has_changed_for_a_signer = (any id: Text { before.is_signed_off(manual_id, id) })
+    and access.saved_thread(before, manual_id, thread_id)?.answers.size != 0
+    and source.is_on(before, manual_id, thread_id, sentence_id)
+      != source.is_on(after, manual_id, thread_id, sentence_id)
+  if has_more_to_check or has_changed_for_a_signer {
+    after.has_later_edition(before, manual_id)
+  } else {
+    after.manuals.row(manual_id) == before.manuals.row(manual_id)
   }
 }

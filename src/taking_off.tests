@@ -166,28 +166,45 @@ test "a card that's put back for someone who has signed off lapses everyone, for
     with scenarios {
   play(() => {
     (office, id) = with_clear_answered()
-    office.finish(office.ann, id)
     office.take_thread_off(id, 3)
-    office.finish(office.bo, id)
+    for person in [copy office.ann, copy office.bo] { office.finish(person, id) }
     expect office.report(office.mia).readiness.is_ready
 
     office.put_thread_back(id, 3)
-    expect office.progress() == ["lapsed at 4 of 4", "lapsed at 3 of 4"]
+    expect office.progress() == ["lapsed at 3 of 4", "lapsed at 3 of 4"]
     expect office.report(office.bo).manual.has_lapsed
-    if each(false, true) { office.take_thread_off(id, 3) } else { office.confirm(office.bo, id, 3) }
+    if each(false, true) {
+      office.take_thread_off(id, 3)
+    } else {
+      for person in [copy office.ann, copy office.bo] { office.confirm(person, id, 3) }
+    }
+
     expect office.report(office.mia).team.map(row => (row.status, row.due - row.applied))
       == [(:lapsed, 0), (:lapsed, 0)]
   })
 }
 
-test "a sign-off stands when a card that it has applied is taken off and put back" with scenarios {
+test "a sign-off lapses for good when a card that it has applied is taken off" with scenarios {
   play(() => {
     (office, id) = with_clear_answered()
     office.finish(office.ann, id)
     office.take_thread_off(id, 3)
-    expect office.progress() == ["signed_off at 3 of 3", "working at 0 of 3"]
+    expect office.progress() == ["lapsed at 3 of 3", "working at 0 of 3"]
     office.put_thread_back(id, 3)
-    expect office.progress() == ["signed_off at 4 of 4", "working at 0 of 4"]
+    expect office.progress() == ["lapsed at 4 of 4", "working at 0 of 4"]
+  })
+}
+
+test "an earlier screen can sign off, unless someone had applied what was taken off"
+    with scenarios {
+  play(() => {
+    (office, id) = with_clear_answered()
+    for number in [1, 2, 4] { office.confirm(office.ann, id, number) }
+    is_applied = each(false, true)
+    if is_applied { office.confirm(office.bo, id, 3) }
+    earlier = Server.sign_offs.sign(office.manual_id, Seen.of(office.report(office.ann).basis))
+    office.take_thread_off(id, 3)
+    expect (office.ann.post_call(earlier).status() == 200) != is_applied
   })
 }
 

@@ -29,7 +29,7 @@ pub view SignOffPanel(report: Report, mine: Progress) {
       </p>
     } else if mine.status is :signed_off {
       <p class="muted">
-        "It will lapse if a sentence, an answer or the limit changes, and may if a thread is put back."
+        "It will lapse if a sentence, an answer or the limit changes, and may if a thread is taken off or put back."
       </p>
     } else {
       <p class="muted">"No card is left for you. Sign off when your translation is finished."</p>
