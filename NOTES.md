@@ -136,6 +136,11 @@ Signing off, where a card is **due** when its thread is answered and on that sen
   see each sentence that's new, reworded or deleted since their last sign-off, in reading order, with
   its wording then and now. Even a comma counts. A change that was put back isn't listed, but a sentence
   that was deleted and pasted again is listed as deleted and as new.
+- Where they sign off, a translator sees "Check these again", whatever their status. It lists, in reading
+  order, each confirmation of theirs whose thread is no longer on that sentence, for any reason. Each
+  gives the sentence as it is now, a link to it, the phrase and the answer that they confirmed, even an
+  earlier one. An entry goes if the thread returns or the sentence is deleted, or if they undo the
+  confirmation from an earlier screen.
 - A manual is "Ready to deliver" when it has a sentence and a translator, its whole team is signed off,
   and no unanswered question is on a sentence. Until then, the Team tab and the list of manuals say how
   many are signed off, and whether it's waiting for an answer.

@@ -4,7 +4,7 @@ import ./access { Pass }
 import ./sentences { Line }
 import ./source { Source }
 import ./standing { Standing }
-import ./state { State, Thread, Version }
+import ./state { ConfirmationKey, State, Thread, Version }
 
 // Whether the card is due, and this translator hasn't applied it as it reads now.
 pub spec fn is_left(
@@ -63,13 +63,15 @@ pub spec fn are_all_answered(db: State, manual_id: Str) -> Bool {
 pub type Cards {
   pub readonly manual_id: Text,
   pub readonly lines: List<Line>,
-  threads: Map<Text, Thread>,
+  pub readonly threads: Map<Text, Thread>,
   positions: Map<Text, List<Size>>,  // in `lines`, by thread id
+  line_positions: Map<Text, Size>,  // by sentence id
 }
 
 // Whether these are just the cards that the saved data has on their lines.
 pub spec fn Cards.are_from(self, db: State) -> Bool {
-  (every line in @lines { sentences.is_saved(line, db, @manual_id) })
+  (every line in @lines { sentences.is_saved(line, db, @manual_id) and @line_positions.has(line.id) })
+    and (every id, position in @line_positions { @lines.get(position)?.id == id })
     and (every id: Text {
       identical(@threads.get(id), access.saved_thread(db, @manual_id, id))
     })
@@ -98,7 +100,9 @@ pub fn Cards.on(db: State, pass: Pass, take lines: List<Line>) -> Cards {
 
   (text, threads) = (Source.of_lines(lines, pass.manual.limit), pass.threads(db))
   positions = text.positions_by_id(threads)
-  Cards { manual_id: pass.manual_id, lines: text.lines, threads, positions }
+  var line_positions = Map<Text, Size>()
+  for position, line in text.lines { line_positions[line.id] = position }
+  Cards { manual_id: pass.manual_id, lines: text.lines, threads, positions, line_positions }
 }
 
 // One translator's due cards. Those that are `reopened` are among those that are `left`.
@@ -172,6 +176,31 @@ pub fn Cards.lines_left(self, db: State, user_id: Str) -> List<Line> {
 
   @lines.filter(line => left.has(line.id))
 }
+
+// The confirmations that these translators have to check again.
+pub fn Cards.to_check(self, db: State, user_ids: [Text]) -> List<ConfirmationKey> {
+  proved require @are_all_of(db)
+  claim every key: ConfirmationKey {
+    result.has(key)
+      == (key.0 == @manual_id and user_ids.has(key.3) and is_to_check(db, key.0, key.3, key.1, key.2))
+  }
+
+  db.confirmations.all().under(@manual_id).filter_map(row => {
+    key = row.key()
+    if user_ids.has(key.3) and not @has(db, key.1, key.2) { some(copy key) } else { none }
+  })
+}
+
+fn Cards.has(self, db: State, thread_id: Str, sentence_id: Str) -> Bool {
+  proved require @are_all_of(db)
+  claim result == source.is_on(db, @manual_id, thread_id, sentence_id)
+
+  @positions.get(thread_id) is some(found)
+    and @line_positions.get(sentence_id) is some(position)
+    and found.has(position)
+}
+
+pub fn Cards.line(self, id: Str) -> Line? { @lines[try @line_positions.get(id)] }
 
 pub fn Cards.has_unanswered(self, db: State) -> Bool {
   proved require @are_all_of(db)

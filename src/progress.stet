@@ -5,6 +5,7 @@ import ./access { Pass }
 import ./cards { Cards }
 import ./changes { Change }
 import ./manuals { Overview }
+import ./rechecks { Recheck }
 import ./sign_offs { Basis }
 import ./state { State }
 import ./team { Translator }
@@ -129,12 +130,14 @@ pub data Report {
   team: List<Progress>,
   mine: Progress?,
   changes: List<Change>,  // since the reader's last sign-off
+  rechecks: List<Recheck>,
   basis: Basis,
 }
 
 export query report(user: User, db: State, manual_id: Text) -> Report {
   claim if succeeds { is_whole_team(result.team, db, manual_id) }
   claim if succeeds { result.readiness.is_ready == may_be_delivered(db, manual_id) }
+  claim if succeeds { rechecks.is_whole_list(result.rechecks, db, manual_id, user.id) }
 
   // Its button signs for just the edition that it shows, in the language of its heading.
   claim if succeeds {
@@ -154,6 +157,7 @@ export query report(user: User, db: State, manual_id: Text) -> Report {
     team: everyone,
     mine,
     changes: changed,
+    rechecks: rechecks.list(db, pass, all),
     basis: Basis(pass),
   }
 }

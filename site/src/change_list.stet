@@ -1,7 +1,7 @@
 // The sentences that differ from when a translator last signed off.
 import extra/prose_diff { Paragraph, Piece, Span }
-import ../../share/paging
 import ../../src/changes { Change }
+import ./sentence_link { SentenceLink }
 
 pub view ChangeList(manual_id: Text, changes: List<Change>) {
   if changes.is_empty() {
@@ -17,8 +17,6 @@ pub view ChangeList(manual_id: Text, changes: List<Change>) {
 }
 
 view ChangeRow(manual_id: Text, change: Change) {
-  live number = change.number
-
   <li class="change">
     <div class="row">
       match (change.was, change.now) {
@@ -26,11 +24,7 @@ view ChangeRow(manual_id: Text, change: Change) {
         (none, _) => <span class="badge success">"New"</span>
         else => <span class="badge warning">"Reworded"</span>
       }
-      if change.now is not none {
-        <a href="/manuals/{manual_id}?page={paging.page_of(@number)}#sentence-{@number}">
-          "Sentence {@number}"
-        </a>
-      }
+      if change.now is not none { <SentenceLink manual_id={manual_id} number={change.number}/> }
     </div>
     match (change.was, change.now) {
       (some(was), some(now)) => {

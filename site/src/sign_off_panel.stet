@@ -5,6 +5,7 @@ import locale
 import ../../src/progress { Progress, Report, Status }
 import ../../src/sign_offs
 import ./change_list { ChangeList }
+import ./recheck_list { RecheckList }
 
 pub view SignOffPanel(report: Report, mine: Progress) {
   live manual_id = report.manual.id
@@ -21,6 +22,9 @@ pub view SignOffPanel(report: Report, mine: Progress) {
     </h2>
     if mine.status is :lapsed {
       <ChangeList manual_id={@manual_id} changes={report.changes}/>
+    }
+    if not report.rechecks.is_empty() {
+      <RecheckList manual_id={@manual_id} rechecks={report.rechecks}/>
     }
     if @left > 0 {
       <p>

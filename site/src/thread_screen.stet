@@ -1,6 +1,5 @@
 // One thread: what was asked and answered, and each sentence that it shows on or is taken off.
 import calls
-import ../../share/paging
 import ../../src/manuals
 import ../../src/sentences { Line }
 import ../../src/taking_off { Spot }
@@ -13,6 +12,7 @@ import ./manual_header { ManualHeader }
 import ./marked_text { Differences, Highlight, Highlighted }
 import ./note_card
 import ./post { Post }
+import ./sentence_link { SentenceLink }
 
 view ThreadScreen(
   manual_id: Text,
@@ -110,12 +110,6 @@ view TakenOffRow(manual: manuals.Overview, thread_id: Text, line: Line) {
 
 fn spot(thread_id: Str, line: Line) -> Spot {
   Spot { thread_id, sentence_id: line.id, revision: line.revision }
-}
-
-view SentenceLink(manual_id: Text, number: Int) {
-  <a href="/manuals/{manual_id}?page={paging.page_of(number)}#sentence-{number}">
-    "Sentence {number}"
-  </a>
 }
 
 const max_names_shown = 5

@@ -1,0 +1,47 @@
+// What a translator has to check again: each answer that they confirmed on a sentence which its
+// thread is no longer on.
+import ./access { Pass }
+import ./cards { Cards }
+import ./sentences { Line }
+import ./state { ConfirmationKey, State }
+
+// `answer` is the one that they confirmed, which may have been replaced since.
+pub data Recheck { thread_id: Text, line: Line, phrase: Text, answer: Text }
+
+// Returns those of the pass's holder, in reading order.
+pub fn list(db: State, pass: Pass, all: Cards) -> List<Recheck> {
+  proved require all.manual_id == pass.manual_id and all.are_all_of(db)
+  claim is_whole_list(result, db, pass.manual_id, pass.user_id)
+
+  all.to_check(db, [pass.user_id]).map(key => Recheck(db, all, key)).sorted_by(it => it.line.number)
+}
+
+fn Recheck.new(db: State, all: Cards, key: ConfirmationKey) -> Recheck {
+  proved require key.0 == all.manual_id and all.are_all_of(db)
+  claim (result.thread_id, result.line.id) == (key.1, key.2) and result.is_true(db, key.0, key.3)
+
+  (_, thread_id, sentence_id, _) = key
+  confirmed = db.confirmations.get(key) else panic("the key came from this table")
+  thread = all.threads.get(thread_id) else panic("a thread is never removed")
+  line = all.line(sentence_id) else panic("a confirmation goes when its sentence does")
+  phrase = thread.question.whole_phrase().of(thread.question.source)
+  Recheck { thread_id, line, phrase, answer: thread.answers[confirmed.answer - 1].text }
+}
+
+// Whether it has the sentence as that reads now, and the very answer that this translator
+// confirmed.
+spec fn Recheck.is_true(self, db: State, manual_id: Str, user_id: Str) -> Bool {
+  sentences.is_saved(@line, db, manual_id)
+    and db.confirmations.row((manual_id, @thread_id, @line.id, user_id)) is some(confirmed)
+    and access.saved_thread(db, manual_id, @thread_id) is some(thread)
+    and thread.answers.get(confirmed.answer - 1)?.text == @answer
+}
+
+pub spec fn is_whole_list(entries: [Recheck], db: State, manual_id: Str, user_id: Str) -> Bool {
+  (every it in entries { it.is_true(db, manual_id, user_id) }) and every thread_id: Text {
+    every sentence_id: Text {
+      entries.any(it => (it.thread_id, it.line.id) == (thread_id, sentence_id))
+        == cards.is_to_check(db, manual_id, user_id, thread_id, sentence_id)
+    }
+  }
+}
