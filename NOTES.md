@@ -52,6 +52,8 @@ Answers:
 Signing off, where a card is **due** when its thread is answered and on that sentence:
 - Nobody is shown as signed off while they have a due card to apply, or for any sentences, answers or
   language but those of the screen that they signed from.
+- Nobody is shown as signed off while they have something to **check again**, which is a confirmation
+  whose thread is no longer on its sentence. Signing never clears one that their screen didn't show.
 - Every sign-off in a manual lapses when a sentence is added, reworded or deleted, an answer is given or
   changed, or the limit changes. A screen from before that can't sign off, even if it's put back.
 - Every sign-off lapses when a thread is taken off a sentence where anyone has a confirmation of it, even
@@ -113,7 +115,7 @@ Signing off, where a card is **due** when its thread is answered and on that sen
 - Rewording a sentence reopens the answers on it. Saving an answer or a sentence unchanged reopens
   nothing.
 - A confirmation is kept while its thread is off the sentence, and counts again if the thread returns
-  and nothing has changed.
+  and nothing has changed. Signing off ends it, so a thread that returns after that has to be applied again.
 - A translator has one language in a manual. Taking them off its team removes their confirmations
   and their sign-off, and leaves their questions. Disabling their account doesn't, so the board and
   "Ready to deliver" still wait for them.

@@ -57,8 +57,10 @@ spec fn is_whole_team(everyone: [Progress], db: State, manual_id: Str) -> Bool {
   }
 }
 
-fn Progress.new(db: State, pass: Pass, all: Cards, translator: Translator) -> Progress {
+// `stands` is whether they've signed the current edition, and have nothing to check again.
+fn Progress.new(db: State, pass: Pass, all: Cards, translator: Translator, stands: Bool) -> Progress {
   proved require all.manual_id == pass.manual_id and all.are_all_of(db)
+  proved require stands == (db.is_signed_off(pass.manual_id, translator.id) and cards.has_none_to_check(db, pass.manual_id, translator.id))
   claim result.id == translator.id
   claim if db.team.row((pass.manual_id, translator.id)) == translator.language {
     result.is_true(db, pass.manual_id)
@@ -68,9 +70,9 @@ fn Progress.new(db: State, pass: Pass, all: Cards, translator: Translator) -> Pr
   tally = all.tally(db, id)
   signed_at = db.sign_offs.get((pass.manual_id, id))?.at
 
-  // No call gives someone a card and leaves their sign-off standing, but a release that cuts words
-  // differently could.
-  status: Status = if db.is_signed_off(pass.manual_id, id) and tally.left == 0 {
+  // No call gives or takes away a due card and leaves a sign-off standing. But a release that cuts
+  // words differently can, and earlier releases took threads off without lapsing anyone.
+  status: Status = if stands and tally.left == 0 {
     :signed_off
   } else if signed_at is none {
     :working
@@ -94,7 +96,12 @@ fn rows(db: State, pass: Pass, all: Cards) -> List<Progress> {
   proved require all.manual_id == pass.manual_id and all.are_all_of(db)
   claim is_whole_team(result, db, pass.manual_id)
 
-  team.translators(db, pass).map(translator => Progress(db, pass, all, translator))
+  everyone = team.translators(db, pass)
+  signers = everyone.map(it => it.id).filter(id => db.is_signed_off(pass.manual_id, id))
+  to_check = all.to_check(db, signers)
+  everyone.map(it => {
+    Progress(db, pass, all, it, signers.has(it.id) and to_check.all(key => key.3 != it.id))
+  })
 }
 
 pub data Readiness {
@@ -139,11 +146,12 @@ export query report(user: User, db: State, manual_id: Text) -> Report {
   claim if succeeds { result.readiness.is_ready == may_be_delivered(db, manual_id) }
   claim if succeeds { rechecks.is_whole_list(result.rechecks, db, manual_id, user.id) }
 
-  // Its button signs for just the edition that it shows, in the language of its heading.
+  // Its button signs for just the edition and the list that it shows, in the language of its heading.
   claim if succeeds {
     db.manuals.row(manual_id)?.edition == result.basis.edition
       and result.basis.language == db.team.row((manual_id, user.id))
       and result.manual.language == result.basis.language
+      and result.basis.lists_just(result.rechecks)
   }
 
   pass = access.open(db, user, manual_id)
@@ -151,13 +159,14 @@ export query report(user: User, db: State, manual_id: Text) -> Report {
   everyone = rows(db, pass, all)
   mine = everyone.first_where(row => row.id == user.id)
   changed = pass.signed_wordings(db).map(signed => changes.since(signed, all.lines)) else []
+  to_check = rechecks.list(db, pass, all)
   Report {
     manual: Overview(db, pass),
     readiness: Readiness(db, all, everyone),
     team: everyone,
     mine,
     changes: changed,
-    rechecks: rechecks.list(db, pass, all),
-    basis: Basis(pass),
+    basis: Basis(pass, to_check),
+    rechecks: to_check,
   }
 }

@@ -5,16 +5,54 @@ import server/private_rows { Private }
 import ./access { Pass }
 import ./cards { Cards }
 import ./changes
-import ./state { SignOff, State }
+import ./rechecks { Recheck }
+import ./state { ConfirmationKey, SignOff, State }
 
 // What was on a translator's screen when they signed off.
 pub data Basis {
   edition: Int,
   language: Text?,  // This is none for a manager who isn't on the team.
+
+  // The sentences under "Check these again", by thread id. Their numbers last as long as the
+  // edition, and keep a long list small enough to send.
+  rechecks: Map<Text, Set<Int>> = Map(),
 }
 
-pub fn Basis.new(pass: Pass) -> Basis {
-  Basis { edition: pass.manual.edition, language: pass.language }
+pub fn Basis.new(pass: Pass, shown: [Recheck]) -> Basis {
+  claim (result.edition, result.language) == (pass.manual.edition, pass.language)
+  claim result.lists_just(shown)
+
+  var basis = Basis { edition: pass.manual.edition, language: pass.language }
+  for it in shown {
+    basis.rechecks.get_or_insert(it.thread_id, Set()).add(it.line.number)
+  }
+
+  basis
+}
+
+fn Basis.lists(self, thread_id: Str, number: Int) -> Bool {
+  @rechecks.get(thread_id) is some(numbers) and numbers.has(number)
+}
+
+pub spec fn Basis.lists_just(self, shown: [Recheck]) -> Bool {
+  every thread_id: Text {
+    every number: Int {
+      @lists(thread_id, number)
+        == shown.any(it => (it.thread_id, it.line.number) == (thread_id, number))
+    }
+  }
+}
+
+// Whether the screen showed all that this translator has to check again.
+spec fn Basis.lists_all(self, db: State, manual_id: Str, user_id: Str) -> Bool {
+  every thread_id: Text {
+    every sentence_id: Text {
+      if cards.is_to_check(db, manual_id, user_id, thread_id, sentence_id) {
+        db.manuals.row(manual_id)?.outline.find(sentence_id) is some(position)
+          and @lists(thread_id, position + 1)
+      }
+    }
+  }
 }
 
 export mutation sign(user: User, edit db: State, edit tx: Tx, manual_id: Text, seen: Seen<Basis>) {
@@ -25,6 +63,7 @@ export mutation sign(user: User, edit db: State, edit tx: Tx, manual_id: Text, s
     == ((old db).team.row(key) is some(language)
       and seen.value.language == language
       and (old db).manuals.row(manual_id)?.edition == seen.value.edition
+      and seen.value.lists_all(old db, manual_id, user.id)
       and cards.has_none_left(old db, manual_id, user.id))
 
   // Nobody is put down as having signed for anything but what they saw.
@@ -36,6 +75,13 @@ export mutation sign(user: User, edit db: State, edit tx: Tx, manual_id: Text, s
 
   claim db.sign_offs.differs_only_at((old db).sign_offs, key)
 
+  // It ends just the confirmations that they had to check again.
+  claim every it: ConfirmationKey {
+    is_ended =
+      succeeds and (it.0, it.3) == key and cards.is_to_check(old db, it.0, it.3, it.1, it.2)
+    db.confirmations.row(it) == if is_ended { none } else { (old db).confirmations.row(it) }
+  }
+
   pass = access.translate(db, user, manual_id, "sign it off")
   check_screen(pass, seen)
   all = Cards(db, pass)
@@ -44,7 +90,14 @@ export mutation sign(user: User, edit db: State, edit tx: Tx, manual_id: Text, s
     fail calls.invalid("You still have {left.with_noun("card", "cards")} to apply.")
   }
 
-  if db.is_signed_off(manual_id, user.id) { return }
+  // Within an edition, only a new release can add to the list.
+  to_check = all.to_check(db, [user.id])
+  if not to_check.all(it => all.line(it.2) is some(line) and seen.value.lists(it.1, line.number)) {
+    fail calls.invalid("You have more to check again than you saw. Look at that first.")
+  }
+
+  if db.is_signed_off(manual_id, user.id) and to_check.is_empty() { return }
+  for it in to_check { db.confirmations.remove(it) }
 
   // This saves what was seen, so that `State.rules` would refuse an old screen too.
   db.sign_offs.put((manual_id, user.id), SignOff { edition: seen.value.edition, at: tx.now })
@@ -70,5 +123,5 @@ fn check_screen(pass: Pass, seen: Seen<Basis>) {
     "Your language has changed to {language} since you saw this. Read it again."
   }
 
-  seen.check_unchanged(Basis(pass), message)
+  seen.check_unchanged(Basis { ..seen.value, edition: pass.manual.edition, language }, message)
 }

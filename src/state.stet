@@ -265,8 +265,12 @@ pub State is saved_state.Stored {
       tx.keeps_rule("a sign-off never passes to another language", signs_one_language)
     proved require kept_signed_languages
 
+    // Signing itself ends the confirmations that were to be checked again.
     undoing_lapses = confirmations.all_changes(before.confirmations, (key, was, now) => {
-      was == now or not after.has_place_for(key) or not after.is_signed_off(key.0, key.3)
+      was == now
+        or not after.has_place_for(key)
+        or not after.is_signed_off(key.0, key.3)
+        or (now is none and sign_offs.get((key.0, key.3))?.at == tx.now)
     })
 
     kept_lapses = tx.keeps_rule("a sign-off lapses when its confirmations change", undoing_lapses)

@@ -259,6 +259,17 @@ test "a sign-off lapses when its confirmations change" {
   expect is_accepted == lapses
 }
 
+test "signing may end a confirmation, but not make one" {
+  is_ended = each(false, true)
+  is_accepted = passes_once_signed("ann", db => {
+    db.confirmations.put(("m", "t", "s", "ann"), Version { answer: 2, sentence: 2 })
+    if is_ended { db.confirmations.remove(("m", "t", "s", "ann")) }
+    db.sign_offs.put(("m", "ann"), SignOff { edition: 4, at: Moment.epoch() })
+  })
+
+  expect is_accepted == is_ended
+}
+
 test "what was signed stays until its translator signs again or leaves" {
   var before = sample_state()
   signed = Wordings { by_id: Map.of(["s"], id => (Text(id), Text("Prime it."))) }
