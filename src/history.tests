@@ -10,8 +10,8 @@ import ./manuals { Settings }
 import ./notes { Place }
 import ./office { Office }
 import ./plain_manual {
-  changed_between, Person, PlainAnswer, PlainConfirmation, PlainManual, PlainSentence, PlainSignOff,
-  PlainThread, Term, Tongue, written,
+  changed_between, Person, PlainAnswer, PlainConfirmation, PlainManual, PlainRecheck, PlainSentence,
+  PlainSignOff, PlainThread, Term, Tongue, written,
 }
 import ./reader { Entry }
 import ./sentences { Line, Wording }
@@ -55,6 +55,7 @@ data Screen {
   targets: List<Target> = [],
   tongue: Tongue? = none,
   basis: Basis = Basis { edition: 0, language: none },
+  rechecks: List<PlainRecheck> = [],
   at: Int = 0,
 }
 
@@ -231,7 +232,8 @@ fn World.take_off(edit self, spot: Spot) {
   reply = @office.mia.post_call(Server.taking_off.take_off(@office.manual_id, Seen.of(spot)))
   expect (reply.status() == 200) == is_allowed and reply.status() < 500
   if is_allowed and position is some(i) {
-    is_confirmed = @model.team.any(it => @model.confirmed_at(it, thread.id, spot.sentence_id) is not none)
+    is_confirmed =
+      @model.team.any(it => @model.confirmed_at(it, thread.id, spot.sentence_id) is not none)
     if is_confirmed and @model.shows(thread, @model.sentences[i]) { @model.lapse_all(@now) }
     _ = @model.sentences[i].misfits.add(spot.thread_id)
   }
@@ -250,7 +252,13 @@ fn World.put_back(edit self, spot: Spot) {
 fn World.look(edit self, person: Person) {
   targets = @entries(@client(person)).flat_map(entry => entry.notes.map(note => note.place.target))
   basis = @office.report(@client(person)).basis
-  @screens[Int(person)] = Screen { targets, tongue: @model.tongues[Int(person)], basis, at: @now }
+  @screens[Int(person)] = Screen {
+    targets,
+    tongue: @model.tongues[Int(person)],
+    basis,
+    rechecks: @model.rechecks(person),
+    at: @now,
+  }
 }
 
 fn World.sees_own_language(self, person: Person) -> Bool {
@@ -302,6 +310,13 @@ fn World.sign(edit self, person: Person) {
   reply = @client(person).post_call(Server.sign_offs.sign(@office.manual_id, seen))
   expect (reply.status() == 200) == should_sign and reply.status() < 500
   if should_sign {
+    for ended in @model.rechecks(person) {
+      expect @screens[Int(person)].rechecks.any(
+        it => (it.thread_id, it.sentence_id) == (ended.thread_id, ended.sentence_id)
+      )
+      @model.confirmations.retain(it => not it.is_for(person, ended.thread_id, ended.sentence_id))
+    }
+
     @model.sign_offs.retain(it => it.person != person)
     @model.sign_offs.push(PlainSignOff { person, sentences: @model.sentences })
   }
@@ -448,6 +463,15 @@ fn World.compare_report(self, person: Person) {
     and report.manual.has_lapsed == (mine.status is :lapsed)
   expect report.changes.map(it => (it.id, it.was, it.now)).sorted_by(it => it.0[..])
     == @model.changes(person)
+  expect @model.rechecks(person) == report.rechecks.map(it => PlainRecheck {
+    thread_id: it.thread_id,
+    sentence_id: it.line.id,
+    sentence: it.line.text,
+    phrase: it.phrase,
+    answer: it.answer,
+  })
+
+  expect mine.status is not :signed_off or report.rechecks.is_empty()
 
   signed_off = @model.team.count(it => @model.status(it) is :signed_off)
   expect report.readiness.signed_off == signed_off
@@ -530,6 +554,27 @@ test "each kind of change ends a taking off or leaves it, as in the model" with 
     :take_off(0, 2),
     :manager_looks,
     :take_off(0, 2),
+  ])
+}
+
+test "each way for a thread to go and return agrees with the model, with or without signing"
+    with scenarios {
+  set_time_limit(3m)
+  (going, returning) = each(
+    (Step.take_off(0, 2), Step.put_back(0, 2)),
+    (:set_limit(0), :set_limit(1)),
+    (:reword(2, [:pump]), :reword(2, [:lid, :two])),
+  )
+  meanwhile = each(Step.finish(:ann), :look(:ann), :undo(:ann, 3), :leave_or_join(:ann))
+  play_history([
+    :ask(0, 2, 2),
+    :answer(1, :air),
+    :finish(:ann),
+    going,
+    :sign(:ann),
+    meanwhile,
+    returning,
+    :sign(:ann),
   ])
 }
 

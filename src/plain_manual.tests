@@ -139,6 +139,27 @@ pub fn PlainManual.awaits_answer(self) -> Bool {
   @threads.any(thread => thread.answers.is_empty() and @sentences.any(it => @shows(thread, it)))
 }
 
+pub data PlainRecheck { thread_id: Text, sentence_id: Text, sentence: Text, phrase: Text, answer: Text }
+
+pub fn PlainManual.rechecks(self, person: Person) -> List<PlainRecheck> {
+  var found = List<PlainRecheck>()
+  for sentence in @sentences {
+    for thread in @threads.filter(it => not @shows(it, sentence)) {
+      confirmed = @confirmed_at(person, thread.id, sentence.id) else continue
+      answer = thread.answers.last_where(it => it.at < confirmed) else panic("it was answered")
+      found.push(PlainRecheck {
+        thread_id: thread.id,
+        sentence_id: sentence.id,
+        sentence: written(sentence.terms),
+        phrase: written(thread.phrase),
+        answer: answer.text,
+      })
+    }
+  }
+
+  found
+}
+
 // Each changed sentence's id, and its wording then and now.
 pub fn PlainManual.changes(self, person: Person) -> List<(Text, Text?, Text?)> {
   signed = @sign_offs.first_where(it => it.person == person) else return []

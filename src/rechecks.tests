@@ -1,10 +1,13 @@
 // What a translator is told when an answer that they applied is no longer on its sentence.
 import calls { Seen }
+import tasks
 import test_tabs { BrowserTab, css }
 import server/scenarios { kill, start, TestClient }
+import ./confirmations
 import ./main { play }
 import ./office { Office, with_clear_answered }
 import ./sign_offs
+import ./taking_off
 
 // Each entry's link, sentence, phrase and answer.
 fn entries(tab: BrowserTab) -> List<Text> {
@@ -103,5 +106,28 @@ test "the list follows the limit and the sentences, and a thread that nobody app
     expect to_check(office, office.ann).is_empty()
     office.reword(1, "Wipe the display.")
     expect to_check(office, office.ann) == [entry(1, "Wipe the display.")]
+  })
+}
+
+test "a confirmation and a sign-off that race a taking off never hide an entry" with scenarios {
+  play(() => {
+    (office, id) = with_clear_answered()
+    for number in 1..=4 { office.confirm(office.ann, id, number) }
+    (basis, card) =
+      (Seen.of(office.report(office.ann).basis), Seen.of(office.target(office.bo, id, 3)))
+    spot = office.spot(id, 3)
+    simulate(only: [], () => {
+      replies = tasks.map_index(3, i => match i {
+        0 => office.ann.post_call(Server.sign_offs.sign(office.manual_id, basis))
+        1 => office.bo.post_call(Server.confirmations.confirm(office.manual_id, card))
+        else => office.mia.post_call(Server.taking_off.take_off(office.manual_id, spot))
+      })
+
+      expect replies[2].status() == 200 and replies.all(reply => reply.status() < 500)
+      anns = office.report(office.ann)
+      expect anns.rechecks.size == 1
+      expect anns.mine?.status == if replies[0].status() == 200 { :lapsed } else { :working }
+      expect office.report(office.bo).rechecks.is_empty() == (replies[1].status() != 200)
+    })
   })
 }
