@@ -143,6 +143,8 @@ Signing off, where a card is **due** when its thread is answered and on that sen
   gives the sentence as it is now, a link to it, the phrase and the answer that they confirmed, even an
   earlier one. An entry goes if the thread returns or the sentence is deleted, or if they undo the
   confirmation from an earlier screen.
+- On data that an earlier release saved, the Team tab shows a signer as lapsed if they now have something
+  to apply or to check again, and the manual isn't ready. Every other sign-off stands.
 - A manual is "Ready to deliver" when it has a sentence and a translator, its whole team is signed off,
   and no unanswered question is on a sentence. Until then, the Team tab and the list of manuals say how
   many are signed off, and whether it's waiting for an answer.
