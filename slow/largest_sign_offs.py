@@ -2,10 +2,14 @@
 # Runs progress, what's left and sign-offs on the largest manuals, and prints how long each took.
 # After `stet build`, run it in an empty folder, with tmp/main's path in PROGRAM and a free PORT.
 import os, sys
+from concurrent.futures import ThreadPoolExecutor
 
 sys.path.insert(0, os.path.join(os.path.dirname(__file__), "../test"))
 from client import call, refusal, serving, timed
 from largest import fill, shapes
+
+# These can be lined up in the most ways, so they cost most to mark.
+shapes["all numbers"] = (lambda i: "Use" + "".join(f" {(i + k * k) % 10}" for k in range(238 + i % 11)), 50, 2000)
 
 
 # The admin is the first translator.
@@ -63,9 +67,28 @@ def check_most_changes():
     sign(manual_id)
 
 
+# The server takes 100,000 saves a day from one person.
+def check_most_rechecks():
+    print("80,000 confirmations to check again")
+    manual_id, *_ = fill([f"Tighten bolt {chr(0x4E00 + i)} before use." for i in range(2000)], questions=40)
+    add_team(manual_id)
+    for row in call("board/list", manual_id=manual_id):
+        answer(manual_id, row["id"])
+        cards = [it["place"]["target"] for it in call("threads/detail", manual_id=manual_id, thread_id=row["id"])["appearances"]]
+        with ThreadPoolExecutor(4) as pool:
+            list(pool.map(lambda card: call("confirmations/confirm", manual_id=manual_id, seen=card), cards))
+    sign(manual_id)
+    settings = {"title": "Largest", "limit": 10}
+    call("manuals/configure", manual_id=manual_id, change={"was": settings, "now": {**settings, "limit": 0}})
+    assert len(timed("progress/report", manual_id=manual_id)["rechecks"]) == 40 * 1999
+    sign(manual_id)
+    assert timed("progress/report", manual_id=manual_id)["rechecks"] == []
+
+
 with serving():
     for i in range(19):
         call("people/invite", name=f"Translator {i}", email=f"t{i}@example.com", role="translator")
     check_most_cards()
     check_most_changes()
+    check_most_rechecks()
     check_shapes()

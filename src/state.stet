@@ -268,9 +268,9 @@ pub State is saved_state.Stored {
     // Signing itself ends the confirmations that were to be checked again.
     undoing_lapses = confirmations.all_changes(before.confirmations, (key, was, now) => {
       was == now
+        or (now is none and sign_offs.get((key.0, key.3))?.at == tx.now)
         or not after.has_place_for(key)
         or not after.is_signed_off(key.0, key.3)
-        or (now is none and sign_offs.get((key.0, key.3))?.at == tx.now)
     })
 
     kept_lapses = tx.keeps_rule("a sign-off lapses when its confirmations change", undoing_lapses)

@@ -72,19 +72,29 @@ def check_shapes():
         assert [row["sentences"] for row in timed("board/list", manual_id=manual_id)] == [reach] * questions
 
 
-# One thread is taken off every sentence but its own, and put back on the last.
+# One thread is applied everywhere, taken off every sentence but its own, and put back on the last.
 def check_taking_off():
     print("taking off")
     manual_id, _, _, thread_id = fill([shapes["all twins"][0](i) for i in range(2000)], questions=1)
     thread = {"manual_id": manual_id, "thread_id": thread_id}
-    lines = [it["line"] for it in call("threads/detail", **thread)["appearances"]]
+    call("team/add", manual_id=manual_id, person_id=call("people/list")[0]["id"], language="German")
+    call("threads/answer", **thread, change={"was": "", "now": "So."})
+    appearances = call("threads/detail", **thread)["appearances"]
+    for it in appearances:
+        call("confirmations/confirm", manual_id=manual_id, seen=it["place"]["target"])
+    lines = [it["line"] for it in appearances]
     *spots, last = [{"thread_id": thread_id, "sentence_id": line["id"], "revision": 1} for line in lines[1:]]
     for spot in spots:
         call("taking_off/take_off", manual_id=manual_id, seen=spot)
     timed("taking_off/take_off", within=2, manual_id=manual_id, seen=last)
     assert timed("threads/detail", within=10, **thread)["taken_off"] == lines[1:]
+    report = timed("progress/report", within=10, manual_id=manual_id)
+    assert [it["line"] for it in report["rechecks"]] == lines[1:]
+    timed("sign_offs/sign", within=10, manual_id=manual_id, seen=report["basis"])
+    assert call("progress/readiness", manual_id=manual_id)["is_ready"]
     timed("taking_off/put_back", within=2, manual_id=manual_id, seen=last)
     assert [row["sentences"] for row in timed("board/list", manual_id=manual_id)] == [2]
+    timed("sentences/delete", within=2, manual_id=manual_id, seen={"id": lines[0]["id"], "revision": 1})
 
 
 if __name__ == "__main__":
