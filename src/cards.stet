@@ -65,12 +65,13 @@ pub type Cards {
   pub readonly lines: List<Line>,
   pub readonly threads: Map<Text, Thread>,
   positions: Map<Text, List<Size>>,  // in `lines`, by thread id
-  line_positions: Map<Text, Size>,  // by sentence id
+  line_positions: Map<Text, Size>,   // by sentence id
 }
 
 // Whether these are just the cards that the saved data has on their lines.
 pub spec fn Cards.are_from(self, db: State) -> Bool {
-  (every line in @lines { sentences.is_saved(line, db, @manual_id) and @line_positions.has(line.id) })
+  (every line in @lines { sentences.is_saved(line, db, @manual_id) })
+    and (every i, line in @lines { @line_positions.get(line.id) is some(first) and first <= i })
     and (every id, position in @line_positions { @lines.get(position)?.id == id })
     and (every id: Text {
       identical(@threads.get(id), access.saved_thread(db, @manual_id, id))
@@ -83,7 +84,9 @@ pub spec fn Cards.are_from(self, db: State) -> Bool {
 }
 
 pub spec fn Cards.are_all_of(self, db: State) -> Bool {
-  @are_from(db) and db.manuals.row(@manual_id)?.outline == @lines.map(line => line.id)
+  @are_from(db)
+    and db.manuals.row(@manual_id)?.outline == @lines.map(line => line.id)
+    and every i, line in @lines { line.number == i + 1 }
 }
 
 pub fn Cards.new(db: State, pass: Pass) -> Cards {
@@ -101,7 +104,16 @@ pub fn Cards.on(db: State, pass: Pass, take lines: List<Line>) -> Cards {
   (text, threads) = (Source.of_lines(lines, pass.manual.limit), pass.threads(db))
   positions = text.positions_by_id(threads)
   var line_positions = Map<Text, Size>()
-  for position, line in text.lines { line_positions[line.id] = position }
+  for position, line in text.lines {
+    invariant every i in 0..position {
+      line_positions.get(text.lines[i].id) is some(first) and first <= i
+    }
+
+    invariant every id, first in line_positions { first < position and text.lines[first].id == id }
+
+    _ = line_positions.get_or_insert(line.id, position)
+  }
+
   Cards { manual_id: pass.manual_id, lines: text.lines, threads, positions, line_positions }
 }
 
@@ -182,25 +194,48 @@ pub fn Cards.to_check(self, db: State, user_ids: [Text]) -> List<ConfirmationKey
   proved require @are_all_of(db)
   claim every key: ConfirmationKey {
     result.has(key)
-      == (key.0 == @manual_id and user_ids.has(key.3) and is_to_check(db, key.0, key.3, key.1, key.2))
+      == (key.0 == @manual_id
+        and user_ids.has(key.3)
+        and is_to_check(db, key.0, key.3, key.1, key.2))
   }
 
-  db.confirmations.all().under(@manual_id).filter_map(row => {
+  // This walks the rows, since a list of all their keys could outgrow a request's memory.
+  var found = List<ConfirmationKey>()
+  for row in db.confirmations.all().under(@manual_id) {
+    invariant every key: ConfirmationKey {
+      found.has(key)
+        == (key.0 == @manual_id
+          and user_ids.has(key.3)
+          and not _rest.rows_left().has(key)
+          and is_to_check(db, key.0, key.3, key.1, key.2))
+    }
+
     key = row.key()
-    if user_ids.has(key.3) and not @has(db, key.1, key.2) { some(copy key) } else { none }
-  })
+    if user_ids.has(key.3) and not @has(db, key.1, key.2) { found.push(key) }
+  }
+
+  found
 }
 
 fn Cards.has(self, db: State, thread_id: Str, sentence_id: Str) -> Bool {
   proved require @are_all_of(db)
   claim result == source.is_on(db, @manual_id, thread_id, sentence_id)
 
-  @positions.get(thread_id) is some(found)
+  @threads.has(thread_id)
     and @line_positions.get(sentence_id) is some(position)
-    and found.has(position)
+    and @positions[thread_id].has(position)
 }
 
-pub fn Cards.line(self, id: Str) -> Line? { @lines[try @line_positions.get(id)] }
+pub fn Cards.line(self, db: State, id: Str) -> Line? {
+  proved require @are_all_of(db)
+  spec position = db.manuals.row(@manual_id)?.outline.find(id)
+  claim (result is none) == (position is none)
+  claim if result is some(line) {
+    line.id == id and position == line.number - 1 and sentences.is_saved(line, db, @manual_id)
+  }
+
+  @lines[try @line_positions.get(id)]
+}
 
 pub fn Cards.has_unanswered(self, db: State) -> Bool {
   proved require @are_all_of(db)

@@ -23,6 +23,22 @@ pub fn State.withdraw_sign_off(edit self, manual_id: Str, user_id: Str) {
   @sign_offs.put((manual_id, user_id), SignOff { ..signed, is_withdrawn: true })
 }
 
+pub fn State.end_confirmations(edit self, keys: [ConfirmationKey]) {
+  claim identical(self, State { ..old self, confirmations: @confirmations })
+  claim every key: ConfirmationKey {
+    @confirmations.row(key) == if keys.has(key) { none } else { (old self).confirmations.row(key) }
+  }
+
+  for done, ended in keys {
+    invariant every key: ConfirmationKey {
+      @confirmations.row(key)
+        == if keys[..done].has(key) { none } else { (old self).confirmations.row(key) }
+    }
+
+    @confirmations.remove(ended)
+  }
+}
+
 pub fn State.has_later_edition(self, earlier: State, manual_id: Str) -> Bool {
   (@manuals.get(manual_id)?.edition else 0) > (earlier.manuals.get(manual_id)?.edition else 0)
 }

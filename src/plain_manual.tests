@@ -139,7 +139,13 @@ pub fn PlainManual.awaits_answer(self) -> Bool {
   @threads.any(thread => thread.answers.is_empty() and @sentences.any(it => @shows(thread, it)))
 }
 
-pub data PlainRecheck { thread_id: Text, sentence_id: Text, sentence: Text, phrase: Text, answer: Text }
+pub data PlainRecheck {
+  thread_id: Text,
+  sentence_id: Text,
+  sentence: Text,
+  phrase: Text,
+  answer: Text,
+}
 
 pub fn PlainManual.rechecks(self, person: Person) -> List<PlainRecheck> {
   var found = List<PlainRecheck>()

@@ -58,9 +58,17 @@ spec fn is_whole_team(everyone: [Progress], db: State, manual_id: Str) -> Bool {
 }
 
 // `stands` is whether they've signed the current edition, and have nothing to check again.
-fn Progress.new(db: State, pass: Pass, all: Cards, translator: Translator, stands: Bool) -> Progress {
+fn Progress.new(
+  db: State,
+  pass: Pass,
+  all: Cards,
+  translator: Translator,
+  stands: Bool,
+) -> Progress {
   proved require all.manual_id == pass.manual_id and all.are_all_of(db)
-  proved require stands == (db.is_signed_off(pass.manual_id, translator.id) and cards.has_none_to_check(db, pass.manual_id, translator.id))
+  proved require stands
+    == (db.is_signed_off(pass.manual_id, translator.id)
+      and cards.has_none_to_check(db, pass.manual_id, translator.id))
   claim result.id == translator.id
   claim if db.team.row((pass.manual_id, translator.id)) == translator.language {
     result.is_true(db, pass.manual_id)
@@ -144,9 +152,12 @@ pub data Report {
 export query report(user: User, db: State, manual_id: Text) -> Report {
   claim if succeeds { is_whole_team(result.team, db, manual_id) }
   claim if succeeds { result.readiness.is_ready == may_be_delivered(db, manual_id) }
-  claim if succeeds { rechecks.is_whole_list(result.rechecks, db, manual_id, user.id) }
+  claim if succeeds {
+    rechecks.is_whole_list(result.rechecks, db, manual_id, user.id)
+  }
 
-  // Its button signs for just the edition and the list that it shows, in the language of its heading.
+  // Its button signs for just the edition and the list that it shows, in the language of its
+  // heading.
   claim if succeeds {
     db.manuals.row(manual_id)?.edition == result.basis.edition
       and result.basis.language == db.team.row((manual_id, user.id))

@@ -16,6 +16,10 @@ fn Line.new(id: Str, position: Size, sentence: Sentence) -> Line {
 
 pub fn lines(db: State, pass: Pass) -> List<Line> {
   claim if succeeds { result.map(line => line.id) == pass.manual.outline }
+  claim if succeeds {
+    every i, line in result { line.number == i + 1 }
+  }
+
   claim if succeeds and pass.is_from(db) {
     every line in result { is_saved(line, db, pass.manual_id) }
   }

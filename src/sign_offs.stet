@@ -92,12 +92,14 @@ export mutation sign(user: User, edit db: State, edit tx: Tx, manual_id: Text, s
 
   // Within an edition, only a new release can add to the list.
   to_check = all.to_check(db, [user.id])
-  if not to_check.all(it => all.line(it.2) is some(line) and seen.value.lists(it.1, line.number)) {
+  if not to_check.all(
+    it => all.line(db, it.2) is some(line) and seen.value.lists(it.1, line.number)
+  ) {
     fail calls.invalid("You have more to check again than you saw. Look at that first.")
   }
 
   if db.is_signed_off(manual_id, user.id) and to_check.is_empty() { return }
-  for it in to_check { db.confirmations.remove(it) }
+  db.end_confirmations(to_check)
 
   // This saves what was seen, so that `State.rules` would refuse an old screen too.
   db.sign_offs.put((manual_id, user.id), SignOff { edition: seen.value.edition, at: tx.now })
@@ -123,5 +125,7 @@ fn check_screen(pass: Pass, seen: Seen<Basis>) {
     "Your language has changed to {language} since you saw this. Read it again."
   }
 
-  seen.check_unchanged(Basis { ..seen.value, edition: pass.manual.edition, language }, message)
+  // The list to check again may have shrunk since, which does no harm.
+  Seen.of((seen.value.edition, seen.value.language))
+    .check_unchanged((pass.manual.edition, pass.language), message)
 }

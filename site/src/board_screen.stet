@@ -18,7 +18,12 @@ view BoardScreen(manual_id: Text) at "/manuals/{manual_id}/questions" in Shell {
   live table = data_table.table(@rows, row => row.id, @columns)
 
   <ManualHeader manual={@manual} section={:questions}/>
-  <data_table.DataTable table={@table} class="board-table" label="Questions" empty="Nobody has asked anything yet.">
+  <data_table.DataTable
+    table={@table}
+    class="board-table"
+    label="Questions"
+    empty="Nobody has asked anything yet."
+  >
     view cell(row, field) {
       match field {
         "phrase" => <span>

@@ -24,7 +24,9 @@ view ChangeRow(manual_id: Text, change: Change) {
         (none, _) => <span class="badge success">"New"</span>
         else => <span class="badge warning">"Reworded"</span>
       }
-      if change.now is not none { <SentenceLink manual_id={manual_id} number={change.number}/> }
+      if change.now is not none {
+        <SentenceLink manual_id={manual_id} number={change.number}/>
+      }
     </div>
     match (change.was, change.now) {
       (some(was), some(now)) => {

@@ -15,7 +15,9 @@ pub view RecheckList(manual_id: Text, rechecks: List<Recheck>) {
           <strong class="source" dir="auto">"“{recheck.phrase}”"</strong>
         </div>
         <p class="source differences" dir="auto">{recheck.line.text}</p>
-        <p class="applied"><span class="muted">"You had applied: "</span><bdi>{recheck.answer}</bdi></p>
+        <p class="applied">
+          <span class="muted">"You had applied: "</span><bdi>{recheck.answer}</bdi>
+        </p>
       </li>
     }
   </ul>
