@@ -1,7 +1,11 @@
 # Notes
 
 ## Open questions
-None.
+- **Should someone whom the upgrade lapses also be told in the manual and the list of manuals?** The ticket
+  names only the Team tab. For now they aren't, since every screen would have to compare the whole manual.
+  The list does say how many are signed off, and doesn't call the manual ready.
+- **Should "Put back" restore a sign-off that the upgrade lapsed?** For now it doesn't, and nor does taking
+  off a card that the upgrade brought, since a lapsed sign-off comes back only by signing again.
 
 ## Rules that always hold
 Who may see and do what:

@@ -2,7 +2,7 @@
 
 A question board for translators. A manager pastes in a manual and chooses its team. A translator asks about a phrase, and the thread appears in the margin of every sentence that has that phrase and differs by only a few words, with the differences marked. Each translator confirms the answer where they've applied it, and a changed answer reopens for all of them. Where a thread doesn't fit a sentence, a manager takes it off that one, and can put it back. NOTES.md has the rules.
 
-The Team tab shows how far each language has got, and is where a translator signs off. A sign-off lapses when a sentence, an answer or the limit changes, and its translator is shown which sentences differ. Everyone's also lapses if a thread that's put back gives someone who has signed a card to apply. Once everyone has signed off and no question is waiting, the manual is ready to deliver.
+The Team tab shows how far each language has got, and is where a translator signs off. A sign-off lapses when a sentence, an answer or the limit changes, and its translator is shown which sentences differ. Everyone's also lapses if a thread is taken off a sentence where anyone has applied it, or if one that's put back gives someone who has signed a card to apply. "Check these again" lists each answer that a translator applied to a sentence which its thread has since left, and signing off clears that. Once everyone has signed off and no question is waiting, the manual is ready to deliver.
 
 Symbols such as + < ▲ % ′ and @ count as words. **A hyphen or dash on its own doesn't count,** since the text can't tell us whether it means minus. So it can't be picked, and "Press the - button." and "Press the button." are "Same words". The minus sign − does count, and so does a hyphen or en dash directly before a currency symbol, as in -$5.
 
@@ -18,7 +18,7 @@ A few other differences still pass for "Same words":
 
 Those need Node 22.15 or later. Sign in as the admin, who invites people and makes managers. `stet run` prints the mail that it would send. Anyone can join, but sees no manual until they're on its team. Admins can demote or disable each other.
 
-Start reading at src/state.stet (the data and its rules), src/access.stet (who may do what), and src/source.stet and src/spread.stet (where a thread shows). src/progress.stet and src/sign_offs.stet are about finishing. The screens are in site/src/.
+Start reading at src/state.stet (the data and its rules), src/access.stet (who may do what), and src/source.stet and src/spread.stet (where a thread shows). src/progress.stet, src/rechecks.stet and src/sign_offs.stet are about finishing. The screens are in site/src/.
 
 ## What's proved
 The proofs are about the server, and these gaps apply to all of them:
@@ -26,19 +26,21 @@ The proofs are about the server, and these gaps apply to all of them:
 - It's proved that a sentence's words come in order and don't overlap. What makes a word or a symbol, and which words are alike, is only tested.
 - They take the store's own code on trust, and say nothing of a call that panics or runs out of time.
 
-A *card* is one thread on one sentence, and it's *due* once the thread is answered.
+A *card* is one thread on one sentence, and it's *due* once the thread is answered. A confirmation is *to check again* while its thread isn't on its sentence.
 
 **Where a thread shows.** A thread belongs on each sentence of its manual that has its phrase and is within the limit of added, removed or changed words, unless it's taken off that sentence.
 - On any page of the manual or of a search, each sentence has just the threads that belong on it. Which sentences are on that page is only tested.
 - A thread's own screen has two lists: just the sentences that it belongs on, and just those that it's taken off. No sentence is in both.
 - A new question is about the wording that its asker saw and just the words that they picked, and it shows on that sentence. A phrase with no words is found nowhere.
-- A card finds no differing word only if the two sentences have the same words, with all numbers alike. It's only tested that "Same words" also needs the same numbers, and the same capitals in and after them.
+- A card finds no differing word only if the two sentences have the same words, with all numbers alike. It's only tested that "Same words" also needs the same numbers, and the same capitals in and after them, and that the marks show as few changed numbers as they can.
+
+**Deleting a sentence.** A manager's deletion is accepted just when they saw that sentence's current wording, wherever it has moved to. It removes that sentence and changes no other.
 
 **Taking a thread off a sentence.**
 - A manager's "Doesn't fit here" is accepted just when they saw the sentence as it is now, the question wasn't asked there, and the thread is on it or already taken off it. The thread is then off it. That this outlasts a new limit or answer, and ends for good on a rewording or a deletion, is only tested.
 - "Put back" is accepted just when they saw the sentence as it is now. The thread is then no longer taken off it.
 - Neither changes any other card in the manual, or any confirmation.
-- If either gives or takes away a card that a signed-off translator has yet to apply, all of the manual's sign-offs lapse. Otherwise none does, so **taking off an answer that they've all applied leaves them signed off.**
+- Taking a thread off where anyone has a confirmation of it begins a new edition, which lapses everyone. So does either, if it gives or takes away a due card after someone has signed the current edition. Otherwise nobody lapses.
 
 **Confirming.**
 - A confirmation is accepted just when it's from a translator on the team, the card is due, and they saw the answer, the sentence and their language as they are now. So one from an old screen is refused.
@@ -48,9 +50,10 @@ A *card* is one thread on one sentence, and it's *due* once the thread is answer
 
 **Signing off.** A translator signs one *edition* of a manual. A new edition lapses everyone's sign-off for good.
 - Any change to a sentence, an answer or the limit begins a new edition. That nothing else does, apart from taking off and putting back as above, is only tested.
-- A sign-off is accepted just when it's from a translator on the team, who has applied every due card and saw the current edition in their current language. It's saved for that edition, and touches nobody else's.
-- The Team tab's button signs for the edition and the language that the rest of that tab shows.
-- The Team tab's table lists the whole team. Someone is "Signed off" there just when they signed the current edition, haven't withdrawn that, and have no due card to apply. That last part is checked on every call. The translator's own panel above the table is only tested.
+- A sign-off is accepted just when it's from a translator on the team, who has applied every due card, and saw the current edition in their current language with all that they have to check again. It's saved for that edition, and touches nobody else's. It ends just the confirmations that they had to check again.
+- "Check these again" has just its reader's confirmations that are to check again, each with the sentence as it is now and the answer that they confirmed. The phrase that it quotes, and that none is listed twice, are only tested.
+- The Team tab's button signs for the edition, the language and the list to check again that the rest of that tab shows.
+- The Team tab's table lists the whole team. Someone is "Signed off" there just when they signed the current edition, haven't withdrawn that, and have nothing to apply or to check again. That last part is checked on every call. The translator's own panel above the table is only tested.
 - A manual is "Ready to deliver" just when it has a sentence and a translator, its whole team is signed off in that sense, and no unanswered question is on a sentence.
 - "Only what's left for me" keeps just the sentences on which the translator has a card to apply. Searching and paging them is only tested.
 - Given the wordings then and now, a lapsed translator's list of changes has just the sentences that are new, reworded or deleted, with their true wordings. Saving and fetching the wordings that they signed is only tested.
@@ -62,7 +65,7 @@ A *card* is one thread on one sentence, and it's *due* once the thread is answer
 - A sentence counts as reworded just when its text changes, and changing it back counts again.
 - Nobody confirms in someone else's name, or for anything but the current answer and sentence. A confirmation goes when its sentence is deleted or its translator leaves the team. Otherwise only that translator can remove it.
 - A translator's language in a manual never changes while they have a confirmation or a sign-off there.
-- Nobody signs off or withdraws in someone else's name, or signs for an earlier edition or time. A sign-off lapses when its translator undoes or changes a confirmation.
+- Nobody signs off or withdraws in someone else's name, or signs for an earlier edition or time. A sign-off lapses when its translator undoes or changes a confirmation, except for those that go at the moment of signing.
 - The record of a sign-off, and of the wordings that were signed, goes just when its translator leaves the team. Only they can replace those wordings, and only while they're signed off.
 - A manual never grows past 2,000 sentences or 500 questions. That it lists each of its saved sentences once, and no others, is only tested.
 
@@ -77,12 +80,13 @@ A *card* is one thread on one sentence, and it's *due* once the thread is answer
 
 ## What's only tested
 Besides what's named above: the highlights, every count, the order of each list, the preview before asking, who has yet to apply an answer, the time shown for a sign-off, the notice of a lapse, that a query answers someone who may ask it, accounts and roles, how long a query takes, and what happens after a race, a lost reply or a crash.
-- src/history.tests plays drawn histories on the server and on a plain model, and compares each card, count, status and list of changes after every step.
-- src/likeness.tests tries Unicode's symbols, figures, capitals, punctuation, kana and invisible characters, and draws twin sentences.
+- src/history.tests plays drawn histories on the server and on a plain model, and compares each card, count, status, list of changes and list to check again after every step.
+- src/likeness.tests tries Unicode's symbols, figures, capitals, punctuation, kana and invisible characters, and draws twin sentences. src/differences.tests compares the marks with a search of every way to mark them.
+- src/looks.tests fills the board and the Team tab with the longest texts, and checks in Chromium that their columns stay in view.
 - src/state.tests breaks each rule on the saved data, and src/access.tests looks for leaks between users and between manuals.
-- test/largest.py runs 2,000 sentences and 500 questions through the built server, in the shapes that cost most to compare. There the board takes up to 6 seconds. With ordinary sentences and a limit of 2 it takes 0.3. It's worked out again after each save, for everyone who has it or the list of manuals open. It also takes one thread off 1,999 sentences, at a few milliseconds each.
-- test/twenty_languages.py takes 2,000 ordinary sentences, 500 answered questions and 20 translators to "Ready to deliver". The Team tab, a page of what's left and a sign-off each take 0.3 seconds, and so does each manual's readiness in the list. They compare as much as the board does, so in slow/largest_sign_offs.py, which the gate doesn't run, they take up to 6 seconds. Other saves wait for a sign-off.
-- A release that changes what makes a word can bring a card to someone who has signed off. The Team tab then shows them as lapsed, but the notices in the manual and the list wait until they confirm it. So have such a release begin a new edition of each manual.
+- test/largest.py runs 2,000 sentences and 500 questions through the built server, in the shapes that cost most to compare. There the board takes up to 6 seconds. With ordinary sentences and a limit of 2 it takes 0.3. It's worked out again after each save, for everyone who has it or the list of manuals open. It also takes one thread off 1,999 sentences, at a few milliseconds each, and signs off with all of those to check again.
+- test/twenty_languages.py takes 2,000 ordinary sentences, 500 answered questions and 20 translators to "Ready to deliver". The Team tab, a page of what's left and a sign-off each take 0.3 seconds, and so does each manual's readiness in the list. They compare as much as the board does, so in slow/largest_sign_offs.py, which the gate doesn't run, they take up to 6 seconds. Other saves wait for a sign-off. That script also has 80,000 confirmations to check again, which the server lists in a second. The list isn't paged, and drawing one that long wasn't tried.
+- A release that changes what makes a word can give or take away a card under a sign-off, and earlier releases took threads off without lapsing anyone. The Team tab then shows that signer as lapsed, and the manual isn't ready. But their own notices in the manual and the list wait until they confirm something or an edition begins, so after such an upgrade ask translators to look at the Team tab.
 - A margin has no cap. With 500 questions on each of 50 twin sentences, a page has 25,000 cards, and takes up to 50 MB and 15 seconds to send. If thousands of cards each mark over a hundred numbers or units, the page outgrows a request's 256 MB of memory, and is refused. A search that finds fewer sentences makes it smaller. That was measured by hand.
 
 ## Stet's parts that it leaves

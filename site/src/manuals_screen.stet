@@ -85,7 +85,7 @@ view NewManualDialog(on.close) {
 
 pub view LimitHint() {
   <small class="muted">
-    "A question spreads to each sentence that has its phrase, and no more than this many words added, removed or changed. A symbol, such as + or %, is a word. Numbers and case don't count, though ß isn't SS and ı isn't I. "
+    "A question spreads to each sentence that has its phrase, and no more than this many words added, removed or changed. A symbol, such as + or %, is a word. All numbers are alike, and case doesn't count, though ß isn't SS and ı isn't I. "
     "Single letters joined by points are one word, so A.C. is like AC, and a hyphen or an apostrophe inside a word is part of it. Other punctuation isn't counted, but it parts words, so on/off and screw(s) are two each."
   </small>
 }
