@@ -114,3 +114,47 @@ test "phrases that overlap leave the sentence whole" with scenarios, test_tabs {
     expect tab.texts(css(".sentence mark")) == ["d’abord —", "la", "chaudière"]
   })
 }
+
+// Sentences 1 to 25 differ only in their numbers, and Bo has asked about "Tighten" in the first.
+fn with_bolts() -> Office {
+  bolts = List.filled_by(25, i => Text("Tighten bolt {i + 1} to {i + 11} Nm.\n")).join("")
+  office = Office("{bolts}Close the lid.", limit: 0)
+  _ = office.ask(office.bo, 1, "Tighten", "By hand?")
+  office
+}
+
+test "at a limit of 0, a question still spreads to sentences with other numbers"
+    with scenarios, test_tabs {
+  play(() => {
+    office = with_bolts()
+    tab = office.open(office.ann)
+    expect tab.has_text(css("hgroup"), "Questions spread to sentences with the same words.")
+    expect tab.texts(css("#sentence-2 .likeness")) == ["Only numbers differ"]
+  })
+}
+
+test "the ask dialog shows what's been asked, and the first twenty sentences that a phrase reaches"
+    with scenarios, test_tabs {
+  set_time_limit(2m)
+  play(() => {
+    office = with_bolts()
+    tab = office.open(office.ann)
+    tab.click("Ask about sentence 3")
+    expect tab.texts(css(".already-asked > *")) == ["Already asked", "“Tighten”: By hand?"]
+    tab.click("bolt")
+    expect tab.is_visible("It will also show on 24 other sentences.")
+    expect tab.texts(css(".match .number")).join(" ")
+      == "1 2 4 5 6 7 8 9 10 11 12 13 14 15 16 17 18 19 20 21"
+
+    for (word, picked) in [("Nm", "bolt 3 to 13 Nm"), ("to", "to")] {
+      tab.click(word)
+      expect tab.texts(css(".word-picker [aria-pressed=true]")).join(" ") == picked
+    }
+
+    tab.click("Cancel")
+    tab.click("Ask about sentence 26")
+    expect not tab.is_visible("Already asked")
+    tab.click("lid")
+    expect tab.is_visible("No other sentence is close enough for now.")
+  })
+}

@@ -23,3 +23,23 @@ test "the board and the first screen count only what's current" with scenarios, 
     expect office.bo.open_tab("/").texts(css(".manual-card .badge")) == ["1 unanswered"]
   })
 }
+
+test "the board puts first what its reader has to apply, then what's unanswered, then the oldest"
+    with scenarios, test_tabs {
+  play(() => {
+    office = Office("Open the lid.\nFill the tank.\nStart the pump.\nDrain the hose.", limit: 0)
+    for i, word in ["Open", "Fill", "Start", "Drain"] {
+      id = office.ask(office.bo, i + 1, word)
+      if word != "Fill" { office.answer(id, "By hand.") }
+      if word is "Open" | "Drain" { office.confirm(office.ann, id, i + 1) }
+    }
+
+    for (person, phrases) in [
+      (office.ann, "“Start” “Fill” “Open” “Drain”"),
+      (office.bo, "“Open” “Start” “Drain” “Fill”"),
+      (office.mia, "“Fill” “Open” “Start” “Drain”"),
+    ] {
+      expect office.open(person, "/questions").texts(css(".row-link")).join(" ") == phrases
+    }
+  })
+}

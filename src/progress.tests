@@ -1,7 +1,7 @@
 import test_tabs { BrowserTab, css }
 import server/scenarios
 import ./main { play }
-import ./office { all_signed_off, Office, with_three_due }
+import ./office { all_signed_off, Office, with_clear_answered, with_three_due }
 import ./people { invited }
 import ./state { Language }
 import ./team
@@ -134,6 +134,24 @@ test "a manual is ready for just the team that it has now" with scenarios, test_
     expect office.progress() == ["working at 0 of 3", "signed_off at 3 of 3"]
     for name in ["ann", "bo"] { _ = office.take_off(name) }
     expect delivery(office) == "0 of 0 signed off"
+  })
+}
+
+test "a disabled translator is waited for until they're taken off the team"
+    with scenarios, test_tabs {
+  set_time_limit(2m)
+  play(() => {
+    (office, id) = with_clear_answered()
+    office.finish(office.ann, id)
+    office.confirm(office.bo, id, 1)
+    office.mia.send(Server.people.set_disabled(office.report(office.mia).team[1].id, true))
+    expect office.progress() == ["signed_off at 4 of 4", "working at 1 of 4"]
+    expect delivery(office) == "1 of 2 signed off"
+    expect office.open(office.mia, "/questions").texts(css(".applied-count")) == ["5 of 8"]
+
+    _ = office.take_off("bo")
+    expect delivery(office) == "Ready to deliver"
+    expect office.open(office.mia, "/questions").texts(css(".applied-count")) == ["4 of 4"]
   })
 }
 

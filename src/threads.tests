@@ -54,3 +54,15 @@ test "a translator can't answer, and an answer can't be blank" with scenarios {
     expect office.detail(office.ann, id).summary.answer is none
   })
 }
+
+test "a thread whose only sentence is deleted still quotes it" with scenarios, test_tabs {
+  play(() => {
+    office = Office("Close the lid.")
+    id = office.ask(office.ann, 1, "lid")
+    office.delete(1)
+    tab = office.open_thread(office.bo, id)
+    expect tab.texts(css(".quotation")) == ["Close the lid."]
+    expect tab.is_visible("Waiting for a manager's answer.") and tab.is_visible("On 0 sentences")
+    expect tab.is_visible("This thread no longer shows on any sentence.")
+  })
+}
