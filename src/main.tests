@@ -2,8 +2,16 @@
 import server/scenarios
 import ./office { Office }  // so that stet eval has it
 
-// Starts the server and runs a scene. Put any settings that the server needs here, as in "LIMIT=5".
-pub fn play(scene: fn()) {
+// Starts the server and runs a scene.
+pub fn play(scene: fn()) { play_on(main, scene) }
+
+// The same, but `prepare` can change the saved data before each start.
+pub fn play_after(prepare: concurrent fn(), scene: fn()) {
+  play_on(() => { prepare(); main() }, scene)
+}
+
+// Put any settings that the server needs here, as in "LIMIT=5".
+fn play_on(server: concurrent fn() -> u8, scene: fn()) {
   settings: [Str] = [
     "ADMIN_EMAIL=admin@example.com",
     "ADMIN_PASSWORD=a-password",
@@ -12,5 +20,5 @@ pub fn play(scene: fn()) {
     "SITE_URL=https://app.example",
   ]
 
-  scenarios.run(main, settings: settings, scene)
+  scenarios.run(server, settings: settings, scene)
 }
