@@ -10,7 +10,7 @@ test "the Team tab counts each translator's applied and reopened cards" with sce
   play(() => {
     (office, id) = with_three_due()
     _ = office.ask(office.bo, 4, "lid")
-    for number in 1..=3 { office.confirm(office.ann, id, number) }
+    office.confirm_all(office.ann, id)
     office.confirm(office.bo, id, 2)
     tab = office.open(office.mia, "/team")
     expect tab.texts(css(".language")) == ["German", "Swedish"]
@@ -34,7 +34,7 @@ fn yet_to_apply(tab: BrowserTab) -> List<Text> {
 test "an answered thread's screen names who has yet to apply it" with scenarios, test_tabs {
   play(() => {
     (office, id) = with_three_due()
-    for number in 1..=3 { office.confirm(office.ann, id, number) }
+    office.confirm_all(office.ann, id)
     office.confirm(office.bo, id, 2)
     tab = office.open_thread(each(office.mia, office.ann), id)
     expect yet_to_apply(tab) == ["Yet to apply: bo (Swedish)", "", "Yet to apply: bo (Swedish)"]
@@ -86,8 +86,7 @@ test "a manual says how many have signed off, until it's ready" with scenarios, 
   play(() => {
     (office, id) = with_three_due()
     for (person, said) in [(office.ann, "1 of 2 signed off"), (office.bo, "Ready to deliver")] {
-      for number in 1..=3 { office.confirm(person, id, number) }
-      office.sign_off(person)
+      office.finish(person, id)
       expect delivery(office) == said
     }
 

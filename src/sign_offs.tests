@@ -14,7 +14,7 @@ test "a translator signs off once they've applied every due card" with scenarios
   play(() => {
     (office, id) = with_three_due()
     _ = office.ask(office.bo, 4, "lid")
-    for number in 1..=3 { office.confirm(office.ann, id, number) }
+    office.confirm_all(office.ann, id)
     office.confirm(office.bo, id, 2)
     expect office.progress() == ["working at 3 of 3", "working at 1 of 3"]
     expect office.sign_off(office.bo) fails e and e.message == "You still have 2 cards to apply."
@@ -120,7 +120,7 @@ test "a screen for another language can neither sign off nor withdraw" with scen
     german = Seen.of(office.report(office.ann).basis)
     office.move_ann_to("Dutch")
     expect office.progress() == ["working at 0 of 3", "signed_off at 3 of 3"]
-    for number in 1..=3 { office.confirm(office.ann, id, number) }
+    office.confirm_all(office.ann, id)
     expect office.ann.send(Server.sign_offs.sign(office.manual_id, german)) fails e
       and e.message.contains("Your language has changed to Dutch")
 
@@ -135,7 +135,7 @@ test "two translators of one language each sign" with scenarios {
   play(() => {
     (office, id) = all_signed_off()
     office.move_ann_to("Swedish")
-    for number in 1..=3 { office.confirm(office.ann, id, number) }
+    office.confirm_all(office.ann, id)
     expect office.progress() == ["working at 3 of 3", "signed_off at 3 of 3"]
   })
 }
@@ -143,9 +143,7 @@ test "two translators of one language each sign" with scenarios {
 test "a sign-off that races a rewording or an undo never stands" with scenarios {
   play(() => {
     (office, id) = with_three_due()
-    for person in [copy office.ann, copy office.bo] {
-      for number in 1..=3 { office.confirm(person, id, number) }
-    }
+    for person in [copy office.ann, copy office.bo] { office.confirm_all(person, id) }
 
     (anns, bos) = (office.report(office.ann).basis, office.report(office.bo).basis)
     (lid, card) = (office.line(4), office.target(office.bo, id, 1))
@@ -179,7 +177,7 @@ test "the Team tab is where a translator signs off, and shows when they did"
     with scenarios, test_tabs {
   play(() => {
     (office, id) = with_three_due()
-    for number in 1..=3 { office.confirm(office.ann, id, number) }
+    office.confirm_all(office.ann, id)
     office.confirm(office.bo, id, 2)
     expect not office.open(office.mia, "/team").is_visible("Sign off")
 
@@ -224,7 +222,7 @@ test "a change that comes while the Team tab is open stops the next press of Sig
     with scenarios, test_tabs {
   play(() => {
     (office, id) = with_three_due()
-    for number in 1..=3 { office.confirm(office.ann, id, number) }
+    office.confirm_all(office.ann, id)
     tab = office.open(office.ann, "/team")
     office.reword(4, "Lock the lid.")
     office.confirm(office.bo, id, 1)
