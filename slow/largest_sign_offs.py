@@ -6,7 +6,8 @@ from concurrent.futures import ThreadPoolExecutor
 
 sys.path.insert(0, os.path.join(os.path.dirname(__file__), "../test"))
 from client import call, refusal, serving, timed
-from largest import fill, shapes
+from largest import shapes
+from manuals import answer, fill, lines
 
 # These can be lined up in the most ways, so they cost most to mark.
 shapes["all numbers"] = (lambda i: "Use" + "".join(f" {(i + k * k) % 10}" for k in range(238 + i % 11)), 50, 2000)
@@ -22,14 +23,10 @@ def sign(manual_id):
     timed("sign_offs/sign", manual_id=manual_id, seen=call("progress/report", manual_id=manual_id)["basis"])
 
 
-def answer(manual_id, thread_id):
-    call("threads/answer", manual_id=manual_id, thread_id=thread_id, change={"was": "", "now": "So."})
-
-
 def check_shapes():
     for name, (sentence_at, questions, reach) in shapes.items():
         print(name)
-        manual_id, _, _, thread_id = fill([sentence_at(i) for i in range(2000)], questions)
+        manual_id, _, thread_id = fill([sentence_at(i) for i in range(2000)], questions)
         add_team(manual_id)
         sign(manual_id)
         answer(manual_id, thread_id)
@@ -43,7 +40,7 @@ def check_shapes():
 
 def check_most_cards():
     print("a million cards for each translator")
-    manual_id, _, _, thread_id = fill([f"Tighten bolt {i}." for i in range(2000)])
+    manual_id, *_ = fill([f"Tighten bolt {i}." for i in range(2000)])
     add_team(manual_id)
     for row in timed("board/list", manual_id=manual_id):
         answer(manual_id, row["id"])
@@ -59,10 +56,8 @@ def check_most_changes():
     manual_id, *_ = fill(["😀" * 500] * 2000, questions=1)
     add_team(manual_id)
     sign(manual_id)
-    for number in range(1, 41):
-        for entry in call("reader/page", manual_id=manual_id, search="", number=number)["entries"]:
-            change = {"was": "😀" * 500, "now": "😁" * 500}
-            call("sentences/reword", manual_id=manual_id, id=entry["line"]["id"], change=change)
+    for line in lines(manual_id):
+        call("sentences/reword", manual_id=manual_id, id=line["id"], change={"was": "😀" * 500, "now": "😁" * 500})
     assert len(timed("progress/report", manual_id=manual_id)["changes"]) == 2000
     sign(manual_id)
 

@@ -2,8 +2,7 @@
 # Fills the built server with the largest manuals, of 2,000 sentences and 500 questions. Then checks
 # where those show, and prints how long each query took. The server gives up on one after 30 seconds.
 from client import call, refusal, serving, timed
-
-selection = {"first": 0, "last": 0}
+from manuals import answer, fill, first_word
 
 
 # Each four sentences begin with their own symbol, and differ only in a number.
@@ -11,26 +10,13 @@ def sentence(i):
     return (f"{chr(0x2500 + i // 4)} -.{i % 4} " + "Keep valve ① ≤ 40 °C and the gap < .5 mm. " * 12)[:499] + "!"
 
 
-# Asks about the first word of sentences throughout. Returns the manual's id, and the last question.
-def fill(sentences, questions=500):
-    manual_id = call("manuals/create", settings={"title": "Largest", "limit": 10})
-    for start in range(0, 2000, 50):
-        call("sentences/add", manual_id=manual_id, text="\n".join(sentences[start : start + 50]))
-
-    pages = [call("reader/page", manual_id=manual_id, search="", number=n) for n in range(1, 41)]
-    lines = [entry["line"] for page in pages for entry in page["entries"]]
-    for line in lines[:: 2000 // questions]:
-        place = {"manual_id": manual_id, "sentence_id": line["id"]}
-        thread_id = call("asking/ask", **place, seen=line["text"], selection=selection, text="Why?")
-    return manual_id, place, line, thread_id
-
-
 def check_symbols():
-    manual_id, place, line, thread_id = fill([sentence(i) for i in range(2000)])
+    manual_id, line, thread_id = fill([sentence(i) for i in range(2000)])
+    place = {"manual_id": manual_id, "sentence_id": line["id"]}
     assert "room for 0 more" in refusal("sentences/add", manual_id=manual_id, text="One more.")
-    assert "has 500 questions" in refusal("asking/ask", **place, seen=line["text"], selection=selection, text="Why?")
+    assert "has 500 questions" in refusal("asking/ask", **place, seen=line["text"], selection=first_word, text="Why?")
     assert timed("asking/words_in", **place)[1:6] == ["-.0", "Keep", "valve", "①", "≤"]
-    assert timed("asking/preview", **place, selection=selection)["total"] == 3
+    assert timed("asking/preview", **place, selection=first_word)["total"] == 3
     assert len(timed("threads/detail", manual_id=manual_id, thread_id=thread_id)["appearances"]) == 4
     assert [row["sentences"] for row in timed("board/list", manual_id=manual_id)] == [4] * 500
     page = timed("reader/page", manual_id=manual_id, search="", number=40)
@@ -63,8 +49,9 @@ shapes = {
 def check_shapes():
     for name, (sentence_at, questions, reach) in shapes.items():
         print(name)
-        manual_id, place, _, thread_id = fill([sentence_at(i) for i in range(2000)], questions)
-        assert timed("asking/preview", within=10, **place, selection=selection)["total"] == reach - 1
+        manual_id, line, thread_id = fill([sentence_at(i) for i in range(2000)], questions)
+        place = {"manual_id": manual_id, "sentence_id": line["id"]}
+        assert timed("asking/preview", within=10, **place, selection=first_word)["total"] == reach - 1
         detail = timed("threads/detail", within=10, manual_id=manual_id, thread_id=thread_id)
         assert len(detail["appearances"]) == reach
         page = timed("reader/page", within=10, manual_id=manual_id, search="", number=40)
@@ -75,10 +62,10 @@ def check_shapes():
 # One thread is applied everywhere, taken off every sentence but its own, and put back on the last.
 def check_taking_off():
     print("taking off")
-    manual_id, _, _, thread_id = fill([shapes["all twins"][0](i) for i in range(2000)], questions=1)
+    manual_id, _, thread_id = fill([shapes["all twins"][0](i) for i in range(2000)], questions=1)
     thread = {"manual_id": manual_id, "thread_id": thread_id}
     call("team/add", manual_id=manual_id, person_id=call("people/list")[0]["id"], language="German")
-    call("threads/answer", **thread, change={"was": "", "now": "So."})
+    answer(manual_id, thread_id)
     appearances = call("threads/detail", **thread)["appearances"]
     for it in appearances:
         call("confirmations/confirm", manual_id=manual_id, seen=it["place"]["target"])

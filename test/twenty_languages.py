@@ -4,6 +4,7 @@
 import random, re, time
 from concurrent.futures import ThreadPoolExecutor
 from client import call, refusal, serving, sign_in, timed
+from manuals import answer, entries, fill
 
 parts = "pump lid valve filter hose cable tank nozzle handle cover seal tray fan belt gauge".split()
 verbs = "Check Clean Tighten Replace Remove Rinse Inspect Refit".split()
@@ -28,24 +29,20 @@ def invite(name):
     raise SystemExit("The invitation wasn't mailed.")
 
 
-def entries(manual_id):
-    return [entry for n in range(1, 41) for entry in call("reader/page", manual_id=manual_id, search="", number=n)["entries"]]
+def answered_manual():
+    sentences = [sentence(i) for i in range(2000)]
+    manual_id, *_ = fill(sentences, limit=2, selection={"first": 1, "last": 2}, per_paste=2000)
+    for row in call("board/list", manual_id=manual_id):
+        answer(manual_id, row["id"])
+    return manual_id
 
 
-def fill(names):
-    manual_id = call("manuals/create", settings={"title": "Pump", "limit": 2})
-    call("sentences/add", manual_id=manual_id, text="\n".join(sentence(i) for i in range(2000)))
-    for line in [entry["line"] for entry in entries(manual_id)[::4]]:
-        place = {"manual_id": manual_id, "sentence_id": line["id"], "seen": line["text"]}
-        thread_id = call("asking/ask", **place, selection={"first": 1, "last": 2}, text="Which?")
-        call("threads/answer", manual_id=manual_id, thread_id=thread_id, change={"was": "", "now": "That."})
-
+def add_team(manual_id, names):
     for name in names:
         invite(name)
     for person in call("people/list"):
         if person["name"] in names:
             call("team/add", manual_id=manual_id, person_id=person["id"], language=person["name"])
-    return manual_id
 
 
 def check_unfinished(manual_id, cards):
@@ -67,7 +64,8 @@ def finish(manual_id, cards, basis):
 
 with serving():
     names = [f"translator{letter}" for letter in "abcdefghijklmnopqrst"]
-    manual_id = fill(names)
+    manual_id = answered_manual()
+    add_team(manual_id, names)
     cards = [note["place"]["target"] for entry in entries(manual_id) for note in entry["notes"]]
     for name in names:
         sign_in(name)
