@@ -59,14 +59,8 @@ export mutation confirm(user: User, edit db: State, manual_id: Text, seen: Seen<
     fail calls.invalid("That question no longer applies to this sentence.")
   }
 
-  // A release that cuts words differently can bring a card to someone who has signed off. They show
-  // as lapsed then, and confirming it mustn't bring their sign-off back.
-  if db.confirmations.get((manual_id, thread_id, sentence_id, user.id)) != version {
-    db.withdraw_sign_off(manual_id, user.id)
-  }
-
   // This saves what was seen, so that `State.rules` would refuse an old screen too.
-  db.confirmations.put((manual_id, thread_id, sentence_id, user.id), seen.value.version())
+  db.set_confirmation((manual_id, thread_id, sentence_id, user.id), seen.value.version())
 }
 
 // An old screen can't undo the confirmation of a newer answer, or in another language.
@@ -87,8 +81,7 @@ export mutation undo(user: User, edit db: State, manual_id: Text, seen: Seen<Tar
   version = db.confirmations.get((manual_id, thread_id, sentence_id, user.id)) else return
   check_language(pass, seen)
   seen.check_unchanged(Target(pass, thread_id, sentence_id, version))
-  db.confirmations.remove((manual_id, thread_id, sentence_id, user.id))
-  db.withdraw_sign_off(manual_id, user.id)
+  db.set_confirmation((manual_id, thread_id, sentence_id, user.id), none)
 }
 
 fn check_language(pass: Pass, seen: Seen<Target>) {

@@ -460,7 +460,7 @@ fn World.compare_report(self, person: Person) {
   expect mine.due - mine.applied == cards.count(is_left)
     and mine.reopened == cards.count(is_reopened)
   expect mine.status == @model.status(person)
-    and report.manual.has_lapsed == (mine.status is :lapsed)
+    and report.manual.has_lapsed_signature == (mine.status is :lapsed)
   expect report.changes.map(it => (it.id, it.was, it.now)).sorted_by(it => it.0[..])
     == @model.changes(person)
   expect @model.rechecks(person) == report.rechecks.map(it => PlainRecheck {

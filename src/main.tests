@@ -7,7 +7,10 @@ pub fn play(scene: fn()) { play_on(main, scene) }
 
 // The same, but `prepare` can change the saved data before each start.
 pub fn play_after(prepare: concurrent fn(), scene: fn()) {
-  play_on(() => { prepare(); main() }, scene)
+  play_on(() => {
+    prepare()
+    main()
+  }, scene)
 }
 
 // Put any settings that the server needs here, as in "LIMIT=5".

@@ -1,20 +1,23 @@
 // Starting a manual, and the list of them.
 import calls { Edit }
+import json { Json }
 import server/backend { Staff, Tx, User }
 import ./access { Pass }
 import ./state { Limit, Manual, State, Title }
 
 pub data Settings { title: Title, limit: Limit }
 
-// A manual as one person sees it. `language` is theirs, if they're on its team, and
-// `has_lapsed` is about their sign-off.
+// A manual as one person sees it. `language` is theirs, if they're on its team.
 pub data Overview {
   key id: Text,
   settings: Settings,
   may_manage: Bool,
   language: Text?,
-  has_lapsed: Bool,
+  has_lapsed_signature: Bool,  // This isn't their whole status (status.stet).
 }
+
+// A page that was open before a deploy reads the reply by this name.
+pub Overview is Json { has_lapsed_signature as "has_lapsed" }
 
 fn Settings.new(manual: Manual) -> Settings {
   Settings { title: manual.title, limit: manual.limit }
@@ -26,7 +29,7 @@ pub fn Overview.new(db: State, pass: Pass) -> Overview {
     settings: Settings(pass.manual),
     may_manage: pass.is_manager,
     language: pass.language,
-    has_lapsed: db.has_lapsed(pass.manual_id, pass.user_id),
+    has_lapsed_signature: db.has_lapsed_signature(pass.manual_id, pass.user_id),
   }
 }
 

@@ -1,8 +1,8 @@
 // A slow, plain model of one manual, written from NOTES.md. It shares no code with the server, and
 // goes by when things happened, where the server counts answers and revisions.
-import ./progress { Status }
 import ./standing { Standing }
 import ./state { Language }
+import ./status { Status }
 
 pub table Term | text: Str | meaning: Str {
   pump         | "pump"    | "pump"

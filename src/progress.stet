@@ -7,10 +7,9 @@ import ./changes { Change }
 import ./manuals { Overview }
 import ./rechecks { Recheck }
 import ./sign_offs { Basis }
-import ./state { State }
+import ./state { ConfirmationKey, State }
+import ./status { Status }
 import ./team { Translator }
-
-pub type Status = working | lapsed | signed_off
 
 pub data Progress {
   key id: Text,
@@ -25,29 +24,19 @@ pub data Progress {
 
 pub Progress is fields.Fields
 
-// Whether the translator has signed the manual's current edition, hasn't taken that back, and has
-// nothing left to apply or to check again.
-spec fn has_finished(db: State, manual_id: Str, user_id: Str) -> Bool {
-  db.sign_offs.row((manual_id, user_id)) is some(signed)
-    and db.manuals.row(manual_id)?.edition == signed.edition
-    and not signed.is_withdrawn
-    and cards.has_none_left(db, manual_id, user_id)
-    and cards.has_none_to_check(db, manual_id, user_id)
-}
-
 spec fn may_be_delivered(db: State, manual_id: Str) -> Bool {
   db.manuals.row(manual_id) is some(manual)
     and manual.outline.size > 0
     and (any id: Text { db.team.row((manual_id, id)) is not none })
     and (every id: Text {
-      if db.team.row((manual_id, id)) is not none { has_finished(db, manual_id, id) }
+      if db.team.row((manual_id, id)) is not none { status.is_signed_off(db, manual_id, id) }
     })
     and cards.are_all_answered(db, manual_id)
 }
 
 spec fn Progress.is_true(self, db: State, manual_id: Str) -> Bool {
   db.team.row((manual_id, @id)) == @language
-    and (@status is :signed_off) == has_finished(db, manual_id, @id)
+    and (@status is :signed_off) == status.is_signed_off(db, manual_id, @id)
     and (@status is :working) == (db.sign_offs.row((manual_id, @id)) is none)
 }
 
@@ -57,37 +46,22 @@ spec fn is_whole_team(everyone: [Progress], db: State, manual_id: Str) -> Bool {
   }
 }
 
-// `stands` is whether they've signed the current edition, and have nothing to check again.
+// `to_check` has what each of the manual's signers has to check again.
 fn Progress.new(
   db: State,
-  pass: Pass,
   all: Cards,
   translator: Translator,
-  stands: Bool,
+  to_check: [ConfirmationKey],
 ) -> Progress {
-  proved require all.manual_id == pass.manual_id and all.are_all_of(db)
-  proved require stands
-    == (db.is_signed_off(pass.manual_id, translator.id)
-      and cards.has_none_to_check(db, pass.manual_id, translator.id))
+  proved require all.are_all_of(db)
+  proved require status.is_enough_for(to_check, db, all.manual_id, translator.id)
   claim result.id == translator.id
-  claim if db.team.row((pass.manual_id, translator.id)) == translator.language {
-    result.is_true(db, pass.manual_id)
+  claim if db.team.row((all.manual_id, translator.id)) == translator.language {
+    result.is_true(db, all.manual_id)
   }
 
   Translator { id, name, language } = translator
   tally = all.tally(db, id)
-  signed_at = db.sign_offs.get((pass.manual_id, id))?.at
-
-  // No call gives or takes away a due card and leaves a sign-off standing. But a release that cuts
-  // words differently can, and earlier releases took threads off without lapsing anyone.
-  status: Status = if stands and tally.left == 0 {
-    :signed_off
-  } else if signed_at is none {
-    :working
-  } else {
-    :lapsed
-  }
-
   Progress {
     id,
     name,
@@ -95,8 +69,8 @@ fn Progress.new(
     due: tally.applied + tally.left,
     applied: tally.applied,
     reopened: tally.reopened,
-    status,
-    signed_at,
+    status: Status(db, all.manual_id, id, tally, to_check),
+    signed_at: db.sign_offs.get((all.manual_id, id))?.at,
   }
 }
 
@@ -105,11 +79,9 @@ fn rows(db: State, pass: Pass, all: Cards) -> List<Progress> {
   claim is_whole_team(result, db, pass.manual_id)
 
   everyone = team.translators(db, pass)
-  signers = everyone.map(it => it.id).filter(id => db.is_signed_off(pass.manual_id, id))
+  signers = everyone.map(it => it.id).filter(id => db.has_signature(pass.manual_id, id))
   to_check = all.to_check(db, signers)
-  everyone.map(it => {
-    Progress(db, pass, all, it, signers.has(it.id) and to_check.all(key => key.3 != it.id))
-  })
+  everyone.map(it => Progress(db, all, it, to_check))
 }
 
 pub data Readiness {

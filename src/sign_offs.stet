@@ -7,6 +7,7 @@ import ./cards { Cards }
 import ./changes
 import ./rechecks { Recheck }
 import ./state { ConfirmationKey, SignOff, State }
+import ./status { Status }
 
 // What was on a translator's screen when they signed off.
 pub data Basis {
@@ -85,12 +86,12 @@ export mutation sign(user: User, edit db: State, edit tx: Tx, manual_id: Text, s
   pass = access.translate(db, user, manual_id, "sign it off")
   check_screen(pass, seen)
   all = Cards(db, pass)
-  left = all.tally(db, user.id).left
-  if left > 0 {
-    fail calls.invalid("You still have {left.with_noun("card", "cards")} to apply.")
+  tally = all.tally(db, user.id)
+  if tally.left > 0 {
+    fail calls.invalid("You still have {tally.left.with_noun("card", "cards")} to apply.")
   }
 
-  // Within an edition, only a new release can add to the list.
+  // Signing ends these, so the screen has to have shown them all.
   to_check = all.to_check(db, [user.id])
   if not to_check.all(
     it => all.line(db, it.2) is some(line) and seen.value.lists(it.1, line.number)
@@ -98,7 +99,8 @@ export mutation sign(user: User, edit db: State, edit tx: Tx, manual_id: Text, s
     fail calls.invalid("You have more to check again than you saw. Look at that first.")
   }
 
-  if db.is_signed_off(manual_id, user.id) and to_check.is_empty() { return }
+  // Signing again keeps the first time.
+  if Status(db, manual_id, user.id, tally, to_check) is :signed_off { return }
   db.end_confirmations(to_check)
 
   // This saves what was seen, so that `State.rules` would refuse an old screen too.
@@ -108,13 +110,13 @@ export mutation sign(user: User, edit db: State, edit tx: Tx, manual_id: Text, s
 
 // An old screen can't withdraw the sign-off of a later edition, or in another language.
 export mutation withdraw(user: User, edit db: State, manual_id: Text, seen: Seen<Basis>) {
-  claim if succeeds { not db.is_signed_off(manual_id, user.id) }
+  claim if succeeds { not db.has_signature(manual_id, user.id) }
   claim db.sign_offs.differs_only_at((old db).sign_offs, (manual_id, user.id))
 
   pass = access.translate(db, user, manual_id, "sign it off")
-  if not db.is_signed_off(manual_id, user.id) { return }
+  if not db.has_signature(manual_id, user.id) { return }
   check_screen(pass, seen)
-  db.withdraw_sign_off(manual_id, user.id)
+  db.withdraw_signature(manual_id, user.id)
 }
 
 fn check_screen(pass: Pass, seen: Seen<Basis>) {

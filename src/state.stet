@@ -66,7 +66,7 @@ pub fn Thread.is_taken_off(self, sentence_id: Str, revision: Int) -> Bool {
 // What was confirmed: the answer's number in its thread, from 1, and the sentence's revision.
 pub data Version { answer: Size, sentence: Int }
 
-// A translator's latest sign-off. Undoing a confirmation withdraws it too.
+// A translator's latest signature. Changing one of their confirmations withdraws it too.
 pub data SignOff { edition: Int, at: Moment, is_withdrawn: Bool = false }
 
 // The text of each of a manual's sentences, in reading order.
@@ -243,7 +243,7 @@ pub State is saved_state.Stored {
       if now is none {
         not team.has(key)
       } else {
-        key.1 == tx.user_id and now?.owner == key.0 and after.is_signed_off(key.0, key.1)
+        key.1 == tx.user_id and now?.owner == key.0 and after.has_signature(key.0, key.1)
       }
     })
       and team.all_changes(
@@ -270,7 +270,7 @@ pub State is saved_state.Stored {
       was == now
         or (now is none and sign_offs.get((key.0, key.3))?.at == tx.now)
         or not after.has_place_for(key)
-        or not after.is_signed_off(key.0, key.3)
+        or not after.has_signature(key.0, key.3)
     })
 
     kept_lapses = tx.keeps_rule("a sign-off lapses when its confirmations change", undoing_lapses)

@@ -253,7 +253,7 @@ test "a sign-off lapses when its confirmations change" {
   is_accepted = passes_once_signed("ann", db => {
     db.confirmations.put(("m", "t", "s", "ann"), Version { answer: 2, sentence: 2 })
     if is_undone { db.confirmations.remove(("m", "t", "s", "ann")) }
-    if lapses { db.withdraw_sign_off("m", "ann") }
+    if lapses { db.withdraw_signature("m", "ann") }
   })
 
   expect is_accepted == lapses

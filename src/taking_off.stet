@@ -5,7 +5,7 @@ import ./access { Pass }
 import ./cards
 import ./sentences { Line }
 import ./source
-import ./state { State, Thread }
+import ./state { State }
 
 // What was on a manager's screen when they chose. It leaves out the answer and the sentence's
 // number, since the choice outlasts those.
@@ -39,10 +39,9 @@ export mutation take_off(staff: Staff, edit db: State, manual_id: Text, seen: Se
     fail calls.invalid("That question no longer applies to this sentence.")
   }
 
-  // Whoever applied it here has to check it again. A signer who never did got this card from a
-  // release that cuts words differently, and taking it away mustn't bring their sign-off back.
+  // Whoever applied it here has to check it again, so no earlier screen may sign.
   is_confirmed = not db.confirmations.keys_in(:under((manual_id, thread_id, line.id))).is_empty()
-  if is_confirmed or is_due_to_a_signer(db, manual_id, thread) { db.begin_edition(manual_id) }
+  if is_confirmed { db.begin_edition(manual_id) } else { db.lapse_any_signers(manual_id, thread) }
 
   thread.taken_off[line.id] = line.revision
   db.put_thread(manual_id, thread_id, thread)
@@ -65,21 +64,7 @@ export mutation put_back(staff: Staff, edit db: State, manual_id: Text, seen: Se
 
   _ = thread.taken_off.swap_remove(line.id)
   db.put_thread(manual_id, thread_id, thread)
-
-  // Nobody stays signed off with a card to apply. A signer who has applied it signed under an
-  // earlier release, and shows as lapsed, so its return mustn't bring their sign-off back.
-  if source.shows_on(thread, line, pass.manual.limit)
-      and is_due_to_a_signer(db, manual_id, thread) {
-    db.begin_edition(manual_id)
-  }
-}
-
-// Whether the thread is answered, and anyone has signed the current edition.
-fn is_due_to_a_signer(db: State, manual_id: Str, thread: Thread) -> Bool {
-  claim result == (thread.answers.size > 0 and any id: Text { db.is_signed_off(manual_id, id) })
-
-  not thread.answers.is_empty()
-    and db.sign_offs.keys_in(:under(manual_id)).any(key => db.is_signed_off(manual_id, key.1))
+  if source.shows_on(thread, line, pass.manual.limit) { db.lapse_any_signers(manual_id, thread) }
 }
 
 fn unchanged_line(db: State, pass: Pass, seen: Seen<Spot>) -> Line {
@@ -135,7 +120,7 @@ spec fn sign_offs_follow(before: State, after: State, manual_id: Str, spot: Spot
       and not cards.is_to_check(before, manual_id, id, thread_id, sentence_id)
   }
 
-  has_changed_for_a_signer = (any id: Text { before.is_signed_off(manual_id, id) })
+  has_changed_for_a_signer = (any id: Text { before.has_signature(manual_id, id) })
     and access.saved_thread(before, manual_id, thread_id)?.answers.size != 0
     and source.is_on(before, manual_id, thread_id, sentence_id)
       != source.is_on(after, manual_id, thread_id, sentence_id)

@@ -172,7 +172,7 @@ test "a card that's put back for someone who has signed off lapses everyone, for
 
     office.put_thread_back(id, 3)
     expect office.progress() == ["lapsed at 3 of 4", "lapsed at 3 of 4"]
-    expect office.report(office.bo).manual.has_lapsed
+    expect office.report(office.bo).manual.has_lapsed_signature
     if each(false, true) {
       office.take_thread_off(id, 3)
     } else {
@@ -244,7 +244,7 @@ test "choices that race are all kept, and a sign-off that races a card's return 
 
       expect replies[0].status() < 500 and replies[1..].all(reply => reply.status() == 200)
       expect office.numbers_off(office.ann, id) == [2, 4]
-      expect office.report(office.ann).manual.has_lapsed == (replies[0].status() == 200)
+      expect office.report(office.ann).manual.has_lapsed_signature == (replies[0].status() == 200)
     })
   })
 }

@@ -30,7 +30,7 @@ pub view ManualHeader(manual: Overview, section: Section) {
       }
     </nav>
     // The Team tab says so itself, where they sign again.
-    if manual.has_lapsed and section is not :team {
+    if manual.has_lapsed_signature and section is not :team {
       <p class="alert warning lapse">
         <span>
           "Your sign-off has lapsed. "

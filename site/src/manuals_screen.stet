@@ -43,7 +43,7 @@ view ManualCard(manual: Overview) {
 
   <a class="card manual-card" href="/manuals/{manual.id}">
     <h2>{manual.settings.title}</h2>
-    if manual.has_lapsed {
+    if manual.has_lapsed_signature {
       <p class="status danger lapse">"Your sign-off has lapsed"</p>
     }
     if @questions is some(rows) {

@@ -2,7 +2,7 @@
 import calls
 import icons { Icon }
 import locale
-import ../../src/progress { Progress, Report, Status }
+import ../../src/progress { Progress, Report }
 import ../../src/sign_offs
 import ./change_list { ChangeList }
 import ./recheck_list { RecheckList }
