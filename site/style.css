@@ -30,7 +30,7 @@ mark { padding: .1em 0; border-radius: 2px; background: var(--highlighter); box-
 
 .me { display: flex; align-items: center; gap: .5rem; color: inherit; text-decoration: none }
 .wraps { white-space: normal }
-:is(.entry, .appearance, .post, .manual-card, .masthead) :is(p, h2, h3) { margin: 0 }
+:is(.entry, .card-row, .post, .manual-card, .masthead) :is(p, h2, h3) { margin: 0 }
 .short-form { max-width: 32rem }
 dialog.roomy { width: 44rem }
 footer > .first { margin-inline-end: auto }

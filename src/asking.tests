@@ -93,7 +93,7 @@ test "a translator picks a phrase, sees its reach, and the others see it in plac
     expect anns.texts(css(".match .number")) == ["3", "4"]
     anns.click("Ask for every language")
 
-    expect becomes_true(15s, () => bos.count(css(".note")) == 3)
+    expect becomes_true(15s, () => bos.count(css(".margin-card")) == 3)
     expect bos.texts(css(".sentence mark")) == ["the pump", "the pump", "the pump"]
     expect bos.texts(css(".likeness")) == ["Asked here", "Only a number differs", "2 words differ"]
     expect bos.texts(css("#sentence-4 .question")) == ["Air or water?"]

@@ -2,7 +2,7 @@
 import fields
 import server/backend { User }
 import ./access { Pass }
-import ./notes
+import ./cards
 import ./source { Source }
 import ./state { State }
 
@@ -43,8 +43,8 @@ fn rows(db: State, pass: Pass) -> List<BoardRow> {
 
     for position in positions {
       line = text.lines[position]
-      row.applied += notes.applied_count(db, pass, id, thread, line)
-      if notes.my_standing(db, pass, id, thread, line) is some(mine) {
+      row.applied += cards.applied_count(db, pass, id, thread, line)
+      if cards.my_standing(db, pass, id, thread, line) is some(mine) {
         if mine.needs_applying() { row.left_for_me += 1 }
         if mine.is_reopened() { row.reopened_for_me += 1 }
       }

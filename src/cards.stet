@@ -1,10 +1,88 @@
-// Each thread of a manual on each sentence that it shows on, and what that leaves a translator to
-// do. A card is due once its thread is answered.
+// A card is one thread on one sentence that it shows on, and it's due once the thread is answered.
 import ./access { Pass }
+import ./confirmations { Target }
+import ./differences { Comparison }
 import ./sentences { Line }
 import ./source { Source }
 import ./standing { Standing }
 import ./state { ConfirmationKey, State, Thread, Version }
+import ./summary { Summary }
+import ./words
+
+// ## One card
+
+// What the page is told about a card.
+pub data Card {
+  was_asked_here: Bool,
+  comparison: Comparison,
+  target: Target,
+  my_standing: Standing?,   // This is none for a manager who isn't on the team.
+  answer_i_applied: Text?,  // This is only given if another has replaced it.
+  applied_count: Int,
+}
+
+pub fn Card.new(db: State, pass: Pass, thread_id: Str, thread: Thread, line: Line) -> Card {
+  question = thread.question
+  version = Version { answer: thread.answers.size, sentence: line.revision }
+  mine = db.confirmations.get((pass.manual_id, thread_id, line.id, pass.user_id))
+  Card {
+    was_asked_here: question.sentence_id == line.id,
+    comparison: differences.compare(question.source, question.phrase, line.text),
+    target: Target(pass, thread_id, line.id, version),
+    my_standing: my_standing(db, pass, thread_id, thread, line),
+    answer_i_applied: replaced_answer(thread, mine),
+    applied_count: applied_count(db, pass, thread_id, thread, line),
+  }
+}
+
+pub fn my_standing(db: State, pass: Pass, thread_id: Str, thread: Thread, line: Line) -> Standing? {
+  if pass.language is none { return none }
+  mine = db.confirmations.get((pass.manual_id, thread_id, line.id, pass.user_id))
+  Standing(thread, line.revision, mine)
+}
+
+pub fn applied_count(db: State, pass: Pass, thread_id: Str, thread: Thread, line: Line) -> Int {
+  everyones = db.confirmations.all().under((pass.manual_id, thread_id, line.id)).values()
+  everyones.count(it => Standing(thread, line.revision, it) is :applied)
+}
+
+fn replaced_answer(thread: Thread, confirmed: Version?) -> Text? {
+  number = (try confirmed).answer
+  if number < thread.answers.size { thread.answers[number - 1].text } else { none }
+}
+
+// Whether a card is true to what's saved. Its button confirms just the answer that it shows, in its
+// reader's language, and it says "Applied" only to someone who has confirmed that answer on this
+// wording. Every other translator is asked to apply it.
+pub spec fn is_true_card(
+  summary: Summary,
+  card: Card,
+  line: Line,
+  db: State,
+  manual_id: Str,
+  user_id: Str,
+) -> Bool {
+  opaque
+
+  thread = access.saved_thread(db, manual_id, summary.id) else return false
+  (answer, revision) = (thread.answers.size, line.revision)
+  language = db.team.row((manual_id, user_id))
+  is_due = answer > 0 and language is not none
+  has_applied = is_due
+    and db.confirmations.row((manual_id, summary.id, line.id, user_id))
+      == Version { answer, sentence: revision }
+  summary.question.text == thread.question.post.text
+    and summary.answer?.text == thread.answers.last()?.text
+    and card.target
+      == Target { thread_id: summary.id, sentence_id: line.id, answer, revision, language }
+    and (card.comparison.edits == 0)
+      == (words.keys(thread.question.source) == words.keys(line.text))
+    and (card.my_standing == :applied) == has_applied
+    and (card.my_standing is some(:to_apply | :answer_changed | :sentence_changed))
+      == (is_due and not has_applied)
+}
+
+// ## What cards leave people to do
 
 // Whether the card is due, and this translator hasn't applied it as it reads now.
 pub spec fn is_left(
@@ -59,6 +137,8 @@ pub spec fn are_all_answered(db: State, manual_id: Str) -> Bool {
     }
   }
 }
+
+// ## All of a manual's cards
 
 pub type Cards {
   pub readonly manual_id: Text,

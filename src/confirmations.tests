@@ -63,7 +63,7 @@ test "a screen for another language can neither confirm nor undo" with scenarios
     office.move_ann_to(each("Dutch", "german"))
     expect office.ann.send(Server.confirmations.confirm(office.manual_id, german)) fails e
       and e.message.contains("Your language has changed")
-    expect office.detail(office.ann, id).appearances[0].place.applied_count == 0
+    expect office.detail(office.ann, id).cards[0].card.applied_count == 0
 
     office.confirm(office.ann, id, 1)
     expect office.ann.send(Server.confirmations.undo(office.manual_id, german)) fails e

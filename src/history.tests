@@ -4,10 +4,10 @@ import calls { Edit, Seen }
 import server/scenarios { TestClient, kill, start }
 import ./asking { Selection }
 import ./board { BoardRow }
+import ./cards { Card }
 import ./confirmations { Target }
 import ./main { play }
 import ./manuals { Settings }
-import ./notes { Place }
 import ./office { Office }
 import ./plain_manual {
   changed_between, Person, PlainAnswer, PlainConfirmation, PlainManual, PlainRecheck, PlainSentence,
@@ -250,7 +250,7 @@ fn World.put_back(edit self, spot: Spot) {
 }
 
 fn World.look(edit self, person: Person) {
-  targets = @entries(@client(person)).flat_map(entry => entry.notes.map(note => note.place.target))
+  targets = @entries(@client(person)).flat_map(entry => entry.margin.map(it => it.card.target))
   basis = @office.report(@client(person)).basis
   @screens[Int(person)] = Screen {
     targets,
@@ -362,33 +362,36 @@ fn World.put_back_for(edit self, person: Person, tongue: Tongue) {
 
 // ## What a translator is shown
 
-data Card { number: Int, thread_id: Text, standing: Standing?, applied: Int, replaced: Text? }
+data CardFacts { number: Int, thread_id: Text, standing: Standing?, applied: Int, replaced: Text? }
 
-fn Card.new(number: Int, thread_id: Str, place: Place) -> Card {
-  Card {
+fn CardFacts.new(number: Int, thread_id: Str, card: Card) -> CardFacts {
+  CardFacts {
     number,
     thread_id,
-    standing: place.my_standing,
-    applied: place.applied_count,
-    replaced: place.answer_i_applied,
+    standing: card.my_standing,
+    applied: card.applied_count,
+    replaced: card.answer_i_applied,
   }
 }
 
-fn cards_in(entries: [Entry]) -> List<Card> {
+fn cards_in(entries: [Entry]) -> List<CardFacts> {
   entries.flat_map(entry => {
-    entry.notes.map(note => Card(entry.line.number, note.thread.id, note.place))
+    entry.margin.map(it => CardFacts(entry.line.number, it.thread.id, it.card))
   })
 }
 
-fn is_left(card: Card) -> Bool { card.standing is not some(:unanswered | :applied) }
-fn is_reopened(card: Card) -> Bool { card.standing is some(:answer_changed | :sentence_changed) }
+fn is_left(card: CardFacts) -> Bool { card.standing is not some(:unanswered | :applied) }
 
-fn World.expected_cards(self, person: Person, search: Str = "") -> List<Card> {
-  var cards = List<Card>()
+fn is_reopened(card: CardFacts) -> Bool {
+  card.standing is some(:answer_changed | :sentence_changed)
+}
+
+fn World.expected_cards(self, person: Person, search: Str = "") -> List<CardFacts> {
+  var cards = List<CardFacts>()
   for position, sentence in @model.sentences {
     if not written(sentence.terms).lower_ascii().contains(search) { continue }
     for thread in @model.threads.filter(it => @model.shows(it, sentence)) {
-      cards.push(Card {
+      cards.push(CardFacts {
         number: padding + position + 1,
         thread_id: thread.id,
         standing: @model.standing(person, thread, sentence),
@@ -401,7 +404,7 @@ fn World.expected_cards(self, person: Person, search: Str = "") -> List<Card> {
   cards
 }
 
-fn World.expected_row(self, thread: PlainThread, cards: [Card]) -> BoardRow {
+fn World.expected_row(self, thread: PlainThread, cards: [CardFacts]) -> BoardRow {
   BoardRow {
     id: thread.id,
     phrase: written(thread.phrase),
@@ -428,23 +431,23 @@ fn World.compare(self, person: Person) {
     left = client.send(Server.reader.page(@office.manual_id, search, 1, only_left: true)).entries
     expect cards_in(left)
       == expected.filter(card => expected.any(it => it.number == card.number and is_left(it)))
-    expect left.all(entry => not entry.notes.is_empty())
+    expect left.all(entry => not entry.margin.is_empty())
   }
 
   rows = client.send(Server.board.list(@office.manual_id))
   expect rows.size == @model.threads.size
   for thread in @model.threads {
     cards = @expected_cards(person).filter(card => card.thread_id == thread.id)
-    ThreadDetail { appearances, taken_off, .. } = @office.detail(client, thread.id)
+    ThreadDetail { cards: shown, taken_off, .. } = @office.detail(client, thread.id)
     expect taken_off.map(line => line.id)
       == @model.sentences.filter(it => it.misfits.has(thread.id)).map(it => it.id)
-    expect appearances.map(it => Card(it.line.number, thread.id, it.place)) == cards
+    expect shown.map(it => CardFacts(it.line.number, thread.id, it.card)) == cards
     expect rows.first_where(row => row.id == thread.id) == @expected_row(thread, cards)
-    for i, appearance in appearances {
+    for i, listed in shown {
       slow = @model.team.filter(
         other => is_left(@expected_cards(other).filter(it => it.thread_id == thread.id)[i])
       )
-      expect appearance.yet_to_apply.map(it => it.name).sorted()
+      expect listed.yet_to_apply.map(it => it.name).sorted()
         == slow.map(it => Text(it.name)).sorted()
     }
   }

@@ -16,10 +16,10 @@ test "a reopened card has a color of its own, and no card has a blank line under
     _ = office.ask(office.ann, 4, "lid")
     tab = office.open(office.ann)
     for i, tone in ["settled", "reopened", "urgent", "waiting"] {
-      expect tab.count(css("#sentence-{i + 1} .note.tone-{tone}")) == 1
+      expect tab.count(css("#sentence-{i + 1} .margin-card.tone-{tone}")) == 1
     }
 
-    heading = tab.bounding_box(css("#sentence-1 .note h3"))
+    heading = tab.bounding_box(css("#sentence-1 .margin-card h3"))
     expect tab.bounding_box(css("#sentence-1 .question")).y - heading.y < 1.5 * heading.height
   })
 }
@@ -55,7 +55,7 @@ test "twenty languages fit a phone, at two lines each" with scenarios, test_tabs
     tab.visit("/manuals/{office.manual_id}/questions/{id}")
     expect tab.bounding_boxes(css(".yet-to-apply")).map(box => box.height < 50.0)
       == [true, true, true]
-    for i in 1..=3 { tab.click(css(".appearance:nth-child({i}) summary")) }
+    for i in 1..=3 { tab.click(css(".card-row:nth-child({i}) summary")) }
     expect tab.texts(css(".yet-to-apply p")).map(text => text.split(',').list().size)
       == [18, 18, 18]
     expect not tab.overflows_horizontally(css("main"))

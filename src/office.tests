@@ -176,7 +176,7 @@ pub fn Office.detail(self, person: TestClient, thread_id: Str) -> ThreadDetail {
 // The numbers of the sentences on which this person sees the thread.
 pub fn Office.numbers_with(self, person: TestClient, thread_id: Str) -> List<Int> {
   @entries(person)
-    .filter(entry => entry.notes.any(note => note.thread.id == thread_id))
+    .filter(entry => entry.margin.any(it => it.thread.id == thread_id))
     .map(entry => entry.line.number)
 }
 
@@ -204,9 +204,8 @@ pub fn Office.numbers_off(self, person: TestClient, thread_id: Str) -> List<Int>
 
 // What this person's button would confirm on the sentence with this number.
 pub fn Office.target(self, person: TestClient, thread_id: Str, number: Int) -> Target {
-  appearances = @detail(person, thread_id).appearances
-  copy (appearances.first_where(it => it.line.number == number)
-    else panic("not there")).place.target
+  found = @detail(person, thread_id).cards.first_where(it => it.line.number == number)
+  found?.card.target else panic("the thread isn't there")
 }
 
 pub fn Office.confirm(self, person: TestClient, thread_id: Str, number: Int) {
@@ -219,7 +218,7 @@ pub fn Office.confirm_all(self, person: TestClient, thread_id: Str) {
 }
 
 pub fn Office.standings(self, person: TestClient, thread_id: Str) -> List<Standing> {
-  @detail(person, thread_id).appearances.filter_map(it => it.place.my_standing)
+  @detail(person, thread_id).cards.filter_map(it => it.card.my_standing)
 }
 
 // ## Signing off

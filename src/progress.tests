@@ -26,8 +26,8 @@ test "the Team tab counts each translator's applied and reopened cards" with sce
 
 // What's under each sentence on a thread's screen.
 fn yet_to_apply(tab: BrowserTab) -> List<Text> {
-  List.filled_by(tab.count(css(".appearance")), i => {
-    tab.texts(css(".appearance:nth-child({i + 1}) .yet-to-apply")).join("")
+  List.filled_by(tab.count(css(".card-row")), i => {
+    tab.texts(css(".card-row:nth-child({i + 1}) .yet-to-apply")).join("")
   })
 }
 
@@ -61,7 +61,7 @@ test "more than five who have yet to apply are counted, and open to give their n
     expect yet_to_apply(tab) == List.filled(3, Text("6 have yet to apply it"))
     six = "cy (Czech), di (Dutch), ann (German), ed (Polish), bo (Swedish), fay (Thai)"
     expect not tab.is_visible(six)
-    tab.click(css(".appearance:nth-child(2) summary"))
+    tab.click(css(".card-row:nth-child(2) summary"))
     expect tab.texts(css(".yet-to-apply p")) == [six]
 
     tab.click("I've applied “pump” in sentence 1")

@@ -1,17 +1,22 @@
 // The manual as people read it, a page at a time, with each thread in place.
+import json { Json }
 import text_search
 import server/backend { User }
 import ../share/paging { sentences_per_page }
 import ./access { Pass }
-import ./cards { Cards }
+import ./cards { Card, Cards, is_true_card }
 import ./manuals { Overview }
-import ./notes { is_true_card, Place, Summary }
 import ./sentences { Line }
 import ./source { Source }
 import ./state { State, Thread }
+import ./summary { Summary }
 
-pub data Note { thread: Summary, place: Place }
-pub data Entry { line: Line, notes: List<Note> }
+pub data CardWithThread { thread: Summary, card: Card }
+pub data Entry { line: Line, margin: List<CardWithThread> }
+
+// A page that was open before a deploy reads the reply by these names.
+pub CardWithThread is Json { card as "place" }
+pub Entry is Json { margin as "notes" }
 
 // The manual comes with the cards, so that the heading above them always names their language.
 pub data ReaderPage { manual: Overview, entries: List<Entry>, number: Size, page_count: Size }
@@ -29,16 +34,15 @@ export query page(
   claim if succeeds {
     every entry in result.entries {
       every id: Text {
-        entry.notes.any(note => note.thread.id == id)
-          == source.is_on(db, manual_id, id, entry.line.id)
+        entry.margin.any(it => it.thread.id == id) == source.is_on(db, manual_id, id, entry.line.id)
       }
     }
   }
 
   claim if succeeds {
     every entry in result.entries {
-      sentences.is_saved(entry.line, db, manual_id) and every note in entry.notes {
-        is_true_card(note.thread, note.place, entry.line, db, manual_id, user.id)
+      sentences.is_saved(entry.line, db, manual_id) and every it in entry.margin {
+        is_true_card(it.thread, it.card, entry.line, db, manual_id, user.id)
       }
     }
   }
@@ -68,13 +72,13 @@ export query page(
   shown = found[(nearest - 1) * sentences_per_page..min(nearest * sentences_per_page, found.size)]
   ReaderPage {
     manual: Overview(db, pass),
-    entries: with_notes(db, pass, shown),
+    entries: with_margins(db, pass, shown),
     number: nearest,
     page_count,
   }
 }
 
-fn with_notes(db: State, pass: Pass, lines: [Line]) -> List<Entry> {
+fn with_margins(db: State, pass: Pass, lines: [Line]) -> List<Entry> {
   proved require pass.is_from(db)
   claim result.size == lines.size
   claim every i, entry in result { entry.line == lines[i] and entry.is_right(db, pass) }
@@ -93,8 +97,9 @@ fn with_notes(db: State, pass: Pass, lines: [Line]) -> List<Entry> {
           and source.belongs_on(thread, line, pass.manual.limit))
     }
 
-    entry = Entry { line, notes: ids.map(id => Note(db, pass, id, threads[id], line)) }
-    prove every id: Text { entry.notes.any(note => note.thread.id == id) == ids.has(id) }
+    entry = Entry { line, margin: ids.map(id => CardWithThread(db, pass, id, threads[id], line)) }
+    prove every id: Text { entry.margin.any(it => it.thread.id == id) == ids.has(id) }
+
     prove entry.is_right(db, pass)
     entries.push(entry)
   }
@@ -102,22 +107,28 @@ fn with_notes(db: State, pass: Pass, lines: [Line]) -> List<Entry> {
   entries
 }
 
-fn Note.new(db: State, pass: Pass, id: Str, thread: Thread, line: Line) -> Note {
+fn CardWithThread.new(
+  db: State,
+  pass: Pass,
+  id: Str,
+  thread: Thread,
+  line: Line,
+) -> CardWithThread {
   claim result.thread.id == id
   claim if pass.is_from(db)
       and identical(access.saved_thread(db, pass.manual_id, id), some(thread)) {
-    is_true_card(result.thread, result.place, line, db, pass.manual_id, pass.user_id)
+    is_true_card(result.thread, result.card, line, db, pass.manual_id, pass.user_id)
   }
 
-  Note { thread: Summary(db, pass, id, thread), place: Place(db, pass, id, thread, line) }
+  CardWithThread { thread: Summary(db, pass, id, thread), card: Card(db, pass, id, thread, line) }
 }
 
 spec fn Entry.is_right(self, db: State, pass: Pass) -> Bool {
-  (every note in @notes {
-    is_true_card(note.thread, note.place, @line, db, pass.manual_id, pass.user_id)
+  (every it in @margin {
+    is_true_card(it.thread, it.card, @line, db, pass.manual_id, pass.user_id)
   })
     and every id: Text {
-      @notes.any(note => note.thread.id == id)
+      @margin.any(it => it.thread.id == id)
         == (access.saved_thread(db, pass.manual_id, id) is some(thread)
           and source.belongs_on(thread, @line, pass.manual.limit))
     }

@@ -22,7 +22,7 @@ test "a long manual is in pages, and a search keeps each sentence's number"
 // The phrases in the margin of each sentence that has any.
 fn margins(tab: BrowserTab) -> List<Text> {
   tab.texts(css(".line-number")).filter_map(number => {
-    phrases = tab.texts(css("#sentence-{number} .note h3"))
+    phrases = tab.texts(css("#sentence-{number} .margin-card h3"))
     if phrases.is_empty() { none } else { some("{number}: {phrases.join(" ")}") }
   })
 }
@@ -73,7 +73,7 @@ test "a search has pages too, and a page that isn't there gives the nearest" wit
     expect found.number == shown and found.page_count == 2
     expect found.entries.map(entry => entry.line.number)
       == if shown == 1 { List.filled_by(50, i => 2 * Int(i) + 2) } else { [102, 104] }
-    expect found.entries.all(entry => entry.notes.map(note => note.thread.id) == [id])
+    expect found.entries.all(entry => entry.margin.map(it => it.thread.id) == [id])
   })
 }
 

@@ -29,12 +29,12 @@ test "a question on the 5 of .5 is about the whole number, and keeps its answer 
   db = saved_with("5", ["Set the gap to .5 mm.", "Set the gap to 7 mm.", "Set the gap to zero mm."])
   ann = fake_user("ann")
   entries = reader.page(ann, db, "m", "", 1).entries
-  expect entries.map(entry => entry.notes.size) == [1, 1, 0]
+  expect entries.map(entry => entry.margin.size) == [1, 1, 0]
 
-  note = entries[0].notes[0]
-  expect note.thread.phrase == ".5" and note.thread.answer?.text == "That."
-  expect note.place.comparison.phrase == span_of(entries[0].line.text, ".5")
-  expect note.place.my_standing == :applied
+  (thread, card) = (entries[0].margin[0].thread, entries[0].margin[0].card)
+  expect thread.phrase == ".5" and thread.answer?.text == "That."
+  expect card.comparison.phrase == span_of(entries[0].line.text, ".5")
+  expect card.my_standing == :applied
 
   detail = threads.detail(ann, db, "m", "t")
   expect detail.phrase.of(detail.asked_about) == ".5"
@@ -51,8 +51,8 @@ test "a saved phrase needs the symbols inside it, but not those beside it" {
 test "a saved phrase that has no words is found nowhere, and stays on the board" {
   db = saved_with("—", ["Stop — now.", "Stop now.", "Go."])
   ann = fake_user("ann")
-  expect reader.page(ann, db, "m", "", 1).entries.all(entry => entry.notes.is_empty())
-  expect threads.detail(ann, db, "m", "t").appearances.is_empty()
+  expect reader.page(ann, db, "m", "", 1).entries.all(entry => entry.margin.is_empty())
+  expect threads.detail(ann, db, "m", "t").cards.is_empty()
   expect board.list(ann, db, "m").map(row => row.sentences) == [0]
 }
 
@@ -64,9 +64,9 @@ test "a thread that a symbol now keeps off a sentence is still applied there whe
 
   ann = fake_user("ann")
   entries = reader.page(ann, db, "m", "", 1).entries
-  expect entries.map(entry => entry.notes.size) == [1, limit]
-  for note in entries.flat_map(entry => entry.notes) {
-    expect note.thread.answer?.text == "That." and note.place.my_standing == :applied
+  expect entries.map(entry => entry.margin.size) == [1, limit]
+  for it in entries.flat_map(entry => entry.margin) {
+    expect it.thread.answer?.text == "That." and it.card.my_standing == :applied
   }
 
   row = copy board.list(ann, db, "m")[0]

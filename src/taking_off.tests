@@ -22,7 +22,7 @@ test "a thread that's taken off leaves the margin and every count, until it's pu
 
     for person in [copy office.ann, copy office.bo] {
       expect office.numbers_with(person, id) == [1, 2, 4]
-      expect office.detail(person, id).appearances.map(it => it.line.number) == [1, 2, 4]
+      expect office.detail(person, id).cards.map(it => it.line.number) == [1, 2, 4]
       expect office.numbers_off(person, id) == [3]
       left = person.send(Server.reader.page(office.manual_id, "", 1, only_left: true))
       expect left.entries.map(entry => entry.line.number) == [1, 2, 4]
@@ -257,7 +257,7 @@ test "a manager takes a thread off and puts it back on its screen, and the team 
   play(() => {
     (office, id) = with_clear_answered()
     (mias, anns) = (office.open_thread(office.mia, id), office.open_thread(office.ann, id))
-    expect mias.texts(css(".appearance button")) == List.filled(3, Text("Doesn't fit here"))
+    expect mias.texts(css(".card-row button")) == List.filled(3, Text("Doesn't fit here"))
     expect not mias.is_visible("Taken off")
     expect anns.count(css("button", text: "Doesn't fit here")) == 0
 
@@ -265,14 +265,14 @@ test "a manager takes a thread off and puts it back on its screen, and the team 
     expect becomes_true(15s, () => anns.is_visible("Taken off"))
     for tab in [copy mias, copy anns, office.open_thread(office.bo, id)] {
       expect tab.is_visible("On 3 sentences")
-      expect tab.texts(css(".appearance a")) == ["Sentence 1", "Sentence 2", "Sentence 4"]
+      expect tab.texts(css(".card-row a")) == ["Sentence 1", "Sentence 2", "Sentence 4"]
       expect tab.texts(css(".taken-off a")) == ["Sentence 3"]
       expect tab.texts(css(".taken-off p")) == ["Clear the area."]
     }
 
     expect anns.count(css(".taken-off button")) == 0
     anns.visit("/manuals/{office.manual_id}")
-    for part in [".note", ".sentence mark"] {
+    for part in [".margin-card", ".sentence mark"] {
       expect List.filled_by(5, i => anns.count(css("#sentence-{i + 1} {part}"))) == [1, 1, 0, 1, 0]
     }
 

@@ -49,7 +49,7 @@ test "someone who's taken off the team loses their confirmations, and their ques
     for person in [copy office.ann, copy office.bo] { office.confirm(person, id, 2) }
     ann = copy office.mia.send(Server.team.list(office.manual_id))[0]
     office.mia.send(Server.team.remove(office.manual_id, Seen.of(ann)))
-    expect office.detail(office.bo, id).appearances.map(it => it.place.applied_count) == [1, 0, 0]
+    expect office.detail(office.bo, id).cards.map(it => it.card.applied_count) == [1, 0, 0]
 
     office.mia.send(Server.team.add(office.manual_id, ann.id, "Dutch"))
     expect office.standings(office.ann, id) == [:to_apply, :to_apply, :to_apply]

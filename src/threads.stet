@@ -1,18 +1,20 @@
 // One thread in full, and the manager's answer to it.
 import calls { Edit }
+import json { Json }
 import unicode
 import server/backend { Staff, Tx, User }
 import ./access
+import ./cards { Card }
 import ./manuals { Overview }
-import ./notes { Place, SignedPost, Summary }
 import ./sentences { Line }
 import ./source { Source }
 import ./standing { Standing }
 import ./state { Post, PostText, State }
+import ./summary { SignedPost, Summary }
 import ./team { Translator }
 import ./words { Span }
 
-pub data Appearance { line: Line, place: Place, yet_to_apply: List<Translator> }
+pub data CardWithLine { line: Line, card: Card, yet_to_apply: List<Translator> }
 
 pub data ThreadDetail {
   manual: Overview,  // so that the heading always names the cards' language
@@ -20,21 +22,25 @@ pub data ThreadDetail {
   asked_about: Text,
   phrase: Span,
   earlier_answers: List<SignedPost>,  // newest first
-  appearances: List<Appearance>,
+  cards: List<CardWithLine>,
   taken_off: List<Line>,
 }
+
+// A page that was open before a deploy reads the reply by these names.
+pub CardWithLine is Json { card as "place" }
+pub ThreadDetail is Json { cards as "appearances" }
 
 export query detail(user: User, db: State, manual_id: Text, thread_id: Text) -> ThreadDetail {
   claim if succeeds {
     every id: Text {
-      result.appearances.any(it => it.line.id == id) == source.is_on(db, manual_id, thread_id, id)
+      result.cards.any(it => it.line.id == id) == source.is_on(db, manual_id, thread_id, id)
     }
   }
 
   claim if succeeds {
-    every it in result.appearances {
+    every it in result.cards {
       sentences.is_saved(it.line, db, manual_id)
-        and notes.is_true_card(result.summary, it.place, it.line, db, manual_id, user.id)
+        and cards.is_true_card(result.summary, it.card, it.line, db, manual_id, user.id)
     }
   }
 
@@ -47,8 +53,7 @@ export query detail(user: User, db: State, manual_id: Text, thread_id: Text) -> 
   // No sentence is in both lists, and "Put back" is for the wording that's beside it.
   claim if succeeds {
     every line in result.taken_off {
-      sentences.is_saved(line, db, manual_id)
-        and result.appearances.all(it => it.line.id != line.id)
+      sentences.is_saved(line, db, manual_id) and result.cards.all(it => it.line.id != line.id)
     }
   }
 
@@ -74,9 +79,9 @@ export query detail(user: User, db: State, manual_id: Text, thread_id: Text) -> 
     asked_about: thread.question.source,
     phrase: thread.question.whole_phrase(),
     earlier_answers: earlier.reversed().map(post => SignedPost(db, pass, post)),
-    appearances: lines.map(line => Appearance {
+    cards: lines.map(line => CardWithLine {
       line,
-      place: Place(db, pass, thread_id, thread, line),
+      card: Card(db, pass, thread_id, thread, line),
       yet_to_apply: everyone.filter(translator => {
         confirmed = db.confirmations.get((manual_id, thread_id, line.id, translator.id))
         Standing(thread, line.revision, confirmed).needs_applying()

@@ -10,7 +10,7 @@ test "an answer shows wherever its question does, and earlier ones are kept"
     office = Office()
     id = office.ask(office.ann, 2, "pump")
     (mias, bos) = (office.open_thread(office.mia, id), office.open(office.bo))
-    expect mias.texts(css(".appearance a")) == ["Sentence 2", "Sentence 3", "Sentence 4"]
+    expect mias.texts(css(".card-row a")) == ["Sentence 2", "Sentence 3", "Sentence 4"]
     mias.type("Your answer", "The air pump.")
     mias.click("Share the answer")
     expect becomes_true(15s, () => bos.count(css(".answer", text: "The air pump.")) == 3)

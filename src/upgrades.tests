@@ -23,7 +23,7 @@ import ./threads
 test "a thread from before taking off has nothing taken off, and is where it was" {
   db = saved_with("Clear", ["Clear the display.", "Clear the area.", "Close the lid."])
   detail = threads.detail(fake_user("ann"), db, "m", "t")
-  expect detail.taken_off.is_empty() and detail.appearances.map(it => it.line.number) == [1, 2]
+  expect detail.taken_off.is_empty() and detail.cards.map(it => it.line.number) == [1, 2]
 }
 
 test "a thread is off just the wording that it was taken off" {
@@ -33,7 +33,7 @@ test "a thread is off just the wording that it was taken off" {
   revision = each(0, 1)
   thread.taken_off["s1"] = revision
   db.put_thread("m", "t", thread)
-  expect reader.page(ann, db, "m", "", 1).entries.map(entry => entry.notes.size)
+  expect reader.page(ann, db, "m", "", 1).entries.map(entry => entry.margin.size)
     == [1, 1 - revision, 1]
   expect board.list(ann, db, "m")[0].sentences == 3 - revision
 }
@@ -46,7 +46,7 @@ test "a card that new rules for words bring to someone lapses their sign-off for
   ann = fake_user("ann")
   expect progress.report(ann, db, "m").mine?.status == :lapsed
 
-  card = copy threads.detail(ann, db, "m", "t").appearances[1].place.target
+  card = copy threads.detail(ann, db, "m", "t").cards[1].card.target
   confirmations.confirm(ann, edit db, "m", Seen.of(card))
   expect progress.report(ann, db, "m").team.map(row => (row.applied, row.status)) == [(2, :lapsed)]
 }

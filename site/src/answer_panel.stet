@@ -50,7 +50,7 @@ view AnswerForm(manual_id: Text, thread: ThreadDetail, on.close) {
         "Your answer" <textarea value={edit @draft} dir="auto" required autofocus></textarea>
       </label>
     </div>
-    confirmed = thread.appearances.sum(it => it.place.applied_count)
+    confirmed = thread.cards.sum(it => it.card.applied_count)
     if confirmed > 0 {
       <p class="alert warning">
         "A change will reopen {confirmed.with_noun("confirmation", "confirmations")}."

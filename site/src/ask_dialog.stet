@@ -35,11 +35,11 @@ pub view AskDialog(manual_id: Text, entry: Entry, on.close) {
         selection={@selection}
         on.pick={@picked = (@line.text, after_click(@selection, value))}
       />
-      if not entry.notes.is_empty() {
+      if not entry.margin.is_empty() {
         <div class="alert stack already-asked">
           <strong>"Already asked"</strong>
-          for note in entry.notes key note.thread.id {
-            <p>"“{note.thread.phrase}”: {note.thread.question.text}"</p>
+          for asked in entry.margin key asked.thread.id {
+            <p>"“{asked.thread.phrase}”: {asked.thread.question.text}"</p>
           }
         </div>
       }

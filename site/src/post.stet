@@ -1,7 +1,7 @@
 // Something that someone wrote in a thread, under their name.
 import avatar { Avatar }
 import widgets/relative_time { RelativeTime }
-import ../../src/notes { SignedPost }
+import ../../src/summary { SignedPost }
 
 pub view Post(post: SignedPost, verb: Str) {
   <div class="post">

@@ -7,14 +7,14 @@ import ../../src/manuals { Overview }
 import ../../src/reader { Entry }
 import ../../src/sentences { Line, Wording }
 import ./ask_dialog { AskDialog }
+import ./margin_card { MarginCard }
 import ./marked_text { Highlight, Highlighted }
-import ./note_card { NoteCard }
 import ./sentence_dialogs { AddSentencesDialog, RewordDialog }
 
 pub view SentenceRow(manual: Overview, entry: Entry) {
   live line = entry.line
-  live highlights = entry.notes.filter_map(note => {
-    Highlight { span: try note.place.comparison.phrase, tone: note_card.tone(note) }
+  live highlights = entry.margin.filter_map(it => {
+    Highlight { span: try it.card.comparison.phrase, tone: margin_card.tone(it.thread, it.card) }
   })
 
   var is_asking = false
@@ -40,10 +40,10 @@ pub view SentenceRow(manual: Overview, entry: Entry) {
         if manual.may_manage { <SentenceMenu manual_id={manual.id} line={@line}/> }
       </div>
     </div>
-    if not entry.notes.is_empty() {
+    if not entry.margin.is_empty() {
       <div class="margin">
-        for note in entry.notes key note.thread.id {
-          <NoteCard manual={manual} number={@line.number} note={note}/>
+        for it in entry.margin key it.thread.id {
+          <MarginCard manual={manual} number={@line.number} thread={it.thread} card={it.card}/>
         }
       </div>
     }

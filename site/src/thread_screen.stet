@@ -4,13 +4,13 @@ import ../../src/manuals
 import ../../src/sentences { Line }
 import ../../src/taking_off { Spot }
 import ../../src/team { Translator }
-import ../../src/threads { Appearance }
+import ../../src/threads { CardWithLine }
 import ./answer_panel { AnswerPanel }
 import ./confirming { Confirming }
 import ./layout { Shell }
 import ./manual_header { ManualHeader }
+import ./margin_card
 import ./marked_text { Differences, Highlight, Highlighted }
-import ./note_card
 import ./post { Post }
 import ./sentence_link { SentenceLink }
 
@@ -34,18 +34,18 @@ view ThreadScreen(
       <AnswerPanel key={thread_id} manual={@manual} thread={@thread}/>
     </div>
     <div class="stack">
-      <h2>"On {@thread.appearances.size.with_noun("sentence", "sentences")}"</h2>
-      if @thread.appearances.is_empty() {
+      <h2>"On {@thread.cards.size.with_noun("sentence", "sentences")}"</h2>
+      if @thread.cards.is_empty() {
         <p class="empty">"This thread no longer shows on any sentence."</p>
       }
-      <ul class="appearances" tabindex="-1">
-        for appearance in @thread.appearances key appearance.line.id {
-          <AppearanceRow manual={@manual} phrase={@thread.summary.phrase} appearance={appearance}/>
+      <ul class="sentence-list" tabindex="-1">
+        for listed in @thread.cards key listed.line.id {
+          <CardRow manual={@manual} phrase={@thread.summary.phrase} listed={listed}/>
         }
       </ul>
       if not @thread.taken_off.is_empty() {
         <h2>"Taken off"</h2>
-        <ul class="appearances" tabindex="-1">
+        <ul class="sentence-list" tabindex="-1">
           for line in @thread.taken_off {
             <TakenOffRow manual={@manual} thread_id={thread_id} line={line}/>
           }
@@ -55,24 +55,24 @@ view ThreadScreen(
   </div>
 }
 
-view AppearanceRow(manual: manuals.Overview, phrase: Text, appearance: Appearance) {
-  live number = appearance.line.number
+view CardRow(manual: manuals.Overview, phrase: Text, listed: CardWithLine) {
+  live number = listed.line.number
 
-  <li class="appearance">
+  <li class="card-row">
     <div class="row">
       <SentenceLink manual_id={manual.id} number={@number}/>
-      <small class="muted">{note_card.likeness(appearance.place)}</small>
-      if manual.may_manage and not appearance.place.was_asked_here {
+      <small class="muted">{margin_card.likeness(listed.card)}</small>
+      if manual.may_manage and not listed.card.was_asked_here {
         <TakeOffButton
           manual_id={manual.id}
-          thread_id={appearance.place.target.thread_id}
-          line={appearance.line}
+          thread_id={listed.card.target.thread_id}
+          line={listed.line}
         />
       }
     </div>
-    <Differences comparison={appearance.place.comparison}/>
-    <Confirming manual_id={manual.id} phrase={phrase} number={@number} place={appearance.place}/>
-    <YetToApply translators={appearance.yet_to_apply}/>
+    <Differences comparison={listed.card.comparison}/>
+    <Confirming manual_id={manual.id} phrase={phrase} number={@number} card={listed.card}/>
+    <YetToApply translators={listed.yet_to_apply}/>
   </li>
 }
 
