@@ -29,20 +29,16 @@ pub fn Card.new(db: State, pass: Pass, thread_id: Str, thread: Thread, line: Lin
     was_asked_here: question.sentence_id == line.id,
     comparison: differences.compare(question.source, question.phrase, line.text),
     target: Target(pass, thread_id, line.id, version),
-    my_standing: my_standing(db, pass, thread_id, thread, line),
+    my_standing: pass.language.map(
+      _ => Standing.saved(db, pass.manual_id, pass.user_id, thread_id, thread, line)
+    ),
     answer_i_applied: replaced_answer(thread, mine),
-    applied_count: applied_count(db, pass, thread_id, thread, line),
+    applied_count: applied_count(db, pass.manual_id, thread_id, thread, line),
   }
 }
 
-pub fn my_standing(db: State, pass: Pass, thread_id: Str, thread: Thread, line: Line) -> Standing? {
-  if pass.language is none { return none }
-  mine = db.confirmations.get((pass.manual_id, thread_id, line.id, pass.user_id))
-  Standing(thread, line.revision, mine)
-}
-
-pub fn applied_count(db: State, pass: Pass, thread_id: Str, thread: Thread, line: Line) -> Int {
-  everyones = db.confirmations.all().under((pass.manual_id, thread_id, line.id)).values()
+fn applied_count(db: State, manual_id: Str, thread_id: Str, thread: Thread, line: Line) -> Int {
+  everyones = db.confirmations.all().under((manual_id, thread_id, line.id)).values()
   everyones.count(it => Standing(thread, line.revision, it) is :applied)
 }
 
@@ -205,27 +201,54 @@ pub fn Cards.tally(self, db: State, user_id: Str) -> Tally {
   claim result.left >= 0 and (result.left == 0) == has_none_left(db, @manual_id, user_id)
 
   var tally = Tally {}
-  for id, thread in @threads {
+  for id, _ in @threads {
     invariant tally.left >= 0
     invariant (tally.left == 0) == every done, _ in @threads {
       _rest.has(done)
         or every position in @positions[done] { not @is_left_at(db, user_id, done, position) }
     }
 
-    spec earlier = tally.left
-    for count, position in @positions[id] {
-      invariant tally.left >= earlier
-      invariant (tally.left == earlier)
-        == every i in 0..count { not @is_left_at(db, user_id, id, @positions[id][i]) }
-
-      theirs = @standing(db, user_id, id, thread, @lines[position])
-      if theirs is :applied { tally.applied += 1 }
-      if theirs.needs_applying() { tally.left += 1 }
-      if theirs.is_reopened() { tally.reopened += 1 }
-    }
+    Tally { applied, left, reopened } = @tally_of(db, user_id, id)
+    tally.applied += applied
+    tally.left += left
+    tally.reopened += reopened
   }
 
   tally
+}
+
+// The same, for just one thread's cards.
+pub fn Cards.tally_of(self, db: State, user_id: Str, thread_id: Str) -> Tally {
+  proved require @are_from(db) and @threads.has(thread_id)
+  claim result.left >= 0
+  claim (result.left == 0)
+    == every position in @positions[thread_id] { not @is_left_at(db, user_id, thread_id, position) }
+
+  thread = @threads[thread_id]
+  positions = @positions[thread_id]
+  var tally = Tally {}
+  for count, position in positions {
+    invariant tally.left >= 0
+    invariant (tally.left == 0)
+      == every i in 0..count { not @is_left_at(db, user_id, thread_id, positions[i]) }
+
+    theirs = Standing.saved(db, @manual_id, user_id, thread_id, thread, @lines[position])
+    if theirs is :applied { tally.applied += 1 }
+    if theirs.needs_applying() { tally.left += 1 }
+    if theirs.is_reopened() { tally.reopened += 1 }
+  }
+
+  tally
+}
+
+pub fn Cards.count_of(self, thread_id: Str) -> Int { @positions[thread_id].size }
+
+// How many times the whole team has applied the thread's answer.
+pub fn Cards.times_applied(self, db: State, thread_id: Str) -> Int {
+  thread = @threads[thread_id]
+  @positions[thread_id].sum(
+    position => applied_count(db, @manual_id, thread_id, thread, @lines[position])
+  )
 }
 
 // The sentences that have a due card which this translator hasn't applied, in reading order.
@@ -262,7 +285,9 @@ pub fn Cards.lines_left(self, db: State, user_id: Str) -> List<Line> {
       }
 
       line = @lines[position]
-      if @standing(db, user_id, id, thread, line).needs_applying() { left.add(line.id) }
+      if Standing.saved(db, @manual_id, user_id, id, thread, line).needs_applying() {
+        left.add(line.id)
+      }
     }
   }
 
@@ -336,10 +361,6 @@ pub fn Cards.has_unanswered(self, db: State) -> Bool {
   }
 
   @threads.any((id, thread) => thread.answers.is_empty() and not @positions[id].is_empty())
-}
-
-fn Cards.standing(self, db: State, user_id: Str, id: Str, thread: Thread, line: Line) -> Standing {
-  Standing(thread, line.revision, db.confirmations.get((@manual_id, id, line.id, user_id)))
 }
 
 spec fn Cards.is_left_at(self, db: State, user_id: Str, id: Str, position: Size) -> Bool {

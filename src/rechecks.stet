@@ -24,7 +24,7 @@ fn Recheck.new(db: State, all: Cards, key: ConfirmationKey) -> Recheck {
   confirmed = db.confirmations.get(key) else panic("the key came from this table")
   thread = all.threads.get(thread_id) else panic("a thread is never removed")
   line = all.line(db, sentence_id) else panic("a confirmation goes when its sentence does")
-  phrase = thread.question.whole_phrase().of(thread.question.source)
+  phrase = thread.question.phrase_text()
   Recheck { thread_id, line, phrase, answer: thread.answers[confirmed.answer - 1].text }
 }
 

@@ -1,5 +1,6 @@
 // Whether a translator has applied a thread's answer to a sentence.
-import ./state { Thread, Version }
+import ./sentences { Line }
+import ./state { State, Thread, Version }
 
 pub type Standing = unanswered | to_apply | answer_changed | sentence_changed | applied
 
@@ -19,6 +20,17 @@ pub fn Standing.new(thread: Thread, revision: Int, confirmed: Version?) -> Stand
   last = confirmed else return :to_apply
   if last.answer != thread.answers.size { return :answer_changed }
   if last.sentence != revision { :sentence_changed } else { :applied }
+}
+
+pub fn Standing.saved(
+  db: State,
+  manual_id: Str,
+  user_id: Str,
+  thread_id: Str,
+  thread: Thread,
+  line: Line,
+) -> Standing {
+  Standing(thread, line.revision, db.confirmations.get((manual_id, thread_id, line.id, user_id)))
 }
 
 // Nobody is left thinking that they've applied an answer which they never saw. The rules only let

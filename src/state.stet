@@ -49,6 +49,7 @@ pub data Question { sentence_id: Text, source: SentenceText, phrase: Span, post:
 
 // A phrase that was saved when words were cut differently may have only part of one.
 pub fn Question.whole_phrase(self) -> Span { @phrase.in_whole_words(@source) }
+pub fn Question.phrase_text(self) -> Text { @whole_phrase().of(@source) }
 
 pub data Thread {
   question: Question,

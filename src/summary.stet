@@ -19,7 +19,7 @@ pub data Summary { id: Text, phrase: Text, question: SignedPost, answer: SignedP
 pub fn Summary.new(db: State, pass: Pass, id: Str, thread: Thread) -> Summary {
   Summary {
     id,
-    phrase: thread.question.whole_phrase().of(thread.question.source),
+    phrase: thread.question.phrase_text(),
     question: SignedPost(db, pass, thread.question.post),
     answer: thread.answers.last().map(post => SignedPost(db, pass, post)),
   }

@@ -82,10 +82,9 @@ export query detail(user: User, db: State, manual_id: Text, thread_id: Text) -> 
     cards: lines.map(line => CardWithLine {
       line,
       card: Card(db, pass, thread_id, thread, line),
-      yet_to_apply: everyone.filter(translator => {
-        confirmed = db.confirmations.get((manual_id, thread_id, line.id, translator.id))
-        Standing(thread, line.revision, confirmed).needs_applying()
-      }),
+      yet_to_apply: everyone.filter(
+        it => Standing.saved(db, manual_id, it.id, thread_id, thread, line).needs_applying()
+      ),
     }),
     taken_off: text.lines.filter(line => thread.is_taken_off(line.id, line.revision)),
   }
