@@ -14,7 +14,7 @@ import ./plain_manual {
   PlainSignOff, PlainThread, Term, Tongue, written,
 }
 import ./reader { Entry }
-import ./sentences { Line, Wording }
+import ./sentences { Line, SeenSentence }
 import ./sign_offs { Basis }
 import ./standing { Standing }
 import ./taking_off { Spot }
@@ -170,7 +170,7 @@ fn World.reword(edit self, position: Int, terms: [Term]) {
 
 fn World.delete(edit self, position: Int) {
   line = @entries(@office.mia)[padding + position].line
-  seen = Seen.of(Wording { id: line.id, revision: line.revision })
+  seen = Seen.of(SeenSentence { id: line.id, revision: line.revision })
   @office.mia.send(Server.sentences.delete(@office.manual_id, seen))
   _ = @model.sentences.remove(position)
   @model.confirmations.retain(it => it.sentence_id != line.id)

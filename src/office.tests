@@ -11,7 +11,7 @@ import ./reader { Entry }
 import ./sign_offs
 import ./taking_off { Spot }
 import ./team
-import ./sentences { Line, Wording }
+import ./sentences { Line, SeenSentence }
 import ./spread
 import ./standing { Standing }
 import ./state { Language, Limit, Title }
@@ -124,19 +124,19 @@ pub fn Office.reword(self, number: Int, text: Text) {
   _ = @mia.send(Server.sentences.reword(@manual_id, line.id, Edit.of(line.text, text)))
 }
 
-pub fn Office.wording(self, number: Int) -> Seen<Wording> {
+pub fn Office.seen_sentence(self, number: Int) -> Seen<SeenSentence> {
   line = @line(number)
-  Seen.of(Wording { id: line.id, revision: line.revision })
+  Seen.of(SeenSentence { id: line.id, revision: line.revision })
 }
 
 pub fn Office.delete(self, number: Int) {
-  @mia.send(Server.sentences.delete(@manual_id, @wording(number)))
+  @mia.send(Server.sentences.delete(@manual_id, @seen_sentence(number)))
 }
 
 // ## The team
 
 // Returns their id.
-pub fn Office.take_off(self, name: Str) -> Text {
+pub fn Office.remove_from_team(self, name: Str) -> Text {
   team = @mia.send(Server.team.list(@manual_id))
   translator = team.first_where(it => it.name == name) else panic("they aren't on the team")
   @mia.send(Server.team.remove(@manual_id, Seen.of(translator)))
@@ -145,7 +145,7 @@ pub fn Office.take_off(self, name: Str) -> Text {
 
 // Takes Ann off the team, and puts her back for this language.
 pub fn Office.move_ann_to(self, language: Language) {
-  @mia.send(Server.team.add(@manual_id, @take_off("ann"), language))
+  @mia.send(Server.team.add(@manual_id, @remove_from_team("ann"), language))
 }
 
 // ## Threads

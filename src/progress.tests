@@ -117,7 +117,7 @@ test "a manual is ready for just the team that it has now" with scenarios, test_
     ((office, _), (cy, cy_id)) = (all_signed_off(), invited("cy"))
     office.mia.send(Server.team.add(office.manual_id, cy_id, "Dutch"))
     expect delivery(office) == "2 of 3 signed off"
-    _ = office.take_off("cy")
+    _ = office.remove_from_team("cy")
     expect delivery(office) == "Ready to deliver"
     refusal = "That manual has been deleted, or you aren't on its team."
     for id in [copy office.manual_id, "none"] {
@@ -131,7 +131,7 @@ test "a manual is ready for just the team that it has now" with scenarios, test_
 
     office.move_ann_to("German")
     expect office.progress() == ["working at 0 of 3", "signed_off at 3 of 3"]
-    for name in ["ann", "bo"] { _ = office.take_off(name) }
+    for name in ["ann", "bo"] { _ = office.remove_from_team(name) }
     expect delivery(office) == "0 of 0 signed off"
   })
 }
@@ -148,7 +148,7 @@ test "a disabled translator is waited for until they're taken off the team"
     expect delivery(office) == "1 of 2 signed off"
     expect office.open(office.mia, "/questions").texts(css(".applied-count")) == ["5 of 8"]
 
-    _ = office.take_off("bo")
+    _ = office.remove_from_team("bo")
     expect delivery(office) == "Ready to deliver"
     expect office.open(office.mia, "/questions").texts(css(".applied-count")) == ["4 of 4"]
   })

@@ -105,10 +105,10 @@ export mutation reword(
 
 // What was on a manager's screen when they deleted. It leaves out the sentence's number, since one
 // that has only moved hasn't changed.
-pub data Wording { id: Text, revision: Int }
+pub data SeenSentence { id: Text, revision: Int }
 
 // A thread that began here stays, since it may be on other sentences too.
-export mutation delete(staff: Staff, edit db: State, manual_id: Text, seen: Seen<Wording>) {
+export mutation delete(staff: Staff, edit db: State, manual_id: Text, seen: Seen<SeenSentence>) {
   spec shown = seen.value
 
   // A deletion is refused from a screen that's older than a rewording, and otherwise it never is.
@@ -122,7 +122,7 @@ export mutation delete(staff: Staff, edit db: State, manual_id: Text, seen: Seen
   claim db.sentences.differs_only_at((old db).sentences, (manual_id, shown.id))
 
   (pass, id) = (access.manage(db, staff, manual_id), seen.value.id)
-  seen.check_unchanged(Wording { id, revision: line_with_id(db, pass, id).revision })
+  seen.check_unchanged(SeenSentence { id, revision: line_with_id(db, pass, id).revision })
   outline = pass.manual.outline.filter(other => other != id)
   db.manuals.put(manual_id, Manual { ..pass.manual, outline })
   db.sentences.remove((manual_id, id))

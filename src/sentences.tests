@@ -57,7 +57,7 @@ test "rewording a sentence reopens its answers, and deleting one leaves its thre
     office = Office()
     id = office.answered_question()
     for number in [2, 3] { office.confirm(office.ann, id, number) }
-    (stale, old_line) = (Seen.of(office.target(office.bo, id, 2)), office.wording(2))
+    (stale, old_line) = (Seen.of(office.target(office.bo, id, 2)), office.seen_sentence(2))
     tab = office.open(office.mia)
     tab.click("More for sentence 2")
     tab.click("Reword")

@@ -48,10 +48,10 @@ export mutation remove(staff: Staff, edit db: State, manual_id: Text, seen: Seen
   pass = access.manage(db, staff, manual_id)
   translator = translators(db, pass).first_where(it => it.id == seen.value.id) else return
   seen.check_unchanged(translator)
-  take_off(edit db, manual_id, translator.id)
+  remove_from_team(edit db, manual_id, translator.id)
 }
 
-pub fn take_off_all(edit db: State, person_id: Str) {
+pub fn remove_from_every_team(edit db: State, person_id: Str) {
   claim identical(db, State {
     ..old db,
     team: db.team,
@@ -60,23 +60,23 @@ pub fn take_off_all(edit db: State, person_id: Str) {
     signed_wordings: db.signed_wordings,
   })
 
-  claim only_took_off(old db, db)
+  claim only_removed_translators(old db, db)
 
   for manual_id in db.manuals.all().keys() {
-    invariant only_took_off(old db, db)
+    invariant only_removed_translators(old db, db)
 
-    if db.team.has((manual_id, person_id)) { take_off(edit db, manual_id, person_id) }
+    if db.team.has((manual_id, person_id)) { remove_from_team(edit db, manual_id, person_id) }
   }
 }
 
-spec fn only_took_off(before: State, after: State) -> Bool {
+spec fn only_removed_translators(before: State, after: State) -> Bool {
   after.lacks_only_strays(before) and every key: (Text, Text) {
     after.team.row(key) == before.team.row(key)
       or (after.team.row(key) is none and after.is_tidy(key.0))
   }
 }
 
-fn take_off(edit db: State, manual_id: Str, person_id: Str) {
+fn remove_from_team(edit db: State, manual_id: Str, person_id: Str) {
   db.team.remove((manual_id, person_id))
   db.sign_offs.remove((manual_id, person_id))
   db.signed_wordings.remove((manual_id, person_id))

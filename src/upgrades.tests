@@ -160,7 +160,7 @@ test "taking off a card that new rules for words brought doesn't bring a sign-of
     with scenarios {
   play_after(sign_unchecked, () => {
     office = Office("Use AC power only.\nUse A.C. power only.")
-    _ = office.take_off("bo")
+    _ = office.remove_from_team("bo")
     id = office.ask(office.ann, 1, "AC")
     office.answer(id, "Alternating current.")
     office.confirm(office.ann, id, 1)

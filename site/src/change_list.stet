@@ -31,11 +31,11 @@ view ChangeRow(manual_id: Text, change: Change) {
     match (change.was, change.now) {
       (some(was), some(now)) => {
         (then_pieces, now_pieces) = marked(was, now)
-        <Wording label="Then" pieces={then_pieces}/>
-        <Wording label="Now" pieces={now_pieces}/>
+        <ThenOrNow label="Then" pieces={then_pieces}/>
+        <ThenOrNow label="Now" pieces={now_pieces}/>
       }
-      (some(was), none) => <Wording label="Then" pieces={[Piece { change: :same, text: was }]}/>
-      (none, some(now)) => <Wording label="Now" pieces={[Piece { change: :same, text: now }]}/>
+      (some(was), none) => <ThenOrNow label="Then" pieces={[Piece { change: :same, text: was }]}/>
+      (none, some(now)) => <ThenOrNow label="Now" pieces={[Piece { change: :same, text: now }]}/>
       (none, none) => {}
     }
   </li>
@@ -49,7 +49,7 @@ fn marked(was: Str, now: Str) -> (List<Piece>, List<Piece>) {
 
 fn paragraph(text: Str) -> Paragraph { Paragraph { spans: [Span { text }] } }
 
-view Wording(label: Str, pieces: List<Piece>) {
+view ThenOrNow(label: Str, pieces: List<Piece>) {
   <small class="muted">{label}</small>
   <p class="source differences wording" dir="auto">
     for i, piece in pieces key i {

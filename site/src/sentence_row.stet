@@ -5,7 +5,7 @@ import widgets/dialog
 import widgets/menus
 import ../../src/manuals { Overview }
 import ../../src/reader { Entry }
-import ../../src/sentences { Line, Wording }
+import ../../src/sentences { Line, SeenSentence }
 import ./ask_dialog { AskDialog }
 import ./margin_card { MarginCard }
 import ./marked_text { Highlight, Highlighted }
@@ -54,7 +54,7 @@ pub view SentenceRow(manual: Overview, entry: Entry) {
 }
 
 view SentenceMenu(manual_id: Text, line: Line) {
-  live decision = calls.deciding_on(Wording { id: line.id, revision: line.revision })
+  live decision = calls.deciding_on(SeenSentence { id: line.id, revision: line.revision })
   var is_adding = false
   var is_rewording = false
 
