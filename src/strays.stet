@@ -4,7 +4,7 @@ part of state
 
 pub type ConfirmationKey = (Text, Text, Text, Text)
 
-fn State.has_place_for(self, key: ConfirmationKey) -> Bool {
+pub fn State.has_place_for(self, key: ConfirmationKey) -> Bool {
   @sentences.has((key.0, key.2)) and @team.has((key.0, key.3))
 }
 
