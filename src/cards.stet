@@ -115,6 +115,19 @@ pub spec fn is_to_check(
     and not source.is_on(db, manual_id, thread_id, sentence_id)
 }
 
+// Whether this is a confirmation in the manual that one of these translators has to check again.
+pub spec fn is_theirs_to_check(
+  db: State,
+  manual_id: Str,
+  user_ids: [Text],
+  key: ConfirmationKey,
+) -> Bool {
+  (its_manual_id, thread_id, sentence_id, user_id) = key
+  its_manual_id == manual_id
+    and user_ids.has(user_id)
+    and is_to_check(db, manual_id, user_id, thread_id, sentence_id)
+}
+
 pub spec fn has_none_to_check(db: State, manual_id: Str, user_id: Str) -> Bool {
   every thread_id: Text {
     every sentence_id: Text {
@@ -298,10 +311,12 @@ pub fn Cards.lines_left(self, db: State, user_id: Str) -> List<Line> {
 pub fn Cards.to_check(self, db: State, user_ids: [Text]) -> List<ConfirmationKey> {
   proved require @are_all_of(db)
   claim every key: ConfirmationKey {
-    result.has(key)
-      == (key.0 == @manual_id
-        and user_ids.has(key.3)
-        and is_to_check(db, key.0, key.3, key.1, key.2))
+    result.has(key) == is_theirs_to_check(db, @manual_id, user_ids, key)
+  }
+
+  // So it has none of one translator's just when they have nothing to check again.
+  claim every user_id in user_ids {
+    has_none_of(result, user_id) == has_none_to_check(db, @manual_id, user_id)
   }
 
   // This walks the rows, since a list of all their keys could outgrow a request's memory.
@@ -309,17 +324,28 @@ pub fn Cards.to_check(self, db: State, user_ids: [Text]) -> List<ConfirmationKey
   for row in db.confirmations.all().under(@manual_id) {
     invariant every key: ConfirmationKey {
       found.has(key)
-        == (key.0 == @manual_id
-          and user_ids.has(key.3)
-          and not _rest.rows_left().has(key)
-          and is_to_check(db, key.0, key.3, key.1, key.2))
+        == (is_theirs_to_check(db, @manual_id, user_ids, key) and not _rest.rows_left().has(key))
     }
 
     key = row.key()
-    if user_ids.has(key.3) and not @has(db, key.1, key.2) { found.push(key) }
+    (_, thread_id, sentence_id, user_id) = key
+    if user_ids.has(user_id) and not @has(db, thread_id, sentence_id) { found.push(key) }
+  }
+
+  prove every user_id in user_ids {
+    every thread_id: Text {
+      every sentence_id: Text {
+        found.has((@manual_id, thread_id, sentence_id, user_id))
+          == is_to_check(db, @manual_id, user_id, thread_id, sentence_id)
+      }
+    }
   }
 
   found
+}
+
+pub fn has_none_of(keys: [ConfirmationKey], user_id: Str) -> Bool {
+  keys.all(((_, _, _, confirmer_id)) => confirmer_id != user_id)
 }
 
 fn Cards.has(self, db: State, thread_id: Str, sentence_id: Str) -> Bool {

@@ -3,7 +3,7 @@
 import ./access { Pass }
 import ./cards { Cards }
 import ./sentences { Line }
-import ./state { ConfirmationKey, State }
+import ./state { State }
 
 // `answer` is the one that they confirmed, which may have been replaced since.
 pub data Recheck { thread_id: Text, line: Line, phrase: Text, answer: Text }
@@ -13,15 +13,20 @@ pub fn list(db: State, pass: Pass, all: Cards) -> List<Recheck> {
   proved require all.manual_id == pass.manual_id and all.are_all_of(db)
   claim is_whole_list(result, db, pass.manual_id, pass.user_id)
 
-  all.to_check(db, [pass.user_id]).map(key => Recheck(db, all, key)).sorted_by(it => it.line.number)
+  all.to_check(db, [pass.user_id])
+    .map(
+      ((_, thread_id, sentence_id, user_id)) => Recheck(db, all, user_id, thread_id, sentence_id)
+    )
+    .sorted_by(it => it.line.number)
 }
 
-fn Recheck.new(db: State, all: Cards, key: ConfirmationKey) -> Recheck {
-  proved require key.0 == all.manual_id and all.are_all_of(db)
-  claim (result.thread_id, result.line.id) == (key.1, key.2) and result.is_true(db, key.0, key.3)
+fn Recheck.new(db: State, all: Cards, user_id: Str, thread_id: Str, sentence_id: Str) -> Recheck {
+  proved require all.are_all_of(db)
+  claim (result.thread_id, result.line.id) == (thread_id, sentence_id)
+    and result.is_true(db, all.manual_id, user_id)
 
-  (_, thread_id, sentence_id, _) = key
-  confirmed = db.confirmations.get(key) else panic("the key came from this table")
+  confirmed = db.confirmations.get((all.manual_id, thread_id, sentence_id, user_id))
+    else panic("the caller found it in this table")
   thread = all.threads.get(thread_id) else panic("a thread is never removed")
   line = all.line(db, sentence_id) else panic("a confirmation goes when its sentence does")
   phrase = thread.question.phrase_text()

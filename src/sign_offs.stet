@@ -78,8 +78,7 @@ export mutation sign(user: User, edit db: State, edit tx: Tx, manual_id: Text, s
 
   // It ends just the confirmations that they had to check again.
   claim every it: ConfirmationKey {
-    is_ended =
-      succeeds and (it.0, it.3) == key and cards.is_to_check(old db, it.0, it.3, it.1, it.2)
+    is_ended = succeeds and cards.is_theirs_to_check(old db, manual_id, [user.id], it)
     db.confirmations.row(it) == if is_ended { none } else { (old db).confirmations.row(it) }
   }
 
@@ -93,9 +92,11 @@ export mutation sign(user: User, edit db: State, edit tx: Tx, manual_id: Text, s
 
   // Signing ends these, so the screen has to have shown them all.
   to_check = all.to_check(db, [user.id])
-  if not to_check.all(
-    it => all.line(db, it.2) is some(line) and seen.value.lists(it.1, line.number)
-  ) {
+  were_all_shown = to_check.all(((_, thread_id, sentence_id, _)) => {
+    all.line(db, sentence_id) is some(line) and seen.value.lists(thread_id, line.number)
+  })
+
+  if not were_all_shown {
     fail calls.invalid("You have more to check again than you saw. Look at that first.")
   }
 

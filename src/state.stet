@@ -71,6 +71,9 @@ pub fn Thread.is_taken_off(self, sentence_id: Str, revision: Int) -> Bool {
   @taken_off.get(sentence_id) == revision
 }
 
+// The ids of a confirmation's manual, thread, sentence and translator.
+pub type ConfirmationKey = (Text, Text, Text, Text)
+
 // What was confirmed: the answer's number in its thread, from 1, and the sentence's revision.
 pub data Version { answer: Size, sentence: Int }
 
@@ -92,8 +95,7 @@ pub type State {
   pub sentences: store.Table<(Text, Text), Private<Sentence>> = store.Table(),
   pub threads: store.Table<(Text, Text), Private<Thread>> = store.Table(),
 
-  // By manual, thread, sentence and user.
-  pub confirmations: store.Table<(Text, Text, Text, Text), Version> = store.Table(),
+  pub confirmations: store.Table<ConfirmationKey, Version> = store.Table(),
 
   // By manual and user. What was signed is long and seldom read, so it has a table of its own.
   pub sign_offs: store.Table<(Text, Text), SignOff> = store.Table(),

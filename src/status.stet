@@ -35,7 +35,7 @@ pub fn Status.new(
 
   if db.has_lapsed_signature(manual_id, user_id) { return :lapsed }
   if not db.has_signature(manual_id, user_id) { return :working }
-  if tally.left == 0 and has_none_of(to_check, user_id) { :signed_off } else { :lapsed }
+  if tally.left == 0 and cards.has_none_of(to_check, user_id) { :signed_off } else { :lapsed }
 }
 
 // Whether the keys tell if this translator has anything to check again, which only matters if they
@@ -47,9 +47,5 @@ pub spec fn is_enough_for(
   user_id: Str,
 ) -> Bool {
   not db.has_signature(manual_id, user_id)
-    or has_none_of(keys, user_id) == cards.has_none_to_check(db, manual_id, user_id)
-}
-
-fn has_none_of(keys: [ConfirmationKey], user_id: Str) -> Bool {
-  keys.all(((_, _, _, confirmer_id)) => confirmer_id != user_id)
+    or cards.has_none_of(keys, user_id) == cards.has_none_to_check(db, manual_id, user_id)
 }

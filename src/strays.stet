@@ -2,15 +2,15 @@
 // team.
 part of state
 
-pub type ConfirmationKey = (Text, Text, Text, Text)
-
 pub fn State.has_place_for(self, key: ConfirmationKey) -> Bool {
-  @sentences.has((key.0, key.2)) and @team.has((key.0, key.3))
+  (manual_id, _, sentence_id, user_id) = key
+  @sentences.has((manual_id, sentence_id)) and @team.has((manual_id, user_id))
 }
 
 pub spec fn State.is_tidy(self, manual_id: Str) -> Bool {
   every key: ConfirmationKey {
-    if key.0 == manual_id and @confirmations.row(key) is not none { @has_place_for(key) }
+    (its_manual_id, _, _, _) = key
+    if its_manual_id == manual_id and @confirmations.row(key) is not none { @has_place_for(key) }
   }
 }
 
