@@ -1,4 +1,5 @@
 // Marks how a sentence differs from the one that a question was asked about.
+import ./casing
 import ./distance { Step }
 import ./spread
 import ./words { Span, Word }
@@ -74,7 +75,7 @@ fn may_have_unit(all: [Word], i: Size) -> Bool {
 }
 
 fn Comparison.keep(edit self, was: Str, now: Str, number_differs: Bool, case_matters: Bool) {
-  case_differs = case_matters and words.differ_in_case(was, now)
+  case_differs = case_matters and casing.differ_in_case(was, now)
   if not number_differs and not case_differs { return @add(now, :same) }
   @add(was, :old_number)
   @add(" ", :spacer)
