@@ -30,7 +30,8 @@ fn is_tag(char: Char) -> Bool { char is '\u{e0020}'..='\u{e007f}' }
 pub fn kind_alone(char: Char) -> CharKind {
   if unicode.category(char) is :decimal_number | :other_number { return :digit }
   if not unicode.is_word_char(char) {
-    return if is_gap(char) { :gap } else { :symbol }
+    is_gap = is_spacing_or_punctuation(char) and counted_mark(char) is none
+    return if is_gap { :gap } else { :symbol }
   }
 
   if is_ideograph(char) { :ideograph } else { :letter }
@@ -43,29 +44,27 @@ fn is_ideograph(char: Char) -> Bool {
 }
 
 // Unicode classes the half-width voicing marks as letters.
-pub fn is_mark(char: Char) -> Bool {
+pub fn is_combining(char: Char) -> Bool {
   unicode.mark_category(char) is not none or char is '\u{ff9e}' | '\u{ff9f}'
 }
 
-// Spacing, and the punctuation that doesn't count.
-fn is_gap(char: Char) -> Bool {
+fn is_spacing_or_punctuation(char: Char) -> Bool {
   match unicode.category(char) {
     :space_separator | :line_separator | :paragraph_separator | :control => true
     :connector_punctuation | :dash_punctuation | :open_punctuation | :close_punctuation => true
-    :initial_punctuation | :final_punctuation => true
-    :other_punctuation =>
-      plain_form(char) is not '%' | '&' | '#' | '*' and counted_mark(char) is none
+    :initial_punctuation | :final_punctuation | :other_punctuation => true
     else => char == zero_width_space
   }
 }
 
-pub fn is_sign(char: Char) -> Bool { plain_form(char) is '-' | '−' | '–' | '+' | '±' }
-pub fn is_dash(char: Char) -> Bool { plain_form(char) is '-' | '–' }
-pub fn is_currency(char: Char) -> Bool { unicode.category(char) is :currency_symbol }
-
-// Unicode classes these as punctuation, but they're symbols, and each is like its other forms.
+// This is all of the punctuation that counts as a symbol. Two marks are alike if they give the same
+// character, so each form of % & # and * is a word of its own.
 pub fn counted_mark(char: Char) -> Char? {
   match char {
+    '%' | '\u{66a}' | '\u{fe6a}' | '\u{ff05}' => char
+    '&' | '\u{fe60}' | '\u{ff06}' => char
+    '#' | '\u{fe5f}' | '\u{ff03}' => char
+    '*' | '\u{fe61}' | '\u{ff0a}' => char
     '′' | '\u{2033}' | '‴' | '§' | '¶' | '†' | '‡' => char
     '‰' | '\u{609}' => '‰'
     '‱' | '\u{60a}' => '‱'
@@ -74,10 +73,17 @@ pub fn counted_mark(char: Char) -> Char? {
   }
 }
 
-// The last three are the spaces that group a long number's digits.
+// ## The marks that can be part of a word
+
+pub fn is_point(char: Char) -> Bool { plain_form(char) == '.' }
+pub fn is_sign(char: Char) -> Bool { plain_form(char) is '-' | '−' | '–' | '+' | '±' }
+pub fn is_dash(char: Char) -> Bool { plain_form(char) is '-' | '–' }
+pub fn is_currency(char: Char) -> Bool { unicode.category(char) is :currency_symbol }
+
+// Like a point, these go between two figures. The last three are the spaces that group a long
+// number's digits.
 pub fn is_number_separator(char: Char) -> Bool {
-  plain_form(char) is '.' | ',' | ':' | '/' | '-' | '–' | '\'' | '’' | '\u{a0}' | '\u{2009}'
-    | '\u{202f}'
+  plain_form(char) is ',' | ':' | '/' | '-' | '–' | '\'' | '’' | '\u{a0}' | '\u{2009}' | '\u{202f}'
 }
 
 pub fn joiner_key(char: Char) -> Str? {
@@ -90,16 +96,12 @@ pub fn joiner_key(char: Char) -> Str? {
 
 // A word processor's hyphens, and the full-width, small and Arabic forms of a mark, do the plain
 // one's job. The Chinese comma and colon don't, since they part two numbers without a space.
-pub table plain_form(char: Char) -> Char {
+table plain_form(char: Char) -> Char {
   '\u{2010}' or '\u{2011}' or '\u{2012}' or '\u{fe63}' or '\u{ff0d}' => '-'
-  '\u{fe32}'                            => '–'
+  '\u{fe32}' => '–'
   '\u{66b}' or '\u{2024}' or '\u{fe52}' or '\u{ff0e}' => '.'
-  '\u{66c}'                             => ','
-  '\u{ff0f}'                            => '/'
-  '\u{ff07}'                            => '\''
-  '\u{66a}' or '\u{fe6a}' or '\u{ff05}' => '%'
-  '\u{fe60}' or '\u{ff06}'              => '&'
-  '\u{fe5f}' or '\u{ff03}'              => '#'
-  '\u{fe61}' or '\u{ff0a}'              => '*'
-  else                                  => char
+  '\u{66c}'  => ','
+  '\u{ff0f}' => '/'
+  '\u{ff07}' => '\''
+  else       => char
 }
