@@ -25,8 +25,8 @@ mark { padding: .1em 0; border-radius: 2px; background: var(--highlighter); box-
 .differences :is(del, ins) { padding-inline: .15em; border-radius: 2px; background: color-mix(in srgb, currentColor 12%, transparent) }
 .differences del { color: light-dark(#b3261e, #f2958f); text-decoration-color: color-mix(in srgb, currentColor 35%, transparent) }
 .differences ins { color: light-dark(#17693a, #7fd6a1); font-weight: 700; text-decoration: none }
-.differences del.figure { color: var(--muted-foreground) }
-.differences ins.figure { color: inherit }
+.differences del.uncounted { color: var(--muted-foreground) }
+.differences ins.uncounted { color: inherit }
 
 .me { display: flex; align-items: center; gap: .5rem; color: inherit; text-decoration: none }
 .wraps { white-space: normal }

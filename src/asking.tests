@@ -99,7 +99,7 @@ test "a translator picks a phrase, sees its reach, and the others see it in plac
     expect bos.texts(css("#sentence-4 .question")) == ["Air or water?"]
     expect bos.texts(css("#sentence-4 ins")) == ["Then", "3", "minutes"]
     expect bos.texts(css("#sentence-4 del")) == ["10", "seconds"]
-    expect bos.texts(css("#sentence-4 .figure")) == ["10", "3"]
+    expect bos.texts(css("#sentence-4 .uncounted")) == ["10", "3"]
   })
 }
 

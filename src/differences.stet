@@ -1,13 +1,20 @@
 // Marks how a sentence differs from the one that a question was asked about.
+import json { Json }
 import ./casing
 import ./distance { Step }
 import ./spread
 import ./words { Span, Word }
 
-// A number that differs doesn't count toward the limit, but a translator still has to notice it. So
-// does a unit whose case differs, which has the same marks. A spacer sets a word that was put back
-// apart from its neighbor.
-pub type Mark = same | removed | added | old_number | new_number | spacer
+// An uncounted difference is in a number, or in a unit's capitals. It doesn't count toward the
+// limit, but a translator still has to notice it. A spacer sets a word that was put back apart from
+// its neighbor.
+pub type Mark = same | removed | added | old_uncounted | new_uncounted | spacer
+
+// A page that was open before a deploy reads the reply by these names.
+pub Mark is Json {
+  old_uncounted as "old_number"
+  new_uncounted as "new_number"
+}
 
 pub data Piece { text: Text, mark: Mark }
 
@@ -77,9 +84,9 @@ fn may_have_unit(all: [Word], i: Size) -> Bool {
 fn Comparison.keep(edit self, was: Str, now: Str, number_differs: Bool, case_matters: Bool) {
   case_differs = case_matters and casing.differ_in_case(was, now)
   if not number_differs and not case_differs { return @add(now, :same) }
-  @add(was, :old_number)
+  @add(was, :old_uncounted)
   @add(" ", :spacer)
-  @add(now, :new_number)
+  @add(now, :new_uncounted)
   if number_differs { @changed_numbers += 1 }
   if case_differs { @changed_capitals += 1 }
 }

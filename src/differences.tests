@@ -7,8 +7,8 @@ fn marked(source: Str, sentence: Str) -> Text {
       :same | :spacer => "{piece.text}"
       :removed => "[-{piece.text}]"
       :added => "[+{piece.text}]"
-      :old_number => "(-{piece.text})"
-      :new_number => "(+{piece.text})"
+      :old_uncounted => "(-{piece.text})"
+      :new_uncounted => "(+{piece.text})"
     })
     .join("")
 }
@@ -67,7 +67,7 @@ test "of a phrase that comes twice, the one that was asked about is found" {
 
 test "the marks never alter the sentence" (source: Text, sentence: Text) {
   pieces = compare(source, Span { start: 0, end: source.size }, sentence).pieces
-  own = pieces.filter(piece => piece.mark is :same | :added | :new_number)
+  own = pieces.filter(piece => piece.mark is :same | :added | :new_uncounted)
   expect own.map(piece => piece.text).join("") == sentence
 }
 

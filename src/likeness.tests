@@ -250,7 +250,7 @@ test "in any script, a unit's capital is marked, and another way to write its le
       }
 
       comparison = compare_whole(place.replace("?", letter), place.replace("?", respelled))
-      expect marked_as(comparison, [:new_number]).is_empty()
+      expect marked_as(comparison, [:new_uncounted]).is_empty()
     }
   }
 }
@@ -288,8 +288,8 @@ fn expect_alike(one: Str, another: Str) {
   expect Pattern(source, phrase).reaches(words.keys(other), 0)
 
   comparison = differences.compare(source, phrase, other)
-  expect marked_as(comparison, [:old_number]) == if one == another { "" } else { one }
-  expect marked_as(comparison, [:new_number]) == if one == another { "" } else { another }
+  expect marked_as(comparison, [:old_uncounted]) == if one == another { "" } else { one }
+  expect marked_as(comparison, [:new_uncounted]) == if one == another { "" } else { another }
   expect comparison.changed_capitals == 0
 }
 
@@ -437,7 +437,7 @@ test "only sentences with the same words have nothing marked" (slots: List<Slot>
   expect are_same == comparison.pieces.all(piece => piece.mark is :same)
 
   // Undoing the marks gives the source back, so no difference is left out of them.
-  expect bare(marked_as(comparison, [:same, :removed, :old_number])) == bare(source.text)
+  expect bare(marked_as(comparison, [:same, :removed, :old_uncounted])) == bare(source.text)
 }
 
 test "case is marked just in a word with a figure, or after a plain number in either sentence" (
@@ -461,8 +461,8 @@ test "case is marked just in a word with a figure, or after a plain number in ei
   }
 
   comparison = compare_whole(source.text, other.text)
-  expect marked_as(comparison, [:old_number]) == gone
-  expect marked_as(comparison, [:new_number]) == new
+  expect marked_as(comparison, [:old_uncounted]) == gone
+  expect marked_as(comparison, [:new_uncounted]) == new
   expect (comparison.changed_numbers, comparison.changed_capitals) == (numbers, capitals)
 }
 

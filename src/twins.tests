@@ -330,6 +330,6 @@ test "a number that's still there isn't marked as changed" with scenarios, test_
       "3: 2 words differ ins(20) ins(to)",
       "4: Only a number differs del(40) ins(45)",
     ]
-    expect tab.texts(css("ins.figure")) == ["45"]
+    expect tab.texts(css("ins.uncounted")) == ["45"]
   })
 }

@@ -42,8 +42,8 @@ pub view Differences(comparison: Comparison) {
         :same | :spacer => "{piece.text}"
         :removed => <del>{piece.text}</del>
         :added => <ins>{piece.text}</ins>
-        :old_number => <del class="figure">{piece.text}</del>
-        :new_number => <ins class="figure">{piece.text}</ins>
+        :old_uncounted => <del class="uncounted">{piece.text}</del>
+        :new_uncounted => <ins class="uncounted">{piece.text}</ins>
       }
     }
   </p>
