@@ -74,7 +74,7 @@ const padding = 48
 
 fn World.new() -> World {
   office = Office("Wait.\n".repeat(padding), limit: 1)
-  translators = office.mia.send(Server.team.list(office.manual_id))
+  translators = office.translators(office.mia)
   var world = World { office, translators, model: PlainManual { limit: 1 } }
   opening: [Step] = [
     :add(0, [:pump, :lid, :two]),

@@ -10,7 +10,7 @@ import ./progress { Report }
 import ./reader { Entry }
 import ./sign_offs
 import ./taking_off { Spot }
-import ./team
+import ./team { Translator }
 import ./sentences { Line, SeenSentence }
 import ./spread
 import ./standing { Standing }
@@ -135,10 +135,14 @@ pub fn Office.delete(self, number: Int) {
 
 // ## The team
 
+// The team as this person sees it, in the order of their languages.
+pub fn Office.translators(self, person: TestClient) -> List<Translator> {
+  @report(person).team.map(row => Translator { id: row.id, name: row.name, language: row.language })
+}
+
 // Returns their id.
 pub fn Office.remove_from_team(self, name: Str) -> Text {
-  team = @mia.send(Server.team.list(@manual_id))
-  translator = team.first_where(it => it.name == name) else panic("they aren't on the team")
+  translator = @translators(@mia).first_where(it => it.name == name) else panic("they aren't on the team")
   @mia.send(Server.team.remove(@manual_id, Seen.of(translator)))
   translator.id
 }

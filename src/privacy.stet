@@ -10,13 +10,11 @@ import ./reader
 import ./roles { Role }
 import ./sign_offs { Basis }
 import ./state { PostText, State }
-import ./team
 import ./threads
 
 // Every export that names a manual and isn't only for managers. Add a case for each new one.
 pub type Call =
   | overview
-  | team_list
   | board_list
   | report
   | readiness
@@ -33,7 +31,6 @@ pub type Call =
 fn make(call: Call, user: User, edit db: State, edit tx: Tx, manual_id: Text) {
   match call {
     :overview => _ = manuals.overview(user, db, manual_id)
-    :team_list => _ = team.list(user, db, manual_id)
     :board_list => _ = board.list(user, db, manual_id)
     :report => _ = progress.report(user, db, manual_id)
     :readiness => _ = progress.readiness(user, db, manual_id)

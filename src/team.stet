@@ -1,7 +1,7 @@
 // Who translates a manual, and into which language.
 import calls { Seen }
 import fields
-import server/backend { Staff, User }
+import server/backend { Staff }
 import ./access { Pass }
 import ./account
 import ./state { Language, State }
@@ -22,10 +22,6 @@ pub fn translators(db: State, pass: Pass) -> List<Translator> {
   })
 
   everyone.sorted_by(it => (it.language[..], it.name[..]))
-}
-
-export query list(user: User, db: State, manual_id: Text) -> List<Translator> {
-  translators(db, access.open(db, user, manual_id))
 }
 
 export mutation add(

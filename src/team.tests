@@ -9,7 +9,7 @@ test "a translator sees a manual only while they're on its team" with scenarios,
   play(() => {
     (office, (cy, _)) = (Office(), invited("cy"))
     expect cy.send(Server.manuals.list()).is_empty()
-    expect cy.send(Server.team.list(office.manual_id)) fails e and e.kind is :not_found
+    expect office.translators(cy) fails e and e.kind is :not_found
 
     tab = office.open(office.mia, "/team")
     tab.type("Translator", "cy")
@@ -31,8 +31,9 @@ test "a translator sees a manual only while they're on its team" with scenarios,
 
 test "only a manager changes the team, and nobody is on it twice" with scenarios {
   play(() => {
-    Office { manual_id, mia, ann, .. } = Office()
-    bo = copy ann.send(Server.team.list(manual_id))[1]
+    office = Office()
+    Office { manual_id, mia, ann, .. } = office
+    bo = copy office.translators(ann)[1]
     expect ann.send(Server.team.remove(manual_id, Seen.of(bo))) fails e and e.kind is :forbidden
     adding = Server.team.add(manual_id, bo.id, "Danish")
     expect ann.send(adding) fails e and e.kind is :forbidden
@@ -47,7 +48,7 @@ test "someone who's taken off the team loses their confirmations, and their ques
     office = Office()
     id = office.answered_question()
     for person in [copy office.ann, copy office.bo] { office.confirm(person, id, 2) }
-    ann = copy office.mia.send(Server.team.list(office.manual_id))[0]
+    ann = copy office.translators(office.mia)[0]
     office.mia.send(Server.team.remove(office.manual_id, Seen.of(ann)))
     expect office.detail(office.bo, id).cards.map(it => it.card.applied_count) == [1, 0, 0]
 
@@ -59,11 +60,12 @@ test "someone who's taken off the team loses their confirmations, and their ques
 
 test "withdrawing an invitation takes that person off their teams" with scenarios {
   play(() => {
-    Office { manual_id, mia, .. } = Office()
+    office = Office()
+    Office { manual_id, mia, .. } = office
     mia.send(Server.people.invite("cy", "cy@example.com", :translator))
     cy = copy (mia.send(Server.people.list()).first_where(it => it.is_invited) else never)
     mia.send(Server.team.add(manual_id, cy.id, "Polish"))
     mia.send(Server.people.withdraw(cy.id))
-    expect mia.send(Server.team.list(manual_id)).size == 2
+    expect office.translators(mia).size == 2
   })
 }
