@@ -1,6 +1,6 @@
 // Who may see and do what. Every query and mutation about a manual begins by getting a Pass here,
 // and doesn't test the user itself. An export that takes `Staff` is only for managers.
-import calls
+import calls { Seen }
 import server/backend { Staff, User }
 import server/private_rows { Reader }
 import ./roles { Role }
@@ -60,6 +60,13 @@ pub fn translate(db: State, user: User, manual_id: Str, deed: Str) -> Pass {
 // A pass for each manual that the user may open, newest first.
 pub fn open_all(db: State, user: User) -> List<Pass> {
   db.manuals.all().reversed().keys().filter_map(id => some(open(db, user, id)) catch _ { none })
+}
+
+// Refuses a translator's screen that showed another language.
+pub fn Pass.check_language(self, seen: Text?) {
+  language = @language else panic("only a translator has a language")
+  message: Text = "Your language has changed to {language} since you saw this. Read it again."
+  Seen.of(seen).check_unchanged(@language, message)
 }
 
 pub fn Pass.sentence(self, db: State, id: Str) -> Sentence {

@@ -43,7 +43,7 @@ export mutation confirm(user: User, edit db: State, manual_id: Text, seen: Seen<
   claim db.confirmations.differs_only_at((old db).confirmations, key)
 
   pass = access.translate(db, user, manual_id, "confirm its answers")
-  check_language(pass, seen)
+  pass.check_language(seen.value.language)
   Target { thread_id, sentence_id, .. } = seen.value
   (thread, sentence) = (pass.thread(db, thread_id), pass.sentence(db, sentence_id))
   version = Version { answer: thread.answers.size, sentence: sentence.revision }
@@ -79,13 +79,7 @@ export mutation undo(user: User, edit db: State, manual_id: Text, seen: Seen<Tar
   pass = access.translate(db, user, manual_id, "confirm its answers")
   Target { thread_id, sentence_id, .. } = seen.value
   version = db.confirmations.get((manual_id, thread_id, sentence_id, user.id)) else return
-  check_language(pass, seen)
+  pass.check_language(seen.value.language)
   seen.check_unchanged(Target(pass, thread_id, sentence_id, version))
   db.set_confirmation((manual_id, thread_id, sentence_id, user.id), none)
-}
-
-fn check_language(pass: Pass, seen: Seen<Target>) {
-  language = pass.language else panic("only a translator confirms")
-  message: Text = "Your language has changed to {language} since you saw this. Read it again."
-  seen.check_unchanged(Target { ..seen.value, language: pass.language }, message)
 }

@@ -120,15 +120,11 @@ export mutation withdraw(user: User, edit db: State, manual_id: Text, seen: Seen
   db.withdraw_signature(manual_id, user.id)
 }
 
+// The list to check again may have shrunk since, which does no harm.
 fn check_screen(pass: Pass, seen: Seen<Basis>) {
-  language = pass.language else panic("only a translator signs off")
-  message: Text = if seen.value.language == language {
-    "The manual has changed since you saw this. Look at what's changed first."
-  } else {
-    "Your language has changed to {language} since you saw this. Read it again."
-  }
-
-  // The list to check again may have shrunk since, which does no harm.
-  Seen.of((seen.value.edition, seen.value.language))
-    .check_unchanged((pass.manual.edition, pass.language), message)
+  pass.check_language(seen.value.language)
+  Seen.of(seen.value.edition).check_unchanged(
+    pass.manual.edition,
+    "The manual has changed since you saw this. Look at what's changed first.",
+  )
 }
