@@ -205,7 +205,7 @@ proof fn starts_right(from: [Text], to: [Text]) {
 }
 
 // It takes at least an edit for each word by which one is longer.
-proof fn needs_the_difference(from: [Text], to: [Text], i: Int, j: Int) {
+pub proof fn needs_the_difference(from: [Text], to: [Text], i: Int, j: Int) {
   require i >= 0 and j >= 0
   claim fewest_edits(from, to, i, j) >= max(i - j, j - i)
   decreases i + j

@@ -90,18 +90,19 @@ pub proof fn strangers_are_never_reached(pattern: Pattern, other: [Text], limit:
   claim if pattern.reaches(other, limit) { -limit <= other.size - pattern.sentence.size <= limit }
   claim if pattern.reaches(other, 0) { other == pattern.sentence }
 
+  distance.needs_the_difference(pattern.sentence, other, pattern.sentence.size, other.size)
   no_edits_means_alike(pattern.sentence, other, pattern.sentence.size, other.size)
 }
 
 pub proof fn no_edits_means_alike(from: [Text], to: [Text], i: Int, j: Int) {
   require 0 <= i <= from.size and 0 <= j <= to.size
-  claim fewest_edits(from, to, i, j) >= max(i - j, j - i)
   claim (fewest_edits(from, to, i, j) == 0) == (i == j and every k in 0..i { from[k] == to[k] })
   decreases i + j
 
   if i == 0 or j == 0 { return }
-  no_edits_means_alike(from, to, i - 1, j)
-  no_edits_means_alike(from, to, i, j - 1)
+  distance.needs_the_difference(from, to, i - 1, j)
+  distance.needs_the_difference(from, to, i, j - 1)
+  distance.needs_the_difference(from, to, i - 1, j - 1)
   no_edits_means_alike(from, to, i - 1, j - 1)
 }
 
