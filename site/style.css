@@ -28,6 +28,12 @@ mark { padding: .1em 0; border-radius: 2px; background: var(--highlighter); box-
 .differences del.uncounted { color: var(--muted-foreground) }
 .differences ins.uncounted { color: inherit }
 
+/* What a translator reads before they sign again: the changed sentences, and the answers to check again. */
+.review-list { max-height: 60vh; margin: 0; padding: 0; overflow-y: auto; list-style: none }
+.review-list > li { display: grid; gap: .35rem .5rem; margin: 0; padding-block: .65rem; border-top: 1px solid var(--border) }
+.review-list .row { --gap: .5rem }
+.review-list p { margin: 0 }
+
 .me { display: flex; align-items: center; gap: .5rem; color: inherit; text-decoration: none }
 .wraps { white-space: normal }
 :is(.entry, .card-row, .post, .manual-card, .masthead) :is(p, h2, h3) { margin: 0 }

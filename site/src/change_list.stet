@@ -10,7 +10,7 @@ pub view ChangeList(manual_id: Text, changes: List<Change>) {
     <p>
       "Since you signed off, {changes.size.with_noun("sentence has", "sentences have")} changed:"
     </p>
-    <ul class="changes" tabindex="0" aria-label="Changed sentences">
+    <ul class="review-list" tabindex="0" aria-label="Changed sentences">
       for change in changes { <ChangeRow manual_id={manual_id} change={change}/> }
     </ul>
   }

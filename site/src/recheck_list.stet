@@ -7,7 +7,7 @@ pub view RecheckList(manual_id: Text, rechecks: List<Recheck>) {
   <p>
     "You applied these answers, but their threads are no longer on these sentences. Check your translation of each. Signing off clears this list."
   </p>
-  <ul class="rechecks" tabindex="0" aria-label="Answers to check again">
+  <ul class="review-list" tabindex="0" aria-label="Answers to check again">
     for recheck in rechecks key "{recheck.thread_id} {recheck.line.id}" {
       <li class="recheck">
         <div class="row">
