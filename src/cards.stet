@@ -37,7 +37,7 @@ pub fn Card.new(db: State, pass: Pass, thread_id: Str, thread: Thread, line: Lin
   }
 }
 
-fn applied_count(db: State, manual_id: Str, thread_id: Str, thread: Thread, line: Line) -> Int {
+fn applied_count(db: State, manual_id: Text, thread_id: Str, thread: Thread, line: Line) -> Int {
   everyones = db.confirmations.all().under((manual_id, thread_id, line.id)).values()
   everyones.count(it => Standing(thread, line.revision, it) is :applied)
 }
@@ -231,7 +231,7 @@ pub fn Cards.tally(self, db: State, user_id: Str) -> Tally {
 }
 
 // The same, for just one thread's cards.
-pub fn Cards.tally_of(self, db: State, user_id: Str, thread_id: Str) -> Tally {
+pub fn Cards.tally_of(self, db: State, user_id: Text, thread_id: Str) -> Tally {
   proved require @are_from(db) and @threads.has(thread_id)
   claim result.left >= 0
   claim (result.left == 0)

@@ -22,11 +22,12 @@ pub fn Standing.new(thread: Thread, revision: Int, confirmed: Version?) -> Stand
   if last.sentence != revision { :sentence_changed } else { :applied }
 }
 
+// The ids are Text, since a Str would be copied into the key for every card.
 pub fn Standing.saved(
   db: State,
-  manual_id: Str,
-  user_id: Str,
-  thread_id: Str,
+  manual_id: Text,
+  user_id: Text,
+  thread_id: Text,
   thread: Thread,
   line: Line,
 ) -> Standing {
