@@ -1,7 +1,7 @@
 # Notes
 
-A **card** is one thread on one sentence, and it's **due** once the thread is answered. A confirmation is
-**to check again** while its thread is no longer on its sentence.
+A card is **due** once its thread is answered. A confirmation is **to check again** while its thread is no
+longer on its sentence. README.md has the sizes, and the other limits that a user will meet.
 
 ## Rules that always hold
 Who may see and do what:
@@ -25,7 +25,8 @@ Where a thread shows:
 - Case never decides where a thread shows, except for ß and ı, whose capitals SS and I are taken for
   those of ss and i.
 - "Same words" is said only of sentences that differ in nothing but spacing, the punctuation that doesn't
-  count, and the case of words that aren't in or after a number. Every other difference is marked.
+  count, and the case of words that aren't in or after a number. So it's never said where a symbol
+  differs. Every other difference is marked.
 
 Questions and answers:
 - A question is never reworded or removed, and an earlier answer is never lost.
@@ -62,8 +63,7 @@ Words and symbols:
 - Each symbol is a word by itself, with or without spaces around it. That's anything that Unicode classes
   as one, such as + < ° € ▲ and the minus sign −, a font's own icons, and the marks % & # * ‰ ‱ ′ ″ ‴ § ¶
   † ‡ and @. Look-alikes such as ‵, ⁋ and ⁗ don't count. An emoji or a flag is one symbol.
-- Other punctuation isn't a word, but parts words, except that a hyphen or an apostrophe inside a word is
-  part of it.
+- A hyphen or an apostrophe inside a word is part of it.
 - A mark does the same job in its other forms, such as a non-breaking or full-width hyphen, the
   full-width ． and ＠, and Arabic's decimal point. But the Chinese comma and colon part two numbers, and
   each form of % & # * and of Unicode's own symbols is a different word, so "50％" differs from "50%".
@@ -83,10 +83,10 @@ Numbers and marks:
 - 7, -2.5, ±3, 1,200, 3/4, 5-10 and ½ are each one number. Circled, raised and lowered figures, such as
   ①, ² and ₂, are figures like any others. Numbers inside words are alike too, as in M8 and M10.
 - A point directly before a figure begins the number, as in .5, -.5 and the one number .5-.7, unless it
-  directly follows a letter, a Chinese or Japanese character, a figure or another point.
-- A number that differs is marked whole, but doesn't count toward the limit. The same goes for a
-  difference in case, in a word that has a figure in it or in the next word after a plain number, in
-  either sentence. Another shape of a letter, such as µ for μ or a ligature, isn't another case.
+  directly follows a letter, a figure or another point.
+- Where a number or capitals are marked, the whole word is, and it doesn't count toward the limit. A plain
+  number in either sentence has the next word's capitals marked. Another shape of a letter, such as µ for
+  μ or a ligature, isn't another case.
 - If no word differs but the case does, the card says "Capitals differ", or "Numbers and capitals differ".
 - Of the ways to mark a difference with the fewest words, a card uses one that shows the fewest numbers
   as changed.
@@ -104,8 +104,8 @@ Threads:
 - Cancel and Escape throw away what was typed in a dialog. A click outside it does nothing.
 
 Confirming:
-- A translator confirms an answer once for each sentence that it's on, and can undo that. Rewording a
-  sentence reopens the answers on it. Saving an answer or a sentence unchanged reopens nothing.
+- A translator confirms an answer once for each sentence that it's on, and can undo that. Saving an
+  answer or a sentence unchanged reopens nothing.
 - A confirmation is kept while its thread is off the sentence, and counts again if the thread returns
   and nothing has changed. Signing off ends it, so a thread that returns after that has to be applied again.
 - "Only what's left for me" shows just the sentences with a due card that the translator hasn't applied,
