@@ -73,7 +73,7 @@ The proofs are about the server. They take the store's own code on trust, and sa
 - **Spreading.** A sentence has just the threads whose phrase it contains, that are within the limit, and that aren't taken off it. A new question is about the words that were picked, and shows where it was asked.
 - **Confirming.** A confirmation is accepted just when a translator on the team saw an answered card with its current answer and wording, in their current language. A card says "Applied" just for someone who confirmed that answer on that wording, so a change to either reopens it.
 - **Deleting, taking off and putting back.** Each is refused unless the manager saw the sentence's current wording. Deleting changes no other sentence, and the other two change no other card. Taking a thread off where someone has confirmed it lapses every sign-off.
-- **Signing off.** It's accepted just when a translator on the team has applied every answered card, and saw the current manual, their current language and all that they have to check again. Any change to a sentence, an answer or the limit lapses it for good. "Check these again" has just the reader's confirmations whose thread has left their sentence.
+- **Signing off.** It's accepted just when a translator on the team has applied every answered card, and their screen was up to date on the sentences, the answers, the limit, their language and all that they have to check again. Any change to a sentence, an answer or the limit lapses it for good. "Check these again" has just the reader's confirmations whose thread has left their sentence.
 - **Delivery.** A manual is ready just when it has a sentence and a translator, its whole team is signed off, and no unanswered question is on a sentence. That a signer has nothing left to apply or to check again is checked on every call.
 - **Who changes what.** Only a manager changes a manual, its team, its sentences or its answers. Nobody asks, confirms or signs off in another's name, and no question or earlier answer is lost. These hold for every call, including any that's added later, but say nothing of what an earlier release saved.
 - **Who sees what.** Only a call from a manual's team or a manager can read its sentences and threads. Anyone else gets the same refusal whether or not the manual exists, from each call that's listed in src/privacy.stet. Today that's every call about a manual that isn't for managers alone.
