@@ -142,7 +142,8 @@ pub fn Office.translators(self, person: TestClient) -> List<Translator> {
 
 // Returns their id.
 pub fn Office.remove_from_team(self, name: Str) -> Text {
-  translator = @translators(@mia).first_where(it => it.name == name) else panic("they aren't on the team")
+  translator =
+    @translators(@mia).first_where(it => it.name == name) else panic("they aren't on the team")
   @mia.send(Server.team.remove(@manual_id, Seen.of(translator)))
   translator.id
 }

@@ -13,11 +13,19 @@ pub fn list(db: State, pass: Pass, all: Cards) -> List<Recheck> {
   proved require all.manual_id == pass.manual_id and all.are_all_of(db)
   claim is_whole_list(result, db, pass.manual_id, pass.user_id)
 
-  all.to_check(db, [pass.user_id])
-    .map(
-      ((_, thread_id, sentence_id, user_id)) => Recheck(db, all, user_id, thread_id, sentence_id)
-    )
-    .sorted_by(it => it.line.number)
+  keys = all.to_check(db, [pass.user_id])
+  prove every thread_id: Text {
+    every sentence_id: Text {
+      keys.has((pass.manual_id, thread_id, sentence_id, pass.user_id))
+        == cards.is_to_check(db, pass.manual_id, pass.user_id, thread_id, sentence_id)
+    }
+  }
+
+  entries = keys.map(
+    ((_, thread_id, sentence_id, _)) => Recheck(db, all, pass.user_id, thread_id, sentence_id)
+  )
+  prove is_whole_list(entries, db, pass.manual_id, pass.user_id)
+  entries.sorted_by(it => it.line.number)
 }
 
 fn Recheck.new(db: State, all: Cards, user_id: Str, thread_id: Str, sentence_id: Str) -> Recheck {
